@@ -1,0 +1,171 @@
+"""The Python side of mail.stet."""
+import codecs
+import email
+import email.policy
+import email.utils
+import mailbox
+import re
+from datetime import timezone
+from html.parser import HTMLParser
+from pathlib import Path
+
+from stet import Message, Plain, Tag, Token
+
+ENVELOPE = re.compile(rb"From \S+ .*\d:\d\d.* \d{4}")
+HEADER = re.compile(rb"[!-9;-~]+:")
+ESCAPED_FROM = re.compile(rb"^>(>*From )", re.MULTILINE)
+
+
+def messages(path):
+    return [decode_message(raw) for raw in raw_messages(Path(path))]
+
+
+def raw_messages(path):
+    if (path / "cur").is_dir() and (path / "new").is_dir():
+        folder = mailbox.Maildir(path, create=False)
+        return [folder.get_bytes(key) for key in sorted(folder.keys()) if not key.startswith(".")]
+    if path.is_dir():
+        files = sorted(file for file in path.iterdir() if file.suffix.lower() == ".eml")
+        return [file.read_bytes() for file in files if not file.name.startswith(".")]
+
+    contents = path.read_bytes()
+    if not contents or contents.startswith(b"From "):
+        return split_mbox(path, contents)
+    if HEADER.match(contents.removeprefix(codecs.BOM_UTF8)):
+        return [contents]
+    raise ValueError("it's neither an mbox file nor a message")
+
+
+def split_mbox(path, contents):
+    """mailbox starts a message at any line that begins with "From ", even a poem's, so those are joined again."""
+    box = mailbox.mbox(path, create=False)
+    found, end = [], 0
+    for key in box.keys():
+        start = contents.index(b"From ", end)
+        piece = box.get_bytes(key, from_=True)
+        first_line, _, rest = piece.partition(b"\n")
+        if not found or (ENVELOPE.match(first_line) and HEADER.match(rest)):
+            found.append(rest)
+        else:
+            found[-1] += contents[end:start] + piece
+        end = start + len(piece)
+    box.close()
+    return [ESCAPED_FROM.sub(rb"\1", raw) for raw in found]
+
+
+def decode_message(raw):
+    """One damaged message mustn't stop the rest, so this returns what was read before the damage."""
+    fields = {}
+    try:
+        message = email.message_from_bytes(raw.removeprefix(codecs.BOM_UTF8), policy=email.policy.default)
+        fields.update(read_headers(message))
+        fields.update(read_body(message))
+    except Exception as error:
+        fields["damage"] = valid(f"{type(error).__name__}: {error}")
+    return Message(**fields)
+
+
+def valid(text):
+    """The email package holds a header's undeclared bytes as surrogates, which aren't valid text."""
+    return decode_text(text.encode("utf-8", "surrogateescape"), None)[0]
+
+
+def addresses(message, name):
+    return [each for each in getattr(message[name], "addresses", ()) if each.domain]
+
+
+def read_headers(message):
+    raw = [(name.lower(), str(value)) for name, value in message.raw_items()]
+    fields = dict(
+        recipient_names=[valid(each.display_name) for each in addresses(message, "to")],
+        subject=valid(str(message.get("subject", ""))),
+        sent=parse_date(next((value for name, value in raw if name == "date"), "")),
+        received=parse_date(next((value for name, value in raw if name == "received"), "").rpartition(";")[2]),
+        is_reply=any(name == "in-reply-to" for name, _ in raw),
+    )
+    for sender in addresses(message, "from")[:1]:
+        fields.update(name=valid(sender.display_name), address=valid(sender.addr_spec))
+    return fields
+
+
+def parse_date(text):
+    try:
+        date = email.utils.parsedate_to_datetime(text)
+        return date.replace(tzinfo=date.tzinfo or timezone.utc).astimezone(timezone.utc)
+    except (ValueError, OverflowError):
+        return None
+
+
+def leaves(part):
+    if part.get_content_maintype() == "multipart" and part.is_multipart():
+        for inner in part.get_payload():
+            yield from leaves(inner)
+    else:
+        yield part
+
+
+def read_body(message):
+    """A version comes in several parts when there's a picture in the middle of it."""
+    plains, formatted, attachments, any_guessed = [], [], [], False
+    for part in leaves(message):
+        kind = part.get_content_type()
+        if kind not in ("text/plain", "text/html") or part.is_attachment():
+            attachments.append(valid(part.get_filename() or kind))
+            continue
+
+        text, is_guessed = decode_text(part.get_payload(decode=True), part.get_content_charset())
+        any_guessed |= is_guessed
+        if kind == "text/html":
+            formatted += tokenize(text)
+        else:
+            plains.append((part, text))
+
+    fields = dict(formatted=formatted, attachments=attachments, is_charset_guessed=any_guessed)
+    if plains:
+        first = plains[0][0]
+        fields["plain"] = Plain(
+            "\n".join(text for _, text in plains),
+            is_flowed=str(first.get_param("format")).lower() == "flowed",
+            deletes_space=str(first.get_param("delsp")).lower() == "yes",
+        )
+    defects = [type(defect).__name__ for part in message.walk() for defect in part.defects]
+    broken = [name for name in defects if "Boundary" in name or "Base64" in name]
+    if broken:
+        fields["damage"] = f"part of it may be missing ({broken[0]})"
+    return fields
+
+
+def decode_text(data, charset):
+    """Returns the text, and whether its character set had to be guessed."""
+    # Mail programs say Latin-1 when they mean Windows-1252, which adds curly quotes and dashes.
+    declared = "cp1252" if charset in ("iso-8859-1", "latin1", "latin-1") else charset
+    for encoding in filter(None, (declared, "utf-8")):
+        try:
+            text = data.decode(encoding)
+            text.encode("utf-8")  # Some encodings can produce a lone surrogate.
+            return text, False
+        except (LookupError, ValueError):
+            continue
+    return data.decode("cp1252", "replace"), True
+
+
+class Tokenizer(HTMLParser):
+    def __init__(self):
+        super().__init__()
+        self.tokens = []
+
+    def handle_starttag(self, tag, attrs):
+        self.tokens.append(Token.open(Tag(tag, {name: value or "" for name, value in attrs})))
+
+    def handle_endtag(self, tag):
+        self.tokens.append(Token.close(tag))
+
+    def handle_data(self, data):
+        self.tokens.append(Token.text(data))
+
+
+def tokenize(html):
+    tokenizer = Tokenizer()
+    tokenizer.feed(html)
+    tokenizer.close()
+    return tokenizer.tokens

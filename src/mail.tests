@@ -1,0 +1,51 @@
+// These tests call the real Python code, in its sandbox.
+import time
+
+fn opened(path: grants.Readable) -> List<Message> {
+  :ok(messages) = Mail.messages(path) else panic("the test's mail wasn't read")
+  messages
+}
+
+fn sample(number: Size) -> Message { opened(grants.readable("testdata/encodings.mbox"))[number] }
+
+test "headers and text are decoded, and a line that starts with From stays in its poem" {
+  expect sample(0) == Message {
+    name: "Zoë Park",
+    address: "zoe@school.example",
+    recipient_names: ["Dana Lee"],
+    subject: "Café",
+    sent: time.parse("2027-01-04T09:00:00Z"),
+    received: time.parse("2027-01-04T09:00:05Z"),
+    plain: Plain {
+      text: "“Café”\nFrom the hills\n\nFrom the sea\n",
+      is_flowed: true,
+      deletes_space: true,
+    },
+  }
+}
+
+test "both versions are found, despite a bad date and an unknown character set" {
+  paragraph = Tag { name: "p", attributes: Map.of_pairs([("class", "a")]) }
+  expect sample(1) == Message {
+    address: "ben@school.example",
+    is_reply: true,
+    plain: Plain { text: "naïve" },
+    formatted: [:open(paragraph), :text("naïve"), :close("p")],
+    attachments: ["draft.txt"],
+    is_charset_guessed: true,
+  }
+}
+
+test "a message that was cut off is reported as damaged" {
+  expect sample(2).damage == "part of it may be missing (CloseBoundaryNotFoundDefect)"
+}
+
+test "a folder of messages, a single message and a Maildir are read" {
+  expect opened(grants.readable("testdata/folder")).map(m => m.subject) == ["First", "Second"]
+  expect opened(grants.readable("testdata/folder/1.eml")).map(m => m.subject) == ["First"]
+  expect opened(grants.readable("testdata/maildir")).map(m => m.subject) == ["Read", "Unread"]
+}
+
+test "a file that isn't mail is refused" {
+  expect Mail.messages(grants.readable("testdata/folder/list.txt")) is :failed(_)
+}

@@ -1,0 +1,4 @@
+From: ana@school.example
+Subject: Second
+
+rain
