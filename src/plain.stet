@@ -1,0 +1,75 @@
+// Reads the plain version of a message, and notes which breaks its mail program may have added.
+import unicode
+import ./mail { Plain }
+import ./words { Word, Writer }
+
+// Mail programs wrap text at a margin between these two columns.
+pub const narrowest_margin = 68
+const widest_margin = 80
+
+// Flowed text is wrapped near those margins too, so a row that ends before this wasn't wrapped.
+const shortest_flowed_row = 60
+
+pub fn read(plain: Plain) -> List<Word> {
+  rows = plain.text.replace("\r\n", "\n").replace("\r", "\n")
+  var writer = Writer.new()
+  if plain.is_flowed {
+    add_flowed(edit writer, rows.lines(), plain.deletes_space)
+  } else {
+    add_fixed(edit writer, rows.lines())
+  }
+
+  writer.finish()
+}
+
+fn first_word(row: Str) -> Str { row.cut(' ').0 }
+
+// In flowed text, a row that ends with a space runs on, and a space at its start is only an escape.
+fn add_flowed(edit writer: Writer, rows: [Str], deletes_space: Bool) {
+  for at, row in rows {
+    text = row.trim_prefix(" ")
+    next = (rows.get(at + 1) else "").trim_prefix(" ")
+    if not text.ends_with(" ") or text.is_blank() or next.is_blank() {
+      writer.add(text)
+      end_row(edit writer, next)
+    } else if text.size + first_word(next).size < shortest_flowed_row {
+      writer.add(text)
+      end_row(edit writer, next)
+      writer.doubt(:flowed_early)
+    } else {
+      writer.add(if deletes_space { text.trim_suffix(" ") } else { text })
+    }
+  }
+}
+
+fn add_fixed(edit writer: Writer, rows: [Str]) {
+  may_be_wrapped = not rows.any(row => escaped_wrapping(row))
+  for at, row in rows {
+    next = rows.get(at + 1) else ""
+    writer.add(row)
+    end_row(edit writer, next)
+    if may_be_wrapped and is_full(row, next) { writer.suspect(:wrap) }
+  }
+}
+
+// Plain text can't tell a blank line that was typed from one that stands for a paragraph's margin.
+fn end_row(edit writer: Writer, next: Str) {
+  writer.break_line()
+  if unicode.trim(next).is_empty() { writer.suspect(:padding) }
+}
+
+// A row that any mail program would have wrapped shows that this one doesn't wrap. They leave
+// quoted rows alone, and can't wrap a long link.
+fn escaped_wrapping(row: Str) -> Bool {
+  unicode.display_width(row.trim_end()) > widest_margin
+    and not row.starts_with(">")
+    and not row.contains("://")
+    and row.trim().has(' ')
+}
+
+// Wrapping doesn't indent, so a row that begins with a space was begun by the poet.
+fn is_full(row: Str, next: Str) -> Bool {
+  is_indented = not unicode.split_prefix_where(next, char => char.is_space()).0.is_empty()
+  if unicode.trim(row).is_empty() or next.is_empty() or is_indented { return false }
+  unicode.display_width("{row.trim_end()} {first_word(next)}") > narrowest_margin
+}

@@ -1,0 +1,85 @@
+// A text as words, each with the spacing that comes before it. Recovering a poem changes only the
+// spacing, which is how its spelling, capitals and punctuation stay as they were sent.
+import unicode
+import ./doubts { Doubt }
+
+// How a mail program may have caused a break.
+pub type Suspect =
+  | wrap     // The line before it was full.
+  | padding  // One blank line may only be the margin of a paragraph.
+
+pub data Word {
+  text: Text,
+  breaks: Size = 0,  // 0 within a line, 1 at the start of one, and one more for each blank line.
+  spaces: Size = 0,  // At the start of a line, this is its indent.
+  suspect: Suspect? = none,
+  doubts: List<Doubt> = [],
+}
+
+// Writes the words out with their spacing.
+pub fn as_text(words: [Word]) -> Text {
+  var text = ""
+  for at, word in words {
+    if at > 0 { text.add("\n".repeat(word.breaks)) }
+    text.add(" ".repeat(word.spaces) + word.text)
+  }
+
+  text
+}
+
+const tab_columns = 4
+
+// Splits characters into words. `next` is the word in progress.
+pub type Writer { words: List<Word>, next: Word }
+
+pub fn Writer.new() -> Writer { Writer { words: [], next: Word { text: "" } } }
+
+pub fn Writer.add(edit self, text: Str) {
+  for char in text.chars { @add_char(char) }
+}
+
+pub fn Writer.add_char(edit self, char: Char) {
+  if char is '\n' | '\x0b' | '\x0c' | '\u{85}' | '\u{2028}' | '\u{2029}' {
+    @break_line()
+  } else if char.is_space() {
+    @add_spaces(if char == '\t' { tab_columns } else { max(unicode.char_width(char), 1) })
+  } else if not is_debris(char) {
+    @next.text.push_char(char)
+  }
+}
+
+// Control codes, and the invisible characters that editors leave to hold the cursor's place.
+fn is_debris(char: Char) -> Bool {
+  char is '\0'..='\x1f' | '\x7f'..='\u{9f}' | '\u{200b}' | '\u{feff}'
+}
+
+pub fn Writer.add_spaces(edit self, count: Size) {
+  @end_word()
+  @next.spaces += count
+}
+
+pub fn Writer.break_line(edit self) {
+  @end_word()
+  @next.breaks += 1
+  @next.spaces = 0
+}
+
+// Marks the break that was just made.
+pub fn Writer.suspect(edit self, cause: Suspect) { @next.suspect = cause }
+
+pub fn Writer.doubt(edit self, doubt: Doubt) { @next.doubts.push(doubt) }
+
+fn Writer.end_word(edit self) {
+  if @next.text.is_empty() { return }
+  if @words.is_empty() {
+    @next = Word { text: @next.text, breaks: 1, spaces: @next.spaces }
+  }
+
+  @words.push(replace(edit @next, Word { text: "" }))
+}
+
+pub fn Writer.finish(take self) -> List<Word> {
+  var writer = self
+  writer.end_word()
+  take writer.words
+}
