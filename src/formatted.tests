@@ -1,0 +1,66 @@
+import ./samples { html }
+
+fn shown(source: Str) -> Text { words.as_text(read(html(source))) }
+
+test "Gmail's lines and gaps" {
+  expect shown("<div>one<div>two<br></div><div><br></div><div>&nbsp; &nbsp; three</div></div>")
+    == "one\ntwo\n\n    three"
+}
+
+test "the source's own line breaks and spaces don't show" {
+  expect shown("<div>\n  one\n two  <b>th</b>ree<br>\n four</div>") == "one two three\nfour"
+}
+
+test "preformatted text keeps them" {
+  expect shown("<pre>one\r\n  two\n\nthree</pre>") == "one\n  two\n\nthree"
+  expect shown("<span style='white-space: pre-wrap'>\tone</span>  two") == "    one two"
+  expect shown("<div style='white-space:pre-line'>one\n  two</div>") == "one\ntwo"
+}
+
+test "a paragraph's margin is a gap that may be padding, unlike a blank line that was typed" {
+  found = read(html("<p>one<p>two<br><br>three</p>"))
+  expect found.map(word => (word.breaks, word.suspect)) == [(1, none), (2, :padding), (2, none)]
+}
+
+test "Outlook's paragraphs, and others without margins, are lines" {
+  line = "<p class='MsoNormal'>"
+  expect shown("{line}one</p>{line}two</p>{line}<o:p>&nbsp;</o:p></p>{line}three</p>")
+    == "one\ntwo\n\nthree"
+  expect shown("<p style='margin:0'>one</p><p style='margin-top:0pt;margin-bottom:0pt'>two</p>")
+    == "one\ntwo"
+}
+
+test "margins become indents, and add up" {
+  quote = "<blockquote style='margin:0 0 0 40px;padding:0px'>"
+  expect shown("a{quote}b{quote}c</blockquote></blockquote>d") == "a\n    b\n        c\nd"
+  expect shown("<div style='MARGIN-LEFT:.5in'>a</div>") == "     a"
+  expect shown("<div style='margin-left:40px;text-indent:-20px'>a<br>b</div>") == "  a\n    b"
+  expect shown("<div style='margin-left:1e30px'>a</div>").size == 201
+  expect shown("<div style='margin-left:{each("auto", "", "NaNpx", "-9in")}'>a</div>") == "a"
+}
+
+test "hidden text is left out" {
+  expect shown("<title>x</title><style>p</style>a<div style='display:none'>b<br></div>c") == "ac"
+}
+
+test "what a mail program made of a number or an emoji is turned back" {
+  expect shown(
+    "<ol><li><p style='margin:0'>one<li>two <img data-emoji='x' alt='🌧'><img alt='photo.png'></ol>"
+  ) == "    1. one\n    2. two 🌧"
+}
+
+table Piece | source: Str {
+  word      | "word "
+  block     | "<div style='margin-left:3em;text-indent:-9em'>"
+  block_end | "</div>"
+  paragraph | "<p>"
+  span      | "<span>"
+  span_end  | "</span>"
+  line_end  | "<br>"
+  pre       | "<pre>"
+}
+
+test "no word is lost, however the tags are nested" (pieces: List<Piece>) {
+  found = read(html(pieces.map(piece => piece.source).join("")))
+  expect found.size == pieces.count(piece => piece is :word)
+}
