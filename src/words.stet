@@ -16,6 +16,10 @@ pub data Word {
   doubts: List<Doubt> = [],
 }
 
+pub spec fn same_wording(first: [Word], second: [Word]) -> Bool {
+  first.size == second.size and every at in 0..first.size { first[at].text == second[at].text }
+}
+
 // Writes the words out with their spacing.
 pub fn as_text(words: [Word]) -> Text {
   var text = ""
