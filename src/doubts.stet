@@ -5,4 +5,14 @@ pub table Doubt | question: Str {
   flowed_early  | "This break is marked as the mail program's, but the line isn't full, so it was kept."
   wrap_joined   | "The email broke a full line here. That looks like the mail program, so it was joined."
   wrap_kept     | "This break follows a full line, so it may be the mail program's. It was kept."
+  break_dropped | "Only the plain version breaks the line here, so it was joined."
+  break_kept    | "Only the formatted version breaks the line here. The break was kept."
+  gap_dropped   | "Only the plain version has a stanza gap here, so it was left out."
+  gap_kept      | "Only the formatted version has a stanza gap here. The gap was kept."
+}
+
+// A guess about a whole poem.
+pub table Query     | question: Str {
+  versions_differ   | "The plain and formatted versions have different words. The formatted one was printed, and the plain one was set aside."
+  breaks_from_plain | "The formatted version runs the lines together, so the plain version's breaks were used."
 }
