@@ -10,6 +10,9 @@ const widest_margin = 80
 // Flowed text is wrapped near those margins too, so a row that ends before this wasn't wrapped.
 const shortest_flowed_row = 60
 
+// A signature follows this row. Without the space, it's a poet's divider.
+const signature_row = "-- "
+
 pub fn read(plain: Plain) -> List<Word> {
   rows = plain.text.replace("\r\n", "\n").replace("\r", "\n")
   var writer = Writer.new()
@@ -27,9 +30,13 @@ fn first_word(row: Str) -> Str { row.cut(' ').0 }
 // In flowed text, a row that ends with a space runs on, and a space at its start is only an escape.
 fn add_flowed(edit writer: Writer, rows: [Str], deletes_space: Bool) {
   for at, row in rows {
+    if row == signature_row { writer.is_appending = true }
     text = row.trim_prefix(" ")
     next = (rows.get(at + 1) else "").trim_prefix(" ")
-    if not text.ends_with(" ") or text.is_blank() or next.is_blank() {
+    if not text.ends_with(" ")
+        or text.is_blank()
+        or next.is_blank()
+        or is_edge(row, rows.get(at + 1) else "") {
       writer.add(text)
       end_row(edit writer, next)
     } else if text.size + first_word(next).size < shortest_flowed_row {
@@ -42,9 +49,15 @@ fn add_flowed(edit writer: Writer, rows: [Str], deletes_space: Bool) {
   }
 }
 
+// Text never flows into or out of a quotation or a signature.
+fn is_edge(row: Str, next: Str) -> Bool {
+  row.starts_with(">") != next.starts_with(">") or row == signature_row or next == signature_row
+}
+
 fn add_fixed(edit writer: Writer, rows: [Str]) {
   may_be_wrapped = not rows.any(row => escaped_wrapping(row))
   for at, row in rows {
+    if row == signature_row { writer.is_appending = true }
     next = rows.get(at + 1) else ""
     writer.add(row)
     end_row(edit writer, next)

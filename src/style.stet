@@ -16,6 +16,7 @@ pub type Style {
   // These are inherited by the elements inside.
   pub readonly indent: Int = 0,
   pub readonly is_hidden: Bool = false,
+  pub readonly is_appended: Bool = false,
   white_space: WhiteSpace = :collapsed,
 }
 
@@ -63,9 +64,22 @@ pub fn Style.of_child(self, tag: Tag) -> Style {
     first_line_indent: columns(pixels(css.get("text-indent") else "") else 0.0),
     indent: if is_block { (@indent + columns(left)).clamp(0, deepest_indent) } else { @indent },
     is_hidden: @is_hidden or hidden_names.has(tag.name) or css.get("display") == "none",
+    is_appended: @is_appended or marks_appended_text(tag),
     white_space: white_space(css.get("white-space") else "")
       else if tag.name == "pre" { :preserved } else { @white_space },
   }
+}
+
+const appended_classes: List<Text> = [
+  "gmail_quote", "gmail_signature", "gmail_signature_prefix", "moz-cite-prefix", "moz-signature",
+  "yahoo_quoted", "protonmail_quote",
+]
+
+// A plain blockquote is only an indent.
+fn marks_appended_text(tag: Tag) -> Bool {
+  attribute(tag, "type") == "cite"
+    or attribute(tag, "id") == "Signature"
+    or attribute(tag, "class").words().any(class => appended_classes.has(class))
 }
 
 table white_space(value: Str) -> WhiteSpace? {

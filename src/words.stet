@@ -14,6 +14,7 @@ pub data Word {
   spaces: Size = 0,  // At the start of a line, this is its indent.
   suspect: Suspect? = none,
   doubts: List<Doubt> = [],
+  is_appended: Bool = false,  // The mail program marked it as part of a quotation or a signature.
 }
 
 pub spec fn same_wording(first: [Word], second: [Word]) -> Bool {
@@ -34,7 +35,7 @@ pub fn as_text(words: [Word]) -> Text {
 const tab_columns = 4
 
 // Splits characters into words. `next` is the word in progress.
-pub type Writer { words: List<Word>, next: Word }
+pub type Writer { words: List<Word>, next: Word, pub is_appending: Bool = false }
 
 pub fn Writer.new() -> Writer { Writer { words: [], next: Word { text: "" } } }
 
@@ -49,6 +50,7 @@ pub fn Writer.add_char(edit self, char: Char) {
     @add_spaces(if char == '\t' { tab_columns } else { max(unicode.char_width(char), 1) })
   } else if not is_debris(char) {
     @next.text.push_char(char)
+    @next.is_appended = @is_appending
   }
 }
 
@@ -75,9 +77,7 @@ pub fn Writer.doubt(edit self, doubt: Doubt) { @next.doubts.push(doubt) }
 
 fn Writer.end_word(edit self) {
   if @next.text.is_empty() { return }
-  if @words.is_empty() {
-    @next = Word { text: @next.text, breaks: 1, spaces: @next.spaces }
-  }
+  if @words.is_empty() { @next = Word { ..@next, breaks: 1, suspect: none } }
 
   @words.push(replace(edit @next, Word { text: "" }))
 }

@@ -1,0 +1,35 @@
+// Groups words into lines.
+import ./words { Word }
+
+pub data Line { words: List<Word> } where words.size > 0
+
+pub spec fn words_of(lines: [Line]) -> [Word] { lines.flat_map(line => line.words) }
+
+pub fn split(all: [Word]) -> List<Line> {
+  claim words_of(result) == all
+
+  var found = List<Line>(), start = 0
+  for at, word in all {
+    invariant start <= at and words_of(found) == all[..start]
+
+    if word.breaks > 0 and at > start {
+      found.push(Line { words: copy all[start..at] })
+      start = at
+    }
+  }
+
+  if start < all.size { found.push(Line { words: copy all[start..] }) }
+  found
+}
+
+pub fn join(lines: [Line]) -> List<Word> {
+  claim result == words_of(lines)
+
+  lines.flat_map(line => line.words)
+}
+
+pub fn Line.indent(self) -> Size { @words[0].spaces }
+pub fn Line.follows_gap(self) -> Bool { @words[0].breaks > 1 }
+
+// The line without its indent.
+pub fn Line.text(self) -> Text { words.as_text(@words).trim_start() }
