@@ -15,4 +15,6 @@ pub table Doubt | question: Str {
 pub table Query     | question: Str {
   versions_differ   | "The plain and formatted versions have different words. The formatted one was printed, and the plain one was set aside."
   breaks_from_plain | "The formatted version runs the lines together, so the plain version's breaks were used."
+  start_unclear     | "It isn't clear where the greeting ends and the poem begins. See what was set aside."
+  end_unclear       | "It isn't clear where the poem ends and the sign-off begins. See what was set aside."
 }

@@ -1,5 +1,6 @@
 // Guesses which breaks are wraps, when there's only a plain version to go by.
 import unicode
+import ./phrases
 import ./words { Word, same_wording }
 
 // Joins the lines that were probably wrapped. Each guess is recorded as a doubt, whichever way it
@@ -29,9 +30,8 @@ fn settle(word: Word, is_forced: Bool) -> Word {
 
 // A capital suggests a new line, unless it's the one that "I" always has.
 fn starts_like_a_line(text: Str) -> Bool {
-  if text == "I" or text.starts_with("I'") or text.starts_with("I’") { return false }
-  text.char_list().first_where(char => unicode.is_letter(char)) is some(letter)
-    and unicode.is_upper(letter)
+  is_pronoun = text == "I" or text.starts_with("I'") or text.starts_with("I’")
+  phrases.is_capitalized(text) and not is_pronoun
 }
 
 // Returns the positions of the words that couldn't have fitted on the row before. Rows that were

@@ -1,0 +1,70 @@
+import ./mail { Plain }
+import ./plain
+import ./words
+
+const envelope = Envelope { poet: "Ana Ruiz", recipients: "Dana Lee", title: "Rain" }
+const verses = "on the tin roof\nall night"
+
+fn found(text: Str) -> (Text, List<Query>) {
+  all = lines.split(plain.read(Plain { text }))
+  letter = split(all, envelope)
+  (words.as_text(lines.join(letter.poem)), letter.queries())
+}
+
+test "greetings and notes are set aside" {
+  opening = each(
+    "Dear Ms. Lee,",
+    "hi",
+    "Hello Dana!",
+    "Mrs. Okafor,",
+    "Hi Ms Lee, I wrote this on the bus",
+    "Good morning,\nHere’s my poem. Sorry it's late!",
+    "Ana Ruiz\nMs. Lee\nPeriod 3",
+  )
+  expect found("{opening}\n\n{verses}") == (verses, [])
+}
+
+test "sign-offs are set aside" {
+  closing = each(
+    "Thanks,\nAna",
+    "Thank you!\n\nAna R.\nPeriod 3",
+    "— Ana Ruiz",
+    "from ana",
+    "--\nAna",
+    "Hope you like it!\nAna\n\nP.S. I'm away on Friday.",
+    "Sent from my iPhone",
+  )
+  expect found("{verses}\n\n{closing}") == (verses, [])
+}
+
+test "a letter to the teacher may be signed with a nickname, or with no name" {
+  expect found("Hi Ms. Lee,\n\n{verses}\n\n{each("Best,\nAnnie", "Thanks!")}") == (verses, [])
+}
+
+test "a poem that's written as a letter is left whole" {
+  poem = each(
+    "Dear Moon,\n\n{verses}\n\nSincerely,\nThe Sea",
+    "Hello darkness\n{verses}\n\nlove",
+    "Miss you,\n{verses}\n\nP.S. the plums are gone",
+    "here is my poem\n{verses}\nAna",
+    "{verses}\n\nSent from my heart",
+  )
+  expect found(poem) == (poem, [])
+}
+
+test "sentences between a greeting and the title are a note" {
+  expect found("Hi Ms. Lee,\n\nI worked hard on it.\n\nRain\n\n{verses}")
+    == ("Rain\n\n{verses}", [])
+}
+
+test "an edge that isn't clear is queried" {
+  expect found("Hi Ms. Lee,\n{verses}\nThanks,\nAna") == (verses, [:start_unclear, :end_unclear])
+  expect found("Here is my poem:\n{verses}") == (verses, [])
+  expect found("Hi,\n\nI worked hard on it.\n\n{verses}")
+    == ("I worked hard on it.\n\n{verses}", [:start_unclear])
+}
+
+test "a message may have no poem" {
+  expect found("Hi Ms. Lee,\n\nIs the poem due on Friday?\n\nAna").0 == ""
+  expect found("") == ("", [])
+}
