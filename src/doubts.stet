@@ -17,4 +17,6 @@ pub table Query     | question: Str {
   breaks_from_plain | "The formatted version runs the lines together, so the plain version's breaks were used."
   start_unclear     | "It isn't clear where the greeting ends and the poem begins. See what was set aside."
   end_unclear       | "It isn't clear where the poem ends and the sign-off begins. See what was set aside."
+  title_guessed     | "The first line stood alone, so it was taken as the title."
+  title_repeated    | "The first line is the same as the title. It was kept as a line of the poem."
 }
