@@ -19,4 +19,8 @@ pub table Query     | question: Str {
   end_unclear       | "It isn't clear where the poem ends and the sign-off begins. See what was set aside."
   title_guessed     | "The first line stood alone, so it was taken as the title."
   title_repeated    | "The first line is the same as the title. It was kept as a line of the poem."
+  double_spaced     | "Every line had a gap after it. That looks like the mail program, so they were closed up."
+  charset_guessed   | "The message's character set had to be guessed. Check its accents and quotation marks."
+  has_attachment    | "The message has an attachment, which wasn't opened."
+  may_be_note       | "This is short enough to be a note, and not a poem."
 }

@@ -1,0 +1,44 @@
+// Recovers the poem from the two versions of what a student wrote.
+import ./compare
+import ./doubts { Query }
+import ./greetings { Envelope }
+import ./headings { Heading }
+import ./lines { Line, words_of }
+import ./spacing
+import ./words { Word, same_wording }
+
+pub data Recovery {
+  opening: List<Word>,
+  heading_words: List<Word>,
+  poem: List<Line>,
+  closing: List<Word>,
+  heading: Heading,
+  queries: List<Query>,
+}
+
+pub fn recover(formatted: [Word], plain: [Word], envelope: Envelope) -> Recovery {
+  // Every word of one version is in one of the four parts, unchanged and in its order.
+  claim same_wording(
+    result.opening + result.heading_words + words_of(result.poem) + result.closing,
+    if formatted.is_empty() { plain } else { formatted },
+  )
+
+  reading = compare.reconcile(formatted, plain)
+  all = lines.split(reading.words)
+  letter = greetings.split(all, envelope)
+  heading = headings.find(letter.poem, envelope)
+  body = lines.join(letter.poem[heading.size..])
+
+  var queries = reading.queries + letter.queries()
+  if heading.query is some(query) { queries.push(query) }
+  if spacing.padded_break(body) is not none { queries.push(:double_spaced) }
+
+  Recovery {
+    opening: lines.join(letter.opening),
+    heading_words: lines.join(letter.poem[..heading.size]),
+    poem: lines.split(spacing.tidy(body)),
+    closing: lines.join(letter.closing),
+    heading,
+    queries,
+  }
+}

@@ -1,0 +1,133 @@
+// Turns a message into a poem and the things that were set aside from it.
+import ./doubts { Query }
+import ./formatted
+import ./greetings { Envelope }
+import ./lines { Line }
+import ./mail { Message }
+import ./phrases
+import ./plain
+import ./quotes
+import ./recovery { Recovery }
+import ./subjects
+import ./words { Word }
+
+pub data Aside { label: Text, text: Text }
+
+pub data Submission {
+  number: Size,  // The message's place in the mailbox, from 1.
+  address: Text,
+  poet: Text,
+  subject: Text,
+  subject_title: Text,
+  time: Moment?,
+  title: Text?,
+  lines: List<Line>,  // This is empty if the message has no poem.
+  queries: List<Query>,
+  asides: List<Aside>,
+}
+
+pub fn Submission.shown_title(self) -> Str { @title else "Untitled" }
+
+pub fn from_message(number: Size, message: Message) -> Submission {
+  name = poet_name(message)
+  subject = subjects.parse(one_line(message.subject), name)
+  is_reply = message.is_reply or subject.is_reply
+  rich = quotes.split(formatted.read(message.formatted), is_reply)
+  bare = quotes.split(plain.read(message.plain else mail.Plain { text: "" }), is_reply)
+  envelope = Envelope {
+    poet: name,
+    recipients: message.recipient_names.join(" "),
+    title: subject.title,
+  }
+
+  found = recovery.recover(rich.own, bare.own, envelope)
+
+  // A message that was cut off mustn't be printed, or replace a whole poem.
+  has_poem = message.damage is none and not (is_reply and is_remark(found))
+  asides = [
+    Aside { label: "Damaged", text: one_line(message.damage else "") },
+    aside("Greeting", found.opening),
+    aside("Text", if has_poem { [] } else { found.heading_words + lines.join(found.poem) }),
+    aside("Sign-off", found.closing),
+    aside(
+      "Quotation or signature",
+      if rich.own.is_empty() and not bare.appended.is_empty() {
+        bare.appended
+      } else {
+        rich.appended
+      },
+    ),
+    aside("Plain version", if found.queries.has(:versions_differ) { bare.own } else { [] }),
+    Aside { label: "Attachments", text: one_line(message.attachments.join(", ")) },
+  ]
+
+  var queries = found.queries
+  if is_remark(found) { queries.push(:may_be_note) }
+  if message.is_charset_guessed { queries.push(:charset_guessed) }
+  if not message.attachments.is_empty() { queries.push(:has_attachment) }
+
+  // A reply's subject may be the teacher's.
+  fallback_title: Text? = if is_reply or subject.title.is_empty() { none } else { subject.title }
+  Submission {
+    number,
+    address: one_line(message.address).lower_ascii(),
+    poet: fuller_name(name, found.heading.byline),
+    subject: one_line(message.subject),
+    subject_title: subject.title,
+    time: time_sent(message),
+    title: found.heading.title else fallback_title,
+    lines: if has_poem { found.poem } else { [] },
+    queries,
+    asides: asides.filter(each => not each.text.is_empty()),
+  }
+}
+
+fn aside(label: Str, found: [Word]) -> Aside { Aside { label, text: words.as_text(found) } }
+
+const longest_remark_words = 30
+
+// A sentence or two with no title, such as "Did you get it?"
+fn is_remark(found: Recovery) -> Bool {
+  found.heading.size == 0
+    and found.poem.sum(line => line.words.size) <= longest_remark_words
+    and (found.poem.size == 1
+      or (found.poem.size == 2 and found.poem.all(line => phrases.ends_sentence(line.text()))))
+}
+
+// A clock that runs fast mustn't make a draft outlast its revisions.
+fn time_sent(message: Message) -> Moment? {
+  claim if message.received is some(received) { result is some(time) and time <= received }
+
+  match (message.sent, message.received) {
+    (some(sent), some(received)) => min(sent, received)
+    else => message.sent else message.received
+  }
+}
+
+// A header may hold line breaks and control codes, which would spoil a page.
+fn one_line(text: Str) -> Text {
+  var writer = words.Writer.new()
+  writer.add(text)
+  writer.finish().map(word => word.text).join(" ")
+}
+
+fn poet_name(message: Message) -> Text {
+  name = one_line(message.name)
+  if name.cut(',') is (surname, some(given))
+      and not given.is_blank()
+      and not given.has(',')
+      and not given.has('.') {
+    return "{given.trim()} {surname}"
+  }
+
+  if not name.is_empty() and not name.has('@') { return name }
+  user = one_line(message.address.cut('@').0.replace(".", " "))
+  if user.is_empty() { "Anonymous" } else { user }
+}
+
+// A byline is used unless it's only part of the sender's name.
+fn fuller_name(name: Str, byline: Text?) -> Text {
+  signed = byline else return name
+  found = phrases.keys(signed)
+  if phrases.is_name(found, name) and found.size < phrases.keys(name).size { name } else { signed }
+}

@@ -1,0 +1,73 @@
+import time
+import ./mail { Plain }
+import ./samples { html }
+
+fn message(text: Str, subject: Str = "Rain") -> Message {
+  Message { name: "Ana Ruiz", address: "Ana@school.example", subject, plain: Plain { text } }
+}
+
+fn poem(of: Message) -> Text { words.as_text(lines.join(from_message(1, of).lines)) }
+
+test "the poem is found, and everything else is set aside" {
+  text = "Hi Ms. Lee,\n\nRain\n\n  on tin\n    all night\n\n\n\n  then sun\n\nThanks,\nAna\n-- \nChess club"
+  found = from_message(1, message(text, "my poem"))
+  expect (found.title, found.poet, found.address, found.queries)
+    == ("Rain", "Ana Ruiz", "ana@school.example", [])
+  expect poem(message(text)) == "on tin\n  all night\n\nthen sun"
+  expect found.asides == [
+    Aside { label: "Greeting", text: "Hi Ms. Lee," },
+    Aside { label: "Sign-off", text: "Thanks,\nAna" },
+    Aside { label: "Quotation or signature", text: "--\nChess club" },
+  ]
+}
+
+test "a gap after every line is closed up, and queried" {
+  padded = each(message("a\n\nb\n\n\n\nc\n\nd"), Message {
+    formatted: html("<p>a</p><p>b</p><p>&nbsp;</p><p>c</p><p>d</p>"),
+  })
+
+  expect poem(padded) == "a\nb\n\nc\nd"
+  expect from_message(1, padded).queries == [:double_spaced]
+}
+
+test "blank lines that the poet typed between all the lines are kept" {
+  expect poem(Message { ..message("a\n\nb\n\nc"), formatted: html("a<br><br>b<br><br>c") })
+    == "a\n\nb\n\nc"
+}
+
+test "a reply's subject isn't a title, and a remark in a reply isn't a poem" {
+  expect from_message(1, message("on tin\nall night", "Re: Due Friday")).title is none
+  remark = from_message(1, message("Did you get it?", "Re: Rain"))
+  expect remark.lines.is_empty()
+    and remark.asides == [Aside { label: "Text", text: "Did you get it?" }]
+  expect from_message(1, message("Did you get it?")).queries == [:may_be_note]
+}
+
+test "a damaged message's text is set aside" {
+  found = from_message(1, Message { ..message("on tin\nall ni"), damage: "cut off" })
+  expect found.lines.is_empty()
+    and found.asides.map(each => each.text) == ["cut off", "on tin\nall ni"]
+}
+
+test "a plain version with other words is set aside" {
+  found = from_message(1, Message {
+    ..message("on tin\nall day"),
+    formatted: html("on tin<br>all night"),
+  })
+
+  expect found.asides == [Aside { label: "Plain version", text: "on tin\nall day" }]
+}
+
+test "the poet's name comes from the sender or the byline" {
+  expect poet_name(Message { name: "Ruiz, Ana" }) == "Ana Ruiz"
+  expect poet_name(Message { name: "Sam\x0cBell, Jr." }) == "Sam Bell, Jr."
+  expect poet_name(Message { address: "ana.ruiz@school.example" }) == "ana ruiz"
+  expect poet_name(Message {}) == "Anonymous"
+  expect from_message(1, message("Rain\nby Ana\n\non tin")).poet == "Ana Ruiz"
+  expect from_message(1, message("Rain\nby Jo Ruiz\n\non tin")).poet == "Jo Ruiz"
+}
+
+test "a date in the future gives way to the time of arrival" {
+  received = time.parse("2027-01-04T09:00:00Z")
+  expect time_sent(Message { sent: time.parse("2099-01-01T00:00:00Z"), received }) == received
+}
