@@ -1,0 +1,137 @@
+// Keeps each poem's latest revision.
+import ./doubts { Query }
+import ./phrases
+import ./submissions { Submission }
+
+pub data Replaced { submission: Submission, by_message: Size }
+pub data Selection { poems: List<Submission>, replaced: List<Replaced> }
+
+pub fn select(sent: [Submission]) -> Selection {
+  var poems = sent.filter(each => not each.lines.is_empty()).sorted_by(each => order(each))
+  drafts = poems.map(poem => Draft.of(poem))
+  successors = find_successors(drafts)
+
+  // Drafts come before their revisions, so a title is handed down a whole chain of replies.
+  var selection = Selection { poems: [], replaced: [] }
+  for at, successor in successors {
+    if successor is some(next) {
+      poems[next].title = poems[next].title else poems[at].title
+      if query_for(drafts[next], drafts[at]) is some(query) {
+        poems[next].queries.push_unique(query)
+      }
+
+      selection.replaced.push(Replaced { submission: poems[at], by_message: poems[next].number })
+    } else {
+      if has_namesake(drafts, successors, at) { poems[at].queries.push(:both_kept) }
+      selection.poems.push(poems[at])
+    }
+  }
+
+  selection
+}
+
+// A message with no date counts as the oldest, and a tie goes to the later one in the mailbox.
+fn order(poem: Submission) -> (Bool, Moment, Size) {
+  (poem.time is not none, poem.time else Moment.epoch(), poem.number)
+}
+
+// What's compared of a poem. Its titles are keys, which are empty if there's no title.
+type Draft {
+  address: Text,
+  time: Moment?,
+  title: Text,
+  subject_title: Text,
+  word_count: Size,
+  word_pairs: Set<Text>,
+}
+
+fn Draft.of(poem: Submission) -> Draft {
+  keys = poem.lines.flat_map(line => phrases.keys(line.text()))
+  var word_pairs = Set<Text>()
+  for at, key in keys { word_pairs.add("{keys.get(at - 1) else ""} {key}") }
+  Draft {
+    address: poem.address,
+    time: poem.time,
+    title: title_key(poem.title else ""),
+    subject_title: title_key(poem.subject_title),
+    word_count: keys.size,
+    word_pairs,
+  }
+}
+
+// Two poems that are both called "Untitled" or "Haiku" needn't be the same poem.
+fn title_key(title: Str) -> Text {
+  key = phrases.key(title)
+  if key is "untitled" | "poem" | "haiku" | "sonnet" | "limerick" { "" } else { key }
+}
+
+// Returns the position of the draft that replaces each one, if any does. They're in order of time.
+fn find_successors(drafts: [Draft]) -> List<Size?> {
+  claim result.size == drafts.size
+
+  // A draft is kept only if no later one revises it.
+  claim every at in 0..drafts.size {
+    if result[at] is none {
+      every later in at + 1..drafts.size { not revises(drafts[later], drafts[at]) }
+    }
+  }
+
+  // Only a later message from the same address displaces a poem, so a poet's last is always kept.
+  claim every at in 0..drafts.size {
+    if result[at] is some(next) {
+      at < next < drafts.size
+        and drafts[next].address == drafts[at].address
+        and not drafts[at].address.is_empty()
+    }
+  }
+
+  List.filled_by(drafts.size, at => {
+    at + 1 + try drafts[at + 1..].find_where(later => revises(later, drafts[at]))
+  })
+}
+
+// A fragment under the same title is likelier to be a correction or a remark than the whole poem.
+fn revises(later: Draft, earlier: Draft) -> Bool {
+  is_same_poet(later, earlier)
+    and (resembles(later, earlier)
+      or (keeps_title(later, earlier) and 2 * later.word_count >= earlier.word_count))
+}
+
+fn is_same_poet(first: Draft, second: Draft) -> Bool {
+  not first.address.is_empty() and first.address == second.address
+}
+
+// Pairs of neighboring words are compared, since unrelated poems share many single words.
+fn resembles(first: Draft, second: Draft) -> Bool {
+  longer = max(first.word_pairs.size, second.word_pairs.size)
+  longer > 0 and 2 * first.word_pairs.count(pair => second.word_pairs.has(pair)) >= longer
+}
+
+// A reply has no title of its own, but its subject may name the poem that it follows.
+fn keeps_title(later: Draft, earlier: Draft) -> Bool {
+  not earlier.title.is_empty()
+    and earlier.title
+      == if later.title.is_empty() { later.subject_title[..] } else { later.title[..] }
+}
+
+fn query_for(later: Draft, earlier: Draft) -> Query? {
+  if not resembles(later, earlier) { return :rewritten }
+  if not later.title.is_empty() and not earlier.title.is_empty() and later.title != earlier.title {
+    return :retitled
+  }
+
+  if earlier.time is none or earlier.time == later.time { :order_unknown } else { none }
+}
+
+// Says whether an earlier poem that's also kept has this one's poet, and its title or subject.
+fn has_namesake(drafts: [Draft], successors: [Size?], at: Size) -> Bool {
+  later = drafts[at]
+  for before, earlier in drafts[..at] {
+    if successors[before] is not none or not is_same_poet(later, earlier) { continue }
+    shares_subject =
+      not later.subject_title.is_empty() and later.subject_title == earlier.subject_title
+    if shares_subject or keeps_title(later, earlier) { return true }
+  }
+
+  false
+}

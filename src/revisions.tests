@@ -1,0 +1,78 @@
+import ./mail { Message, Plain }
+
+const rain = "rain on the tin roof\nall night long\nand nobody sleeps"
+const new_rain = "rain on the tin roof\nall night long\nand nobody minds"
+const snow = "snow on the quiet field\nmakes a page\nfor the fox"
+
+fn sent(day: Int?, subject: Str, text: Str, address: Str = "ana@school.example") -> Message {
+  Message {
+    address,
+    subject,
+    sent: day.map(number => Moment.epoch() + 24h * number),
+    plain: Plain { text },
+  }
+}
+
+// Returns each printed poem's message number, title and queries.
+fn kept(messages: [Message]) -> List<(Int, Text, List<Query>)> {
+  all = List.filled_by(messages.size, at => submissions.from_message(at + 1, messages[at]))
+  select(all).poems.map(poem => (poem.number, poem.shown_title(), poem.queries))
+}
+
+test "the latest by date is kept, whatever the mailbox's order" {
+  expect kept([sent(3, "RAIN v2", new_rain), sent(1, "Rain", rain)]) == [(1, "RAIN", [])]
+}
+
+test "replies keep the poem's title" {
+  expect kept([sent(1, "Rain", rain), sent(2, "Re: Rain", new_rain), sent(3, "Re: Rain", rain)])
+    == [(3, "Rain", [])]
+}
+
+test "different poems and different poets are all kept" {
+  expect kept([sent(1, "Rain", rain), sent(2, "Snow", snow)]).size == 2
+  expect kept([sent(1, "haiku", "Haiku\n\n{rain}"), sent(2, "haiku", "Haiku\n\n{snow}")]).size == 2
+  expect kept([sent(1, "Rain", rain), sent(2, "Rain", rain, "ben@school.example")]).size == 2
+  expect kept([sent(1, "Rain", rain, ""), sent(2, "Rain", rain, "")]).size == 2
+}
+
+test "a remark, a fragment or a damaged message doesn't replace a poem" {
+  first = sent(1, "Rain", rain)
+  expect kept([first, sent(2, "Re: Rain", "Did you get it?")]) == [(1, "Rain", [])]
+  expect kept([first, Message { ..sent(2, "Rain", new_rain), damage: "cut off" }])
+    == [(1, "Rain", [])]
+  expect kept([first, sent(2, "Rain", "oops\nsorry")])
+    == [(1, "Rain", []), (2, "Rain", [:both_kept])]
+}
+
+test "a replacement that's a guess is queried" {
+  first = sent(1, "Rain", rain)
+  expect kept([first, sent(2, "Rain", snow)]) == [(2, "Rain", [:rewritten])]
+  expect kept([first, sent(2, "Tin", new_rain)]) == [(2, "Tin", [:retitled])]
+  expect kept([first, sent(1, "Rain", new_rain)]) == [(2, "Rain", [:order_unknown])]
+  expect kept([first, sent(none, "Rain", new_rain)]) == [(1, "Rain", [:order_unknown])]
+}
+
+type Day = Int where -2 <= it <= 2
+data Sent { day: Day, is_ben: Bool, is_snow: Bool }
+
+test "each poet's latest of each poem is kept, and the rest are listed" (all: List<Sent>) {
+  found = List.filled_by(all.size, at => {
+    each = all[at]
+    (subject, text) = if each.is_snow { ("Snow", snow) } else { ("Rain", rain) }
+    submissions.from_message(
+      at + 1,
+      sent(each.day, subject, text, if each.is_ben { "b@x" } else { "a@x" }),
+    )
+  })
+
+  var latest = Map<(Bool, Bool), (Int, Int)>()
+  for at, each in all {
+    edit best = latest.get_or_insert((each.is_ben, each.is_snow), (each.day, at + 1))
+    if each.day >= best.0 { best = (each.day, at + 1) }
+  }
+
+  selection = select(found)
+  expect selection.poems.map(poem => poem.number).sorted()
+    == latest.values().map(best => best.1).sorted()
+  expect selection.poems.size + selection.replaced.size == all.size
+}
