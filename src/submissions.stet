@@ -9,7 +9,7 @@ import ./plain
 import ./quotes
 import ./recovery { Recovery }
 import ./subjects
-import ./words { Word }
+import ./words { Word, one_line }
 
 pub data Aside { label: Text, text: Text }
 
@@ -102,13 +102,6 @@ fn time_sent(message: Message) -> Moment? {
     (some(sent), some(received)) => min(sent, received)
     else => message.sent else message.received
   }
-}
-
-// A header may hold line breaks and control codes, which would spoil a page.
-fn one_line(text: Str) -> Text {
-  var writer = words.Writer.new()
-  writer.add(text)
-  writer.finish().map(word => word.text).join(" ")
 }
 
 fn poet_name(message: Message) -> Text {

@@ -87,3 +87,10 @@ pub fn Writer.finish(take self) -> List<Word> {
   writer.end_word()
   take writer.words
 }
+
+// A header or an option may hold line breaks and control codes, which would spoil a page.
+pub fn one_line(text: Str) -> Text {
+  var writer = Writer.new()
+  writer.add(text)
+  writer.finish().map(word => word.text).join(" ")
+}

@@ -3,4 +3,31 @@
 set -eu
 testdata=$(dirname "$0")/../testdata
 
-test "$("$PROGRAM" "$testdata/encodings.mbox")" = 'Read 3 messages.'
+# Takes an exit code, some text that the program should print, and the program's arguments.
+expect() {
+  expected_code=$1 expected_text=$2
+  shift 2
+  code=0
+  "$PROGRAM" "$@" > printed 2>&1 || code=$?
+  if [ "$code" != "$expected_code" ] || ! grep -qF -- "$expected_text" printed; then
+    echo "$*: expected $expected_code and '$expected_text', but got $code and: $(cat printed)"
+    exit 1
+  fi
+}
+
+expect 1 '1 damaged message was left out' "$testdata/encodings.mbox" out
+grep -qF '“Café”' out/booklet.txt
+expect 0 'Printed 2 poems on 3 pages' "$testdata/maildir" out
+expect 0 'Printed 2 poems on 3 pages' "$testdata/folder" out
+
+: > empty.mbox
+expect 0 'Printed 0 poems on 1 page' empty.mbox out
+
+expect 2 'no such file or folder' missing out
+expect 2 'neither an mbox file nor a message' "$testdata/folder/list.txt" out
+expect 2 '--width' empty.mbox out --width 29
+expect 3 'empty.mbox' "$testdata/folder" empty.mbox
+
+cp "$testdata/folder/1.eml" out/booklet.txt
+expect 2 'the mail would be overwritten' out/booklet.txt out
+cmp "$testdata/folder/1.eml" out/booklet.txt

@@ -1,4 +1,4 @@
 From: ana@school.example
 Subject: Unread
 
-rain
+snow
