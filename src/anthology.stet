@@ -1,5 +1,6 @@
 // Makes the anthology's files from the messages. It uses no ports.
 import ./booklet { Paper }
+import ./index
 import ./mail { Message }
 import ./phrases
 import ./revisions
@@ -18,7 +19,10 @@ pub fn compile(messages: [Message], title: Str, paper: Paper) -> Anthology {
   book = booklet.lay_out(words.one_line(title), poems, paper)
 
   Anthology {
-    documents: [Document { name: "booklet.txt", text: book.text(paper) }],
+    documents: [
+      Document { name: "booklet.txt", text: book.text(paper) },
+      Document { name: "index.txt", text: index.text(poems, book.first_pages, paper.width) },
+    ],
     summary: "Printed {poems.size.with_noun("poem", "poems")} on {book.pages.size.with_noun("page", "pages")}.",
     damaged_count: messages.count(message => message.damage is not none),
   }
