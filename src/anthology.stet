@@ -4,6 +4,7 @@ import ./index
 import ./mail { Message }
 import ./phrases
 import ./revisions
+import ./slips
 import ./submissions
 import ./words
 
@@ -18,12 +19,16 @@ pub fn compile(messages: [Message], title: Str, paper: Paper) -> Anthology {
     selection.poems.sorted_by(poem => (phrases.key(poem.poet), phrases.key(poem.shown_title())))
   book = booklet.lay_out(words.one_line(title), poems, paper)
 
+  poem_count = poems.size.with_noun("poem", "poems")
+  page_count = book.pages.size.with_noun("page", "pages")
+  slip_count = poems.count(poem => slips.is_needed(poem)).with_noun("proof slip", "proof slips")
   Anthology {
     documents: [
       Document { name: "booklet.txt", text: book.text(paper) },
       Document { name: "index.txt", text: index.text(poems, book.first_pages, paper.width) },
+      Document { name: "slips.txt", text: slips.text(poems, book.first_pages, paper.width) },
     ],
-    summary: "Printed {poems.size.with_noun("poem", "poems")} on {book.pages.size.with_noun("page", "pages")}.",
+    summary: "Printed {poem_count} on {page_count}, with {slip_count}.",
     damaged_count: messages.count(message => message.damage is not none),
   }
 }

@@ -1,0 +1,79 @@
+// Writes a proof slip for each poem that needed a guess, to be cut out and given to its poet.
+import unicode
+import unicode/wrapping
+import ./booklet { underlined }
+import ./doubts { Doubt }
+import ./folding { Width, margin }
+import ./submissions { Submission }
+import ./words { Word }
+
+// A doubt about the spacing before one word of a poem's line. Both positions count from 0.
+data Spot { line: Size, word: Size, doubt: Doubt }
+
+fn spots(poem: Submission) -> List<Spot> {
+  var found = List<Spot>()
+  for line, each in poem.lines {
+    for word, content in each.words {
+      // What comes before the first word isn't part of the poem.
+      if line == 0 and word == 0 { continue }
+      for doubt in content.doubts { found.push(Spot { line, word, doubt }) }
+    }
+  }
+
+  found
+}
+
+pub fn is_needed(poem: Submission) -> Bool {
+  not poem.queries.is_empty() or not spots(poem).is_empty()
+}
+
+// `first_pages` has the page on which each poem starts.
+pub fn text(poems: [Submission], first_pages: [Size], width: Width) -> Text {
+  require poems.size == first_pages.size
+
+  var slips = List<Text>()
+  for at, poem in poems {
+    if is_needed(poem) {
+      slips.push(slip(poem, first_pages[at], width).join("\n") + "\n")
+    }
+  }
+
+  if slips.is_empty() { return "{margin}Nothing is in doubt.\n" }
+  slips.join("\n{"- ".repeat(width / 2).trim()}\n\n")
+}
+
+fn slip(poem: Submission, page: Size, width: Width) -> List<Text> {
+  var rows = underlined("Proof slip for {poem.poet}", width)
+  rows += paragraph("{poem.shown_title()}, on page {page}, from message {poem.number}", width)
+  for query in poem.queries { rows += paragraph_after_gap(query.question, width) }
+  for spot in spots(poem) {
+    rows += paragraph_after_gap("Line {spot.line + 1}: {spot.doubt.question}", width)
+    rows += folding.rows(excerpt(poem, spot), 4, width)
+  }
+
+  rows + paragraph_after_gap("If anything is wrong, send the whole poem again.", width)
+}
+
+const excerpt_words = 4
+
+// The words on each side of the doubtful place, which is marked with two bars.
+fn excerpt(poem: Submission, spot: Spot) -> Text {
+  line = poem.lines[spot.line].words
+  before = if spot.word > 0 { line[..spot.word] } else { poem.lines[spot.line - 1].words[..] }
+  "{spelled(before.last_items(excerpt_words))} ‖ {spelled(line[spot.word..].first_items(excerpt_words))}"
+}
+
+fn spelled(part: [Word]) -> Text { part.map(word => word.text).join(" ") }
+
+fn paragraph_after_gap(content: Str, width: Width) -> List<Text> {
+  var rows = paragraph(content, width)
+  rows.insert(0, "")
+  rows
+}
+
+// These aren't a poet's lines, so only a word that's wider than the page needs a continuation mark.
+fn paragraph(content: Str, width: Width) -> List<Text> {
+  wrapped =
+    wrapping.at_spaces(content, F64(width - margin.size), part => F64(unicode.display_width(part)))
+  wrapped.flat_map(row => folding.rows(row, 0, width))
+}
