@@ -4,6 +4,7 @@ import ./index
 import ./mail { Message }
 import ./phrases
 import ./revisions
+import ./set_aside
 import ./slips
 import ./submissions
 import ./words
@@ -22,13 +23,20 @@ pub fn compile(messages: [Message], title: Str, paper: Paper) -> Anthology {
   poem_count = poems.size.with_noun("poem", "poems")
   page_count = book.pages.size.with_noun("page", "pages")
   slip_count = poems.count(poem => slips.is_needed(poem)).with_noun("proof slip", "proof slips")
+  empty_count = sent.count(each => each.lines.is_empty())
+  var summary = "Printed {poem_count} on {page_count}, with {slip_count}."
+  if empty_count > 0 {
+    summary += " No poem was taken from {empty_count.with_noun("message", "messages")}: see set-aside.txt."
+  }
+
   Anthology {
     documents: [
       Document { name: "booklet.txt", text: book.text(paper) },
       Document { name: "index.txt", text: index.text(poems, book.first_pages, paper.width) },
       Document { name: "slips.txt", text: slips.text(poems, book.first_pages, paper.width) },
+      Document { name: "set-aside.txt", text: set_aside.text(sent, selection.replaced) },
     ],
-    summary: "Printed {poem_count} on {page_count}, with {slip_count}.",
+    summary,
     damaged_count: messages.count(message => message.damage is not none),
   }
 }
