@@ -6,15 +6,21 @@ import ./phrases
 import ./revisions
 import ./set_aside
 import ./slips
-import ./submissions
+import ./submissions { Submission }
 import ./words
 
 pub data Document { name: Text, text: Text }
 
 pub data Anthology { documents: List<Document>, summary: Text, damaged_count: Size }
 
-pub fn compile(messages: [Message], title: Str, paper: Paper) -> Anthology {
-  sent = List.filled_by(messages.size, at => submissions.from_message(at + 1, messages[at]))
+pub fn compile(messages: [Message], teachers: [Text], title: Str, paper: Paper) -> Anthology {
+  var sent = List<Submission>(), damaged_count = 0
+  for at, message in messages {
+    if teachers.any(address => address.lower_ascii() == message.address.lower_ascii()) { continue }
+    sent.push(submissions.from_message(at + 1, message))
+    if message.damage is not none { damaged_count += 1 }
+  }
+
   selection = revisions.select(sent)
   poems =
     selection.poems.sorted_by(poem => (phrases.key(poem.poet), phrases.key(poem.shown_title())))
@@ -37,6 +43,6 @@ pub fn compile(messages: [Message], title: Str, paper: Paper) -> Anthology {
       Document { name: "set-aside.txt", text: set_aside.text(sent, selection.replaced) },
     ],
     summary,
-    damaged_count: messages.count(message => message.damage is not none),
+    damaged_count,
   }
 }

@@ -1,4 +1,4 @@
-// anthology MAIL OUT [--title TEXT] [--width COLUMNS] [--height ROWS]
+// anthology MAIL OUT [--teacher ADDRESS]... [--title TEXT] [--width COLUMNS] [--height ROWS]
 import cli
 import grants
 import io
@@ -12,6 +12,7 @@ import ./mail { Mail, Message }
 data Options {
   mail: cli.File,  // an mbox file, a Maildir, an .eml file or a folder of them
   out: cli.File,  // the folder to write to
+  teacher: List<Text>,  // an address whose messages aren't poems
   title: Text = "Class Poetry Anthology",  // the title on the cover
   width: Width = 64,  // columns on a page
   height: Height = 48,  // rows on a page
@@ -20,6 +21,7 @@ data Options {
 Options is cli.Cli {
   mail as "MAIL",
   out as "OUT",
+  teacher as "--teacher ADDRESS",
   title as "--title TEXT",
   width as "--width COLUMNS",
   height as "--height ROWS"
@@ -56,7 +58,7 @@ fn save(documents: [Document], out: Path, mail: Path) {
 
 fn run(options: Options) {
   messages = read_mail(options.mail)
-  made = anthology.compile(messages, options.title, Paper {
+  made = anthology.compile(messages, options.teacher, options.title, Paper {
     width: options.width,
     height: options.height,
   })

@@ -1,18 +1,13 @@
 // Takes out the spacing that a mail program added to every line of a poem.
 import ./words { Word, same_wording }
 
-// Two lines with a gap between them are too few to show a habit.
-const fewest_padded_breaks = 2
-
 // Returns the size of a break between lines, if the mail program seems to have padded them all.
 pub fn padded_break(poem: [Word]) -> Size? {
   // A wrap is never padded, so one that was kept shows nothing.
   starts = (try poem.slice(1, poem.size)).filter(
     word => word.breaks > 0 and not word.doubts.has(:wrap_kept)
   )
-  if starts.size < fewest_padded_breaks or not starts.all(word => word.suspect is :padding) {
-    return none
-  }
+  if not starts.all(word => word.suspect is :padding) { return none }
 
   starts.map(word => word.breaks).min()
 }

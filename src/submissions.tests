@@ -30,6 +30,11 @@ test "a gap after every line is closed up, and queried" {
   expect from_message(1, padded).queries == [:double_spaced]
 }
 
+test "even a couplet may have been double-spaced" {
+  expect poem(message("a\n\nb")) == "a\nb"
+  expect from_message(1, message("a\n\nb")).queries == [:double_spaced]
+}
+
 test "blank lines that the poet typed between all the lines are kept" {
   expect poem(Message { ..message("a\n\nb\n\nc"), formatted: html("a<br><br>b<br><br>c") })
     == "a\n\nb\n\nc"

@@ -2,6 +2,7 @@
 # Tests the output and exit codes of the built program, $PROGRAM. It runs in an empty folder.
 set -eu
 testdata=$(dirname "$0")/../testdata
+example=$(dirname "$0")/../example
 
 # Takes an exit code, some text that the program should print, and the program's arguments.
 expect() {
@@ -14,6 +15,10 @@ expect() {
     exit 1
   fi
 }
+
+expect 0 'Printed 3 poems on 4 pages, with 3 proof slips.' \
+  "$example/class.mbox" out --teacher lee@school.example --width 48 --height 16
+diff -r "$example/printed" out
 
 expect 1 '1 damaged message was left out' "$testdata/encodings.mbox" out
 grep -qF '“Café”' out/booklet.txt
