@@ -101,10 +101,11 @@ fn is_same_poet(first: Draft, second: Draft) -> Bool {
   not first.address.is_empty() and first.address == second.address
 }
 
-// Pairs of neighboring words are compared, since unrelated poems share many single words.
-fn resembles(first: Draft, second: Draft) -> Bool {
-  longer = max(first.word_pairs.size, second.word_pairs.size)
-  longer > 0 and 2 * first.word_pairs.count(pair => second.word_pairs.has(pair)) >= longer
+// A revision keeps half of its draft, and may grow to several times the length. Pairs of
+// neighboring words are compared, since unrelated poems share many single words.
+fn resembles(later: Draft, earlier: Draft) -> Bool {
+  common = earlier.word_pairs.count(pair => later.word_pairs.has(pair))
+  common > 0 and 2 * common >= earlier.word_pairs.size and 4 * common >= later.word_pairs.size
 }
 
 // A reply has no title of its own, but its subject may name the poem that it follows.

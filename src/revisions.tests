@@ -28,6 +28,12 @@ test "replies keep the poem's title" {
     == [(3, "Rain", [])]
 }
 
+test "a revision may add stanzas, but a poem that borrows a phrase isn't one" {
+  expect kept([sent(1, "", rain), sent(2, "", "{rain}\n\n{snow}\nand the crow")])
+    == [(2, "Untitled", [])]
+  expect kept([sent(1, "", "rain\non"), sent(2, "", rain)]).size == 2
+}
+
 test "different poems and different poets are all kept" {
   expect kept([sent(1, "Rain", rain), sent(2, "Snow", snow)]).size == 2
   expect kept([sent(1, "haiku", "Haiku\n\n{rain}"), sent(2, "haiku", "Haiku\n\n{snow}")]).size == 2

@@ -16,7 +16,7 @@ expect() {
   fi
 }
 
-expect 0 'Printed 3 poems on 4 pages, with 3 proof slips.' \
+expect 0 'Printed 3 poems on 4 pages, with 2 proof slips.' \
   "$example/class.mbox" out --teacher lee@school.example --width 48 --height 16
 diff -r "$example/printed" out
 

@@ -1,15 +1,3 @@
-  Proof slip for Ana Ruiz
-  ───────────────────────
-  Tin Roof, on page 2, from message 3
-
-  This replaced a poem with the same title but
-  mostly different words, which was set aside.
-
-  If anything is wrong, send the whole poem
-  again.
-
-- - - - - - - - - - - - - - - - - - - - - - - -
-
   Proof slip for Ben Okafor
   ─────────────────────────
   Dear Moon, on page 3, from message 4
