@@ -15,6 +15,16 @@ ENVELOPE = re.compile(rb"From \S+ .*\d:\d\d.* \d{4}")
 HEADER = re.compile(rb"[!-9;-~]+:")
 ESCAPED_FROM = re.compile(rb"^>(>*From )", re.MULTILINE)
 
+# Mail programs name a standard character set when they mean Windows's, which has more in it.
+SUPERSETS = {
+    "iso-8859-1": "cp1252",
+    "latin1": "cp1252",
+    "gb2312": "gb18030",
+    "shift_jis": "cp932",
+    "euc-kr": "cp949",
+    "ks_c_5601-1987": "cp949",
+}
+
 
 def messages(path):
     return [decode_message(raw) for raw in raw_messages(Path(path))]
@@ -70,21 +80,29 @@ def valid(text):
     return decode_text(text.encode("utf-8", "surrogateescape"), None)[0]
 
 
-def addresses(message, name):
-    return [each for each in getattr(message[name], "addresses", ()) if each.domain]
+def decode_words(header):
+    return valid(str(email.policy.default.header_factory("subject", header)))
+
+
+def addresses(header):
+    """Unlike the policy's own parser, getaddresses doesn't raise on a malformed header."""
+    return [(decode_words(name), address) for name, address in email.utils.getaddresses([header]) if "@" in address]
 
 
 def read_headers(message):
-    raw = [(name.lower(), str(value)) for name, value in message.raw_items()]
+    headers = {}
+    for name, value in message.raw_items():
+        headers.setdefault(name.lower(), valid(re.sub(r"[\r\n]", "", value)))
+
     fields = dict(
-        recipient_names=[valid(each.display_name) for each in addresses(message, "to")],
-        subject=valid(str(message.get("subject", ""))),
-        sent=parse_date(next((value for name, value in raw if name == "date"), "")),
-        received=parse_date(next((value for name, value in raw if name == "received"), "").rpartition(";")[2]),
-        is_reply=any(name == "in-reply-to" for name, _ in raw),
+        recipient_names=[name for name, _ in addresses(headers.get("to", ""))],
+        subject=decode_words(headers.get("subject", "")),
+        sent=parse_date(headers.get("date", "")),
+        received=parse_date(headers.get("received", "").rpartition(";")[2]),
+        is_reply="in-reply-to" in headers,
     )
-    for sender in addresses(message, "from")[:1]:
-        fields.update(name=valid(sender.display_name), address=valid(sender.addr_spec))
+    for name, address in addresses(headers.get("from", ""))[:1]:
+        fields.update(name=name, address=address)
     return fields
 
 
@@ -137,9 +155,7 @@ def read_body(message):
 
 def decode_text(data, charset):
     """Returns the text, and whether its character set had to be guessed."""
-    # Mail programs say Latin-1 when they mean Windows-1252, which adds curly quotes and dashes.
-    declared = "cp1252" if charset in ("iso-8859-1", "latin1", "latin-1") else charset
-    for encoding in filter(None, (declared, "utf-8")):
+    for encoding in filter(None, (SUPERSETS.get(charset, charset), "utf-8")):
         try:
             text = data.decode(encoding)
             text.encode("utf-8")  # Some encodings can produce a lone surrogate.

@@ -49,3 +49,14 @@ test "a folder of messages, a single message and a Maildir are read" {
 test "a file that isn't mail is refused" {
   expect Mail.messages(grants.readable("testdata/folder/list.txt")) is :failed(_)
 }
+
+test "malformed headers and an understated character set don't cost a poem" {
+  expect opened(grants.readable("testdata/careless.eml")) == [
+    Message {
+      name: "Zoë Park",
+      address: "zoe@school.example",
+      subject: "Café",
+      plain: Plain { text: "镕雨" },
+    },
+  ]
+}
