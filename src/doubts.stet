@@ -15,8 +15,8 @@ pub table Doubt | question: Str {
 pub table Query     | question: Str {
   versions_differ   | "The plain and formatted versions have different words. The formatted one was printed, and the plain one was set aside."
   breaks_from_plain | "The formatted version runs the lines together, so the plain version's breaks were used."
-  start_unclear     | "It isn't clear where the greeting ends and the poem begins. See what was set aside."
-  end_unclear       | "It isn't clear where the poem ends and the sign-off begins. See what was set aside."
+  start_unclear     | "It isn't clear where the greeting ends and the poem begins. Check the first lines."
+  end_unclear       | "It isn't clear where the poem ends and the sign-off begins. Check the last lines."
   title_guessed     | "The first line stood alone, so it was taken as the title."
   title_repeated    | "The first line is the same as the title. It was kept as a line of the poem."
   double_spaced     | "Every line had a gap after it. That looks like the mail program, so they were closed up."

@@ -26,8 +26,24 @@ pub fn Letter.queries(self) -> List<Query> {
     if touches or is_lone_sentence { queries.push(:start_unclear) }
   }
 
-  if @closing.first() is some(below) and not below.follows_gap() { queries.push(:end_unclear) }
+  if is_lone_note(@opening, @closing) { queries.push_unique(:start_unclear) }
+
+  touches_closing = @closing.first() is some(below) and not below.follows_gap()
+  may_keep_sign_off = @poem.last_items(2)
+    .any(line => line.follows_gap() and after(line.text(), sign_offs) is some([]))
+  if touches_closing or may_keep_sign_off or is_lone_note(@closing, @opening) {
+    queries.push(:end_unclear)
+  }
+
   queries
+}
+
+// With no other sign of a letter, a note that isn't a sentence may be a line about poetry.
+fn is_lone_note(edge: [Line], other_edge: [Line]) -> Bool {
+  other_edge.is_empty()
+    and edge is [line]
+    and is_note(line.text())
+    and not ends_sentence(line.text())
 }
 
 fn ends_stanza(all: [Line], at: Size) -> Bool { all.get(at + 1)?.follows_gap() else true }

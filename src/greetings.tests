@@ -43,13 +43,23 @@ test "a letter to the teacher may be signed with a nickname, or with no name" {
 
 test "a poem that's written as a letter is left whole" {
   poem = each(
-    "Dear Moon,\n\n{verses}\n\nSincerely,\nThe Sea",
-    "Hello darkness\n{verses}\n\nlove",
+    "Dear Moon,\n\n{verses}",
+    "Hello darkness\n{verses}\nlove",
     "Miss you,\n{verses}\n\nP.S. the plums are gone",
     "here is my poem\n{verses}\nAna",
     "{verses}\n\nSent from my heart",
   )
   expect found(poem) == (poem, [])
+}
+
+test "a sign-off that may be the poem's own is kept, and queried" {
+  poem = each("Dear Moon,\n\n{verses}\n\nSincerely,\nThe Sea", "Hello darkness\n{verses}\n\nlove")
+  expect found(poem) == (poem, [:end_unclear])
+}
+
+test "a note that may be a line of the poem is queried" {
+  expect found("this is my poem\n\n{verses}") == (verses, [:start_unclear])
+  expect found("{verses}\n\nplease, let this poem end") == (verses, [:end_unclear])
 }
 
 test "sentences between a greeting and the title are a note" {

@@ -2,6 +2,9 @@
   ─────────────────────────
   Dear Moon, on page 3, from message 4
 
+  It isn't clear where the poem ends and the
+  sign-off begins. Check the last lines.
+
   The first line stood alone, so it was taken as
   the title.
 
