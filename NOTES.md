@@ -17,3 +17,43 @@
 5. A stanza that fits on one page is never split across two.
 6. No line runs off the page, and a break that the page forced never looks like one of mine.
 7. The index sends me to the page where my poem starts.
+
+## Other rules
+**Spacing**
+- The formatted version supplies the words, and wins a disagreement about a break or a gap, unless
+  it has lost most of the breaks or has a paragraph margin after most lines.
+- With only a plain version, a break may be a wrap if the next word would have passed column 68, and
+  no row is wider than 80. It's joined unless a capital follows, or a neighboring row shows that the
+  word would have fitted.
+- If every line of a poem has a gap after it, the smallest gaps are closed, unless the formatted
+  version shows that they were typed.
+- A gap between stanzas is printed as one blank line, however many were sent.
+- A tab is four columns, and so is one step of a mail program's indent. An indent that all the lines
+  share is removed. Centering, bold and italics aren't kept.
+- Control codes and zero-width spaces are dropped. A list's items get a number or a bullet.
+
+**What's a poem**
+- A line is a greeting or a sign-off only if it speaks to the teacher, names the poet or the class,
+  talks about sending a poem or is a phone's footer. So "Dear Moon," stays in its poem.
+- Lines that begin with ">" are a quotation only in a reply, or below a line that says who wrote them.
+- A forwarded message counts as quoted mail. Attachments are listed, and never opened.
+- In a reply, a short line or two short sentences with no title aren't a poem.
+- A damaged message is never printed, and never replaces a poem.
+- The title is the poem's own heading, or else the subject without labels such as "Poem:", or else
+  "Untitled". A reply's subject isn't used, and a revision with no title keeps its draft's.
+- The poet's name is the byline, or the sender's name if there's no byline or it's only part of that.
+
+**Revisions**
+- A later poem from the same address replaces one if it keeps half of its pairs of neighboring words,
+  and those are a quarter of its own. It also does if it has the same title and is half as long or more.
+- A message's time is its date, or when it arrived if that's earlier. One with neither is the oldest.
+  A tie goes to the later one in the mailbox.
+- Messages with no sender never replace each other.
+
+**The booklet**
+- Poems are in order of the poet's name as it's written, and then of title. Each starts a new page.
+- The last two rows of a page are its footer, which says whether a stanza continues. A stanza fits
+  on a page if its rows, once folded, fit above that. So a heading may be left alone on its page.
+- A line that has to be folded keeps at most half the page as its indent. A word that's wider than
+  the page is cut with no hyphen.
+- Each of the four files is replaced whole, but one at a time. After a failed run, run it again.
