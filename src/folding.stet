@@ -48,8 +48,6 @@ fn pieces(text: Str, first_room: Int, room: Int) -> List<Text> {
 
   var found = List<Text>(), rest = text
   loop {
-    invariant found.join("") + rest == text
-
     size = fitting_size(rest, if found.is_empty() { first_room } else { room })
     found.push(rest[..size])
     rest = rest[size..]

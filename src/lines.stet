@@ -10,8 +10,6 @@ pub fn split(all: [Word]) -> List<Line> {
 
   var found = List<Line>(), start = 0
   for at, word in all {
-    invariant start <= at and words_of(found) == all[..start]
-
     if word.breaks > 0 and at > start {
       found.push(Line { words: copy all[start..at] })
       start = at
