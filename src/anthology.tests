@@ -50,6 +50,74 @@ test "the teacher's own messages are skipped" {
     == "Printed 0 poems on 1 page, with 0 proof slips."
 }
 
+// Each poem's title and lines, if it has a page to itself.
+fn Anthology.poems(self) -> List<(Text, Text)> {
+  @file("booklet.txt").split('\x0c').list()[1..].map(page => {
+    rows = page.lines().map(row => row.trim_prefix("  "))
+    (copy rows[0], rows[4..rows.size - 1].join("\n").trim_end())
+  })
+}
+
+// The slips' wording, however it's wrapped.
+fn Anthology.slips(self) -> Text { words.one_line(@file("slips.txt")) }
+
+fn Anthology.sets_aside(self, text: Str) -> Bool {
+  @file("set-aside.txt").contains(text.lines().map(row => "    | {row}".trim_end() + "\n").join(""))
+}
+
+const rain = "the rain comes knocking\nlike it lives here\n    and i let it"
+const snow = "snow on the bus stop\nnobody speaks at all\none dog barks at it"
+
+const chat =
+  "Thanks for the comments on it.\nI think I want to keep it the way it is.\nSee you on Monday."
+
+const one_remark = "Printed 1 poem on 2 pages, with 1 proof slip. No poem was taken from 1 message: see set-aside.txt."
+
+test "a chatty reply is set aside, and the poem that it follows gets a slip" {
+  messages = [from_ana(1, "Poem: Rain", rain), from_ana(2, "Re: Poem: Rain", chat)]
+  made = compile(messages, [], "Poems", paper)
+  expect made.poems() == [("Rain", rain)]
+  expect made.summary == one_remark and made.sets_aside(chat)
+  expect made.slips().contains("Message 2 was taken as a remark")
+  expect made.slips().contains("A new poem or a complete rewrite needs its title at the top")
+}
+
+test "a reply follows a poem whose subject gave no title" {
+  answer = "yes thats right\nthe break after knocking is mine\ni checked it again"
+  messages = [from_ana(1, "my poem", "Tin Roof\n\n{rain}"), from_ana(2, "Re: my poem", answer)]
+  made = compile(messages, [], "Poems", paper)
+  expect made.poems() == [("Tin Roof", rain)]
+  expect made.summary == one_remark and made.sets_aside(answer)
+}
+
+test "the slip about a remark goes to the poem's latest revision" {
+  messages = [
+    from_ana(1, "Poem: Rain", rain),
+    from_ana(2, "Re: Poem: Rain", chat),
+    from_ana(3, "Re: Poem: Rain", "{rain} in"),
+  ]
+  made = compile(messages, [], "Poems", paper)
+  expect made.poems() == [("Rain", "{rain} in")]
+  expect made.summary == one_remark and made.sets_aside(chat)
+  expect made.slips().contains("from message 3 Message 2 was taken as a remark")
+}
+
+test "a rewrite with its title, and a reply to the call for poems, are poems" {
+  song = "my sister hums a song\nwhile drying every plate\nand the kitchen listens"
+  messages = [
+    from_ana(1, "Poem: Rain", rain),
+    from_ana(2, "Re: Poem: Rain", "Rain\n\n{snow}"),
+    Message {
+      ..from_ana(2, "Re: Winter anthology", song),
+      name: "Ben Okafor",
+      address: "ben@school.example",
+    },
+  ]
+  made = compile(messages, [], "Poems", paper)
+  expect made.poems() == [("Rain", snow), ("Untitled", song)]
+  expect made.summary == "Printed 2 poems on 3 pages, with 1 proof slip."
+}
+
 table Phrase | text: Str {
   short      | "Teh rain,"
   shouted    | "AND—why?!"
