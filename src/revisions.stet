@@ -41,6 +41,7 @@ type Draft {
   time: Moment?,
   title: Text,
   subject_title: Text,
+  is_untitled_reply: Bool,
   word_count: Size,
   word_pairs: Set<Text>,
 }
@@ -54,6 +55,7 @@ fn Draft.of(poem: Submission) -> Draft {
     time: poem.time,
     title: title_key(poem.title else ""),
     subject_title: title_key(poem.subject_title),
+    is_untitled_reply: poem.is_reply and poem.title is none,
     word_count: keys.size,
     word_pairs,
   }
@@ -82,6 +84,14 @@ fn find_successors(drafts: [Draft]) -> List<Size?> {
       at < next < drafts.size
         and drafts[next].address == drafts[at].address
         and not drafts[at].address.is_empty()
+    }
+  }
+
+  // A reply with no title of its own never displaces a poem unless it keeps half of its wording.
+  claim every at in 0..drafts.size {
+    if result[at] is some(next) and drafts[next].is_untitled_reply {
+      2 * drafts[at].word_pairs.count(pair => drafts[next].word_pairs.has(pair))
+        >= drafts[at].word_pairs.size
     }
   }
 

@@ -19,6 +19,7 @@ pub data Submission {
   poet: Text,
   subject: Text,
   subject_title: Text,
+  is_reply: Bool,
   time: Moment?,
   title: Text?,
   lines: List<Line>,  // This is empty if the message has no poem.
@@ -74,6 +75,7 @@ pub fn from_message(number: Size, message: Message) -> Submission {
     poet: fuller_name(name, found.heading.byline),
     subject: one_line(message.subject),
     subject_title: subject.title,
+    is_reply,
     time: time_sent(message),
     title: found.heading.title else fallback_title,
     lines: if has_poem { found.poem } else { [] },
