@@ -7,6 +7,11 @@
   address, and have the same title or mostly the same words.
 - **Can a message hold several poems?** It's taken to hold one, since a heading inside a poem looks
   just like a second title.
+- **Which poem gets the slip when a remark follows several?** The ticket speaks of one. Each of them
+  gets it.
+- **What's a reply's "title of its own"?** Any heading that would be printed as its title, even a
+  guessed one. So chat that opens with a lone "Thank You!" is printed, with a slip. A lowercase
+  title under a subject that gives another needs "Title:" before it.
 
 ## Rules that must always hold
 1. My poem's spelling, capitals and punctuation are printed as I sent them.
@@ -17,6 +22,7 @@
 5. A stanza that fits on one page is never split across two.
 6. No line runs off the page, and a break that the page forced never looks like one of mine.
 7. The index sends me to the page where my poem starts.
+8. A reply with no title of its own never displaces a poem whose words it doesn't keep.
 
 ## Other rules
 **Spacing**
@@ -46,6 +52,9 @@
 **Revisions**
 - A later poem from the same address replaces one if it keeps half of its pairs of neighboring words,
   and those are a quarter of its own. It also does if it has the same title and is half as long or more.
+  A reply has to have that title above its lines, and not just in its subject.
+- A reply's subject is matched to a thread whatever its capitals, and however many times either says
+  "Re:" or "Fwd:". Titles such as "Untitled" and "Haiku" match nothing.
 - A message's time is its date, or when it arrived if that's earlier. One with neither is the oldest.
   A tie goes to the later one in the mailbox.
 - Messages with no sender never replace each other.

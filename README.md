@@ -16,7 +16,7 @@ the folder for these four files. [example/printed](example/printed) has the ones
 | booklet.txt | A cover and the poems, with a form feed between pages. A row that starts with ↳ continues the line above it. |
 | index.txt | The poems by poet, by title and by first line |
 | slips.txt | A proof slip for each poem that needed a guess. ‖ marks a doubtful break. |
-| set-aside.txt | Greetings, quoted mail, replaced drafts and messages with no poem |
+| set-aside.txt | Greetings, remarks, quoted mail, replaced drafts and messages with no poem |
 
 | Option | |
 |-|-|
@@ -31,6 +31,19 @@ Python's mailbox, email and html.parser modules decode the messages (src/mail.py
 can't write files or reach the network. Every decision is made in Stet, starting in
 src/anthology.stet. NOTES.md has the rules.
 
+## Chat and poetry
+Nothing can always tell chat from verse, so it goes by these rules.
+
+**Replies.** A reply *follows* a poem if it comes later from the same address, and its subject either
+gives that poem's title, or is "Re:" and the subject of a message that held the poem and wasn't itself
+a reply. Such a reply is a *remark*, unless it has a title of its own above its lines, or keeps enough
+of the words of one of that sender's earlier poems to be a revision. A remark is listed in
+set-aside.txt, and replaces nothing. The poem that it follows, or that poem's latest revision, gets a
+slip with the remark's message number. A reply of a line or two is left out with no slip.
+
+So a new poem or a complete rewrite in such a reply needs its title at the top. A reply to the
+teacher's call for poems is still a poem, and chat in that thread or any other can still be printed.
+
 ## What's proved
 - Once a message has been read into words, recovering its poem changes only spacing. Every word of
   the version that's used ends up in the greeting, the heading, the poem or the sign-off, unchanged
@@ -43,14 +56,19 @@ src/anthology.stet. NOTES.md has the rules.
 - The page number that's recorded for a poem is where its pages start in the booklet.
 - Of the drafts in order of time, one is only replaced by a later one from the same address, and is
   only kept if no later one counts as its revision.
+- A reply in which no title was found only replaces a draft if it keeps at least half of that draft's
+  pairs of neighboring words. Finding the title and listing the pairs are only tested.
 
 ## What's only tested
 Decoding the mail, reading it into words and writing the final text are only tested. So are the
 width of the rows, putting drafts in order, and every guess: what's a wrap, a gap, a greeting, a
-title or a revision. The guesses rest on English phrases and on mail programs' habits, so read
-slips.txt and set-aside.txt before you print.
+title, a remark or a revision. The guesses rest on English phrases and on mail programs' habits, so
+read slips.txt and set-aside.txt before you print.
 
 The tests send generated poems through models of six mail programs, and expect each poem back as it
 was typed. For the two programs that destroy the evidence, they accept a slip. The models and the
 example were written by hand, and aren't real mail. test/large.py runs the built program on 1,000
 messages, and reads every poem back from the booklet.
+
+Generated correspondence is compared with a model of the rules for replies and revisions, which says
+what's printed, what's set aside and which slips name each remark.

@@ -22,6 +22,10 @@ pub fn compile(messages: [Message], teachers: [Text], title: Str, paper: Paper) 
   }
 
   selection = revisions.select(sent)
+  for edit each in sent {
+    if selection.remarks.has(each.number) { each.set_poem_aside() }
+  }
+
   poems =
     selection.poems.sorted_by(poem => (phrases.key(poem.poet), phrases.key(poem.shown_title())))
   book = booklet.lay_out(words.one_line(title), poems, paper)

@@ -118,6 +118,27 @@ test "a rewrite with its title, and a reply to the call for poems, are poems" {
   expect made.summary == "Printed 2 poems on 3 pages, with 1 proof slip."
 }
 
+test "a remark's whole text is listed in order" {
+  reply = "Hi Ms. Lee,\n\nby Ana\n{chat}\n\nThanks,\nAna\n\n> Lovely!"
+  made = compile([from_ana(1, "Rain", rain), from_ana(2, "Re: Rain", reply)], [], "Poems", paper)
+  expect made.file("set-aside.txt").lines() == [
+    "Message 2, from Ana Ruiz <ana@school.example>: Re: Rain",
+    "  No poem was taken from this message.",
+    "  Greeting:",
+    "    | Hi Ms. Lee,",
+    "  Text:",
+    "    | by Ana",
+    "    | Thanks for the comments on it.",
+    "    | I think I want to keep it the way it is.",
+    "    | See you on Monday.",
+    "  Sign-off:",
+    "    | Thanks,",
+    "    | Ana",
+    "  Quotation or signature:",
+    "    | > Lovely!",
+  ]
+}
+
 table Topic | subject: Str | title: Str {
   labeled   | "Poem: Rain" | "Rain"
   rain      | "Rain"       | "Rain"

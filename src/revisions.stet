@@ -1,18 +1,42 @@
-// Keeps each poem's latest revision.
+// Keeps each poem's latest revision, and tells a revision from a remark.
 import ./doubts { Query }
 import ./phrases
 import ./submissions { Submission }
 
 pub data Replaced { submission: Submission, by_message: Size }
-pub data Selection { poems: List<Submission>, replaced: List<Replaced> }
+
+// `remarks` has the numbers of the messages that turned out not to be poems.
+pub data Selection { poems: List<Submission>, replaced: List<Replaced>, remarks: Set<Size> }
+
+type Remark { number: Size, reply: Draft, drafts_before: Size }
 
 pub fn select(sent: [Submission]) -> Selection {
-  var poems = sent.filter(each => not each.lines.is_empty()).sorted_by(each => order(each))
-  drafts = poems.map(poem => Draft.of(poem))
+  var poems = List<Submission>(), drafts = List<Draft>(), remarks = List<Remark>()
+  for each in sent.filter(each => not each.lines.is_empty()).sorted_by(each => order(each)) {
+    draft = Draft.of(each)
+    if is_remark(draft, drafts) {
+      remarks.push(Remark { number: each.number, reply: draft, drafts_before: drafts.size })
+    } else {
+      poems.push(each)
+      drafts.push(draft)
+    }
+  }
+
   successors = find_successors(drafts)
+  latest = latest_revisions(successors)
+  for remark in remarks {
+    for at, draft in drafts[..remark.drafts_before] {
+      if follows(remark.reply, draft) { poems[latest[at]].remarks.add(remark.number) }
+    }
+  }
 
   // Drafts come before their revisions, so a title is handed down a whole chain of replies.
-  var selection = Selection { poems: [], replaced: [] }
+  var selection = Selection {
+    poems: [],
+    replaced: [],
+    remarks: Set.of(remarks.map(remark => remark.number)),
+  }
+
   for at, successor in successors {
     if successor is some(next) {
       poems[next].title = poems[next].title else poems[at].title
@@ -41,6 +65,8 @@ type Draft {
   time: Moment?,
   title: Text,
   subject_title: Text,
+  thread: Text?,
+  is_reply: Bool,
   is_untitled_reply: Bool,
   word_count: Size,
   word_pairs: Set<Text>,
@@ -55,6 +81,8 @@ fn Draft.of(poem: Submission) -> Draft {
     time: poem.time,
     title: title_key(poem.title else ""),
     subject_title: title_key(poem.subject_title),
+    thread: poem.thread,
+    is_reply: poem.is_reply,
     is_untitled_reply: poem.is_reply and poem.title is none,
     word_count: keys.size,
     word_pairs,
@@ -65,6 +93,20 @@ fn Draft.of(poem: Submission) -> Draft {
 fn title_key(title: Str) -> Text {
   key = phrases.key(title)
   if key is "untitled" | "poem" | "haiku" | "sonnet" | "limerick" { "" } else { key }
+}
+
+// `earlier` has all the poems that came before, even those that have been replaced since.
+fn is_remark(reply: Draft, earlier: [Draft]) -> Bool {
+  reply.is_untitled_reply
+    and earlier.any(poem => follows(reply, poem))
+    and not earlier.any(poem => is_same_poet(reply, poem) and resembles(reply, poem))
+}
+
+// A poem that was itself a reply has the teacher's subject, which the poet's next poem may have
+// too.
+fn follows(reply: Draft, poem: Draft) -> Bool {
+  is_same_poet(reply, poem)
+    and (keeps_title(reply, poem) or (not poem.is_reply and reply.thread == poem.thread))
 }
 
 // Returns the position of the draft that replaces each one, if any does. They're in order of time.
@@ -90,8 +132,7 @@ fn find_successors(drafts: [Draft]) -> List<Size?> {
   // A reply with no title of its own never displaces a poem unless it keeps half of its wording.
   claim every at in 0..drafts.size {
     if result[at] is some(next) and drafts[next].is_untitled_reply {
-      2 * drafts[at].word_pairs.count(pair => drafts[next].word_pairs.has(pair))
-        >= drafts[at].word_pairs.size
+      keeps_half(drafts[next], drafts[at])
     }
   }
 
@@ -100,11 +141,28 @@ fn find_successors(drafts: [Draft]) -> List<Size?> {
   })
 }
 
+spec fn keeps_half(later: Draft, earlier: Draft) -> Bool {
+  2 * earlier.word_pairs.count(pair => later.word_pairs.has(pair)) >= earlier.word_pairs.size
+}
+
+// Returns the position of each draft's latest revision, which is its own if it's kept.
+fn latest_revisions(successors: [Size?]) -> List<Size> {
+  var latest: List<Size> = List.filled_by(successors.size, at => at)
+  for at, successor in reverse successors {
+    if successor is some(next) { latest[at] = latest[next] }
+  }
+
+  latest
+}
+
 // A fragment under the same title is likelier to be a correction or a remark than the whole poem.
+// A reply's subject names a poem whatever the reply says, so it doesn't make that a rewrite.
 fn revises(later: Draft, earlier: Draft) -> Bool {
   is_same_poet(later, earlier)
     and (resembles(later, earlier)
-      or (keeps_title(later, earlier) and 2 * later.word_count >= earlier.word_count))
+      or (not later.is_untitled_reply
+        and keeps_title(later, earlier)
+        and 2 * later.word_count >= earlier.word_count))
 }
 
 fn is_same_poet(first: Draft, second: Draft) -> Bool {
@@ -114,6 +172,8 @@ fn is_same_poet(first: Draft, second: Draft) -> Bool {
 // A revision keeps half of its draft, and may grow to several times the length. Pairs of
 // neighboring words are compared, since unrelated poems share many single words.
 fn resembles(later: Draft, earlier: Draft) -> Bool {
+  claim if result { keeps_half(later, earlier) }
+
   common = earlier.word_pairs.count(pair => later.word_pairs.has(pair))
   common > 0 and 2 * common >= earlier.word_pairs.size and 4 * common >= later.word_pairs.size
 }

@@ -58,6 +58,52 @@ test "a replacement that's a guess is queried" {
   expect kept([first, sent(none, "Rain", new_rain)]) == [(1, "Rain", [:order_unknown])]
 }
 
+// Says whether an untitled reply with new words is a remark on the poem.
+fn is_remark_on(poem: Message, reply: Message) -> Bool {
+  select([submissions.from_message(1, poem), submissions.from_message(2, reply)]).remarks.has(2)
+}
+
+test "a reply follows a poem by its title or by its thread" {
+  (subject, reply) = each(
+    ("my poem", "Re: tin roof!"),
+    ("my poem", "RE: Re: My  Poem"),
+    ("Fwd: my poem", "Re: my poem"),
+    ("", "Re:"),
+    ("Re: Winter anthology", "Re: Tin Roof"),
+  )
+  expect is_remark_on(sent(1, subject, "Tin Roof\n\n{rain}"), sent(2, reply, snow))
+}
+
+test "a reply in another thread, or to the call for poems, follows nothing" {
+  (subject, reply) = each(
+    ("my poem", "Re: my other poem"),
+    ("🌧", "Re: ❄"),
+    ("Re: Winter anthology", "Re: Winter anthology"),
+  )
+  expect not is_remark_on(sent(1, subject, "Tin Roof\n\n{rain}"), sent(2, reply, snow))
+}
+
+test "a reply with no Re: follows a poem only by its title" {
+  poem = sent(1, "my poem", "Tin Roof\n\n{rain}")
+  expect is_remark_on(poem, Message { ..sent(2, "Tin Roof", snow), is_reply: true })
+  expect not is_remark_on(poem, Message { ..sent(2, "my poem", snow), is_reply: true })
+}
+
+test "a reply with no date or no sender follows nothing" {
+  expect not is_remark_on(sent(1, "Rain", rain), sent(none, "Re: Rain", snow))
+  expect not is_remark_on(sent(1, "Rain", rain, ""), sent(2, "Re: Rain", snow, ""))
+}
+
+test "any heading is a title of its own" {
+  title = each("Snow\n", "Untitled\n", "Title: snow")
+  expect not is_remark_on(sent(1, "Rain", rain), sent(2, "Re: Rain", "{title}\n{snow}"))
+}
+
+test "a revision in another poem's thread replaces only the poem whose words it keeps" {
+  expect kept([sent(1, "Rain", rain), sent(2, "Snow", snow), sent(3, "Re: Snow", new_rain)])
+    == [(2, "Snow", []), (3, "Rain", [:both_kept])]
+}
+
 type Day = Int where -2 <= it <= 2
 data Sent { day: Day, is_ben: Bool, is_snow: Bool }
 

@@ -24,7 +24,7 @@ fn spots(poem: Submission) -> List<Spot> {
 }
 
 pub fn is_needed(poem: Submission) -> Bool {
-  not poem.queries.is_empty() or not spots(poem).is_empty()
+  not poem.queries.is_empty() or not poem.remarks.is_empty() or not spots(poem).is_empty()
 }
 
 // `first_pages` has the page on which each poem starts.
@@ -46,12 +46,17 @@ fn slip(poem: Submission, page: Size, width: Width) -> List<Text> {
   var rows = underlined("Proof slip for {poem.poet}", width)
   rows += paragraph("{poem.shown_title()}, on page {page}, from message {poem.number}", width)
   for query in poem.queries { rows += paragraph_after_gap(query.question, width) }
+  for number in poem.remarks { rows += paragraph_after_gap(remark_notice(number), width) }
   for spot in spots(poem) {
     rows += paragraph_after_gap("Line {spot.line + 1}: {spot.doubt.question}", width)
     rows += folding.rows(excerpt(poem, spot), 4, width)
   }
 
   rows + paragraph_after_gap("If anything is wrong, send the whole poem again.", width)
+}
+
+fn remark_notice(number: Size) -> Text {
+  "Message {number} was taken as a remark, and wasn't printed. A new poem or a complete rewrite needs its title at the top."
 }
 
 const excerpt_words = 4

@@ -2,8 +2,11 @@
 import unicode
 import ./phrases { is_name, key, keys }
 
-// The title is empty if the subject only says that there's a poem.
-pub data Subject { title: Text, is_reply: Bool }
+pub data Subject {
+  title: Text,  // This is empty if the subject only says that there's a poem.
+  is_reply: Bool,
+  thread: Text,  // The whole subject after any "Re:" or "Fwd:", in lower case.
+}
 
 pub fn parse(subject: Str, poet: Str) -> Subject {
   var rest = unicode.words(subject), is_reply = false
@@ -12,13 +15,14 @@ pub fn parse(subject: Str, poet: Str) -> Subject {
     rest.remove(0)
   }
 
+  thread = unicode.lower(rest.join(" "))
   parts = split_parts(rest)
   first = parts.find_where(part => not is_label(part, poet))
-    else return Subject { title: "", is_reply }
+    else return Subject { title: "", is_reply, thread }
   last = parts.find_last_where(part => not is_label(part, poet)) else first
   var title = parts[first..last + 1].join(" ")
   if last + 1 < parts.size { title = title.trim_suffix(":").trim_suffix(",") }
-  Subject { title: unquoted(title), is_reply }
+  Subject { title: unquoted(title), is_reply, thread }
 }
 
 // Splits the subject wherever a title could begin or end.

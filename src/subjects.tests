@@ -31,7 +31,7 @@ test "a subject may give no title" {
     == ""
 }
 
-expect parse("RE: Re: Rain", "") == Subject { title: "Rain", is_reply: true }
+expect parse("RE: Re: Rain", "") == Subject { title: "Rain", is_reply: true, thread: "rain" }
 
 test "a title is a run of the subject's own text" (subject: Text) {
   expect unicode.words(subject).join(" ").contains(title(subject))

@@ -20,14 +20,27 @@ pub data Submission {
   subject: Text,
   subject_title: Text,
   is_reply: Bool,
+  thread: Text?,  // The subject that it starts or answers. A reply with no "Re:" has none.
   time: Moment?,
   title: Text?,
+  heading_words: List<Word>,
   lines: List<Line>,  // This is empty if the message has no poem.
   queries: List<Query>,
+  remarks: Set<Size> = Set(),  // The numbers of the messages that were remarks on this poem.
   asides: List<Aside>,
 }
 
 pub fn Submission.shown_title(self) -> Str { @title else "Untitled" }
+
+const damage_label = "Damaged"
+const greeting_label = "Greeting"
+
+// Sets the heading and the lines aside too, in their place below the greeting.
+pub fn Submission.set_poem_aside(edit self) {
+  found = replace(edit @heading_words, []) + lines.join(replace(edit @lines, []))
+  at = @asides.count(each => each.label == damage_label or each.label == greeting_label)
+  if not found.is_empty() { @asides.insert(at, aside("Text", found)) }
+}
 
 pub fn from_message(number: Size, message: Message) -> Submission {
   name = poet_name(message)
@@ -42,13 +55,9 @@ pub fn from_message(number: Size, message: Message) -> Submission {
   }
 
   found = recovery.recover(rich.own, bare.own, envelope)
-
-  // A message that was cut off mustn't be printed, or replace a whole poem.
-  has_poem = message.damage is none and not (is_reply and is_remark(found))
   asides = [
-    Aside { label: "Damaged", text: one_line(message.damage else "") },
-    aside("Greeting", found.opening),
-    aside("Text", if has_poem { [] } else { found.heading_words + lines.join(found.poem) }),
+    Aside { label: damage_label, text: one_line(message.damage else "") },
+    aside(greeting_label, found.opening),
     aside("Sign-off", found.closing),
     aside(
       "Quotation or signature",
@@ -63,35 +72,44 @@ pub fn from_message(number: Size, message: Message) -> Submission {
   ]
 
   var queries = found.queries
-  if is_remark(found) { queries.push(:may_be_note) }
+  if is_short_note(found) { queries.push(:may_be_note) }
   if message.is_charset_guessed { queries.push(:charset_guessed) }
   if not message.attachments.is_empty() { queries.push(:has_attachment) }
 
   // A reply's subject may be the teacher's.
   fallback_title: Text? = if is_reply or subject.title.is_empty() { none } else { subject.title }
-  Submission {
+  var submission = Submission {
     number,
     address: one_line(message.address).lower_ascii(),
     poet: fuller_name(name, found.heading.byline),
     subject: one_line(message.subject),
     subject_title: subject.title,
     is_reply,
+    thread: if is_reply and not subject.is_reply { none } else { subject.thread },
     time: time_sent(message),
     title: found.heading.title else fallback_title,
-    lines: if has_poem { found.poem } else { [] },
+    heading_words: found.heading_words,
+    lines: found.poem,
     queries,
     asides: asides.filter(each => not each.text.is_empty()),
   }
+
+  // A message that was cut off mustn't be printed, or replace a whole poem.
+  if message.damage is not none or (is_reply and is_short_note(found)) {
+    submission.set_poem_aside()
+  }
+
+  submission
 }
 
 fn aside(label: Str, found: [Word]) -> Aside { Aside { label, text: words.as_text(found) } }
 
-const longest_remark_words = 30
+const longest_note_words = 30
 
 // A sentence or two with no title, such as "Did you get it?"
-fn is_remark(found: Recovery) -> Bool {
+fn is_short_note(found: Recovery) -> Bool {
   found.heading.size == 0
-    and found.poem.sum(line => line.words.size) <= longest_remark_words
+    and found.poem.sum(line => line.words.size) <= longest_note_words
     and (found.poem.size == 1
       or (found.poem.size == 2 and found.poem.all(line => phrases.ends_sentence(line.text()))))
 }
