@@ -139,6 +139,36 @@ test "a remark's whole text is listed in order" {
   ]
 }
 
+const short_paper = Paper { width: 64, height: 10 }
+
+test "an ordinary sign-off is set aside, and the poem gets a slip" {
+  (greeting, closing) = each(
+    ("Hi Ms. Lee,\n\n", "Have a good weekend!\nAna"),
+    ("", "Warmly,\nAna"),
+    ("", "Ana Ruiz\nRoom 12"),
+    (
+      "",
+      "Thanks,\nAna\n\nThis email is from a student account.\nIf you received it in error, delete it.",
+    ),
+    ("", "Thanks,\nAna\n\nP.S. I'm away on Friday\nand maybe on Monday."),
+  )
+  made =
+    compile([from_ana(1, "Poem: Rain", "{greeting}{rain}\n\n{closing}")], [], "Poems", short_paper)
+  expect made.poems() == [("Rain", rain)]
+  expect made.summary == "Printed 1 poem on 2 pages, with 1 proof slip."
+    and made.sets_aside(closing)
+  expect made.slips().contains("Check the last lines.")
+}
+
+test "a poet whose name is a line near the end keeps it by signing below the poem" {
+  poem = "{rain}\n\nit calls me\nAna\nand i answer"
+  messages = [from_ana(1, "Poem: Rain", "{poem}\n\nThanks,\nAna")]
+  made = compile(messages, [], "Poems", paper)
+  expect made.poems() == [("Rain", poem)] and made.sets_aside("Thanks,\nAna")
+  expect compile(messages, [], "Poems", short_paper).summary
+    == "Printed 1 poem on 3 pages, with 0 proof slips."
+}
+
 table Topic | subject: Str | title: Str {
   labeled   | "Poem: Rain" | "Rain"
   rain      | "Rain"       | "Rain"
