@@ -1,0 +1,75 @@
+import ./mail { Message }
+import ./mail_programs { Program, Typed }
+import ./submissions
+
+table Top  | text: Str {
+  nothing  | ""
+  greeting | "Hi Ms. Lee,\n\n"
+  title    | "Rain\n\n"
+  all      | "Hi Ms. Lee,\nHere is my poem.\n\nRain\nby Ana Ruiz\n\n"
+}
+
+table Name | text: Str {
+  given    | "Ana"
+  whole    | "Ana Ruiz"
+  initial  | "— ana r."
+}
+
+type Verses = Int where 1 <= it <= 4
+type Above = Int where 0 <= it <= 2
+type Gaps = List<Bool> where it.size <= 8
+
+// None of the lines around the name is a phrase that the program knows.
+data Signed {
+  top: Top,
+  verses: Verses,
+  names_poet: Bool,  // The poem ends with a stanza that has the poet's name as a line.
+  above: Above,      // Lines above the name, in its stanza.
+  name: Name,
+  below: Gaps,  // For each line below the name, whether a gap comes before it.
+  has_quotation: Bool,
+}
+
+fn Signed.poem(self) -> Text {
+  "on the tin roof\n".repeat(@verses) + if @names_poet { "\nAna\nit calls\n" } else { "" }
+}
+
+fn Signed.closing(self) -> Text {
+  below = @below.map(has_gap => if has_gap { "\nroom 12\n" } else { "room 12\n" })
+  "{"have a good weekend\n".repeat(@above)}{@name.text}\n{below.join("")}"
+}
+
+fn Signed.message(self, program: Program) -> Message {
+  quotation = if @has_quotation {
+    "\nFrom: Dana Lee\nSent: Monday\n\nSend me a poem,\nAna\n"
+  } else {
+    ""
+  }
+
+  rows = "{@top.text}{@poem()}\n{@closing()}{quotation}".lines().map(text => Typed { text })
+  Message { ..mail_programs.send(program, rows), name: "Ana Ruiz", subject: "Rain" }
+}
+
+fn filled_rows(text: Str) -> List<Text> {
+  text.lines().filter(row => row != "").map(row => copy row)
+}
+
+test "a sign-off is found by where the name is, whatever it says and whatever sent it" (
+  signed: Signed,
+  program: Program,
+) {
+  poem = filled_rows(signed.poem())
+  closing = filled_rows(signed.closing())
+  is_in_place = signed.above <= 1 and poem.size >= 3 and signed.below.size <= 6
+
+  // A last line that's the name, with a blank row above it, is recognized anywhere.
+  ends_with_lone_name = signed.below.is_empty() and (signed.above == 0 or program is :double_spaced)
+  recognized = if ends_with_lone_name { 1 } else { 0 }
+  taken = if is_in_place { closing.size } else { recognized }
+
+  found = submissions.from_message(1, signed.message(program))
+  set_aside = found.asides.first_where(each => each.label == "Sign-off")?.text else ""
+  expect found.lines.map(line => line.text()) == poem + closing[..closing.size - taken]
+  expect filled_rows(set_aside) == closing.last_items(taken)
+  expect found.queries.has(:end_unclear) == (taken > recognized)
+}
