@@ -12,6 +12,9 @@
 - **What's a reply's "title of its own"?** Any heading that would be printed as its title, even a
   guessed one. So chat that opens with a lone "Thank You!" is printed, with a slip. A lowercase
   title under a subject that gives another needs "Title:" before it.
+- **Does "Thanks, Ana" on one line count as signing below the poem?** No, since the ticket's rule
+  takes a line that holds only the name. A stanza of the poem that has such a line may then be set
+  aside, with a slip.
 
 ## Rules that must always hold
 1. My poem's spelling, capitals and punctuation are printed as I sent them.
@@ -39,8 +42,10 @@
 - Control codes and zero-width spaces are dropped. A list's items get a number or a bullet.
 
 **What's a poem**
-- A line is a greeting or a sign-off only if it speaks to the teacher, names the poet or the class,
-  talks about sending a poem or is a phone's footer. So "Dear Moon," stays in its poem.
+- Apart from a signed stanza and what's below it (README.md), a line is a greeting or a sign-off only
+  if it speaks to the teacher, names the poet or the class, talks about sending a poem or is a phone's
+  footer. So "Dear Moon," stays in its poem.
+- In a message with a gap after every line, only a wider gap starts a signed stanza.
 - Lines that begin with ">" are a quotation only in a reply, or below a line that says who wrote them.
 - A forwarded message counts as quoted mail. Attachments are listed, and never opened.
 - In a reply, a short line or two short sentences with no title aren't a poem.

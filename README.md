@@ -44,10 +44,22 @@ slip with the remark's message number. A reply of a line or two is left out with
 So a new poem or a complete rewrite in such a reply needs its title at the top. A reply to the
 teacher's call for poems is still a poem, and chat in that thread or any other can still be printed.
 
+**Sign-offs.** Take the last line that holds only the sender's name, whole or in part. If it's the
+first or second line of its stanza, with at least three lines of the poem above that stanza and at most
+six lines below the name, then that stanza and everything below it are the sign-off. Blank lines, the
+heading, quoted mail and a marked signature aren't counted. Familiar sign-offs such as "Thanks, Ana"
+are set aside too. If the rule takes a line that wouldn't have been otherwise, the poem gets a slip
+that asks to check its last lines.
+
+So an unsigned disclaimer can still be printed. A poet whose own name is a line near the end keeps it
+by signing below the poem, with the name on a line of its own.
+
 ## What's proved
 - Once a message has been read into words, recovering its poem changes only spacing. Every word of
   the version that's used ends up in the greeting, the heading, the poem or the sign-off, unchanged
   and in order. Separating quoted mail beforehand loses no word.
+- The rule for a signed stanza leaves at least three lines above it, and takes at most eight. That it
+  picks the right stanza is only tested.
 - When there's only a plain version, each break that's suspected of being a wrap is recorded as
   doubtful, and unwrapping changes no other break.
 - Placing stanzas keeps each one whole and in order, and puts one that fits on a page on one page.
@@ -62,8 +74,8 @@ teacher's call for poems is still a poem, and chat in that thread or any other c
 ## What's only tested
 Decoding the mail, reading it into words and writing the final text are only tested. So are the
 width of the rows, putting drafts in order, and every guess: what's a wrap, a gap, a greeting, a
-title, a remark or a revision. The guesses rest on English phrases and on mail programs' habits, so
-read slips.txt and set-aside.txt before you print.
+sign-off, a title, a remark or a revision. The guesses rest on English phrases and on mail programs'
+habits, so read slips.txt and set-aside.txt before you print.
 
 The tests send generated poems through models of six mail programs, and expect each poem back as it
 was typed. For the two programs that destroy the evidence, they accept a slip. The models and the
@@ -71,4 +83,5 @@ example were written by hand, and aren't real mail. test/large.py runs the built
 messages, and reads every poem back from the booklet.
 
 Generated correspondence is compared with a model of the rules for replies and revisions, which says
-what's printed, what's set aside and which slips name each remark.
+what's printed, what's set aside and which slips name each remark. Generated sign-offs go through the
+same six mail programs.

@@ -1,8 +1,10 @@
 // Finds the greeting above a poem and the sign-off below it. Poems say "Dear" and "Love" too, so a
-// line is only set aside if it speaks to the teacher, names the poet or talks about sending a poem.
+// line is only set aside if it speaks to the teacher, names the poet or talks about sending a poem,
+// or is in the stanza that's signed or below it.
 import ./doubts { Query }
 import ./lines { Line }
 import ./phrases { after, ends_sentence, is_name, keys, mentions }
+import ./spacing
 
 // What the message's headers say. The title is empty if the subject doesn't give one.
 pub data Envelope { poet: Text, recipients: Text, title: Text }
@@ -210,4 +212,22 @@ fn can_begin_closing(kind: Ending, next: Ending?, is_apart: Bool, was_greeted: B
     :sign_off => next is :signature or (is_apart and was_greeted)
     :other_name | :afterthought | :verse => false
   }
+}
+
+const fewest_lines_above_sign_off = 3
+const most_lines_below_name = 6
+
+// Returns the position of the stanza that's signed, which begins the sign-off whatever it says.
+// `body` is all that's below the heading.
+pub fn signed_stanza(body: [Line], poet: Str) -> Size? {
+  // It leaves three lines of the poem, and takes at most the name, one line above and six below.
+  claim if result is some(start) { 3 <= start < body.size and body.size - start <= 8 }
+
+  first = max(body.size - 1 - most_lines_below_name, 0)
+  name = first + try body[first..].find_last_where(line => is_name(keys(line.text()), poet))
+
+  // Where every line has a blank one after it, only a wider gap starts a stanza.
+  padding = spacing.padded_break(lines.join(body)) else 1
+  start = try body[..name + 1].find_last_where(line => line.words[0].breaks > padding)
+  if name - start <= 1 and start >= fewest_lines_above_sign_off { start } else { none }
 }

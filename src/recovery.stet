@@ -27,9 +27,19 @@ pub fn recover(formatted: [Word], plain: [Word], envelope: Envelope) -> Recovery
   all = lines.split(reading.words)
   letter = greetings.split(all, envelope)
   heading = headings.find(letter.poem, envelope)
-  body = lines.join(letter.poem[heading.size..])
+  rest = all[letter.opening.size + heading.size..]
+  recognized_end = letter.poem.size - heading.size
+  end = min(greetings.signed_stanza(rest, envelope.poet) else rest.size, recognized_end)
+  body = lines.join(rest[..end])
+  prove letter.opening + letter.poem[..heading.size] + rest[..end] + rest[end..] == all
+  prove words_of(letter.opening)
+      + words_of(letter.poem[..heading.size])
+      + body
+      + words_of(rest[end..])
+    == reading.words
 
   var queries = reading.queries + letter.queries()
+  if end < recognized_end { queries.push_unique(:end_unclear) }
   if heading.query is some(query) { queries.push(query) }
   if spacing.padded_break(body) is not none { queries.push(:double_spaced) }
 
@@ -37,7 +47,7 @@ pub fn recover(formatted: [Word], plain: [Word], envelope: Envelope) -> Recovery
     opening: lines.join(letter.opening),
     heading_words: lines.join(letter.poem[..heading.size]),
     poem: lines.split(spacing.tidy(body)),
-    closing: lines.join(letter.closing),
+    closing: lines.join(rest[end..]),
     heading,
     queries,
   }

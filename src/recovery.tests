@@ -1,6 +1,7 @@
 import ./mail { Message }
 import ./mail_programs { Program, Typed }
 import ./submissions
+import ./words
 
 table Top  | text: Str {
   nothing  | ""
@@ -72,4 +73,32 @@ test "a sign-off is found by where the name is, whatever it says and whatever se
   expect found.lines.map(line => line.text()) == poem + closing[..closing.size - taken]
   expect filled_rows(set_aside) == closing.last_items(taken)
   expect found.queries.has(:end_unclear) == (taken > recognized)
+}
+
+const verses = "on the tin roof\nall night\nand all day"
+
+// Returns the poem's text and its queries.
+fn recovered(text: Str) -> (Text, List<Query>) {
+  found = submissions.from_message(1, Message {
+    name: "Ana Ruiz",
+    subject: "Rain",
+    plain: mail.Plain { text },
+  })
+
+  (words.as_text(lines.join(found.lines)), found.queries)
+}
+
+test "what's recognized above the signed stanza is still set aside, with no slip" {
+  expect recovered("{verses}\n\nHope you like it!\n\nThanks,\nAna") == (verses, [])
+}
+
+test "a footer is one of the six lines below the name, and a marked signature isn't" {
+  signed = "{verses}\n\nWarmly,\nAna{"\nroom 12".repeat(6)}"
+  expect recovered("{signed}\n-- \nAna Ruiz\nChess club") == (verses, [:end_unclear])
+  expect recovered("{signed}\n\nSent from my iPhone") == (signed, [])
+}
+
+test "only the last line that's just the name can start a sign-off" {
+  poem = each("{verses}\n\nAna\nit calls\nAna\nagain", "{verses}\n\nit calls\nAna, come home")
+  expect recovered(poem) == (poem, [])
 }
