@@ -28,6 +28,17 @@ test "replies keep the poem's title" {
     == [(3, "Rain", [])]
 }
 
+test "a rewrite with its title replaces a revision that had kept that title" {
+  rewrite = sent(3, each("Re: Rain", "my poem"), "Rain\n\n{snow}")
+  expect kept([sent(1, "Rain", rain), sent(2, "Re: Rain", new_rain), rewrite])
+    == [(3, "Rain", [:rewritten])]
+}
+
+test "a reply that goes back to a replaced draft keeps its title, and doesn't displace the rewrite" {
+  expect kept([sent(1, "Rain", rain), sent(2, "Rain", snow), sent(3, "Re: Rain", new_rain)])
+    == [(2, "Rain", [:rewritten]), (3, "Rain", [:both_kept])]
+}
+
 test "a revision may add stanzas, but a poem that borrows a phrase isn't one" {
   expect kept([sent(1, "", rain), sent(2, "", "{rain}\n\n{snow}\nand the crow")])
     == [(2, "Untitled", [])]
