@@ -216,8 +216,7 @@ fn model(emails: [Email]) -> List<Version> {
     if email.kind is :short_reply { continue }
 
     is_untitled_reply = email.kind is :reply and email.top is :nothing
-    keeps_words =
-      versions.any(each => each.email.is_ben == email.is_ben and each.email.body == email.body)
+    keeps_words = versions.any(each => email.keeps_words_of(each))
     if is_untitled_reply and not keeps_words and versions.any(each => email.follows(each)) {
       for edit each in versions {
         if email.follows(each) { each.remarks.push(at + 1) }
@@ -234,16 +233,22 @@ fn model(emails: [Email]) -> List<Version> {
 
     replaced = versions
       .filter(each => each.latest == each.number and each.email.is_ben == email.is_ben)
-      .filter(each => each.email.body == email.body or (title != "" and each.title == title))
+      .filter(each => email.keeps_words_of(each) or (title != "" and each.title == title))
       .map(each => each.number)
     for edit each in versions {
       if replaced.has(each.latest) { each.latest = at + 1 }
     }
 
-    versions.push(Version { email, title, number: at + 1, latest: at + 1 })
+    draft = versions.last_where(each => email.keeps_words_of(each) and each.title != "")
+    kept_title: Text = if title != "" { title } else { draft?.title else "" }
+    versions.push(Version { email, title: kept_title, number: at + 1, latest: at + 1 })
   }
 
   versions
+}
+
+fn Email.keeps_words_of(self, poem: Version) -> Bool {
+  @is_ben == poem.email.is_ben and @body == poem.email.body
 }
 
 fn Email.follows(self, poem: Version) -> Bool {
@@ -273,6 +278,11 @@ test "in any correspondence, the latest poems are printed and the rest is set as
     named_on = slips.filter(slip => slip.contains("Message {number} was taken as a remark"))
     expect named_on.size == Set.of(followed).size
     expect followed.all(poem => named_on.any(slip => slip.contains("from message {poem} ")))
+  }
+
+  for version in versions.filter(each => each.latest == each.number) {
+    title = if version.title == "" { "Untitled" } else { version.title }
+    expect made.poems().has((title, "{version.email.body.text} #{version.number}"))
   }
 
   left_out = emails.size - versions.size
