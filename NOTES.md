@@ -51,7 +51,8 @@
 - In a reply, a short line or two short sentences with no title aren't a poem.
 - A damaged message is never printed, and never replaces a poem.
 - The title is the poem's own heading, or else the subject without labels such as "Poem:", or else
-  "Untitled". A reply's subject isn't used, and a revision with no title keeps its draft's.
+  "Untitled". A reply's subject isn't used, and a revision with no title keeps that of the latest
+  poem whose words it keeps.
 - The poet's name is the byline, or the sender's name if there's no byline or it's only part of that.
 
 **Revisions**

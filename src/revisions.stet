@@ -17,8 +17,9 @@ pub fn select(sent: [Submission]) -> Selection {
     if is_remark(draft, drafts) {
       remarks.push(Remark { number: each.number, reply: draft, drafts_before: drafts.size })
     } else {
-      poems.push(each)
-      drafts.push(draft)
+      title = each.title else inherited_title(draft, drafts, poems)
+      drafts.push(Draft { ..draft, printed_title: title_key(title else "") })
+      poems.push(Submission { ..each, title })
     }
   }
 
@@ -30,7 +31,6 @@ pub fn select(sent: [Submission]) -> Selection {
     }
   }
 
-  // Drafts come before their revisions, so a title is handed down a whole chain of replies.
   var selection = Selection {
     poems: [],
     replaced: [],
@@ -39,7 +39,6 @@ pub fn select(sent: [Submission]) -> Selection {
 
   for at, successor in successors {
     if successor is some(next) {
-      poems[next].title = poems[next].title else poems[at].title
       if query_for(drafts[next], drafts[at]) is some(query) {
         poems[next].queries.push_unique(query)
       }
@@ -64,6 +63,7 @@ type Draft {
   address: Text,
   time: Moment?,
   title: Text,
+  printed_title: Text = "",  // Its own, or else its draft's.
   subject_title: Text,
   thread: Text?,
   is_reply: Bool,
@@ -95,15 +95,28 @@ fn title_key(title: Str) -> Text {
   if key is "untitled" | "poem" | "haiku" | "sonnet" | "limerick" { "" } else { key }
 }
 
+// A revision with no title keeps that of the latest poem whose words it keeps. `drafts` has a draft
+// for each of the earlier `poems`.
+fn inherited_title(revision: Draft, drafts: [Draft], poems: [Submission]) -> Text? {
+  for at, poem in reverse poems {
+    if poem.title is not none and keeps_words(revision, drafts[at]) { return poem.title }
+  }
+
+  none
+}
+
+fn keeps_words(later: Draft, earlier: Draft) -> Bool {
+  is_same_poet(later, earlier) and resembles(later, earlier)
+}
+
 // `earlier` has all the poems that came before, even those that have been replaced since.
 fn is_remark(reply: Draft, earlier: [Draft]) -> Bool {
   reply.is_untitled_reply
     and earlier.any(poem => follows(reply, poem))
-    and not earlier.any(poem => is_same_poet(reply, poem) and resembles(reply, poem))
+    and not earlier.any(poem => keeps_words(reply, poem))
 }
 
-// A poem that was itself a reply has the teacher's subject, which the poet's next poem may have
-// too.
+// A poem that came as a reply may have the teacher's subject, as the poet's next poem will.
 fn follows(reply: Draft, poem: Draft) -> Bool {
   is_same_poet(reply, poem)
     and (keeps_title(reply, poem) or (not poem.is_reply and reply.thread == poem.thread))
@@ -180,8 +193,8 @@ fn resembles(later: Draft, earlier: Draft) -> Bool {
 
 // A reply has no title of its own, but its subject may name the poem that it follows.
 fn keeps_title(later: Draft, earlier: Draft) -> Bool {
-  not earlier.title.is_empty()
-    and earlier.title
+  not earlier.printed_title.is_empty()
+    and earlier.printed_title
       == if later.title.is_empty() { later.subject_title[..] } else { later.title[..] }
 }
 
