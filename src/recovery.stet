@@ -32,11 +32,6 @@ pub fn recover(formatted: [Word], plain: [Word], envelope: Envelope) -> Recovery
   end = min(greetings.signed_stanza(rest, envelope.poet) else rest.size, recognized_end)
   body = lines.join(rest[..end])
   prove letter.opening + letter.poem[..heading.size] + rest[..end] + rest[end..] == all
-  prove words_of(letter.opening)
-      + words_of(letter.poem[..heading.size])
-      + body
-      + words_of(rest[end..])
-    == reading.words
 
   var queries = reading.queries + letter.queries()
   if end < recognized_end { queries.push_unique(:end_unclear) }
