@@ -39,7 +39,8 @@ gives that poem's title, or is "Re:" and the subject of a message that held the 
 a reply. Such a reply is a *remark*, unless it has a title of its own above its lines, or keeps enough
 of the words of one of that sender's earlier poems to be a revision. A remark is listed in
 set-aside.txt, and replaces nothing. The poem that it follows, or that poem's latest revision, gets a
-slip with the remark's message number. A reply of a line or two is left out with no slip.
+slip with the remark's message number. A very short reply, such as "Did you get it?", is left out with
+no slip.
 
 So a new poem or a complete rewrite in such a reply needs its title at the top. A reply to the
 teacher's call for poems is still a poem, and chat in that thread or any other can still be printed.
@@ -48,8 +49,8 @@ teacher's call for poems is still a poem, and chat in that thread or any other c
 first or second line of its stanza, with at least three lines of the poem above that stanza and at most
 six lines below the name, then that stanza and everything below it are the sign-off. Blank lines, the
 heading, quoted mail and a marked signature aren't counted. Familiar sign-offs such as "Thanks, Ana"
-are set aside too. If the rule takes a line that wouldn't have been otherwise, the poem gets a slip
-that asks to check its last lines.
+are set aside too. If the rule takes a line that wouldn't otherwise be recognized as part of the
+sign-off, the poem gets a slip that asks to check its last lines.
 
 So an unsigned disclaimer can still be printed. A poet whose own name is a line near the end keeps it
 by signing below the poem, with the name on a line of its own.
