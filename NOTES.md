@@ -47,6 +47,9 @@
   footer. So "Dear Moon," stays in its poem.
 - In a message with a gap after every line, only a wider gap starts a signed stanza.
 - Lines that begin with ">" are a quotation only in a reply, or below a line that says who wrote them.
+- If the version that isn't used has words that the other lacks, its text is listed as set aside, or
+  its quotation and signature if they're there. The marks > * / _ - don't count, since a plain
+  version gains them. Only a difference in the letters or digits above the signature causes a slip.
 - A forwarded message counts as quoted mail. Attachments are listed, and never opened.
 - In a reply, a short line or two short sentences with no title aren't a poem.
 - A damaged message is never printed, and never replaces a poem.

@@ -1,5 +1,6 @@
 import ./mail { Plain }
 import ./mail_programs { Program, Typed }
+import ./samples { html }
 
 const paper = Paper { width: 64, height: 48 }
 
@@ -137,6 +138,28 @@ test "a remark's whole text is listed in order" {
     "  Quotation or signature:",
     "    | > Lovely!",
   ]
+}
+
+test "words that only the plain version has are listed as set aside" {
+  extra = each("-- \nfor my grandpa", "-- \nlet it rain", "[for my grandpa]", "♥", "<a.example>")
+  message = Message {
+    ..from_ana(1, "Rain", "{rain}\n\n{extra}"),
+    formatted: html(rain.replace("\n", "<br>")),
+  }
+
+  made = compile([message], [], "Poems", paper)
+  expect made.poems() == [("Rain", rain)] and made.sets_aside(extra)
+}
+
+test "a signature that differs between the versions is listed both ways" {
+  poem = each(rain, "")
+  message = Message {
+    ..from_ana(1, "Rain", "{poem}\n-- \nfor my grandpa"),
+    formatted: html("{poem.replace("\n", "<br>")}<div class='gmail_signature'>Chess club</div>"),
+  }
+
+  made = compile([message], [], "Poems", paper)
+  expect made.sets_aside("for my grandpa") and made.sets_aside("Chess club")
 }
 
 const short_paper = Paper { width: 64, height: 10 }

@@ -28,6 +28,24 @@ pub fn reconcile(formatted: [Word], plain: [Word]) -> Reading {
   Reading { words: settled, queries }
 }
 
+// Says whether `version` has all of the `other` one's words, in their order. The marks that a plain
+// version gains for quotations, emphasis, bullets and rules don't count.
+pub fn has_words_of(version: [Word], other: [Word]) -> Bool {
+  var rest = version
+  for word in other {
+    spelling = unmarked(word)
+    if spelling.is_empty() { continue }
+    twin = rest.find_where(each => unmarked(each) == spelling) else return false
+    rest = rest[twin + 1..]
+  }
+
+  true
+}
+
+fn unmarked(word: Word) -> List<u8> {
+  word.text.bytes.filter(byte => byte is not '>' | '*' | '/' | '_' | '-')
+}
+
 // `partners` has the plain version's position for each formatted word.
 type Alignment { partners: List<Size?>, has_other_words: Bool }
 

@@ -1,4 +1,5 @@
 // Turns a message into a poem and the things that were set aside from it.
+import ./compare { has_words_of }
 import ./doubts { Query }
 import ./formatted
 import ./greetings { Envelope }
@@ -6,7 +7,7 @@ import ./lines { Line }
 import ./mail { Message }
 import ./phrases
 import ./plain
-import ./quotes
+import ./quotes { Parts }
 import ./recovery { Recovery }
 import ./subjects
 import ./words { Word, one_line }
@@ -59,17 +60,9 @@ pub fn from_message(number: Size, message: Message) -> Submission {
     Aside { label: damage_label, text: one_line(message.damage else "") },
     aside(greeting_label, found.opening),
     aside("Sign-off", found.closing),
-    aside(
-      "Quotation or signature",
-      if rich.own.is_empty() and not bare.appended.is_empty() {
-        bare.appended
-      } else {
-        rich.appended
-      },
-    ),
-    aside("Plain version", if found.queries.has(:versions_differ) { bare.own } else { [] }),
-    Aside { label: "Attachments", text: one_line(message.attachments.join(", ")) },
   ]
+    + left_over(rich, bare, found.queries.has(:versions_differ))
+    + [Aside { label: "Attachments", text: one_line(message.attachments.join(", ")) }]
 
   var queries = found.queries
   if is_short_note(found) { queries.push(:may_be_note) }
@@ -100,6 +93,26 @@ pub fn from_message(number: Size, message: Message) -> Submission {
   }
 
   submission
+}
+
+// What the poem wasn't recovered from. The second version of a part is only left out if the first
+// has all of its words.
+fn left_over(rich: Parts, bare: Parts, versions_differ: Bool) -> List<Aside> {
+  is_plain_first =
+    rich.appended.is_empty() or (rich.own.is_empty() and not bare.appended.is_empty())
+  first = if is_plain_first { bare.appended } else { rich.appended }
+  second = if is_plain_first { rich.appended } else { bare.appended }
+
+  var asides: List<Aside> = [aside("Quotation or signature", first)]
+  if not has_words_of(first, second) {
+    asides.push(aside("The other version's quotation or signature", second))
+  }
+
+  if not rich.own.is_empty() and (versions_differ or not has_words_of(rich.own, bare.own)) {
+    asides.push(aside("Plain version", bare.own))
+  }
+
+  asides
 }
 
 fn aside(label: Str, found: [Word]) -> Aside { Aside { label, text: words.as_text(found) } }

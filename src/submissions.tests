@@ -63,6 +63,16 @@ test "a plain version with other words is set aside" {
   expect found.asides == [Aside { label: "Plain version", text: "on tin\nall day" }]
 }
 
+test "a plain version that only gained marks isn't listed again" {
+  found = from_message(1, Message {
+    ..message("*on* /tin/\n_all_ night\n\n> Send a\n> poem.\n-- \nChess club", "Re: Poems"),
+    formatted: html("on tin<br>all night<div class='gmail_quote'>Send a poem.<br>Chess club</div>"),
+  })
+
+  expect found.asides
+    == [Aside { label: "Quotation or signature", text: "Send a poem.\nChess club" }]
+}
+
 test "the poet's name comes from the sender or the byline" {
   expect poet_name(Message { name: "Ruiz, Ana" }) == "Ana Ruiz"
   expect poet_name(Message { name: "Sam\x0cBell, Jr." }) == "Sam Bell, Jr."
