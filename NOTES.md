@@ -57,6 +57,7 @@
   "Untitled". A reply's subject isn't used, and a revision with no title keeps that of the latest
   poem whose words it keeps.
 - The poet's name is the byline, or the sender's name if there's no byline or it's only part of that.
+  A byline such as "ana :)", which that name doesn't have as it was typed, is listed as set aside.
 
 **Revisions**
 - A later poem from the same address replaces one if it keeps half of its pairs of neighboring words,

@@ -162,6 +162,14 @@ test "a signature that differs between the versions is listed both ways" {
   expect made.sets_aside("for my grandpa") and made.sets_aside("Chess club")
 }
 
+test "a byline that isn't printed as it was sent is listed as set aside" {
+  made = compile([from_ana(1, "Rain", "Rain\nby ana :)\n\n{rain}")], [], "Poems", paper)
+  expect made.file("booklet.txt").contains("by Ana Ruiz\n") and made.sets_aside("ana :)")
+
+  part = compile([from_ana(1, "Rain", "Rain\nby Ana\n\n{rain}")], [], "Poems", paper)
+  expect part.file("set-aside.txt") == "Nothing was set aside.\n"
+}
+
 const short_paper = Paper { width: 64, height: 10 }
 
 test "an ordinary sign-off is set aside, and the poem gets a slip" {

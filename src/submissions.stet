@@ -56,9 +56,12 @@ pub fn from_message(number: Size, message: Message) -> Submission {
   }
 
   found = recovery.recover(rich.own, bare.own, envelope)
+  poet = fuller_name(name, found.heading.byline)
+  byline = found.heading.byline else ""
   asides = [
     Aside { label: damage_label, text: one_line(message.damage else "") },
     aside(greeting_label, found.opening),
+    Aside { label: "Byline", text: if poet.contains(byline) { "" } else { byline } },
     aside("Sign-off", found.closing),
   ]
     + left_over(rich, bare, found.queries.has(:versions_differ))
@@ -74,7 +77,7 @@ pub fn from_message(number: Size, message: Message) -> Submission {
   var submission = Submission {
     number,
     address: one_line(message.address).lower_ascii(),
-    poet: fuller_name(name, found.heading.byline),
+    poet,
     subject: one_line(message.subject),
     subject_title: subject.title,
     is_reply,
