@@ -16,43 +16,64 @@ pub fn rows(text: Str, indent: Size, width: Width) -> List<Text> {
   claim result.size > 0 and result[0].starts_with(margin)
   claim every at in 1..result.size { result[at].starts_with(continuation_mark) }
 
-  room = width - margin_columns
+  // No row runs off the page.
+  claim every each in result { unicode.display_width(each) <= width }
 
-  // A line that has to be folded gives up a deep indent, or there'd be no room for its words.
-  kept_indent = if indent + unicode.display_width(text) <= room {
-    indent
-  } else {
-    min(indent, room / 2)
+  // A line that fits isn't folded, and keeps its indent and its spacing.
+  claim every unfolded: Text {
+    if unfolded == margin + " ".repeat(indent) + text.trim_end()
+        and unicode.display_width(unfolded) <= width {
+      result == [unfolded]
+    }
   }
 
-  hanging_indent = kept_indent + hanging_columns
-  found = pieces(text, room - kept_indent, room - hanging_indent)
-  List.filled_by(found.size, at => {
-    if at == 0 {
-      row(margin, kept_indent, found[at])
-    } else {
-      row(continuation_mark, hanging_indent, found[at])
-    }
-  })
+  whole = row(lead(margin, indent), text)
+  if fits(whole, width) { return [whole] }
+
+  // A line that has to be folded gives up a deep indent, or there'd be no room for its words.
+  kept_indent = min(indent, (width - margin_columns) / 2)
+  first_lead = lead(margin, kept_indent)
+  later_lead = lead(continuation_mark, kept_indent + hanging_columns)
+  found = pieces(text, first_lead, later_lead, width)
+  List.filled_by(found.size, at => row(if at == 0 { first_lead } else { later_lead }, found[at]))
 }
 
-fn row(start: Str, indent: Size, piece: Str) -> Text {
-  claim result.starts_with(start)
+fn fits(text: Str, width: Width) -> Bool { unicode.display_width(text) <= width }
 
-  start + " ".repeat(indent) + piece.trim_end()
-}
+// What comes before the words on a row.
+fn lead(start: Str, indent: Size) -> Text { start + " ".repeat(indent) }
+
+fn row(start: Str, piece: Str) -> Text { start + piece.trim_end() }
 
 // Each piece keeps the spaces after it, which don't count toward its width.
-fn pieces(text: Str, first_room: Int, room: Int) -> List<Text> {
+fn pieces(text: Str, first_lead: Str, later_lead: Str, width: Width) -> List<Text> {
   claim result.size > 0 and result.join("") == text
+  claim every at, piece in result {
+    fits(row(if at == 0 { first_lead } else { later_lead }, piece), width)
+  }
 
   var found = List<Text>(), rest = text
   loop {
-    size = fitting_size(rest, if found.is_empty() { first_room } else { room })
-    found.push(rest[..size])
-    rest = rest[size..]
+    start = if found.is_empty() { first_lead } else { later_lead }
+    proposed = fitting_size(rest, width - unicode.display_width(start))
+    piece = shortened_to_fit(start, rest[..proposed], width)
+    found.push(piece)
+    rest = rest[piece.size..]
     if rest.is_empty() { return found }
   }
+}
+
+// A row needn't be as wide as the sum of its parts, so it's measured whole.
+fn shortened_to_fit(start: Str, proposed: Str, width: Width) -> Str {
+  claim proposed.starts_with(result) and fits(row(start, result), width)
+
+  var piece = proposed
+  while not fits(row(start, piece), width) {
+    piece = piece.first_bytes(piece.size - 1)
+    if piece.is_empty() { panic("a row has no room for one character") }
+  }
+
+  piece
 }
 
 // Returns how many bytes go on a row. A word is only cut if it's wider than the row, and gains no

@@ -38,3 +38,24 @@ test "no row is too wide, and no character is lost" (
   expect found.all(each => unicode.display_width(each) <= width)
   expect found.join("").replace("↳", "").replace(" ", "") == text.replace(" ", "")
 }
+
+test "a piece that turns out too wide is shortened, between characters" {
+  expect shortened_to_fit("↳ ", "雨".repeat(20), 31) == "雨".repeat(14)
+  expect shortened_to_fit("↳ ", "rain ", 30) == "rain "
+}
+
+type WordSize = Int where 1 <= it <= 10
+
+test "a line of short words is folded between them, and each row is as full as it can be" (
+  sizes: List<WordSize>,
+  indent: u8,
+  width: NarrowWidth,
+) {
+  sent = sizes.map(size => "é".repeat(size))
+  found = rows(sent.join(" "), indent, width)
+  printed = found.map(each => each.trim_prefix("↳").words().map(word => copy word))
+  expect printed.flatten() == sent
+  for at in 1..found.size {
+    expect "{found[at - 1]} {printed[at][0]}".char_count() > width
+  }
+}
