@@ -1,5 +1,6 @@
 // Folds a line that's too wide for the page onto several rows.
 import unicode
+import ./text_facts { ink }
 
 // The narrowest page has room for a footer, and the widest is wider than any paper.
 pub type Width = Int where 30 <= it <= 1000
@@ -12,9 +13,19 @@ const margin_columns = 2
 // A continuation hangs further in than its line, to leave the poem's shape clear.
 const hanging_columns = 4
 
+// What a reader takes from the rows, who skips the spacing and the continuation marks.
+pub spec fn read_back(printed: [Text]) -> [u8] { printed.flat_map(each => ink(unmarked(each))) }
+
+spec fn unmarked(printed: [u8]) -> [u8] {
+  if printed.starts_with(continuation_mark) { printed[continuation_mark.size..] } else { printed }
+}
+
 pub fn rows(text: Str, indent: Size, width: Width) -> List<Text> {
   claim result.size > 0 and result[0].starts_with(margin)
   claim every at in 1..result.size { result[at].starts_with(continuation_mark) }
+
+  // Folding adds no character, such as a hyphen, and loses none.
+  claim read_back(result) == ink(text)
 
   // No row runs off the page.
   claim every each in result { unicode.display_width(each) <= width }
@@ -35,15 +46,40 @@ pub fn rows(text: Str, indent: Size, width: Width) -> List<Text> {
   first_lead = lead(margin, kept_indent)
   later_lead = lead(continuation_mark, kept_indent + hanging_columns)
   found = pieces(text, first_lead, later_lead, width)
-  List.filled_by(found.size, at => row(if at == 0 { first_lead } else { later_lead }, found[at]))
+  folded =
+    List.filled_by(found.size, at => row(if at == 0 { first_lead } else { later_lead }, found[at]))
+  prove every at in 0..found.size { ink(unmarked(folded[at])) == ink(found[at]) }
+  proof flat_map_same(folded, each => ink(unmarked(each)), found, piece => ink(piece))
+  proof text_facts.ink_of_pieces(found)
+  folded
 }
 
 fn fits(text: Str, width: Width) -> Bool { unicode.display_width(text) <= width }
 
 // What comes before the words on a row.
-fn lead(start: Str, indent: Size) -> Text { start + " ".repeat(indent) }
+fn lead(start: Str, indent: Size) -> Text {
+  claim if start == margin or start == continuation_mark { is_lead(result) }
 
-fn row(start: Str, piece: Str) -> Text { start + piece.trim_end() }
+  proof text_facts.spacing_has_no_ink(indent)
+  start + " ".repeat(indent)
+}
+
+spec fn is_lead(start: [u8]) -> Bool {
+  (start.starts_with(margin) or start.starts_with(continuation_mark))
+    and ink(unmarked(start)).size == 0
+}
+
+fn row(start: Str, piece: Str) -> Text {
+  claim if is_lead(start) { ink(unmarked(result)) == ink(piece) }
+
+  proof text_facts.trimming_keeps_ink(piece)
+  proof text_facts.ink_joins(unmarked(start), piece.trim_end())
+  prove if is_lead(start) {
+    unmarked(start + piece.trim_end()) == unmarked(start) + piece.trim_end()
+  }
+
+  start + piece.trim_end()
+}
 
 // Each piece keeps the spaces after it, which don't count toward its width.
 fn pieces(text: Str, first_lead: Str, later_lead: Str, width: Width) -> List<Text> {

@@ -1,5 +1,6 @@
 // Groups words into lines.
-import ./words { Word }
+import ./text_facts { ink }
+import ./words { Word, wording }
 
 pub data Line { words: List<Word> } where words.size > 0
 
@@ -30,4 +31,8 @@ pub fn Line.indent(self) -> Size { @words[0].spaces }
 pub fn Line.follows_gap(self) -> Bool { @words[0].breaks > 1 }
 
 // The line without its indent.
-pub fn Line.text(self) -> Text { words.as_text(@words).trim_start() }
+pub fn Line.text(self) -> Text {
+  claim ink(result) == wording(@words)
+
+  words.as_text(@words).trim_start()
+}

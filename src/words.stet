@@ -2,6 +2,7 @@
 // spacing, which is how its spelling, capitals and punctuation stay as they were sent.
 import unicode
 import ./doubts { Doubt }
+import ./text_facts { ink }
 
 // How a mail program may have caused a break.
 pub type Suspect =
@@ -21,10 +22,18 @@ pub spec fn same_wording(first: [Word], second: [Word]) -> Bool {
   first.size == second.size and every at in 0..first.size { first[at].text == second[at].text }
 }
 
+pub spec fn wording(words: [Word]) -> [u8] { words.flat_map(word => ink(word.text)) }
+
 // Writes the words out with their spacing.
 pub fn as_text(words: [Word]) -> Text {
+  claim ink(result) == wording(words)
+
   var text = ""
   for at, word in words {
+    invariant ink(text) == wording(words[..at])
+
+    proof text_facts.spacing_has_no_ink(word.breaks)
+    proof text_facts.spacing_has_no_ink(word.spaces)
     if at > 0 { text.add("\n".repeat(word.breaks)) }
     text.add(" ".repeat(word.spaces) + word.text)
   }
