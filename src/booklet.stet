@@ -1,8 +1,11 @@
 // Lays the poems out as a booklet: a cover, and then each poem from the top of a new page.
 import unicode
-import ./folding { Width, continuation_mark, margin }
-import ./pages { Ending, Page }
+import ./folding { Width, all_fit, continuation_mark, margin, read_back }
+import ./lines { Line, words_of }
+import ./pages { Ending, Page, filled, is_on_one_page, joined, rows_of }
 import ./submissions { Submission }
+import ./text_facts { ink }
+import ./words { wording }
 
 // The shortest page has room for a heading, a short stanza and the footer.
 pub type Height = Int where 10 <= it <= 1000
@@ -39,27 +42,90 @@ spec fn holds_from_page(all: [Page], number: Int, section: [Page]) -> Bool {
 }
 
 fn cover(title: Str, poem_count: Size, paper: Paper) -> List<Page> {
+  claim all_fit(rows_of(result), paper.width)
+
   top: List<Text> = List.filled(paper.height / 5, "") + underlined(title, paper.width)
   count = folding.rows(poem_count.with_noun("poem", "poems"), 0, paper.width)
-  legend = ["A row that starts with {continuation_mark.trim()}", "continues the line above it."]
-  pages.paginate([top + count, legend.map(row => margin + row)], paper.height - footer_rows)
+  legend = folding.rows("A row that starts with {continuation_mark.trim()}", 0, paper.width)
+    + folding.rows("continues the line above it.", 0, paper.width)
+  pages.paginate([top + count, legend], paper.height - footer_rows)
 }
 
-fn poem_pages(poem: Submission, paper: Paper) -> List<Page> {
-  heading =
-    underlined(poem.shown_title(), paper.width) + folding.rows("by {poem.poet}", 0, paper.width)
-  var blocks: List<List<Text>> = [heading]
-  for at, line in poem.lines {
-    if at == 0 or line.follows_gap() { blocks.push([]) }
-    blocks[blocks.size - 1].append(folding.rows(line.text(), line.indent(), paper.width))
+pub fn poem_pages(poem: Submission, paper: Paper) -> List<Page> {
+  // The pages have the heading, and then exactly the characters of the poem's words, in order.
+  claim read_back(rows_of(result))
+    == read_back(heading(poem, paper.width)) + wording(words_of(poem.lines))
+  claim result.size > 0 and result[0].rows[0] == heading(poem, paper.width)[0]
+
+  // A stanza that fits above the footer is whole on one page.
+  claim every stanza in lines.stanzas(poem.lines) {
+    if stanza_rows(stanza, paper.width).size <= paper.height - 2 {
+      is_on_one_page(result, stanza_rows(stanza, paper.width))
+    }
   }
 
-  pages.paginate(blocks, paper.height - footer_rows)
+  claim all_fit(rows_of(result), paper.width)
+  claim every page in result { page.rows.size <= paper.height - 2 }
+
+  stanzas = lines.stanzas(poem.lines)
+  var blocks: List<List<Text>> = [heading(poem, paper.width)]
+  spec top = blocks[0]
+  for at, stanza in stanzas {
+    invariant blocks.size == at + 1 and blocks[0] == top
+    invariant every done in 0..at { blocks[done + 1] == stanza_rows(stanzas[done], paper.width) }
+    invariant read_back(joined(blocks))
+      == read_back(top) + wording(words_of(stanzas[..at].flat_map(each => each)))
+    invariant all_fit(joined(blocks), paper.width)
+
+    blocks.push(stanza_rows(stanza, paper.width))
+  }
+
+  found = pages.paginate(blocks, paper.height - footer_rows)
+  proof blank_rows_change_nothing(rows_of(found), joined(blocks), paper.width)
+  found
+}
+
+proof fn blank_rows_change_nothing(first: [Text], second: [Text], width: Int) {
+  require filled(first) == filled(second)
+  claim read_back(first) == read_back(second)
+  claim if all_fit(second, width) { all_fit(first, width) }
+}
+
+fn heading(poem: Submission, width: Width) -> List<Text> {
+  claim read_back(result).starts_with(ink(poem.shown_title()))
+  claim read_back(result).ends_with("by" + ink(poem.poet))
+  claim result.size > 0 and all_fit(result, width)
+
+  underlined(poem.shown_title(), width) + folding.rows("by {poem.poet}", 0, width)
+}
+
+pub fn stanza_rows(stanza: [Line], width: Width) -> List<Text> {
+  claim read_back(result) == wording(words_of(stanza))
+  claim all_fit(result, width)
+
+  // There's one row without the continuation mark for each of the poet's lines.
+  claim result.count(row => not row.starts_with(continuation_mark)) == stanza.size
+
+  var rows = List<Text>()
+  for at, line in stanza {
+    invariant read_back(rows) == wording(words_of(stanza[..at]))
+    invariant all_fit(rows, width)
+    invariant rows.count(row => not row.starts_with(continuation_mark)) == at
+
+    folded = folding.rows(line.text(), line.indent(), width)
+    prove folded.count(row => not row.starts_with(continuation_mark)) == 1
+    rows.append(folded)
+  }
+
+  rows
 }
 
 pub fn underlined(title: Str, width: Width) -> List<Text> {
+  claim read_back(result).starts_with(ink(title))
+  claim result.size > 0 and all_fit(result, width)
+
   rule = "─".repeat(min(unicode.display_width(title), width - margin.size))
-  folding.rows(title, 0, width) + [margin + rule]
+  folding.rows(title, 0, width) + folding.rows(rule, 0, width)
 }
 
 // The foot of a page hides a stanza gap, so the footer says whether there's one there.

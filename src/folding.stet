@@ -20,6 +20,10 @@ spec fn unmarked(printed: [u8]) -> [u8] {
   if printed.starts_with(continuation_mark) { printed[continuation_mark.size..] } else { printed }
 }
 
+pub spec fn all_fit(printed: [Text], width: Int) -> Bool {
+  every each in printed { each.size == 0 or unicode.display_width(each) <= width }
+}
+
 pub fn rows(text: Str, indent: Size, width: Width) -> List<Text> {
   claim result.size > 0 and result[0].starts_with(margin)
   claim every at in 1..result.size { result[at].starts_with(continuation_mark) }
@@ -28,7 +32,7 @@ pub fn rows(text: Str, indent: Size, width: Width) -> List<Text> {
   claim read_back(result) == ink(text)
 
   // No row runs off the page.
-  claim every each in result { unicode.display_width(each) <= width }
+  claim all_fit(result, width)
 
   // A line that fits isn't folded, and keeps its indent and its spacing.
   claim every unfolded: Text {

@@ -27,6 +27,27 @@ pub fn join(lines: [Line]) -> List<Word> {
   lines.flat_map(line => line.words)
 }
 
+// Divides a poem at each of its gaps, and nowhere else.
+pub fn stanzas(poem: [Line]) -> List<List<Line>> {
+  claim result.flat_map(stanza => stanza) == poem
+  claim every stanza in result {
+    stanza.size > 0 and every at in 1..stanza.size { stanza[at].words[0].breaks <= 1 }
+  }
+
+  claim every at in 1..result.size { result[at][0].words[0].breaks > 1 }
+
+  var found = List<List<Line>>(), start = 0
+  for at, line in poem {
+    if line.follows_gap() and at > start {
+      found.push(copy poem[start..at])
+      start = at
+    }
+  }
+
+  if start < poem.size { found.push(copy poem[start..]) }
+  found
+}
+
 pub fn Line.indent(self) -> Size { @words[0].spaces }
 pub fn Line.follows_gap(self) -> Bool { @words[0].breaks > 1 }
 
