@@ -4,7 +4,7 @@ import ./folding { Width, all_fit, continuation_mark, margin, read_back }
 import ./lines { Line, words_of }
 import ./pages { Ending, Page, filled, is_on_one_page, joined, rows_of }
 import ./submissions { Submission }
-import ./text_facts { ink }
+import ./text_facts { ink, written }
 import ./words { wording }
 
 // The shortest page has room for a heading, a short stanza and the footer.
@@ -18,6 +18,13 @@ const footer_rows = 2
 pub data Booklet { pages: List<Page>, first_pages: List<Size> }
 
 pub fn lay_out(title: Str, poems: [Submission], paper: Paper) -> Booklet {
+  claim result.first_pages.size == poems.size
+  claim every at, poem in poems {
+    holds_from_page(result.pages, result.first_pages[at], poem_pages(poem, paper))
+  }
+
+  claim every page in result.pages { all_fit(page.rows, paper.width) }
+
   bind(cover(title, poems.size, paper), poems.map(poem => poem_pages(poem, paper)))
 }
 
@@ -26,6 +33,8 @@ fn bind(take front: List<Page>, sections: [List<Page>]) -> Booklet {
   claim every at in 0..sections.size {
     holds_from_page(result.pages, result.first_pages[at], sections[at])
   }
+
+  claim result.pages == old front + sections.flat_map(section => section)
 
   var booklet = Booklet { pages: front, first_pages: [] }
   for section in sections {
@@ -137,14 +146,64 @@ table footer_note(ending: Ending) -> Str {
 
 // Every page has the same number of rows, and a form feed comes between pages.
 pub fn Booklet.text(self, paper: Paper) -> Text {
-  var text = ""
-  for at, page in @pages {
-    if at > 0 { text.push('\x0c') }
-    for row in page.rows { text.add("{row}\n") }
-    text.add("\n".repeat(paper.height - 1 - page.rows.size))
-    note = margin + footer_note(page.ending)
-    text.add(note + "{at + 1}\n".pad_start(paper.width + 1 - note.size))
-  }
+  claim result
+    == range_list(0, @pages.size).map(at => sheet(@pages[at], at + 1, paper)).join("\x0c")
+  claim has_pages(result, @pages, 1, paper)
 
-  text
+  sheets = List.filled_by(@pages.size, at => page_text(@pages[at], at + 1, paper))
+  prove sheets == range_list(0, @pages.size).map(at => sheet(@pages[at], at + 1, paper))
+  proof text_facts.join_has_parts(sheets, "\x0c")
+  sheets.join("\x0c")
+}
+
+// Says whether the text has each of these pages, and numbers them from `first`.
+pub spec fn has_pages(text: [u8], section: [Page], first: Int, paper: Paper) -> Bool {
+  every at, page in section { text.contains(sheet(page, first + at, paper)) }
+}
+
+// In the text, nothing comes between the rows of a stanza that fits on a page.
+pub proof fn stanzas_are_unbroken(text: [u8], poem: Submission, first: Int, paper: Paper) {
+  require has_pages(text, poem_pages(poem, paper), first, paper)
+  claim every stanza in lines.stanzas(poem.lines) {
+    if stanza_rows(stanza, paper.width).size <= paper.height - 2 {
+      text.contains(written(stanza_rows(stanza, paper.width)))
+    }
+  } by {
+    block_is_unbroken(text, poem_pages(poem, paper), first, paper, stanza_rows(stanza, paper.width))
+  }
+}
+
+proof fn block_is_unbroken(text: [u8], section: [Page], first: Int, paper: Paper, block: [Text]) {
+  require has_pages(text, section, first, paper), is_on_one_page(section, block)
+  claim text.contains(written(block))
+
+  if range_list(0, section.size).first_where(at => is_on_one_page([section[at]], block))
+      is some(at) {
+    page = section[at]
+    top = range_list(0, page.rows.size).first_where(row => pages.holds_at(page.rows, row, block))
+      else return
+    text_facts.written_has_runs(page.rows, top, top + block.size)
+    prove appears_at(sheet(page, first + at, paper), written(page.rows), 0)
+    text_facts.part_of_part(text, sheet(page, first + at, paper), written(page.rows))
+    text_facts.part_of_part(text, written(page.rows), written(block))
+  }
+}
+
+// A page's rows, then blank ones, and then the footer, which ends with the page's number.
+pub spec fn sheet(page: Page, number: Int, paper: Paper) -> [u8] {
+  note = margin + footer_note(page.ending)
+  written(page.rows)
+    + "\n".repeat(paper.height - 1 - page.rows.size)
+    + note
+    + (signed_decimal(number) + "\n").pad_start(paper.width + 1 - note.size, ' ')
+}
+
+fn page_text(page: Page, number: Size, paper: Paper) -> Text {
+  claim result == sheet(page, number, paper)
+
+  note = margin + footer_note(page.ending)
+  folding.as_text(page.rows)
+    + "\n".repeat(paper.height - 1 - page.rows.size)
+    + note
+    + "{number}\n".pad_start(paper.width + 1 - note.size)
 }

@@ -1,6 +1,6 @@
 // Folds a line that's too wide for the page onto several rows.
 import unicode
-import ./text_facts { ink }
+import ./text_facts { ink, written }
 
 // The narrowest page has room for a footer, and the widest is wider than any paper.
 pub type Width = Int where 30 <= it <= 1000
@@ -56,6 +56,14 @@ pub fn rows(text: Str, indent: Size, width: Width) -> List<Text> {
   proof flat_map_same(folded, each => ink(unmarked(each)), found, piece => ink(piece))
   proof text_facts.ink_of_pieces(found)
   folded
+}
+
+pub fn as_text(printed: [Text]) -> Text {
+  claim result == written(printed)
+
+  var text = ""
+  for each in printed { text.add("{each}\n") }
+  text
 }
 
 fn fits(text: Str, width: Width) -> Bool { unicode.display_width(text) <= width }

@@ -167,7 +167,7 @@ fn place(blocks: [List<Text>], room: Room) -> Roll {
   roll
 }
 
-spec fn holds_at(rows: [Text], start: Int, block: [Text]) -> Bool {
+pub spec fn holds_at(rows: [Text], start: Int, block: [Text]) -> Bool {
   0 <= start and start + block.size <= rows.size and rows[start..start + block.size] == block
 }
 

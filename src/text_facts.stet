@@ -33,3 +33,49 @@ pub proof fn trimming_keeps_ink(text: Str) {
 pub proof fn ink_of_pieces(pieces: [Text]) {
   claim ink(pieces.join("")) == pieces.flat_map(piece => ink(piece))
 }
+
+pub proof fn part_of_part(text: [u8], part: [u8], inner: [u8]) {
+  claim if text.contains(part) and part.contains(inner) { text.contains(inner) }
+
+  prove every start in 0..text.size + 1 {
+    every offset in 0..part.size + 1 {
+      if appears_at(text, part, start) and appears_at(part, inner, offset) {
+        appears_at(text, inner, start + offset)
+      }
+    }
+  }
+}
+
+pub proof fn sum_has_parts(first: [u8], second: [u8]) {
+  claim (first + second).contains(first) and (first + second).contains(second)
+
+  prove appears_at(first + second, first, 0) and appears_at(first + second, second, first.size)
+}
+
+pub proof fn join_has_parts(parts: [[u8]], separator: [u8]) {
+  decreases parts.size
+  claim every part in parts { parts.join(separator).contains(part) }
+
+  if parts.size == 1 { prove appears_at(parts[0], parts[0], 0) }
+  if parts.size > 1 {
+    earlier = parts[..parts.size - 1]
+    join_has_parts(earlier, separator)
+    prove appears_at(parts.join(separator), earlier.join(separator), 0)
+    sum_has_parts(earlier.join(separator) + separator, parts[parts.size - 1])
+    prove every part in earlier { parts.join(separator).contains(part) } by {
+      part_of_part(parts.join(separator), earlier.join(separator), part)
+    }
+  }
+}
+
+// The rows as they're written in a file.
+pub spec fn written(rows: [Text]) -> [u8] { rows.flat_map(row => row + "\n") }
+
+pub proof fn written_has_runs(rows: [Text], start: Int, end: Int) {
+  require 0 <= start <= end <= rows.size
+  claim written(rows).contains(written(rows[start..end]))
+
+  prove rows == rows[..start] + rows[start..end] + rows[end..]
+  prove written(rows) == written(rows[..start]) + written(rows[start..end]) + written(rows[end..])
+  prove appears_at(written(rows), written(rows[start..end]), written(rows[..start]).size)
+}
