@@ -20,6 +20,16 @@ spec fn unmarked(printed: [u8]) -> [u8] {
   if printed.starts_with(continuation_mark) { printed[continuation_mark.size..] } else { printed }
 }
 
+pub proof fn extends_last_row(printed: [Text], more: Str) {
+  require printed.size > 0, has_margin(printed[printed.size - 1])
+  claim read_back(printed[..printed.size - 1] + [printed[printed.size - 1] + more])
+    == read_back(printed) + ink(more)
+
+  last = printed[printed.size - 1]
+  prove unmarked(last + more) == unmarked(last) + more
+  prove printed == printed[..printed.size - 1] + [last]
+}
+
 pub spec fn all_fit(printed: [Text], width: Int) -> Bool {
   every each in printed { each.size == 0 or unicode.display_width(each) <= width }
 }
@@ -76,10 +86,11 @@ fn lead(start: Str, indent: Size) -> Text {
   start + " ".repeat(indent)
 }
 
-spec fn is_lead(start: [u8]) -> Bool {
-  (start.starts_with(margin) or start.starts_with(continuation_mark))
-    and ink(unmarked(start)).size == 0
+spec fn has_margin(printed: [u8]) -> Bool {
+  printed.starts_with(margin) or printed.starts_with(continuation_mark)
 }
+
+spec fn is_lead(start: [u8]) -> Bool { has_margin(start) and ink(unmarked(start)).size == 0 }
 
 fn row(start: Str, piece: Str) -> Text {
   claim if is_lead(start) { ink(unmarked(result)) == ink(piece) }

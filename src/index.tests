@@ -28,3 +28,28 @@ test "each index is in alphabetical order, whatever the capitals, accents and qu
     "↳     grass ................ 2",
   ]
 }
+
+table Label | text: Str {
+  short     | "Rain"
+  wide      | "雨の日"
+  long      | "the river goes on and on"
+  unbroken  | "supercalifragilisticexpialidocious"
+}
+
+type NarrowWidth = Int where 30 <= it <= 40
+
+test "the index has three entries for each poem, which end at the edge of the page" (
+  entries: List<(Label, Label, u32)>,
+  width: NarrowWidth,
+) {
+  poems =
+    entries.map(((poet, title, _)) => poem(poet.text, title.text, "{title.text} falls\nagain"))
+  pages: List<Size> = entries.map(((_, _, page)) => Size(page))
+  rows = text(poems, pages, width).lines()
+  expect rows.all(row => unicode.display_width(row) <= width)
+
+  ends = rows.filter(row => row.contains(".. "))
+  expect ends.all(row => unicode.display_width(row) == width)
+  expect ends.filter_map(row => row.words().last()?.to_int()).sorted()
+    == (pages + pages + pages).sorted()
+}
