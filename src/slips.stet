@@ -3,17 +3,28 @@ import unicode
 import unicode/wrapping
 import ./booklet { underlined }
 import ./doubts { Doubt }
-import ./folding { Width, margin }
+import ./folding { Width, all_fit, margin }
+import ./lines { Line }
 import ./submissions { Submission }
+import ./text_facts { written }
 import ./words { Word }
 
 // A doubt about the spacing before one word of a poem's line. Both positions count from 0.
 data Spot { line: Size, word: Size, doubt: Doubt }
 
 fn spots(poem: Submission) -> List<Spot> {
+  claim if has_doubtful_spacing(poem.lines) { result.size > 0 }
+
   var found = List<Spot>()
   for line, each in poem.lines {
+    invariant if has_doubtful_spacing(poem.lines[..line]) { found.size > 0 }
+
     for word, content in each.words {
+      invariant if has_doubtful_spacing(poem.lines[..line]) { found.size > 0 }
+      invariant every at in 0..word {
+        if (line > 0 or at > 0) and each.words[at].doubts.size > 0 { found.size > 0 }
+      }
+
       // What comes before the first word isn't part of the poem.
       if line == 0 and word == 0 { continue }
       for doubt in content.doubts { found.push(Spot { line, word, doubt }) }
@@ -21,6 +32,16 @@ fn spots(poem: Submission) -> List<Spot> {
   }
 
   found
+}
+
+spec fn has_doubtful_spacing(poem: [Line]) -> Bool {
+  any at, line in poem {
+    any place, word in line.words { (at > 0 or place > 0) and word.doubts.size > 0 }
+  }
+}
+
+pub spec fn needed_a_guess(poem: Submission) -> Bool {
+  poem.queries.size > 0 or poem.remarks.size > 0 or has_doubtful_spacing(poem.lines)
 }
 
 pub fn is_needed(poem: Submission) -> Bool {
@@ -31,20 +52,59 @@ pub fn is_needed(poem: Submission) -> Bool {
 pub fn text(poems: [Submission], first_pages: [Size], width: Width) -> Text {
   require poems.size == first_pages.size
 
+  // Each poem that needed a guess has a slip, which gives its own page.
+  claim every at, poem in poems {
+    if needed_a_guess(poem) {
+      result.contains(written(heading(poem, first_pages[at], width)))
+    }
+  }
+
   var slips = List<Text>()
   for at, poem in poems {
+    invariant every done in 0..at {
+      if needed_a_guess(poems[done]) {
+        any each in slips {
+          each.contains(written(heading(poems[done], first_pages[done], width)))
+        }
+      }
+    }
+
     if is_needed(poem) {
-      slips.push(slip(poem, first_pages[at], width).join("\n") + "\n")
+      slips.push(
+        folding.as_text(heading(poem, first_pages[at], width))
+          + folding.as_text(questions(poem, width))
+      )
+      proof text_facts.sum_has_parts(
+        written(heading(poem, first_pages[at], width)),
+        written(questions(poem, width)),
+      )
     }
   }
 
   if slips.is_empty() { return "{margin}Nothing is in doubt.\n" }
-  slips.join("\n{"- ".repeat(width / 2).trim()}\n\n")
+  cut_line = "\n{"- ".repeat(width / 2).trim()}\n\n"
+  prove every at, poem in poems {
+    if needed_a_guess(poem) {
+      slips.join(cut_line).contains(written(heading(poem, first_pages[at], width)))
+    }
+  } by {
+    text_facts.join_has_inner(slips, cut_line, written(heading(poem, first_pages[at], width)))
+  }
+
+  slips.join(cut_line)
 }
 
-fn slip(poem: Submission, page: Size, width: Width) -> List<Text> {
-  var rows = underlined("Proof slip for {poem.poet}", width)
-  rows += paragraph("{poem.shown_title()}, on page {page}, from message {poem.number}", width)
+pub fn heading(poem: Submission, page: Size, width: Width) -> List<Text> {
+  claim all_fit(result, width)
+
+  underlined("Proof slip for {poem.poet}", width)
+    + paragraph("{poem.shown_title()}, on page {page}, from message {poem.number}", width)
+}
+
+fn questions(poem: Submission, width: Width) -> List<Text> {
+  claim all_fit(result, width)
+
+  var rows = List<Text>()
   for query in poem.queries { rows += paragraph_after_gap(query.question, width) }
   for number in poem.remarks { rows += paragraph_after_gap(remark_notice(number), width) }
   for spot in spots(poem) {
@@ -78,6 +138,8 @@ fn paragraph_after_gap(content: Str, width: Width) -> List<Text> {
 
 // These aren't a poet's lines, so only a word that's wider than the page needs a continuation mark.
 fn paragraph(content: Str, width: Width) -> List<Text> {
+  claim all_fit(result, width)
+
   wrapped =
     wrapping.at_spaces(content, F64(width - margin.size), part => F64(unicode.display_width(part)))
   wrapped.flat_map(row => folding.rows(row, 0, width))

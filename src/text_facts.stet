@@ -68,6 +68,16 @@ pub proof fn join_has_parts(parts: [[u8]], separator: [u8]) {
   }
 }
 
+pub proof fn join_has_inner(parts: [[u8]], separator: [u8], inner: [u8]) {
+  require any part in parts { part.contains(inner) }
+  claim parts.join(separator).contains(inner)
+
+  join_has_parts(parts, separator)
+  if parts.first_where(part => part.contains(inner)) is some(part) {
+    part_of_part(parts.join(separator), part, inner)
+  }
+}
+
 // The rows as they're written in a file.
 pub spec fn written(rows: [Text]) -> [u8] { rows.flat_map(row => row + "\n") }
 
