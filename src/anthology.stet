@@ -16,6 +16,8 @@ pub data Anthology { documents: List<Document>, summary: Text, damaged_count: Si
 pub fn compile(messages: [Message], teachers: [Text], title: Str, paper: Paper) -> Anthology {
   var sent = List<Submission>(), damaged_count = 0
   for at, message in messages {
+    invariant revisions.have_own_numbers(sent) and every each in sent { each.number <= at }
+
     if teachers.any(address => address.lower_ascii() == message.address.lower_ascii()) { continue }
     sent.push(submissions.from_message(at + 1, message))
     if message.damage is not none { damaged_count += 1 }

@@ -44,6 +44,8 @@ pub fn Submission.set_poem_aside(edit self) {
 }
 
 pub fn from_message(number: Size, message: Message) -> Submission {
+  claim result.number == number
+
   name = poet_name(message)
   subject = subjects.parse(one_line(message.subject), name)
   is_reply = message.is_reply or subject.is_reply
