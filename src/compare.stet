@@ -31,18 +31,43 @@ pub fn reconcile(formatted: [Word], plain: [Word]) -> Reading {
 // Says whether `version` has all of the `other` one's words, in their order. The marks that a plain
 // version gains for quotations, emphasis, bullets and rules don't count.
 pub fn has_words_of(version: [Word], other: [Word]) -> Bool {
-  var rest = version
-  for word in other {
+  claim if result { covers(version, other) }
+
+  var next = 0
+  for at, word in other {
+    invariant 0 <= next <= version.size and covers(version[..next], other[..at])
+
     spelling = unmarked(word)
     if spelling.is_empty() { continue }
-    twin = rest.find_where(each => unmarked(each) == spelling) else return false
-    rest = rest[twin + 1..]
+    twin = next + (version[next..].find_where(each => unmarked(each) == spelling) else return false)
+    prove every sought: List<u8> {
+      tally(version[..next], sought) <= tally(version[..twin], sought)
+    }
+
+    next = twin + 1
   }
+
+  prove every sought: List<u8> { tally(version[..next], sought) <= tally(version, sought) }
 
   true
 }
 
+// No word is in the `other` version more times than it's in this one.
+pub spec fn covers(version: [Word], other: [Word]) -> Bool {
+  every spelling: List<u8> {
+    spelling.size == 0 or tally(other, spelling) <= tally(version, spelling)
+  }
+}
+
+spec fn tally(version: [Word], spelling: [u8]) -> Int {
+  version.count(word => without_marks(word.text) == spelling)
+}
+
+spec fn without_marks(text: [u8]) -> [u8] { text.filter(byte => not ">*/_-".bytes.has(byte)) }
+
 fn unmarked(word: Word) -> List<u8> {
+  claim result == without_marks(word.text)
+
   word.text.bytes.filter(byte => byte is not '>' | '*' | '/' | '_' | '-')
 }
 

@@ -1,16 +1,17 @@
 // Turns a message into a poem and the things that were set aside from it.
-import ./compare { has_words_of }
+import ./compare { covers, has_words_of }
 import ./doubts { Query }
 import ./formatted
 import ./greetings { Envelope }
-import ./lines { Line }
+import ./lines { Line, words_of }
 import ./mail { Message }
 import ./phrases
 import ./plain
 import ./quotes { Parts }
 import ./recovery { Recovery }
 import ./subjects
-import ./words { Word, one_line }
+import ./text_facts { ink }
+import ./words { Word, one_line, same_wording, wording }
 
 pub data Aside { label: Text, text: Text }
 
@@ -38,13 +39,62 @@ const greeting_label = "Greeting"
 
 // Sets the heading and the lines aside too, in their place below the greeting.
 pub fn Submission.set_poem_aside(edit self) {
+  claim @lines.size == 0 and @number == old @number and @is_reply == old @is_reply
+  claim lists(@asides, old @heading_words + words_of(old @lines))
+  claim every each in old @asides { @asides.has(each) }
+
   found = replace(edit @heading_words, []) + lines.join(replace(edit @lines, []))
   at = @asides.count(each => each.label == damage_label or each.label == greeting_label)
   if not found.is_empty() { @asides.insert(at, aside("Text", found)) }
 }
 
+// Says whether one of the asides has exactly these words' characters.
+pub spec fn lists(asides: [Aside], part: [Word]) -> Bool {
+  wording(part).size == 0 or any each in asides { ink(each.text) == wording(part) }
+}
+
+// The words are a greeting, a heading with a poem, and a sign-off, and none of those is lost.
+spec fn Submission.has_letter(self, letter: [Word]) -> Bool {
+  any end in 0..letter.size + 1 {
+    any start in 0..end + 1 {
+      lists(@asides, letter[..start])
+        and @has_poem(letter[start..end])
+        and lists(@asides, letter[end..])
+    }
+  }
+}
+
+spec fn Submission.has_poem(self, poem: [Word]) -> Bool {
+  if @lines.size == 0 {
+    lists(@asides, poem)
+  } else {
+    wording(@heading_words + words_of(@lines)) == wording(poem)
+  }
+}
+
+// Each part that the poem doesn't come from is listed, unless the other version has all its words.
+spec fn lists_the_rest(asides: [Aside], rich: Parts, bare: Parts) -> Bool {
+  (rich.own.size == 0 or covers(rich.own, bare.own) or lists(asides, bare.own))
+    and lists_either(asides, rich.appended, bare.appended)
+    and lists_either(asides, bare.appended, rich.appended)
+}
+
+spec fn lists_either(asides: [Aside], part: [Word], twin: [Word]) -> Bool {
+  lists(asides, part) or (covers(twin, part) and lists(asides, twin))
+}
+
 pub fn from_message(number: Size, message: Message) -> Submission {
   claim result.number == number
+
+  // Nothing in either version vanishes.
+  spec rich_parts = quotes.split(formatted.read(message.formatted), result.is_reply)
+  spec bare_parts =
+    quotes.split(plain.read(message.plain else mail.Plain { text: "" }), result.is_reply)
+  claim result.has_letter(if rich_parts.own.size == 0 { bare_parts.own } else { rich_parts.own })
+  claim lists_the_rest(result.asides, rich_parts, bare_parts)
+
+  // A message that was cut off is never printed.
+  claim if message.damage is not none { result.lines.size == 0 }
 
   name = poet_name(message)
   subject = subjects.parse(one_line(message.subject), name)
@@ -59,15 +109,7 @@ pub fn from_message(number: Size, message: Message) -> Submission {
 
   found = recovery.recover(rich.own, bare.own, envelope)
   poet = fuller_name(name, found.heading.byline)
-  byline = found.heading.byline else ""
-  asides = [
-    Aside { label: damage_label, text: one_line(message.damage else "") },
-    aside(greeting_label, found.opening),
-    Aside { label: "Byline", text: if poet.contains(byline) { "" } else { byline } },
-    aside("Sign-off", found.closing),
-  ]
-    + left_over(rich, bare, found.queries.has(:versions_differ))
-    + [Aside { label: "Attachments", text: one_line(message.attachments.join(", ")) }]
+  asides = asides_of(message, found, poet, rich, bare)
 
   var queries = found.queries
   if is_short_note(found) { queries.push(:may_be_note) }
@@ -89,20 +131,80 @@ pub fn from_message(number: Size, message: Message) -> Submission {
     heading_words: found.heading_words,
     lines: found.poem,
     queries,
-    asides: asides.filter(each => not each.text.is_empty()),
+    asides,
   }
 
   // A message that was cut off mustn't be printed, or replace a whole poem.
+  spec recovered = submission
   if message.damage is not none or (is_reply and is_short_note(found)) {
     submission.set_poem_aside()
   }
 
+  prove lists(submission.asides, found.opening) and lists(submission.asides, found.closing)
+  prove submission.has_poem(recovered.heading_words + words_of(recovered.lines))
+  proof letter_has_parts(
+    submission,
+    if rich.own.size == 0 { bare.own } else { rich.own },
+    found.opening,
+    recovered.heading_words + words_of(recovered.lines),
+    found.closing,
+  )
+  prove lists_the_rest(submission.asides, rich, bare)
   submission
+}
+
+proof fn letter_has_parts(
+  sent: Submission,
+  letter: [Word],
+  opening: [Word],
+  poem: [Word],
+  closing: [Word],
+) {
+  require same_wording(opening + poem + closing, letter)
+  require lists(sent.asides, opening), sent.has_poem(poem), lists(sent.asides, closing)
+  claim sent.has_letter(letter)
+
+  start = opening.size
+  end = start + poem.size
+  words.same_words_same_ink(opening, letter[..start])
+  words.same_words_same_ink(poem, letter[start..end])
+  words.same_words_same_ink(closing, letter[end..])
+  prove lists(sent.asides, letter[..start])
+    and sent.has_poem(letter[start..end])
+    and lists(sent.asides, letter[end..])
+}
+
+fn asides_of(
+  message: Message,
+  found: Recovery,
+  poet: Str,
+  rich: Parts,
+  bare: Parts,
+) -> List<Aside> {
+  claim lists(result, found.opening) and lists(result, found.closing)
+  claim lists_the_rest(result, rich, bare)
+
+  byline = found.heading.byline else ""
+  var asides: List<Aside> = [
+    Aside { label: damage_label, text: one_line(message.damage else "") },
+    aside(greeting_label, found.opening),
+    Aside { label: "Byline", text: if poet.contains(byline) { "" } else { byline } },
+    aside("Sign-off", found.closing),
+  ]
+  prove ink(asides[1].text) == wording(found.opening)
+    and ink(asides[3].text) == wording(found.closing)
+  asides.extend(left_over(rich, bare, found.queries.has(:versions_differ)))
+  asides.push(Aside { label: "Attachments", text: one_line(message.attachments.join(", ")) })
+  prove lists(asides, found.opening) and lists(asides, found.closing)
+  prove lists_the_rest(asides, rich, bare)
+  asides.filter(each => not each.text.is_empty())
 }
 
 // What the poem wasn't recovered from. The second version of a part is only left out if the first
 // has all of its words.
 fn left_over(rich: Parts, bare: Parts, versions_differ: Bool) -> List<Aside> {
+  claim lists_the_rest(result, rich, bare)
+
   is_plain_first =
     rich.appended.is_empty() or (rich.own.is_empty() and not bare.appended.is_empty())
   first = if is_plain_first { bare.appended } else { rich.appended }
@@ -120,7 +222,11 @@ fn left_over(rich: Parts, bare: Parts, versions_differ: Bool) -> List<Aside> {
   asides
 }
 
-fn aside(label: Str, found: [Word]) -> Aside { Aside { label, text: words.as_text(found) } }
+fn aside(label: Str, found: [Word]) -> Aside {
+  claim ink(result.text) == wording(found)
+
+  Aside { label, text: words.as_text(found) }
+}
 
 const longest_note_words = 30
 

@@ -24,6 +24,13 @@ pub spec fn same_wording(first: [Word], second: [Word]) -> Bool {
 
 pub spec fn wording(words: [Word]) -> [u8] { words.flat_map(word => ink(word.text)) }
 
+pub proof fn same_words_same_ink(first: [Word], second: [Word]) {
+  require same_wording(first, second)
+  claim wording(first) == wording(second)
+
+  flat_map_same(first, word => ink(word.text), second, word => ink(word.text))
+}
+
 // Writes the words out with their spacing.
 pub fn as_text(words: [Word]) -> Text {
   claim ink(result) == wording(words)
