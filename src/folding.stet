@@ -64,7 +64,7 @@ pub fn rows(text: Str, indent: Size, width: Width) -> List<Text> {
     List.filled_by(found.size, at => row(if at == 0 { first_lead } else { later_lead }, found[at]))
   prove every at in 0..found.size { ink(unmarked(folded[at])) == ink(found[at]) }
   proof flat_map_same(folded, each => ink(unmarked(each)), found, piece => ink(piece))
-  proof text_facts.ink_of_pieces(found)
+  proof text_facts.ink_of_pieces(found, "")
   folded
 }
 

@@ -4,7 +4,7 @@ import ./booklet { underlined }
 import ./folding { Width, continuation_mark, read_back }
 import ./phrases
 import ./submissions { Submission }
-import ./text_facts { ink, written }
+import ./text_facts { has_rows_of, ink, written }
 import ./words { wording }
 
 // `first_pages` has the page on which each poem starts.
@@ -29,15 +29,8 @@ pub fn text(poems: [Submission], first_pages: [Size], width: Width) -> Text {
   sections: List<Text> = [poets, titles, first_lines]
   index = sections.join("\n")
   proof text_facts.join_has_parts(sections, "\n")
-  prove every at, poem in poems { lists(index, poem, first_pages[at]) } by {
-    keeps_entry(index, sections[0], ink(poem.poet + ": " + poem.shown_title()), first_pages[at])
-    keeps_entry(
-      index,
-      sections[1],
-      ink(poem.shown_title() + " (" + poem.poet + ")"),
-      first_pages[at],
-    )
-    keeps_entry(index, sections[2], wording(poem.lines[0].words), first_pages[at])
+  prove every part in sections { has_rows_of(index, part) } by {
+    text_facts.whole_has_rows(index, part)
   }
 
   index
@@ -63,17 +56,6 @@ spec fn is_entry(rows: [Text], label: [u8], page: Int) -> Bool {
     and rows[rows.size - 1].ends_with(" " + signed_decimal(page))
 }
 
-proof fn keeps_entry(index: [u8], part: [u8], label: [u8], page: Int) {
-  require index.contains(part), has_entry(part, label, page)
-  claim has_entry(index, label, page)
-
-  prove every rows: List<Text> {
-    if part.contains(written(rows)) { index.contains(written(rows)) }
-  } by {
-    text_facts.part_of_part(index, part, written(rows))
-  }
-}
-
 fn section(heading: Str, labels: [Text], first_pages: [Size], width: Width) -> Text {
   require labels.size == first_pages.size
   claim every at, label in labels { has_entry(result, ink(label), first_pages[at]) }
@@ -91,9 +73,7 @@ fn section(heading: Str, labels: [Text], first_pages: [Size], width: Width) -> T
     listed.add(folding.as_text(rows))
     proof text_facts.sum_has_parts(above, written(rows))
     prove is_entry(rows, ink(entry.2), entry.1) and listed.contains(written(rows))
-    prove every done in 0..at { has_entry(listed, ink(sorted[done].2), sorted[done].1) } by {
-      keeps_entry(listed, above, ink(sorted[done].2), sorted[done].1)
-    }
+    proof text_facts.whole_has_rows(listed, above)
   }
 
   prove every entry in unsorted { has_entry(listed, ink(entry.2), entry.1) }

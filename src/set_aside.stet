@@ -1,16 +1,71 @@
 // Lists what each message held that isn't in the booklet, so that nothing vanishes unseen.
-import ./lines
+import ./folding
+import ./lines { words_of }
 import ./revisions { Replaced }
 import ./submissions { Aside, Submission }
-import ./words
+import ./text_facts { has_rows_of, ink, written }
+import ./words { wording }
+
+// Each row of a student's text begins with this.
+const bar = "    |"
+
+// Says whether the file has a run of rows that quote exactly these characters.
+pub spec fn quotes(file: [u8], characters: [u8]) -> Bool {
+  any rows: List<Text> {
+    unquoted(rows) == characters and file.contains(written(rows))
+  }
+}
+
+spec fn unquoted(rows: [Text]) -> [u8] {
+  rows.flat_map(row => if row.starts_with(bar) { ink(row.bytes[bar.size..]) } else { "" })
+}
 
 pub fn text(sent: [Submission], replaced: [Replaced]) -> Text {
+  claim every each in sent {
+    every aside in each.asides { quotes(result, ink(aside.text)) }
+  }
+
+  claim every each in sent {
+    if any old_draft in replaced { old_draft.submission.number == each.number } {
+      quotes(result, wording(words_of(each.lines)))
+    }
+  }
+
   successors = Map.of(replaced, each => (each.submission.number, each.by_message))
-  entries = sent.filter_map(each => entry(each, successors.get(each.number)))
-  if entries.is_empty() { "Nothing was set aside.\n" } else { entries.join("\n") }
+  var entries = List<Text>()
+  for at, each in sent {
+    invariant every done in 0..at {
+      every aside in sent[done].asides {
+        any listed in entries { quotes(listed, ink(aside.text)) }
+      }
+    }
+
+    invariant every done in 0..at {
+      if successors.has(sent[done].number) {
+        any listed in entries { quotes(listed, wording(words_of(sent[done].lines))) }
+      }
+    }
+
+    if entry(each, successors.get(each.number)) is some(listed) { entries.push(listed) }
+  }
+
+  if entries.is_empty() { return "Nothing was set aside.\n" }
+
+  file = entries.join("\n")
+  proof text_facts.join_has_parts(entries, "\n")
+  prove every listed in entries { has_rows_of(file, listed) } by {
+    text_facts.whole_has_rows(file, listed)
+  }
+
+  file
 }
 
 fn entry(sent: Submission, successor: Size?) -> Text? {
+  claim every aside in sent.asides { result is some(listed) and quotes(listed, ink(aside.text)) }
+  claim if successor is not none {
+    result is some(listed) and quotes(listed, wording(words_of(sent.lines)))
+  }
+
   var asides = sent.asides
   if successor is some(number) {
     poem = words.as_text(lines.join(sent.lines))
@@ -24,10 +79,46 @@ fn entry(sent: Submission, successor: Size?) -> Text? {
   var listed =
     "Message {sent.number}, from {sent.poet} <{sent.address}>: {sent.subject}".trim_end() + "\n"
   if sent.lines.is_empty() { listed.add("  No poem was taken from this message.\n") }
-  for aside in asides {
+  for at, aside in asides {
+    invariant every done in 0..at { quotes(listed, ink(asides[done].text)) }
+
+    spec above = listed
     listed.add("  {aside.label}:\n")
-    for row in aside.text.lines() { listed.add("    | {row}".trim_end() + "\n") }
+    spec labeled = listed
+    rows = quoted(aside.text)
+    listed.add(folding.as_text(rows))
+    proof text_facts.sum_has_parts(labeled, written(rows))
+    prove appears_at(listed, above, 0)
+    proof text_facts.whole_has_rows(listed, above)
   }
 
   listed
+}
+
+fn quoted(content: Str) -> List<Text> {
+  claim unquoted(result) == ink(content)
+
+  parts: List<Text> = content.split('\n').map(part => copy part)
+  rows = parts.map(part => quoted_row(part))
+  prove every at in 0..rows.size {
+    rows[at].starts_with(bar) and ink(rows[at].bytes[bar.size..]) == ink(parts[at])
+  }
+
+  proof flat_map_same(
+    rows,
+    row => if row.starts_with(bar) { ink(row.bytes[bar.size..]) } else { "" },
+    parts,
+    part => ink(part),
+  )
+  proof parts_rejoin(content, parts, "\n")
+  proof text_facts.ink_of_pieces(parts, "\n")
+  rows
+}
+
+fn quoted_row(row: Str) -> Text {
+  claim result.starts_with(bar) and ink(result.bytes[bar.size..]) == ink(row)
+
+  spaced = " {row}"
+  proof text_facts.trimming_keeps_ink(spaced)
+  bar + spaced.trim_end()
 }

@@ -30,8 +30,9 @@ pub proof fn trimming_keeps_ink(text: Str) {
   ink_joins(text.trim_end(), text.bytes[end..])
 }
 
-pub proof fn ink_of_pieces(pieces: [Text]) {
-  claim ink(pieces.join("")) == pieces.flat_map(piece => ink(piece))
+pub proof fn ink_of_pieces(pieces: [Text], separator: [u8]) {
+  require ink(separator).size == 0
+  claim ink(pieces.join(separator)) == pieces.flat_map(piece => ink(piece))
 }
 
 pub proof fn part_of_part(text: [u8], part: [u8], inner: [u8]) {
@@ -88,4 +89,21 @@ pub proof fn written_has_runs(rows: [Text], start: Int, end: Int) {
   prove rows == rows[..start] + rows[start..end] + rows[end..]
   prove written(rows) == written(rows[..start]) + written(rows[start..end]) + written(rows[end..])
   prove appears_at(written(rows), written(rows[start..end]), written(rows[..start]).size)
+}
+
+pub spec fn has_rows_of(file: [u8], part: [u8]) -> Bool {
+  every rows: List<Text> {
+    if part.contains(written(rows)) { file.contains(written(rows)) }
+  }
+}
+
+pub proof fn whole_has_rows(file: [u8], part: [u8]) {
+  require file.contains(part)
+  claim has_rows_of(file, part)
+
+  prove every rows: List<Text> {
+    if part.contains(written(rows)) { file.contains(written(rows)) }
+  } by {
+    part_of_part(file, part, written(rows))
+  }
 }
