@@ -1,35 +1,71 @@
 // Makes the anthology's files from the messages. It uses no ports.
-import ./booklet { Paper }
+import ./booklet { Paper, has_pages, poem_pages, stanza_rows }
 import ./index
+import ./lines { words_of }
 import ./mail { Message }
 import ./phrases
-import ./revisions
-import ./set_aside
+import ./revisions { is_copy_of }
+import ./set_aside { quotes }
 import ./slips
 import ./submissions { Submission }
-import ./words
+import ./text_facts { ink, written }
+import ./words { wording }
 
 pub data Document { name: Text, text: Text }
 
 pub data Anthology { documents: List<Document>, summary: Text, damaged_count: Size }
 
 pub fn compile(messages: [Message], teachers: [Text], title: Str, paper: Paper) -> Anthology {
-  var sent = List<Submission>(), damaged_count = 0
-  for at, message in messages {
-    invariant revisions.have_own_numbers(sent) and every each in sent { each.number <= at }
+  claim result.documents.map(each => each.name)
+    == ["booklet.txt", "index.txt", "slips.txt", "set-aside.txt"]
+  spec booklet_file = result.documents[0].text
+  spec index_file = result.documents[1].text
+  spec slips_file = result.documents[2].text
+  spec set_aside_file = result.documents[3].text
+  spec all = read_all(messages, teachers)
+  spec chosen = revisions.select(all).poems
 
-    if teachers.any(address => address.lower_ascii() == message.address.lower_ascii()) { continue }
-    sent.push(submissions.from_message(at + 1, message))
-    if message.damage is not none { damaged_count += 1 }
+  // Nothing vanishes: each poem is printed or listed, and all that's around it is listed.
+  claim every each in all {
+    every aside in each.asides { quotes(set_aside_file, ink(aside.text)) }
   }
 
+  claim every each in all {
+    each.lines.size == 0
+      or (any poem in chosen { is_copy_of(poem, each) })
+      or quotes(set_aside_file, wording(words_of(each.lines)))
+      or quotes(set_aside_file, wording(each.heading_words + words_of(each.lines)))
+  }
+
+  // The booklet has the poems that were chosen, and no others.
+  claim booklet_file
+    == booklet.lay_out(words.one_line(title), in_booklet_order(chosen), paper).text(paper)
+
+  // A poem's pages are numbered from the page that the index and its slip give.
+  claim every poem in chosen {
+    any page: Size {
+      has_pages(booklet_file, poem_pages(poem, paper), page, paper)
+        and index.lists(index_file, poem, page)
+        and if slips.needed_a_guess(poem) {
+          slips_file.contains(written(slips.heading(poem, page, paper.width)))
+        }
+    }
+  }
+
+  // Nothing comes between the rows of a stanza that fits on a page.
+  claim every poem in chosen {
+    every stanza in lines.stanzas(poem.lines) {
+      if stanza_rows(stanza, paper.width).size <= paper.height - 2 {
+        booklet_file.contains(written(stanza_rows(stanza, paper.width)))
+      }
+    }
+  }
+
+  var sent = read_all(messages, teachers)
   selection = revisions.select(sent)
-  for edit each in sent {
-    if selection.remarks.has(each.number) { each.set_poem_aside() }
-  }
-
-  poems =
-    selection.poems.sorted_by(poem => (phrases.key(poem.poet), phrases.key(poem.shown_title())))
+  spec unsifted = sent
+  set_remarks_aside(edit sent, selection.remarks)
+  poems = in_booklet_order(selection.poems)
   book = booklet.lay_out(words.one_line(title), poems, paper)
 
   poem_count = poems.size.with_noun("poem", "poems")
@@ -41,14 +77,117 @@ pub fn compile(messages: [Message], teachers: [Text], title: Str, paper: Paper) 
     summary += " No poem was taken from {empty_count.with_noun("message", "messages")}: see set-aside.txt."
   }
 
+  booklet_text = book.text(paper)
+  index_text = index.text(poems, book.first_pages, paper.width)
+  slips_text = slips.text(poems, book.first_pages, paper.width)
+  set_aside_text = set_aside.text(sent, selection.replaced)
+  proof set_aside.nothing_is_quoted(set_aside_text)
+  prove every each in unsifted {
+    if selection.remarks.has(each.number) {
+      quotes(set_aside_text, wording(each.heading_words + words_of(each.lines)))
+    }
+  }
+
+  prove every each in unsifted {
+    if not selection.remarks.has(each.number) and revisions.is_replaced(selection, each.number) {
+      quotes(set_aside_text, wording(words_of(each.lines)))
+    }
+  }
+
+  prove every poem in selection.poems {
+    any at in 0..poems.size { identical(poems[at], poem) }
+  }
+
+  prove every at, poem in poems {
+    has_pages(booklet_text, poem_pages(poem, paper), book.first_pages[at], paper)
+  }
+
+  prove every at, poem in poems {
+    every stanza in lines.stanzas(poem.lines) {
+      if stanza_rows(stanza, paper.width).size <= paper.height - 2 {
+        booklet_text.contains(written(stanza_rows(stanza, paper.width)))
+      }
+    }
+  } by {
+    booklet.stanzas_are_unbroken(booklet_text, poem, book.first_pages[at], paper)
+  }
+
   Anthology {
     documents: [
-      Document { name: "booklet.txt", text: book.text(paper) },
-      Document { name: "index.txt", text: index.text(poems, book.first_pages, paper.width) },
-      Document { name: "slips.txt", text: slips.text(poems, book.first_pages, paper.width) },
-      Document { name: "set-aside.txt", text: set_aside.text(sent, selection.replaced) },
+      Document { name: "booklet.txt", text: booklet_text },
+      Document { name: "index.txt", text: index_text },
+      Document { name: "slips.txt", text: slips_text },
+      Document { name: "set-aside.txt", text: set_aside_text },
     ],
     summary,
-    damaged_count,
+    damaged_count: messages.count(
+      message => message.damage is not none and not is_from(teachers, message)
+    ),
   }
+}
+
+fn is_from(addresses: [Text], message: Message) -> Bool {
+  addresses.any(address => address.lower_ascii() == message.address.lower_ascii())
+}
+
+fn read_all(messages: [Message], teachers: [Text]) -> List<Submission> {
+  claim revisions.have_own_numbers(result)
+
+  // Only a teacher's message is skipped.
+  claim every at, message in messages {
+    (any address in teachers { address.lower_ascii() == message.address.lower_ascii() })
+      or any each in result { identical(each, submissions.from_message(at + 1, message)) }
+  }
+
+  claim every each in result {
+    any at, message in messages {
+      identical(each, submissions.from_message(at + 1, message)) and not is_from(teachers, message)
+    }
+  }
+
+  var sent = List<Submission>()
+  for at, message in messages {
+    invariant revisions.have_own_numbers(sent) and every each in sent { each.number <= at }
+    invariant every done in 0..at {
+      is_from(teachers, messages[done]) or any each in sent {
+        identical(each, submissions.from_message(done + 1, messages[done]))
+      }
+    }
+
+    invariant every each in sent {
+      any done in 0..at {
+        identical(each, submissions.from_message(done + 1, messages[done]))
+          and not is_from(teachers, messages[done])
+      }
+    }
+
+    if not is_from(teachers, message) { sent.push(submissions.from_message(at + 1, message)) }
+  }
+
+  sent
+}
+
+fn set_remarks_aside(edit sent: List<Submission>, remarks: Set<Size>) {
+  claim sent.size == (old sent).size
+  claim every at, was in old sent { is_set_aside(was, sent[at], remarks) }
+
+  for at in 0..sent.size {
+    invariant sent.size == (old sent).size
+    invariant every done in 0..at { is_set_aside((old sent)[done], sent[done], remarks) }
+    invariant every later in at..sent.size { identical(sent[later], (old sent)[later]) }
+
+    if remarks.has(sent[at].number) { sent[at].set_poem_aside() }
+  }
+}
+
+spec fn is_set_aside(was: Submission, now: Submission, remarks: Set<Size>) -> Bool {
+  if not remarks.has(was.number) { return identical(now, was) }
+  submissions.lists(now.asides, was.heading_words + words_of(was.lines))
+    and every aside in was.asides { now.asides.has(aside) }
+}
+
+fn in_booklet_order(poems: [Submission]) -> List<Submission> {
+  claim is_permutation(result, poems)
+
+  poems.sorted_by(poem => (phrases.key(poem.poet), phrases.key(poem.shown_title())))
 }

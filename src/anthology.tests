@@ -170,6 +170,12 @@ test "a byline that isn't printed as it was sent is listed as set aside" {
   expect part.file("set-aside.txt") == "Nothing was set aside.\n"
 }
 
+test "only students' damaged messages are counted" {
+  cut_off = Message { ..from_ana(1, "Rain", rain), damage: "cut off" }
+  messages = [cut_off, Message { ..cut_off, address: "lee@x" }, from_ana(2, "Snow", snow)]
+  expect compile(messages, ["lee@x"], "Poems", paper).damaged_count == 1
+}
+
 const short_paper = Paper { width: 64, height: 10 }
 
 test "an ordinary sign-off is set aside, and the poem gets a slip" {

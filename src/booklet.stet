@@ -23,6 +23,12 @@ pub fn lay_out(title: Str, poems: [Submission], paper: Paper) -> Booklet {
     holds_from_page(result.pages, result.first_pages[at], poem_pages(poem, paper))
   }
 
+  // Nothing else is printed, and no row is too wide.
+  claim every page in result.pages {
+    cover(title, poems.size, paper).has(page)
+      or any poem in poems { poem_pages(poem, paper).has(page) }
+  }
+
   claim every page in result.pages { all_fit(page.rows, paper.width) }
 
   bind(cover(title, poems.size, paper), poems.map(poem => poem_pages(poem, paper)))

@@ -20,6 +20,13 @@ spec fn unquoted(rows: [Text]) -> [u8] {
   rows.flat_map(row => if row.starts_with(bar) { ink(row.bytes[bar.size..]) } else { "" })
 }
 
+pub proof fn nothing_is_quoted(file: [u8]) {
+  claim quotes(file, "")
+
+  rows = List<Text>()
+  prove unquoted(rows) == "" and appears_at(file, written(rows), 0)
+}
+
 pub fn text(sent: [Submission], replaced: [Replaced]) -> Text {
   claim every each in sent {
     every aside in each.asides { quotes(result, ink(aside.text)) }
