@@ -1,23 +1,57 @@
 // Finds the title and the byline at the top of a poem.
 import ./doubts { Query }
 import ./greetings { Envelope }
-import ./lines { Line }
+import ./lines { Line, words_of }
 import ./phrases { is_capitalized, is_name, keys }
-import ./words
+import ./text_facts { ink }
+import ./words { Word, wording }
 
 // `size` is the number of lines that the heading takes up.
 pub data Heading { size: Size = 0, title: Text? = none, byline: Text? = none, query: Query? = none }
 
+// Says whether the words are just this title and this byline, apart from "Title:" and "by".
+pub spec fn Heading.is_all_of(self, top: [Word]) -> Bool {
+  any cut in 0..top.size + 1 { @has_title(top[..cut]) and @has_byline(top[cut..]) }
+}
+
+spec fn Heading.has_title(self, line: [Word]) -> Bool {
+  title = @title else return line.size == 0
+  ink(title) == wording(line)
+    or (line.size > 0
+      and line[0].text.lower_ascii() == "title:"
+      and ink(title) == wording(line[1..]))
+}
+
+spec fn Heading.has_byline(self, line: [Word]) -> Bool {
+  name = @byline else return line.size == 0
+  line.size > 0 and ink(name) == wording(line[1..])
+}
+
+proof fn lines_make_heading(heading: Heading, poem: [Line]) {
+  require heading.size <= poem.size
+  require heading.size == Int(heading.title is not none) + Int(heading.byline is not none)
+  require heading.title is none or heading.has_title(poem[0].words)
+  require heading.byline is none or heading.has_byline(poem[heading.size - 1].words)
+  claim heading.is_all_of(words_of(poem[..heading.size]))
+
+  title_size = Int(heading.title is not none)
+  top = words_of(poem[..heading.size])
+  cut = words_of(poem[..title_size]).size
+  prove top == words_of(poem[..title_size]) + words_of(poem[title_size..heading.size])
+  prove heading.has_title(top[..cut]) and heading.has_byline(top[cut..])
+}
+
 pub fn find(poem: [Line], envelope: Envelope) -> Heading {
   // A heading never takes the whole poem.
   claim result.size == 0 or result.size < poem.size
+  claim result.is_all_of(words_of(poem[..result.size])) by { lines_make_heading(result, poem) }
 
   if poem.size < 2 { return Heading {} }
   first = poem[0].text()
   if byline(poem, envelope, 0) is some(name) { return Heading { size: 1, byline: name } }
 
   title = if poem[0].words is [label, _, ..] and label.text.lower_ascii() == "title:" {
-    words.as_text(poem[0].words[1..]).trim()
+    after_label(poem[0])
   } else {
     first
   }
@@ -44,16 +78,25 @@ pub fn find(poem: [Line], envelope: Envelope) -> Heading {
 // Returns the name in "by Ana Ruiz", if that's the line at `at` and the poem goes on below it.
 fn byline(poem: [Line], envelope: Envelope, at: Size) -> Text? {
   claim if result is not none { at + 1 < poem.size }
+  claim if result is some(name) { ink(name) == wording(poem[at].words[1..]) }
 
   next = try poem.get(at + 1)
   if keys(poem[at].words[0].text) != ["by"] { return none }
   parts = poem[at].words[1..]
-  name = words.as_text(parts).trim()
+  name = after_label(poem[at])
 
   // The account may be a parent's, so any full name will do between a title and a gap.
   is_full_name = 2 <= parts.size <= 4 and parts.all(part => is_capitalized(part.text))
   is_under_title = at == 1 and is_title_case(poem[0]) and next.follows_gap()
   if is_name(keys(name), envelope.poet) or (is_full_name and is_under_title) { name } else { none }
+}
+
+fn after_label(line: Line) -> Text {
+  claim ink(result) == wording(line.words[1..])
+
+  rest = words.as_text(line.words[1..])
+  proof text_facts.trimming_keeps_ink(rest)
+  rest.trim_start()
 }
 
 const longest_title_words = 8

@@ -23,6 +23,8 @@ pub fn recover(formatted: [Word], plain: [Word], envelope: Envelope) -> Recovery
     if formatted.is_empty() { plain } else { formatted },
   )
 
+  claim result.heading.is_all_of(result.heading_words)
+
   reading = compare.reconcile(formatted, plain)
   all = lines.split(reading.words)
   letter = greetings.split(all, envelope)

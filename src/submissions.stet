@@ -3,6 +3,7 @@ import ./compare { covers, has_words_of }
 import ./doubts { Query }
 import ./formatted
 import ./greetings { Envelope }
+import ./headings { Heading }
 import ./lines { Line, words_of }
 import ./mail { Message }
 import ./phrases
@@ -72,6 +73,15 @@ spec fn Submission.has_poem(self, poem: [Word]) -> Bool {
   }
 }
 
+spec fn Submission.has_heading(self, heading: Heading) -> Bool {
+  (heading.title is none or @title == heading.title)
+    and keeps_byline(@asides, @poet, heading.byline else "")
+}
+
+spec fn keeps_byline(asides: [Aside], poet: Str, byline: Str) -> Bool {
+  poet.contains(byline) or any each in asides { each.text == byline }
+}
+
 // Each part that the poem doesn't come from is listed, unless the other version has all its words.
 spec fn lists_the_rest(asides: [Aside], rich: Parts, bare: Parts) -> Bool {
   (rich.own.size == 0 or covers(rich.own, bare.own) or lists(asides, bare.own))
@@ -92,6 +102,10 @@ pub fn from_message(number: Size, message: Message) -> Submission {
     quotes.split(plain.read(message.plain else mail.Plain { text: "" }), result.is_reply)
   claim result.has_letter(if rich_parts.own.size == 0 { bare_parts.own } else { rich_parts.own })
   claim lists_the_rest(result.asides, rich_parts, bare_parts)
+
+  claim result.lines.size == 0 or any heading: Heading {
+    heading.is_all_of(result.heading_words) and result.has_heading(heading)
+  }
 
   // A message that was cut off is never printed.
   claim if message.damage is not none { result.lines.size == 0 }
@@ -149,6 +163,8 @@ pub fn from_message(number: Size, message: Message) -> Submission {
     recovered.heading_words + words_of(recovered.lines),
     found.closing,
   )
+  prove submission.lines.size == 0
+    or (found.heading.is_all_of(submission.heading_words) and submission.has_heading(found.heading))
   prove lists_the_rest(submission.asides, rich, bare)
   submission
 }
@@ -183,6 +199,7 @@ fn asides_of(
 ) -> List<Aside> {
   claim lists(result, found.opening) and lists(result, found.closing)
   claim lists_the_rest(result, rich, bare)
+  claim keeps_byline(result, poet, found.heading.byline else "")
 
   byline = found.heading.byline else ""
   var asides: List<Aside> = [
