@@ -1,7 +1,7 @@
 // Reads the plain version of a message, and notes which breaks its mail program may have added.
 import unicode
 import ./mail { Plain }
-import ./words { Word, Writer }
+import ./words { Word, Writer, characters, visible }
 
 // Mail programs wrap text at a margin between these two columns.
 pub const narrowest_margin = 68
@@ -14,7 +14,17 @@ const shortest_flowed_row = 60
 const signature_row = "-- "
 
 pub fn read(plain: Plain) -> List<Word> {
+  claim characters(result) == visible(plain.text)
+
   rows = plain.text.replace("\r\n", "\n").replace("\r", "\n")
+  proof utf8_chars_replaced(plain.text, "\r\n", "\n", code => words.is_visible(code))
+  proof utf8_chars_replaced(
+    plain.text.replace("\r\n", "\n"),
+    "\r",
+    "\n",
+    code => words.is_visible(code),
+  )
+  proof utf8_chars_lines(rows, code => words.is_visible(code))
   var writer = Writer.new()
   if plain.is_flowed {
     add_flowed(edit writer, rows.lines(), plain.deletes_space)
@@ -29,7 +39,13 @@ fn first_word(row: Str) -> Str { row.cut(' ').0 }
 
 // In flowed text, a row that ends with a space runs on, and a space at its start is only an escape.
 fn add_flowed(edit writer: Writer, rows: [Str], deletes_space: Bool) {
+  claim writer.so_far() == (old writer).so_far() + rows.flat_map(row => visible(row))
+
   for at, row in rows {
+    invariant writer.so_far() == (old writer).so_far() + rows[..at].flat_map(each => visible(each))
+
+    proof edge_spaces_are_invisible(row)
+    proof edge_spaces_are_invisible(row.trim_prefix(" "))
     if row == signature_row { writer.is_appending = true }
     text = row.trim_prefix(" ")
     next = (rows.get(at + 1) else "").trim_prefix(" ")
@@ -49,14 +65,28 @@ fn add_flowed(edit writer: Writer, rows: [Str], deletes_space: Bool) {
   }
 }
 
+proof fn edge_spaces_are_invisible(row: Str) {
+  claim visible(row.trim_prefix(" ")) == visible(row)
+    and visible(row.trim_suffix(" ")) == visible(row)
+
+  if row.starts_with(" ") { utf8_chars_around(row, 0, code => words.is_visible(code)) }
+  if row.ends_with(" ") {
+    utf8_chars_around(row, row.size - 1, code => words.is_visible(code))
+  }
+}
+
 // Text never flows into or out of a quotation or a signature.
 fn is_edge(row: Str, next: Str) -> Bool {
   row.starts_with(">") != next.starts_with(">") or row == signature_row or next == signature_row
 }
 
 fn add_fixed(edit writer: Writer, rows: [Str]) {
+  claim writer.so_far() == (old writer).so_far() + rows.flat_map(row => visible(row))
+
   may_be_wrapped = not rows.any(row => escaped_wrapping(row))
   for at, row in rows {
+    invariant writer.so_far() == (old writer).so_far() + rows[..at].flat_map(each => visible(each))
+
     if row == signature_row { writer.is_appending = true }
     next = rows.get(at + 1) else ""
     writer.add(row)

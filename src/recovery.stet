@@ -25,6 +25,9 @@ pub fn recover(formatted: [Word], plain: [Word], envelope: Envelope) -> Recovery
 
   claim result.heading.is_all_of(result.heading_words)
 
+  // A heading is only printed above a poem, so there's never one alone.
+  claim result.poem.size > 0 or result.heading_words.size == 0
+
   reading = compare.reconcile(formatted, plain)
   all = lines.split(reading.words)
   letter = greetings.split(all, envelope)

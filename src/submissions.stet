@@ -149,18 +149,19 @@ pub fn from_message(number: Size, message: Message) -> Submission {
   }
 
   // A message that was cut off mustn't be printed, or replace a whole poem.
-  spec recovered = submission
+  spec poem = submission.heading_words + words_of(submission.lines)
   if message.damage is not none or (is_reply and is_short_note(found)) {
     submission.set_poem_aside()
+    prove submission.lines.size == 0 and lists(submission.asides, poem)
   }
 
   prove lists(submission.asides, found.opening) and lists(submission.asides, found.closing)
-  prove submission.has_poem(recovered.heading_words + words_of(recovered.lines))
+  prove submission.has_poem(poem)
   proof letter_has_parts(
     submission,
     if rich.own.size == 0 { bare.own } else { rich.own },
     found.opening,
-    recovered.heading_words + words_of(recovered.lines),
+    poem,
     found.closing,
   )
   prove submission.lines.size == 0

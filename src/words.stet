@@ -50,21 +50,48 @@ pub fn as_text(words: [Word]) -> Text {
 
 const tab_columns = 4
 
+// A text's characters, apart from white space, control codes and zero-width spaces.
+pub spec fn visible(text: [u8]) -> [Int] { utf8_chars(text).filter(code => is_visible(code)) }
+
+pub spec fn is_visible(code: Int) -> Bool {
+  code > ' '
+    and not (0x7f <= code <= 0xa0
+      or 0x2000 <= code <= 0x200b
+      or code is 0x1680 | 0x2028 | 0x2029 | 0x202f | 0x205f | 0x3000 | 0xfeff)
+}
+
+pub spec fn characters(words: [Word]) -> [Int] { words.flat_map(word => utf8_chars(word.text)) }
+
 // Splits characters into words. `next` is the word in progress.
 pub type Writer { words: List<Word>, next: Word, pub is_appending: Bool = false }
 
-pub fn Writer.new() -> Writer { Writer { words: [], next: Word { text: "" } } }
+pub spec fn Writer.so_far(self) -> [Int] { characters(@words) + utf8_chars(@next.text) }
+
+pub fn Writer.new() -> Writer {
+  claim result.so_far().size == 0
+
+  Writer { words: [], next: Word { text: "" } }
+}
 
 pub fn Writer.add(edit self, text: Str) {
-  for char in text.chars { @add_char(char) }
+  claim @so_far() == (old self).so_far() + visible(text)
+
+  for char in text.chars {
+    invariant @so_far() + visible(_rest) == (old self).so_far() + visible(text)
+
+    @add_char(char)
+  }
 }
 
 pub fn Writer.add_char(edit self, char: Char) {
+  claim @so_far() == (old self).so_far() + if is_visible(Int(char)) { [Int(char)] } else { [] }
+
   if char is '\n' | '\x0b' | '\x0c' | '\u{85}' | '\u{2028}' | '\u{2029}' {
     @break_line()
   } else if char.is_space() {
     @add_spaces(if char == '\t' { tab_columns } else { max(unicode.char_width(char), 1) })
   } else if not is_debris(char) {
+    proof utf8_push(@next.text, Int(char))
     @next.text.push_char(char)
     @next.is_appended = @is_appending
   }
@@ -92,6 +119,8 @@ pub fn Writer.suspect(edit self, cause: Suspect) { @next.suspect = cause }
 pub fn Writer.doubt(edit self, doubt: Doubt) { @next.doubts.push(doubt) }
 
 fn Writer.end_word(edit self) {
+  claim @so_far() == (old self).so_far() and @next.text.size == 0
+
   if @next.text.is_empty() { return }
   if @words.is_empty() { @next = Word { ..@next, breaks: 1, suspect: none } }
 
@@ -99,6 +128,8 @@ fn Writer.end_word(edit self) {
 }
 
 pub fn Writer.finish(take self) -> List<Word> {
+  claim characters(result) == (old self).so_far()
+
   var writer = self
   writer.end_word()
   take writer.words
