@@ -1,4 +1,4 @@
-import ./mail { Plain }
+import ./mail { Plain, Token }
 import ./mail_programs { Program, Typed }
 import ./samples { html }
 
@@ -405,5 +405,102 @@ test "on small pages, no word is altered, and the index has each poem's page" (
     heading = "Weather {at} ───────── by Ana {typed.size - at}"
     expect printed.words().filter(word => word != "↳").join(" ")
       == "{heading} {rows.map(row => row.text).filter(text => not text.is_empty()).join(" ")}"
+  }
+}
+
+table Shape      | text: Str {
+  verse          | "the # falls"
+  gap            | ""
+  greeting       | "Hi Ms. #,"
+  title          | "Title: #"
+  byline         | "by Ana #"
+  unspelled_name | "by Ana ♥"
+  name           | "Ana"
+  note           | "Hope you like # too!"
+  signature      | "-- "
+  quotation      | "> #"
+  attribution    | "On Monday, # wrote:"
+  forward        | "-----Original Message-----"
+  bracket        | "[# falls"
+  full           | "the river goes on and on under the bridge and past the old mill to #"
+}
+
+type Versions = both | plain_only | formatted_only
+data Row { shape: Shape, versions: Versions }
+type Rows = List<Row> where it.size <= 12
+data Letter { rows: Rows, is_reply: Bool, is_damaged: Bool, is_flowed: Bool }
+type Letters = List<Letter> where it.size <= 4
+
+// Each "#" becomes a word that's nowhere else in the mail.
+fn Letter.typed(self, number: Int, without: Versions) -> List<Text> {
+  List
+    .filled_by(@rows.size, at => at)
+    .filter(at => @rows[at].versions != without)
+    .map(at => @rows[at].shape.text.replace("#", "m{number}r{at}x"))
+}
+
+fn Letter.message(self, number: Int) -> Message {
+  Message {
+    ..from_ana(number, if @is_reply { "Re: Rain" } else { "Rain" }, ""),
+    plain: Plain { text: @typed(number, :formatted_only).join("\n"), is_flowed: @is_flowed },
+    formatted: @typed(number, :plain_only).flat_map(row => html("<br>") + [Token.text(row)]),
+    damage: if @is_damaged { "cut off" } else { none },
+  }
+}
+
+test "whatever each version holds, its words are in the booklet or are set aside" (
+  letters: Letters,
+) {
+  messages = List.filled_by(letters.size, at => letters[at].message(at))
+  made = compile(messages, [], "Poems", Paper { width: 30, height: 10 })
+  files = made.file("booklet.txt") + made.file("set-aside.txt")
+  for number, letter in letters {
+    for at, row in letter.rows {
+      if row.shape.text.has('#') { expect files.contains("m{number}r{at}x") }
+      if row.shape is :unspelled_name { expect files.contains("♥") }
+    }
+  }
+}
+
+type StanzaSize = Int where 2 <= it <= 9
+type ShortHeight = Int where 10 <= it <= 14
+data Stanza { size: StanzaSize, has_wide_line: Bool }
+type Stanzas = List<Stanza> where 1 <= it.size <= 6
+
+// A reader's way of putting a poem together again, from the marks and the footers alone.
+fn reassembled(sheets: [Str]) -> Text {
+  var text = ""
+  for sheet in sheets {
+    rows = sheet.lines()
+    footer = rows[rows.size - 1]
+    text.add(rows[..rows.size - 1].join("\n").trim_end() + "\n")
+    if footer.contains("(new stanza follows)") { text.add("\n") }
+  }
+
+  text.replace("\n↳     ", " ")
+}
+
+test "the pages read back as the poem, and split only a stanza that can't fit" (
+  stanzas: Stanzas,
+  height: ShortHeight,
+) {
+  typed = List
+    .filled_by(stanzas.size, at => {
+      wide = if stanzas[at].has_wide_line { " goes on and on under the bridge" } else { "" }
+      "s{at} falls\n".repeat(stanzas[at].size - 1) + "s{at} falls{wide}\n"
+    })
+    .join("\n")
+  made = compile([from_ana(1, "Rain", typed)], [], "Poems", Paper { width: 30, height })
+  booklet_text = made.file("booklet.txt")
+  sheets = booklet_text.split('\x0c').list()[1..]
+  expected = "Rain\n────\nby Ana Ruiz\n\n{typed}".lines().map(row => "  {row}".trim_end() + "\n")
+  expect reassembled(sheets) == expected.join("")
+
+  for at, stanza in stanzas {
+    if stanza.size + Int(stanza.has_wide_line) <= height - 2 {
+      holding = sheets.filter(sheet => sheet.contains("s{at} "))
+      expect holding.size == 1
+      expect not stanza.has_wide_line or holding[0].contains("s{at} falls goes on and on\n↳")
+    }
   }
 }
