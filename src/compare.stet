@@ -37,6 +37,12 @@ pub fn has_words_of(version: [Word], other: [Word]) -> Bool {
   for at, word in other {
     invariant 0 <= next <= version.size and covers(version[..next], other[..at])
 
+    // Nearly every word is the same in both, and this spares it a copy.
+    if next < version.size and version[next].text == word.text {
+      next += 1
+      continue
+    }
+
     spelling = unmarked(word)
     if spelling.is_empty() { continue }
     twin = next + (version[next..].find_where(each => unmarked(each) == spelling) else return false)

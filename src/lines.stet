@@ -28,7 +28,7 @@ pub fn join(lines: [Line]) -> List<Word> {
 }
 
 // Divides a poem at each of its gaps, and nowhere else.
-pub fn stanzas(poem: [Line]) -> List<List<Line>> {
+pub fn stanzas(poem: [Line]) -> List<[Line]> {
   claim result.flat_map(stanza => stanza) == poem
   claim every stanza in result {
     stanza.size > 0 and every at in 1..stanza.size { stanza[at].words[0].breaks <= 1 }
@@ -36,15 +36,15 @@ pub fn stanzas(poem: [Line]) -> List<List<Line>> {
 
   claim every at in 1..result.size { result[at][0].words[0].breaks > 1 }
 
-  var found = List<List<Line>>(), start = 0
+  var found = List<[Line]>(), start = 0
   for at, line in poem {
     if line.follows_gap() and at > start {
-      found.push(copy poem[start..at])
+      found.push(poem[start..at])
       start = at
     }
   }
 
-  if start < poem.size { found.push(copy poem[start..]) }
+  if start < poem.size { found.push(poem[start..]) }
   found
 }
 

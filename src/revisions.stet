@@ -117,7 +117,7 @@ fn choose(ordered: [Submission]) -> Selection {
   sifted = sift(ordered)
   spec places = sifted.places
   successors = find_successors(sifted.drafts)
-  var poems = sifted.poems
+  var poems = take sifted.poems
   add_slips(edit poems, sifted.drafts, successors, sifted.remarks)
   prove every at, place in places { is_copy_of(poems[at], ordered[place]) }
   remarks = Set.of(sifted.remarks.map(remark => remark.number))
