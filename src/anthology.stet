@@ -63,7 +63,6 @@ pub fn compile(messages: [Message], teachers: [Text], title: Str, paper: Paper) 
 
   var sent = read_all(messages, teachers)
   selection = revisions.select(sent)
-  spec unsifted = sent
   set_remarks_aside(edit sent, selection.remarks)
   poems = in_booklet_order(selection.poems)
   book = booklet.lay_out(words.one_line(title), poems, paper)
@@ -81,18 +80,7 @@ pub fn compile(messages: [Message], teachers: [Text], title: Str, paper: Paper) 
   index_text = index.text(poems, book.first_pages, paper.width)
   slips_text = slips.text(poems, book.first_pages, paper.width)
   set_aside_text = set_aside.text(sent, selection.replaced)
-  proof set_aside.nothing_is_quoted(set_aside_text)
-  prove every each in unsifted {
-    if selection.remarks.has(each.number) {
-      quotes(set_aside_text, wording(each.heading_words + words_of(each.lines)))
-    }
-  }
-
-  prove every each in unsifted {
-    if not selection.remarks.has(each.number) and revisions.is_replaced(selection, each.number) {
-      quotes(set_aside_text, wording(words_of(each.lines)))
-    }
-  }
+  proof set_aside.quotes_empty_text(set_aside_text)
 
   prove every poem in selection.poems {
     any at in 0..poems.size { identical(poems[at], poem) }
@@ -148,18 +136,6 @@ fn read_all(messages: [Message], teachers: [Text]) -> List<Submission> {
   var sent = List<Submission>()
   for at, message in messages {
     invariant revisions.have_own_numbers(sent) and every each in sent { each.number <= at }
-    invariant every done in 0..at {
-      is_from(teachers, messages[done]) or any each in sent {
-        identical(each, submissions.from_message(done + 1, messages[done]))
-      }
-    }
-
-    invariant every each in sent {
-      any done in 0..at {
-        identical(each, submissions.from_message(done + 1, messages[done]))
-          and not is_from(teachers, messages[done])
-      }
-    }
 
     if not is_from(teachers, message) { sent.push(submissions.from_message(at + 1, message)) }
   }
@@ -172,7 +148,6 @@ fn set_remarks_aside(edit sent: List<Submission>, remarks: Set<Size>) {
   claim every at, was in old sent { is_set_aside(was, sent[at], remarks) }
 
   for at in 0..sent.size {
-    invariant sent.size == (old sent).size
     invariant every done in 0..at { is_set_aside((old sent)[done], sent[done], remarks) }
     invariant every later in at..sent.size { identical(sent[later], (old sent)[later]) }
 

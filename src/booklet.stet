@@ -90,7 +90,6 @@ pub fn poem_pages(poem: Submission, paper: Paper) -> List<Page> {
     invariant every done in 0..at { blocks[done + 1] == stanza_rows(stanzas[done], paper.width) }
     invariant read_back(joined(blocks))
       == read_back(top) + wording(words_of(stanzas[..at].flat_map(each => each)))
-    invariant all_fit(joined(blocks), paper.width)
 
     blocks.push(stanza_rows(stanza, paper.width))
   }
@@ -158,7 +157,6 @@ pub fn Booklet.text(self, paper: Paper) -> Text {
 
   sheets = List.filled_by(@pages.size, at => page_text(@pages[at], at + 1, paper))
   prove sheets == range_list(0, @pages.size).map(at => sheet(@pages[at], at + 1, paper))
-  proof text_facts.join_has_parts(sheets, "\x0c")
   sheets.join("\x0c")
 }
 
@@ -189,9 +187,6 @@ proof fn block_is_unbroken(text: [u8], section: [Page], first: Int, paper: Paper
     top = range_list(0, page.rows.size).first_where(row => pages.holds_at(page.rows, row, block))
       else return
     text_facts.written_has_runs(page.rows, top, top + block.size)
-    prove appears_at(sheet(page, first + at, paper), written(page.rows), 0)
-    text_facts.part_of_part(text, sheet(page, first + at, paper), written(page.rows))
-    text_facts.part_of_part(text, written(page.rows), written(block))
   }
 }
 

@@ -46,14 +46,9 @@ pub fn has_words_of(version: [Word], other: [Word]) -> Bool {
     spelling = unmarked(word)
     if spelling.is_empty() { continue }
     twin = next + (version[next..].find_where(each => unmarked(each) == spelling) else return false)
-    prove every sought: List<u8> {
-      tally(version[..next], sought) <= tally(version[..twin], sought)
-    }
 
     next = twin + 1
   }
-
-  prove every sought: List<u8> { tally(version[..next], sought) <= tally(version, sought) }
 
   true
 }

@@ -62,7 +62,6 @@ pub fn rows(text: Str, indent: Size, width: Width) -> List<Text> {
   found = pieces(text, first_lead, later_lead, width)
   folded =
     List.filled_by(found.size, at => row(if at == 0 { first_lead } else { later_lead }, found[at]))
-  prove every at in 0..found.size { ink(unmarked(folded[at])) == ink(found[at]) }
   proof flat_map_same(folded, each => ink(unmarked(each)), found, piece => ink(piece))
   proof text_facts.ink_of_pieces(found, "")
   folded
@@ -96,7 +95,6 @@ fn row(start: Str, piece: Str) -> Text {
   claim if is_lead(start) { ink(unmarked(result)) == ink(piece) }
 
   proof text_facts.trimming_keeps_ink(piece)
-  proof text_facts.ink_joins(unmarked(start), piece.trim_end())
   prove if is_lead(start) {
     unmarked(start + piece.trim_end()) == unmarked(start) + piece.trim_end()
   }

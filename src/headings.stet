@@ -37,7 +37,6 @@ proof fn lines_make_heading(heading: Heading, poem: [Line]) {
   title_size = Int(heading.title is not none)
   top = words_of(poem[..heading.size])
   cut = words_of(poem[..title_size]).size
-  prove top == words_of(poem[..title_size]) + words_of(poem[title_size..heading.size])
   prove heading.has_title(top[..cut]) and heading.has_byline(top[cut..])
 }
 

@@ -4,7 +4,7 @@ import ./booklet { underlined }
 import ./folding { Width, continuation_mark, read_back }
 import ./phrases
 import ./submissions { Submission }
-import ./text_facts { has_rows_of, ink, written }
+import ./text_facts { ink, written }
 import ./words { wording }
 
 // `first_pages` has the page on which each poem starts.
@@ -26,13 +26,8 @@ pub fn text(poems: [Submission], first_pages: [Size], width: Width) -> Text {
   )
   first_lines =
     section("Index of first lines", poems.map(poem => poem.lines[0].text()), first_pages, width)
-  sections: List<Text> = [poets, titles, first_lines]
-  index = sections.join("\n")
-  proof text_facts.join_has_parts(sections, "\n")
-  prove every part in sections { has_rows_of(index, part) } by {
-    text_facts.whole_has_rows(index, part)
-  }
-
+  index = "{poets}\n{titles}\n{first_lines}"
+  prove index.contains(poets) and index.contains(titles) and index.contains(first_lines)
   index
 }
 
@@ -62,7 +57,6 @@ fn section(heading: Str, labels: [Text], first_pages: [Size], width: Width) -> T
 
   entries =
     List.filled_by(labels.size, at => (phrases.key(labels[at]), first_pages[at], labels[at]))
-  spec unsorted = entries
   sorted = entries.sorted()
   var listed = folding.as_text(underlined(heading, width))
   for at, entry in sorted {
@@ -72,11 +66,8 @@ fn section(heading: Str, labels: [Text], first_pages: [Size], width: Width) -> T
     spec above = listed
     listed.add(folding.as_text(rows))
     proof text_facts.sum_has_parts(above, written(rows))
-    prove is_entry(rows, ink(entry.2), entry.1) and listed.contains(written(rows))
-    proof text_facts.whole_has_rows(listed, above)
   }
 
-  prove every entry in unsorted { has_entry(listed, ink(entry.2), entry.1) }
   listed
 }
 

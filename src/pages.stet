@@ -53,7 +53,6 @@ pub fn paginate(blocks: [List<Text>], room: Room) -> List<Page> {
     if 0 < blocks[at].size <= room { is_on_one_page(pages, blocks[at]) }
   } by {
     spec page = roll.starts[at] / room
-    prove page < pages.size
     prove holds_at(pages[page].rows, roll.starts[at] - page * room, blocks[at])
   }
 
@@ -82,12 +81,6 @@ fn cut(rows: [Text], room: Room) -> List<List<Text>> {
 
   var sheets = List<List<Text>>()
   while sheets.size * room < rows.size {
-    invariant (sheets.size - 1) * room < rows.size
-    invariant joined(sheets) == rows[..min(sheets.size * room, rows.size)]
-    invariant every at, sheet in sheets {
-      sheet == rows[at * room..min((at + 1) * room, rows.size)]
-    }
-
     top = sheets.size * room
     sheets.push(copy rows[top..min(top + room, rows.size)])
   }
@@ -115,11 +108,6 @@ fn unfinished_pages(blocks: [List<Text>], starts: [Size], room: Room) -> Set<Int
       }
 
       found.add(next)
-    }
-
-    prove every page: Size {
-      (start / room <= page < (start + blocks[at].size - 1) / room)
-        == (start < (page + 1) * room < start + blocks[at].size)
     }
   }
 
@@ -155,11 +143,7 @@ fn place(blocks: [List<Text>], room: Room) -> Roll {
     invariant filled(roll.rows) == filled(joined(blocks[..at]))
 
     start = next_start(roll.rows.size, block.size, room)
-    spec above = roll.rows
     roll.rows.grow_to(start, "")
-    proof filter_none(roll.rows[above.size..], row => row.size > 0)
-    prove roll.rows == above + roll.rows[above.size..]
-    prove filled(roll.rows) == filled(above)
     roll.rows.extend(block)
     roll.starts.push(start)
   }

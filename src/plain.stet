@@ -69,7 +69,6 @@ proof fn edge_spaces_are_invisible(row: Str) {
   claim visible(row.trim_prefix(" ")) == visible(row)
     and visible(row.trim_suffix(" ")) == visible(row)
 
-  if row.starts_with(" ") { utf8_chars_around(row, 0, code => words.is_visible(code)) }
   if row.ends_with(" ") {
     utf8_chars_around(row, row.size - 1, code => words.is_visible(code))
   }

@@ -63,11 +63,6 @@ pub fn select(sent: [Submission]) -> Selection {
 
   ordered = in_order_of_time(sent)
   selection = choose(ordered)
-  prove every each in sent {
-    if selection.remarks.has(each.number) {
-      any at in 0..ordered.size { identical(ordered[at], each) }
-    }
-  }
 
   selection
 }

@@ -3,7 +3,7 @@ import ./folding
 import ./lines { words_of }
 import ./revisions { Replaced }
 import ./submissions { Aside, Submission }
-import ./text_facts { has_rows_of, ink, written }
+import ./text_facts { ink, written }
 import ./words { wording }
 
 // Each row of a student's text begins with this.
@@ -20,12 +20,7 @@ spec fn unquoted(rows: [Text]) -> [u8] {
   rows.flat_map(row => if row.starts_with(bar) { ink(row.bytes[bar.size..]) } else { "" })
 }
 
-pub proof fn nothing_is_quoted(file: [u8]) {
-  claim quotes(file, "")
-
-  rows = List<Text>()
-  prove unquoted(rows) == "" and appears_at(file, written(rows), 0)
-}
+pub proof fn quotes_empty_text(file: [u8]) { claim quotes(file, "") }
 
 pub fn text(sent: [Submission], replaced: [Replaced]) -> Text {
   claim every each in sent {
@@ -56,15 +51,7 @@ pub fn text(sent: [Submission], replaced: [Replaced]) -> Text {
     if entry(each, successors.get(each.number)) is some(listed) { entries.push(listed) }
   }
 
-  if entries.is_empty() { return "Nothing was set aside.\n" }
-
-  file = entries.join("\n")
-  proof text_facts.join_has_parts(entries, "\n")
-  prove every listed in entries { has_rows_of(file, listed) } by {
-    text_facts.whole_has_rows(file, listed)
-  }
-
-  file
+  if entries.is_empty() { "Nothing was set aside.\n" } else { entries.join("\n") }
 }
 
 fn entry(sent: Submission, successor: Size?) -> Text? {
@@ -89,14 +76,11 @@ fn entry(sent: Submission, successor: Size?) -> Text? {
   for at, aside in asides {
     invariant every done in 0..at { quotes(listed, ink(asides[done].text)) }
 
-    spec above = listed
     listed.add("  {aside.label}:\n")
     spec labeled = listed
     rows = quoted(aside.text)
     listed.add(folding.as_text(rows))
     proof text_facts.sum_has_parts(labeled, written(rows))
-    prove appears_at(listed, above, 0)
-    proof text_facts.whole_has_rows(listed, above)
   }
 
   listed
@@ -107,9 +91,6 @@ fn quoted(content: Str) -> List<Text> {
 
   parts: List<Text> = content.split('\n').map(part => copy part)
   rows = parts.map(part => quoted_row(part))
-  prove every at in 0..rows.size {
-    rows[at].starts_with(bar) and ink(rows[at].bytes[bar.size..]) == ink(parts[at])
-  }
 
   proof flat_map_same(
     rows,

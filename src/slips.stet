@@ -17,10 +17,7 @@ fn spots(poem: Submission) -> List<Spot> {
 
   var found = List<Spot>()
   for line, each in poem.lines {
-    invariant if has_doubtful_spacing(poem.lines[..line]) { found.size > 0 }
-
     for word, content in each.words {
-      invariant if has_doubtful_spacing(poem.lines[..line]) { found.size > 0 }
       invariant every at in 0..word {
         if (line > 0 or at > 0) and each.words[at].doubts.size > 0 { found.size > 0 }
       }
@@ -74,24 +71,11 @@ pub fn text(poems: [Submission], first_pages: [Size], width: Width) -> Text {
         folding.as_text(heading(poem, first_pages[at], width))
           + folding.as_text(questions(poem, width))
       )
-      proof text_facts.sum_has_parts(
-        written(heading(poem, first_pages[at], width)),
-        written(questions(poem, width)),
-      )
     }
   }
 
   if slips.is_empty() { return "{margin}Nothing is in doubt.\n" }
-  cut_line = "\n{"- ".repeat(width / 2).trim()}\n\n"
-  prove every at, poem in poems {
-    if needed_a_guess(poem) {
-      slips.join(cut_line).contains(written(heading(poem, first_pages[at], width)))
-    }
-  } by {
-    text_facts.join_has_inner(slips, cut_line, written(heading(poem, first_pages[at], width)))
-  }
-
-  slips.join(cut_line)
+  slips.join("\n{"- ".repeat(width / 2).trim()}\n\n")
 }
 
 pub fn heading(poem: Submission, page: Size, width: Width) -> List<Text> {

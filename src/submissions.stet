@@ -152,11 +152,8 @@ pub fn from_message(number: Size, message: Message) -> Submission {
   spec poem = submission.heading_words + words_of(submission.lines)
   if message.damage is not none or (is_reply and is_short_note(found)) {
     submission.set_poem_aside()
-    prove submission.lines.size == 0 and lists(submission.asides, poem)
   }
 
-  prove lists(submission.asides, found.opening) and lists(submission.asides, found.closing)
-  prove submission.has_poem(poem)
   proof letter_has_parts(
     submission,
     if rich.own.size == 0 { bare.own } else { rich.own },
@@ -164,8 +161,6 @@ pub fn from_message(number: Size, message: Message) -> Submission {
     poem,
     found.closing,
   )
-  prove submission.lines.size == 0
-    or (found.heading.is_all_of(submission.heading_words) and submission.has_heading(found.heading))
   prove lists_the_rest(submission.asides, rich, bare)
   submission
 }
@@ -186,9 +181,6 @@ proof fn letter_has_parts(
   words.same_words_same_ink(opening, letter[..start])
   words.same_words_same_ink(poem, letter[start..end])
   words.same_words_same_ink(closing, letter[end..])
-  prove lists(sent.asides, letter[..start])
-    and sent.has_poem(letter[start..end])
-    and lists(sent.asides, letter[end..])
 }
 
 fn asides_of(
@@ -209,8 +201,6 @@ fn asides_of(
     Aside { label: "Byline", text: if poet.contains(byline) { "" } else { byline } },
     aside("Sign-off", found.closing),
   ]
-  prove ink(asides[1].text) == wording(found.opening)
-    and ink(asides[3].text) == wording(found.closing)
   asides.extend(left_over(rich, bare, found.queries.has(:versions_differ)))
   asides.push(Aside { label: "Attachments", text: one_line(message.attachments.join(", ")) })
   prove lists(asides, found.opening) and lists(asides, found.closing)

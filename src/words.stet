@@ -27,8 +27,6 @@ pub spec fn wording(words: [Word]) -> [u8] { words.flat_map(word => ink(word.tex
 pub proof fn same_words_same_ink(first: [Word], second: [Word]) {
   require same_wording(first, second)
   claim wording(first) == wording(second)
-
-  flat_map_same(first, word => ink(word.text), second, word => ink(word.text))
 }
 
 // Writes the words out with their spacing.
@@ -37,10 +35,7 @@ pub fn as_text(words: [Word]) -> Text {
 
   var text = ""
   for at, word in words {
-    invariant ink(text) == wording(words[..at])
-
     proof text_facts.spacing_has_no_ink(word.breaks)
-    proof text_facts.spacing_has_no_ink(word.spaces)
     if at > 0 { text.add("\n".repeat(word.breaks)) }
     text.add(" ".repeat(word.spaces) + word.text)
   }
@@ -91,7 +86,6 @@ pub fn Writer.add_char(edit self, char: Char) {
   } else if char.is_space() {
     @add_spaces(if char == '\t' { tab_columns } else { max(unicode.char_width(char), 1) })
   } else if not is_debris(char) {
-    proof utf8_push(@next.text, Int(char))
     @next.text.push_char(char)
     @next.is_appended = @is_appending
   }
