@@ -117,6 +117,9 @@ pub fn stanza_rows(stanza: [Line], width: Width) -> List<Text> {
   claim read_back(result) == wording(words_of(stanza))
   claim all_fit(result, width)
 
+  // Each line is folded by itself, with the indent that it was recovered with.
+  claim result == stanza.flat_map(line => folding.rows(line.text(), line.words[0].spaces, width))
+
   // There's one row without the continuation mark for each of the poet's lines.
   claim result.count(row => not row.starts_with(continuation_mark)) == stanza.size
 
