@@ -1,0 +1,248 @@
+// Chooses among poems that are in order of time.
+part of revisions
+
+type Remark { number: Size, reply: Draft, drafts_before: Size }
+
+// The poems that aren't remarks, in order of time, with a draft for each. `places` has their
+// positions among all the messages.
+type Sifted {
+  poems: List<Submission>,
+  drafts: List<Draft>,
+  places: ProofOnly<List<Size>>,
+  remarks: List<Remark>,
+}
+
+// The claims are those of `select`, with positions in place of times.
+fn choose(ordered: [Submission]) -> Selection {
+  proved require have_own_numbers(ordered)
+  claim every at in 0..ordered.size { has_place(result, ordered[at]) }
+  claim every poem in result.poems {
+    not result.remarks.has(poem.number)
+      and any at in 0..ordered.size { is_copy_of(poem, ordered[at]) }
+  }
+
+  claim every later in 0..ordered.size {
+    every earlier in 0..later {
+      if is_printed(result, ordered[earlier].number) {
+        not is_revision(Draft.of(ordered[later]), Draft.of(ordered[earlier]))
+      }
+    }
+  }
+
+  claim every old_draft in result.replaced {
+    any later in 0..ordered.size {
+      any earlier in 0..later {
+        ordered[earlier].number == old_draft.submission.number
+          and ordered[later].number == old_draft.by_message
+          and has_same_sender(ordered[earlier], ordered[later])
+          and not result.remarks.has(ordered[later].number)
+          and may_replace(Draft.of(ordered[later]), Draft.of(ordered[earlier]))
+      }
+    }
+  }
+
+  claim every each in ordered { Draft.of(each) returns _ }
+  claim every number in result.remarks {
+    any each in ordered { each.number == number }
+  }
+
+  claim every at, each in ordered {
+    if result.remarks.has(each.number) {
+      each.is_reply
+        and each.title is none
+        and any earlier in 0..at { has_same_sender(ordered[earlier], each) }
+    }
+  }
+
+  sifted = sift(ordered)
+  spec places = sifted.places
+  successors = find_successors(sifted.drafts)
+  var poems = take sifted.poems
+  add_slips(edit poems, sifted.drafts, successors, sifted.remarks)
+  prove every at, place in places { is_copy_of(poems[at], ordered[place]) }
+  remarks = Set.of(sifted.remarks.map(remark => remark.number))
+  prove every at in 0..ordered.size { remarks.has(ordered[at].number) == not places.has(at) }
+  selection = divide(poems, successors, remarks)
+  prove every place in places { has_place(selection, ordered[place]) }
+  prove every at, place in places {
+    if is_printed(selection, ordered[place].number) { successors[at] is none }
+  }
+
+  prove every at in 0..ordered.size {
+    if is_printed(selection, ordered[at].number) { places.has(at) }
+  }
+
+  prove every later in 0..places.size {
+    every earlier in 0..later {
+      if successors[earlier] is none {
+        not is_revision(Draft.of(ordered[places[later]]), Draft.of(ordered[places[earlier]]))
+      }
+    }
+  }
+
+  prove every at, place in places {
+    if successors[at] is some(next) {
+      place < places[next]
+        and has_same_sender(ordered[place], ordered[places[next]])
+        and not remarks.has(ordered[places[next]].number)
+        and may_replace(Draft.of(ordered[places[next]]), Draft.of(ordered[place]))
+    }
+  }
+
+  selection
+}
+
+fn sift(ordered: [Submission]) -> Sifted {
+  proved require have_own_numbers(ordered)
+  claim is_sifted(result, ordered, ordered.size)
+  claim every each in ordered { Draft.of(each) returns _ }
+  claim every at, place in result.places {
+    is_compared_as(result.drafts[at], Draft.of(ordered[place]))
+  }
+
+  // A remark revises none of the poems before it.
+  claim every later in 0..ordered.size {
+    every at, place in result.places {
+      if place < later and not result.places.has(later) {
+        not is_revision(Draft.of(ordered[later]), result.drafts[at])
+      }
+    }
+  }
+
+  var sifted = Sifted { poems: [], drafts: [], places: proof_only([]), remarks: [] }
+  for done, each in ordered {
+    invariant is_sifted(sifted, ordered, done)
+    invariant every at in 0..done { Draft.of(ordered[at]) returns _ }
+    invariant every at, place in sifted.places {
+      is_compared_as(sifted.drafts[at], Draft.of(ordered[place]))
+    }
+
+    invariant every later in 0..done {
+      every at, place in sifted.places {
+        if place < later and not sifted.places.has(later) {
+          not is_revision(Draft.of(ordered[later]), sifted.drafts[at])
+        }
+      }
+    }
+
+    draft = Draft.of(each)
+    if is_remark(draft, sifted.drafts) {
+      prove every earlier in sifted.drafts { not is_revision(draft, earlier) }
+      sifted.remarks.push(Remark {
+        number: each.number,
+        reply: draft,
+        drafts_before: sifted.drafts.size,
+      })
+    } else {
+      title = each.title else inherited_title(draft, sifted.drafts, sifted.poems)
+      sifted.drafts.push(Draft { ..draft, printed_title: title_key(title) })
+      sifted.poems.push(Submission { ..each, title })
+      sifted.places = proof_only(sifted.places + [done])
+    }
+  }
+
+  sifted
+}
+
+// Each of the first `done` messages is either among the poems or among the remarks.
+spec fn is_sifted(sifted: Sifted, ordered: [Submission], done: Int) -> Bool {
+  places = sifted.places
+  done <= ordered.size
+    and sifted.poems.size == places.size
+    and sifted.drafts.size == places.size
+    and (every remark in sifted.remarks {
+      any each in ordered { each.number == remark.number }
+    })
+    and (every at, place in places {
+      0 <= place < done
+        and is_copy_of(sifted.poems[at], ordered[place])
+        and sifted.drafts[at].address == ordered[place].address
+    })
+    and (every at in 0..places.size {
+      every before in 0..at { places[before] < places[at] }
+    })
+    and (every at in 0..ordered.size {
+      (any remark in sifted.remarks { remark.number == ordered[at].number })
+        == (at < done and not places.has(at))
+    })
+    and every at in 0..done {
+      places.has(at)
+        or (ordered[at].is_reply
+          and ordered[at].title is none
+          and ordered[at].address.size > 0
+          and any before in 0..at { ordered[before].address == ordered[at].address })
+    }
+}
+
+spec fn is_compared_as(draft: Draft, own: Draft) -> Bool {
+  draft.address == own.address
+    and draft.title == own.title
+    and draft.subject_title == own.subject_title
+    and (own.title.size == 0 or (draft.printed_title == own.title and not own.is_untitled_reply))
+    and draft.is_untitled_reply == own.is_untitled_reply
+    and draft.word_count == own.word_count
+    and identical(draft.word_pairs, own.word_pairs)
+}
+
+fn add_slips(
+  edit poems: List<Submission>,
+  drafts: [Draft],
+  successors: [Size?],
+  remarks: [Remark],
+) {
+  claim poems.size == (old poems).size
+  claim every at in 0..poems.size { is_copy_of(poems[at], (old poems)[at]) }
+
+  latest = latest_revisions(successors)
+  for remark in remarks {
+    for at, draft in drafts[..remark.drafts_before] {
+      if follows(remark.reply, draft) { poems[latest[at]].remarks.add(remark.number) }
+    }
+  }
+
+  for at, successor in successors {
+    if successor is some(next) {
+      if query_for(drafts[next], drafts[at]) is some(query) {
+        poems[next].queries.push_unique(query)
+      }
+    } else if has_namesake(drafts, successors, at) {
+      poems[at].queries.push(:both_kept)
+    }
+  }
+}
+
+fn divide(poems: [Submission], successors: [Size?], remarks: Set<Size>) -> Selection {
+  require successors.size == poems.size
+  claim identical(result.remarks, remarks)
+  claim every at, poem in poems {
+    if successors[at] is none {
+      any kept in result.poems { identical(kept, poem) }
+    } else {
+      is_replaced(result, poem.number)
+    }
+  }
+
+  claim every kept in result.poems {
+    any at, poem in poems { identical(kept, poem) and successors[at] is none }
+  }
+
+  claim every old_draft in result.replaced {
+    any at, poem in poems {
+      old_draft.submission.number == poem.number
+        and successors[at] is some(next)
+        and next < poems.size
+        and old_draft.by_message == poems[next].number
+    }
+  }
+
+  var selection = Selection { poems: [], replaced: [], remarks }
+  for at, poem in poems {
+    if successors[at] is some(next) {
+      selection.replaced.push(Replaced { submission: poem, by_message: poems[next].number })
+    } else {
+      selection.poems.push(poem)
+    }
+  }
+
+  selection
+}

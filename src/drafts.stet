@@ -1,0 +1,172 @@
+// Compares two poems, to tell a revision from a remark or from another poem.
+part of revisions
+
+// What's compared of a poem. Its titles are keys, which are empty if there's no title.
+type Draft {
+  address: Text,
+  time: Moment?,
+  title: Text,
+  printed_title: Text = "",  // Its own, or else its draft's.
+  subject_title: Text,
+  thread: Text?,
+  is_reply: Bool,
+  is_untitled_reply: Bool,
+  word_count: Size,
+  word_pairs: Set<Text>,
+}
+
+fn Draft.of(poem: Submission) -> Draft {
+  claim result.address == poem.address
+  claim result.is_untitled_reply == (poem.is_reply and poem.title is none)
+  claim result.title.is_empty() or poem.title is not none
+
+  keys = poem.lines.flat_map(line => phrases.keys(line.text()))
+  var word_pairs = Set<Text>()
+  for at, key in keys { word_pairs.add("{keys.get(at - 1) else ""} {key}") }
+  Draft {
+    address: poem.address,
+    time: poem.time,
+    title: title_key(poem.title),
+    subject_title: title_key(poem.subject_title),
+    thread: poem.thread,
+    is_reply: poem.is_reply,
+    is_untitled_reply: poem.is_reply and poem.title is none,
+    word_count: keys.size,
+    word_pairs,
+  }
+}
+
+// Two poems that are both called "Untitled" or "Haiku" needn't be the same poem.
+fn title_key(title: Str?) -> Text {
+  key = phrases.key(title else return "")
+  if key is "untitled" | "poem" | "haiku" | "sonnet" | "limerick" { "" } else { key }
+}
+
+// A revision with no title keeps that of the latest poem whose words it keeps. `drafts` has a draft
+// for each of the earlier `poems`.
+fn inherited_title(revision: Draft, drafts: [Draft], poems: [Submission]) -> Text? {
+  for at, poem in reverse poems {
+    if poem.title is not none and keeps_words(revision, drafts[at]) { return poem.title }
+  }
+
+  none
+}
+
+fn keeps_words(later: Draft, earlier: Draft) -> Bool {
+  is_same_poet(later, earlier) and resembles(later, earlier)
+}
+
+// `earlier` has all the poems that came before, even those that have been replaced since.
+fn is_remark(reply: Draft, earlier: [Draft]) -> Bool {
+  reply.is_untitled_reply
+    and earlier.any(poem => follows(reply, poem))
+    and not earlier.any(poem => keeps_words(reply, poem))
+}
+
+// A poem that came as a reply may have the teacher's subject, as the poet's next poem will.
+fn follows(reply: Draft, poem: Draft) -> Bool {
+  is_same_poet(reply, poem)
+    and (keeps_title(reply, poem) or (not poem.is_reply and reply.thread == poem.thread))
+}
+
+// Returns the position of the draft that replaces each one, if any does. They're in order of time.
+fn find_successors(drafts: [Draft]) -> List<Size?> {
+  claim result.size == drafts.size
+
+  // A draft is kept only if no later one revises it.
+  claim every at in 0..drafts.size {
+    if result[at] is none {
+      every later in at + 1..drafts.size { not revises(drafts[later], drafts[at]) }
+    }
+  }
+
+  // Only a later message from the same address displaces a poem, so a poet's last is always kept.
+  claim every at in 0..drafts.size {
+    if result[at] is some(next) {
+      at < next < drafts.size
+        and drafts[next].address == drafts[at].address
+        and not drafts[at].address.is_empty()
+    }
+  }
+
+  // A reply with no title of its own never displaces a poem unless it keeps half of its wording.
+  claim every at in 0..drafts.size {
+    if result[at] is some(next) and drafts[next].is_untitled_reply {
+      keeps_half(drafts[next], drafts[at])
+    }
+  }
+
+  List.filled_by(drafts.size, at => {
+    at + 1 + try drafts[at + 1..].find_where(later => revises(later, drafts[at]))
+  })
+}
+
+spec fn keeps_half(later: Draft, earlier: Draft) -> Bool {
+  2 * pairs_kept(later.word_pairs, earlier.word_pairs) >= earlier.word_pairs.size
+}
+
+spec fn pairs_kept(later: Set<Text>, earlier: Set<Text>) -> Int {
+  earlier.count(pair => later.has(pair))
+}
+
+// Returns the position of each draft's latest revision, which is its own if it's kept.
+fn latest_revisions(successors: [Size?]) -> List<Size> {
+  var latest: List<Size> = List.filled_by(successors.size, at => at)
+  for at, successor in reverse successors {
+    if successor is some(next) { latest[at] = latest[next] }
+  }
+
+  latest
+}
+
+// A fragment under the same title is likelier to be a correction or a remark than the whole poem.
+// A reply's subject names a poem whatever the reply says, so it doesn't make that a rewrite.
+fn revises(later: Draft, earlier: Draft) -> Bool {
+  is_same_poet(later, earlier)
+    and (resembles(later, earlier)
+      or (not later.is_untitled_reply
+        and keeps_title(later, earlier)
+        and 2 * later.word_count >= earlier.word_count))
+}
+
+fn is_same_poet(first: Draft, second: Draft) -> Bool {
+  not first.address.is_empty() and first.address == second.address
+}
+
+// A revision keeps half of its draft, and may grow to several times the length. Pairs of
+// neighboring words are compared, since unrelated poems share many single words.
+fn resembles(later: Draft, earlier: Draft) -> Bool {
+  claim if result { keeps_half(later, earlier) }
+
+  common = earlier.word_pairs.count(pair => later.word_pairs.has(pair))
+  common > 0 and 2 * common >= earlier.word_pairs.size and 4 * common >= later.word_pairs.size
+}
+
+// A reply has no title of its own, but its subject may name the poem that it follows.
+fn keeps_title(later: Draft, earlier: Draft) -> Bool {
+  not earlier.printed_title.is_empty()
+    and earlier.printed_title
+      == if later.title.is_empty() { later.subject_title[..] } else { later.title[..] }
+}
+
+fn query_for(later: Draft, earlier: Draft) -> Query? {
+  if not resembles(later, earlier) { return :rewritten }
+  if not later.title.is_empty() and not earlier.title.is_empty() and later.title != earlier.title {
+    return :retitled
+  }
+
+  if earlier.time is none or earlier.time == later.time { :order_unknown } else { none }
+}
+
+// Says whether an earlier poem that's also kept has this one's poet, and its title or subject.
+fn has_namesake(drafts: [Draft], successors: [Size?], at: Size) -> Bool {
+  later = drafts[at]
+  for before, earlier in drafts[..at] {
+    if successors[before] is not none or not is_same_poet(later, earlier) { continue }
+    shares_subject =
+      not later.subject_title.is_empty() and later.subject_title == earlier.subject_title
+    if shares_subject or keeps_title(later, earlier) { return true }
+  }
+
+  false
+}
