@@ -64,3 +64,20 @@ test "no word is lost, however the tags are nested" (pieces: List<Piece>) {
   found = read(html(pieces.map(piece => piece.source).join("")))
   expect found.size == pieces.count(piece => piece is :word)
 }
+
+test "cells don't run together, and a list without numbers gets bullets" {
+  expect shown("<table><tr><td>one</td><td>two</td><tr><th>three</table>") == "one two\nthree"
+  expect shown("<ul><li>one</ul><li>two") == "    • one\n• two"
+}
+
+fn visible_chars(text: Str) -> List<Char> {
+  text.char_list().filter(char => {
+    not char.is_space() and char is not '\0'..='\x1f' | '\x7f'..='\u{9f}' | '\u{200b}' | '\u{feff}'
+  })
+}
+
+test "no character is altered, whatever tags are around it" (parts: List<(Piece, Text)>) {
+  tokens = parts.flat_map(((piece, text)) => html(piece.source) + [Token.text(text)])
+  typed = parts.map(((piece, text)) => if piece is :word { "word{text}" } else { text })
+  expect read(tokens).flat_map(word => word.text.char_list()) == visible_chars(typed.join(""))
+}

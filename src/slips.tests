@@ -38,3 +38,12 @@ test "slips have a line to cut along between them" {
 }
 
 expect text([poem("sure\nof this")], [2], 30) == "  Nothing is in doubt.\n"
+
+type NarrowWidth = Int where 30 <= it <= 40
+
+test "no row of the slips is wider than the page" (name: Text, subject: Text, width: NarrowWidth) {
+  message = Message { name, subject, plain: Plain { text: "{full_row}\n{"雨".repeat(30)}" } }
+  doubtful = submissions.from_message(7, message)
+  rows = text([doubtful, doubtful], [2, 3], width).lines()
+  expect rows.all(row => unicode.display_width(row) <= width)
+}

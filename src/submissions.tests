@@ -86,3 +86,8 @@ test "a date in the future gives way to the time of arrival" {
   received = time.parse("2027-01-04T09:00:00Z")
   expect time_sent(Message { sent: time.parse("2099-01-01T00:00:00Z"), received }) == received
 }
+
+test "a character set that was guessed is queried" {
+  guessed = Message { ..message("on tin\nall night"), is_charset_guessed: true }
+  expect from_message(1, guessed).queries == [:charset_guessed]
+}
