@@ -79,6 +79,16 @@ pub fn poem_pages(poem: Submission, paper: Paper) -> List<Page> {
     }
   }
 
+  // The blocks are the heading and the whole stanzas, so the claims on `paginate` hold of those.
+  claim any blocks: List<List<Text>> {
+    blocks.size == lines.stanzas(poem.lines).size + 1
+      and blocks[0] == heading(poem, paper.width)
+      and (every at, stanza in lines.stanzas(poem.lines) {
+        blocks[at + 1] == stanza_rows(stanza, paper.width)
+      })
+      and result == pages.paginate(blocks, paper.height - 2)
+  }
+
   claim all_fit(rows_of(result), paper.width)
   claim every page in result { page.rows.size <= paper.height - 2 }
 

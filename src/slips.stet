@@ -3,10 +3,10 @@ import unicode
 import unicode/wrapping
 import ./booklet { underlined }
 import ./doubts { Doubt }
-import ./folding { Width, all_fit, margin }
+import ./folding { Width, all_fit, margin, read_back }
 import ./lines { Line }
 import ./submissions { Submission }
-import ./text_facts { written }
+import ./text_facts { ink, written }
 import ./words { Word }
 
 // A doubt about the spacing before one word of a poem's line. Both positions count from 0.
@@ -79,6 +79,7 @@ pub fn text(poems: [Submission], first_pages: [Size], width: Width) -> Text {
 }
 
 pub fn heading(poem: Submission, page: Size, width: Width) -> List<Text> {
+  claim read_back(result).starts_with(ink("Proof slip for " + poem.poet))
   claim all_fit(result, width)
 
   underlined("Proof slip for {poem.poet}", width)
