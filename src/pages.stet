@@ -97,6 +97,7 @@ fn unfinished_pages(blocks: [List<Text>], starts: [Size], room: Room) -> Set<Int
 
   var found = Set<Int>()
   for at, start in starts {
+    // The claim holds of the blocks so far.
     invariant every page: Size {
       found.has(page) == runs_over(blocks, starts[..at], (page + 1) * room)
     }

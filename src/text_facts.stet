@@ -15,8 +15,11 @@ pub proof fn spacing_has_no_ink(count: Int) {
 pub proof fn trimming_keeps_ink(text: Str) {
   claim ink(text.trim_start()) == ink(text) and ink(text.trim_end()) == ink(text)
 
+  // What's cut from the start is blank.
   start = text.size - text.trim_start().size
   blank_has_no_ink(text.bytes[..start])
+
+  // So is what's cut from the end.
   end = text.trim_end().size
   blank_has_no_ink(text.bytes[end..])
 }
