@@ -1,6 +1,11 @@
 # Notes
 
 ## Open questions
+- **Is the subject part of "what I wrote" in rule 3?** It's taken not to be. set-aside.txt shows it only
+  for a message that's listed there anyway, so a dedication in the subject can be in no file when the
+  poem has its own heading.
+- **Should words that only the plain signature has cause a slip?** They don't, as no signature does.
+  They're listed as set aside.
 - **How is a proof slip answered?** The spec doesn't say. A slip shows the guess that was printed,
   and the poet corrects it by sending the poem again.
 - **What makes two messages the same poem?** The spec doesn't say. They have to come from one
@@ -47,9 +52,9 @@
   footer. So "Dear Moon," stays in its poem.
 - In a message with a gap after every line, only a wider gap starts a signed stanza.
 - Lines that begin with ">" are a quotation only in a reply, or below a line that says who wrote them.
-- If the version that isn't used has words that the other lacks, its text is listed as set aside, or
-  its quotation and signature if they're there. The marks > * / _ - don't count, since a plain
-  version gains them. Only a difference in the letters or digits above the signature causes a slip.
+- If the plain version has words that the formatted one lacks, its whole text is listed as set aside.
+  If the two have different quotations or signatures, each is listed, unless the one that's listed
+  has all its words. The marks > * / _ - don't count, since a plain version gains them.
 - A forwarded message counts as quoted mail. Attachments are listed, and never opened.
 - In a reply, a short line or two short sentences with no title aren't a poem.
 - A damaged message is never printed, and never replaces a poem.

@@ -16,7 +16,7 @@ the folder for these four files. [example/printed](example/printed) has the ones
 | booklet.txt | A cover and the poems, with a form feed between pages. A row that starts with ↳ continues the line above it. |
 | index.txt | The poems by poet, by title and by first line |
 | slips.txt | A proof slip for each poem that needed a guess. ‖ marks a doubtful break. |
-| set-aside.txt | Greetings, remarks, quoted mail, replaced drafts and messages with no poem |
+| set-aside.txt | Greetings, remarks, quoted mail, replaced drafts, words that only the unused version has, and messages with no poem |
 
 | Option | |
 |-|-|
@@ -56,27 +56,68 @@ So an unsigned disclaimer can still be printed. A poet whose own name is a line 
 by signing below the poem, with the name on a line of its own.
 
 ## What's proved
-- Once a message has been read into words, recovering its poem changes only spacing. Every word of
-  the version that's used ends up in the greeting, the heading, the poem or the sign-off, unchanged
-  and in order. Separating quoted mail beforehand loses no word.
-- The rule for a signed stanza leaves at least three lines above it, and takes at most eight. That it
-  picks the right stanza is only tested.
+The proofs start from the messages as Python decoded them, and end at the text of the four files. They
+cover the runs that finish. "Characters" here leaves out spacing. The numbers are those of the rules in
+NOTES.md.
+
+**Wording (1)**
+- Reading a plain version keeps every character but control codes and zero-width spaces. Reading a
+  formatted version is only tested.
+- Recovering a poem from those words changes only spacing. Its pages in booklet.txt have its heading,
+  and then exactly its characters, in order. That its words stay apart is only tested.
+
+**Spacing (2)**
 - When there's only a plain version, each break that's suspected of being a wrap is recorded as
   doubtful, and unwrapping changes no other break.
-- Placing stanzas keeps each one whole and in order, and puts one that fits on a page on one page.
-- The pieces that a wide line is cut into join up to that line. Its first row starts with a blank
-  margin, and each later row with the continuation mark.
-- The page number that's recorded for a poem is where its pages start in the booklet.
-- Of the drafts in order of time, one is only replaced by a later one from the same address, and is
-  only kept if no later one counts as its revision.
-- A reply in which no title was found only replaces a draft if it keeps at least half of that draft's
-  pairs of neighboring words. Finding the title and listing the pairs are only tested.
+- A printed poem that has a doubtful break or any other query has a slip in slips.txt. Whether the
+  guesses are right, that each is still recorded by then, and the questions on a slip are only tested.
+- A recovered line that fits the page is printed as one row, with its indent.
+
+**Nothing vanishes (3)**
+- Each word that's read from either version of a student's message is in the booklet or in
+  set-aside.txt. That includes remarks, replaced drafts and damaged messages. Which of the two files
+  it belongs in is only tested.
+- A word of the version that isn't used counts as there if the other version has it as many times,
+  apart from the marks > * / _ -.
+- A heading is kept as a title and a poet's name, without its "Title:" or "by". That a replaced
+  draft's title and name are listed with it is only tested. The subject isn't covered.
+- The rule for a signed stanza leaves at least three lines above it, and takes at most eight. That it
+  picks the right stanza is only tested.
+
+**Revisions (4 and 8)**
+- Every poem is printed, replaced or taken as a remark. The booklet has a cover, the poems that were
+  kept, and nothing else. A damaged message is never printed, and replaces nothing.
+- A poem isn't printed if a later one from the same address revises it, by its wording or by a title
+  that both have. A revision by a title that was handed down is only tested.
+- Only a later poem from the same address replaces one. A reply in which no title was found only does
+  so if it keeps at least half of that poem's pairs of neighboring words.
+- Only a reply with no title is taken as a remark, and only after a poem from the same address.
+- Reading the address and the date, finding the title, listing the pairs and telling which poem a
+  remark follows are only tested. Nothing checks that a sender's address is really theirs.
+
+**Stanzas (5)**
+- A poem is divided at each of its gaps, and nowhere else. A stanza whose folded rows fit above the
+  footer is on one page, and nothing comes between its rows in booklet.txt.
+
+**Wide lines (6)**
+- No row of the booklet above a footer is wider than the page, as Stet's unicode library measures it.
+  This is checked on every call: each row is measured, and shortened until it fits. The width of the
+  footers, of the index and of the line between slips is only tested, and set-aside.txt isn't folded.
+- A line's first row starts with a blank margin, and each later row with the continuation mark. That
+  it's folded at a space, and no sooner than it has to be, is only tested.
+- A page is marked as ending inside a stanza or a heading exactly when one runs over its foot. The
+  footer's wording and the blank row between stanzas are only tested.
+
+**The index (7)**
+- For each printed poem, index.txt has entries for its poet, its title and its first line. They give
+  the number in the footer of the page that starts with its heading. The order of the entries, and
+  that there are no others, are only tested.
+- A poem's slip is made with that same number. Its wording is only tested.
 
 ## What's only tested
-Decoding the mail, reading it into words and writing the final text are only tested. So are the
-width of the rows, putting drafts in order, and every guess: what's a wrap, a gap, a greeting, a
-sign-off, a title, a remark or a revision. The guesses rest on English phrases and on mail programs'
-habits, so read slips.txt and set-aside.txt before you print.
+Besides the limits above, decoding the mail and saving the files are only tested. So is every guess:
+what's a wrap, a gap, a greeting, a sign-off, a title, a remark or a revision. The guesses rest on
+English phrases and on mail programs' habits, so read slips.txt and set-aside.txt before you print.
 
 The tests send generated poems through models of six mail programs, and expect each poem back as it
 was typed. For the two programs that destroy the evidence, they accept a slip. The models and the
@@ -86,3 +127,6 @@ messages, and reads every poem back from the booklet.
 Generated correspondence is compared with a model of the rules for replies and revisions, which says
 what's printed, what's set aside and which slips name each remark. Generated sign-offs go through the
 same six mail programs.
+
+Generated messages whose two versions disagree have to leave each of their words in the booklet or in
+set-aside.txt. Generated poems on small pages are put together again from the marks and the footers.
