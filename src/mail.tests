@@ -60,3 +60,11 @@ test "malformed headers and an understated character set don't cost a poem" {
     },
   ]
 }
+
+test "a separator with no date starts a message, and a line of verse with a date doesn't" {
+  found = opened(grants.readable("testdata/separators.mbox"))
+  expect found.map(m => (m.subject, m.plain?.text else "")) == [
+    ("Rain", "on the tin roof"),
+    ("Shifts", "i waited\n\nFrom midnight to 4:30 in 2020\nMonday: nothing\n"),
+  ]
+}
