@@ -11,8 +11,12 @@ from pathlib import Path
 
 from stet import Message, Plain, Tag, Token
 
-ENVELOPE = re.compile(rb"From \S+ .*\d:\d\d.* \d{4}")
+DATED_SEPARATOR = re.compile(rb"From \S+ +(Mon|Tue|Wed|Thu|Fri|Sat|Sun),? .*\d:\d\d.* \d{4}|From \S+@.*\d{4}")
+BARE_SEPARATOR = re.compile(rb"From +(-|MAILER-DAEMON|\S+@\S+)?\s*$")
 HEADER = re.compile(rb"[!-9;-~]+:")
+HEADER_BLOCK = re.compile(rb"([!-9;-~]+:.*\n([ \t].*\n)*)*")
+DELIVERY_HEADER = re.compile(rb"^(Message-ID|Received|Return-Path):.*[@;<]", re.MULTILINE | re.IGNORECASE)
+SENDER_HEADER = re.compile(rb"^From:.*@", re.MULTILINE | re.IGNORECASE)
 ESCAPED_FROM = re.compile(rb"^>(>*From )", re.MULTILINE)
 
 # Mail programs name a standard character set when they mean Windows's, which has more in it.
@@ -54,13 +58,21 @@ def split_mbox(path, contents):
         start = contents.index(b"From ", end)
         piece = box.get_bytes(key, from_=True)
         first_line, _, rest = piece.partition(b"\n")
-        if not found or (ENVELOPE.match(first_line) and HEADER.match(rest)):
+        if not found or starts_message(first_line, rest):
             found.append(rest)
         else:
             found[-1] += contents[end:start] + piece
         end = start + len(piece)
     box.close()
     return [ESCAPED_FROM.sub(rb"\1", raw) for raw in found]
+
+
+def starts_message(first_line, rest):
+    """The less a line looks like a separator, the more the lines below it have to look like mail."""
+    headers = HEADER_BLOCK.match(rest)[0]
+    if DATED_SEPARATOR.match(first_line):
+        return HEADER.match(rest)
+    return DELIVERY_HEADER.search(headers) or (BARE_SEPARATOR.match(first_line) and SENDER_HEADER.search(headers))
 
 
 def decode_message(raw):
