@@ -68,3 +68,9 @@ test "a separator with no date starts a message, and a line of verse with a date
     ("Shifts", "i waited\n\nFrom midnight to 4:30 in 2020\nMonday: nothing\n"),
   ]
 }
+
+test "a label that's slightly off alters no letter or mark" {
+  found = opened(grants.readable("testdata/labels.mbox"))
+  expect found.map(m => (m.plain?.text else "", m.is_charset_guessed))
+    == [("i don’t know… why\n", true), ("café\n", false)]
+}
