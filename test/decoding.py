@@ -1,6 +1,8 @@
 #!/usr/bin/env python3
 """Saves known poems in the ways that mail is saved, and expects each back from the booklet."""
+import base64
 import os
+import quopri
 import subprocess
 
 
@@ -42,4 +44,34 @@ def check_separators():
             assert printed(mbox.replace(b"\n", line_end)) == poems, (separator, line_end)
 
 
+# Each label, the character set that's really sent under it, and a word that needs it.
+CHARSETS = [
+    ("utf-8", "utf-8", "café"),
+    ("us-ascii", "utf-8", "café"),
+    ("us-ascii", "cp1252", "café"),
+    ("windows-1251", "cp1251", "дождь"),
+    ("ISO-8859-1", "cp1252", "cœur"),
+    ("ISO8859-1", "cp1252", "cœur"),
+    ("latin-1", "cp1252", "café"),
+    ("iso-8859-15", "cp1252", "café"),
+    ("iso-8859-2", "cp1250", "łódka"),
+    ("iso-8859-9", "cp1254", "yağmur"),
+    ("tis-620", "cp874", "ฝน"),
+]
+TRANSFERS = {"8bit": bytes, "base64": base64.encodebytes, "quoted-printable": quopri.encodestring}
+
+
+def check_encodings():
+    poems, mbox = [], b""
+    for label, charset, word in CHARSETS:
+        poem = f"“{word}” — i don’t know… why\nit ‘falls’ – or = rises"
+        for transfer, encode in TRANSFERS.items():
+            for spelling in (transfer, transfer.upper(), f"{transfer} ", f"{transfer} (by hand)"):
+                headers = f"Content-Type: text/plain; charset={label}\nContent-Transfer-Encoding: {spelling}\n"
+                mbox += message(len(poems), encode(poem.encode(charset)), headers)
+                poems.append(poem)
+    assert printed(mbox) == poems
+
+
 check_separators()
+check_encodings()
