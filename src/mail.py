@@ -29,6 +29,9 @@ SUPERSETS = {
     "ks_c_5601-1987": "cp949",
 }
 
+# Where the other older character sets have control codes, Windows's have punctuation.
+WINDOWS_MARKS = {code: bytes([code]).decode("cp1252", "replace") for code in range(0x80, 0xA0)}
+
 
 def messages(path):
     return [decode_message(raw) for raw in raw_messages(Path(path))]
@@ -143,7 +146,7 @@ def read_body(message):
             attachments.append(valid(part.get_filename() or kind))
             continue
 
-        text, is_guessed = decode_text(part.get_payload(decode=True), part.get_content_charset())
+        text, is_guessed = decode_text(payload(part), part.get_content_charset())
         any_guessed |= is_guessed
         if kind == "text/html":
             formatted += tokenize(text)
@@ -165,13 +168,22 @@ def read_body(message):
     return fields
 
 
+def payload(part):
+    """get_payload only knows an encoding's name if there's no space or comment beside it."""
+    transfer = part["content-transfer-encoding"]
+    if transfer is not None:
+        part.replace_header("content-transfer-encoding", transfer.cte)
+    return part.get_payload(decode=True)
+
+
 def decode_text(data, charset):
     """Returns the text, and whether its character set had to be guessed."""
     for encoding in filter(None, (SUPERSETS.get(charset, charset), "utf-8")):
         try:
             text = data.decode(encoding)
             text.encode("utf-8")  # Some encodings can produce a lone surrogate.
-            return text, False
+            repaired = text if codecs.lookup(encoding).name.startswith("utf") else text.translate(WINDOWS_MARKS)
+            return repaired, repaired != text
         except (LookupError, ValueError):
             continue
     return data.decode("cp1252", "replace"), True
