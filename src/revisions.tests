@@ -139,3 +139,14 @@ test "each poet's latest of each poem is kept, and the rest are listed" (all: Li
     == latest.values().map(best => best.1).sorted()
   expect selection.poems.size + selection.replaced.size == all.size
 }
+
+test "a replacement that's a guess is still queried once its poem is revised" {
+  first = sent(1, "Rain", rain)
+  expect kept([first, sent(2, "Rain", snow), sent(3, "Rain", "{snow} cub")])
+    == [(3, "Rain", [:rewritten])]
+  expect kept([first, sent(2, "Tin", new_rain), sent(3, "Tin", new_rain)])
+    == [(3, "Tin", [:retitled])]
+  expect kept([first, sent(2, "Re: Rain", rain), sent(3, "Tin", rain)]) == [(3, "Tin", [:retitled])]
+  expect kept([sent(none, "Rain", rain), sent(2, "Rain", rain), sent(3, "Rain", rain)])
+    == [(3, "Rain", [:order_unknown])]
+}
