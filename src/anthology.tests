@@ -504,3 +504,17 @@ test "the pages read back as the poem, and split only a stanza that can't fit" (
     }
   }
 }
+
+test "a poem that leaves the booklet for other words or another title causes a slip" (
+  emails: Emails,
+) {
+  made = compile(List.filled_by(emails.size, at => emails[at].message(at + 1)), [], "Poems", paper)
+  versions = model(emails)
+  for draft in versions.filter(each => each.latest != each.number) {
+    printed = versions.first_where(each => each.number == draft.latest) else panic("no revision")
+    is_retitled = draft.title != "" and draft.title != printed.title
+    if draft.email.body != printed.email.body or is_retitled {
+      expect made.slips().contains("from message {printed.number} ")
+    }
+  }
+}
