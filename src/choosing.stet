@@ -202,8 +202,8 @@ fn add_slips(
 
   for at, successor in successors {
     if successor is some(next) {
-      if query_for(drafts[next], drafts[at]) is some(query) {
-        poems[next].queries.push_unique(query)
+      for query in queries_for(drafts[at], drafts[next], drafts[latest[at]]) {
+        poems[latest[at]].queries.push_unique(query)
       }
     } else if has_namesake(drafts, successors, at) {
       poems[at].queries.push(:both_kept)

@@ -23,8 +23,8 @@ pub table Query     | question: Str {
   charset_guessed   | "The message's character set had to be guessed. Check its accents and quotation marks."
   has_attachment    | "The message has an attachment, which wasn't opened."
   may_be_note       | "This is short enough to be a note, and not a poem."
-  rewritten         | "This replaced a poem with the same title but mostly different words, which was set aside."
-  retitled          | "This replaced a poem with mostly the same words but a different title, which was set aside."
+  rewritten         | "This or its draft replaced a poem with the same title but mostly different words, which was set aside."
+  retitled          | "This or its draft replaced a poem with mostly the same words but a different title, which was set aside."
   order_unknown     | "The dates don't show which revision is the latest. The other one was set aside."
   both_kept         | "The poet sent another poem under this title or subject. They differ, so both were printed."
 }

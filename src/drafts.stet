@@ -149,13 +149,18 @@ fn keeps_title(later: Draft, earlier: Draft) -> Bool {
       == if later.title.is_empty() { later.subject_title[..] } else { later.title[..] }
 }
 
-fn query_for(later: Draft, earlier: Draft) -> Query? {
-  if not resembles(later, earlier) { return :rewritten }
-  if not later.title.is_empty() and not earlier.title.is_empty() and later.title != earlier.title {
-    return :retitled
+// The guesses that were made in replacing a draft by the `next` one. They're put to the `latest`
+// revision, since only a printed poem has a slip.
+fn queries_for(draft: Draft, next: Draft, latest: Draft) -> List<Query> {
+  var queries = List<Query>()
+  if not resembles(next, draft) {
+    queries.push(:rewritten)
+  } else if not draft.printed_title.is_empty() and next.printed_title != draft.printed_title {
+    queries.push(:retitled)
   }
 
-  if earlier.time is none or earlier.time == later.time { :order_unknown } else { none }
+  if draft.time is none or draft.time == latest.time { queries.push(:order_unknown) }
+  queries
 }
 
 // Says whether an earlier poem that's also kept has this one's poet, and its title or subject.
