@@ -150,3 +150,12 @@ test "a replacement that's a guess is still queried once its poem is revised" {
   expect kept([sent(none, "Rain", rain), sent(2, "Rain", rain), sent(3, "Rain", rain)])
     == [(3, "Rain", [:order_unknown])]
 }
+
+fn arrived(day: Int, take message: Message) -> Message {
+  Message { ..message, received: Moment.epoch() + 24h * day }
+}
+
+test "a revision that a slow clock dates before its draft causes a slip" {
+  expect kept([arrived(4, sent(4, "Rain", rain)), arrived(5, sent(1, "Rain", new_rain))])
+    == [(1, "Rain", [:order_unknown])]
+}
