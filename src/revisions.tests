@@ -159,3 +159,15 @@ test "a revision that a slow clock dates before its draft causes a slip" {
   expect kept([arrived(4, sent(4, "Rain", rain)), arrived(5, sent(1, "Rain", new_rain))])
     == [(1, "Rain", [:order_unknown])]
 }
+
+data Delivery { day: Day?, arrival: Day }
+type Deliveries = List<Delivery> where 1 <= it.size <= 5
+
+test "whatever the senders' clocks say, the last draft to arrive is printed, or there's a slip" (
+  all: Deliveries,
+) {
+  printed = kept(all.map(each => arrived(each.arrival, sent(each.day, "Rain", rain))))
+  [(number, _, queries)] = printed else panic("one revision should be printed")
+  is_last = all.all(each => each.arrival <= all[number - 1].arrival)
+  expect is_last or queries == [:order_unknown]
+}
