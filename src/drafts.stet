@@ -5,6 +5,7 @@ part of revisions
 type Draft {
   address: Text,
   time: Moment?,
+  received: Moment?,
   title: Text,
   printed_title: Text = "",  // Its own, or else its draft's.
   subject_title: Text,
@@ -26,6 +27,7 @@ fn Draft.of(poem: Submission) -> Draft {
   Draft {
     address: poem.address,
     time: poem.time,
+    received: poem.received,
     title: title_key(poem.title),
     subject_title: title_key(poem.subject_title),
     thread: poem.thread,
@@ -159,8 +161,15 @@ fn queries_for(draft: Draft, next: Draft, latest: Draft) -> List<Query> {
     queries.push(:retitled)
   }
 
-  if draft.time is none or draft.time == latest.time { queries.push(:order_unknown) }
+  if may_be_newer(draft, latest) { queries.push(:order_unknown) }
   queries
+}
+
+// A clock that runs slow dates a revision before its draft, but it still arrives later.
+fn may_be_newer(draft: Draft, latest: Draft) -> Bool {
+  draft.time is none
+    or draft.time == latest.time
+    or (draft.received is some(arrival) and latest.received is some(other) and arrival > other)
 }
 
 // Says whether an earlier poem that's also kept has this one's poet, and its title or subject.

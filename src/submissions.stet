@@ -25,6 +25,7 @@ pub data Submission {
   is_reply: Bool,
   thread: Text?,  // The subject that it starts or answers. A reply with no "Re:" has none.
   time: Moment?,
+  received: Moment?,
   title: Text?,
   heading_words: List<Word>,
   lines: List<Line>,  // This is empty if the message has no poem.
@@ -141,6 +142,7 @@ pub fn from_message(number: Size, message: Message) -> Submission {
     is_reply,
     thread: if is_reply and not subject.is_reply { none } else { subject.thread },
     time: time_sent(message),
+    received: message.received,
     title: found.heading.title else fallback_title,
     heading_words: found.heading_words,
     lines: found.poem,
