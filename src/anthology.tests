@@ -518,3 +518,14 @@ test "a poem that leaves the booklet for other words or another title causes a s
     }
   }
 }
+
+test "a line that's taken as the name of someone other than the sender causes a slip" {
+  made = compile([from_ana(1, "Summer", "I sat\nby Lake Erie\n\n{rain}")], [], "Poems", paper)
+  expect made.slips().contains("isn't the sender's")
+}
+
+test "a revision that's printed under another name than its draft causes a slip" {
+  messages = [from_ana(1, "Rain", "Rain\nby Ana Ruiz\n\n{rain}"), from_ana(2, "Re: Rain", rain)]
+  from_parent = messages.map(message => Message { ..message, name: "Maria Diaz" })
+  expect compile(from_parent, [], "Poems", paper).slips().contains("under another name")
+}
