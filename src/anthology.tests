@@ -529,3 +529,28 @@ test "a revision that's printed under another name than its draft causes a slip"
   from_parent = messages.map(message => Message { ..message, name: "Maria Diaz" })
   expect compile(from_parent, [], "Poems", paper).slips().contains("under another name")
 }
+
+table Name | text: Str {
+  poet     | "Ana Ruiz"
+  sibling  | "Leo Ruiz"
+  parent   | "Maria Diaz"
+  place    | "Lake Erie"
+}
+
+data Credit { sender: Name, byline: Name? }
+type Credits = List<Credit> where 1 <= it.size <= 4
+
+test "a poem has a slip exactly when its sender and its drafts don't agree on its poet" (
+  credits: Credits,
+) {
+  messages = List.filled_by(credits.size, at => {
+    byline = if credits[at].byline is some(name) { "by {name.text}\n" } else { "" }
+    Message { ..from_ana(at, "Rain", "Rain\n{byline}\n{rain}"), name: credits[at].sender.text }
+  })
+
+  made = compile(messages, [], "Poems", paper)
+  last = credits[credits.size - 1]
+  is_agreed = credits.all(each => (each.byline else each.sender) == last.sender)
+  expect made.file("booklet.txt").contains("by {(last.byline else last.sender).text}\n")
+  expect made.slips().contains("Proof slip") == not is_agreed
+}
