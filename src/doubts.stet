@@ -19,12 +19,14 @@ pub table Query     | question: Str {
   end_unclear       | "It isn't clear where the poem ends and the sign-off begins. Check the last lines."
   title_guessed     | "The first line stood alone, so it was taken as the title."
   title_repeated    | "The first line is the same as the title. It was kept as a line of the poem."
+  byline_guessed    | "The line that starts with “by” was taken as the poet's name, though it isn't the sender's."
   double_spaced     | "Every line had a gap after it. That looks like the mail program, so they were closed up."
   charset_guessed   | "The message's character set had to be guessed. Check its accents and quotation marks."
   has_attachment    | "The message has an attachment, which wasn't opened."
   may_be_note       | "This is short enough to be a note, and not a poem."
   rewritten         | "This or its draft replaced a poem with the same title but mostly different words, which was set aside."
   retitled          | "This or its draft replaced a poem with mostly the same words but a different title, which was set aside."
+  renamed           | "This replaced a poem that came from the same address under another name. Check the poet's name."
   order_unknown     | "The dates don't show which revision is the latest. The other one was set aside."
   both_kept         | "The poet sent another poem under this title or subject. They differ, so both were printed."
 }

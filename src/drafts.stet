@@ -4,6 +4,7 @@ part of revisions
 // What's compared of a poem. Its titles are keys, which are empty if there's no title.
 type Draft {
   address: Text,
+  poet: Text,
   time: Moment?,
   received: Moment?,
   title: Text,
@@ -26,6 +27,7 @@ fn Draft.of(poem: Submission) -> Draft {
   for at, key in keys { word_pairs.add("{keys.get(at - 1) else ""} {key}") }
   Draft {
     address: poem.address,
+    poet: poem.poet,
     time: poem.time,
     received: poem.received,
     title: title_key(poem.title),
@@ -161,6 +163,7 @@ fn queries_for(draft: Draft, next: Draft, latest: Draft) -> List<Query> {
     queries.push(:retitled)
   }
 
+  if not phrases.names_agree(draft.poet, latest.poet) { queries.push(:renamed) }
   if may_be_newer(draft, latest) { queries.push(:order_unknown) }
   queries
 }

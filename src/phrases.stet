@@ -42,3 +42,8 @@ pub fn is_name(found: [Text], name: Str) -> Bool {
   found.any(word => word.size > 1 and parts.has(word))
     and found.all(word => parts.any(part => part == word or part.first_chars(1) == word))
 }
+
+// Says whether two names could be one person's, as "Ana R." and "Ana Ruiz" could.
+pub fn names_agree(first: Str, second: Str) -> Bool {
+  first == second or is_name(keys(first), second) or is_name(keys(second), first)
+}

@@ -128,6 +128,7 @@ pub fn from_message(number: Size, message: Message) -> Submission {
 
   var queries = found.queries
   if is_short_note(found) { queries.push(:may_be_note) }
+  if not phrases.names_agree(poet, name) { queries.push(:byline_guessed) }
   if message.is_charset_guessed { queries.push(:charset_guessed) }
   if not message.attachments.is_empty() { queries.push(:has_attachment) }
 
