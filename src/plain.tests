@@ -56,3 +56,13 @@ test "every visible character is read, in order" (
 fn is_visible(char: Char) -> Bool {
   unicode.category(char).label != "Cc" and char is not '\u{200b}' | '\u{feff}'
 }
+
+test "a stray space doesn't join two short lines in another alphabet" {
+  text = "дождь стучит по крыше всю ночь"
+  expect flowed("{text} \nкак будто") == "{text}\nкак будто"
+}
+
+test "a wide signature or attribution doesn't hide a wrap" {
+  below = each("-- \n{full_row} {full_row}", "{full_row} {full_row} wrote:\n\n> hi")
+  expect suspects("{full_row}\nto the sea\n\n{below}").has(("to", :wrap))
+}

@@ -102,3 +102,10 @@ test "only the last line that's just the name can start a sign-off" {
   poem = each("{verses}\n\nAna\nit calls\nAna\nagain", "{verses}\n\nit calls\nAna, come home")
   expect recovered(poem) == (poem, [])
 }
+
+test "a guess about a wrap at the end of the title or the greeting is queried" {
+  full_title = "Title: Lines Written on the Bus on the Way Home from My Last Day of School"
+  full_note = "Here is my poem for the winter anthology that you asked us to send in:"
+  top = each(full_title, "{full_title}\nEver\n", "{full_note}\nlisten to me\n")
+  expect not recovered("{top}\n{verses}\n\nThanks,\nAna").1.is_empty()
+}
