@@ -554,3 +554,33 @@ test "a poem has a slip exactly when its sender and its drafts don't agree on it
   expect made.file("booklet.txt").contains("by {(last.byline else last.sender).text}\n")
   expect made.slips().contains("Proof slip") == not is_agreed
 }
+
+const wide_text = "On the Way Home from the Last Day of School before the Long Winter Holidays"
+
+table Above   | text: Str {
+  nothing     | ""
+  greeting    | "Hi Ms. Lee,\n\n"
+  full_note   | "Here is my poem for the winter anthology that you asked us to send in:\n"
+  title       | "Title: {wide_text}\n"
+  title_apart | "Title: {wide_text}\n\n"
+}
+
+// What's added after the mail program has wrapped the message.
+table Below   | text: Str {
+  nothing     | ""
+  signature   | "\n-- \n{wide_text} {wide_text}"
+  attribution | "\n{wide_text}, Dana Lee wrote:\n> Send a poem."
+}
+
+test "whatever is around a plain poem, its lines come back as typed, or else it has a slip" (
+  above: Above,
+  below: Below,
+  verses: List<Verse>,
+) {
+  poem = [Typed { text: "listen to me" }, Typed {}] + typed_poem(verses.first_items(8))
+  rows = above.text.lines().map(text => Typed { text }) + poem + [Typed {}, Typed { text: "Ana" }]
+  text = (mail_programs.send(:hard_wrapped, rows).plain?.text else "") + below.text
+  found = submissions.from_message(1, from_ana(1, "Weather", text))
+  typed = poem.map(row => row.text).filter(row => row != "")
+  expect found.lines.map(line => line.text()) == typed or slips.is_needed(found)
+}

@@ -66,3 +66,15 @@ test "a wide signature or attribution doesn't hide a wrap" {
   below = each("-- \n{full_row} {full_row}", "{full_row} {full_row} wrote:\n\n> hi")
   expect suspects("{full_row}\nto the sea\n\n{below}").has(("to", :wrap))
 }
+
+type WordCount = Int where 0 <= it <= 18
+data Row { words: WordCount, ends_with_space: Bool }
+
+test "the guesses about breaks are the same in any alphabet" (rows: List<Row>, is_flowed: Bool) {
+  text = rows
+    .map(row => " rain".repeat(row.words).trim() + " ".repeat(Int(row.ends_with_space)))
+    .join("\n")
+  spelling = each("дожд", "ràîñ", "雨天")
+  other = read(Plain { text: text.replace("rain", spelling), is_flowed })
+  expect other.map(word => Word { ..word, text: "rain" }) == read(Plain { text, is_flowed })
+}
