@@ -18,6 +18,7 @@ pub table Query     | question: Str {
   start_unclear     | "It isn't clear where the greeting ends and the poem begins. Check the first lines."
   end_unclear       | "It isn't clear where the poem ends and the sign-off begins. Check the last lines."
   title_guessed     | "The first line stood alone, so it was taken as the title."
+  title_wrapped     | "The heading fills a line, so the mail program may have broken it. Check where the poem begins."
   title_repeated    | "The first line is the same as the title. It was kept as a line of the poem."
   byline_guessed    | "The line that starts with “by” was taken as the poet's name, though it isn't the sender's."
   double_spaced     | "Every line had a gap after it. That looks like the mail program, so they were closed up."

@@ -25,7 +25,8 @@ pub fn Letter.queries(self) -> List<Query> {
     touches = not first.follows_gap() and not above.text().ends_with(":")
     is_lone_sentence =
       ends_sentence(first.text()) and first.words.size > 3 and ends_stanza(@poem, 0)
-    if touches or is_lone_sentence { queries.push(:start_unclear) }
+    may_hold_verse = above.was_joined() and not ends_sentence(above.text())
+    if touches or is_lone_sentence or may_hold_verse { queries.push(:start_unclear) }
   }
 
   if is_lone_note(@opening, @closing) { queries.push_unique(:start_unclear) }

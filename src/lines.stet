@@ -51,6 +51,9 @@ pub fn stanzas(poem: [Line]) -> List<[Line]> {
 pub fn Line.indent(self) -> Size { @words[0].spaces }
 pub fn Line.follows_gap(self) -> Bool { @words[0].breaks > 1 }
 
+// Says whether it was put together from several rows by a guess.
+pub fn Line.was_joined(self) -> Bool { @words.any(word => word.doubts.has(:wrap_joined)) }
+
 // The line without its indent.
 pub fn Line.text(self) -> Text {
   claim ink(result) == wording(@words)

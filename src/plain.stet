@@ -55,7 +55,7 @@ fn add_flowed(edit writer: Writer, rows: [Str], deletes_space: Bool) {
         or is_edge(row, rows.get(at + 1) else "") {
       writer.add(text)
       end_row(edit writer, next)
-    } else if text.size + first_word(next).size < shortest_flowed_row {
+    } else if unicode.display_width(text + first_word(next)) < shortest_flowed_row {
       writer.add(text)
       end_row(edit writer, next)
       writer.doubt(:flowed_early)
@@ -82,7 +82,7 @@ fn is_edge(row: Str, next: Str) -> Bool {
 fn add_fixed(edit writer: Writer, rows: [Str]) {
   claim writer.so_far() == (old writer).so_far() + rows.flat_map(row => visible(row))
 
-  may_be_wrapped = not rows.any(row => escaped_wrapping(row))
+  may_be_wrapped = not typed_rows(rows).any(row => escaped_wrapping(row))
   for at, row in rows {
     invariant writer.so_far() == (old writer).so_far() + rows[..at].flat_map(each => visible(each))
 
@@ -98,6 +98,18 @@ fn add_fixed(edit writer: Writer, rows: [Str]) {
 fn end_row(edit writer: Writer, next: Str) {
   writer.break_line()
   if unicode.trim(next).is_empty() { writer.suspect(:padding) }
+}
+
+// A signature, and the line that introduces a quotation, may be added after the rest is wrapped.
+fn typed_rows(rows: [Str]) -> List<Str> {
+  filled = rows[..rows.find(signature_row) else rows.size].filter(row => not row.is_blank())
+  var typed = List<Str>()
+  for at, row in filled {
+    is_attribution = row.trim_end().ends_with(":") and (filled.get(at + 1) else "").starts_with(">")
+    if not is_attribution { typed.push(row) }
+  }
+
+  typed
 }
 
 // A row that any mail program would have wrapped shows that this one doesn't wrap. They leave

@@ -41,6 +41,7 @@ pub fn recover(formatted: [Word], plain: [Word], envelope: Envelope) -> Recovery
   var queries = reading.queries + letter.queries()
   if end < recognized_end { queries.push_unique(:end_unclear) }
   if heading.query is some(query) { queries.push(query) }
+  if is_wrap_in_doubt(letter.poem, heading.size) { queries.push(:title_wrapped) }
   if spacing.padded_break(body) is not none { queries.push(:double_spaced) }
 
   Recovery {
@@ -51,4 +52,11 @@ pub fn recover(formatted: [Word], plain: [Word], envelope: Envelope) -> Recovery
     heading,
     queries,
   }
+}
+
+// A slip only shows the doubts inside a poem, so those in its heading or just below need a query.
+fn is_wrap_in_doubt(poem: [Line], heading_size: Size) -> Bool {
+  heading_size > 0
+    and (poem[..heading_size].any(line => line.was_joined())
+      or poem[1..heading_size + 1].any(line => line.words[0].doubts.has(:wrap_kept)))
 }
