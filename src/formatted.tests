@@ -81,3 +81,12 @@ test "no character is altered, whatever tags are around it" (parts: List<(Piece,
   typed = parts.map(((piece, text)) => if piece is :word { "word{text}" } else { text })
   expect read(tokens).flat_map(word => word.text.char_list()) == visible_chars(typed.join(""))
 }
+
+test "a rule divides stanzas" {
+  expect shown("<div>one</div><hr><div>two</div>") == "one\n\ntwo"
+}
+
+test "an element's style says whether it's a line of its own" {
+  expect shown("<span style='display:block'>one</span>two") == "one\ntwo"
+  expect shown("one <div style='display:inline'>tw</div>o") == "one two"
+}

@@ -1,5 +1,7 @@
 // These tests call the real Python code, in its sandbox.
 import time
+import ./formatted
+import ./words
 
 fn opened(path: grants.Readable) -> List<Message> {
   :ok(messages) = Mail.messages(path) else panic("the test's mail wasn't read")
@@ -73,4 +75,9 @@ test "a label that's slightly off alters no letter or mark" {
   found = opened(grants.readable("testdata/labels.mbox"))
   expect found.map(m => (m.plain?.text else "", m.is_charset_guessed))
     == [("i don’t know… why\n", true), ("café\n", false)]
+}
+
+test "a formatted version keeps its lines across a picture, and however a break is spelled" {
+  found = formatted.read(opened(grants.readable("testdata/pieces.eml"))[0].formatted)
+  expect words.as_text(found) == "the rain\ncomes\nknocking\nlike it lives here"
 }
