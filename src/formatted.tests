@@ -90,3 +90,14 @@ test "an element's style says whether it's a line of its own" {
   expect shown("<span style='display:block'>one</span>two") == "one\ntwo"
   expect shown("one <div style='display:inline'>tw</div>o") == "one two"
 }
+
+// The elements that HTML's standard shows as blocks, or as a table's rows.
+const standard_blocks = "address article aside blockquote caption center dd details dir div dl dt fieldset figcaption figure footer form h1 h2 h3 h4 h5 h6 header hgroup legend main menu nav ol p pre section summary table tr ul"
+
+test "any element is on a line of its own exactly when a browser would show it so" {
+  name = each("{standard_blocks} a b font i o:p span u".words().list().map(word => "{word}"))
+  display = each("", "block", "flex", "inline")
+  is_block = if display == "" { standard_blocks.words().has(name) } else { display != "inline" }
+  found = read(html("one <{name} style='display:{display}'>two</{name}> three"))
+  expect found.map(word => word.breaks > 0) == [true, is_block, is_block]
+}
