@@ -1,6 +1,6 @@
 // Reads the formatted version of a message, with the lines and indents that its poet saw on screen.
 import ./mail { Tag, Token }
-import ./style { Style, attribute }
+import ./style { Style, attribute, is_block_name }
 import ./words { Word, Writer }
 
 type Element { name: Text, style: Style, item_count: Int = 0 }
@@ -35,7 +35,7 @@ fn Screen.open(edit self, tag: Tag) {
   if not look.is_hidden and look.is_block {
     // The end tags of these two may be left out.
     innermost = @open_elements.last()?.name else ""
-    if innermost == "p" or (innermost == "li" and tag.name == "li") {
+    if (innermost == "p" and is_block_name(tag.name)) or (innermost == "li" and tag.name == "li") {
       @close_innermost()
       return @open(tag)
     }

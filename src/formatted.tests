@@ -89,6 +89,8 @@ test "a rule divides stanzas" {
 test "an element's style says whether it's a line of its own" {
   expect shown("<span style='display:block'>one</span>two") == "one\ntwo"
   expect shown("one <div style='display:inline'>tw</div>o") == "one two"
+  expect shown("<p>one<br style='display:block'>two<b style='display:block'>three</b></p>")
+    == "one\ntwo\nthree"
 }
 
 // The elements that HTML's standard shows as blocks, or as a table's rows.

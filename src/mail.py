@@ -138,7 +138,7 @@ def leaves(part):
 
 
 def read_body(message):
-    """A version comes in several parts when there's a picture in the middle of it."""
+    """A version comes in several parts when there's a picture in the middle of it. Each starts a line."""
     plains, formatted, attachments, any_guessed = [], [], [], False
     for part in leaves(message):
         kind = part.get_content_type()
@@ -149,7 +149,7 @@ def read_body(message):
         text, is_guessed = decode_text(payload(part), part.get_content_charset())
         any_guessed |= is_guessed
         if kind == "text/html":
-            formatted += tokenize(text)
+            formatted += tokenize(f"<div></div>{text}" if formatted else text)
         else:
             plains.append((part, text))
 
@@ -198,7 +198,13 @@ class Tokenizer(HTMLParser):
         self.tokens.append(Token.open(Tag(tag, {name: value or "" for name, value in attrs})))
 
     def handle_endtag(self, tag):
-        self.tokens.append(Token.close(tag))
+        """A browser reads </br> as <br>."""
+        self.tokens.append(Token.open(Tag(tag, {})) if tag == "br" else Token.close(tag))
+
+    def handle_startendtag(self, tag, attrs):
+        self.handle_starttag(tag, attrs)
+        if tag != "br":
+            self.handle_endtag(tag)
 
     def handle_data(self, data):
         self.tokens.append(Token.text(data))

@@ -29,7 +29,13 @@ const indented_names: List<Text> = ["blockquote", "ul", "ol", "dd"]
 
 const other_block_names: List<Text> = [
   "div", "li", "dl", "dt", "hr", "table", "tr", "center", "section", "article", "header", "footer",
+  "address", "aside", "caption", "details", "dir", "fieldset", "figcaption", "figure", "form",
+  "hgroup", "legend", "main", "menu", "nav", "summary",
 ]
+
+pub fn is_block_name(name: Str) -> Bool {
+  paragraph_names.has(name) or indented_names.has(name) or other_block_names.has(name)
+}
 
 const hidden_names: List<Text> = ["title", "style", "script", "template", "xml"]
 
@@ -48,7 +54,8 @@ pub fn Style.of_child(self, tag: Tag) -> Style {
   css = declarations(tag)
   is_paragraph = paragraph_names.has(tag.name)
   is_indented = indented_names.has(tag.name)
-  is_block = is_paragraph or is_indented or other_block_names.has(tag.name)
+  is_block =
+    tag.name != "br" and (displays_block(css.get("display") else "") else is_block_name(tag.name))
 
   // Outlook makes each line a paragraph, and its style sheet takes their margins away.
   is_spaced = is_paragraph and not attribute(tag, "class").contains("Mso")
@@ -58,7 +65,8 @@ pub fn Style.of_child(self, tag: Tag) -> Style {
 
   Style {
     is_block,
-    has_gap_above: is_block and (edge(css, "margin", :top) else usual_gap) >= smallest_gap_pixels,
+    has_gap_above: is_block
+      and (tag.name == "hr" or (edge(css, "margin", :top) else usual_gap) >= smallest_gap_pixels),
     has_gap_below: is_block
       and (edge(css, "margin", :bottom) else usual_gap) >= smallest_gap_pixels,
     first_line_indent: columns(pixels(css.get("text-indent") else "") else 0.0),
@@ -80,6 +88,12 @@ fn marks_appended_text(tag: Tag) -> Bool {
   attribute(tag, "type") == "cite"
     or attribute(tag, "id") == "Signature"
     or attribute(tag, "class").words().any(class => appended_classes.has(class))
+}
+
+table displays_block(value: Str) -> Bool? {
+  "block" or "flex" or "grid" => true
+  "inline"                    => false
+  else                        => none
 }
 
 table white_space(value: Str) -> WhiteSpace? {
