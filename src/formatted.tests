@@ -103,3 +103,13 @@ test "any element is on a line of its own exactly when a browser would show it s
   found = read(html("one <{name} style='display:{display}'>two</{name}> three"))
   expect found.map(word => word.breaks > 0) == [true, is_block, is_block]
 }
+
+test "a list's items keep the numbers that the poet saw" {
+  expect shown(
+    "<ol><li>one</ol>rain<ol start='2'><li>two</ol><ol type='I' start='3'><li>three</ol>"
+  ) == "    1. one\nrain\n    2. two\n    III. three"
+}
+
+test "an emoji that became a picture is kept, whatever its class" {
+  expect shown("rain <img class='EmojiInsert' alt='🌧'>") == "rain 🌧"
+}
