@@ -113,3 +113,28 @@ test "a list's items keep the numbers that the poet saw" {
 test "an emoji that became a picture is kept, whatever its class" {
   expect shown("rain <img class='EmojiInsert' alt='🌧'>") == "rain 🌧"
 }
+
+table Numbering | kind: Str | css: Str      | from_3: Str | at_49: Str {
+  digits        | "1"       | "decimal"     | "3 4 5"     | "49"
+  small_letters | "a"       | "lower-alpha" | "c d e"     | "aw"
+  capitals      | "A"       | "upper-latin" | "C D E"     | "AW"
+  small_roman   | "i"       | "lower-roman" | "iii iv v"  | "xlix"
+  roman         | "I"       | "upper-roman" | "III IV V"  | "XLIX"
+}
+
+test "every way of numbering a list is followed" {
+  numbering = each(Numbering.all)
+  look = "list-style-type:{numbering.css}"
+  (on_list, on_item) =
+    each(("type='{numbering.kind}'", ""), ("style='{look}'", ""), ("", "style='{look}'"))
+  item = "<li {on_item}>x</li>"
+  source = "<ol start='3' {on_list}>{item.repeat(3)}<li value='49' {on_item}>x</li></ol>"
+  labels = read(html(source)).filter_map(word => copy try word.text.strip_suffix("."))
+  expect labels.join(" ") == "{numbering.from_3} {numbering.at_49}"
+}
+
+test "a list may start anywhere" (start: Int) {
+  kind = each(Numbering.all).kind
+  found = read(html("<ol type='{kind}' start='{start}'><li>x<li>y</ol>"))
+  expect found.size == 4 and found[0].text != found[2].text
+}
