@@ -1,9 +1,10 @@
 // Reads the formatted version of a message, with the lines and indents that its poet saw on screen.
+import unicode
 import ./mail { Tag, Token }
 import ./style { Style, attribute, is_block_name }
 import ./words { Word, Writer }
 
-type Element { name: Text, style: Style, item_count: Int = 0 }
+type Element { name: Text, style: Style, next_number: Int }
 
 type Screen {
   writer: Writer,
@@ -46,7 +47,11 @@ fn Screen.open(edit self, tag: Tag) {
   }
 
   if tag.name is not "br" | "img" | "hr" | "meta" | "link" | "wbr" | "input" | "col" | "base" {
-    @open_elements.push(Element { name: tag.name, style: look })
+    @open_elements.push(Element {
+      name: tag.name,
+      style: look,
+      next_number: number(tag, "start") else 1,
+    })
   }
 
   if not look.is_hidden { @add_content_of(tag) }
@@ -57,21 +62,31 @@ fn Screen.add_content_of(edit self, tag: Tag) {
   match tag.name {
     "br" => @break_line()
     "td" | "th" => @is_space_due = true
-    "li" => @item_label = @next_item_label()
+    "li" => @item_label = @next_item_label(tag)
     "img" if is_emoji(tag) => @add(attribute(tag, "alt"))
     else => {}
   }
 }
 
+// Any other picture is described in words, or by its file's name.
 fn is_emoji(tag: Tag) -> Bool {
-  tag.attributes.has("data-emoji") or attribute(tag, "class").contains("emoji")
+  description = attribute(tag, "alt")
+  tag.attributes.has("data-emoji")
+    or attribute(tag, "class").contains("emoji")
+    or (not description.is_ascii()
+      and not description.char_list().any(char => unicode.is_letter(char)))
 }
 
-fn Screen.next_item_label(edit self) -> Text {
+fn Screen.next_item_label(edit self, item: Tag) -> Text {
+  numbering = @style().numbering
   edit list = @open_elements.last_where(element => element.name is "ol" | "ul") else return "• "
-  list.item_count += 1
-  if list.name == "ol" { "{list.item_count}. " } else { "• " }
+  shown = number(item, "value") else list.next_number
+  list.next_number = shown + 1
+  if list.name == "ol" { "{numbering.text(shown)}. " } else { "• " }
 }
+
+// A browser ignores a number that doesn't fit in 32 bits.
+fn number(tag: Tag, name: Str) -> Int? { try i32.of(try attribute(tag, name).trim().to_int()) }
 
 // Closing an element closes whatever was left open inside it.
 fn Screen.close(edit self, name: Str) {

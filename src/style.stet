@@ -1,5 +1,6 @@
 // What an HTML element does to the spacing of the text inside it.
 import ./mail { Tag }
+import ./numbering { Numbering }
 
 table WhiteSpace | keeps_breaks: Bool | keeps_spaces: Bool {
   collapsed      | false              | false
@@ -17,6 +18,7 @@ pub type Style {
   pub readonly indent: Int = 0,
   pub readonly is_hidden: Bool = false,
   pub readonly is_appended: Bool = false,
+  pub readonly numbering: Numbering = :digits,
   white_space: WhiteSpace = :collapsed,
 }
 
@@ -73,6 +75,8 @@ pub fn Style.of_child(self, tag: Tag) -> Style {
     indent: if is_block { (@indent + columns(left)).clamp(0, deepest_indent) } else { @indent },
     is_hidden: @is_hidden or hidden_names.has(tag.name) or css.get("display") == "none",
     is_appended: @is_appended or marks_appended_text(tag),
+    numbering: numbering.named(css.get("list-style-type") else attribute(tag, "type"))
+      else if tag.name == "ol" { :digits } else { @numbering },
     white_space: white_space(css.get("white-space") else "")
       else if tag.name == "pre" { :preserved } else { @white_space },
   }
