@@ -584,3 +584,13 @@ test "whatever is around a plain poem, its lines come back as typed, or else it 
   typed = poem.map(row => row.text).filter(row => row != "")
   expect found.lines.map(line => line.text()) == typed or slips.is_needed(found)
 }
+
+test "a subject that isn't printed whole is listed as set aside" {
+  (subject, text) =
+    each(("for my grandpa", "Title: Rain\n{rain}"), ("Poem: Corrected Vision", rain))
+  made = compile([from_ana(1, subject, text)], [], "Poems", paper)
+  expect made.file("set-aside.txt").lines() == [
+    "Message 1, from Ana Ruiz <ana@school.example>: {subject}",
+    "  The subject isn't the title that was printed.",
+  ]
+}
