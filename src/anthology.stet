@@ -37,6 +37,12 @@ pub fn compile(messages: [Message], teachers: [Text], title: Str, paper: Paper) 
       or quotes(set_aside_file, wording(each.heading_words + words_of(each.lines)))
   }
 
+  // A subject is the title of a poem that's printed, or it's listed too.
+  claim every each in all {
+    set_aside_file.contains(each.subject)
+      or any poem in chosen { is_copy_of(poem, each) and poem.title == each.subject }
+  }
+
   // The booklet has the poems that were chosen, and no others.
   claim booklet_file
     == booklet.lay_out(words.one_line(title), in_booklet_order(chosen), paper).text(paper)

@@ -95,7 +95,7 @@ spec fn lists_either(asides: [Aside], part: [Word], twin: [Word]) -> Bool {
 }
 
 pub fn from_message(number: Size, message: Message) -> Submission {
-  claim result.number == number
+  claim result.number == number and result.subject == one_line(message.subject)
 
   // Nothing in either version vanishes.
   spec rich_parts = quotes.split(formatted.read(message.formatted), result.is_reply)
