@@ -163,7 +163,9 @@ fn set_remarks_aside(edit sent: List<Submission>, remarks: Set<Size>) {
 
 spec fn is_set_aside(was: Submission, now: Submission, remarks: Set<Size>) -> Bool {
   if not remarks.has(was.number) { return identical(now, was) }
-  submissions.lists(now.asides, was.heading_words + words_of(was.lines))
+  now.lines.size == 0
+    and now.subject == was.subject
+    and submissions.lists(now.asides, was.heading_words + words_of(was.lines))
     and every aside in was.asides { now.asides.has(aside) }
 }
 

@@ -591,6 +591,6 @@ test "a subject that isn't printed whole is listed as set aside" {
   made = compile([from_ana(1, subject, text)], [], "Poems", paper)
   expect made.file("set-aside.txt").lines() == [
     "Message 1, from Ana Ruiz <ana@school.example>: {subject}",
-    "  The subject isn't the title that was printed.",
+    "  The subject isn't printed as it was sent.",
   ]
 }

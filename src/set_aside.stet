@@ -33,6 +33,12 @@ pub fn text(sent: [Submission], replaced: [Replaced]) -> Text {
     }
   }
 
+  claim every each in sent {
+    result.contains(each.subject)
+      or (is_titled_by_subject(each)
+        and every old_draft in replaced { old_draft.submission.number != each.number })
+  }
+
   successors = Map.of(replaced, each => (each.submission.number, each.by_message))
   var entries = List<Text>()
   for at, each in sent {
@@ -48,16 +54,31 @@ pub fn text(sent: [Submission], replaced: [Replaced]) -> Text {
       }
     }
 
+    invariant every done in 0..at {
+      sent[done].subject.size == 0
+        or (any listed in entries { listed.contains(sent[done].subject) })
+        or (is_titled_by_subject(sent[done]) and not successors.has(sent[done].number))
+    }
+
     if entry(each, successors.get(each.number)) is some(listed) { entries.push(listed) }
   }
 
   if entries.is_empty() { "Nothing was set aside.\n" } else { entries.join("\n") }
 }
 
+pub fn is_titled_by_subject(sent: Submission) -> Bool {
+  not sent.lines.is_empty() and sent.title == sent.subject
+}
+
 fn entry(sent: Submission, successor: Size?) -> Text? {
   claim every aside in sent.asides { result is some(listed) and quotes(listed, ink(aside.text)) }
   claim if successor is not none {
     result is some(listed) and quotes(listed, wording(words_of(sent.lines)))
+  }
+
+  claim match result {
+    some(listed) => listed.contains(sent.subject)
+    none => successor is none and (sent.subject.size == 0 or is_titled_by_subject(sent))
   }
 
   var asides = sent.asides
@@ -69,11 +90,16 @@ fn entry(sent: Submission, successor: Size?) -> Text? {
     })
   }
 
-  if asides.is_empty() and not sent.lines.is_empty() { return none }
-  var listed =
-    "Message {sent.number}, from {sent.poet} <{sent.address}>: {sent.subject}".trim_end() + "\n"
+  is_body_printed = asides.is_empty() and not sent.lines.is_empty()
+  if is_body_printed and (sent.subject.is_empty() or is_titled_by_subject(sent)) { return none }
+
+  var listed = "Message {sent.number}, from {sent.poet} <{sent.address}>:"
+  if not sent.subject.is_empty() { listed.add(" " + sent.subject) }
+  listed.add("\n")
+  if is_body_printed { listed.add("  The subject isn't printed as it was sent.\n") }
   if sent.lines.is_empty() { listed.add("  No poem was taken from this message.\n") }
   for at, aside in asides {
+    invariant listed.contains(sent.subject)
     invariant every done in 0..at { quotes(listed, ink(asides[done].text)) }
 
     listed.add("  {aside.label}:\n")
