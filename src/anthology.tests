@@ -594,3 +594,9 @@ test "a subject that isn't printed whole is listed as set aside" {
     "  The subject isn't printed as it was sent.",
   ]
 }
+
+test "a chatty reply is set aside when a mail server has tagged its subject, or Re: has no space" {
+  (subject, reply) = each(("[EXTERNAL] Rain", "[EXTERNAL] Re: Rain"), ("Rain", "Re:Rain"))
+  messages = [from_ana(1, subject, rain), Message { ..from_ana(2, reply, chat), is_reply: true }]
+  expect compile(messages, [], "Poems", paper).summary == one_remark
+}
