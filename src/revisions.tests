@@ -171,3 +171,23 @@ test "whatever the senders' clocks say, the last draft to arrive is printed, or 
   is_last = all.all(each => each.arrival <= all[number - 1].arrival)
   expect is_last or queries == [:order_unknown]
 }
+
+table Prefix | text: Str {
+  reply      | "Re: "
+  shouted    | "RE:"
+  forward    | "Fwd: "
+  external   | "[EXTERNAL] "
+  class      | "[8b-english] "
+}
+
+test "a reply follows its poem whatever has been put before either subject" (
+  on_poem: List<Prefix>,
+  before: List<Prefix>,
+  after: List<Prefix>,
+) {
+  subject = each("my poem", "Tin Roof")
+  first = on_poem.filter(prefix => prefix is not :reply | :shouted).map(prefix => prefix.text)
+  second = (before + [each(Prefix.reply, Prefix.shouted)] + after).map(prefix => prefix.text)
+  reply = Message { ..sent(2, second.join("") + subject, snow), is_reply: true }
+  expect is_remark_on(sent(1, first.join("") + subject, "Tin Roof\n\n{rain}"), reply)
+}
