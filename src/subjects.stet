@@ -5,17 +5,24 @@ import ./phrases { is_name, key, keys }
 pub data Subject {
   title: Text,  // This is empty if the subject only says that there's a poem.
   is_reply: Bool,
-  thread: Text,  // The whole subject after any "Re:" or "Fwd:", in lower case.
+  thread: Text,  // The whole subject after any "Re:", "Fwd:" or tag, in lower case.
 }
 
-pub fn parse(subject: Str, poet: Str) -> Subject {
+// `is_answer` says whether the message's other headers show that it's a reply.
+pub fn parse(subject: Str, poet: Str, is_answer: Bool = false) -> Subject {
   var rest = unicode.words(subject), is_reply = false
-  while rest.first() is some(prefix) and prefix.lower_ascii() is "re:" | "fwd:" | "fw:" {
-    if prefix.lower_ascii() == "re:" { is_reply = true }
-    rest.remove(0)
+  while rest.find_where(word => not is_tag(word)) is some(at) {
+    (prefix, some(joined)) = rest[at].cut(':') else break
+    if prefix.lower_ascii() is not "re" | "fwd" | "fw" { break }
+
+    // In a new message, "Re:birth" is a title.
+    if not joined.is_empty() and not is_answer { break }
+    if prefix.lower_ascii() == "re" { is_reply = true }
+    rest.remove_range(0, at + 1)
+    if not joined.is_empty() { rest.insert(0, joined) }
   }
 
-  thread = unicode.lower(rest.join(" "))
+  thread = unicode.lower(rest[rest.find_where(word => not is_tag(word)) else 0..].join(" "))
   parts = split_parts(rest)
   first = parts.find_where(part => not is_label(part, poet))
     else return Subject { title: "", is_reply, thread }
@@ -24,6 +31,9 @@ pub fn parse(subject: Str, poet: Str) -> Subject {
   if last + 1 < parts.size { title = title.trim_suffix(":").trim_suffix(",") }
   Subject { title: unquoted(title), is_reply, thread }
 }
+
+// A mail server or a list may put one such as "[EXTERNAL]" before any subject.
+fn is_tag(word: Str) -> Bool { word.starts_with("[") and word.ends_with("]") }
 
 // Splits the subject wherever a title could begin or end.
 fn split_parts(all: [Str]) -> List<Text> {

@@ -22,6 +22,8 @@ test "a title keeps its own punctuation and words" {
     "The End",
     "A Poem for Jo",
     "?!",
+    "Re:birth",
+    "[sic] Transit",
   )
   expect title(subject) == subject
 }

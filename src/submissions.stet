@@ -112,7 +112,7 @@ pub fn from_message(number: Size, message: Message) -> Submission {
   claim if message.damage is not none { result.lines.size == 0 }
 
   name = poet_name(message)
-  subject = subjects.parse(one_line(message.subject), name)
+  subject = subjects.parse(one_line(message.subject), name, message.is_reply)
   is_reply = message.is_reply or subject.is_reply
   rich = quotes.split(formatted.read(message.formatted), is_reply)
   bare = quotes.split(plain.read(message.plain else mail.Plain { text: "" }), is_reply)
