@@ -68,3 +68,8 @@ test "versions with different words are queried" {
   expect compared("rain<br>falls", each("Please view this as HTML", "rain\nfalls\nagain", "rain"))
     == Outcome { text: "rain\nfalls", queries: [:versions_differ] }
 }
+
+test "a bracket that's never closed doesn't hide a difference" {
+  expect compared("rain<br>all day", "rain\n[falls\nall day\nand all night").queries
+    == [:versions_differ]
+}
