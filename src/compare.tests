@@ -73,3 +73,20 @@ test "a bracket that's never closed doesn't hide a difference" {
   expect compared("rain<br>all day", "rain\n[falls\nall day\nand all night").queries
     == [:versions_differ]
 }
+
+table Extra      | text: Str             | differs: Bool {
+  nothing        | ""                    | false
+  picture        | "[image: my dog.jpg]" | false
+  inline_picture | "[cid:image001.png]"  | false
+  word           | "snow"                | true
+  unclosed       | "[snow"               | true
+  unopened       | "snow]"               | true
+}
+
+test "words that only the plain version has are queried, unless they're all in brackets" (
+  extras: List<Extra>,
+) {
+  source = List.filled_by(extras.size, at => "rain{at}").join("<br>")
+  text = List.filled_by(extras.size, at => "rain{at} {extras[at].text}").join("\n")
+  expect compared(source, text).queries.has(:versions_differ) == extras.any(extra => extra.differs)
+}
