@@ -81,10 +81,14 @@ fn align(formatted: [Word], plain: [Word]) -> Alignment {
   for change in diff.items(formatted.map(word => key(word)), plain.map(word => key(word))) {
     match change {
       // Spacing lies between two words, so it's only comparable if the word before matched too.
-      :same(at, partner) => if is_in_step { partners[at] = partner }
+      :same(at, partner) => {
+        if is_in_step { partners[at] = partner }
+        if is_in_brackets { has_other_words = true }
+      }
       :removed(at) => if not key(formatted[at]).is_empty() { has_other_words = true }
       :added(at) => {
-        // A picture is described in brackets, as in "[image: my dog.jpg]".
+        // A picture is described in brackets, as in "[image: my dog.jpg]". They have to close
+        // before the versions' next shared word.
         if plain[at].text.starts_with("[") { is_in_brackets = true }
         if not is_in_brackets and not key(plain[at]).is_empty() { has_other_words = true }
         if plain[at].text.ends_with("]") { is_in_brackets = false }
@@ -94,7 +98,7 @@ fn align(formatted: [Word], plain: [Word]) -> Alignment {
     is_in_step = change is :same(_, _)
   }
 
-  Alignment { partners, has_other_words }
+  Alignment { partners, has_other_words: has_other_words or is_in_brackets }
 }
 
 // A word's letters and digits, without any link that follows them.
