@@ -8,13 +8,25 @@ pub data Parts { own: List<Word>, appended: List<Word> }
 pub fn split(sent: [Word], is_reply: Bool) -> Parts {
   claim is_permutation(result.own + result.appended, sent)
 
+  // The student's own words stay in their order.
+  claim result.own == own_words(sent, marked_words(sent, is_reply), sent.size)
+
   marked = marked_words(sent, is_reply)
   var parts = Parts { own: [], appended: [] }
   for at, word in sent {
+    invariant parts.own == own_words(sent, marked, at)
+
     if word.is_appended or marked[at] { parts.appended.push(word) } else { parts.own.push(word) }
   }
 
   parts
+}
+
+// Those of the first `count` words that are neither appended nor quoted.
+spec fn own_words(sent: [Word], is_quoted: [Bool], count: Int) -> [Word] {
+  range_list(0, count)
+    .filter(at => not sent[at].is_appended and not is_quoted[at])
+    .map(at => sent[at])
 }
 
 // Says of each word whether the text itself shows that it's quoted.
