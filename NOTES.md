@@ -1,9 +1,25 @@
 # Notes
 
 ## Open questions
-- **Is the subject part of "what I wrote" in rule 3?** It's taken not to be. set-aside.txt shows it only
-  for a message that's listed there anyway, so a dedication in the subject can be in no file when the
-  poem has its own heading.
+- **Should a very short reply be able to revise a very short poem?** It can't, since such replies are
+  left out with no slip. So a couplet that's corrected in a reply with no title is printed as its old
+  draft, against rule 4. The alternative lets it replace a poem that's as short, whose words it keeps.
+- **Can two poets share an address?** They're taken not to. If siblings each send a poem called
+  "Winter" from a parent's account, the later replaces the earlier, with a slip. The alternative is to
+  keep both when the names differ, which prints a draft twice when only one has its byline.
+- **Should a slow clock decide which revision is printed?** It does, with a slip if the messages arrived
+  in the other order. The alternative is to go by arrival alone.
+- **Should these guesses cause a slip?** They don't, and what they take is listed as set aside. A slip
+  for each would also go to many ordinary letters.
+  - "Dear Mr. President," at the top is a greeting, and a lone "love" at the end of a greeted letter
+    is a sign-off.
+  - "From: the sea" above "Date: every night" starts quoted mail, which runs to the end.
+  - The subject "Corrected Vision" gives the title "Vision".
+- **Should an indent that isn't kept cause a slip?** It doesn't. A line that's indented too far to fit
+  moves back to the middle of the page, and may then be left of a line that was indented less. An indent
+  that's only in a style sheet is lost, unless the plain version has it.
+- **Should a plain message that stops short count as damaged?** Only one in several parts, or in base64,
+  shows that it was cut off. Any other is printed as it stands, and can replace its draft.
 - **Should words that only the plain signature has cause a slip?** They don't, as no signature does.
   They're listed as set aside.
 - **How is a proof slip answered?** The spec doesn't say. A slip shows the guess that was printed,
@@ -37,14 +53,16 @@
 - The formatted version supplies the words, and wins a disagreement about a break or a gap, unless
   it has lost most of the breaks or has a paragraph margin after most lines.
 - With only a plain version, a break may be a wrap if the next word would have passed column 68, and
-  no row is wider than 80. It's joined unless a capital follows, or a neighboring row shows that the
-  word would have fitted.
+  no row is wider than 80, apart from a signature, a quotation and the line that introduces one. It's
+  joined unless a capital follows, or a neighboring row shows that the word would have fitted.
 - If every line of a poem has a gap after it, the smallest gaps are closed, unless the formatted
   version shows that they were typed.
 - A gap between stanzas is printed as one blank line, however many were sent.
 - A tab is four columns, and so is one step of a mail program's indent. An indent that all the lines
-  share is removed. Centering, bold and italics aren't kept.
-- Control codes and zero-width spaces are dropped. A list's items get a number or a bullet.
+  share is removed. Centering, bold, italics and striking out aren't kept. A rule becomes a gap.
+- Control codes and zero-width spaces are dropped. A list's items get a bullet, or the number or letter
+  that a browser would show. Control codes in an older character set are read as Windows's punctuation,
+  with a slip.
 
 **What's a poem**
 - Apart from a signed stanza and what's below it (README.md), a line is a greeting or a sign-off only
@@ -63,13 +81,18 @@
   poem whose words it keeps.
 - The poet's name is the byline, or the sender's name if there's no byline or it's only part of that.
   A byline such as "ana :)", which that name doesn't have as it was typed, is listed as set aside.
+  A byline gets a slip unless it or the sender's name is part of the other, and so does a revision whose
+  poet's name differs in that way from its draft's. A sender's "Ruiz, Ana" is turned round, and so is
+  "Ana Ruiz, 8B".
+- A message is listed in set-aside.txt if its subject isn't exactly its poem's title.
 
 **Revisions**
 - A later poem from the same address replaces one if it keeps half of its pairs of neighboring words,
   and those are a quarter of its own. It also does if it has the same title and is half as long or more.
   A reply has to have that title above its lines, and not just in its subject.
 - A reply's subject is matched to a thread whatever its capitals, and however many times either says
-  "Re:" or "Fwd:". Titles such as "Untitled" and "Haiku" match nothing.
+  "Re:", "Fwd:" or a tag like "[EXTERNAL]". Titles such as "Untitled" and "Haiku" match nothing.
+- A guess that was made in replacing a draft is on the slip of that poem's latest revision.
 - A message's time is its date, or when it arrived if that's earlier. One with neither is the oldest.
   A tie goes to the later one in the mailbox.
 - Messages with no sender never replace each other.

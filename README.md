@@ -16,7 +16,7 @@ the folder for these four files. [example/printed](example/printed) has the ones
 | booklet.txt | A cover and the poems, with a form feed between pages. A row that starts with ↳ continues the line above it. |
 | index.txt | The poems by poet, by title and by first line |
 | slips.txt | A proof slip for each poem that needed a guess. ‖ marks a doubtful break. |
-| set-aside.txt | Greetings, remarks, quoted mail, replaced drafts, words that only the unused version has, and messages with no poem |
+| set-aside.txt | Greetings, remarks, quoted mail, replaced drafts, subjects that aren't titles, words that only the unused version has, and messages with no poem |
 
 | Option | |
 |-|-|
@@ -80,7 +80,8 @@ NOTES.md.
 - A word of the version that isn't used counts as there if the other version has it as many times,
   apart from the marks > * / _ -.
 - A heading is kept as a title and a poet's name, without its "Title:" or "by". That a replaced
-  draft's title and name are listed with it is only tested. The subject isn't covered.
+  draft's title and name are listed with it is only tested.
+- A message's subject is the title of its printed poem, or is in set-aside.txt.
 - The rule for a signed stanza leaves at least three lines above it, and takes at most eight. That it
   picks the right stanza is only tested.
 
@@ -88,7 +89,8 @@ NOTES.md.
 - Every poem is printed, replaced or taken as a remark. The booklet has a cover, the poems that were
   kept, and nothing else. A damaged message is never printed, and replaces nothing.
 - A poem isn't printed if a later one from the same address revises it, by its wording or by a title
-  that both have. A revision by a title that was handed down is only tested.
+  that both have. A revision by a title that was handed down is only tested. A very short reply isn't
+  a poem, so it revises nothing.
 - Only a later poem from the same address replaces one. A reply in which no title was found only does
   so if it keeps at least half of that poem's pairs of neighboring words.
 - Only a reply with no title is taken as a remark, and only after a poem from the same address.
@@ -115,18 +117,21 @@ NOTES.md.
 - A poem's slip is made with that same number. Its wording is only tested.
 
 ## What's only tested
-Besides the limits above, decoding the mail and saving the files are only tested. So is every guess:
-what's a wrap, a gap, a greeting, a sign-off, a title, a remark or a revision. The guesses rest on
-English phrases and on mail programs' habits, so read slips.txt and set-aside.txt before you print.
+Besides the limits above, dividing a mailbox into messages, decoding them and saving the files are only
+tested. So is every guess: what's a wrap, a gap, a greeting, a sign-off, a title, a remark or a
+revision. The guesses rest on English phrases and on mail programs' habits, so read slips.txt and
+set-aside.txt before you print.
 
 The tests send generated poems through models of six mail programs, and expect each poem back as it
 was typed. For the two programs that destroy the evidence, they accept a slip. The models and the
 example were written by hand, and aren't real mail. test/large.py runs the built program on 1,000
-messages, and reads every poem back from the booklet.
+messages, and reads every poem back from the booklet. test/decoding.py does the same for mbox files
+with different separators, character sets and transfer encodings.
 
 Generated correspondence is compared with a model of the rules for replies and revisions, which says
 what's printed, what's set aside and which slips name each remark. Generated sign-offs go through the
-same six mail programs.
+same six mail programs. A poem that's replaced by other words, another title or another poet's name,
+or by a draft that arrived before it, has to cause a slip.
 
 Generated messages whose two versions disagree have to leave each of their words in the booklet or in
 set-aside.txt. Generated poems on small pages are put together again from the marks and the footers.
