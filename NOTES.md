@@ -19,7 +19,7 @@
   moves back to the middle of the page, and may then be left of a line that was indented less. An indent
   that's only in a style sheet is lost, unless the plain version has it.
 - **Should a plain message that stops short count as damaged?** Only one in several parts, or in base64,
-  shows that it was cut off. Any other is printed as it stands, and can replace its draft.
+  can show that it was cut off. Any other is printed as it stands, and can replace its draft.
 - **Should words that only the plain signature has cause a slip?** They don't, as no signature does.
   They're listed as set aside.
 - **How is a proof slip answered?** The spec doesn't say. A slip shows the guess that was printed,

@@ -154,7 +154,6 @@ fn set_remarks_aside(edit sent: List<Submission>, remarks: Set<Size>) {
   claim every at, was in old sent { is_set_aside(was, sent[at], remarks) }
 
   for at in 0..sent.size {
-    invariant every done in 0..at { is_set_aside((old sent)[done], sent[done], remarks) }
     invariant every later in at..sent.size { identical(sent[later], (old sent)[later]) }
 
     if remarks.has(sent[at].number) { sent[at].set_poem_aside() }

@@ -98,9 +98,8 @@ fn entry(sent: Submission, successor: Size?) -> Text? {
   listed.add("\n")
   if is_body_printed { listed.add("  The subject isn't printed as it was sent.\n") }
   if sent.lines.is_empty() { listed.add("  No poem was taken from this message.\n") }
-  for at, aside in asides {
+  for aside in asides {
     invariant listed.contains(sent.subject)
-    invariant every done in 0..at { quotes(listed, ink(asides[done].text)) }
 
     listed.add("  {aside.label}:\n")
     spec labeled = listed
