@@ -68,6 +68,7 @@ fn Anthology.sets_aside(self, text: Str) -> Bool {
 
 const rain = "the rain comes knocking\nlike it lives here\n    and i let it"
 const snow = "snow on the bus stop\nnobody speaks at all\none dog barks at it"
+const song = "my sister hums a song\nwhile drying every plate\nand the kitchen listens"
 
 const chat =
   "Thanks for the comments on it.\nI think I want to keep it the way it is.\nSee you on Monday."
@@ -104,7 +105,6 @@ test "the slip about a remark goes to the poem's latest revision" {
 }
 
 test "a rewrite with its title, and a reply to the call for poems, are poems" {
-  song = "my sister hums a song\nwhile drying every plate\nand the kitchen listens"
   messages = [
     from_ana(1, "Poem: Rain", rain),
     from_ana(2, "Re: Poem: Rain", "Rain\n\n{snow}"),
@@ -599,4 +599,20 @@ test "a chatty reply is set aside when a mail server has tagged its subject, or 
   (subject, reply) = each(("[EXTERNAL] Rain", "[EXTERNAL] Re: Rain"), ("Rain", "Re:Rain"))
   messages = [from_ana(1, subject, rain), Message { ..from_ana(2, reply, chat), is_reply: true }]
   expect compile(messages, [], "Poems", paper).summary == one_remark
+}
+
+fn winter_from_home(day: Int, poet: Str, text: Str) -> Message {
+  Message { ..from_ana(day, "Winter", "Winter\nby {poet}\n\n{text}"), name: "Pat Ruiz" }
+}
+
+test "a brother's poem of the same title doesn't displace his sister's, and nor does his revision" {
+  messages = [
+    winter_from_home(4, "Ana Ruiz", snow),
+    winter_from_home(5, "Leo Ruiz", song),
+    winter_from_home(6, "Leo Ruiz", song.replace("plate", "dish")),
+  ]
+  (count, latest) = each((2, "plate"), (3, "dish"))
+  made = compile(messages[..count], [], "Poems", paper)
+  expect made.poems() == [("Winter", snow), ("Winter", song.replace("plate", latest))]
+  expect made.summary == "Printed 2 poems on 3 pages, with 2 proof slips."
 }
