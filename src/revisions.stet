@@ -115,11 +115,12 @@ spec fn is_revision(later: Draft, earlier: Draft) -> Bool {
   later.address.size > 0 and later.address == earlier.address and (by_words or by_title)
 }
 
-// A reply with no title has to keep half of the wording. A poem with no title may have inherited
-// one.
+// A reply with no title has to keep half of the wording, and so does another poet's poem. A poem
+// with no title may have inherited one.
 spec fn may_replace(later: Draft, earlier: Draft) -> Bool {
   (keeps_half(later, earlier) and pairs_kept(later.word_pairs, earlier.word_pairs) > 0)
     or (not later.is_untitled_reply
+      and phrases.names_agree(later.poet, earlier.poet)
       and 2 * later.word_count >= earlier.word_count
       and (earlier.title.size == 0
         or earlier.title == later.title

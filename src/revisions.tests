@@ -191,3 +191,33 @@ test "a reply follows its poem whatever has been put before either subject" (
   reply = Message { ..sent(2, second.join("") + subject, snow), is_reply: true }
   expect is_remark_on(sent(1, first.join("") + subject, "Tin Roof\n\n{rain}"), reply)
 }
+
+table Signer  | name: Str  | is_leo: Bool {
+  ana         | "Ana Ruiz" | false
+  ana_short   | "ana"      | false
+  ana_initial | "Ana R."   | false
+  leo         | "Leo Ruiz" | true
+  leo_short   | "LEO"      | true
+}
+
+data Winter { signer: Signer, is_snow: Bool }
+type Winters = List<Winter> where it.size <= 6
+
+test "poems with one title and address are only replaced by their own poets or their own words" (
+  all: Winters,
+) {
+  messages = List.filled_by(all.size, at => {
+    Message {
+      ..sent(at, "Winter", if all[at].is_snow { snow } else { rain }),
+      name: all[at].signer.name,
+    }
+  })
+
+  printed = kept(messages).map(poem => poem.0)
+  for at, poem in all {
+    is_revised = all[at + 1..].any(
+      later => later.signer.is_leo == poem.signer.is_leo or later.is_snow == poem.is_snow
+    )
+    expect printed.has(at + 1) == not is_revised
+  }
+}
