@@ -4,9 +4,6 @@
 - **Should a very short reply be able to revise a very short poem?** It can't, since such replies are
   left out with no slip. So a couplet that's corrected in a reply with no title is printed as its old
   draft, against rule 4. The alternative lets it replace a poem that's as short, whose words it keeps.
-- **Can two poets share an address?** They're taken not to. If siblings each send a poem called
-  "Winter" from a parent's account, the later replaces the earlier, with a slip. The alternative is to
-  keep both when the names differ, which prints a draft twice when only one has its byline.
 - **Should a slow clock decide which revision is printed?** It does, with a slip if the messages arrived
   in the other order. The alternative is to go by arrival alone.
 - **Should these guesses cause a slip?** They don't, and what they take is listed as set aside. A slip
@@ -47,6 +44,7 @@
 6. No line runs off the page, and a break that the page forced never looks like one of mine.
 7. The index sends me to the page where my poem starts.
 8. A reply with no title of its own never displaces a poem whose words it doesn't keep.
+9. A shared title alone never lets another poet's poem displace mine.
 
 ## Other rules
 **Spacing**
@@ -88,8 +86,10 @@
 
 **Revisions**
 - A later poem from the same address replaces one if it keeps half of its pairs of neighboring words,
-  and those are a quarter of its own. It also does if it has the same title and is half as long or more.
-  A reply has to have that title above its lines, and not just in its subject.
+  and those are a quarter of its own. It also does if it has the same title and is half as long or more,
+  unless neither poet's name is part of the other. A reply has to have that title above its lines, and
+  not just in its subject.
+- If two poems from one address are printed with the same title or subject, the later gets a slip.
 - A reply's subject is matched to a thread whatever its capitals, and however many times either says
   "Re:", "Fwd:" or a tag like "[EXTERNAL]". Titles such as "Untitled" and "Haiku" match nothing.
 - A guess that was made in replacing a draft is on the slip of that poem's latest revision.

@@ -176,6 +176,7 @@ spec fn is_sifted(sifted: Sifted, ordered: [Submission], done: Int) -> Bool {
 
 spec fn is_compared_as(draft: Draft, own: Draft) -> Bool {
   draft.address == own.address
+    and draft.poet == own.poet
     and draft.title == own.title
     and draft.subject_title == own.subject_title
     and (own.title.size == 0 or (draft.printed_title == own.title and not own.is_untitled_reply))

@@ -57,7 +57,7 @@ fn inherited_title(revision: Draft, drafts: [Draft], poems: [Submission]) -> Tex
 }
 
 fn keeps_words(later: Draft, earlier: Draft) -> Bool {
-  is_same_poet(later, earlier) and resembles(later, earlier)
+  shares_address(later, earlier) and resembles(later, earlier)
 }
 
 // `earlier` has all the poems that came before, even those that have been replaced since.
@@ -69,7 +69,7 @@ fn is_remark(reply: Draft, earlier: [Draft]) -> Bool {
 
 // A poem that came as a reply may have the teacher's subject, as the poet's next poem will.
 fn follows(reply: Draft, poem: Draft) -> Bool {
-  is_same_poet(reply, poem)
+  shares_address(reply, poem)
     and (keeps_title(reply, poem) or (not poem.is_reply and reply.thread == poem.thread))
 }
 
@@ -125,15 +125,17 @@ fn latest_revisions(successors: [Size?]) -> List<Size> {
 
 // A fragment under the same title is likelier to be a correction or a remark than the whole poem.
 // A reply's subject names a poem whatever the reply says, so it doesn't make that a rewrite.
+// Siblings may share both an address and a title.
 fn revises(later: Draft, earlier: Draft) -> Bool {
-  is_same_poet(later, earlier)
+  shares_address(later, earlier)
     and (resembles(later, earlier)
       or (not later.is_untitled_reply
         and keeps_title(later, earlier)
+        and phrases.names_agree(later.poet, earlier.poet)
         and 2 * later.word_count >= earlier.word_count))
 }
 
-fn is_same_poet(first: Draft, second: Draft) -> Bool {
+fn shares_address(first: Draft, second: Draft) -> Bool {
   not first.address.is_empty() and first.address == second.address
 }
 
@@ -175,11 +177,11 @@ fn may_be_newer(draft: Draft, latest: Draft) -> Bool {
     or (draft.received is some(arrival) and latest.received is some(other) and arrival > other)
 }
 
-// Says whether an earlier poem that's also kept has this one's poet, and its title or subject.
+// Says whether an earlier poem that's also kept has this one's address, and its title or subject.
 fn has_namesake(drafts: [Draft], successors: [Size?], at: Size) -> Bool {
   later = drafts[at]
   for before, earlier in drafts[..at] {
-    if successors[before] is not none or not is_same_poet(later, earlier) { continue }
+    if successors[before] is not none or not shares_address(later, earlier) { continue }
     shares_subject =
       not later.subject_title.is_empty() and later.subject_title == earlier.subject_title
     if shares_subject or keeps_title(later, earlier) { return true }

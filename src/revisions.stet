@@ -111,6 +111,7 @@ spec fn is_revision(later: Draft, earlier: Draft) -> Bool {
     common > 0 and 2 * common >= earlier.word_pairs.size and 4 * common >= later.word_pairs.size
   by_title = later.title.size > 0
     and later.title == earlier.title
+    and phrases.names_agree(later.poet, earlier.poet)
     and 2 * later.word_count >= earlier.word_count
   later.address.size > 0 and later.address == earlier.address and (by_words or by_title)
 }
