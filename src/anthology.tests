@@ -616,3 +616,12 @@ test "a brother's poem of the same title doesn't displace his sister's, and nor 
   expect made.poems() == [("Winter", snow), ("Winter", song.replace("plate", latest))]
   expect made.summary == "Printed 2 poems on 3 pages, with 2 proof slips."
 }
+
+test "part of a poem that replaces the whole gets a slip that names the draft" {
+  whole = from_ana(4, "Rain", "{rain}\n\nall night it counts\nthe nails in the roof")
+  (subject, part) = each(("Re: Rain", "{rain} in"), ("Rain", "{rain}\n\nall night it cou"))
+  made = compile([whole, from_ana(5, subject, part)], [], "Poems", paper)
+  expect made.poems() == [("Rain", part)]
+  expect made.summary == "Printed 1 poem on 2 pages, with 1 proof slip."
+  expect made.slips().contains("This has fewer lines than the draft in message 1,")
+}
