@@ -58,6 +58,15 @@ pub fn compile(messages: [Message], teachers: [Text], title: Str, paper: Paper) 
     }
   }
 
+  // A poem with fewer lines than a draft that it replaced has a slip.
+  claim every poem in chosen {
+    if revisions.has_lost_lines(revisions.select(all), poem) {
+      any page: Size {
+        slips_file.contains(written(slips.heading(poem, page, paper.width)))
+      }
+    }
+  }
+
   // Nothing comes between the rows of a stanza that fits on a page.
   claim every poem in chosen {
     every stanza in lines.stanzas(poem.lines) {

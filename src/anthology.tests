@@ -625,3 +625,33 @@ test "part of a poem that replaces the whole gets a slip that names the draft" {
   expect made.summary == "Printed 1 poem on 2 pages, with 1 proof slip."
   expect made.slips().contains("This has fewer lines than the draft in message 1,")
 }
+
+type LineCount = Int where 2 <= it <= 6
+
+// Every layout has the same twelve words, so each revises the one before.
+data Layout { day: Day, line_count: LineCount, has_heading: Bool, has_gap: Bool, program: Program }
+type Layouts = List<Layout> where 1 <= it.size <= 5
+
+fn Layout.message(self) -> Message {
+  var text = if @has_heading { "Rain\nby Ana Ruiz\n\n" } else { "" }
+  for at in 1..=12 {
+    text.add("raindrop{at}" + if at < @line_count { "\n" } else { " " })
+    if at == 2 and at < @line_count and @has_gap { text.add("\n") }
+  }
+
+  sent = mail_programs.send(@program, text.lines().map(row => Typed { text: row.trim() }))
+  Message { ..from_ana(@day, "Rain", ""), plain: sent.plain, formatted: sent.formatted }
+}
+
+test "a slip names the latest draft that had more lines, however the drafts were laid out" (
+  layouts: Layouts,
+) {
+  made = compile(layouts.map(layout => layout.message()), [], "Poems", paper)
+  in_order = List.filled_by(layouts.size, at => at).sorted_by(at => layouts[at].day)
+  printed = layouts[in_order[in_order.size - 1]]
+  longer = in_order.last_where(at => layouts[at].line_count > printed.line_count)
+  for at in 0..layouts.size {
+    expect made.slips().contains("fewer lines than the draft in message {at + 1},")
+      == (longer == at)
+  }
+}
