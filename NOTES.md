@@ -15,8 +15,6 @@
 - **Should an indent that isn't kept cause a slip?** It doesn't. A line that's indented too far to fit
   moves back to the middle of the page, and may then be left of a line that was indented less. An indent
   that's only in a style sheet is lost, unless the plain version has it.
-- **Should a plain message that stops short count as damaged?** Only one in several parts, or in base64,
-  can show that it was cut off. Any other is printed as it stands, and can replace its draft.
 - **Should words that only the plain signature has cause a slip?** They don't, as no signature does.
   They're listed as set aside.
 - **How is a proof slip answered?** The spec doesn't say. A slip shows the guess that was printed,
@@ -45,6 +43,7 @@
 7. The index sends me to the page where my poem starts.
 8. A reply with no title of its own never displaces a poem whose words it doesn't keep.
 9. A shared title alone never lets another poet's poem displace mine.
+10. If my printed poem has fewer lines than a draft that it replaced, I get a slip.
 
 ## Other rules
 **Spacing**
@@ -73,7 +72,8 @@
   has all its words. The marks > * / _ - don't count, since a plain version gains them.
 - A forwarded message counts as quoted mail. Attachments are listed, and never opened.
 - In a reply, a short line or two short sentences with no title aren't a poem.
-- A damaged message is never printed, and never replaces a poem.
+- A damaged message is never printed, and never replaces a poem. Only one in several parts, or in
+  base64, can show that it was cut off. Any other is printed as it stands, and can replace its draft.
 - The title is the poem's own heading, or else the subject without labels such as "Poem:", or else
   "Untitled". A reply's subject isn't used, and a revision with no title keeps that of the latest
   poem whose words it keeps.
@@ -93,6 +93,8 @@
 - A reply's subject is matched to a thread whatever its capitals, and however many times either says
   "Re:", "Fwd:" or a tag like "[EXTERNAL]". Titles such as "Untitled" and "Haiku" match nothing.
 - A guess that was made in replacing a draft is on the slip of that poem's latest revision.
+- Rule 10 covers a draft that was replaced through other drafts, and the slip gives the message number
+  of the latest longer one. Lines are counted as they were recovered, without the heading or gaps.
 - A message's time is its date, or when it arrived if that's earlier. One with neither is the oldest.
   A tie goes to the later one in the mailbox.
 - Messages with no sender never replace each other.

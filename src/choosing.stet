@@ -210,6 +210,15 @@ fn add_slips(
       poems[at].queries.push(:both_kept)
     }
   }
+
+  note_longer_drafts(edit poems, latest)
+}
+
+// The poems are in order of time, so a later draft's number takes the place of an earlier one's.
+fn note_longer_drafts(edit poems: List<Submission>, latest: [Size]) {
+  for at, last in latest {
+    if poems[at].lines.size > poems[last].lines.size { poems[last].longer_draft = poems[at].number }
+  }
 }
 
 fn divide(poems: [Submission], successors: [Size?], remarks: Set<Size>) -> Selection {

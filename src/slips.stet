@@ -38,11 +38,17 @@ spec fn has_doubtful_spacing(poem: [Line]) -> Bool {
 }
 
 pub spec fn needed_a_guess(poem: Submission) -> Bool {
-  poem.queries.size > 0 or poem.remarks.size > 0 or has_doubtful_spacing(poem.lines)
+  poem.queries.size > 0
+    or poem.remarks.size > 0
+    or poem.longer_draft is not none
+    or has_doubtful_spacing(poem.lines)
 }
 
 pub fn is_needed(poem: Submission) -> Bool {
-  not poem.queries.is_empty() or not poem.remarks.is_empty() or not spots(poem).is_empty()
+  not poem.queries.is_empty()
+    or not poem.remarks.is_empty()
+    or poem.longer_draft is not none
+    or not spots(poem).is_empty()
 }
 
 // `first_pages` has the page on which each poem starts.
@@ -91,6 +97,7 @@ fn questions(poem: Submission, width: Width) -> List<Text> {
 
   var rows = List<Text>()
   for query in poem.queries { rows += paragraph_after_gap(query.question, width) }
+  if poem.longer_draft is some(number) { rows += paragraph_after_gap(draft_notice(number), width) }
   for number in poem.remarks { rows += paragraph_after_gap(remark_notice(number), width) }
   for spot in spots(poem) {
     rows += paragraph_after_gap("Line {spot.line + 1}: {spot.doubt.question}", width)
@@ -98,6 +105,10 @@ fn questions(poem: Submission, width: Width) -> List<Text> {
   }
 
   rows + paragraph_after_gap("If anything is wrong, send the whole poem again.", width)
+}
+
+fn draft_notice(number: Size) -> Text {
+  "This has fewer lines than the draft in message {number}, which was set aside. Check that it's the whole poem."
 }
 
 fn remark_notice(number: Size) -> Text {

@@ -31,6 +31,7 @@ pub data Submission {
   lines: List<Line>,  // This is empty if the message has no poem.
   queries: List<Query>,
   remarks: Set<Size> = Set(),  // The numbers of the messages that were remarks on this poem.
+  longer_draft: Size? = none,  // The number of the latest draft behind it that had more lines.
   asides: List<Aside>,
 }
 
