@@ -655,3 +655,15 @@ test "a slip names the latest draft that had more lines, however the drafts were
       == (longer == at)
   }
 }
+
+const disclaimer = "This email is from a Springfield School District student account. If you received it in error, delete it."
+const full_row = "the rain comes knocking at the kitchen window like it has always lived"
+
+test "a wide disclaimer below the poet's name doesn't hide a wrap" {
+  rest = "here with us\nand i let it in\nand it stays\nall night long"
+  message = from_ana(4, "Rain", "{full_row}\n{rest}\n\nAna\n\n{disclaimer}")
+  made = compile([message], [], "Poems", Paper { width: 100, height: 10 })
+  expect made.poems() == [("Rain", "{full_row} {rest}")] and made.sets_aside(disclaimer)
+  expect made.summary == "Printed 1 poem on 2 pages, with 1 proof slip."
+  expect made.slips().contains("so it was joined. it has always lived ‖ here with us")
+}
