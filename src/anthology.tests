@@ -667,3 +667,36 @@ test "a wide disclaimer below the poet's name doesn't hide a wrap" {
   expect made.summary == "Printed 1 poem on 2 pages, with 1 proof slip."
   expect made.slips().contains("so it was joined. it has always lived ‖ here with us")
 }
+
+// Wide rows that come below the poet's name, after the mail program has wrapped the message.
+table Trailer     | text: Str {
+  apart           | "\n{disclaimer}"
+  touching        | disclaimer
+  six_rows        | "\n{disclaimer}".repeat(6)
+  lower_case      | "\n{full_row}\n{disclaimer.lower_ascii()}\nroom 12"
+  with_footer     | "\nSent from my iPhone\n\n{disclaimer}"
+  below_quotation | "\nOn Mon, Jan 4, 2027 at 9:00 AM Dana Lee <dana.lee@school.example>\nwrote:\n> Hi\n\n{disclaimer}"
+  below_copy      | "\nFrom: lee@school.example\nSent: Monday\n\nSend a poem.\n\n{disclaimer}"
+}
+
+test "wide rows below the poet's name change none of a poem's breaks or doubts" (
+  program: Program,
+  verses: List<Verse>,
+  trailer: Trailer,
+) {
+  poem = [Typed { text: "listen" }] + typed_poem(verses.first_items(8))
+  signed = Message {
+    ..mail_programs.send(program, poem + [Typed {}, Typed { text: "Ana" }]),
+    name: "Ana Ruiz",
+  }
+
+  var trailed = copy signed
+  if edit trailed.plain is some(plain) { plain.text.add(trailer.text) }
+  if not signed.formatted.is_empty() {
+    trailed.formatted += trailer.text.replace("\nwrote", " wrote")
+      .lines()
+      .flat_map(row => [Token.text(row)] + html("<br>"))
+  }
+
+  expect submissions.from_message(1, trailed).lines == submissions.from_message(1, signed).lines
+}
