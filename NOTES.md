@@ -50,8 +50,11 @@
 - The formatted version supplies the words, and wins a disagreement about a break or a gap, unless
   it has lost most of the breaks or has a paragraph margin after most lines.
 - With only a plain version, a break may be a wrap if the next word would have passed column 68, and
-  no row is wider than 80, apart from a signature, a quotation and the line that introduces one. It's
-  joined unless a capital follows, or a neighboring row shows that the word would have fitted.
+  no row is wider than 80, apart from the sign-off, a signature, quoted mail and the line that
+  introduces it. It's joined unless a capital follows, or a neighboring row shows that the word would
+  have fitted.
+- A sign-off that holds the wide rows is still set aside if joining wraps leaves fewer than three lines
+  above it.
 - If every line of a poem has a gap after it, the smallest gaps are closed, unless the formatted
   version shows that they were typed.
 - A gap between stanzas is printed as one blank line, however many were sent.

@@ -8,18 +8,21 @@ import ./wraps
 
 pub data Reading { words: List<Word>, queries: List<Query> = [] }
 
-pub fn reconcile(formatted: [Word], plain: [Word]) -> Reading {
+// If a wide row was added on the way, it and the rows below it show none of the mail program's
+// habits.
+pub fn reconcile(formatted: [Word], plain: [Word], was_wide_row_added: Bool = false) -> Reading {
   claim same_wording(result.words, if formatted.is_empty() { plain } else { formatted })
 
   if formatted.is_empty() { return Reading { words: wraps.unwrap(plain) } }
   if plain.is_empty() { return Reading { words: copy formatted } }
 
   alignment = align(formatted, plain)
-  habits = Habits.of(formatted, plain, alignment.partners)
+  habits = Habits.of(formatted, plain, alignment.partners, was_wide_row_added)
   guide = if habits.formatted_loses_breaks { wraps.unwrap(plain) } else { copy plain }
   settled = List.filled_by(formatted.size, at => {
     partner = alignment.partners[at] else return formatted[at]
-    settle(formatted[at], guide[partner], habits)
+    word = settle(formatted[at], guide[partner], habits)
+    Word { ..word, is_past_wide_row: plain[partner].is_past_wide_row }
   })
 
   var queries = List<Query>()
@@ -112,10 +115,16 @@ type Habits { formatted_loses_breaks: Bool, formatted_pads: Bool, plain_pads: Bo
 
 type Pair { formatted: read Word, plain: read Word }
 
-fn Habits.of(formatted: [Word], plain: [Word], partners: [Size?]) -> Habits {
+fn Habits.of(
+  formatted: [Word],
+  plain: [Word],
+  partners: [Size?],
+  was_wide_row_added: Bool,
+) -> Habits {
   var pairs = List<Pair>()
   for at, partner in partners {
     if at > 0 and partner is some(other) {
+      if was_wide_row_added and plain[other].is_past_wide_row { break }
       pairs.push(Pair { formatted: formatted[at], plain: plain[other] })
     }
   }

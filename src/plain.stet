@@ -82,15 +82,16 @@ fn is_edge(row: Str, next: Str) -> Bool {
 fn add_fixed(edit writer: Writer, rows: [Str]) {
   claim writer.so_far() == (old writer).so_far() + rows.flat_map(row => visible(row))
 
-  may_be_wrapped = not typed_rows(rows).any(row => escaped_wrapping(row))
+  wide_row = first_wide_row(rows)
   for at, row in rows {
     invariant writer.so_far() == (old writer).so_far() + rows[..at].flat_map(each => visible(each))
 
     if row == signature_row { writer.is_appending = true }
+    if wide_row == at { writer.is_past_wide_row = true }
     next = rows.get(at + 1) else ""
     writer.add(row)
     end_row(edit writer, next)
-    if may_be_wrapped and is_full(row, next) { writer.suspect(:wrap) }
+    if is_full(row, next) { writer.suspect(:wrap) }
   }
 }
 
@@ -101,19 +102,22 @@ fn end_row(edit writer: Writer, next: Str) {
 }
 
 // A signature, and the line that introduces a quotation, may be added after the rest is wrapped.
-fn typed_rows(rows: [Str]) -> List<Str> {
-  filled = rows[..rows.find(signature_row) else rows.size].filter(row => not row.is_blank())
-  var typed = List<Str>()
-  for at, row in filled {
-    is_attribution = row.trim_end().ends_with(":") and (filled.get(at + 1) else "").starts_with(">")
-    if not is_attribution { typed.push(row) }
+fn first_wide_row(rows: [Str]) -> Size? {
+  for at, row in rows {
+    if row == signature_row { break }
+    if escaped_wrapping(row) and not is_attribution(row, rows[at + 1..]) { return at }
   }
 
-  typed
+  none
 }
 
-// A row that any mail program would have wrapped shows that this one doesn't wrap. They leave
-// quoted rows alone, and can't wrap a long link.
+fn is_attribution(row: Str, below: [Str]) -> Bool {
+  row.trim_end().ends_with(":")
+    and (below.first_where(each => not each.is_blank()) else "").starts_with(">")
+}
+
+// Says whether any mail program that wraps would have wrapped this row. They leave quoted rows
+// alone, and can't wrap a long link.
 fn escaped_wrapping(row: Str) -> Bool {
   unicode.display_width(row.trim_end()) > widest_margin
     and not row.starts_with(">")

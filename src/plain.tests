@@ -39,10 +39,6 @@ test "a break after a full row is suspect, and so is a blank line" {
   expect suspects("{full_row}\n  to the sea") == []
 }
 
-test "no break is a wrap if a longer row was left alone" {
-  expect suspects("{full_row}\nto the sea\n{full_row} {full_row}") == []
-}
-
 test "every visible character is read, in order" (
   text: Text,
   is_flowed: Bool,
@@ -64,7 +60,8 @@ test "a stray space doesn't join two short lines in another alphabet" {
 
 test "a wide signature or attribution doesn't hide a wrap" {
   below = each("-- \n{full_row} {full_row}", "{full_row} {full_row} wrote:\n\n> hi")
-  expect suspects("{full_row}\nto the sea\n\n{below}").has(("to", :wrap))
+  text = "{full_row}\nto the sea\n\n{below}"
+  expect suspects(text).has(("to", :wrap)) and not fixed(text).any(word => word.is_past_wide_row)
 }
 
 type WordCount = Int where 0 <= it <= 18

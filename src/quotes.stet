@@ -2,6 +2,7 @@
 // appended.
 import ./lines { Line }
 import ./words { Word }
+import ./wraps
 
 pub data Parts { own: List<Word>, appended: List<Word> }
 
@@ -62,7 +63,7 @@ fn attribution_size(before: [Line]) -> Size {
   if not last.text().ends_with(":") { return 0 }
   follows_date =
     before.size > 1 and before[before.size - 2].text().bytes.any(byte => byte.is_digit())
-  if follows_date and last.words[0].suspect is :wrap { return 2 }
+  if follows_date and wraps.may_be_joined(last.words[0]) { return 2 }
   if last.text().ends_with(" wrote:") or last.text().has('@') { 1 } else { 0 }
 }
 

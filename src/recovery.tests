@@ -1,5 +1,6 @@
 import ./mail { Message }
 import ./mail_programs { Program, Typed }
+import ./samples { html }
 import ./submissions
 import ./words
 
@@ -108,4 +109,41 @@ test "a guess about a wrap at the end of the title or the greeting is queried" {
   full_note = "Here is my poem for the winter anthology that you asked us to send in:"
   top = each(full_title, "{full_title}\nEver\n", "{full_note}\nlisten to me\n")
   expect not recovered("{top}\n{verses}\n\nThanks,\nAna").1.is_empty()
+}
+
+const full_row = "the river goes on and on under the bridge and past the mill and down"
+const wide_row = "{full_row} {full_row}"
+
+// Returns the poem's text and the doubts about its breaks.
+fn unwrapped(text: Str, source: Str = "") -> (Text, List<doubts.Doubt>) {
+  message = Message { name: "Ana Ruiz", plain: mail.Plain { text }, formatted: html(source) }
+  poem = lines.join(submissions.from_message(1, message).lines)
+  (words.as_text(poem), poem.flat_map(word => word.doubts))
+}
+
+test "no break is a wrap if a longer row was left alone, anywhere but in the sign-off" {
+  poem = "{full_row}\nto the sea\n{verses}"
+  closing = each("", "\n\nAna", "\n\nAna\n\n{wide_row}")
+  expect unwrapped("{poem}\n{wide_row}{closing}") == ("{poem}\n{wide_row}", [])
+  expect unwrapped("{each("Title:", "Hi Ms. Lee,")} {wide_row}\n\n{poem}{closing}") == (poem, [])
+}
+
+test "a wide sign-off is still set aside when the rows above it turn out to be one line" {
+  text = "{full_row}\n{full_row}\n{full_row}\nstream\n\nAna\n\n{wide_row}"
+  poem = "{full_row} {full_row} {full_row} stream"
+  expect unwrapped(text) == (poem, [:wrap_joined, :wrap_joined, :wrap_joined])
+  expect unwrapped(text, "{poem}<br><br>Ana<br><br>{wide_row}") == (poem, [])
+}
+
+test "a wide sign-off may touch the poem, or only be found once its own rows are joined" {
+  closing = each("sent from my phone {full_row}", "\n{full_row}\ngoodbye\nAna\n{wide_row}")
+  expect unwrapped("{verses}\n{full_row}\n{full_row}\n{closing}")
+    == ("{verses}\n{wide_row}", [:wrap_joined])
+}
+
+test "a wide disclaimer may differ between the versions, or be in the plain one alone" {
+  text = "{verses}\n{full_row}\nstream\n\nAna\n\n{wide_row} <mailto:office@school.example>"
+  poem = "{verses}\n{full_row} stream"
+  expect unwrapped(text, "{poem}\n\nAna\n\n{each("", wide_row)}".replace("\n", "<br>"))
+    == (poem, [])
 }

@@ -16,6 +16,7 @@ pub data Word {
   suspect: Suspect? = none,
   doubts: List<Doubt> = [],
   is_appended: Bool = false,  // The mail program marked it as part of a quotation or a signature.
+  is_past_wide_row: Bool = false,  // It's on or below a row that's too wide to have been wrapped.
 }
 
 pub spec fn same_wording(first: [Word], second: [Word]) -> Bool {
@@ -58,7 +59,12 @@ pub spec fn is_visible(code: Int) -> Bool {
 pub spec fn characters(words: [Word]) -> [Int] { words.flat_map(word => utf8_chars(word.text)) }
 
 // Splits characters into words. `next` is the word in progress.
-pub type Writer { words: List<Word>, next: Word, pub is_appending: Bool = false }
+pub type Writer {
+  words: List<Word>,
+  next: Word,
+  pub is_appending: Bool = false,
+  pub is_past_wide_row: Bool = false,
+}
 
 pub spec fn Writer.so_far(self) -> [Int] { characters(@words) + utf8_chars(@next.text) }
 
@@ -88,6 +94,7 @@ pub fn Writer.add_char(edit self, char: Char) {
   } else if not is_debris(char) {
     @next.text.push_char(char)
     @next.is_appended = @is_appending
+    @next.is_past_wide_row = @is_past_wide_row
   }
 }
 

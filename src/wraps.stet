@@ -19,6 +19,16 @@ pub fn unwrap(sent: [Word]) -> List<Word> {
   List.filled_by(sent.size, at => settle(sent[at], forced.has(at)))
 }
 
+// Takes every break as the poet's, for a mail program that has been shown not to wrap.
+pub fn rule_out(sent: [Word]) -> List<Word> {
+  claim same_wording(result, sent)
+
+  sent.map(word => if word.suspect is :wrap { Word { ..word, suspect: none } } else { word })
+}
+
+// Nothing is joined from a wide row on, since that row was never wrapped.
+pub fn may_be_joined(word: Word) -> Bool { word.suspect is :wrap and not word.is_past_wide_row }
+
 fn settle(word: Word, is_forced: Bool) -> Word {
   if word.suspect is not :wrap { return word }
   if is_forced and not starts_like_a_line(word.text) {
@@ -42,7 +52,7 @@ fn forced_breaks(sent: [Word]) -> Set<Int> {
   for at, word in sent {
     word_width = unicode.display_width(word.text)
     if word.breaks > 0 {
-      if word.suspect is :wrap { run.push((at, width + 1 + word_width)) }
+      if may_be_joined(word) { run.push((at, width + 1 + word_width)) }
       width = 0
     }
 
@@ -60,5 +70,5 @@ fn forced_breaks(sent: [Word]) -> Set<Int> {
 
 fn ends_run(next: read Word?) -> Bool {
   word = next else return true
-  word.breaks > 0 and word.suspect is not :wrap
+  word.breaks > 0 and not may_be_joined(word)
 }
