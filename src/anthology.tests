@@ -700,3 +700,16 @@ test "wide rows below the poet's name change none of a poem's breaks or doubts" 
 
   expect submissions.from_message(1, trailed).lines == submissions.from_message(1, signed).lines
 }
+
+test "a couplet that's corrected in a reply is printed, and other very short replies aren't" {
+  corrected = "The fog is a coat.\nNobody wears it."
+  messages = [
+    from_ana(4, "Fog", "The fog is a coat.\nNobody wares it."),
+    from_ana(5, "Re: Fog", corrected),
+    from_ana(6, "Re: Fog", "Did you get it?"),
+  ]
+  made = compile(messages, [], "Poems", paper)
+  expect made.poems() == [("Fog", corrected)] and made.sets_aside("Did you get it?")
+  expect made.summary == one_remark
+  expect made.slips().contains("short enough to be a note") and not made.slips().contains("remark")
+}
