@@ -221,3 +221,40 @@ test "poems with one title and address are only replaced by their own poets or t
     expect printed.has(at + 1) == not is_revised
   }
 }
+
+const fog = "The fog is a coat. Nobody wears it. It hangs there."
+const sun = "A sun comes up. We squint. School starts."
+
+type LineCount = Int where 1 <= it <= 3
+data Brief { is_ben: Bool, is_fog: Bool, line_count: LineCount, is_reply: Bool }
+type Briefs = List<Brief> where it.size <= 8
+
+fn Brief.message(self, day: Int) -> Message {
+  sentences = (if @is_fog { fog } else { sun }).split_text(". ").list()
+  rows = sentences[..@line_count - 1].map(sentence => "{sentence}.\n")
+  text = rows.join("") + sentences[@line_count - 1..].join(". ")
+  sent(day, if @is_reply { "Re: Poems" } else { "" }, text, if @is_ben { "b@x" } else { "a@x" })
+}
+
+fn Brief.is_short_reply(self) -> Bool { @is_reply and @line_count < 3 }
+
+fn Brief.corrects(self, earlier: Brief) -> Bool {
+  @is_ben == earlier.is_ben
+    and @is_fog == earlier.is_fog
+    and not (@is_short_reply() and earlier.line_count == 3)
+}
+
+test "a very short reply revises its sender's very short poem, and nothing else" (all: Briefs) {
+  var poems = List<(Int, Brief)>()
+  for at, each in all {
+    if not each.is_short_reply() or poems.any(poem => each.corrects(poem.1)) {
+      poems.push((at + 1, each))
+    }
+  }
+
+  latest =
+    poems.filter(poem => not poems.any(later => later.0 > poem.0 and later.1.corrects(poem.1)))
+  printed = kept(List.filled_by(all.size, at => all[at].message(at)))
+  expect printed.map(poem => (poem.0, poem.2 == [:may_be_note]))
+    == latest.map(poem => (poem.0, poem.1.line_count < 3))
+}
