@@ -1,9 +1,6 @@
 # Notes
 
 ## Open questions
-- **Should a very short reply be able to revise a very short poem?** It can't, since such replies are
-  left out with no slip. So a couplet that's corrected in a reply with no title is printed as its old
-  draft, against rule 4. The alternative lets it replace a poem that's as short, whose words it keeps.
 - **Should a slow clock decide which revision is printed?** It does, with a slip if the messages arrived
   in the other order. The alternative is to go by arrival alone.
 - **Should these guesses cause a slip?** They don't, and what they take is listed as set aside. A slip
@@ -74,7 +71,9 @@
   If the two have different quotations or signatures, each is listed, unless the one that's listed
   has all its words. The marks > * / _ - don't count, since a plain version gains them.
 - A forwarded message counts as quoted mail. Attachments are listed, and never opened.
-- In a reply, a short line or two short sentences with no title aren't a poem.
+- A reply is *very short* if it's a short line or two short sentences, with no heading. It's only a poem
+  if it keeps the words of an earlier one from its address that has one or two lines, and then gets the
+  slip that says it may be a note. If a longer poem has replaced that one since, both are printed.
 - A damaged message is never printed, and never replaces a poem. Only one in several parts, or in
   base64, can show that it was cut off. Any other is printed as it stands, and can replace its draft.
 - The title is the poem's own heading, or else the subject without labels such as "Poem:", or else

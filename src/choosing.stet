@@ -50,7 +50,8 @@ fn choose(ordered: [Submission]) -> Selection {
     if result.remarks.has(each.number) {
       each.is_reply
         and each.title is none
-        and any earlier in 0..at { has_same_sender(ordered[earlier], each) }
+        and (each.is_short_reply()
+          or any earlier in 0..at { has_same_sender(ordered[earlier], each) })
     }
   }
 
@@ -169,8 +170,8 @@ spec fn is_sifted(sifted: Sifted, ordered: [Submission], done: Int) -> Bool {
       places.has(at)
         or (ordered[at].is_reply
           and ordered[at].title is none
-          and ordered[at].address.size > 0
-          and any before in 0..at { ordered[before].address == ordered[at].address })
+          and (ordered[at].is_short_reply()
+            or any before in 0..at { has_same_sender(ordered[before], ordered[at]) }))
     }
 }
 
@@ -181,6 +182,8 @@ spec fn is_compared_as(draft: Draft, own: Draft) -> Bool {
     and draft.subject_title == own.subject_title
     and (own.title.size == 0 or (draft.printed_title == own.title and not own.is_untitled_reply))
     and draft.is_untitled_reply == own.is_untitled_reply
+    and draft.is_short_reply == own.is_short_reply
+    and draft.line_count == own.line_count
     and draft.word_count == own.word_count
     and identical(draft.word_pairs, own.word_pairs)
 }
@@ -196,6 +199,7 @@ fn add_slips(
 
   latest = latest_revisions(successors)
   for remark in remarks {
+    if remark.reply.is_short_reply { continue }
     for at, draft in drafts[..remark.drafts_before] {
       if follows(remark.reply, draft) { poems[latest[at]].remarks.add(remark.number) }
     }

@@ -13,6 +13,8 @@ type Draft {
   thread: Text?,
   is_reply: Bool,
   is_untitled_reply: Bool,
+  is_short_reply: Bool,
+  line_count: Size,
   word_count: Size,
   word_pairs: Set<Text>,
 }
@@ -35,6 +37,8 @@ fn Draft.of(poem: Submission) -> Draft {
     thread: poem.thread,
     is_reply: poem.is_reply,
     is_untitled_reply: poem.is_reply and poem.title is none,
+    is_short_reply: poem.is_short_reply(),
+    line_count: poem.lines.size,
     word_count: keys.size,
     word_pairs,
   }
@@ -50,21 +54,26 @@ fn title_key(title: Str?) -> Text {
 // for each of the earlier `poems`.
 fn inherited_title(revision: Draft, drafts: [Draft], poems: [Submission]) -> Text? {
   for at, poem in reverse poems {
-    if poem.title is not none and keeps_words(revision, drafts[at]) { return poem.title }
+    if poem.title is not none and revises_by_words(revision, drafts[at]) { return poem.title }
   }
 
   none
 }
 
-fn keeps_words(later: Draft, earlier: Draft) -> Bool {
-  shares_address(later, earlier) and resembles(later, earlier)
+const most_lines_for_short_reply = 2
+
+// A very short reply may only be quoting a longer poem.
+fn revises_by_words(later: Draft, earlier: Draft) -> Bool {
+  shares_address(later, earlier)
+    and (not later.is_short_reply or earlier.line_count <= most_lines_for_short_reply)
+    and resembles(later, earlier)
 }
 
 // `earlier` has all the poems that came before, even those that have been replaced since.
 fn is_remark(reply: Draft, earlier: [Draft]) -> Bool {
   reply.is_untitled_reply
-    and earlier.any(poem => follows(reply, poem))
-    and not earlier.any(poem => keeps_words(reply, poem))
+    and (reply.is_short_reply or earlier.any(poem => follows(reply, poem)))
+    and not earlier.any(poem => revises_by_words(reply, poem))
 }
 
 // A poem that came as a reply may have the teacher's subject, as the poet's next poem will.
@@ -123,16 +132,19 @@ fn latest_revisions(successors: [Size?]) -> List<Size> {
   latest
 }
 
+fn revises(later: Draft, earlier: Draft) -> Bool {
+  revises_by_words(later, earlier) or revises_by_title(later, earlier)
+}
+
 // A fragment under the same title is likelier to be a correction or a remark than the whole poem.
 // A reply's subject names a poem whatever the reply says, so it doesn't make that a rewrite.
 // Siblings may share both an address and a title.
-fn revises(later: Draft, earlier: Draft) -> Bool {
+fn revises_by_title(later: Draft, earlier: Draft) -> Bool {
   shares_address(later, earlier)
-    and (resembles(later, earlier)
-      or (not later.is_untitled_reply
-        and keeps_title(later, earlier)
-        and phrases.names_agree(later.poet, earlier.poet)
-        and 2 * later.word_count >= earlier.word_count))
+    and not later.is_untitled_reply
+    and keeps_title(later, earlier)
+    and phrases.names_agree(later.poet, earlier.poet)
+    and 2 * later.word_count >= earlier.word_count
 }
 
 fn shares_address(first: Draft, second: Draft) -> Bool {

@@ -45,10 +45,13 @@ pub fn select(sent: [Submission]) -> Selection {
     }
   }
 
-  // Only a reply with no title is a remark, and only after a poem from the same address.
+  // Only a reply with no title is a remark, and only if it's very short or comes after a poem from
+  // the same address.
   claim every each in sent {
     if result.remarks.has(each.number) {
-      each.is_reply and each.title is none and any earlier in sent { is_followed_by(earlier, each) }
+      each.is_reply
+        and each.title is none
+        and (each.is_short_reply() or any earlier in sent { is_followed_by(earlier, each) })
     }
   }
 
@@ -130,12 +133,20 @@ spec fn is_revision(later: Draft, earlier: Draft) -> Bool {
     and later.title == earlier.title
     and phrases.names_agree(later.poet, earlier.poet)
     and 2 * later.word_count >= earlier.word_count
-  later.address.size > 0 and later.address == earlier.address and (by_words or by_title)
+  later.address.size > 0
+    and later.address == earlier.address
+    and not is_too_short(later, earlier)
+    and (by_words or by_title)
+}
+
+spec fn is_too_short(later: Draft, earlier: Draft) -> Bool {
+  later.is_short_reply and earlier.line_count > 2
 }
 
 // A reply with no title has to keep half of the wording, and so does another poet's poem. A poem
 // with no title may have inherited one.
 spec fn may_replace(later: Draft, earlier: Draft) -> Bool {
+  if is_too_short(later, earlier) { return false }
   (keeps_half(later, earlier) and pairs_kept(later.word_pairs, earlier.word_pairs) > 0)
     or (not later.is_untitled_reply
       and phrases.names_agree(later.poet, earlier.poet)

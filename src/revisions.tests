@@ -258,3 +258,10 @@ test "a very short reply revises its sender's very short poem, and nothing else"
   expect printed.map(poem => (poem.0, poem.2 == [:may_be_note]))
     == latest.map(poem => (poem.0, poem.1.line_count < 3))
 }
+
+test "a corrected couplet keeps its own title, and not that of a longer poem with its words" {
+  couplet = "The fog is a coat.\nNobody wears it."
+  longer = sent(2, "Mist", "{couplet}\nIt hangs there.")
+  expect kept([sent(1, "Fog", couplet), longer, sent(3, "Re: Fog", couplet)])
+    == [(2, "Mist", [:retitled]), (3, "Fog", [:may_be_note])]
+}

@@ -37,6 +37,10 @@ pub data Submission {
 
 pub fn Submission.shown_title(self) -> Str { @title else "Untitled" }
 
+pub fn Submission.is_short_reply(self) -> Bool {
+  @is_reply and @title is none and @queries.has(:may_be_note)
+}
+
 const damage_label = "Damaged"
 const greeting_label = "Greeting"
 
@@ -124,6 +128,8 @@ pub fn from_message(number: Size, message: Message) -> Submission {
   }
 
   found = recovery.recover(rich.own, bare.own, envelope)
+  spec opening = found.opening
+  spec closing = found.closing
   poet = fuller_name(name, found.heading.byline)
   asides = asides_of(message, found, poet, rich, bare)
 
@@ -154,16 +160,14 @@ pub fn from_message(number: Size, message: Message) -> Submission {
 
   // A message that was cut off mustn't be printed, or replace a whole poem.
   spec poem = submission.heading_words + words_of(submission.lines)
-  if message.damage is not none or (is_reply and is_short_note(found)) {
-    submission.set_poem_aside()
-  }
+  if message.damage is not none { submission.set_poem_aside() }
 
   proof letter_has_parts(
     submission,
     if rich.own.size == 0 { bare.own } else { rich.own },
-    found.opening,
+    opening,
     poem,
-    found.closing,
+    closing,
   )
   prove lists_the_rest(submission.asides, rich, bare)
   submission

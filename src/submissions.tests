@@ -40,11 +40,9 @@ test "blank lines that the poet typed between all the lines are kept" {
     == "a\n\nb\n\nc"
 }
 
-test "a reply's subject isn't a title, and a remark in a reply isn't a poem" {
+test "a reply's subject isn't a title, and a sentence may be a note" {
   expect from_message(1, message("on tin\nall night", "Re: Due Friday")).title is none
-  remark = from_message(1, message("Did you get it?", "Re: Rain"))
-  expect remark.lines.is_empty()
-    and remark.asides == [Aside { label: "Text", text: "Did you get it?" }]
+  expect from_message(1, message("Did you get it?", "Re: Rain")).is_short_reply()
   expect from_message(1, message("Did you get it?")).queries == [:may_be_note]
 }
 
