@@ -713,3 +713,10 @@ test "a couplet that's corrected in a reply is printed, and other very short rep
   expect made.summary == one_remark
   expect made.slips().contains("short enough to be a note") and not made.slips().contains("remark")
 }
+
+test "a poem may open with From: and Date:" {
+  poem = "From: the sea\nDate: every night\n\n{song}"
+  made = compile([from_ana(4, "Postcard", poem)], [], "Poems", paper)
+  expect made.poems() == [("Postcard", poem)]
+  expect made.summary == "Printed 1 poem on 2 pages, with 0 proof slips."
+}
