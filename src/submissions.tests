@@ -1,5 +1,6 @@
 import time
 import ./mail { Plain }
+import ./mail_programs { Program, Typed }
 import ./samples { html }
 
 fn message(text: Str, subject: Str = "Rain") -> Message {
@@ -88,4 +89,28 @@ test "a date in the future gives way to the time of arrival" {
 test "a character set that was guessed is queried" {
   guessed = Message { ..message("on tin\nall night"), is_charset_guessed: true }
   expect from_message(1, guessed).queries == [:charset_guessed]
+}
+
+table Prefix       | text: Str         | passes_mail_on: Bool {
+  nothing          | ""                | false
+  tag              | "[EXTERNAL] "     | false
+  word             | "Forward: "       | false
+  reply            | "Re: "            | true
+  forward          | "Fwd: "           | true
+  unspaced_forward | "Fwd:"            | true
+  tagged_forward   | "[EXTERNAL] FW: " | true
+}
+
+test "From: starts quoted mail only in a reply or a forward, or if it has an address" (
+  program: Program,
+  prefix: Prefix,
+  is_reply: Bool,
+) {
+  above = each("", "on tin\nall night\n")
+  sender = each("the sea", "lee@school.example")
+  text = "{above}{each("", "_____\n")}From: {sender}\n{each("Date:", "Sent:")} @ night\nwith love\n"
+  sent = mail_programs.send(program, text.lines().map(row => Typed { text: row }))
+  is_quoted = is_reply or prefix.passes_mail_on or sender != "the sea"
+  expect poem(Message { ..sent, subject: "{prefix.text}Rain", is_reply })
+    == if is_quoted { above.trim() } else { text.trim() }
 }
