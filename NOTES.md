@@ -7,7 +7,6 @@
   for each would also go to many ordinary letters.
   - "Dear Mr. President," at the top is a greeting, and a lone "love" at the end of a greeted letter
     is a sign-off.
-  - "From: the sea" above "Date: every night" starts quoted mail, which runs to the end.
   - The subject "Corrected Vision" gives the title "Vision".
 - **Should an indent that isn't kept cause a slip?** It doesn't. A line that's indented too far to fit
   moves back to the middle of the page, and may then be left of a line that was indented less. An indent
@@ -70,6 +69,8 @@
 - If the plain version has words that the formatted one lacks, its whole text is listed as set aside.
   If the two have different quotations or signatures, each is listed, unless the one that's listed
   has all its words. The marks > * / _ - don't count, since a plain version gains them.
+- A "From:" line above "Date:" or "Sent:" starts quoted mail, which runs to the end, only in a reply or
+  a forward, or if it has an "@". A forward is a message whose subject has the prefix "Fwd:" or "Fw:".
 - A forwarded message counts as quoted mail. Attachments are listed, and never opened.
 - A reply is *very short* if it's a short line or two short sentences, with no heading. It's only a poem
   if it keeps the words of an earlier one from its address that has one or two lines, and then gets the

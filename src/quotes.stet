@@ -6,13 +6,13 @@ import ./wraps
 
 pub data Parts { own: List<Word>, appended: List<Word> }
 
-pub fn split(sent: [Word], is_reply: Bool) -> Parts {
+pub fn split(sent: [Word], is_reply: Bool, is_forward: Bool) -> Parts {
   claim is_permutation(result.own + result.appended, sent)
 
   // The student's own words stay in their order.
-  claim result.own == own_words(sent, marked_words(sent, is_reply), sent.size)
+  claim result.own == own_words(sent, marked_words(sent, is_reply, is_forward), sent.size)
 
-  marked = marked_words(sent, is_reply)
+  marked = marked_words(sent, is_reply, is_forward)
   var parts = Parts { own: [], appended: [] }
   for at, word in sent {
     invariant parts.own == own_words(sent, marked, at)
@@ -31,11 +31,11 @@ spec fn own_words(sent: [Word], is_quoted: [Bool], count: Int) -> [Word] {
 }
 
 // Says of each word whether the text itself shows that it's quoted.
-fn marked_words(sent: [Word], is_reply: Bool) -> List<Bool> {
+fn marked_words(sent: [Word], is_reply: Bool, is_forward: Bool) -> List<Bool> {
   all = lines.split(sent)
   var is_quoted = List.filled(all.size, false), has_quotation = is_reply
   for at, line in all {
-    if starts_copied_message(all[at..]) {
+    if starts_copied_message(all[at..], is_expected: is_reply or is_forward) {
       is_quoted[at..].fill(true)
       break
     }
@@ -68,7 +68,8 @@ fn attribution_size(before: [Line]) -> Size {
 }
 
 // Outlook doesn't mark the message that it quotes, and nor does a forward. It runs to the end.
-fn starts_copied_message(rest: [Line]) -> Bool {
+// A poem may say "From:" and "Date:" too, so where no copy is expected, those need an address.
+fn starts_copied_message(rest: [Line], is_expected: Bool) -> Bool {
   text = rest[0].text()
   banner = text.trim_chars("-").trim().lower_ascii()
   if text.starts_with("--") and banner is "original message" | "forwarded message" { return true }
@@ -76,4 +77,5 @@ fn starts_copied_message(rest: [Line]) -> Bool {
   headers is [first, second, ..]
     and first.words[0].text == "From:"
     and second.words[0].text is "Sent:" | "Date:"
+    and (is_expected or first.text().has('@'))
 }

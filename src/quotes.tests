@@ -3,12 +3,17 @@ import ./mail { Plain }
 import ./plain
 import ./samples { html }
 
-fn own(text: Str, is_reply: Bool = false, is_flowed: Bool = false) -> Text {
-  words.as_text(split(plain.read(Plain { text, is_flowed }), is_reply).own)
+fn own(
+  text: Str,
+  is_reply: Bool = false,
+  is_forward: Bool = false,
+  is_flowed: Bool = false,
+) -> Text {
+  words.as_text(split(plain.read(Plain { text, is_flowed }), is_reply, is_forward).own)
 }
 
 fn own_formatted(source: Str) -> Text {
-  words.as_text(split(formatted.read(html(source)), false).own)
+  words.as_text(split(formatted.read(html(source)), is_reply: false, is_forward: false).own)
 }
 
 test "a quotation and its attribution go, whether they're above or below" {
@@ -32,8 +37,11 @@ test "a poem may begin its lines with >, unless it's in a reply" {
 
 test "a copied message goes, to its end" {
   banner = each("", "________________\n", "-----Original Message-----\n")
-  expect own("rain\n\n{banner}From: Dana Lee\nSent: Monday\n\nSend a poem.") == "rain"
-  expect own("From: the sea\nTo: the shore") == "From: the sea\nTo: the shore"
+  expect own("rain\n\n{banner}From: Dana Lee\nSent: Monday\n\nSend a poem.", is_forward: true)
+    == "rain"
+  expect own("rain\n\n-----Original Message-----\nFrom: Dana Lee\nSent: Monday") == "rain"
+  expect own("From: the sea\nTo: the shore", is_forward: each(false, true))
+    == "From: the sea\nTo: the shore"
 }
 
 test "a signature goes, but a divider stays" {

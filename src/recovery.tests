@@ -43,7 +43,7 @@ fn Signed.closing(self) -> Text {
 
 fn Signed.message(self, program: Program) -> Message {
   quotation = if @has_quotation {
-    "\nFrom: Dana Lee\nSent: Monday\n\nSend me a poem,\nAna\n"
+    "\nFrom: lee@school.example\nSent: Monday\n\nSend me a poem,\nAna\n"
   } else {
     ""
   }

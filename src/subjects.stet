@@ -5,15 +5,17 @@ import ./phrases { is_name, key, keys }
 pub data Subject {
   title: Text,  // This is empty if the subject only says that there's a poem.
   is_reply: Bool,
+  is_forward: Bool,
   thread: Text,  // The whole subject after any "Re:", "Fwd:" or tag, in lower case.
 }
 
 // `is_answer` says whether the message's other headers show that it's a reply.
 pub fn parse(subject: Str, poet: Str, is_answer: Bool = false) -> Subject {
-  var rest = unicode.words(subject), is_reply = false
+  var rest = unicode.words(subject), is_reply = false, is_forward = false
   while rest.find_where(word => not is_tag(word)) is some(at) {
     (prefix, some(joined)) = rest[at].cut(':') else break
     if prefix.lower_ascii() is not "re" | "fwd" | "fw" { break }
+    if prefix.lower_ascii() != "re" { is_forward = true }
 
     // In a new message, "Re:birth" is a title.
     if not joined.is_empty() and not is_answer { break }
@@ -25,11 +27,11 @@ pub fn parse(subject: Str, poet: Str, is_answer: Bool = false) -> Subject {
   thread = unicode.lower(rest[rest.find_where(word => not is_tag(word)) else 0..].join(" "))
   parts = split_parts(rest)
   first = parts.find_where(part => not is_label(part, poet))
-    else return Subject { title: "", is_reply, thread }
+    else return Subject { title: "", is_reply, is_forward, thread }
   last = parts.find_last_where(part => not is_label(part, poet)) else first
   var title = parts[first..last + 1].join(" ")
   if last + 1 < parts.size { title = title.trim_suffix(":").trim_suffix(",") }
-  Subject { title: unquoted(title), is_reply, thread }
+  Subject { title: unquoted(title), is_reply, is_forward, thread }
 }
 
 // A mail server or a list may put one such as "[EXTERNAL]" before any subject.

@@ -33,7 +33,8 @@ test "a subject may give no title" {
     == ""
 }
 
-expect parse("RE: Re: Rain", "") == Subject { title: "Rain", is_reply: true, thread: "rain" }
+expect parse("RE: Re: Rain", "")
+  == Subject { title: "Rain", is_reply: true, is_forward: false, thread: "rain" }
 
 test "a title is a run of the subject's own text" (subject: Text) {
   expect unicode.words(subject).join(" ").contains(title(subject))

@@ -103,9 +103,13 @@ pub fn from_message(number: Size, message: Message) -> Submission {
   claim result.number == number and result.subject == one_line(message.subject)
 
   // Nothing in either version vanishes.
-  spec rich_parts = quotes.split(formatted.read(message.formatted), result.is_reply)
-  spec bare_parts =
-    quotes.split(plain.read(message.plain else mail.Plain { text: "" }), result.is_reply)
+  spec is_forward = subjects.parse(result.subject, poet_name(message), message.is_reply).is_forward
+  spec rich_parts = quotes.split(formatted.read(message.formatted), result.is_reply, is_forward)
+  spec bare_parts = quotes.split(
+    plain.read(message.plain else mail.Plain { text: "" }),
+    result.is_reply,
+    is_forward,
+  )
   claim result.has_letter(if rich_parts.own.size == 0 { bare_parts.own } else { rich_parts.own })
   claim lists_the_rest(result.asides, rich_parts, bare_parts)
 
@@ -119,8 +123,12 @@ pub fn from_message(number: Size, message: Message) -> Submission {
   name = poet_name(message)
   subject = subjects.parse(one_line(message.subject), name, message.is_reply)
   is_reply = message.is_reply or subject.is_reply
-  rich = quotes.split(formatted.read(message.formatted), is_reply)
-  bare = quotes.split(plain.read(message.plain else mail.Plain { text: "" }), is_reply)
+  rich = quotes.split(formatted.read(message.formatted), is_reply, subject.is_forward)
+  bare = quotes.split(
+    plain.read(message.plain else mail.Plain { text: "" }),
+    is_reply,
+    subject.is_forward,
+  )
   envelope = Envelope {
     poet: name,
     recipients: message.recipient_names.join(" "),
