@@ -720,3 +720,25 @@ test "a poem may open with From: and Date:" {
   expect made.poems() == [("Postcard", poem)]
   expect made.summary == "Printed 1 poem on 2 pages, with 0 proof slips."
 }
+
+test "a lone greeting that doesn't name the teacher is set aside with a slip" {
+  greeting = each("Dear Mr. President,", "Hello again")
+  messages = [
+    from_ana(4, "Letter", "{greeting}\n\n{snow}"),
+    Message {
+      ..from_ana(4, "Dishes", "Dear Ms. Lee,\n\n{song}"),
+      name: "Ben Okafor",
+      address: "ben@school.example",
+    },
+  ]
+  made = compile(
+    messages.map(message => Message { ..message, recipient_names: ["Dana Lee"] }),
+    [],
+    "Poems",
+    paper,
+  )
+  expect made.poems() == [("Letter", snow), ("Dishes", song)] and made.sets_aside(greeting)
+  expect made.summary == "Printed 2 poems on 3 pages, with 1 proof slip."
+  expect made.slips().starts_with("Proof slip for Ana")
+    and made.slips().contains("Check the first lines.")
+}
