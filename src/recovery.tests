@@ -147,3 +147,38 @@ test "a wide disclaimer may differ between the versions, or be in the plain one 
   expect unwrapped(text, "{poem}\n\nAna\n\n{each("", wide_row)}".replace("\n", "<br>"))
     == (poem, [])
 }
+
+table Greeting  | text: Str                      | may_be_verse: Bool {
+  bare          | "hi"                           | true
+  audience      | "Good morning, everyone!"      | true
+  stranger      | "Dear Ms. Liberty,"            | true
+  with_note     | "Hey, here is my poem."        | true
+  surname       | "Dear Ms. Lee,"                | false
+  both_teachers | "hello mr. okafor and ms. lee" | false
+  two_lines     | "Hi,\nHere is my poem."        | false
+  no_salutation | "Period 3"                     | false
+}
+
+table Closing | text: Str                       | is_sign_off: Bool {
+  nothing     | ""                              | false
+  quotation   | "Ms. Lee wrote:\n> Thanks, Ana" | false
+  familiar    | "Thanks, Ana"                   | true
+  by_position | "Ana\nroom 12"                  | true
+  footer      | "Sent from my iPhone"           | true
+}
+
+test "a greeting is queried just when nothing else shows that the message is a letter" (
+  greeting: Greeting,
+  closing: Closing,
+  program: Program,
+) {
+  rows = "{greeting.text}\n\n{verses}\n\n{closing.text}".lines().map(text => Typed { text })
+  found = submissions.from_message(1, Message {
+    ..mail_programs.send(program, rows),
+    name: "Ana Ruiz",
+    recipient_names: [each("Dana Lee", "Ms. Lee"), "Sam Good"],
+  })
+
+  expect words.as_text(lines.join(found.lines)) == verses
+  expect found.queries.has(:start_unclear) == (greeting.may_be_verse and not closing.is_sign_off)
+}
