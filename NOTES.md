@@ -5,8 +5,7 @@
   in the other order. The alternative is to go by arrival alone.
 - **Should these guesses cause a slip?** They don't, and what they take is listed as set aside. A slip
   for each would also go to many ordinary letters.
-  - "Dear Mr. President," at the top is a greeting, and a lone "love" at the end of a greeted letter
-    is a sign-off.
+  - A lone "love" at the end of a greeted letter is a sign-off.
   - The subject "Corrected Vision" gives the title "Vision".
 - **Should an indent that isn't kept cause a slip?** It doesn't. A line that's indented too far to fit
   moves back to the middle of the page, and may then be left of a line that was indented less. An indent
@@ -64,7 +63,11 @@
 - Apart from a signed stanza and what's below it (README.md), a line is a greeting or a sign-off only
   if it speaks to the teacher, names the poet or the class, talks about sending a poem or is a phone's
   footer. So "Dear Moon," stays in its poem.
-- In a message with a gap after every line, only a wider gap starts a signed stanza.
+- If the whole greeting is one line that opens with a salutation and names no recipient, and there's no
+  sign-off, it's set aside with a slip that asks to check the first lines. It names a recipient if it has
+  a word of a name in the To header, other than an honorific. A bare address gives no name. A phone's
+  footer counts as a sign-off, and a marked signature doesn't.
+ every line, only a wider gap starts a signed stanza.
 - Lines that begin with ">" are a quotation only in a reply, or below a line that says who wrote them.
 - If the plain version has words that the formatted one lacks, its whole text is listed as set aside.
   If the two have different quotations or signatures, each is listed, unless the one that's listed

@@ -105,6 +105,14 @@ fn is_greeting(text: Str, envelope: Envelope) -> Bool {
   is_name([surname], envelope.recipients) or (text.ends_with(",") and keys(text)[0] != "miss")
 }
 
+// Says whether the opening is only a salutation that names no recipient, as "Dear Mr. President,"
+// is. The "Mr." in a recipient's name could be anyone's.
+pub fn is_lone_salutation(opening: [Line], recipients: Str) -> Bool {
+  opening is [line]
+    and after(line.text(), salutations) is some(rest)
+    and not rest.any(word => not honorifics.has(word) and is_name([word], recipients))
+}
+
 // Such as "Period 3".
 fn is_class(text: Str) -> Bool {
   after(text, ["period", "grade", "class", "block", "english"]) is some([number])

@@ -64,6 +64,10 @@ fn divide(reading: Reading, envelope: Envelope, closing_size: Size = 0) -> Recov
   prove letter.opening + letter.poem[..heading.size] + rest[..end] + rest[end..] == all
 
   var queries = reading.queries + letter.queries()
+  if end == rest.size and greetings.is_lone_salutation(letter.opening, envelope.recipients) {
+    queries.push_unique(:start_unclear)
+  }
+
   if end < recognized_end { queries.push_unique(:end_unclear) }
   if heading.query is some(query) { queries.push(query) }
   if is_wrap_in_doubt(letter.poem, heading.size) { queries.push(:title_wrapped) }
