@@ -742,3 +742,16 @@ test "a lone greeting that doesn't name the teacher is set aside with a slip" {
   expect made.slips().starts_with("Proof slip for Ana")
     and made.slips().contains("Check the first lines.")
 }
+
+fn stairs(last_indent: Size) -> Text {
+  "down\n{" ".repeat(20)}and down\n{" ".repeat(40)}and down\n{" ".repeat(last_indent)}to the cellar door"
+}
+
+test "a line that the page moves to the left is named on a slip" {
+  made = compile([from_ana(4, "Stairs", stairs(50))], [], "Poems", paper)
+  expect made.poems() == [("Stairs", stairs(31))]
+  expect made.summary == "Printed 1 poem on 2 pages, with 1 proof slip."
+  expect made.slips().contains(
+    "Line 4: This doesn't fit the page, so its indent was made smaller. ‖ to the cellar door"
+  )
+}
