@@ -1,5 +1,6 @@
 // Makes the anthology's files from the messages. It uses no ports.
 import ./booklet { Paper, has_pages, poem_pages, stanza_rows }
+import ./folding
 import ./index
 import ./lines { words_of }
 import ./mail { Message }
@@ -64,6 +65,17 @@ pub fn compile(messages: [Message], teachers: [Text], title: Str, paper: Paper) 
       any page: Size {
         slips_file.contains(written(slips.heading(poem, page, paper.width)))
       }
+    }
+  }
+
+  // Each line is printed with its whole indent, or else its poem has a slip.
+  claim every poem in chosen {
+    every line in poem.lines {
+      folding.rows(line.text(), line.words[0].spaces, paper.width)[0]
+          .starts_with(folding.margin + " ".repeat(line.words[0].spaces))
+        or any page: Size {
+          slips_file.contains(written(slips.heading(poem, page, paper.width)))
+        }
     }
   }
 

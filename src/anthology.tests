@@ -755,3 +755,29 @@ test "a line that the page moves to the left is named on a slip" {
     "Line 4: This doesn't fit the page, so its indent was made smaller. ‖ to the cellar door"
   )
 }
+
+type Columns = Int where 1 <= it <= 40
+type NarrowWidth = Int where 30 <= it <= 45
+data Step { indent: Columns, length: Columns }
+type Steps = List<Step> where it.size <= 6
+
+test "a slip names exactly the lines that are printed with less than their indent" (
+  steps: Steps,
+  width: NarrowWidth,
+) {
+  typed = steps.map(step => "\n{" ".repeat(step.indent)}{"é".repeat(step.length)}").join("")
+  made = compile([from_ana(1, "Stairs", "down\nwe go\n{typed}")], [], "Poems", Paper {
+    width,
+    height: 100,
+  })
+
+  first_rows = made.poems()[0].1.lines().filter(row => row != "" and not row.starts_with("↳"))
+  var moved_count = 0
+  for at, step in steps {
+    is_moved = not first_rows[at + 2].starts_with(" ".repeat(step.indent))
+    expect made.slips().contains("Line {at + 3}:") == is_moved
+    moved_count += Int(is_moved)
+  }
+
+  expect made.summary.ends_with("with 1 proof slip.") == (moved_count > 0)
+}
