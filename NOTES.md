@@ -7,9 +7,8 @@
   for each would also go to many ordinary letters.
   - A lone "love" at the end of a greeted letter is a sign-off.
   - The subject "Corrected Vision" gives the title "Vision".
-- **Should an indent that isn't kept cause a slip?** It doesn't. A line that's indented too far to fit
-  moves back to the middle of the page, and may then be left of a line that was indented less. An indent
-  that's only in a style sheet is lost, unless the plain version has it.
+- **Should an indent that isn't kept cause a slip?** It doesn't. An indent that's only in a style sheet
+  is lost, unless the plain version has it.
 - **Should words that only the plain signature has cause a slip?** They don't, as no signature does.
   They're listed as set aside.
 - **How is a proof slip answered?** The spec doesn't say. A slip shows the guess that was printed,
@@ -109,6 +108,7 @@
 - Poems are in order of the poet's name as it's written, and then of title. Each starts a new page.
 - The last two rows of a page are its footer, which says whether a stanza continues. A stanza fits
   on a page if its rows, once folded, fit above that. So a heading may be left alone on its page.
-- A line that has to be folded keeps at most half the page as its indent. A word that's wider than
-  the page is cut with no hyphen.
+- A line that has to be folded keeps at most half the page as its indent. If that makes its indent
+  smaller, the poem gets a slip that names the line. A word that's wider than the page is cut with no
+  hyphen.
 - Each of the four files is replaced whole, but one at a time. After a failed run, run it again.

@@ -53,7 +53,7 @@ pub fn compile(messages: [Message], teachers: [Text], title: Str, paper: Paper) 
     any page: Size {
       has_pages(booklet_file, poem_pages(poem, paper), page, paper)
         and index.lists(index_file, poem, page)
-        and if slips.needed_a_guess(poem) {
+        and if slips.needed_a_guess(poem, paper.width) {
           slips_file.contains(written(slips.heading(poem, page, paper.width)))
         }
     }
@@ -96,7 +96,8 @@ pub fn compile(messages: [Message], teachers: [Text], title: Str, paper: Paper) 
 
   poem_count = poems.size.with_noun("poem", "poems")
   page_count = book.pages.size.with_noun("page", "pages")
-  slip_count = poems.count(poem => slips.is_needed(poem)).with_noun("proof slip", "proof slips")
+  slip_count =
+    poems.count(poem => slips.is_needed(poem, paper.width)).with_noun("proof slip", "proof slips")
   empty_count = sent.count(each => each.lines.is_empty())
   var summary = "Printed {poem_count} on {page_count}, with {slip_count}."
   if empty_count > 0 {

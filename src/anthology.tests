@@ -582,7 +582,7 @@ test "whatever is around a plain poem, its lines come back as typed, or else it 
   text = (mail_programs.send(:hard_wrapped, rows).plain?.text else "") + below.text
   found = submissions.from_message(1, from_ana(1, "Weather", text))
   typed = poem.map(row => row.text).filter(row => row != "")
-  expect found.lines.map(line => line.text()) == typed or slips.is_needed(found)
+  expect found.lines.map(line => line.text()) == typed or slips.is_needed(found, paper.width)
 }
 
 test "a subject that isn't printed whole is listed as set aside" {

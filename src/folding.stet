@@ -52,11 +52,12 @@ pub fn rows(text: Str, indent: Size, width: Width) -> List<Text> {
     }
   }
 
+  claim reduces_indent(text, indent, width) or result[0].starts_with(margin + " ".repeat(indent))
+
   whole = row(lead(margin, indent), text)
   if fits(whole, width) { return [whole] }
 
-  // A line that has to be folded gives up a deep indent, or there'd be no room for its words.
-  kept_indent = min(indent, (width - margin_columns) / 2)
+  kept_indent = min(indent, deepest_folded_indent(width))
   first_lead = lead(margin, kept_indent)
   later_lead = lead(continuation_mark, kept_indent + hanging_columns)
   found = pieces(text, first_lead, later_lead, width)
@@ -65,6 +66,13 @@ pub fn rows(text: Str, indent: Size, width: Width) -> List<Text> {
   proof flat_map_same(folded, each => ink(unmarked(each)), found, piece => ink(piece))
   proof text_facts.ink_of_pieces(found, "")
   folded
+}
+
+// A line that has to be folded gives up a deep indent, or there'd be no room for its words.
+fn deepest_folded_indent(width: Width) -> Size { (width - margin_columns) / 2 }
+
+pub fn reduces_indent(text: Str, indent: Size, width: Width) -> Bool {
+  indent > deepest_folded_indent(width) and not fits(row(lead(margin, indent), text), width)
 }
 
 pub fn as_text(printed: [Text]) -> Text {

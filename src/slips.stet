@@ -37,18 +37,24 @@ spec fn has_doubtful_spacing(poem: [Line]) -> Bool {
   }
 }
 
-pub spec fn needed_a_guess(poem: Submission) -> Bool {
+pub spec fn needed_a_guess(poem: Submission, width: Width) -> Bool {
   poem.queries.size > 0
     or poem.remarks.size > 0
     or poem.longer_draft is not none
     or has_doubtful_spacing(poem.lines)
+    or any line in poem.lines { is_moved_left(line, width) }
 }
 
-pub fn is_needed(poem: Submission) -> Bool {
+pub fn is_needed(poem: Submission, width: Width) -> Bool {
   not poem.queries.is_empty()
     or not poem.remarks.is_empty()
     or poem.longer_draft is not none
     or not spots(poem).is_empty()
+    or poem.lines.any(line => is_moved_left(line, width))
+}
+
+fn is_moved_left(line: Line, width: Width) -> Bool {
+  folding.reduces_indent(line.text(), line.indent(), width)
 }
 
 // `first_pages` has the page on which each poem starts.
@@ -57,7 +63,7 @@ pub fn text(poems: [Submission], first_pages: [Size], width: Width) -> Text {
 
   // Each poem that needed a guess has a slip, which gives its own page.
   claim every at, poem in poems {
-    if needed_a_guess(poem) {
+    if needed_a_guess(poem, width) {
       result.contains(written(heading(poem, first_pages[at], width)))
     }
   }
@@ -65,14 +71,14 @@ pub fn text(poems: [Submission], first_pages: [Size], width: Width) -> Text {
   var slips = List<Text>()
   for at, poem in poems {
     invariant every done in 0..at {
-      if needed_a_guess(poems[done]) {
+      if needed_a_guess(poems[done], width) {
         any each in slips {
           each.contains(written(heading(poems[done], first_pages[done], width)))
         }
       }
     }
 
-    if is_needed(poem) {
+    if is_needed(poem, width) {
       slips.push(
         folding.as_text(heading(poem, first_pages[at], width))
           + folding.as_text(questions(poem, width))
@@ -104,8 +110,16 @@ fn questions(poem: Submission, width: Width) -> List<Text> {
     rows += folding.rows(excerpt(poem, spot), 4, width)
   }
 
+  for at, line in poem.lines {
+    if not is_moved_left(line, width) { continue }
+    rows += paragraph_after_gap("Line {at + 1}: {indent_notice}", width)
+    rows += folding.rows("‖ {spelled(line.words.first_items(excerpt_words))}", 4, width)
+  }
+
   rows + paragraph_after_gap("If anything is wrong, send the whole poem again.", width)
 }
+
+const indent_notice = "This doesn't fit the page, so its indent was made smaller."
 
 fn draft_notice(number: Size) -> Text {
   "This has fewer lines than the draft in message {number}, which was set aside. Check that it's the whole poem."
