@@ -70,12 +70,10 @@ pub fn compile(messages: [Message], teachers: [Text], title: Str, paper: Paper) 
 
   // Each line is printed with its whole indent, or else its poem has a slip.
   claim every poem in chosen {
-    every line in poem.lines {
-      folding.rows(line.text(), line.words[0].spaces, paper.width)[0]
-          .starts_with(folding.margin + " ".repeat(line.words[0].spaces))
-        or any page: Size {
-          slips_file.contains(written(slips.heading(poem, page, paper.width)))
-        }
+    if any line in poem.lines { not slips.keeps_indent(line, paper.width) } {
+      any page: Size {
+        slips_file.contains(written(slips.heading(poem, page, paper.width)))
+      }
     }
   }
 

@@ -41,6 +41,7 @@ fn choose(ordered: [Submission]) -> Selection {
     }
   }
 
+  claim notes_lost_lines(result)
   claim every each in ordered { Draft.of(each) returns _ }
   claim every number in result.remarks {
     any each in ordered { each.number == number }
@@ -60,6 +61,7 @@ fn choose(ordered: [Submission]) -> Selection {
   successors = find_successors(sifted.drafts)
   var poems = take sifted.poems
   add_slips(edit poems, sifted.drafts, successors, sifted.remarks)
+  note_longer_drafts(edit poems, successors)
   prove every at, place in places { is_copy_of(poems[at], ordered[place]) }
   remarks = Set.of(sifted.remarks.map(remark => remark.number))
   prove every at in 0..ordered.size { remarks.has(ordered[at].number) == not places.has(at) }
@@ -214,15 +216,6 @@ fn add_slips(
       poems[at].queries.push(:both_kept)
     }
   }
-
-  note_longer_drafts(edit poems, latest)
-}
-
-// The poems are in order of time, so a later draft's number takes the place of an earlier one's.
-fn note_longer_drafts(edit poems: List<Submission>, latest: [Size]) {
-  for at, last in latest {
-    if poems[at].lines.size > poems[last].lines.size { poems[last].longer_draft = poems[at].number }
-  }
 }
 
 fn divide(poems: [Submission], successors: [Size?], remarks: Set<Size>) -> Selection {
@@ -236,17 +229,11 @@ fn divide(poems: [Submission], successors: [Size?], remarks: Set<Size>) -> Selec
     }
   }
 
-  claim every kept in result.poems {
-    any at, poem in poems { identical(kept, poem) and successors[at] is none }
-  }
-
-  claim every old_draft in result.replaced {
-    any at, poem in poems {
-      old_draft.submission.number == poem.number
-        and successors[at] is some(next)
-        and next < poems.size
-        and old_draft.by_message == poems[next].number
-    }
+  claim comes_from(result, poems, successors)
+  claim if have_own_numbers(poems) and notes_longer_drafts(poems, successors) {
+    notes_lost_lines(result)
+  } by {
+    lost_lines_are_noted(poems, successors, result)
   }
 
   var selection = Selection { poems: [], replaced: [], remarks }
@@ -259,4 +246,19 @@ fn divide(poems: [Submission], successors: [Size?], remarks: Set<Size>) -> Selec
   }
 
   selection
+}
+
+spec fn comes_from(selection: Selection, poems: [Submission], successors: [Size?]) -> Bool {
+  successors.size == poems.size
+    and (every kept in selection.poems {
+      any at, poem in poems { identical(kept, poem) and successors[at] is none }
+    })
+    and every old_draft in selection.replaced {
+      any at, poem in poems {
+        identical(old_draft.submission, poem)
+          and successors[at] is some(next)
+          and next < poems.size
+          and old_draft.by_message == poems[next].number
+      }
+    }
 }

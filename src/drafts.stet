@@ -20,8 +20,9 @@ type Draft {
 }
 
 fn Draft.of(poem: Submission) -> Draft {
-  claim result.address == poem.address
+  claim result.address == poem.address and result.poet == poem.poet
   claim result.is_untitled_reply == (poem.is_reply and poem.title is none)
+  claim result.is_short_reply == poem.is_short_reply() and result.line_count == poem.lines.size
   claim result.title.is_empty() or poem.title is not none
 
   keys = poem.lines.flat_map(line => phrases.keys(line.text()))
@@ -124,8 +125,19 @@ spec fn pairs_kept(later: Set<Text>, earlier: Set<Text>) -> Int {
 
 // Returns the position of each draft's latest revision, which is its own if it's kept.
 fn latest_revisions(successors: [Size?]) -> List<Size> {
+  claim result.size == successors.size
+  claim if run_forward(successors) {
+    every at, last in result { last == last_revision(successors, at) }
+  }
+
   var latest: List<Size> = List.filled_by(successors.size, at => at)
   for at, successor in reverse successors {
+    invariant if run_forward(successors) {
+      every place, last in latest {
+        last == if place < at { place } else { last_revision(successors, place) }
+      }
+    }
+
     if successor is some(next) { latest[at] = latest[next] }
   }
 

@@ -1,5 +1,5 @@
 // Keeps each poem's latest revision, and tells a revision from a remark.
-part choosing, drafts
+part choosing, drafts, lost_lines
 
 import ./doubts { Query }
 import ./phrases
@@ -55,6 +55,8 @@ pub fn select(sent: [Submission]) -> Selection {
     }
   }
 
+  claim notes_lost_lines(result)
+
   ordered = in_order_of_time(sent)
   selection = choose(ordered)
 
@@ -69,23 +71,6 @@ pub spec fn has_place(selection: Selection, sent: Submission) -> Bool {
 
 pub spec fn is_replaced(selection: Selection, number: Int) -> Bool {
   any old_draft in selection.replaced { old_draft.submission.number == number }
-}
-
-// Says whether the poem has fewer lines than a draft that it replaced, directly or through others.
-pub spec fn has_lost_lines(selection: Selection, poem: Submission) -> Bool {
-  any history: List<Size> {
-    history.size > 0
-      and leads_to(selection.replaced, history, poem.number)
-      and selection.replaced[history[0]].submission.lines.size > poem.lines.size
-  }
-}
-
-// Each draft at these positions was replaced by the next, and the last by the numbered message.
-spec fn leads_to(replaced: [Replaced], history: [Size], number: Int) -> Bool {
-  (every place in history { place < replaced.size }) and every at, place in history {
-    replaced[place].by_message
-      == if at + 1 < history.size { replaced[history[at + 1]].submission.number } else { number }
-  }
 }
 
 spec fn is_printed(selection: Selection, number: Int) -> Bool {

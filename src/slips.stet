@@ -42,7 +42,13 @@ pub spec fn needed_a_guess(poem: Submission, width: Width) -> Bool {
     or poem.remarks.size > 0
     or poem.longer_draft is not none
     or has_doubtful_spacing(poem.lines)
-    or any line in poem.lines { is_moved_left(line, width) }
+    or any line in poem.lines { not keeps_indent(line, width) }
+}
+
+pub spec fn keeps_indent(line: Line, width: Width) -> Bool {
+  if folding.rows(line.text(), line.words[0].spaces, width) returns rows {
+    rows[0].starts_with(margin + " ".repeat(line.words[0].spaces))
+  }
 }
 
 pub fn is_needed(poem: Submission, width: Width) -> Bool {
@@ -54,6 +60,8 @@ pub fn is_needed(poem: Submission, width: Width) -> Bool {
 }
 
 fn is_moved_left(line: Line, width: Width) -> Bool {
+  claim result or keeps_indent(line, width)
+
   folding.reduces_indent(line.text(), line.indent(), width)
 }
 
