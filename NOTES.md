@@ -1,30 +1,8 @@
 # Notes
 
 ## Open questions
-- **Should a slow clock decide which revision is printed?** It does, with a slip if the messages arrived
-  in the other order. The alternative is to go by arrival alone.
-- **Should these guesses cause a slip?** They don't, and what they take is listed as set aside. A slip
-  for each would also go to many ordinary letters.
-  - A lone "love" at the end of a greeted letter is a sign-off.
-  - The subject "Corrected Vision" gives the title "Vision".
-- **Should an indent that isn't kept cause a slip?** It doesn't. An indent that's only in a style sheet
-  is lost, unless the plain version has it.
-- **Should words that only the plain signature has cause a slip?** They don't, as no signature does.
-  They're listed as set aside.
 - **How is a proof slip answered?** The spec doesn't say. A slip shows the guess that was printed,
   and the poet corrects it by sending the poem again.
-- **What makes two messages the same poem?** The spec doesn't say. They have to come from one
-  address, and have the same title or mostly the same words.
-- **Can a message hold several poems?** It's taken to hold one, since a heading inside a poem looks
-  just like a second title.
-- **Which poem gets the slip when a remark follows several?** The ticket speaks of one. Each of them
-  gets it.
-- **What's a reply's "title of its own"?** Any heading that would be printed as its title, even a
-  guessed one. So chat that opens with a lone "Thank You!" is printed, with a slip. A lowercase
-  title under a subject that gives another needs "Title:" before it.
-- **Does "Thanks, Ana" on one line count as signing below the poem?** No, since the ticket's rule
-  takes a line that holds only the name. A stanza of the poem that has such a line may then be set
-  aside, with a slip.
 
 ## Rules that must always hold
 1. My poem's spelling, capitals and punctuation are printed as I sent them.
@@ -54,23 +32,29 @@
 - A gap between stanzas is printed as one blank line, however many were sent.
 - A tab is four columns, and so is one step of a mail program's indent. An indent that all the lines
   share is removed. Centering, bold, italics and striking out aren't kept. A rule becomes a gap.
+- An indent that's only in a style sheet is lost with no slip, unless the plain version has it.
 - Control codes and zero-width spaces are dropped. A list's items get a bullet, or the number or letter
   that a browser would show. Control codes in an older character set are read as Windows's punctuation,
   with a slip.
 
 **What's a poem**
+- A message holds at most one poem.
 - Apart from a signed stanza and what's below it (README.md), a line is a greeting or a sign-off only
   if it speaks to the teacher, names the poet or the class, talks about sending a poem or is a phone's
-  footer. So "Dear Moon," stays in its poem.
+  footer. So "Dear Moon," stays in its poem. But a lone "love" at the end of a greeted letter is a
+  sign-off, with no slip.
 - If the whole greeting is one line that opens with a salutation and names no recipient, and there's no
   sign-off, it's set aside with a slip that asks to check the first lines. It names a recipient if it has
   a word of a name in the To header, other than an honorific. A bare address gives no name. A phone's
   footer counts as a sign-off, and a marked signature doesn't.
- every line, only a wider gap starts a signed stanza.
+- "Thanks, Ana" on one line doesn't count as signing below the poem, so a stanza above it that has her
+  name as a line may still be set aside, with a slip.
+- In a message with a gap after every line, only a wider gap starts a signed stanza.
 - Lines that begin with ">" are a quotation only in a reply, or below a line that says who wrote them.
 - If the plain version has words that the formatted one lacks, its whole text is listed as set aside.
   If the two have different quotations or signatures, each is listed, unless the one that's listed
-  has all its words. The marks > * / _ - don't count, since a plain version gains them.
+  has all its words. The marks > * / _ - don't count, since a plain version gains them. Words that only
+  the plain signature has cause no slip.
 - A "From:" line above "Date:" or "Sent:" starts quoted mail, which runs to the end, only in a reply or
   a forward, or if it has an "@". A forward is a message whose subject has the prefix "Fwd:" or "Fw:".
 - A forwarded message counts as quoted mail. Attachments are listed, and never opened.
@@ -81,7 +65,10 @@
   base64, can show that it was cut off. Any other is printed as it stands, and can replace its draft.
 - The title is the poem's own heading, or else the subject without labels such as "Poem:", or else
   "Untitled". A reply's subject isn't used, and a revision with no title keeps that of the latest
-  poem whose words it keeps.
+  poem whose words it keeps. The subject "Corrected Vision" gives the title "Vision", with no slip.
+- A reply's title of its own is any heading that would be printed as its title, even a guessed one. So
+  chat that opens with a lone "Thank You!" is printed, with a slip. A lowercase title under a subject
+  that gives another needs "Title:" before it.
 - The poet's name is the byline, or the sender's name if there's no byline or it's only part of that.
   A byline such as "ana :)", which that name doesn't have as it was typed, is listed as set aside.
   A byline gets a slip unless it or the sender's name is part of the other, and so does a revision whose
@@ -97,11 +84,13 @@
 - If two poems from one address are printed with the same title or subject, the later gets a slip.
 - A reply's subject is matched to a thread whatever its capitals, and however many times either says
   "Re:", "Fwd:" or a tag like "[EXTERNAL]". Titles such as "Untitled" and "Haiku" match nothing.
+- If a remark follows several poems, each of them gets the slip.
 - A guess that was made in replacing a draft is on the slip of that poem's latest revision.
 - Rule 10 covers a draft that was replaced through other drafts, and the slip gives the message number
   of the latest longer one. Lines are counted as they were recovered, without the heading or gaps.
 - A message's time is its date, or when it arrived if that's earlier. One with neither is the oldest.
-  A tie goes to the later one in the mailbox.
+  A tie goes to the later one in the mailbox. So a slow clock can have an old draft printed, with a slip
+  if the messages arrived in the other order.
 - Messages with no sender never replace each other.
 
 **The booklet**

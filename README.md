@@ -15,7 +15,7 @@ the folder for these four files. [example/printed](example/printed) has the ones
 |-|-|
 | booklet.txt | A cover and the poems, with a form feed between pages. A row that starts with ↳ continues the line above it. |
 | index.txt | The poems by poet, by title and by first line |
-| slips.txt | A proof slip for each poem that needed a guess. ‖ marks a doubtful break. |
+| slips.txt | A proof slip for each poem that needed a guess, has fewer lines than a draft, or had an indent made smaller by the page. ‖ marks the place. |
 | set-aside.txt | Greetings, remarks, quoted mail, replaced drafts, subjects that aren't titles, words that only the unused version has, and messages with no poem |
 
 | Option | |
@@ -40,7 +40,7 @@ a reply. Such a reply is a *remark*, unless it has a title of its own above its 
 of the words of one of that sender's earlier poems to be a revision. A remark is listed in
 set-aside.txt, and replaces nothing. The poem that it follows, or that poem's latest revision, gets a
 slip with the remark's message number. A very short reply, such as "Did you get it?", is left out with
-no slip.
+no slip, unless it revises a poem of one or two lines.
 
 So a new poem or a complete rewrite in such a reply needs its title at the top. A reply to the
 teacher's call for poems is still a poem, and chat in that thread or any other can still be printed.
@@ -55,6 +55,29 @@ sign-off, the poem gets a slip that asks to check its last lines.
 So an unsigned disclaimer can still be printed. A poet whose own name is a line near the end keeps it
 by signing below the poem, with the name on a line of its own.
 
+## Limits
+These can go wrong **with no slip**.
+- A row wider than 80 columns is taken to show that the mail program doesn't wrap, unless it's in the
+  sign-off, a marked signature or quoted mail. So an unsigned disclaimer can still hide wraps, and so can
+  a wide banner above the poem.
+- In a reply or a forward, "From: the sea" above "Date: every night" still starts quoted mail. Revise
+  such a poem in a new message.
+- "Dear Mr. President," is set aside as a greeting if the message has a sign-off, even a phone's footer.
+  So is "Mr. President," in any message. A title above the line keeps it.
+- A lone "love" at the end of a greeted letter is set aside, and the subject "Corrected Vision" gives
+  the title "Vision".
+- A very short reply that corrects a line of a longer poem is left out.
+- A plain message that was cut off is printed as it stands. That only causes a slip if it has fewer
+  lines than a draft that it replaced.
+- An indent that's only in a style sheet is lost, and words that only the plain signature has are set
+  aside.
+- Senders aren't authenticated. A slow clock can have an old draft printed, which only causes a slip if
+  the messages show when they arrived.
+
+Poets who share an address are told apart by the names that would be printed. If they send the same
+title, each needs a title and a byline with a full name, such as "by Leo Ruiz", that isn't just part of
+the account's name. Otherwise the later poem can replace the earlier, with a slip.
+
 ## What's proved
 The proofs start from the messages as Python decoded them, and end at the text of the four files. They
 cover the runs that finish. "Characters" here leaves out spacing. The numbers are those of the rules in
@@ -68,10 +91,12 @@ NOTES.md.
 
 **Spacing (2)**
 - When there's only a plain version, each break that's suspected of being a wrap is recorded as
-  doubtful, and unwrapping changes no other break.
+  doubtful, and unwrapping changes no other break. Which breaks are suspected, and when a wide row clears
+  them, are only tested.
 - A printed poem that has a doubtful break or any other query has a slip in slips.txt. Whether the
   guesses are right, that each is still recorded by then, and the questions on a slip are only tested.
-- A recovered line that fits the page is printed as one row, with its indent.
+- A recovered line that fits the page is printed as one row, with its indent. Any other keeps its
+  indent too, or its poem has a slip. That the slip names the line is only tested.
 
 **Nothing vanishes (3)**
 - Each word that's read from either version of a student's message is in the booklet or in
@@ -83,19 +108,23 @@ NOTES.md.
   draft's title and name are listed with it is only tested.
 - A message's subject is the title of its printed poem, or is in set-aside.txt.
 - The rule for a signed stanza leaves at least three lines above it, and takes at most eight. That it
-  picks the right stanza is only tested.
+  picks the right stanza is only tested. If the sign-off has a wide row, those lines may be counted
+  before wraps are joined.
 
-**Revisions (4 and 8)**
+**Revisions (4, 8, 9 and 10)**
 - Every poem is printed, replaced or taken as a remark. The booklet has a cover, the poems that were
   kept, and nothing else. A damaged message is never printed, and replaces nothing.
 - A poem isn't printed if a later one from the same address revises it, by its wording or by a title
-  that both have. A revision by a title that was handed down is only tested. A very short reply isn't
-  a poem, so it revises nothing.
+  that both have, under names that agree. A revision by a title that was handed down is only tested.
 - Only a later poem from the same address replaces one. A reply in which no title was found only does
-  so if it keeps at least half of that poem's pairs of neighboring words.
-- Only a reply with no title is taken as a remark, and only after a poem from the same address.
-- Reading the address and the date, finding the title, listing the pairs and telling which poem a
-  remark follows are only tested. Nothing checks that a sender's address is really theirs.
+  so if it keeps at least half of that poem's pairs of neighboring words. The same goes for a poem
+  whose poet's name doesn't agree. A very short reply only replaces a poem of one or two lines.
+- A printed poem with fewer lines than a draft that it replaced, directly or through other drafts, has a
+  slip in slips.txt. What the slip says, and which draft it names, are only tested.
+- Only a reply with no title is taken as a remark, and only if it's very short or comes after a poem
+  from the same address.
+- Reading the address and the date, finding the title and the name, telling whether two names agree or
+  a reply is very short, listing the pairs and telling which poem a remark follows are only tested.
 
 **Stanzas (5)**
 - A poem is divided at each of its gaps, and nowhere else. A stanza whose folded rows fit above the
@@ -131,7 +160,8 @@ with different separators, character sets and transfer encodings.
 Generated correspondence is compared with a model of the rules for replies and revisions, which says
 what's printed, what's set aside and which slips name each remark. Generated sign-offs go through the
 same six mail programs. A poem that's replaced by other words, another title or another poet's name,
-or by a draft that arrived before it, has to cause a slip.
+or by a draft that arrived before it, has to cause a slip. Wide rows below a poet's name have to leave a
+generated poem's breaks and doubts as they were.
 
 Generated messages whose two versions disagree have to leave each of their words in the booklet or in
 set-aside.txt. Generated poems on small pages are put together again from the marks and the footers.
