@@ -1,21 +1,29 @@
 # Notes
 
 ## Open questions
-- **How is a proof slip answered?** The spec doesn't say. A slip shows the guess that was printed,
-  and the poet corrects it by sending the poem again.
+- **Which questions does each answer decide?** The ticket doesn't list them. The choices are under
+  "Answers" below. The closest calls are that `keep` settles "both were printed", that `first` leaves
+  a guessed title above it in question, and that `title` leaves the question about a retitled draft.
+- **May a message with no poem have answers about its poem?** They couldn't be applied, so a message
+  that's dropped, damaged or without lines takes only `drop` and `ok`, and any other is refused.
 
 ## Rules that must always hold
 1. My poem's spelling, capitals and punctuation are printed as I sent them.
 2. My line breaks, indents and stanzas are kept, and the mail program's are taken out. Where that
-   was a guess, there's a proof slip.
+   was a guess, there's a proof slip until it's answered.
 3. Nothing that I wrote vanishes: it's in the booklet, or it's listed as set aside.
-4. My latest revision is the one that's printed, and nobody else's mail can displace my poem.
+4. My latest revision is the one that's printed, unless an answer drops it, and nobody else's mail can
+   displace my poem. An answer can keep an earlier draft too, or say that two addresses are mine.
 5. A stanza that fits on one page is never split across two.
 6. No line runs off the page, and a break that the page forced never looks like one of mine.
 7. The index sends me to the page where my poem starts.
 8. A reply with no title of its own never displaces a poem whose words it doesn't keep.
 9. A shared title alone never lets another poet's poem displace mine.
-10. If my printed poem has fewer lines than a draft that it replaced, I get a slip.
+10. If my printed poem has fewer lines than a draft that it replaced, I get a slip, unless its own
+    message is answered `ok`.
+11. No answer changes, adds or reorders a word in my poem's lines, and whatever it cuts is listed as
+    set aside.
+12. Every answer is applied, or the run is refused and writes nothing.
 
 ## Other rules
 **Spacing**
@@ -93,6 +101,36 @@
   if the messages arrived in the other order.
 - Messages with no sender never replace each other.
 
+**Answers**
+- `first` settles the questions about where the poem begins, a heading that may have been wrapped and a
+  first line that repeats the title. `last` settles where it ends. `title` settles a guessed title, and a
+  first line that no longer repeats it. `poet` settles a guessed byline and a draft under another name.
+  `keep` settles that it may be a note, and that two poems were both printed.
+- `join`, `break` and `gap` settle the doubts at their own place. The question about a gap after every
+  line goes once each gap that was closed has an answer.
+- Answers can raise questions too. A poem that's cut or joined may now have fewer lines than its draft,
+  or be short enough to be a note.
+- WORDS are sought in the version that supplies the words. Those of `join`, `break` and `gap` are only
+  sought in the poem's lines, as `first` and `last` leave them. If a poem has "|" as a word, any "|" in
+  the answer may be the divider, so long as just one place matches.
+- `first` and `last` each leave the other end where it was guessed, unless their words reach past it.
+  Then the poem takes in the greeting, heading or sign-off that they reach, and its slip asks about that
+  end.
+- Each line of a heading stays only if all of it is above the first words. No new heading is sought.
+  A poem that begins mid-line begins with no indent.
+- A wide row that `last` cuts is in the sign-off, so it doesn't hide wraps.
+- `title` and `poet` don't change what's taken as a greeting, a heading or a sign-off.
+- A footer may be in a marked signature. If it begins a line in one version, the other is cut at the
+  same words, whatever marks they have there. A wrap in the plain version doesn't begin a line if the
+  formatted version runs on.
+- A footer, and each address in `same`, has to be in a student's message. The teacher's don't count.
+- After `same`, either address will do in a `message` line. The files still give the one that was used.
+- A message may have several `message` lines, and an answer may be repeated. A `footer` or a `same`
+  doesn't end a message's answers.
+- Both of two answers that contradict each other are reported. Those below a bad `message` line are only
+  checked for their form.
+- A damaged message that's dropped still makes the run exit with 1.
+
 **The booklet**
 - Poems are in order of the poet's name as it's written, and then of title. Each starts a new page.
 - The last two rows of a page are its footer, which says whether a stanza continues. A stanza fits
@@ -100,4 +138,4 @@
 - A line that has to be folded keeps at most half the page as its indent. If that makes its indent
   smaller, the poem gets a slip that names the line. A word that's wider than the page is cut with no
   hyphen.
-- Each of the four files is replaced whole, but one at a time. After a failed run, run it again.
+- Each of the five files is replaced whole, but one at a time. After a failed run, run it again.
