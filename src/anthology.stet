@@ -4,6 +4,7 @@ import ./folding
 import ./index
 import ./lines { words_of }
 import ./mail { Message }
+import ./outcomes
 import ./phrases
 import ./revisions { is_copy_of }
 import ./set_aside { quotes }
@@ -18,7 +19,7 @@ pub data Anthology { documents: List<Document>, summary: Text, damaged_count: Si
 
 pub fn compile(messages: [Message], teachers: [Text], title: Str, paper: Paper) -> Anthology {
   claim result.documents.map(each => each.name)
-    == ["booklet.txt", "index.txt", "slips.txt", "set-aside.txt"]
+    == ["booklet.txt", "index.txt", "slips.txt", "set-aside.txt", "messages.txt"]
   spec booklet_file = result.documents[0].text
   spec index_file = result.documents[1].text
   spec slips_file = result.documents[2].text
@@ -106,6 +107,7 @@ pub fn compile(messages: [Message], teachers: [Text], title: Str, paper: Paper) 
   index_text = index.text(poems, book.first_pages, paper.width)
   slips_text = slips.text(poems, book.first_pages, paper.width)
   set_aside_text = set_aside.text(sent, selection.replaced)
+  messages_text = outcomes.text(sent, poems, book.first_pages, selection.replaced)
   proof set_aside.quotes_empty_text(set_aside_text)
 
   prove every poem in selection.poems {
@@ -132,6 +134,7 @@ pub fn compile(messages: [Message], teachers: [Text], title: Str, paper: Paper) 
       Document { name: "index.txt", text: index_text },
       Document { name: "slips.txt", text: slips_text },
       Document { name: "set-aside.txt", text: set_aside_text },
+      Document { name: "messages.txt", text: messages_text },
     ],
     summary,
     damaged_count: messages.count(

@@ -781,3 +781,26 @@ test "a slip names exactly the lines that are printed with less than their inden
 
   expect made.summary.ends_with("with 1 proof slip.") == (moved_count > 0)
 }
+
+test "messages.txt says what became of each student's message, in the mailbox's order" {
+  messages = [
+    Message { ..from_ana(1, "Poems", "Send one.\nAny will do."), address: "lee@x" },
+    from_ana(2, "Rain", rain),
+    from_ana(4, "Re: Rain", chat),
+    Message { ..from_ana(3, "Rain\nagain", "{rain} in"), address: "Ana@School.example" },
+    Message { plain: Plain { text: snow } },
+  ]
+  expect compile(messages, ["lee@x"], "Poems", paper).file("messages.txt").lines() == [
+    "message 2 ana@school.example",
+    "# “Rain”: replaced by message 4",
+    "",
+    "message 3 ana@school.example",
+    "# “Re: Rain”: no poem",
+    "",
+    "message 4 ana@school.example",
+    "# “Rain again”: on page 2",
+    "",
+    "message 5 -",
+    "# No subject: on page 3",
+  ]
+}

@@ -1,0 +1,27 @@
+// Says what became of each student's message, in a form that can be filled in as answers.
+import ./revisions { Replaced }
+import ./submissions { Submission }
+
+// `first_pages` has the page on which each of the `poems` starts.
+pub fn text(
+  sent: [Submission],
+  poems: [Submission],
+  first_pages: [Size],
+  replaced: [Replaced],
+) -> Text {
+  require poems.size == first_pages.size
+
+  var outcomes = Map<Size, Text>()
+  for at, poem in poems { outcomes[poem.number] = "on page {first_pages[at]}" }
+  for draft in replaced {
+    outcomes[draft.submission.number] = "replaced by message {draft.by_message}"
+  }
+
+  sent.map(each => entry(each, outcomes.get(each.number) else "no poem")).join("\n")
+}
+
+fn entry(sent: Submission, outcome: Str) -> Text {
+  address = if sent.address.is_empty() { "-" } else { sent.address[..] }
+  subject = if sent.subject.is_empty() { "No subject" } else { "“{sent.subject}”" }
+  "message {sent.number} {address}\n# {subject}: {outcome}\n"
+}
