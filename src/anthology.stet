@@ -7,6 +7,7 @@ import ./mail { Message }
 import ./outcomes
 import ./phrases
 import ./revisions { is_copy_of }
+import ./rulings { Rulings }
 import ./set_aside { quotes }
 import ./slips
 import ./submissions { Submission }
@@ -17,14 +18,20 @@ pub data Document { name: Text, text: Text }
 
 pub data Anthology { documents: List<Document>, summary: Text, damaged_count: Size }
 
-pub fn compile(messages: [Message], teachers: [Text], title: Str, paper: Paper) -> Anthology {
+pub fn compile(
+  messages: [Message],
+  teachers: [Text],
+  title: Str,
+  paper: Paper,
+  decided: Rulings = Rulings {},
+) -> Anthology {
   claim result.documents.map(each => each.name)
     == ["booklet.txt", "index.txt", "slips.txt", "set-aside.txt", "messages.txt"]
   spec booklet_file = result.documents[0].text
   spec index_file = result.documents[1].text
   spec slips_file = result.documents[2].text
   spec set_aside_file = result.documents[3].text
-  spec all = read_all(messages, teachers)
+  spec all = read_all(messages, teachers, decided)
   spec chosen = revisions.select(all).poems
 
   // Nothing vanishes: each poem is printed or listed, and all that's around it is listed.
@@ -87,7 +94,7 @@ pub fn compile(messages: [Message], teachers: [Text], title: Str, paper: Paper) 
     }
   }
 
-  var sent = read_all(messages, teachers)
+  var sent = read_all(messages, teachers, decided)
   selection = revisions.select(sent)
   set_remarks_aside(edit sent, selection.remarks)
   poems = in_booklet_order(selection.poems)
@@ -143,22 +150,25 @@ pub fn compile(messages: [Message], teachers: [Text], title: Str, paper: Paper) 
   }
 }
 
-fn is_from(addresses: [Text], message: Message) -> Bool {
+pub fn is_from(addresses: [Text], message: Message) -> Bool {
   addresses.any(address => address.lower_ascii() == message.address.lower_ascii())
 }
 
-fn read_all(messages: [Message], teachers: [Text]) -> List<Submission> {
+fn read_all(messages: [Message], teachers: [Text], decided: Rulings) -> List<Submission> {
   claim revisions.have_own_numbers(result)
 
   // Only a teacher's message is skipped.
   claim every at, message in messages {
     (any address in teachers { address.lower_ascii() == message.address.lower_ascii() })
-      or any each in result { identical(each, submissions.from_message(at + 1, message)) }
+      or any each in result {
+        identical(each, submissions.from_message(at + 1, message, decided))
+      }
   }
 
   claim every each in result {
     any at, message in messages {
-      identical(each, submissions.from_message(at + 1, message)) and not is_from(teachers, message)
+      identical(each, submissions.from_message(at + 1, message, decided))
+        and not is_from(teachers, message)
     }
   }
 
@@ -166,7 +176,9 @@ fn read_all(messages: [Message], teachers: [Text]) -> List<Submission> {
   for at, message in messages {
     invariant revisions.have_own_numbers(sent) and every each in sent { each.number <= at }
 
-    if not is_from(teachers, message) { sent.push(submissions.from_message(at + 1, message)) }
+    if not is_from(teachers, message) {
+      sent.push(submissions.from_message(at + 1, message, decided))
+    }
   }
 
   sent

@@ -1,10 +1,12 @@
 // anthology MAIL OUT [--teacher ADDRESS]... [--title TEXT] [--width COLUMNS] [--height ROWS]
+//   [--answers FILE]
 import cli
 import grants
 import io
 import system
 import ./anthology { Document }
 import ./booklet { Height, Paper }
+import ./checking
 import ./folding { Width }
 import ./mail { Mail, Message }
 
@@ -16,6 +18,7 @@ data Options {
   title: Text = "Class Poetry Anthology",  // the title on the cover
   width: Width = 64,  // columns on a page
   height: Height = 48,  // rows on a page
+  answers: cli.File?,  // the answers to the proof slips
 }
 
 Options is cli.Cli {
@@ -24,7 +27,8 @@ Options is cli.Cli {
   teacher as "--teacher ADDRESS",
   title as "--title TEXT",
   width as "--width COLUMNS",
-  height as "--height ROWS"
+  height as "--height ROWS",
+  answers as "--answers FILE"
 }
 
 type Failure { exit_code: u8, message: Text }
@@ -45,11 +49,27 @@ fn read_mail(file: cli.File) -> List<Message> {
   }
 }
 
-fn save(documents: [Document], out: Path, mail: Path) {
+fn read_answers(file: cli.File?) -> Text {
+  given = file else return ""
+  io.read_text(given.path()) catch e { fail Failure { exit_code: 2, message: "{e}" } }
+}
+
+fn refuse_to_overwrite(input: Path, description: Str, documents: [Document], out: Path) {
   for document in documents {
-    if io.is_same_file("{out}/{document.name}", mail) {
-      fail Failure { exit_code: 2, message: "the mail would be overwritten by {document.name}" }
+    if io.is_same_file("{out}/{document.name}", input) {
+      fail Failure {
+        exit_code: 2,
+        message: "{description} would be overwritten by {document.name}",
+      }
     }
+  }
+}
+
+fn save(documents: [Document], options: Options) {
+  out = options.out.path()
+  refuse_to_overwrite(options.mail.path(), "the mail", documents, out)
+  if options.answers is some(file) {
+    refuse_to_overwrite(file.path(), "the answers", documents, out)
   }
 
   io.make_folders(out)
@@ -57,15 +77,23 @@ fn save(documents: [Document], out: Path, mail: Path) {
 }
 
 fn run(options: Options) {
-  messages = read_mail(options.mail)
-  made = anthology.compile(messages, options.teacher, options.title, Paper {
-    width: options.width,
-    height: options.height,
-  })
+  // Nothing is written unless the answers were accepted.
+  claim before io.make_folders(_) { checking.check returned _ }
+  claim before io.save(_, _) { checking.check returned _ }
 
-  save(made.documents, options.out.path(), options.mail.path()) catch io.Error(e) {
-    fail Failure { exit_code: 3, message: "{e}" }
+  answers = read_answers(options.answers)
+  messages = read_mail(options.mail)
+  decided = checking.check(answers, messages, options.teacher) catch refusal {
+    for fault in refusal.faults {
+      io.print_error("anthology: line {fault.line}: {fault.reason}")
+    }
+
+    fail Failure { exit_code: 2, message: "the answers were refused, so nothing was written" }
   }
+
+  paper = Paper { width: options.width, height: options.height }
+  made = anthology.compile(messages, options.teacher, options.title, paper, decided)
+  save(made.documents, options) catch io.Error(e) { fail Failure { exit_code: 3, message: "{e}" } }
 
   Console.print(made.summary)
   if made.damaged_count > 0 {

@@ -21,7 +21,6 @@ pub fn text(
 }
 
 fn entry(sent: Submission, outcome: Str) -> Text {
-  address = if sent.address.is_empty() { "-" } else { sent.address[..] }
   subject = if sent.subject.is_empty() { "No subject" } else { "“{sent.subject}”" }
-  "message {sent.number} {address}\n# {subject}: {outcome}\n"
+  "message {sent.number} {submissions.shown_address(sent.address)}\n# {subject}: {outcome}\n"
 }

@@ -10,6 +10,7 @@ import ./phrases
 import ./plain
 import ./quotes { Parts }
 import ./recovery { Recovery }
+import ./rulings { Rulings }
 import ./subjects
 import ./text_facts { ink }
 import ./words { Word, one_line, same_wording, wording }
@@ -99,7 +100,7 @@ spec fn lists_either(asides: [Aside], part: [Word], twin: [Word]) -> Bool {
   lists(asides, part) or (covers(twin, part) and lists(asides, twin))
 }
 
-pub fn from_message(number: Size, message: Message) -> Submission {
+pub fn from_message(number: Size, message: Message, decided: Rulings = Rulings {}) -> Submission {
   claim result.number == number and result.subject == one_line(message.subject)
 
   // Nothing in either version vanishes.
@@ -117,9 +118,11 @@ pub fn from_message(number: Size, message: Message) -> Submission {
     heading.is_all_of(result.heading_words) and result.has_heading(heading)
   }
 
-  // A message that was cut off is never printed.
+  // A message that was cut off or dropped is never printed.
   claim if message.damage is not none { result.lines.size == 0 }
+  claim if decided.about(number).is_dropped { result.lines.size == 0 }
 
+  ruling = decided.about(number)
   name = poet_name(message)
   subject = subjects.parse(one_line(message.subject), name, message.is_reply)
   is_reply = message.is_reply or subject.is_reply
@@ -151,7 +154,7 @@ pub fn from_message(number: Size, message: Message) -> Submission {
   fallback_title: Text? = if is_reply or subject.title.is_empty() { none } else { subject.title }
   var submission = Submission {
     number,
-    address: one_line(message.address).lower_ascii(),
+    address: address_of(message),
     poet,
     subject: one_line(message.subject),
     subject_title: subject.title,
@@ -168,7 +171,7 @@ pub fn from_message(number: Size, message: Message) -> Submission {
 
   // A message that was cut off mustn't be printed, or replace a whole poem.
   spec poem = submission.heading_words + words_of(submission.lines)
-  if message.damage is not none { submission.set_poem_aside() }
+  if message.damage is not none or ruling.is_dropped { submission.set_poem_aside() }
 
   proof letter_has_parts(
     submission,
@@ -270,6 +273,13 @@ fn time_sent(message: Message) -> Moment? {
     (some(sent), some(received)) => min(sent, received)
     else => message.sent else message.received
   }
+}
+
+pub fn address_of(message: Message) -> Text { one_line(message.address).lower_ascii() }
+
+// The address as a `message` line gives it.
+pub fn shown_address(address: Str) -> Text {
+  if address.is_empty() { "-" } else { address }
 }
 
 fn poet_name(message: Message) -> Text {

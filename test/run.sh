@@ -36,3 +36,21 @@ expect 3 'empty.mbox' "$testdata/folder" empty.mbox
 cp "$testdata/folder/1.eml" out/booklet.txt
 expect 2 'the mail would be overwritten' out/booklet.txt out
 cmp "$testdata/folder/1.eml" out/booklet.txt
+
+# messages.txt changes nothing as answers, and is never overwritten while it's in use as them.
+expect 0 'with 2 proof slips.' "$example/class.mbox" again \
+  --teacher lee@school.example --width 48 --height 16 --answers "$example/printed/messages.txt"
+diff -r "$example/printed" again
+ln -s again/messages.txt linked.txt
+for answers in again/messages.txt linked.txt; do
+  expect 2 'the answers would be overwritten' "$example/class.mbox" again --answers "$answers"
+done
+diff -r "$example/printed" again
+
+printf '# caf\351\n' > latin.txt
+printf 'drop\n\nmessage 2 ben@school.example\n' > bad.txt
+expect 2 'no such file or folder' "$example/class.mbox" refused --answers missing
+expect 2 'UTF-8' "$example/class.mbox" refused --answers latin.txt
+expect 2 'line 1: this needs a `message` line' "$example/class.mbox" refused --answers bad.txt
+grep -qF 'line 3: message 2 has the address ana@school.example' printed
+test ! -e refused

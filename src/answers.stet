@@ -1,0 +1,62 @@
+// Reads the answers to the slips. checking compares them with the mail.
+import ./words
+
+pub type Phrase = List<Text>
+
+// An answer about one message.
+pub type Answer = drop
+
+pub data Entry { line: Size, answer: Answer }
+
+// A `message` line, with the words that follow its first, and the answers below it.
+pub data Section { line: Size, header: Phrase, entries: List<Entry> = [] }
+
+// A reason never quotes its line or gives a line's number, so that "line N" always names a bad one.
+pub data Fault { line: Size, reason: Text }
+
+pub data Sheet { sections: List<Section> = [], faults: List<Fault> = [] }
+
+pub fn parse(text: Str) -> Sheet {
+  var sheet = Sheet {}
+  for at, row in text.replace("\r\n", "\n").replace("\r", "\n").lines() {
+    line = at + 1
+    all: Phrase = words.one_line(row).words().map(word => copy word)
+    keyword = all.first() else continue
+    if keyword.starts_with("#") { continue }
+
+    if sheet.add(line, keyword, all[1..]) is some(reason) {
+      sheet.faults.push(Fault { line, reason })
+    }
+  }
+
+  sheet
+}
+
+// Returns the reason if the line is bad.
+fn Sheet.add(edit self, line: Size, keyword: Str, rest: [Text]) -> Text? {
+  match (keyword, rest) {
+    ("message", _) => @sections.push(Section { line, header: copy rest })
+    else => {
+      answer = parse_answer(keyword, rest) else return usage(keyword)
+      edit section = @sections.last() else return "this needs a `message` line above it"
+      section.entries.push(Entry { line, answer })
+    }
+  }
+
+  none
+}
+
+fn parse_answer(keyword: Str, rest: [Text]) -> Answer? {
+  match (keyword, rest) {
+    ("drop", []) => :drop
+    else => none
+  }
+}
+
+pub fn usage(keyword: Str) -> Text {
+  match keyword {
+    "message" => "expected `message NUMBER ADDRESS`"
+    "drop" => "expected `{keyword}` alone"
+    else => "there's no such answer"
+  }
+}

@@ -1,0 +1,68 @@
+// Checks the answers against the mail and each other, so that every one of them can be applied.
+import unicode
+import ./anthology { is_from }
+import ./answers { Entry, Fault, Section }
+import ./mail { Message }
+import ./rulings { Ruling, Rulings }
+import ./submissions
+
+// It has every bad line, in order.
+pub data Refusal { faults: List<Fault> }
+
+pub fn check(text: Str, messages: [Message], teachers: [Text]) -> Rulings {
+  sheet = answers.parse(text)
+  var faults = copy sheet.faults, decided = Rulings {}
+
+  var entries = Map<Size, List<Entry>>()
+  for section in sheet.sections {
+    number = message_number(section, messages, teachers) catch Fault(fault) {
+      faults.push(fault)
+      continue
+    }
+
+    entries.get_or_insert(number, []).extend(section.entries)
+  }
+
+  for number, given in entries { decided.by_number[number] = rule(given) }
+
+  if not faults.is_empty() {
+    fail Refusal { faults: faults.sorted_by(fault => fault.line) }
+  }
+
+  decided
+}
+
+fn message_number(section: Section, messages: [Message], teachers: [Text]) -> Size {
+  claim if succeeds {
+    1 <= result <= messages.size and not is_from(teachers, messages[result - 1])
+  }
+
+  line = section.line
+  if section.header.size < 2 { fail Fault { line, reason: answers.usage("message") } }
+  number = section.header[0].parse_digits(10)
+    else fail Fault { line, reason: answers.usage("message") }
+  if not 1 <= number <= messages.size { fail Fault { line, reason: "there's no such message" } }
+
+  message = messages[number - 1]
+  if is_from(teachers, message) { fail Fault { line, reason: "that message is the teacher's" } }
+
+  // A quoted address may have spaces in it.
+  given = section.header[1..].join(" ")
+  sender = submissions.shown_address(submissions.address_of(message))
+  if unicode.lower(given) != unicode.lower(sender) {
+    fail Fault { line, reason: "message {number} has the address {sender}" }
+  }
+
+  number
+}
+
+fn rule(entries: [Entry]) -> Ruling {
+  var ruling = Ruling {}
+  for entry in entries {
+    match entry.answer {
+      :drop => ruling.is_dropped = true
+    }
+  }
+
+  ruling
+}

@@ -1,0 +1,60 @@
+import ./booklet
+import ./mail { Plain }
+
+const snow = "snow on the bus stop\nnobody speaks at all\none dog barks at it\none dog sleeps"
+
+fn from(address: Str, text: Str = snow) -> Message {
+  Message { name: "Ana Ruiz", address, subject: "Snow", plain: Plain { text } }
+}
+
+fn class() -> List<Message> { [from("ana@x"), from("lee@x"), from(""), from("ZOË@x")] }
+
+fn faults(text: Str, messages: [Message] = class()) -> List<(Int, Text)> {
+  _ = check(text, messages, ["lee@x"]) catch Refusal(refusal) {
+    return refusal.faults.map(fault => (fault.line, fault.reason))
+  }
+
+  []
+}
+
+fn bad_lines(text: Str, messages: [Message] = class()) -> List<Int> {
+  faults(text, messages).map(fault => fault.0)
+}
+
+test "comments, blank lines, a byte-order mark and any line ending are allowed" {
+  text = "\u{feff}# Friday\n \n  # drop it\n message\t1  ana@x \ndrop\nwhat"
+  expect bad_lines(text.replace("\n", each("\n", "\r\n", "\r"))) == [6]
+}
+
+test "a message line needs a student's number and that sender's address, in any capitals" {
+  expect faults("message 1 ANA@X\nmessage 3 -\nmessage 4 zoë@x") == []
+  expect faults("message 1 -\nmessage 3 ana@x\nmessage 2 lee@x\nmessage 5 ana@x\nmessage 0 -") == [
+    (1, "message 1 has the address ana@x"),
+    (2, "message 3 has the address -"),
+    (3, "that message is the teacher's"),
+    (4, "there's no such message"),
+    (5, "there's no such message"),
+  ]
+}
+
+test "a malformed message line is reported, and the answers below it only for their form" {
+  header = each("", "1", "ana@x 1", "+1 ana@x", "1 ana@x drop", "99999999999999999999999 ana@x")
+  expect bad_lines("message {header}\ndrop\ndrop it") == [1, 3]
+}
+
+test "every bad line is reported, in order" {
+  expect faults("drop\nmessage 9 ana@x\nprint\nmessage 1 ana@x\ndrop it\ndrop") == [
+    (1, "this needs a `message` line above it"),
+    (2, "there's no such message"),
+    (3, "there's no such answer"),
+    (5, "expected `drop` alone"),
+  ]
+}
+
+test "messages.txt is always accepted, and changes nothing" (headers: List<(Text, Text)>) {
+  messages = class() + headers.map(((address, subject)) => Message { ..from(address), subject })
+  paper = booklet.Paper { width: 64, height: 48 }
+  made = anthology.compile(messages, ["lee@x"], "Poems", paper)
+  decided = check(made.documents[4].text, messages, ["lee@x"])
+  expect anthology.compile(messages, ["lee@x"], "Poems", paper, decided) == made
+}

@@ -1,0 +1,65 @@
+// What each answer does to the files.
+import ./anthology { Anthology }
+import ./booklet { Paper }
+import ./checking
+import ./mail { Message, Plain }
+import ./words
+
+const rain = "the rain comes knocking\nlike it lives here\n    and i let it"
+const whole_rain = "{rain}\n\nall night it counts\nthe nails in the roof"
+
+const chat =
+  "Thanks for the comments on it.\nI think I want to keep it the way it is.\nSee you on Monday."
+
+fn sent(name: Str, day: Int, subject: Str, text: Str) -> Message {
+  Message {
+    name,
+    address: "{name.cut(' ').0.lower_ascii()}@x",
+    recipient_names: ["Dana Lee"],
+    subject,
+    sent: Moment.epoch() + 24h * day,
+    plain: Plain { text },
+  }
+}
+
+fn ana(day: Int, subject: Str, text: Str) -> Message { sent("Ana Ruiz", day, subject, text) }
+
+fn answered(messages: [Message], text: Str, height: booklet.Height = 48) -> Anthology {
+  decided = checking.check(text, messages, [])
+  anthology.compile(messages, [], "Poems", Paper { width: 90, height }, decided)
+}
+
+// Each poem's title and lines, if it has a page to itself.
+fn Anthology.poems(self) -> List<(Text, Text)> {
+  @documents[0].text.split('\x0c').list()[1..].map(page => {
+    rows = page.lines().map(row => row.trim_prefix("  "))
+    (copy rows[0], rows[4..rows.size - 1].join("\n").trim_end())
+  })
+}
+
+// The slips' wording, however it's wrapped.
+fn Anthology.slips(self) -> Text { words.one_line(@documents[2].text) }
+
+fn Anthology.has_no_slip(self) -> Bool { @slips() == "Nothing is in doubt." }
+
+fn Anthology.sets_aside(self, text: Str) -> Bool {
+  @documents[3].text.contains(text.lines().map(row => "    | {row}".trim_end() + "\n").join(""))
+}
+
+test "a dropped revision or remark is set aside, replaces nothing and causes no slip" {
+  reply = each("{rain} in", chat)
+  messages = [ana(4, "Rain", whole_rain), ana(5, "Re: Rain", reply)]
+  expect not answered(messages, "").has_no_slip()
+
+  made = answered(messages, "message 2 ana@x\ndrop")
+  expect made.poems() == [("Rain", whole_rain)] and made.sets_aside(reply) and made.has_no_slip()
+  expect made.summary.ends_with("No poem was taken from 1 message: see set-aside.txt.")
+  expect made.documents[4].text.ends_with("# “Re: Rain”: no poem\n")
+}
+
+test "a dropped draft isn't compared with its revision" {
+  messages = [ana(4, "Rain", "Tin Roof\n\n{whole_rain}"), ana(5, "Rain", rain)]
+  made = answered(messages, "message 1 ana@x\ndrop")
+  expect made.poems() == [("Rain", rain)] and made.has_no_slip()
+  expect made.sets_aside("Tin Roof\n\n{whole_rain}")
+}
