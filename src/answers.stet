@@ -4,14 +4,16 @@ import ./words
 pub type Phrase = List<Text>
 
 // An answer about one message.
-pub type Answer = drop
+pub type Answer = drop | keep
+
+pub fn Answer.needs_poem(self) -> Bool { self is not :drop }
 
 pub data Entry { line: Size, answer: Answer }
 
 // A `message` line, with the words that follow its first, and the answers below it.
 pub data Section { line: Size, header: Phrase, entries: List<Entry> = [] }
 
-// A reason never quotes its line or gives a line's number, so that "line N" always names a bad one.
+// A reason never quotes its line, so that "line N" in a report always names a bad one.
 pub data Fault { line: Size, reason: Text }
 
 pub data Sheet { sections: List<Section> = [], faults: List<Fault> = [] }
@@ -49,6 +51,7 @@ fn Sheet.add(edit self, line: Size, keyword: Str, rest: [Text]) -> Text? {
 fn parse_answer(keyword: Str, rest: [Text]) -> Answer? {
   match (keyword, rest) {
     ("drop", []) => :drop
+    ("keep", []) => :keep
     else => none
   }
 }
@@ -56,7 +59,7 @@ fn parse_answer(keyword: Str, rest: [Text]) -> Answer? {
 pub fn usage(keyword: Str) -> Text {
   match keyword {
     "message" => "expected `message NUMBER ADDRESS`"
-    "drop" => "expected `{keyword}` alone"
+    "drop" | "keep" => "expected `{keyword}` alone"
     else => "there's no such answer"
   }
 }

@@ -1,7 +1,7 @@
 // Checks the answers against the mail and each other, so that every one of them can be applied.
 import unicode
 import ./anthology { is_from }
-import ./answers { Entry, Fault, Section }
+import ./answers { Answer, Entry, Fault, Section }
 import ./mail { Message }
 import ./rulings { Ruling, Rulings }
 import ./submissions
@@ -23,7 +23,10 @@ pub fn check(text: Str, messages: [Message], teachers: [Text]) -> Rulings {
     entries.get_or_insert(number, []).extend(section.entries)
   }
 
-  for number, given in entries { decided.by_number[number] = rule(given) }
+  for number, given in entries {
+    if given.is_empty() { continue }
+    decided.by_number[number] = rule(number, messages[number - 1], given, edit faults)
+  }
 
   if not faults.is_empty() {
     fail Refusal { faults: faults.sorted_by(fault => fault.line) }
@@ -56,11 +59,41 @@ fn message_number(section: Section, messages: [Message], teachers: [Text]) -> Si
   number
 }
 
-fn rule(entries: [Entry]) -> Ruling {
+fn rule(number: Size, message: Message, entries: [Entry], edit faults: List<Fault>) -> Ruling {
+  poem = submissions.from_message(number, message).lines
+  var applicable = List<Entry>()
+  for entry in entries {
+    if entry.answer.needs_poem() and poem.is_empty() {
+      lack = if message.damage is none { "has no lines to print" } else { "is damaged" }
+      faults.push(Fault { line: entry.line, reason: "message {number} {lack}" })
+    } else {
+      applicable.push(entry)
+    }
+  }
+
+  faults.extend(clashes(applicable))
+  ruling_of(applicable)
+}
+
+// Both answers of a pair are bad, since either may be the mistake.
+fn clashes(entries: [Entry]) -> List<Fault> {
+  entries.filter_map(entry => {
+    other = try entries.first_where(each => {
+      rules_out(entry.answer, each.answer) or rules_out(each.answer, entry.answer)
+    })
+
+    Fault { line: entry.line, reason: "this contradicts line {other.line}" }
+  })
+}
+
+fn rules_out(one: Answer, other: Answer) -> Bool { one is :drop and other.needs_poem() }
+
+fn ruling_of(entries: [Entry]) -> Ruling {
   var ruling = Ruling {}
   for entry in entries {
     match entry.answer {
       :drop => ruling.is_dropped = true
+      :keep => ruling.is_kept = true
     }
   }
 

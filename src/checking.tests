@@ -58,3 +58,15 @@ test "messages.txt is always accepted, and changes nothing" (headers: List<(Text
   decided = check(made.documents[4].text, messages, ["lee@x"])
   expect anthology.compile(messages, ["lee@x"], "Poems", paper, decided) == made
 }
+
+test "keep is refused for a message that's damaged or has no lines" {
+  messages = [Message { ..from("ana@x"), damage: "cut off" }, from("ana@x", "Hi Ms. Lee,")]
+  expect faults("message 1 ana@x\nkeep\nmessage 2 ana@x\nkeep\ndrop", messages)
+    == [(2, "message 1 is damaged"), (4, "message 2 has no lines to print")]
+}
+
+test "answers may be repeated, but not contradicted, even under another message line" {
+  expect faults("message 1 ana@x\nkeep\nkeep\nmessage 3 -\ndrop\nmessage 1 ana@x\nkeep") == []
+  expect faults("message 1 ana@x\nkeep\nmessage 3 -\nkeep\nmessage 1 ana@x\ndrop")
+    == [(2, "this contradicts line 6"), (6, "this contradicts line 2")]
+}

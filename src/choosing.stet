@@ -23,7 +23,7 @@ fn choose(ordered: [Submission]) -> Selection {
 
   claim every later in 0..ordered.size {
     every earlier in 0..later {
-      if is_printed(result, ordered[earlier].number) {
+      if is_printed(result, ordered[earlier].number) and not ordered[earlier].is_kept {
         not is_revision(Draft.of(ordered[later]), Draft.of(ordered[earlier]))
       }
     }
@@ -42,6 +42,7 @@ fn choose(ordered: [Submission]) -> Selection {
   }
 
   claim notes_lost_lines(result)
+  claim every each in ordered { not each.is_kept or is_printed(result, each.number) }
   claim every each in ordered { Draft.of(each) returns _ }
   claim every number in result.remarks {
     any each in ordered { each.number == number }
@@ -51,6 +52,7 @@ fn choose(ordered: [Submission]) -> Selection {
     if result.remarks.has(each.number) {
       each.is_reply
         and each.title is none
+        and not each.is_kept
         and (each.is_short_reply()
           or any earlier in 0..at { has_same_sender(ordered[earlier], each) })
     }
@@ -77,7 +79,7 @@ fn choose(ordered: [Submission]) -> Selection {
 
   prove every later in 0..places.size {
     every earlier in 0..later {
-      if successors[earlier] is none {
+      if successors[earlier] is none and not ordered[places[earlier]].is_kept {
         not is_revision(Draft.of(ordered[places[later]]), Draft.of(ordered[places[earlier]]))
       }
     }
@@ -172,6 +174,7 @@ spec fn is_sifted(sifted: Sifted, ordered: [Submission], done: Int) -> Bool {
       places.has(at)
         or (ordered[at].is_reply
           and ordered[at].title is none
+          and not ordered[at].is_kept
           and (ordered[at].is_short_reply()
             or any before in 0..at { has_same_sender(ordered[before], ordered[at]) }))
     }
@@ -185,6 +188,7 @@ spec fn is_compared_as(draft: Draft, own: Draft) -> Bool {
     and (own.title.size == 0 or (draft.printed_title == own.title and not own.is_untitled_reply))
     and draft.is_untitled_reply == own.is_untitled_reply
     and draft.is_short_reply == own.is_short_reply
+    and draft.is_kept == own.is_kept
     and draft.line_count == own.line_count
     and draft.word_count == own.word_count
     and identical(draft.word_pairs, own.word_pairs)

@@ -14,6 +14,7 @@ type Draft {
   is_reply: Bool,
   is_untitled_reply: Bool,
   is_short_reply: Bool,
+  is_kept: Bool,
   line_count: Size,
   word_count: Size,
   word_pairs: Set<Text>,
@@ -21,6 +22,7 @@ type Draft {
 
 fn Draft.of(poem: Submission) -> Draft {
   claim result.address == poem.address and result.poet == poem.poet
+  claim result.is_kept == poem.is_kept
   claim result.is_untitled_reply == (poem.is_reply and poem.title is none)
   claim result.is_short_reply == poem.is_short_reply() and result.line_count == poem.lines.size
   claim result.title.is_empty() or poem.title is not none
@@ -39,6 +41,7 @@ fn Draft.of(poem: Submission) -> Draft {
     is_reply: poem.is_reply,
     is_untitled_reply: poem.is_reply and poem.title is none,
     is_short_reply: poem.is_short_reply(),
+    is_kept: poem.is_kept,
     line_count: poem.lines.size,
     word_count: keys.size,
     word_pairs,
@@ -73,6 +76,7 @@ fn revises_by_words(later: Draft, earlier: Draft) -> Bool {
 // `earlier` has all the poems that came before, even those that have been replaced since.
 fn is_remark(reply: Draft, earlier: [Draft]) -> Bool {
   reply.is_untitled_reply
+    and not reply.is_kept
     and (reply.is_short_reply or earlier.any(poem => follows(reply, poem)))
     and not earlier.any(poem => revises_by_words(reply, poem))
 }
@@ -87,9 +91,9 @@ fn follows(reply: Draft, poem: Draft) -> Bool {
 fn find_successors(drafts: [Draft]) -> List<Size?> {
   claim result.size == drafts.size
 
-  // A draft is kept only if no later one revises it.
+  // A draft is kept only if an answer says so, or no later one revises it.
   claim every at in 0..drafts.size {
-    if result[at] is none {
+    if result[at] is none and not drafts[at].is_kept {
       every later in at + 1..drafts.size { not revises(drafts[later], drafts[at]) }
     }
   }
@@ -100,6 +104,7 @@ fn find_successors(drafts: [Draft]) -> List<Size?> {
       at < next < drafts.size
         and drafts[next].address == drafts[at].address
         and not drafts[at].address.is_empty()
+        and not drafts[at].is_kept
     }
   }
 
@@ -111,6 +116,7 @@ fn find_successors(drafts: [Draft]) -> List<Size?> {
   }
 
   List.filled_by(drafts.size, at => {
+    if drafts[at].is_kept { return none }
     at + 1 + try drafts[at + 1..].find_where(later => revises(later, drafts[at]))
   })
 }

@@ -21,11 +21,12 @@ pub fn select(sent: [Submission]) -> Selection {
       and any each in sent { is_copy_of(poem, each) }
   }
 
-  // A poem isn't printed if a later message revises it.
+  // A poem isn't printed if a later message revises it, unless an answer keeps it.
   claim every earlier in sent {
     every later in sent {
       if later.lines.size > 0
           and comes_after(later, earlier)
+          and not earlier.is_kept
           and is_printed(result, earlier.number) {
         not is_revision(Draft.of(later), Draft.of(earlier))
       }
@@ -56,6 +57,11 @@ pub fn select(sent: [Submission]) -> Selection {
   }
 
   claim notes_lost_lines(result)
+
+  // A poem that an answer keeps is always printed.
+  claim every each in sent {
+    if each.is_kept and each.lines.size > 0 { is_printed(result, each.number) }
+  }
 
   ordered = in_order_of_time(sent)
   selection = choose(ordered)
@@ -92,6 +98,7 @@ pub spec fn is_copy_of(poem: Submission, sent: Submission) -> Bool {
   poem.number == sent.number
     and poem.poet == sent.poet
     and poem.lines == sent.lines
+    and poem.settled == sent.settled
     and (sent.title is none or poem.title == sent.title)
     and every query in sent.queries { poem.queries.has(query) }
 }
@@ -131,7 +138,7 @@ spec fn is_too_short(later: Draft, earlier: Draft) -> Bool {
 // A reply with no title has to keep half of the wording, and so does another poet's poem. A poem
 // with no title may have inherited one.
 spec fn may_replace(later: Draft, earlier: Draft) -> Bool {
-  if is_too_short(later, earlier) { return false }
+  if earlier.is_kept or is_too_short(later, earlier) { return false }
   (keeps_half(later, earlier) and pairs_kept(later.word_pairs, earlier.word_pairs) > 0)
     or (not later.is_untitled_reply
       and phrases.names_agree(later.poet, earlier.poet)

@@ -1,7 +1,15 @@
 // What the answers to the slips decide, once they've been checked against the mail.
+import ./doubts { Query }
 
 // What's decided about one message.
-pub data Ruling { is_dropped: Bool = false }
+pub data Ruling { is_dropped: Bool = false, is_kept: Bool = false }
+
+pub fn Ruling.settles(self, query: Query) -> Bool {
+  match query {
+    :may_be_note | :both_kept => @is_kept
+    else => false
+  }
+}
 
 pub data Rulings { by_number: Map<Size, Ruling> = Map() }
 

@@ -7,6 +7,7 @@ import ./words
 
 const rain = "the rain comes knocking\nlike it lives here\n    and i let it"
 const whole_rain = "{rain}\n\nall night it counts\nthe nails in the roof"
+const snow = "snow on the bus stop\nnobody speaks at all\none dog barks at it"
 
 const chat =
   "Thanks for the comments on it.\nI think I want to keep it the way it is.\nSee you on Monday."
@@ -62,4 +63,18 @@ test "a dropped draft isn't compared with its revision" {
   made = answered(messages, "message 1 ana@x\ndrop")
   expect made.poems() == [("Rain", rain)] and made.has_no_slip()
   expect made.sets_aside("Tin Roof\n\n{whole_rain}")
+}
+
+test "a kept poem replaces its draft, and is printed beside its revision, which gets a slip" {
+  messages = [ana(3, "Rain", rain), ana(4, "Rain", "{rain} in"), ana(5, "Re: Rain", "{rain} go")]
+  made = answered(messages, "message 2 ana@x\nkeep")
+  expect made.poems() == [("Rain", "{rain} in"), ("Rain", "{rain} go")] and made.sets_aside(rain)
+  expect made.summary.ends_with("1 proof slip.")
+  expect made.slips().contains("from message 3 The poet sent another poem")
+}
+
+test "a kept reply isn't a remark, and doesn't displace a poem that it wouldn't have" {
+  reply = each(snow, "the rain comes knocking like it lives here")
+  made = answered([ana(4, "Rain", rain), ana(5, "Re: Rain", reply)], "message 2 ana@x\nkeep")
+  expect made.poems() == [("Rain", rain), ("Untitled", reply)] and made.has_no_slip()
 }

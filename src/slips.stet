@@ -38,7 +38,7 @@ spec fn has_doubtful_spacing(poem: [Line]) -> Bool {
 }
 
 pub spec fn needed_a_guess(poem: Submission, width: Width) -> Bool {
-  poem.queries.size > 0
+  (any query in poem.queries { not poem.settled.has(query) })
     or poem.remarks.size > 0
     or poem.longer_draft is not none
     or has_doubtful_spacing(poem.lines)
@@ -52,7 +52,7 @@ pub spec fn keeps_indent(line: Line, width: Width) -> Bool {
 }
 
 pub fn is_needed(poem: Submission, width: Width) -> Bool {
-  not poem.queries.is_empty()
+  not poem.open_queries().is_empty()
     or not poem.remarks.is_empty()
     or poem.longer_draft is not none
     or not spots(poem).is_empty()
@@ -110,7 +110,7 @@ fn questions(poem: Submission, width: Width) -> List<Text> {
   claim all_fit(result, width)
 
   var rows = List<Text>()
-  for query in poem.queries { rows += paragraph_after_gap(query.question, width) }
+  for query in poem.open_queries() { rows += paragraph_after_gap(query.question, width) }
   if poem.longer_draft is some(number) { rows += paragraph_after_gap(draft_notice(number), width) }
   for number in poem.remarks { rows += paragraph_after_gap(remark_notice(number), width) }
   for spot in spots(poem) {

@@ -34,12 +34,19 @@ pub data Submission {
   remarks: Set<Size> = Set(),  // The numbers of the messages that were remarks on this poem.
   longer_draft: Size? = none,  // The number of the latest draft behind it that had more lines.
   asides: List<Aside>,
+  is_kept: Bool = false,      // An answer says that it's printed, whatever else was sent.
+  settled: List<Query> = [],  // The queries that its answers decide, whether or not they arise.
 }
 
 pub fn Submission.shown_title(self) -> Str { @title else "Untitled" }
 
 pub fn Submission.is_short_reply(self) -> Bool {
   @is_reply and @title is none and @queries.has(:may_be_note)
+}
+
+// A settled query stays in `queries`, since it may still count when drafts are compared.
+pub fn Submission.open_queries(self) -> List<Query> {
+  @queries.filter(query => not @settled.has(query))
 }
 
 const damage_label = "Damaged"
@@ -167,6 +174,8 @@ pub fn from_message(number: Size, message: Message, decided: Rulings = Rulings {
     lines: found.poem,
     queries,
     asides,
+    is_kept: ruling.is_kept,
+    settled: Query.all.filter(query => ruling.settles(query)),
   }
 
   // A message that was cut off mustn't be printed, or replace a whole poem.
