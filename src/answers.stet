@@ -4,9 +4,9 @@ import ./words
 pub type Phrase = List<Text>
 
 // An answer about one message.
-pub type Answer = drop | keep
+pub type Answer = drop | keep | ok
 
-pub fn Answer.needs_poem(self) -> Bool { self is not :drop }
+pub fn Answer.needs_poem(self) -> Bool { self is not :drop | :ok }
 
 pub data Entry { line: Size, answer: Answer }
 
@@ -52,6 +52,7 @@ fn parse_answer(keyword: Str, rest: [Text]) -> Answer? {
   match (keyword, rest) {
     ("drop", []) => :drop
     ("keep", []) => :keep
+    ("ok", []) => :ok
     else => none
   }
 }
@@ -59,7 +60,7 @@ fn parse_answer(keyword: Str, rest: [Text]) -> Answer? {
 pub fn usage(keyword: Str) -> Text {
   match keyword {
     "message" => "expected `message NUMBER ADDRESS`"
-    "drop" | "keep" => "expected `{keyword}` alone"
+    "drop" | "keep" | "ok" => "expected `{keyword}` alone"
     else => "there's no such answer"
   }
 }

@@ -67,9 +67,9 @@ pub fn compile(
     }
   }
 
-  // A poem with fewer lines than a draft that it replaced has a slip.
+  // A poem with fewer lines than a draft that it replaced has a slip, unless it's answered `ok`.
   claim every poem in chosen {
-    if revisions.has_lost_lines(revisions.select(all), poem) {
+    if revisions.has_lost_lines(revisions.select(all), poem) and not poem.is_ok {
       any page: Size {
         slips_file.contains(written(slips.heading(poem, page, paper.width)))
       }

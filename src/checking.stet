@@ -94,6 +94,7 @@ fn ruling_of(entries: [Entry]) -> Ruling {
     match entry.answer {
       :drop => ruling.is_dropped = true
       :keep => ruling.is_kept = true
+      :ok => ruling.is_ok = true
     }
   }
 

@@ -99,6 +99,7 @@ pub spec fn is_copy_of(poem: Submission, sent: Submission) -> Bool {
     and poem.poet == sent.poet
     and poem.lines == sent.lines
     and poem.settled == sent.settled
+    and poem.is_ok == sent.is_ok
     and (sent.title is none or poem.title == sent.title)
     and every query in sent.queries { poem.queries.has(query) }
 }

@@ -2,10 +2,10 @@
 import ./doubts { Query }
 
 // What's decided about one message.
-pub data Ruling { is_dropped: Bool = false, is_kept: Bool = false }
+pub data Ruling { is_dropped: Bool = false, is_kept: Bool = false, is_ok: Bool = false }
 
 pub fn Ruling.settles(self, query: Query) -> Bool {
-  match query {
+  @is_ok or match query {
     :may_be_note | :both_kept => @is_kept
     else => false
   }

@@ -78,3 +78,52 @@ test "a kept reply isn't a remark, and doesn't displace a poem that it wouldn't 
   made = answered([ana(4, "Rain", rain), ana(5, "Re: Rain", reply)], "message 2 ana@x\nkeep")
   expect made.poems() == [("Rain", rain), ("Untitled", reply)] and made.has_no_slip()
 }
+
+const full_row = "the rain comes knocking at the kitchen window like it has always lived"
+const below_wrap = "here with us\nand i let it in\nand it stays\nuntil morning"
+const wrapped = "{full_row}\n{below_wrap}"
+
+test "a kept draft, an accepted slip and a dropped revision leave nothing in doubt" {
+  messages = [
+    ana(4, "Room 12 book", snow),
+    ana(5, "Room 12 book", rain),
+    sent("Ben Okafor", 4, "Rain", whole_rain),
+    sent("Ben Okafor", 5, "Re: Rain", "{rain} in"),
+  ]
+  text = "message 1 ana@x\nkeep\nmessage 2 ana@x\nok\nmessage 4 ben@x\ndrop"
+  expect answered(messages, text, height: 10).summary
+    == "Printed 3 poems on 5 pages, with 0 proof slips. No poem was taken from 1 message: see set-aside.txt."
+}
+
+test "ok settles a slip, but not its revision's, and not a remark" {
+  messages = [
+    ana(4, "Rain", wrapped),
+    ana(5, "Rain", wrapped.replace("stays", "sleeps")),
+    sent("Ben Okafor", 4, "Snow", snow),
+    sent("Ben Okafor", 5, "Re: Snow", chat),
+    sent("Zoe Park", 4, "Window", wrapped),
+  ]
+  made = answered(messages, "message 1 ana@x\nok\nmessage 3 ben@x\nok\nmessage 5 zoe@x\nok", 10)
+  expect made.summary
+    == "Printed 3 poems on 4 pages, with 2 proof slips. No poem was taken from 1 message: see set-aside.txt."
+  expect made.slips().contains("from message 2 Line 1:")
+  expect made.slips().contains("from message 3 Message 4 was taken as a remark")
+}
+
+test "ok settles fewer lines and a guessed replacement, but not an indent that was made smaller" {
+  stairs = "{wrapped}\n{" ".repeat(80)}to the cellar door"
+  messages = [ana(4, "Rain", "{snow}\n{snow}"), ana(5, "Rain", wrapped)]
+  expect answered(messages, "").slips().contains("fewer lines")
+  expect answered(messages, "message 2 ana@x\nok").has_no_slip()
+
+  made = answered([ana(4, "Rain", snow), ana(4, "Rain", stairs)], "message 2 ana@x\nok")
+  expect made.slips().contains("from message 2 Line 6: This doesn't fit the page")
+}
+
+test "ok doesn't make a poem of a very short reply" {
+  messages = [
+    ana(4, "Rain", rain),
+    ana(5, "Re: Rain", "the rain comes knocking like it lives here"),
+  ]
+  expect answered(messages, "message 2 ana@x\nok") == answered(messages, "")
+}

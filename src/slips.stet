@@ -13,8 +13,9 @@ import ./words { Word }
 data Spot { line: Size, word: Size, doubt: Doubt }
 
 fn spots(poem: Submission) -> List<Spot> {
-  claim if has_doubtful_spacing(poem.lines) { result.size > 0 }
+  claim if has_doubtful_spacing(poem.lines) and not poem.is_ok { result.size > 0 }
 
+  if poem.is_ok { return [] }
   var found = List<Spot>()
   for line, each in poem.lines {
     for word, content in each.words {
@@ -40,8 +41,7 @@ spec fn has_doubtful_spacing(poem: [Line]) -> Bool {
 pub spec fn needed_a_guess(poem: Submission, width: Width) -> Bool {
   (any query in poem.queries { not poem.settled.has(query) })
     or poem.remarks.size > 0
-    or poem.longer_draft is not none
-    or has_doubtful_spacing(poem.lines)
+    or (not poem.is_ok and (poem.longer_draft is not none or has_doubtful_spacing(poem.lines)))
     or any line in poem.lines { not keeps_indent(line, width) }
 }
 
@@ -54,7 +54,7 @@ pub spec fn keeps_indent(line: Line, width: Width) -> Bool {
 pub fn is_needed(poem: Submission, width: Width) -> Bool {
   not poem.open_queries().is_empty()
     or not poem.remarks.is_empty()
-    or poem.longer_draft is not none
+    or (not poem.is_ok and poem.longer_draft is not none)
     or not spots(poem).is_empty()
     or poem.lines.any(line => is_moved_left(line, width))
 }
@@ -111,7 +111,10 @@ fn questions(poem: Submission, width: Width) -> List<Text> {
 
   var rows = List<Text>()
   for query in poem.open_queries() { rows += paragraph_after_gap(query.question, width) }
-  if poem.longer_draft is some(number) { rows += paragraph_after_gap(draft_notice(number), width) }
+  if not poem.is_ok and poem.longer_draft is some(number) {
+    rows += paragraph_after_gap(draft_notice(number), width)
+  }
+
   for number in poem.remarks { rows += paragraph_after_gap(remark_notice(number), width) }
   for spot in spots(poem) {
     rows += paragraph_after_gap("Line {spot.line + 1}: {spot.doubt.question}", width)

@@ -35,6 +35,7 @@ pub data Submission {
   longer_draft: Size? = none,  // The number of the latest draft behind it that had more lines.
   asides: List<Aside>,
   is_kept: Bool = false,      // An answer says that it's printed, whatever else was sent.
+  is_ok: Bool = false,        // An answer accepts its spacing and its length.
   settled: List<Query> = [],  // The queries that its answers decide, whether or not they arise.
 }
 
@@ -175,6 +176,7 @@ pub fn from_message(number: Size, message: Message, decided: Rulings = Rulings {
     queries,
     asides,
     is_kept: ruling.is_kept,
+    is_ok: ruling.is_ok,
     settled: Query.all.filter(query => ruling.settles(query)),
   }
 
