@@ -4,7 +4,7 @@ import ./words
 pub type Phrase = List<Text>
 
 // An answer about one message.
-pub type Answer = drop | keep | ok
+pub type Answer = title(Text) | poet(Text) | drop | keep | ok
 
 pub fn Answer.needs_poem(self) -> Bool { self is not :drop | :ok }
 
@@ -50,6 +50,8 @@ fn Sheet.add(edit self, line: Size, keyword: Str, rest: [Text]) -> Text? {
 
 fn parse_answer(keyword: Str, rest: [Text]) -> Answer? {
   match (keyword, rest) {
+    ("title", [_, ..]) => :title(rest.join(" "))
+    ("poet", [_, ..]) => :poet(rest.join(" "))
     ("drop", []) => :drop
     ("keep", []) => :keep
     ("ok", []) => :ok
@@ -60,6 +62,7 @@ fn parse_answer(keyword: Str, rest: [Text]) -> Answer? {
 pub fn usage(keyword: Str) -> Text {
   match keyword {
     "message" => "expected `message NUMBER ADDRESS`"
+    "title" | "poet" => "expected `{keyword} TEXT`"
     "drop" | "keep" | "ok" => "expected `{keyword}` alone"
     else => "there's no such answer"
   }

@@ -86,12 +86,20 @@ fn clashes(entries: [Entry]) -> List<Fault> {
   })
 }
 
-fn rules_out(one: Answer, other: Answer) -> Bool { one is :drop and other.needs_poem() }
+fn rules_out(one: Answer, other: Answer) -> Bool {
+  match (one, other) {
+    (:drop, _) => other.needs_poem()
+    (:title(_), :title(_)) | (:poet(_), :poet(_)) => one != other
+    else => false
+  }
+}
 
 fn ruling_of(entries: [Entry]) -> Ruling {
   var ruling = Ruling {}
   for entry in entries {
     match entry.answer {
+      :title(title) => ruling.title = title
+      :poet(poet) => ruling.poet = poet
       :drop => ruling.is_dropped = true
       :keep => ruling.is_kept = true
       :ok => ruling.is_ok = true

@@ -70,3 +70,10 @@ test "answers may be repeated, but not contradicted, even under another message 
   expect faults("message 1 ana@x\nkeep\nmessage 3 -\nkeep\nmessage 1 ana@x\ndrop")
     == [(2, "this contradicts line 6"), (6, "this contradicts line 2")]
 }
+
+test "a poem has one title and one poet, and a dropped message has neither" {
+  keyword = each("title", "poet")
+  expect bad_lines("message 1 ana@x\n{keyword} A  B\nok\n{keyword} A B\n{keyword}") == [5]
+  expect bad_lines("message 1 ana@x\n{keyword} A\nok\n{keyword} a") == [2, 4]
+  expect bad_lines("message 1 ana@x\n{keyword} A\nok\ndrop") == [2, 4]
+}

@@ -127,3 +127,52 @@ test "ok doesn't make a poem of a very short reply" {
   ]
   expect answered(messages, "message 2 ana@x\nok") == answered(messages, "")
 }
+
+test "a title and a poet are printed and indexed, and what they displace is set aside" {
+  message = ana(4, "for grandpa", "Tin Roof\nby Lake Erie\n\n{rain}")
+  made = answered([message], "message 1 ana@x\ntitle Storm | #2\npoet A. M. Ruiz")
+  expect made.poems() == [("Storm | #2", rain)] and made.has_no_slip()
+  expect made.documents[0].text.contains("by A. M. Ruiz\n")
+  expect made.documents[1].text.contains("Storm | #2 (A. M. Ruiz)")
+  expect made.documents[3].text.lines() == [
+    "Message 1, from A. M. Ruiz <ana@x>: for grandpa",
+    "  Byline:",
+    "    | Lake Erie",
+    "  Title:",
+    "    | Tin Roof",
+  ]
+  expect answered([ana(4, "Rain", rain)], "message 1 ana@x\npoet Annie").sets_aside("Ana Ruiz")
+}
+
+test "an answered title makes a rewrite of a remark, and answered names tell siblings apart" {
+  messages = [
+    sent("Pat Cole", 4, "Winter", snow),
+    sent("Pat Cole", 5, "Winter", rain),
+    sent("Ben Okafor", 4, "Snow", snow),
+    sent("Ben Okafor", 5, "Re: Snow", whole_rain),
+  ]
+  text =
+    "message 1 pat@x\npoet Mia Cole\nmessage 2 pat@x\npoet Leo Cole\nmessage 4 ben@x\ntitle Snow"
+  made = answered(messages, text)
+  expect made.poems() == [("Snow", whole_rain), ("Winter", rain), ("Winter", snow)]
+  expect made.summary.ends_with("2 proof slips.")
+  expect made.slips().contains("mostly different words") and made.slips().contains("both were")
+}
+
+test "a title is handed down to a revision, and a name isn't" {
+  messages = [ana(4, "Rain", rain), ana(5, "Re: Rain", whole_rain)]
+  text = "message 1 ana@x\ntitle Storm\npoet Mia Cole"
+  made = answered(messages, text)
+  expect made.poems() == [("Storm", whole_rain)] and made.documents[0].text.contains("by Ana Ruiz")
+  expect made.slips().contains("Check the poet's name.")
+  expect answered(messages, "{text}\nmessage 2 ana@x\npoet Ana Ruiz").has_no_slip()
+}
+
+test "a title settles only the questions about the title" {
+  guessed = answered([ana(4, "Rain", "Tin Roof\n\n{wrapped}")], "message 1 ana@x\ntitle Tin Roof")
+  expect guessed.slips().contains("from message 1 Line 1:")
+
+  repeated = [ana(4, "Rain", "rain\n{rain}")]
+  expect answered(repeated, "message 1 ana@x\ntitle RAIN").slips().contains("same as the title")
+  expect answered(repeated, "message 1 ana@x\ntitle Storm").has_no_slip()
+}

@@ -10,7 +10,7 @@ import ./phrases
 import ./plain
 import ./quotes { Parts }
 import ./recovery { Recovery }
-import ./rulings { Rulings }
+import ./rulings { Ruling, Rulings }
 import ./subjects
 import ./text_facts { ink }
 import ./words { Word, one_line, same_wording, wording }
@@ -88,8 +88,11 @@ spec fn Submission.has_poem(self, poem: [Word]) -> Bool {
   }
 }
 
-spec fn Submission.has_heading(self, heading: Heading) -> Bool {
-  (heading.title is none or @title == heading.title)
+// Only an answer displaces the heading's title, and then that's listed.
+spec fn Submission.has_heading(self, heading: Heading, ruling: Ruling) -> Bool {
+  (heading.title is none
+      or @title == heading.title
+      or (ruling.title is not none and any each in @asides { heading.title == each.text }))
     and keeps_byline(@asides, @poet, heading.byline else "")
 }
 
@@ -123,12 +126,16 @@ pub fn from_message(number: Size, message: Message, decided: Rulings = Rulings {
   claim lists_the_rest(result.asides, rich_parts, bare_parts)
 
   claim result.lines.size == 0 or any heading: Heading {
-    heading.is_all_of(result.heading_words) and result.has_heading(heading)
+    heading.is_all_of(result.heading_words) and result.has_heading(heading, decided.about(number))
   }
 
   // A message that was cut off or dropped is never printed.
   claim if message.damage is not none { result.lines.size == 0 }
   claim if decided.about(number).is_dropped { result.lines.size == 0 }
+
+  // A title or a name that an answer gives is the poem's own.
+  claim decided.about(number).title is none or result.title == decided.about(number).title
+  claim if decided.about(number).poet is some(poet) { result.poet == poet }
 
   ruling = decided.about(number)
   name = poet_name(message)
@@ -149,12 +156,22 @@ pub fn from_message(number: Size, message: Message, decided: Rulings = Rulings {
   found = recovery.recover(rich.own, bare.own, envelope)
   spec opening = found.opening
   spec closing = found.closing
-  poet = fuller_name(name, found.heading.byline)
-  asides = asides_of(message, found, poet, rich, bare)
+  own_name = fuller_name(name, found.heading.byline)
+  poet = ruling.poet else own_name
+  var asides = asides_of(message, found, poet, rich, bare)
+  if found.heading.title is some(own_title) {
+    list_if_displaced(edit asides, "Title", own_title, ruling.title)
+  }
 
-  var queries = found.queries
+  list_if_displaced(edit asides, "Name", own_name, ruling.poet)
+
+  var queries = copy found.queries
+  if ruling.title is some(title) and phrases.key(title) != phrases.key(subject.title) {
+    queries.retain(query => query is not :title_repeated)
+  }
+
   if is_short_note(found) { queries.push(:may_be_note) }
-  if not phrases.names_agree(poet, name) { queries.push(:byline_guessed) }
+  if not phrases.names_agree(own_name, name) { queries.push(:byline_guessed) }
   if message.is_charset_guessed { queries.push(:charset_guessed) }
   if not message.attachments.is_empty() { queries.push(:has_attachment) }
 
@@ -170,7 +187,7 @@ pub fn from_message(number: Size, message: Message, decided: Rulings = Rulings {
     thread: if is_reply and not subject.is_reply { none } else { subject.thread },
     time: time_sent(message),
     received: message.received,
-    title: found.heading.title else fallback_title,
+    title: ruling.title else found.heading.title else fallback_title,
     heading_words: found.heading_words,
     lines: found.poem,
     queries,
@@ -236,6 +253,12 @@ fn asides_of(
   prove lists(asides, found.opening) and lists(asides, found.closing)
   prove lists_the_rest(asides, rich, bare)
   asides.filter(each => not each.text.is_empty())
+}
+
+fn list_if_displaced(edit asides: List<Aside>, label: Str, own: Str, answer: Text?) {
+  if answer is some(given) and given != own and not asides.any(each => each.text == own) {
+    asides.push(Aside { label, text: own })
+  }
 }
 
 // What the poem wasn't recovered from. The second version of a part is only left out if the first
