@@ -10,13 +10,16 @@ pub fn Answer.needs_poem(self) -> Bool { self is not :drop | :ok }
 
 pub data Entry { line: Size, answer: Answer }
 
+// Two addresses that count as one.
+pub data Pair { line: Size, first: Text, second: Text }
+
 // A `message` line, with the words that follow its first, and the answers below it.
 pub data Section { line: Size, header: Phrase, entries: List<Entry> = [] }
 
 // A reason never quotes its line, so that "line N" in a report always names a bad one.
 pub data Fault { line: Size, reason: Text }
 
-pub data Sheet { sections: List<Section> = [], faults: List<Fault> = [] }
+pub data Sheet { pairs: List<Pair> = [], sections: List<Section> = [], faults: List<Fault> = [] }
 
 pub fn parse(text: Str) -> Sheet {
   var sheet = Sheet {}
@@ -37,6 +40,7 @@ pub fn parse(text: Str) -> Sheet {
 // Returns the reason if the line is bad.
 fn Sheet.add(edit self, line: Size, keyword: Str, rest: [Text]) -> Text? {
   match (keyword, rest) {
+    ("same", [first, second]) => @pairs.push(Pair { line, first, second })
     ("message", _) => @sections.push(Section { line, header: copy rest })
     else => {
       answer = parse_answer(keyword, rest) else return usage(keyword)
@@ -61,6 +65,7 @@ fn parse_answer(keyword: Str, rest: [Text]) -> Answer? {
 
 pub fn usage(keyword: Str) -> Text {
   match keyword {
+    "same" => "expected `same ADDRESS ADDRESS`"
     "message" => "expected `message NUMBER ADDRESS`"
     "title" | "poet" => "expected `{keyword} TEXT`"
     "drop" | "keep" | "ok" => "expected `{keyword}` alone"

@@ -13,9 +13,26 @@ pub fn check(text: Str, messages: [Message], teachers: [Text]) -> Rulings {
   sheet = answers.parse(text)
   var faults = copy sheet.faults, decided = Rulings {}
 
+  senders = Set.of(messages.filter_map(message => {
+    if is_from(teachers, message) { none } else { unicode.lower(submissions.address_of(message)) }
+  }))
+
+  for pair in sheet.pairs {
+    if [pair.first, pair.second].find_where(each => not senders.has(unicode.lower(each)))
+        is some(at) {
+      which = if at == 0 { "first" } else { "second" }
+      faults.push(Fault {
+        line: pair.line,
+        reason: "no student's message is from the {which} address",
+      })
+    } else {
+      decided.unite(pair.first, pair.second)
+    }
+  }
+
   var entries = Map<Size, List<Entry>>()
   for section in sheet.sections {
-    number = message_number(section, messages, teachers) catch Fault(fault) {
+    number = message_number(section, messages, teachers, decided) catch Fault(fault) {
       faults.push(fault)
       continue
     }
@@ -35,7 +52,12 @@ pub fn check(text: Str, messages: [Message], teachers: [Text]) -> Rulings {
   decided
 }
 
-fn message_number(section: Section, messages: [Message], teachers: [Text]) -> Size {
+fn message_number(
+  section: Section,
+  messages: [Message],
+  teachers: [Text],
+  decided: Rulings,
+) -> Size {
   claim if succeeds {
     1 <= result <= messages.size and not is_from(teachers, messages[result - 1])
   }
@@ -52,7 +74,8 @@ fn message_number(section: Section, messages: [Message], teachers: [Text]) -> Si
   // A quoted address may have spaces in it.
   given = section.header[1..].join(" ")
   sender = submissions.shown_address(submissions.address_of(message))
-  if unicode.lower(given) != unicode.lower(sender) {
+  if decided.counted_address(unicode.lower(given))
+      != decided.counted_address(unicode.lower(sender)) {
     fail Fault { line, reason: "message {number} has the address {sender}" }
   }
 

@@ -77,3 +77,13 @@ test "a poem has one title and one poet, and a dropped message has neither" {
   expect bad_lines("message 1 ana@x\n{keyword} A\nok\n{keyword} a") == [2, 4]
   expect bad_lines("message 1 ana@x\n{keyword} A\nok\ndrop") == [2, 4]
 }
+
+test "same needs two students' addresses, and then either will do for their messages" {
+  expect faults("message 1 zoë@x\nsame ANA@x Zoë@x\nmessage 4 ana@x") == []
+  expect faults("same ana@x\nsame anna@x ana@x\nsame ana@x lee@x\nsame ana@x -") == [
+    (1, "expected `same ADDRESS ADDRESS`"),
+    (2, "no student's message is from the first address"),
+    (3, "no student's message is from the second address"),
+    (4, "no student's message is from the second address"),
+  ]
+}

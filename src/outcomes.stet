@@ -22,5 +22,5 @@ pub fn text(
 
 fn entry(sent: Submission, outcome: Str) -> Text {
   subject = if sent.subject.is_empty() { "No subject" } else { "“{sent.subject}”" }
-  "message {sent.number} {submissions.shown_address(sent.address)}\n# {subject}: {outcome}\n"
+  "message {sent.number} {submissions.shown_address(sent.sender)}\n# {subject}: {outcome}\n"
 }

@@ -1,4 +1,5 @@
 // What the answers to the slips decide, once they've been checked against the mail.
+import unicode
 import ./doubts { Query }
 
 // What's decided about one message.
@@ -19,6 +20,25 @@ pub fn Ruling.settles(self, query: Query) -> Bool {
   }
 }
 
-pub data Rulings { by_number: Map<Size, Ruling> = Map() }
+pub data Rulings {
+  aliases: Map<Text, Text> = Map(),  // The address that each counts as. Both are in lower case.
+  by_number: Map<Size, Ruling> = Map(),
+}
 
 pub fn Rulings.about(self, number: Size) -> Ruling { @by_number.get(number) else Ruling {} }
+
+pub fn Rulings.counted_address(self, address: Str) -> Text {
+  @aliases.get(unicode.lower(address)) else return address
+}
+
+// Makes the two addresses, and all that already count as either, count as one.
+pub fn Rulings.unite(edit self, first: Str, second: Str) {
+  kept = @counted_address(unicode.lower(first))
+  merged = @counted_address(unicode.lower(second))
+  for _, edit alias in @aliases {
+    if alias == merged { alias = kept }
+  }
+
+  @aliases[kept] = kept
+  @aliases[merged] = kept
+}

@@ -176,3 +176,32 @@ test "a title settles only the questions about the title" {
   expect answered(repeated, "message 1 ana@x\ntitle RAIN").slips().contains("same as the title")
   expect answered(repeated, "message 1 ana@x\ntitle Storm").has_no_slip()
 }
+
+test "a poem sent again from another address is a revision, and each keeps its own address" {
+  messages = [ana(4, "Rain", rain), Message { ..ana(5, "Rain", whole_rain), address: "ana@home" }]
+  made = answered(messages, "same ana@home ana@x")
+  expect made.poems() == [("Rain", whole_rain)] and made.has_no_slip()
+  expect made.documents[3].text.contains("<ana@x>")
+  expect made.documents[4].text.lines().filter(row => row.starts_with("message"))
+    == ["message 1 ana@x", "message 2 ana@home"]
+}
+
+type Account = Int where 0 <= it <= 5
+type Links = List<(Account, Account)> where it.size <= 6
+
+test "a poem is replaced exactly when a chain of pairs leads to a later sender" (links: Links) {
+  messages = List.filled_by(6, at => Message { ..ana(at, "Rain", rain), address: "é{at}@x" })
+  made = answered(messages, links.map(((one, other)) => "same É{one}@X é{other}@x\n").join(""))
+
+  var latest = List.filled_by(6, at => at)
+  for _ in links {
+    for (one, other) in links {
+      latest[one] = max(latest[one], latest[other])
+      latest[other] = latest[one]
+    }
+  }
+
+  for at in 0..6 {
+    expect made.documents[4].text.contains("é{at}@x\n# “Rain”: on page") == (latest[at] == at)
+  }
+}

@@ -93,7 +93,7 @@ fn entry(sent: Submission, successor: Size?) -> Text? {
   is_body_printed = asides.is_empty() and not sent.lines.is_empty()
   if is_body_printed and (sent.subject.is_empty() or is_titled_by_subject(sent)) { return none }
 
-  var listed = "Message {sent.number}, from {sent.poet} <{sent.address}>:"
+  var listed = "Message {sent.number}, from {sent.poet} <{sent.sender}>:"
   if not sent.subject.is_empty() { listed.add(" " + sent.subject) }
   listed.add("\n")
   if is_body_printed { listed.add("  The subject isn't printed as it was sent.\n") }

@@ -18,8 +18,9 @@ import ./words { Word, one_line, same_wording, wording }
 pub data Aside { label: Text, text: Text }
 
 pub data Submission {
-  number: Size,  // The message's place in the mailbox, from 1.
-  address: Text,
+  number: Size,   // The message's place in the mailbox, from 1.
+  sender: Text,   // The address that it came from.
+  address: Text,  // The address that it counts as coming from, when drafts are compared.
   poet: Text,
   subject: Text,
   subject_title: Text,
@@ -179,7 +180,8 @@ pub fn from_message(number: Size, message: Message, decided: Rulings = Rulings {
   fallback_title: Text? = if is_reply or subject.title.is_empty() { none } else { subject.title }
   var submission = Submission {
     number,
-    address: address_of(message),
+    sender: address_of(message),
+    address: decided.counted_address(address_of(message)),
     poet,
     subject: one_line(message.subject),
     subject_title: subject.title,
