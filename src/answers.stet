@@ -1,12 +1,10 @@
 // Reads the answers to the slips. checking compares them with the mail.
-import ./words
-
-pub type Phrase = List<Text>
+import ./words { Phrase }
 
 // An answer about one message.
-pub type Answer = title(Text) | poet(Text) | drop | keep | ok
+pub type Answer = first(Phrase) | last(Phrase) | title(Text) | poet(Text) | drop | keep | ok
 
-pub fn Answer.needs_poem(self) -> Bool { self is not :drop | :ok }
+pub fn Answer.is_edge(self) -> Bool { self is :first(_) | :last(_) }
 
 pub data Entry { line: Size, answer: Answer }
 
@@ -54,6 +52,8 @@ fn Sheet.add(edit self, line: Size, keyword: Str, rest: [Text]) -> Text? {
 
 fn parse_answer(keyword: Str, rest: [Text]) -> Answer? {
   match (keyword, rest) {
+    ("first", [_, ..]) => :first(copy rest)
+    ("last", [_, ..]) => :last(copy rest)
     ("title", [_, ..]) => :title(rest.join(" "))
     ("poet", [_, ..]) => :poet(rest.join(" "))
     ("drop", []) => :drop
@@ -67,6 +67,7 @@ pub fn usage(keyword: Str) -> Text {
   match keyword {
     "same" => "expected `same ADDRESS ADDRESS`"
     "message" => "expected `message NUMBER ADDRESS`"
+    "first" | "last" => "expected `{keyword} WORDS`"
     "title" | "poet" => "expected `{keyword} TEXT`"
     "drop" | "keep" | "ok" => "expected `{keyword}` alone"
     else => "there's no such answer"

@@ -1,9 +1,10 @@
 // Checks the answers against the mail and each other, so that every one of them can be applied.
 import unicode
 import ./anthology { is_from }
-import ./answers { Answer, Entry, Fault, Section }
+import ./answers { Entry, Fault, Section }
+import ./deciding
 import ./mail { Message }
-import ./rulings { Ruling, Rulings }
+import ./rulings { Rulings }
 import ./submissions
 
 // It has every bad line, in order.
@@ -42,7 +43,7 @@ pub fn check(text: Str, messages: [Message], teachers: [Text]) -> Rulings {
 
   for number, given in entries {
     if given.is_empty() { continue }
-    decided.by_number[number] = rule(number, messages[number - 1], given, edit faults)
+    decided.by_number[number] = deciding.rule(number, messages[number - 1], given, edit faults)
   }
 
   if not faults.is_empty() {
@@ -80,54 +81,4 @@ fn message_number(
   }
 
   number
-}
-
-fn rule(number: Size, message: Message, entries: [Entry], edit faults: List<Fault>) -> Ruling {
-  poem = submissions.from_message(number, message).lines
-  var applicable = List<Entry>()
-  for entry in entries {
-    if entry.answer.needs_poem() and poem.is_empty() {
-      lack = if message.damage is none { "has no lines to print" } else { "is damaged" }
-      faults.push(Fault { line: entry.line, reason: "message {number} {lack}" })
-    } else {
-      applicable.push(entry)
-    }
-  }
-
-  faults.extend(clashes(applicable))
-  ruling_of(applicable)
-}
-
-// Both answers of a pair are bad, since either may be the mistake.
-fn clashes(entries: [Entry]) -> List<Fault> {
-  entries.filter_map(entry => {
-    other = try entries.first_where(each => {
-      rules_out(entry.answer, each.answer) or rules_out(each.answer, entry.answer)
-    })
-
-    Fault { line: entry.line, reason: "this contradicts line {other.line}" }
-  })
-}
-
-fn rules_out(one: Answer, other: Answer) -> Bool {
-  match (one, other) {
-    (:drop, _) => other.needs_poem()
-    (:title(_), :title(_)) | (:poet(_), :poet(_)) => one != other
-    else => false
-  }
-}
-
-fn ruling_of(entries: [Entry]) -> Ruling {
-  var ruling = Ruling {}
-  for entry in entries {
-    match entry.answer {
-      :title(title) => ruling.title = title
-      :poet(poet) => ruling.poet = poet
-      :drop => ruling.is_dropped = true
-      :keep => ruling.is_kept = true
-      :ok => ruling.is_ok = true
-    }
-  }
-
-  ruling
 }

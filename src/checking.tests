@@ -87,3 +87,30 @@ test "same needs two students' addresses, and then either will do for their mess
     (4, "no student's message is from the second address"),
   ]
 }
+
+test "first and last need whole words, as they were sent, in just one place" {
+  expect faults("message 1 ana@x\nfirst stop   nobody\nlast it one dog\nlast dog")
+    == [(4, "these words match 2 places, so give more of them")]
+  phrase = each("", "Snow", "sno", "on bus", "sleeps on")
+  expect bad_lines("message 1 ana@x\n{each("first", "last")} {phrase}") == [2]
+}
+
+test "quoted mail and a marked signature have no place for first or last" {
+  messages = [from("ana@x", "{snow}\n\nMs. Lee wrote:\n> the bus\n-- \nChess club")]
+  expect faults("message 1 ana@x\nfirst the bus\nlast Chess club", messages)
+    == [(3, "these words aren't in what the student wrote")]
+}
+
+test "last may overlap first, but not come before it, and each has one place" {
+  expect faults("message 1 ana@x\nlast on the bus\nfirst on the bus\nfirst on the bus") == []
+  (first, last) = each(("speaks", "nobody"), ("the bus", "on the bus"), ("on the bus", "the"))
+  expect bad_lines("message 1 ana@x\nlast {last}\nok\nfirst {first}") == [2, 4]
+  expect bad_lines("message 1 ana@x\nfirst snow\nfirst nobody\nlast sleeps") == [2, 3]
+}
+
+test "first gives lines to a message that had none, unless it's damaged" {
+  note = from("ana@x", "Here is my poem.")
+  text = "message 1 ana@x\nkeep\nfirst Here"
+  expect faults(text, [note]) == []
+  expect bad_lines(text, [Message { ..note, damage: "cut off" }]) == [2, 3]
+}

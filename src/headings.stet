@@ -27,11 +27,15 @@ spec fn Heading.has_byline(self, line: [Word]) -> Bool {
   line.size > 0 and ink(name) == wording(line[1..])
 }
 
+pub spec fn Heading.is_at_top_of(self, poem: [Line]) -> Bool {
+  @size <= poem.size
+    and @size == Int(@title is not none) + Int(@byline is not none)
+    and (@title is none or @has_title(poem[0].words))
+    and (@byline is none or @has_byline(poem[@size - 1].words))
+}
+
 proof fn lines_make_heading(heading: Heading, poem: [Line]) {
-  require heading.size <= poem.size
-  require heading.size == Int(heading.title is not none) + Int(heading.byline is not none)
-  require heading.title is none or heading.has_title(poem[0].words)
-  require heading.byline is none or heading.has_byline(poem[heading.size - 1].words)
+  require heading.is_at_top_of(poem)
   claim heading.is_all_of(words_of(poem[..heading.size]))
 
   title_size = Int(heading.title is not none)
@@ -43,6 +47,7 @@ proof fn lines_make_heading(heading: Heading, poem: [Line]) {
 pub fn find(poem: [Line], envelope: Envelope) -> Heading {
   // A heading never takes the whole poem.
   claim result.size == 0 or result.size < poem.size
+  claim result.is_at_top_of(poem)
   claim result.is_all_of(words_of(poem[..result.size])) by { lines_make_heading(result, poem) }
 
   if poem.size < 2 { return Heading {} }
@@ -71,6 +76,20 @@ pub fn find(poem: [Line], envelope: Envelope) -> Heading {
     (true, true) => Heading { size: 1, title }
     (false, false) => Heading {}
     else => Heading { size: 1, title, query: :title_guessed }
+  }
+}
+
+// Keeps those of its lines that are within the first `count` words of the poem.
+pub fn Heading.within(self, poem: [Line], count: Int) -> Heading {
+  proved require @is_at_top_of(poem)
+  claim result.size <= @size and (result.size == 0 or words_of(poem[..result.size]).size <= count)
+  claim result.is_all_of(words_of(poem[..result.size])) by { lines_make_heading(result, poem) }
+
+  if @size == 0 or lines.word_count(poem[..@size]) <= count { return self }
+  if @size == 2 and lines.word_count(poem[..1]) <= count {
+    Heading { size: 1, title: @title }
+  } else {
+    Heading {}
   }
 }
 

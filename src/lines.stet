@@ -27,6 +27,12 @@ pub fn join(lines: [Line]) -> List<Word> {
   lines.flat_map(line => line.words)
 }
 
+pub fn word_count(lines: [Line]) -> Size {
+  claim result == words_of(lines).size
+
+  lines.sum(line => line.words.size)
+}
+
 // Divides a poem at each of its gaps, and nowhere else.
 pub fn stanzas(poem: [Line]) -> List<[Line]> {
   claim result.flat_map(stanza => stanza) == poem

@@ -1,9 +1,11 @@
 // Recovers the poem from the two versions of what a student wrote.
 import ./compare { Reading }
 import ./doubts { Query }
+import ./edges { Edges }
 import ./greetings { Envelope }
 import ./headings { Heading }
 import ./lines { Line, words_of }
+import ./rulings { Ruling }
 import ./spacing
 import ./words { Word, same_wording }
 import ./wraps
@@ -11,73 +13,110 @@ import ./wraps
 pub data Recovery {
   opening: List<Word>,
   heading_words: List<Word>,
+  preamble: List<Word>,  // What an answer cuts between the heading and the poem.
   poem: List<Line>,
   closing: List<Word>,
   heading: Heading,
   queries: List<Query>,
 }
 
-pub fn recover(formatted: [Word], plain: [Word], envelope: Envelope) -> Recovery {
-  // Every word of one version is in one of the four parts, unchanged and in its order.
+pub fn recover(formatted: [Word], plain: [Word], envelope: Envelope, ruling: Ruling) -> Recovery {
+  require ruling.is_in_order()
+
+  // Every word of one version is in one of the five parts, unchanged and in its order.
   claim same_wording(result.all_words(), if formatted.is_empty() { plain } else { formatted })
   claim result.heading.is_all_of(result.heading_words)
+  claim result.has_edges(ruling)
 
   // A heading is only printed above a poem, so there's never one alone.
   claim result.poem.size > 0 or result.heading_words.size == 0
 
-  if not reaches_wide_row(plain) { return divide(compare.reconcile(formatted, plain), envelope) }
+  if not reaches_wide_row(plain) {
+    return divide(compare.reconcile(formatted, plain), envelope, ruling)
+  }
 
   // A wide row shows that the mail program doesn't wrap, unless it's in the sign-off, where a
   // server may have added it. Joining rows changes what's taken as the sign-off, so it's sought
   // both ways.
-  as_sent = divide(compare.reconcile(formatted, wraps.rule_out(plain)), envelope)
+  as_sent = divide(compare.reconcile(formatted, wraps.rule_out(plain)), envelope, ruling)
   closing_size = if as_sent.is_only_wide_in_closing() { as_sent.closing.size } else { 0 }
-  joined =
-    divide(compare.reconcile(formatted, plain, was_wide_row_added: true), envelope, closing_size)
+  joined = divide(
+    compare.reconcile(formatted, plain, was_wide_row_added: true),
+    envelope,
+    ruling,
+    closing_size,
+  )
   if joined.is_only_wide_in_closing() { joined } else { as_sent }
 }
 
 pub spec fn Recovery.all_words(self) -> [Word] {
-  @opening + @heading_words + words_of(@poem) + @closing
+  @opening + @heading_words + @preamble + words_of(@poem) + @closing
+}
+
+// The poem begins and ends where the answers say.
+pub spec fn Recovery.has_edges(self, ruling: Ruling) -> Bool {
+  start = @opening.size + @heading_words.size + @preamble.size
+  (if ruling.first is some(first) { start == first.start })
+    and if ruling.last is some(last) { start + words_of(@poem).size == last.end }
 }
 
 fn reaches_wide_row(part: [Word]) -> Bool { part.any(word => word.is_past_wide_row) }
 
 fn Recovery.is_only_wide_in_closing(self) -> Bool {
-  not @closing.is_empty() and not reaches_wide_row(@opening + @heading_words + lines.join(@poem))
+  not @closing.is_empty()
+    and not reaches_wide_row(@opening + @heading_words + @preamble + lines.join(@poem))
 }
 
 // The last `closing_size` words are already known to be in the sign-off.
-fn divide(reading: Reading, envelope: Envelope, closing_size: Size = 0) -> Recovery {
+fn divide(
+  reading: Reading,
+  envelope: Envelope,
+  ruling: Ruling,
+  closing_size: Size = 0,
+) -> Recovery {
+  require ruling.is_in_order()
+  claim result.has_edges(ruling)
   claim same_wording(result.all_words(), reading.words)
   claim result.heading.is_all_of(result.heading_words)
   claim result.poem.size > 0 or result.heading_words.size == 0
 
   all = lines.split(reading.words)
   letter = greetings.split(all, envelope)
-  heading = headings.find(letter.poem, envelope)
-  rest = all[letter.opening.size + heading.size..]
-  recognized_end = letter.poem.size - heading.size
+  found = headings.find(letter.poem, envelope)
+  rest = all[letter.opening.size + found.size..]
+  recognized_end = letter.poem.size - found.size
   signed = greetings.signed_stanza(rest, envelope.poet) else start_of_last_words(rest, closing_size)
-  end = min(signed else rest.size, recognized_end)
-  body = lines.join(rest[..end])
-  prove letter.opening + letter.poem[..heading.size] + rest[..end] + rest[end..] == all
+  line_count = min(signed else rest.size, recognized_end)
 
-  var queries = reading.queries + letter.queries()
-  if end == rest.size and greetings.is_lone_salutation(letter.opening, envelope.recipients) {
-    queries.push_unique(:start_unclear)
+  heading_start = lines.word_count(letter.opening)
+  heading_end = heading_start + lines.word_count(letter.poem[..found.size])
+  guess = Edges {
+    heading_start,
+    start: heading_end,
+    end: heading_end + lines.word_count(rest[..line_count]),
   }
 
-  if end < recognized_end { queries.push_unique(:end_unclear) }
+  (start, end) = edges.answered(guess, reading.words.size, ruling)
+  heading = found.within(letter.poem, start - heading_start)
+  body = edges.cut(reading.words, start, end)
+
+  var queries = reading.queries + letter.queries()
+  is_lone_salutation =
+    line_count == rest.size and greetings.is_lone_salutation(letter.opening, envelope.recipients)
+  if is_lone_salutation or start < guess.start { queries.push_unique(:start_unclear) }
+  if line_count < recognized_end or end > guess.end { queries.push_unique(:end_unclear) }
   if heading.query is some(query) { queries.push(query) }
   if is_wrap_in_doubt(letter.poem, heading.size) { queries.push(:title_wrapped) }
   if spacing.padded_break(body) is not none { queries.push(:double_spaced) }
 
+  heading_words = lines.join(letter.poem[..heading.size])
+  opening_size = if heading.size == 0 { start } else { heading_start }
   Recovery {
-    opening: lines.join(letter.opening),
-    heading_words: lines.join(letter.poem[..heading.size]),
+    opening: copy reading.words[..opening_size],
+    heading_words,
+    preamble: copy reading.words[opening_size + heading_words.size..start],
     poem: lines.split(spacing.tidy(body)),
-    closing: lines.join(rest[end..]),
+    closing: copy reading.words[end..],
     heading,
     queries,
   }

@@ -2,8 +2,13 @@
 import unicode
 import ./doubts { Query }
 
+// The positions of a run of words.
+pub data Span { start: Size, end: Size } where start < end
+
 // What's decided about one message.
 pub data Ruling {
+  first: Span? = none,  // These two are among the words of the student's letter.
+  last: Span? = none,
   title: Text? = none,
   poet: Text? = none,
   is_dropped: Bool = false,
@@ -11,8 +16,15 @@ pub data Ruling {
   is_ok: Bool = false,
 }
 
+pub fn Ruling.is_in_order(self) -> Bool {
+  (some(first), some(last)) = (@first, @last) else return true
+  first.start <= last.start and first.end <= last.end
+}
+
 pub fn Ruling.settles(self, query: Query) -> Bool {
   @is_ok or match query {
+    :start_unclear | :title_wrapped | :title_repeated => @first is not none
+    :end_unclear => @last is not none
     :title_guessed => @title is not none
     :byline_guessed | :renamed => @poet is not none
     :may_be_note | :both_kept => @is_kept

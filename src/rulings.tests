@@ -205,3 +205,78 @@ test "a poem is replaced exactly when a chain of pairs leads to a later sender" 
     expect made.documents[4].text.contains("é{at}@x\n# “Rain”: on page") == (latest[at] == at)
   }
 }
+
+// Ana's only message, with these answers about it.
+fn poem_answered(text: Str, given: Str) -> Anthology {
+  answered([ana(4, "Rain", text)], "message 1 ana@x\n{given}")
+}
+
+test "first and last take in a greeting, and cut chat" {
+  letter = "Dear Mr. President,\n\n{snow}"
+  chatty = "Hi Ms. Lee,\n\nI was sick on Tuesday so I did this at home."
+  messages = [
+    ana(4, "Letter", letter),
+    sent("Ben Okafor", 4, "Rain", "{chatty}\n\n{rain}\n\nThanks for your help!\n\nBen"),
+    sent("Zoe Park", 4, "Snow", "{snow}\n\nI could not think of an ending."),
+  ]
+  made = answered(
+    messages,
+    "message 1 ana@x\nfirst Dear Mr. President,\nmessage 2 ben@x\nlast let it\nfirst the rain\nmessage 3 zoe@x\nlast barks at it",
+  )
+  expect made.poems() == [("Letter", letter), ("Rain", rain), ("Snow", snow)] and made.has_no_slip()
+  expect made.sets_aside(chatty) and made.sets_aside("Thanks for your help!\n\nBen")
+  expect made.sets_aside("I could not think of an ending.")
+}
+
+test "a poem may begin and end mid-line, and the other lines keep their indents" {
+  indent = each("", "   ")
+  text = "Here goes: {rain} The End".lines().map(row => indent + row).join("\n")
+  made = poem_answered(text, "first the rain\nlast let it")
+  expect made.poems() == [("Rain", rain)] and made.has_no_slip()
+  expect made.sets_aside("{indent}Here goes:") and made.sets_aside(" The End")
+}
+
+test "each line of a heading stays if it's above the first words" {
+  text = "Hi Ms. Lee,\n\nTin Roof\nby Ana Ruiz\n\nI was sick.\n\n{rain}"
+  below = "by Ana Ruiz\n\nI was sick.\n\n{rain}"
+  (first, title, poem, cut) = each(
+    ("the rain", "Tin Roof", rain[..], "I was sick."),
+    ("by Ana", "Tin Roof", below[..], "Hi Ms. Lee,"),
+    ("Roof", "Rain", text[text.size - below.size - 5..], "Hi Ms. Lee,\n\nTin"),
+  )
+  made = poem_answered(text, "first {first}")
+  expect made.poems() == [(copy title, copy poem)] and made.sets_aside(cut) and made.has_no_slip()
+}
+
+test "first and last each settle the questions about their own end" {
+  text = "Hello again\nrain\n{rain}\n\nWarmly,\nAna"
+  expect poem_answered(text, "first rain the")
+    .slips()
+    .contains("message 1 It isn't clear where the poem ends")
+  expect poem_answered(text, "last let it").slips().contains("Check the first lines.")
+  expect poem_answered(text, "last let it").slips().contains("same as the title")
+  expect poem_answered(text, "first the rain\nlast let it").has_no_slip()
+
+  guessed = "Tin Roof\n\n{rain}"
+  expect poem_answered(guessed, "first Tin").has_no_slip()
+  expect poem_answered(guessed, "first the rain").slips().contains("taken as the title")
+}
+
+test "words that reach past the other end move it, and the slip asks about that" {
+  text = "Hi Ms. Lee,\n\nRain\n\n{rain}\n\nThanks,\nAna"
+  (given, poem, question) = each(
+    ("first it Thanks,", "it\n\nThanks,\nAna", "Check the last lines."),
+    ("last Rain the rain", "Rain\n\nthe rain", "Check the first lines."),
+    ("last Lee,", "Hi Ms. Lee,", "Check the first lines."),
+  )
+  made = poem_answered(text, given)
+  expect made.poems()[0].1.words().list() == poem.words().list() and made.slips().contains(question)
+}
+
+const disclaimer = "This email is from a Springfield School District student account. If you received it in error, please delete it."
+
+test "a wide row that last cuts doesn't hide a wrap" {
+  made = poem_answered("{wrapped}\n\n{disclaimer}", "last until morning")
+  expect made.poems() == [("Rain", "{full_row} {below_wrap}")] and made.sets_aside(disclaimer)
+  expect made.slips().contains("so it was joined")
+}

@@ -12,13 +12,17 @@ pub fn padded_break(poem: [Word]) -> Size? {
   starts.map(word => word.breaks).min()
 }
 
+pub fn shared_indent(poem: [Word]) -> Size {
+  poem.filter(word => word.breaks > 0).map(word => word.spaces).min() else 0
+}
+
 // Closes up any padding, and moves the whole poem to the left edge.
 pub fn tidy(poem: [Word]) -> List<Word> {
   claim same_wording(result, poem)
   claim every at in 0..poem.size { (result[at].breaks > 0) == (poem[at].breaks > 0) }
 
   padding = padded_break(poem) else 1
-  margin = poem.filter(word => word.breaks > 0).map(word => word.spaces).min() else 0
+  margin = shared_indent(poem)
   poem.map(word => {
     if word.breaks == 0 { return word }
     Word { ..word, breaks: if word.breaks > padding { 2 } else { 1 }, spaces: word.spaces - margin }

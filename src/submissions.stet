@@ -11,7 +11,7 @@ import ./plain
 import ./quotes { Parts }
 import ./recovery { Recovery }
 import ./rulings { Ruling, Rulings }
-import ./subjects
+import ./subjects { Subject }
 import ./text_facts { ink }
 import ./words { Word, one_line, same_wording, wording }
 
@@ -70,22 +70,41 @@ pub spec fn lists(asides: [Aside], part: [Word]) -> Bool {
   wording(part).size == 0 or any each in asides { ink(each.text) == wording(part) }
 }
 
-// The words are a greeting, a heading with a poem, and a sign-off, and none of those is lost.
-spec fn Submission.has_letter(self, letter: [Word]) -> Bool {
-  any end in 0..letter.size + 1 {
-    any start in 0..end + 1 {
-      lists(@asides, letter[..start])
-        and @has_poem(letter[start..end])
-        and lists(@asides, letter[end..])
+// The words are a greeting, a heading, what an answer cuts below that, a poem and a sign-off, and
+// none of those is lost.
+spec fn Submission.has_letter(self, letter: [Word], ruling: Ruling) -> Bool {
+  any top: Size {
+    any below: Size {
+      any start: Size {
+        any end: Size { @is_divided_at(letter, ruling, top, below, start, end) }
+      }
     }
   }
 }
 
-spec fn Submission.has_poem(self, poem: [Word]) -> Bool {
+spec fn Submission.is_divided_at(
+  self,
+  letter: [Word],
+  ruling: Ruling,
+  top: Int,
+  below: Int,
+  start: Int,
+  end: Int,
+) -> Bool {
+  0 <= top <= below <= start <= end <= letter.size
+    and lists(@asides, letter[..top])
+    and lists(@asides, letter[below..start])
+    and @has_poem(letter[top..below], letter[start..end])
+    and lists(@asides, letter[end..])
+    and (if ruling.first is some(first) { start == first.start })
+    and if ruling.last is some(last) { end == last.end }
+}
+
+spec fn Submission.has_poem(self, heading: [Word], poem: [Word]) -> Bool {
   if @lines.size == 0 {
-    lists(@asides, poem)
+    lists(@asides, heading + poem)
   } else {
-    wording(@heading_words + words_of(@lines)) == wording(poem)
+    same_wording(@heading_words, heading) and same_wording(words_of(@lines), poem)
   }
 }
 
@@ -123,7 +142,10 @@ pub fn from_message(number: Size, message: Message, decided: Rulings = Rulings {
     result.is_reply,
     is_forward,
   )
-  claim result.has_letter(if rich_parts.own.size == 0 { bare_parts.own } else { rich_parts.own })
+  claim result.has_letter(
+    if rich_parts.own.size == 0 { bare_parts.own } else { rich_parts.own },
+    decided.about(number),
+  )
   claim lists_the_rest(result.asides, rich_parts, bare_parts)
 
   claim result.lines.size == 0 or any heading: Heading {
@@ -142,21 +164,15 @@ pub fn from_message(number: Size, message: Message, decided: Rulings = Rulings {
   name = poet_name(message)
   subject = subjects.parse(one_line(message.subject), name, message.is_reply)
   is_reply = message.is_reply or subject.is_reply
-  rich = quotes.split(formatted.read(message.formatted), is_reply, subject.is_forward)
-  bare = quotes.split(
-    plain.read(message.plain else mail.Plain { text: "" }),
-    is_reply,
-    subject.is_forward,
-  )
+  (rich, bare) = read_versions(message, subject)
   envelope = Envelope {
     poet: name,
     recipients: message.recipient_names.join(" "),
     title: subject.title,
   }
 
-  found = recovery.recover(rich.own, bare.own, envelope)
-  spec opening = found.opening
-  spec closing = found.closing
+  found = recovery.recover(rich.own, bare.own, envelope, ruling)
+  spec recovered = found
   own_name = fuller_name(name, found.heading.byline)
   poet = ruling.poet else own_name
   var asides = asides_of(message, found, poet, rich, bare)
@@ -200,36 +216,53 @@ pub fn from_message(number: Size, message: Message, decided: Rulings = Rulings {
   }
 
   // A message that was cut off mustn't be printed, or replace a whole poem.
-  spec poem = submission.heading_words + words_of(submission.lines)
   if message.damage is not none or ruling.is_dropped { submission.set_poem_aside() }
 
   proof letter_has_parts(
     submission,
     if rich.own.size == 0 { bare.own } else { rich.own },
-    opening,
-    poem,
-    closing,
+    ruling,
+    recovered,
   )
   prove lists_the_rest(submission.asides, rich, bare)
   submission
 }
 
-proof fn letter_has_parts(
-  sent: Submission,
-  letter: [Word],
-  opening: [Word],
-  poem: [Word],
-  closing: [Word],
-) {
-  require same_wording(opening + poem + closing, letter)
-  require lists(sent.asides, opening), sent.has_poem(poem), lists(sent.asides, closing)
-  claim sent.has_letter(letter)
+proof fn letter_has_parts(sent: Submission, letter: [Word], ruling: Ruling, found: Recovery) {
+  require same_wording(found.all_words(), letter), found.has_edges(ruling)
+  require lists(sent.asides, found.opening), lists(sent.asides, found.preamble)
+  require sent.has_poem(found.heading_words, words_of(found.poem)),
+    lists(sent.asides, found.closing)
+  claim sent.has_letter(letter, ruling)
 
-  start = opening.size
-  end = start + poem.size
-  words.same_words_same_ink(opening, letter[..start])
-  words.same_words_same_ink(poem, letter[start..end])
-  words.same_words_same_ink(closing, letter[end..])
+  top = found.opening.size
+  below = top + found.heading_words.size
+  start = below + found.preamble.size
+  end = start + words_of(found.poem).size
+  words.same_words_same_ink(found.opening, letter[..top])
+  words.same_words_same_ink(found.heading_words, letter[top..below])
+  words.same_words_same_ink(found.preamble, letter[below..start])
+  words.same_words_same_ink(words_of(found.poem), letter[start..end])
+  words.same_words_same_ink(found.closing, letter[end..])
+  prove sent.is_divided_at(letter, ruling, top, below, start, end)
+}
+
+// Returns the formatted version and the plain one.
+fn read_versions(message: Message, subject: Subject) -> (Parts, Parts) {
+  is_reply = message.is_reply or subject.is_reply
+  rich = formatted.read(message.formatted)
+  bare = plain.read(message.plain else mail.Plain { text: "" })
+  (
+    quotes.split(rich, is_reply, subject.is_forward),
+    quotes.split(bare, is_reply, subject.is_forward),
+  )
+}
+
+// What the student wrote, in the version that supplies the words.
+pub fn letter_of(message: Message) -> List<Word> {
+  subject = subjects.parse(one_line(message.subject), poet_name(message), message.is_reply)
+  (rich, bare) = read_versions(message, subject)
+  if rich.own.is_empty() { bare.own } else { rich.own }
 }
 
 fn asides_of(
@@ -239,7 +272,9 @@ fn asides_of(
   rich: Parts,
   bare: Parts,
 ) -> List<Aside> {
-  claim lists(result, found.opening) and lists(result, found.closing)
+  claim lists(result, found.opening)
+    and lists(result, found.preamble)
+    and lists(result, found.closing)
   claim lists_the_rest(result, rich, bare)
   claim keeps_byline(result, poet, found.heading.byline else "")
 
@@ -247,12 +282,15 @@ fn asides_of(
   var asides: List<Aside> = [
     Aside { label: damage_label, text: one_line(message.damage else "") },
     aside(greeting_label, found.opening),
+    aside(greeting_label, found.preamble),
     Aside { label: "Byline", text: if poet.contains(byline) { "" } else { byline } },
     aside("Sign-off", found.closing),
   ]
   asides.extend(left_over(rich, bare, found.queries.has(:versions_differ)))
   asides.push(Aside { label: "Attachments", text: one_line(message.attachments.join(", ")) })
-  prove lists(asides, found.opening) and lists(asides, found.closing)
+  prove lists(asides, found.opening)
+    and lists(asides, found.preamble)
+    and lists(asides, found.closing)
   prove lists_the_rest(asides, rich, bare)
   asides.filter(each => not each.text.is_empty())
 }

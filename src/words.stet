@@ -44,6 +44,25 @@ pub fn as_text(words: [Word]) -> Text {
   text
 }
 
+// Whole words as they were sent, whatever the spacing between them.
+pub type Phrase = List<Text>
+
+pub fn starts_with(all: [Word], phrase: [Text]) -> Bool {
+  phrase.size <= all.size and every at, text in phrase { all[at].text == text }
+}
+
+// Returns every position at which the phrase begins.
+pub fn places(all: [Word], phrase: [Text]) -> List<Size> {
+  claim every at in 0..all.size { result.has(at) == starts_with(all[at..], phrase) }
+
+  var found = List<Size>()
+  for at in 0..all.size {
+    if starts_with(all[at..], phrase) { found.push(at) }
+  }
+
+  found
+}
+
 const tab_columns = 4
 
 // A text's characters, apart from white space, control codes and zero-width spaces.
