@@ -1,8 +1,20 @@
 // Reads the answers to the slips. checking compares them with the mail.
+import ./rulings { Spacing }
 import ./words { Phrase }
 
+// The words on each side of a place.
+pub data Sides { before: Phrase, after: Phrase }
+
 // An answer about one message.
-pub type Answer = first(Phrase) | last(Phrase) | title(Text) | poet(Text) | drop | keep | ok
+pub type Answer =
+  | first(Phrase)
+  | last(Phrase)
+  | spacing(Spacing, List<Sides>)
+  | title(Text)
+  | poet(Text)
+  | drop
+  | keep
+  | ok
 
 pub fn Answer.is_edge(self) -> Bool { self is :first(_) | :last(_) }
 
@@ -54,6 +66,9 @@ fn parse_answer(keyword: Str, rest: [Text]) -> Answer? {
   match (keyword, rest) {
     ("first", [_, ..]) => :first(copy rest)
     ("last", [_, ..]) => :last(copy rest)
+    ("join", _) => :spacing(:space, try divisions(rest))
+    ("break", _) => :spacing(:line_break, try divisions(rest))
+    ("gap", _) => :spacing(:gap, try divisions(rest))
     ("title", [_, ..]) => :title(rest.join(" "))
     ("poet", [_, ..]) => :poet(rest.join(" "))
     ("drop", []) => :drop
@@ -63,11 +78,24 @@ fn parse_answer(keyword: Str, rest: [Text]) -> Answer? {
   }
 }
 
+// A poem may have "|" as a word, so any of them may be the divider.
+fn divisions(all: [Text]) -> List<Sides>? {
+  var found = List<Sides>()
+  for at in 1..all.size - 1 {
+    if all[at] == "|" {
+      found.push(Sides { before: copy all[..at], after: copy all[at + 1..] })
+    }
+  }
+
+  if found.is_empty() { none } else { found }
+}
+
 pub fn usage(keyword: Str) -> Text {
   match keyword {
     "same" => "expected `same ADDRESS ADDRESS`"
     "message" => "expected `message NUMBER ADDRESS`"
     "first" | "last" => "expected `{keyword} WORDS`"
+    "join" | "break" | "gap" => "expected `{keyword} WORDS | WORDS`"
     "title" | "poet" => "expected `{keyword} TEXT`"
     "drop" | "keep" | "ok" => "expected `{keyword}` alone"
     else => "there's no such answer"

@@ -114,3 +114,21 @@ test "first gives lines to a message that had none, unless it's damaged" {
   expect faults(text, [note]) == []
   expect bad_lines(text, [Message { ..note, damage: "cut off" }]) == [2, 3]
 }
+
+test "join, break and gap need words on both sides, in just one place of the poem's lines" {
+  keyword = each("join", "break", "gap")
+  sides =
+    each("", "|", "stop nobody", "stop |", "| nobody", "stop|nobody", "stop | all", "one | dog")
+  expect bad_lines("message 1 ana@x\ntitle Bus Stop\n{keyword} {sides}") == [3]
+
+  messages = [from("ana@x", "Hi Ms. Lee,\n\n{snow}")]
+  text = "message 1 ana@x\n{keyword} one | dog\n{keyword} Lee, | snow\nlast at it"
+  expect faults(text, messages) == [(3, "these words aren't in the poem's lines")]
+  expect faults("{text}\nfirst Hi", messages) == []
+}
+
+test "a place has one spacing, however it's described" {
+  text = "message 1 ana@x\ngap stop | nobody\njoin all | one"
+  expect faults("{text}\ngap bus stop | nobody speaks") == []
+  expect bad_lines("{text}\nbreak bus stop | nobody speaks") == [2, 4]
+}

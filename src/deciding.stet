@@ -1,13 +1,21 @@
 // Turns the answers about one message into a ruling, and finds those that can't be applied.
-import ./answers { Entry, Fault }
+import ./answers { Entry, Fault, Sides }
 import ./lines
 import ./mail { Message }
-import ./rulings { Ruling, Rulings, Span }
+import ./rulings { Ruling, Rulings, Spacing, Span }
 import ./submissions
 import ./words { Word }
 
 // An answer whose words have been found.
-type Decision = first(Span) | last(Span) | title(Text) | poet(Text) | drop | keep | ok
+type Decision =
+  | first(Span)
+  | last(Span)
+  | spacing(Spacing, Size)
+  | title(Text)
+  | poet(Text)
+  | drop
+  | keep
+  | ok
 
 data Decided { line: Size, decision: Decision }
 
@@ -53,6 +61,7 @@ fn decide(entry: Entry, among: [Word]) -> Decision {
   match entry.answer {
     :first(phrase) => :first(find_span(phrase, among, entry.line))
     :last(phrase) => :last(find_span(phrase, among, entry.line))
+    :spacing(spacing, ways) => :spacing(spacing, find_place(ways, among, entry.line))
     :title(title) => :title(title)
     :poet(poet) => :poet(poet)
     :drop => :drop
@@ -75,6 +84,15 @@ fn find_span(phrase: [Text], letter: [Word], line: Size) -> Span {
   Span { start, end: start + phrase.size }
 }
 
+// Returns the position of the word after the place.
+fn find_place(ways: [Sides], poem: [Word], line: Size) -> Size {
+  places: List<Size> = ways.flat_map(sides => {
+    words.places(poem, sides.before + sides.after).map(start => start + sides.before.size)
+  })
+
+  only_place(Set.of(places).keys(), "the poem's lines", line)
+}
+
 fn only_place(places: [Size], description: Str, line: Size) -> Size {
   match places {
     [place] => place
@@ -93,6 +111,7 @@ fn Decision.rules_out(self, other: Decision) -> Bool {
     (:drop, _) => other.needs_poem()
     (:first(first), :last(last)) => not Ruling { first, last }.is_in_order()
     (:first(_), :first(_)) | (:last(_), :last(_)) => self != other
+    (:spacing(one, at), :spacing(another, place)) => at == place and one != another
     (:title(_), :title(_)) | (:poet(_), :poet(_)) => self != other
     else => false
   }
@@ -122,6 +141,7 @@ fn ruling_of(all: [Decided]) -> Ruling {
     match each.decision {
       :first(span) => ruling.first = span
       :last(span) => ruling.last = span
+      :spacing(spacing, at) => ruling.spacings[at] = spacing
       :title(title) => ruling.title = title
       :poet(poet) => ruling.poet = poet
       :drop => ruling.is_dropped = true

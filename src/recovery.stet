@@ -5,7 +5,7 @@ import ./edges { Edges }
 import ./greetings { Envelope }
 import ./headings { Heading }
 import ./lines { Line, words_of }
-import ./rulings { Ruling }
+import ./rulings { Ruling, Spacing }
 import ./spacing
 import ./words { Word, same_wording }
 import ./wraps
@@ -120,6 +120,15 @@ fn divide(
     heading,
     queries,
   }
+}
+
+pub fn Recovery.respace(edit self, spacings: Map<Size, Spacing>) {
+  claim spacing.is_respaced(words_of(@poem), words_of(old @poem), spacings)
+  claim (@poem.size == 0) == ((old @poem).size == 0)
+
+  body = spacing.respace(lines.join(@poem), spacings)
+  @poem = lines.split(body)
+  @queries.retain(query => query is not :double_spaced or spacing.has_closed_gap(body))
 }
 
 // Returns where the lines that have only the last `count` words begin, if any line is above them.

@@ -5,10 +5,18 @@ import ./doubts { Query }
 // The positions of a run of words.
 pub data Span { start: Size, end: Size } where start < end
 
+// What goes between two words of a poem, with its size in `Word.breaks`.
+pub table Spacing | breaks: Size {
+  space           | 0
+  line_break      | 1
+  gap             | 2
+}
+
 // What's decided about one message.
 pub data Ruling {
   first: Span? = none,  // These two are among the words of the student's letter.
   last: Span? = none,
+  spacings: Map<Size, Spacing> = Map(),  // Each is before the poem's word at that position.
   title: Text? = none,
   poet: Text? = none,
   is_dropped: Bool = false,

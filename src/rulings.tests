@@ -280,3 +280,44 @@ test "a wide row that last cuts doesn't hide a wrap" {
   expect made.poems() == [("Rain", "{full_row} {below_wrap}")] and made.sets_aside(disclaimer)
   expect made.slips().contains("so it was joined")
 }
+
+test "a break, a join and a gap are printed, and settle the doubts at their places" {
+  messages = [
+    ana(4, "Rain", wrapped),
+    sent("Ben Okafor", 4, "Snow", "{snow}\nand then the bus\ncomes"),
+    sent("Zoe Park", 4, "Rain", rain),
+  ]
+  made = answered(
+    messages,
+    "message 1 ana@x\nbreak always lived | here\nmessage 2 Ben@X\njoin the bus | comes\nmessage 3 zoe@x\ngap here | and i",
+  )
+  expect made.has_no_slip()
+    and made.poems() == [
+      ("Rain", wrapped),
+      ("Snow", "{snow}\nand then the bus comes"),
+      ("Rain", rain.replace("here\n", "here\n\n")),
+    ]
+}
+
+test "an answer about one place leaves the doubt at another" {
+  made = poem_answered("{wrapped}\n{full_row}\nAnd back", "join lived | here")
+  expect made.slips().contains("message 1 Line 6:") and not made.slips().contains("Line 1:")
+}
+
+test "a gap after every line stays in question until each one that was closed is answered" {
+  text = "snow\n\nfalls\n\nhere\n\n\n\ntoday"
+  made = poem_answered(text, "gap falls | here")
+  expect made.poems()[0].1 == "snow\nfalls\n\nhere\n\ntoday" and not made.has_no_slip()
+  expect poem_answered(text, "gap falls | here\nbreak snow | falls").has_no_slip()
+}
+
+test "a poem may have a bar as a word" {
+  made = poem_answered("rain | snow | hail\nall day", "break | | snow\nbreak snow | |")
+  expect made.poems()[0].1 == "rain |\nsnow\n| hail\nall day"
+}
+
+test "lines are counted as the answers leave them" {
+  messages = [ana(4, "Rain", rain), ana(5, "Rain", rain.replace("here\n   ", "here"))]
+  expect answered(messages, "").slips().contains("fewer lines")
+  expect answered(messages, "message 2 ana@x\nbreak here | and").has_no_slip()
+}

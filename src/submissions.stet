@@ -156,6 +156,13 @@ pub fn from_message(number: Size, message: Message, decided: Rulings = Rulings {
   claim if message.damage is not none { result.lines.size == 0 }
   claim if decided.about(number).is_dropped { result.lines.size == 0 }
 
+  // Each answered place has its spacing, and is no longer in doubt.
+  claim every at, word in words_of(result.lines) {
+    if decided.about(number).spacings.get(at) is some(given) {
+      word.breaks == given.breaks and word.doubts.size == 0
+    }
+  }
+
   // A title or a name that an answer gives is the poem's own.
   claim decided.about(number).title is none or result.title == decided.about(number).title
   claim if decided.about(number).poet is some(poet) { result.poet == poet }
@@ -171,7 +178,8 @@ pub fn from_message(number: Size, message: Message, decided: Rulings = Rulings {
     title: subject.title,
   }
 
-  found = recovery.recover(rich.own, bare.own, envelope, ruling)
+  var found = recovery.recover(rich.own, bare.own, envelope, ruling)
+  if not ruling.spacings.is_empty() { found.respace(ruling.spacings) }
   spec recovered = found
   own_name = fuller_name(name, found.heading.byline)
   poet = ruling.poet else own_name
