@@ -20,6 +20,8 @@ pub fn Answer.is_edge(self) -> Bool { self is :first(_) | :last(_) }
 
 pub data Entry { line: Size, answer: Answer }
 
+pub data Footer { line: Size, phrase: Phrase }
+
 // Two addresses that count as one.
 pub data Pair { line: Size, first: Text, second: Text }
 
@@ -29,7 +31,12 @@ pub data Section { line: Size, header: Phrase, entries: List<Entry> = [] }
 // A reason never quotes its line, so that "line N" in a report always names a bad one.
 pub data Fault { line: Size, reason: Text }
 
-pub data Sheet { pairs: List<Pair> = [], sections: List<Section> = [], faults: List<Fault> = [] }
+pub data Sheet {
+  footers: List<Footer> = [],
+  pairs: List<Pair> = [],
+  sections: List<Section> = [],
+  faults: List<Fault> = [],
+}
 
 pub fn parse(text: Str) -> Sheet {
   var sheet = Sheet {}
@@ -50,6 +57,7 @@ pub fn parse(text: Str) -> Sheet {
 // Returns the reason if the line is bad.
 fn Sheet.add(edit self, line: Size, keyword: Str, rest: [Text]) -> Text? {
   match (keyword, rest) {
+    ("footer", [_, ..]) => @footers.push(Footer { line, phrase: copy rest })
     ("same", [first, second]) => @pairs.push(Pair { line, first, second })
     ("message", _) => @sections.push(Section { line, header: copy rest })
     else => {
@@ -94,7 +102,7 @@ pub fn usage(keyword: Str) -> Text {
   match keyword {
     "same" => "expected `same ADDRESS ADDRESS`"
     "message" => "expected `message NUMBER ADDRESS`"
-    "first" | "last" => "expected `{keyword} WORDS`"
+    "footer" | "first" | "last" => "expected `{keyword} WORDS`"
     "join" | "break" | "gap" => "expected `{keyword} WORDS | WORDS`"
     "title" | "poet" => "expected `{keyword} TEXT`"
     "drop" | "keep" | "ok" => "expected `{keyword}` alone"

@@ -14,6 +14,22 @@ pub fn check(text: Str, messages: [Message], teachers: [Text]) -> Rulings {
   sheet = answers.parse(text)
   var faults = copy sheet.faults, decided = Rulings {}
 
+  for footer in sheet.footers {
+    is_found = messages.any(message => {
+      not is_from(teachers, message)
+        and submissions.versions_of(message, [copy footer.phrase]).has_footer()
+    })
+
+    if is_found {
+      decided.footers.push(footer.phrase)
+    } else {
+      faults.push(Fault {
+        line: footer.line,
+        reason: "no line of a student's mail begins with these words, outside quoted mail",
+      })
+    }
+  }
+
   senders = Set.of(messages.filter_map(message => {
     if is_from(teachers, message) { none } else { unicode.lower(submissions.address_of(message)) }
   }))
@@ -43,7 +59,8 @@ pub fn check(text: Str, messages: [Message], teachers: [Text]) -> Rulings {
 
   for number, given in entries {
     if given.is_empty() { continue }
-    decided.by_number[number] = deciding.rule(number, messages[number - 1], given, edit faults)
+    decided.by_number[number] =
+      deciding.rule(number, messages[number - 1], decided.footers, given, edit faults)
   }
 
   if not faults.is_empty() {

@@ -132,3 +132,18 @@ test "a place has one spacing, however it's described" {
   expect faults("{text}\ngap bus stop | nobody speaks") == []
   expect bad_lines("{text}\nbreak bus stop | nobody speaks") == [2, 4]
 }
+
+test "a footer has to begin a line of a student's mail, outside quoted mail" {
+  messages = [
+    from("ana@x", "{snow}\n-- \nChess club\n\nFrom: lee@x\nSent: Monday\n\nSend a poem"),
+    from("lee@x", "Room 12"),
+  ]
+  expect faults("footer one dog\nfooter Chess club\nfooter dog", messages).map(fault => fault.0)
+    == [3]
+  phrase = each("", "One dog", "one do", "Send a poem", "Room 12")
+  expect bad_lines("footer {phrase}", messages) == [1]
+}
+
+test "a footer has no place for other answers' words, wherever it's given" {
+  expect bad_lines("message 1 ana@x\nlast sleeps\nfirst one dog\nfooter one dog sleeps") == [2]
+}

@@ -105,7 +105,7 @@ fn align(formatted: [Word], plain: [Word]) -> Alignment {
 }
 
 // A word's letters and digits, without any link that follows them.
-fn key(word: Word) -> List<Char> {
+pub fn key(word: Word) -> List<Char> {
   text = if word.text.has(':') { word.text.cut('<').0 } else { word.text[..] }
   text.char_list().filter(char => unicode.is_letter(char) or unicode.is_digit(char))
 }

@@ -4,7 +4,7 @@ import ./lines
 import ./mail { Message }
 import ./rulings { Ruling, Rulings, Spacing, Span }
 import ./submissions
-import ./words { Word }
+import ./words { Phrase, Word }
 
 // An answer whose words have been found.
 type Decision =
@@ -19,12 +19,18 @@ type Decision =
 
 data Decided { line: Size, decision: Decision }
 
-pub fn rule(number: Size, message: Message, entries: [Entry], edit faults: List<Fault>) -> Ruling {
-  letter = submissions.letter_of(message)
+pub fn rule(
+  number: Size,
+  message: Message,
+  footers: [Phrase],
+  entries: [Entry],
+  edit faults: List<Fault>,
+) -> Ruling {
+  letter = submissions.versions_of(message, footers).letter()
   edges = decide_all(entries.filter(entry => entry.answer.is_edge()), letter, edit faults)
 
   // The other answers are about the poem that those leave.
-  bounded = Rulings { by_number: Map.of_pairs([(number, ruling_of(edges))]) }
+  bounded = Rulings { footers: copy footers, by_number: Map.of_pairs([(number, ruling_of(edges))]) }
   poem = lines.join(submissions.from_message(number, message, bounded).lines)
   others = decide_all(entries.filter(entry => not entry.answer.is_edge()), poem, edit faults)
 

@@ -107,7 +107,7 @@ fn Screen.close_innermost(edit self) {
 fn Screen.add(edit self, text: Str) {
   look = @style()
   if look.is_hidden { return }
-  @writer.is_appending = look.is_appended
+  @writer.appending = look.appended
   for char in text.chars {
     if char == '\r' and look.keeps_breaks() { continue }
     if char == '\n' and look.keeps_breaks() {

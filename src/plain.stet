@@ -46,7 +46,7 @@ fn add_flowed(edit writer: Writer, rows: [Str], deletes_space: Bool) {
 
     proof edge_spaces_are_invisible(row)
     proof edge_spaces_are_invisible(row.trim_prefix(" "))
-    if row == signature_row { writer.is_appending = true }
+    if row == signature_row { writer.appending = :signature }
     text = row.trim_prefix(" ")
     next = (rows.get(at + 1) else "").trim_prefix(" ")
     if not text.ends_with(" ")
@@ -86,7 +86,7 @@ fn add_fixed(edit writer: Writer, rows: [Str]) {
   for at, row in rows {
     invariant writer.so_far() == (old writer).so_far() + rows[..at].flat_map(each => visible(each))
 
-    if row == signature_row { writer.is_appending = true }
+    if row == signature_row { writer.appending = :signature }
     if wide_row == at { writer.is_past_wide_row = true }
     next = rows.get(at + 1) else ""
     writer.add(row)

@@ -17,7 +17,11 @@ pub fn split(sent: [Word], is_reply: Bool, is_forward: Bool) -> Parts {
   for at, word in sent {
     invariant parts.own == own_words(sent, marked, at)
 
-    if word.is_appended or marked[at] { parts.appended.push(word) } else { parts.own.push(word) }
+    if word.appended is not none or marked[at] {
+      parts.appended.push(word)
+    } else {
+      parts.own.push(word)
+    }
   }
 
   parts
@@ -26,8 +30,20 @@ pub fn split(sent: [Word], is_reply: Bool, is_forward: Bool) -> Parts {
 // Those of the first `count` words that are neither appended nor quoted.
 spec fn own_words(sent: [Word], is_quoted: [Bool], count: Int) -> [Word] {
   range_list(0, count)
-    .filter(at => not sent[at].is_appended and not is_quoted[at])
+    .filter(at => sent[at].appended is none and not is_quoted[at])
     .map(at => sent[at])
+}
+
+// Says of each word whether it's in quoted mail, which a signature isn't.
+pub fn quoted_mail(sent: [Word], is_reply: Bool, is_forward: Bool) -> List<Bool> {
+  unsigned = sent.map(word => if word.appended is :signature {
+    Word { ..word, appended: none }
+  } else {
+    word
+  })
+
+  marked = marked_words(unsigned, is_reply, is_forward)
+  List.filled_by(sent.size, at => marked[at] or sent[at].appended is :quotation)
 }
 
 // Says of each word whether the text itself shows that it's quoted.
@@ -42,13 +58,13 @@ fn marked_words(sent: [Word], is_reply: Bool, is_forward: Bool) -> List<Bool> {
 
     // A poem's lines may begin with ">" too, so that alone doesn't make a quotation.
     has_mark = line.indent() == 0 and line.words[0].text.starts_with(">")
-    if (has_mark or line.words[0].is_appended) and at > 0 and not is_quoted[at - 1] {
+    if (has_mark or line.words[0].appended is not none) and at > 0 and not is_quoted[at - 1] {
       size = attribution_size(all[..at])
       is_quoted[at - size..at].fill(true)
       if size > 0 { has_quotation = true }
     }
 
-    is_quoted[at] = line.words[0].is_appended or (has_mark and has_quotation)
+    is_quoted[at] = line.words[0].appended is not none or (has_mark and has_quotation)
   }
 
   var marked = List<Bool>()

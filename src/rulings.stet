@@ -1,6 +1,7 @@
 // What the answers to the slips decide, once they've been checked against the mail.
 import unicode
 import ./doubts { Query }
+import ./words { Phrase }
 
 // The positions of a run of words.
 pub data Span { start: Size, end: Size } where start < end
@@ -41,6 +42,7 @@ pub fn Ruling.settles(self, query: Query) -> Bool {
 }
 
 pub data Rulings {
+  footers: List<Phrase> = [],
   aliases: Map<Text, Text> = Map(),  // The address that each counts as. Both are in lower case.
   by_number: Map<Size, Ruling> = Map(),
 }

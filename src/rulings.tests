@@ -321,3 +321,21 @@ test "lines are counted as the answers leave them" {
   expect answered(messages, "").slips().contains("fewer lines")
   expect answered(messages, "message 2 ana@x\nbreak here | and").has_no_slip()
 }
+
+test "a footer is set aside, and doesn't make revisions of other poems or hide a wrap" {
+  messages = [
+    ana(4, "Rain", whole_rain),
+    ana(5, "Re: Rain", chat),
+    ana(6, "Snow", snow),
+    sent("Ben Okafor", 4, "Window", wrapped),
+  ]
+  footed = messages.map(message => {
+    Message { ..message, plain: Plain { text: "{message.plain?.text else ""}\n\n{disclaimer}" } }
+  })
+
+  made = answered(footed, "footer This email is from a Springfield")
+  expect made.documents[..3] == answered(messages, "").documents[..3]
+  expect made.documents[3].text.count("  Footer:\n    | {disclaimer}\n") == 4
+  expect made.summary
+    == "Printed 3 poems on 4 pages, with 2 proof slips. No poem was taken from 1 message: see set-aside.txt."
+}

@@ -1,6 +1,7 @@
 // What an HTML element does to the spacing of the text inside it.
 import ./mail { Tag }
 import ./numbering { Numbering }
+import ./words { Appended }
 
 table WhiteSpace | keeps_breaks: Bool | keeps_spaces: Bool {
   collapsed      | false              | false
@@ -17,7 +18,7 @@ pub type Style {
   // These are inherited by the elements inside.
   pub readonly indent: Int = 0,
   pub readonly is_hidden: Bool = false,
-  pub readonly is_appended: Bool = false,
+  pub readonly appended: Appended? = none,
   pub readonly numbering: Numbering = :digits,
   white_space: WhiteSpace = :collapsed,
 }
@@ -74,7 +75,7 @@ pub fn Style.of_child(self, tag: Tag) -> Style {
     first_line_indent: columns(pixels(css.get("text-indent") else "") else 0.0),
     indent: if is_block { (@indent + columns(left)).clamp(0, deepest_indent) } else { @indent },
     is_hidden: @is_hidden or hidden_names.has(tag.name) or css.get("display") == "none",
-    is_appended: @is_appended or marks_appended_text(tag),
+    appended: if @appended is :quotation { :quotation } else { marked_as(tag) else @appended },
     numbering: numbering.named(css.get("list-style-type") else attribute(tag, "type"))
       else if tag.name == "ol" { :digits } else { @numbering },
     white_space: white_space(css.get("white-space") else "")
@@ -82,16 +83,23 @@ pub fn Style.of_child(self, tag: Tag) -> Style {
   }
 }
 
-const appended_classes: List<Text> = [
-  "gmail_quote", "gmail_signature", "gmail_signature_prefix", "moz-cite-prefix", "moz-signature",
-  "yahoo_quoted", "protonmail_quote",
+const quotation_classes: List<Text> = [
+  "gmail_quote", "moz-cite-prefix", "yahoo_quoted", "protonmail_quote",
 ]
 
+const signature_classes: List<Text> = ["gmail_signature", "gmail_signature_prefix", "moz-signature"]
+
 // A plain blockquote is only an indent.
-fn marks_appended_text(tag: Tag) -> Bool {
-  attribute(tag, "type") == "cite"
-    or attribute(tag, "id") == "Signature"
-    or attribute(tag, "class").words().any(class => appended_classes.has(class))
+fn marked_as(tag: Tag) -> Appended? {
+  classes = attribute(tag, "class").words().list()
+  if attribute(tag, "type") == "cite" or classes.any(class => quotation_classes.has(class)) {
+    :quotation
+  } else if attribute(tag, "id") == "Signature"
+      or classes.any(class => signature_classes.has(class)) {
+    :signature
+  } else {
+    none
+  }
 }
 
 table displays_block(value: Str) -> Bool? {

@@ -1,19 +1,17 @@
 // Turns a message into a poem and the things that were set aside from it.
 import ./compare { covers, has_words_of }
 import ./doubts { Query }
-import ./formatted
 import ./greetings { Envelope }
 import ./headings { Heading }
 import ./lines { Line, words_of }
 import ./mail { Message }
 import ./phrases
-import ./plain
-import ./quotes { Parts }
 import ./recovery { Recovery }
 import ./rulings { Ruling, Rulings }
-import ./subjects { Subject }
+import ./subjects
 import ./text_facts { ink }
-import ./words { Word, one_line, same_wording, wording }
+import ./versions { Versions }
+import ./words { Phrase, Word, one_line, same_wording, wording }
 
 pub data Aside { label: Text, text: Text }
 
@@ -121,10 +119,14 @@ spec fn keeps_byline(asides: [Aside], poet: Str, byline: Str) -> Bool {
 }
 
 // Each part that the poem doesn't come from is listed, unless the other version has all its words.
-spec fn lists_the_rest(asides: [Aside], rich: Parts, bare: Parts) -> Bool {
-  (rich.own.size == 0 or covers(rich.own, bare.own) or lists(asides, bare.own))
-    and lists_either(asides, rich.appended, bare.appended)
-    and lists_either(asides, bare.appended, rich.appended)
+spec fn lists_the_rest(asides: [Aside], sent: Versions) -> Bool {
+  (sent.rich.own.size == 0 or covers(sent.rich.own, sent.bare.own) or lists(asides, sent.bare.own))
+    and lists_both(asides, sent.rich.appended, sent.bare.appended)
+    and lists_both(asides, sent.rich_footer, sent.bare_footer)
+}
+
+spec fn lists_both(asides: [Aside], part: [Word], twin: [Word]) -> Bool {
+  lists_either(asides, part, twin) and lists_either(asides, twin, part)
 }
 
 spec fn lists_either(asides: [Aside], part: [Word], twin: [Word]) -> Bool {
@@ -135,18 +137,9 @@ pub fn from_message(number: Size, message: Message, decided: Rulings = Rulings {
   claim result.number == number and result.subject == one_line(message.subject)
 
   // Nothing in either version vanishes.
-  spec is_forward = subjects.parse(result.subject, poet_name(message), message.is_reply).is_forward
-  spec rich_parts = quotes.split(formatted.read(message.formatted), result.is_reply, is_forward)
-  spec bare_parts = quotes.split(
-    plain.read(message.plain else mail.Plain { text: "" }),
-    result.is_reply,
-    is_forward,
-  )
-  claim result.has_letter(
-    if rich_parts.own.size == 0 { bare_parts.own } else { rich_parts.own },
-    decided.about(number),
-  )
-  claim lists_the_rest(result.asides, rich_parts, bare_parts)
+  spec both = versions_of(message, decided.footers)
+  claim result.has_letter(both.letter(), decided.about(number))
+  claim lists_the_rest(result.asides, both)
 
   claim result.lines.size == 0 or any heading: Heading {
     heading.is_all_of(result.heading_words) and result.has_heading(heading, decided.about(number))
@@ -171,19 +164,19 @@ pub fn from_message(number: Size, message: Message, decided: Rulings = Rulings {
   name = poet_name(message)
   subject = subjects.parse(one_line(message.subject), name, message.is_reply)
   is_reply = message.is_reply or subject.is_reply
-  (rich, bare) = read_versions(message, subject)
+  sent = versions_of(message, decided.footers)
   envelope = Envelope {
     poet: name,
     recipients: message.recipient_names.join(" "),
     title: subject.title,
   }
 
-  var found = recovery.recover(rich.own, bare.own, envelope, ruling)
+  var found = recovery.recover(sent.rich.own, sent.bare.own, envelope, ruling)
   if not ruling.spacings.is_empty() { found.respace(ruling.spacings) }
   spec recovered = found
   own_name = fuller_name(name, found.heading.byline)
   poet = ruling.poet else own_name
-  var asides = asides_of(message, found, poet, rich, bare)
+  var asides = asides_of(message, found, poet, sent)
   if found.heading.title is some(own_title) {
     list_if_displaced(edit asides, "Title", own_title, ruling.title)
   }
@@ -226,13 +219,8 @@ pub fn from_message(number: Size, message: Message, decided: Rulings = Rulings {
   // A message that was cut off mustn't be printed, or replace a whole poem.
   if message.damage is not none or ruling.is_dropped { submission.set_poem_aside() }
 
-  proof letter_has_parts(
-    submission,
-    if rich.own.size == 0 { bare.own } else { rich.own },
-    ruling,
-    recovered,
-  )
-  prove lists_the_rest(submission.asides, rich, bare)
+  proof letter_has_parts(submission, sent.letter(), ruling, recovered)
+  prove lists_the_rest(submission.asides, sent)
   submission
 }
 
@@ -255,35 +243,16 @@ proof fn letter_has_parts(sent: Submission, letter: [Word], ruling: Ruling, foun
   prove sent.is_divided_at(letter, ruling, top, below, start, end)
 }
 
-// Returns the formatted version and the plain one.
-fn read_versions(message: Message, subject: Subject) -> (Parts, Parts) {
-  is_reply = message.is_reply or subject.is_reply
-  rich = formatted.read(message.formatted)
-  bare = plain.read(message.plain else mail.Plain { text: "" })
-  (
-    quotes.split(rich, is_reply, subject.is_forward),
-    quotes.split(bare, is_reply, subject.is_forward),
-  )
-}
-
-// What the student wrote, in the version that supplies the words.
-pub fn letter_of(message: Message) -> List<Word> {
+pub fn versions_of(message: Message, footers: [Phrase]) -> Versions {
   subject = subjects.parse(one_line(message.subject), poet_name(message), message.is_reply)
-  (rich, bare) = read_versions(message, subject)
-  if rich.own.is_empty() { bare.own } else { rich.own }
+  versions.read(message, message.is_reply or subject.is_reply, subject.is_forward, footers)
 }
 
-fn asides_of(
-  message: Message,
-  found: Recovery,
-  poet: Str,
-  rich: Parts,
-  bare: Parts,
-) -> List<Aside> {
+fn asides_of(message: Message, found: Recovery, poet: Str, sent: Versions) -> List<Aside> {
   claim lists(result, found.opening)
     and lists(result, found.preamble)
     and lists(result, found.closing)
-  claim lists_the_rest(result, rich, bare)
+  claim lists_the_rest(result, sent)
   claim keeps_byline(result, poet, found.heading.byline else "")
 
   byline = found.heading.byline else ""
@@ -294,12 +263,12 @@ fn asides_of(
     Aside { label: "Byline", text: if poet.contains(byline) { "" } else { byline } },
     aside("Sign-off", found.closing),
   ]
-  asides.extend(left_over(rich, bare, found.queries.has(:versions_differ)))
+  asides.extend(left_over(sent, found.queries.has(:versions_differ)))
   asides.push(Aside { label: "Attachments", text: one_line(message.attachments.join(", ")) })
   prove lists(asides, found.opening)
     and lists(asides, found.preamble)
     and lists(asides, found.closing)
-  prove lists_the_rest(asides, rich, bare)
+  prove lists_the_rest(asides, sent)
   asides.filter(each => not each.text.is_empty())
 }
 
@@ -309,23 +278,33 @@ fn list_if_displaced(edit asides: List<Aside>, label: Str, own: Str, answer: Tex
   }
 }
 
-// What the poem wasn't recovered from. The second version of a part is only left out if the first
-// has all of its words.
-fn left_over(rich: Parts, bare: Parts, versions_differ: Bool) -> List<Aside> {
-  claim lists_the_rest(result, rich, bare)
+// What the poem wasn't recovered from.
+fn left_over(sent: Versions, versions_differ: Bool) -> List<Aside> {
+  claim lists_the_rest(result, sent)
 
-  is_plain_first =
-    rich.appended.is_empty() or (rich.own.is_empty() and not bare.appended.is_empty())
-  first = if is_plain_first { bare.appended } else { rich.appended }
-  second = if is_plain_first { rich.appended } else { bare.appended }
-
-  var asides: List<Aside> = [aside("Quotation or signature", first)]
-  if not has_words_of(first, second) {
-    asides.push(aside("The other version's quotation or signature", second))
+  rich = sent.rich
+  bare = sent.bare
+  is_plain_used = rich.own.is_empty()
+  var asides = twin_asides("Quotation or signature", rich.appended, bare.appended, is_plain_used)
+    + twin_asides("Footer", sent.rich_footer, sent.bare_footer, is_plain_used)
+  if not is_plain_used and (versions_differ or not has_words_of(rich.own, bare.own)) {
+    asides.push(aside("Plain version", bare.own))
   }
 
-  if not rich.own.is_empty() and (versions_differ or not has_words_of(rich.own, bare.own)) {
-    asides.push(aside("Plain version", bare.own))
+  asides
+}
+
+// The second version of a part is only left out if the first has all of its words.
+fn twin_asides(label: Str, rich: [Word], bare: [Word], is_plain_used: Bool) -> List<Aside> {
+  claim lists_both(result, rich, bare)
+
+  is_plain_first = rich.is_empty() or (is_plain_used and not bare.is_empty())
+  first = if is_plain_first { bare } else { rich }
+  second = if is_plain_first { rich } else { bare }
+
+  var asides: List<Aside> = [aside(label, first)]
+  if not has_words_of(first, second) {
+    asides.push(aside("The other version's {label.lower_ascii()}", second))
   }
 
   asides

@@ -9,13 +9,16 @@ pub type Suspect =
   | wrap     // The line before it was full.
   | padding  // One blank line may only be the margin of a paragraph.
 
+// What a mail program may mark as added to the student's own text.
+pub type Appended = quotation | signature
+
 pub data Word {
   text: Text,
   breaks: Size = 0,  // 0 within a line, 1 at the start of one, and one more for each blank line.
   spaces: Size = 0,  // At the start of a line, this is its indent.
   suspect: Suspect? = none,
   doubts: List<Doubt> = [],
-  is_appended: Bool = false,  // The mail program marked it as part of a quotation or a signature.
+  appended: Appended? = none,
   is_past_wide_row: Bool = false,  // It's on or below a row that's too wide to have been wrapped.
 }
 
@@ -81,7 +84,7 @@ pub spec fn characters(words: [Word]) -> [Int] { words.flat_map(word => utf8_cha
 pub type Writer {
   words: List<Word>,
   next: Word,
-  pub is_appending: Bool = false,
+  pub appending: Appended? = none,
   pub is_past_wide_row: Bool = false,
 }
 
@@ -112,7 +115,7 @@ pub fn Writer.add_char(edit self, char: Char) {
     @add_spaces(if char == '\t' { tab_columns } else { max(unicode.char_width(char), 1) })
   } else if not is_debris(char) {
     @next.text.push_char(char)
-    @next.is_appended = @is_appending
+    @next.appended = @appending
     @next.is_past_wide_row = @is_past_wide_row
   }
 }
