@@ -9,6 +9,11 @@ pub data Edges { heading_start: Size, start: Size, end: Size }
 // An end that has no answer stays where it was guessed, unless the other answer's words reach past
 // it. Then the poem takes in the whole of the greeting, heading or sign-off that they reach.
 pub fn answered(guess: Edges, word_count: Size, ruling: Ruling) -> (Size, Size) {
+  require ruling.is_in_order() and (ruling.first?.end else 0) <= word_count
+
+  // No answer leaves a poem without words.
+  claim if guess.start < guess.end { result.0 < result.1 }
+
   match (ruling.first, ruling.last) {
     (some(first), some(last)) => (first.start, last.end)
     (some(first), none) =>

@@ -21,8 +21,6 @@ pub data Recovery {
 }
 
 pub fn recover(formatted: [Word], plain: [Word], envelope: Envelope, ruling: Ruling) -> Recovery {
-  require ruling.is_in_order()
-
   // Every word of one version is in one of the five parts, unchanged and in its order.
   claim same_wording(result.all_words(), if formatted.is_empty() { plain } else { formatted })
   claim result.heading.is_all_of(result.heading_words)
@@ -74,7 +72,6 @@ fn divide(
   ruling: Ruling,
   closing_size: Size = 0,
 ) -> Recovery {
-  require ruling.is_in_order()
   claim result.has_edges(ruling)
   claim same_wording(result.all_words(), reading.words)
   claim result.heading.is_all_of(result.heading_words)
@@ -96,6 +93,8 @@ fn divide(
     end: heading_end + lines.word_count(rest[..line_count]),
   }
 
+  prove found.size == 0 or line_count > 0
+  prove found.size == 0 or guess.start < guess.end
   (start, end) = edges.answered(guess, reading.words.size, ruling)
   heading = found.within(letter.poem, start - heading_start)
   body = edges.cut(reading.words, start, end)
@@ -109,6 +108,7 @@ fn divide(
   if is_wrap_in_doubt(letter.poem, heading.size) { queries.push(:title_wrapped) }
   if spacing.padded_break(body) is not none { queries.push(:double_spaced) }
 
+  prove heading.size == 0 or spacing.tidy(body).size > 0
   heading_words = lines.join(letter.poem[..heading.size])
   opening_size = if heading.size == 0 { start } else { heading_start }
   Recovery {
