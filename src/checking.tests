@@ -147,3 +147,42 @@ test "a footer has to begin a line of a student's mail, outside quoted mail" {
 test "a footer has no place for other answers' words, wherever it's given" {
   expect bad_lines("message 1 ana@x\nlast sleeps\nfirst one dog\nfooter one dog sleeps") == [2]
 }
+
+table Piece | text: Str {
+  message   | "\nmessage 1 ana@x\n"
+  footer    | "\nfooter"
+  first     | "\nfirst"
+  last      | "\nlast"
+  join      | "\njoin"
+  gap       | "\ngap"
+  title     | "\ntitle"
+  keep      | "\nkeep\n"
+  bar       | " |"
+  hi        | " Hi"
+  snow      | " snow"
+  stop      | " stop"
+  nobody    | " nobody"
+  sleeps    | " sleeps"
+  name      | " Ana"
+}
+
+test "any answers are refused, or else every word of the message is still in a file" (
+  pieces: List<Piece>,
+) {
+  text = "Hi Ms. Lee,\n\nFrost\n\n{snow}\n\nAna"
+  messages = [from("ana@x", text)]
+
+  // Taking out the lines that were reported soon leaves answers that are accepted.
+  var rows: List<Text> =
+    "message 1 ana@x\n{pieces.map(piece => piece.text).join("")}".lines().map(row => copy row)
+  loop {
+    bad = bad_lines(rows.join("\n"), messages)
+    if bad.is_empty() { break }
+    for line in bad { rows[line - 1] = "" }
+  }
+
+  decided = check(rows.join("\n"), messages, [])
+  made = anthology.compile(messages, [], "Poems", booklet.Paper { width: 64, height: 48 }, decided)
+  found = (made.documents[0].text + made.documents[3].text).words().list()
+  expect text.words().all(word => found.has(word))
+}

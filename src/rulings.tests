@@ -3,6 +3,7 @@ import ./anthology { Anthology }
 import ./booklet { Paper }
 import ./checking
 import ./mail { Message, Plain }
+import ./mail_programs { Program, Typed }
 import ./words
 
 const rain = "the rain comes knocking\nlike it lives here\n    and i let it"
@@ -338,4 +339,138 @@ test "a footer is set aside, and doesn't make revisions of other poems or hide a
   expect made.documents[3].text.count("  Footer:\n    | {disclaimer}\n") == 4
   expect made.summary
     == "Printed 3 poems on 4 pages, with 2 proof slips. No poem was taken from 1 message: see set-aside.txt."
+}
+
+type Count = Int where 1 <= it <= 4
+type Pick = Int where 0 <= it <= 40
+data Verse { follows_gap: Bool, is_indented: Bool, word_count: Count }
+type Verses = List<Verse> where 1 <= it.size <= 6
+
+table Mark | keyword: Str {
+  join     | "join"
+  split    | "break"
+  gap      | "gap"
+}
+
+type Marks = List<(Mark, Pick)> where it.size <= 4
+
+// A letter in which no word comes twice.
+fn typed_letter(verses: [Verse]) -> List<Typed> {
+  var rows = "Hi Ms. Lee,\n\nTin Roof\nby Ana Ruiz\n".lines().map(text => Typed { text })
+  for at, verse in verses {
+    if verse.follows_gap { rows.push(Typed {}) }
+    text = List.filled_by(verse.word_count, nth => "v{at}w{nth}").join(" ")
+    rows.push(Typed { indent: if verse.is_indented { 4 } else { 0 }, text })
+  }
+
+  rows + [Typed {}, Typed { text: "Sent from my iPhone" }]
+}
+
+// Each word of the text, with the spacing before it.
+fn spaced_words(text: Str) -> List<(Text, Text)> {
+  var found = List<(Text, Text)>(), rest = text
+  for word in text.words() {
+    (before, some(after)) = rest.cut_text(word) else panic("the word came from the text")
+    found.push((before, word))
+    rest = after
+  }
+
+  found
+}
+
+test "any answers about a poem's lines are applied exactly and lose no word, or are refused" (
+  verses: Verses,
+  program: Program,
+  picks: (Pick, Pick),
+  marks: Marks,
+) {
+  rows = typed_letter(verses)
+  body = mail_programs.send(program, rows)
+  messages = [Message { ..ana(4, "Rain", ""), plain: body.plain, formatted: body.formatted }]
+  all: List<Text> = rows.flat_map(row => row.text.words().map(word => copy word))
+  first = min(picks.0 % all.size, picks.1 % all.size)
+  last = max(picks.0 % all.size, picks.1 % all.size)
+  edges = "message 1 ana@x\nlast {all[last]}\nfirst {all[first]}\n"
+
+  // A few places are outside the poem.
+  places = marks.map(((_, pick)) => max(first + pick % (last - first + 1), 1))
+  var text = copy edges, bad_lines = List<Int>()
+  for nth, at in places {
+    text.add("{marks[nth].0.keyword} {all[at - 1]} | {all[at]}\n")
+    is_contradicted = any other, place in places { place == at and marks[other].0 != marks[nth].0 }
+    if at <= first or at > last or is_contradicted { bad_lines.push(nth + 4) }
+  }
+
+  made = answered(messages, text) catch checking.Refusal(refusal) {
+    expect refusal.faults.map(fault => fault.line) == bad_lines
+    return
+  }
+
+  expect bad_lines == []
+  var expected = spaced_words(answered(messages, edges).poems()[0].1)
+  expect expected.map(word => word.1) == all[first..=last]
+  for nth, at in places {
+    was = spaced_words(answered(messages, edges).poems()[0].1)[at - first].0
+    indent = was.cut_last('\n').1 else ""
+    expected[at - first].0 = match marks[nth].0 {
+      :join => " "
+      :split => "\n{indent}"
+      :gap => "\n\n{indent}"
+    }
+  }
+
+  expect spaced_words(made.poems()[0].1) == expected
+
+  // The title is the fourth and fifth words, and the byline is the next three.
+  heading = if first >= 8 { all[3..8] } else if first >= 5 { all[3..5] } else { all[..0] }
+  listed = made.documents[3].text.lines().filter_map(row => row.strip_prefix("    |")).join(" ")
+  expect words.one_line(listed)
+    == (all[..first] + all[last + 1..]).filter(word => not heading.has(word)).join(" ")
+  expect made.poems()[0].0 == if first >= 5 { "Tin Roof" } else { "Rain" }
+}
+
+table Fate   | answer: Str {
+  unanswered | ""
+  dropped    | "drop"
+  kept       | "keep"
+  accepted   | "ok"
+}
+
+table Body | text: Str {
+  short    | rain
+  whole    | whole_rain
+  other    | snow
+  remark   | chat
+  note     | "Did you get it?"
+}
+
+data Email { body: Body, is_reply: Bool, fate: Fate }
+type Emails = List<Email> where it.size <= 7
+
+test "in any correspondence, what's kept is printed, and what's dropped might never have come" (
+  emails: Emails,
+) {
+  var messages = List<Message>(), emptied = List<Message>(), text = "", other_text = ""
+  for at, email in emails {
+    subject = if email.is_reply { "Re: Rain" } else { "Rain" }
+    messages.push(ana(at, subject, "{email.body.text} #{at}"))
+    emptied.push(if email.fate is :dropped { ana(at, subject, "") } else { messages[at] })
+    text.add("message {at + 1} ana@x\n{email.fate.answer}\n")
+    if email.fate is not :dropped {
+      other_text.add("message {at + 1} ana@x\n{email.fate.answer}\n")
+    }
+  }
+
+  made = answered(messages, text)
+  expect made.documents[..3] == answered(emptied, other_text).documents[..3]
+  expect made.documents[0] == answered(messages, text.replace("ok\n", "")).documents[0]
+  for at, email in emails {
+    is_printed = made.documents[0].text.contains("#{at}\n")
+    expect is_printed != made.sets_aside("{email.body.text} #{at}")
+    expect is_printed == made.documents[4].text.split_text("\n\n").list()[at].contains("on page")
+    if email.fate is :kept { expect is_printed }
+    if email.fate is :accepted and made.slips().cut_text("from message {at + 1} ").1 is some(slip) {
+      expect slip.starts_with("Message ")
+    }
+  }
 }
