@@ -1,5 +1,5 @@
 #!/usr/bin/env python3
-"""Runs the built program on a whole school's mail, and reads each poem back from the booklet."""
+"""Runs the built program on a whole school's mail, and reads each poem back, with and without answers."""
 import mailbox
 import os
 import random
@@ -36,20 +36,34 @@ for poet in range(POETS):
     latest[f"Study {poet}"] = stanzas
 box.close()
 
-subprocess.run([os.environ["PROGRAM"], "school.mbox", "out", f"--width={WIDTH}", f"--height={HEIGHT}"], check=True)
 
-# No stanza here is longer than a page, so each page has to hold whole ones.
-printed, title = {}, None
-with open("out/booklet.txt", encoding="utf-8") as booklet:
-    pages = booklet.read().split("\f")
-for page in pages[1:]:
-    rows = page.splitlines()
-    assert len(rows) == HEIGHT and all(len(row) <= WIDTH for row in rows), page
-    if rows[0].startswith("  Study "):
-        title, rows = rows[0].strip(), rows[3:]
-    for stanza in "\n".join(rows[:-1]).strip("\n").split("\n\n"):
-        first, *continuations = stanza.split("\n↳")
-        unfolded = " ".join([first, *(part.lstrip(" ") for part in continuations)])
-        printed.setdefault(title, []).append([line[2:] for line in unfolded.split("\n")])
+def printed_poems(*options):
+    """No stanza here is longer than a page, so each page has to hold whole ones."""
+    subprocess.run([os.environ["PROGRAM"], "school.mbox", "out", f"--width={WIDTH}", f"--height={HEIGHT}", *options], check=True)
+    printed, title = {}, None
+    with open("out/booklet.txt", encoding="utf-8") as booklet:
+        pages = booklet.read().split("\f")
+    for page in pages[1:]:
+        rows = page.splitlines()
+        assert len(rows) == HEIGHT and all(len(row) <= WIDTH for row in rows), page
+        if rows[0].startswith("  Study "):
+            title, rows = rows[0].strip(), rows[3:]
+        for stanza in "\n".join(rows[:-1]).strip("\n").split("\n\n"):
+            first, *continuations = stanza.split("\n↳")
+            unfolded = " ".join([first, *(part.lstrip(" ") for part in continuations)])
+            printed.setdefault(title, []).append([line[2:] for line in unfolded.split("\n")])
+    return printed
 
-assert printed == latest
+
+assert printed_poems() == latest
+
+# Every poem is retitled, gains a gap, and loses its last stanza to a footer or to `last`.
+answered = {}
+with open("answers.txt", "w", encoding="utf-8") as answers:
+    for poet, (title, ((top, second), *middle, end)) in enumerate(latest.items()):
+        print(f"message {(poet + 1) * REVISIONS} {poet}@school.example", file=answers)
+        print(f"title {title} again\nfirst {top}\ngap {top} | {second}", file=answers)
+        print(f"footer {end[0]}" if poet % 100 == 99 else f"last {middle[-1][-1]}", file=answers)
+        answered[f"{title} again"] = [[top], [second], *middle]
+
+assert printed_poems("--answers=answers.txt") == answered
