@@ -156,6 +156,11 @@ pub fn from_message(number: Size, message: Message, decided: Rulings = Rulings {
     }
   }
 
+  // Only a message's own answers keep it or settle its questions.
+  claim result.is_kept == decided.about(number).is_kept
+    and result.is_ok == decided.about(number).is_ok
+  claim decided.by_number.has(number) or result.settled.size == 0
+
   // A title or a name that an answer gives is the poem's own.
   claim decided.about(number).title is none or result.title == decided.about(number).title
   claim if decided.about(number).poet is some(poet) { result.poet == poet }
