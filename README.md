@@ -9,7 +9,7 @@ Building it needs Python 3.11 or later. Keep tmp/main.foreign beside the program
     tmp/main example/class.mbox tmp/anthology --teacher lee@school.example --width 48 --height 16
 
 The first argument is an mbox file, a Maildir, an .eml file or a folder of .eml files. The second is
-the folder for these four files. [example/printed](example/printed) has the ones from that command.
+the folder for these five files. [example/printed](example/printed) has the ones from that command.
 
 | File | What's in it |
 |-|-|
@@ -17,22 +17,70 @@ the folder for these four files. [example/printed](example/printed) has the ones
 | index.txt | The poems by poet, by title and by first line |
 | slips.txt | A proof slip for each poem that needed a guess, has fewer lines than a draft, or had an indent made smaller by the page. ‖ marks the place. |
 | set-aside.txt | Greetings, remarks, quoted mail, replaced drafts, subjects that aren't titles, words that only the unused version has, and messages with no poem |
+| messages.txt | Each student's message, with its number and what became of it, ready to be copied and filled in with answers |
 
 | Option | |
 |-|-|
 | `--teacher ADDRESS` | Skips the messages from this address. It can be repeated. |
 | `--title TEXT` | The title on the cover |
 | `--width COLUMNS`, `--height ROWS` | The page's size, which is 64 by 48 unless it's given |
+| `--answers FILE` | The answers to the slips, as below |
 
 It exits with 1 if the files were written but a damaged message was left out, with 2 if an option is
-wrong or the mail can't be read, and with 3 if the files can't be written.
+wrong, the mail can't be read or the answers are refused, and with 3 if the files can't be written.
 
 Python's mailbox, email and html.parser modules decode the messages (src/mail.py), in a sandbox that
 can't write files or reach the network. Every decision is made in Stet, starting in
 src/anthology.stet. NOTES.md has the rules.
 
+## Answering a slip
+That command gives Zoë this slip.
+
+    Bus Stop, on page 4, from message 5
+
+    Line 1: The email broke a full line here. That
+    looks like the mail program, so it was joined.
+        breath under the new ‖ snow
+
+She says that the break was hers. Copy her `message` line from messages.txt to a file of your own, and
+put the answer below it, as [example/answers.txt](example/answers.txt) does.
+
+    message 5 zoe@school.example
+    break the new | snow
+
+Run the command again with `--answers example/answers.txt`. Now "snow" has its own line, and the slip is
+gone. Give the same file on every later run.
+
+The file is UTF-8, with one answer to a line. Blank lines and those starting with `#` are ignored. WORDS
+are whole words, exactly as they were sent, whatever the spacing between them. Apart from a footer's,
+they have to match just one place.
+
+| For all the mail | |
+|-|-|
+| `footer WORDS` | Outside quoted mail, a line that begins with these words is set aside with all below it, as if that had never been added. |
+| `same ADDRESS ADDRESS` | These count as one address. Pairs can chain. |
+
+| For one message | |
+|-|-|
+| `message NUMBER ADDRESS` | Opens its answers, which may come in any order. The address is its sender's, in any capitals, or `-` if it has none. |
+| `first WORDS`, `last WORDS` | The poem's lines begin or end with these words, even mid-line. They can't be in quoted mail, a marked signature or a footer. A heading above the first words stays. |
+| `join WORDS \| WORDS` | One space goes between these words of the poem. |
+| `break WORDS \| WORDS`, `gap WORDS \| WORDS` | A line break or a stanza gap goes there. A new line has no indent, and an existing one keeps its own. |
+| `title TEXT`, `poet TEXT` | These are printed and indexed, and count as the message's own when drafts are compared. |
+| `drop` | The message is set aside. It replaces nothing, and causes no slip. |
+| `keep` | Its poem is printed, and is never a remark or replaced. It can still replace earlier drafts. |
+| `ok` | Settles every question on its slip, except a remark or an indent that the page made smaller. To settle a remark, drop it. |
+
+Each other answer settles only the questions about what it decides, which NOTES.md lists. Whatever an
+answer cuts or displaces is in set-aside.txt. Answers don't pass to a revision, though one with no title
+still takes its draft's.
+
+If a line is malformed, doesn't match the mail or contradicts another, nothing is written, and each bad
+line is reported with its number and the reason. Answers that the run would overwrite are refused too,
+so fill in a copy of messages.txt.
+
 ## Chat and poetry
-Nothing can always tell chat from verse, so it goes by these rules.
+Nothing can always tell chat from verse, so it goes by these rules, unless an answer says otherwise.
 
 **Replies.** A reply *follows* a poem if it comes later from the same address, and its subject either
 gives that poem's title, or is "Re:" and the subject of a message that held the poem and wasn't itself
@@ -56,10 +104,10 @@ So an unsigned disclaimer can still be printed. A poet whose own name is a line 
 by signing below the poem, with the name on a line of its own.
 
 ## Limits
-These can go wrong **with no slip**.
+These can go wrong **with no slip**. Once you've noticed one, an answer can mend most of them.
 - A row wider than 80 columns is taken to show that the mail program doesn't wrap, unless it's in the
-  sign-off, a marked signature or quoted mail. So an unsigned disclaimer can still hide wraps, and so can
-  a wide banner above the poem.
+  sign-off, a marked signature, quoted mail or a `footer`. So an unsigned disclaimer can still hide wraps,
+  and so can a wide banner above the poem.
 - In a reply or a forward, "From: the sea" above "Date: every night" still starts quoted mail. Revise
   such a poem in a new message.
 - "Dear Mr. President," is set aside as a greeting if the message has a sign-off, even a phone's footer.
@@ -79,9 +127,9 @@ title, each needs a title and a byline with a full name, such as "by Leo Ruiz", 
 the account's name. Otherwise the later poem can replace the earlier, with a slip.
 
 ## What's proved
-The proofs start from the messages as Python decoded them, and end at the text of the four files. They
-cover the runs that finish. "Characters" here leaves out spacing. The numbers are those of the rules in
-NOTES.md.
+The proofs start from the messages as Python decoded them, and end at the text of the files other than
+messages.txt. They cover the runs that finish, with any answers. "Characters" here leaves out spacing.
+The numbers are those of the rules in NOTES.md.
 
 **Wording (1)**
 - Reading a plain version keeps every character but control codes and zero-width spaces. Reading a
@@ -93,8 +141,9 @@ NOTES.md.
 - When there's only a plain version, each break that's suspected of being a wrap is recorded as
   doubtful, and unwrapping changes no other break. Which breaks are suspected, and when a wide row clears
   them, are only tested.
-- A printed poem that has a doubtful break or any other query has a slip in slips.txt. Whether the
-  guesses are right, that each is still recorded by then, and the questions on a slip are only tested.
+- A printed poem that has a doubtful break or any other query has a slip in slips.txt, unless its own
+  answers settle that. Whether the guesses are right, that each is still recorded by then, which queries
+  an answer settles, and the questions on a slip are only tested.
 - A recovered line that fits the page is printed as one row, with its indent. Any other keeps its
   indent too, or its poem has a slip. That the slip names the line is only tested.
 
@@ -104,8 +153,8 @@ NOTES.md.
   it belongs in is only tested.
 - A word of the version that isn't used counts as there if the other version has it as many times,
   apart from the marks > * / _ -.
-- A heading is kept as a title and a poet's name, without its "Title:" or "by". That a replaced
-  draft's title and name are listed with it is only tested.
+- A heading is kept as a title and a poet's name, without its "Title:" or "by", or is listed if an answer
+  displaces it. That a replaced draft's title and name are listed with it is only tested.
 - A message's subject is the title of its printed poem, or is in set-aside.txt.
 - The rule for a signed stanza leaves at least three lines above it, and takes at most eight. That it
   picks the right stanza is only tested. If the sign-off has a wide row, those lines may be counted
@@ -115,12 +164,14 @@ NOTES.md.
 - Every poem is printed, replaced or taken as a remark. The booklet has a cover, the poems that were
   kept, and nothing else. A damaged message is never printed, and replaces nothing.
 - A poem isn't printed if a later one from the same address revises it, by its wording or by a title
-  that both have, under names that agree. A revision by a title that was handed down is only tested.
+  that both have, under names that agree, unless an answer keeps it. A revision by a title that was handed
+  down, and which addresses count as the same, are only tested.
 - Only a later poem from the same address replaces one. A reply in which no title was found only does
   so if it keeps at least half of that poem's pairs of neighboring words. The same goes for a poem
   whose poet's name doesn't agree. A very short reply only replaces a poem of one or two lines.
 - A printed poem with fewer lines than a draft that it replaced, directly or through other drafts, has a
-  slip in slips.txt. What the slip says, and which draft it names, are only tested.
+  slip in slips.txt, unless it's answered `ok`. What the slip says, and which draft it names, are only
+  tested.
 - Only a reply with no title is taken as a remark, and only if it's very short or comes after a poem
   from the same address.
 - Reading the address and the date, finding the title and the name, telling whether two names agree or
@@ -145,6 +196,16 @@ NOTES.md.
   that there are no others, are only tested.
 - A poem's slip is made with that same number. Its wording is only tested.
 
+**Answers (11 and 12)**
+- Whatever the answers, a poem's lines are one unbroken run of the words that its student wrote, unchanged
+  and in order, and the words on either side are its heading or are listed as set aside. So is a footer.
+  Where a footer begins, and that a displaced sender's name is listed, are only tested.
+- The words of an accepted `first` or `last` are in exactly one place. Once an answer has been given its
+  place, the poem begins or ends there, or has that break, gap or join with no doubt left about it.
+- An answered title or name is the poem's, a dropped message has no poem, and a kept poem is printed.
+- Nothing is written unless the check of the answers has passed. Reading the answers, finding the place of
+  a `join`, `break` or `gap`, finding the bad lines and passing on every good one are only tested.
+
 ## What's only tested
 Besides the limits above, dividing a mailbox into messages, decoding them and saving the files are only
 tested. So is every guess: what's a wrap, a gap, a greeting, a sign-off, a title, a remark or a
@@ -165,3 +226,8 @@ generated poem's breaks and doubts as they were.
 
 Generated messages whose two versions disagree have to leave each of their words in the booklet or in
 set-aside.txt. Generated poems on small pages are put together again from the marks and the footers.
+
+Generated answers about a poem's ends and spacing have to be printed exactly, or be refused at just the
+bad lines. A generated message with a footer has to be judged as it is without one, and a dropped message
+as an empty one is. messages.txt has to be accepted as answers, and change nothing, whatever the addresses
+and subjects. test/large.py also answers 500 poems in one run.

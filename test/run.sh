@@ -54,3 +54,8 @@ expect 2 'UTF-8' "$example/class.mbox" refused --answers latin.txt
 expect 2 'line 1: this needs a `message` line' "$example/class.mbox" refused --answers bad.txt
 grep -qF 'line 3: message 2 has the address ana@school.example' printed
 test ! -e refused
+
+# This is the slip that README.md answers.
+expect 0 'Printed 3 poems on 4 pages, with 0 proof slips.' "$example/class.mbox" answered \
+  --teacher lee@school.example --width 48 --height 16 --answers "$example/answers.txt"
+grep -qx '  snow' answered/booklet.txt

@@ -1,0 +1,7 @@
+# Ben says that his title and his last lines are right.
+message 4 ben@school.example
+ok
+
+# Zoë meant "snow" to have a line to itself.
+message 5 zoe@school.example
+break the new | snow
