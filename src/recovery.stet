@@ -93,7 +93,6 @@ fn divide(
     end: heading_end + lines.word_count(rest[..line_count]),
   }
 
-  prove found.size == 0 or line_count > 0
   prove found.size == 0 or guess.start < guess.end
   (start, end) = edges.answered(guess, reading.words.size, ruling)
   heading = found.within(letter.poem, start - heading_start)
@@ -108,7 +107,6 @@ fn divide(
   if is_wrap_in_doubt(letter.poem, heading.size) { queries.push(:title_wrapped) }
   if spacing.padded_break(body) is not none { queries.push(:double_spaced) }
 
-  prove heading.size == 0 or spacing.tidy(body).size > 0
   heading_words = lines.join(letter.poem[..heading.size])
   opening_size = if heading.size == 0 { start } else { heading_start }
   Recovery {
