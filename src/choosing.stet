@@ -85,6 +85,16 @@ fn choose(ordered: [Submission]) -> Selection {
     }
   }
 
+  prove every later in 0..ordered.size {
+    every at, place in places {
+      if place < later and successors[at] is none and not ordered[place].is_kept {
+        not is_revision(Draft.of(ordered[later]), Draft.of(ordered[place]))
+      }
+    }
+  } by {
+    cases places.has(later)
+  }
+
   prove every at, place in places {
     if successors[at] is some(next) {
       place < places[next]
