@@ -1,11 +1,12 @@
 # Notes
 
 ## Open questions
-- **Which questions does each answer decide?** The ticket doesn't list them. The choices are under
-  "Answers" below. The closest calls are that `keep` settles "both were printed", that `first` leaves
-  a guessed title above it in question, and that `title` leaves the question about a retitled draft.
-- **May a message with no poem have answers about its poem?** They couldn't be applied, so a message
-  that's dropped, damaged or without lines takes only `drop` and `ok`, and any other is refused.
+- **What gives way when a stanza fits on a page, but not below a running head?** Rule 5 outranks the
+  head, so the stanza stays whole. That page loses the head's blank row, and then the head itself if
+  that isn't enough. So a stanza that fills a page has nothing above it to say whose it is.
+- **What about a running head that's wider than the page?** It can't keep to one row and rule 6 without
+  being cut, and a cut one could name another poem. So it's folded like a title, and takes more than
+  the ticket's two rows.
 
 ## Rules that must always hold
 1. My poem's spelling, capitals and punctuation are printed as I sent them.
@@ -24,6 +25,8 @@
 11. No answer changes, adds or reorders a word in my poem's lines, and whatever it cuts is listed as
     set aside.
 12. Every answer is applied, or the run is refused and writes nothing.
+13. A running head names the poem that's on its page, and no other.
+14. With or without running heads, the booklet has the same poems and the same lines, in the same order.
 
 ## Other rules
 **Spacing**
@@ -127,6 +130,8 @@
 - After `same`, either address will do in a `message` line. The files still give the one that was used.
 - A message may have several `message` lines, and an answer may be repeated. A `footer` or a `same`
   doesn't end a message's answers.
+- A message that's dropped, damaged or without lines takes only `drop` and `ok`. Any other answer for it
+  is refused.
 - Both of two answers that contradict each other are reported. Those below a bad `message` line are only
   checked for their form.
 - A damaged message that's dropped still makes the run exit with 1.
@@ -134,7 +139,12 @@
 **The booklet**
 - Poems are in order of the poet's name as it's written, and then of title. Each starts a new page.
 - The last two rows of a page are its footer, which says whether a stanza continues. A stanza fits
-  on a page if its rows, once folded, fit above that. So a heading may be left alone on its page.
+  on a page if its rows, once folded, fit above that, with or without `--heads`. So a heading may be
+  left alone on its page.
+- With `--heads`, each page of a poem but its first opens with "TITLE, by POET (continued)" and a blank
+  row. A head is printed whole or not at all, and neither causes a slip.
+- The blank row, and then the head, are left off a page where they'd split a stanza that fits on a page,
+  or leave no row for the poem.
 - A line that has to be folded keeps at most half the page as its indent. If that makes its indent
   smaller, the poem gets a slip that names the line. A word that's wider than the page is cut with no
   hyphen.
