@@ -23,7 +23,7 @@ pub fn paginate(blocks: [List<Text>], room: Room) -> List<Page> {
     result.size > 0 and result[0].rows[0] == blocks[0][0]
   }
 
-  // The pages are the roll, cut after every `room` rows.
+  // The pages are the roll, cut where each is full.
   claim rows_of(result) == place(blocks, room).rows
   claim every at in 0..result.size - 1 { result[at].rows.size == room }
 
@@ -31,29 +31,21 @@ pub fn paginate(blocks: [List<Text>], room: Room) -> List<Page> {
   claim every at, page in result { (page.ending is :finished) == (at == result.size - 1) }
   claim every at in 0..result.size - 1 {
     (result[at].ending is :mid_block)
-      == runs_over(blocks, place(blocks, room).starts, (at + 1) * room)
+      == runs_over(blocks, place(blocks, room).starts, rows_of(result[..at + 1]).size)
   }
 
   roll = place(blocks, room)
-  sheets = cut(roll.rows, room)
-  unfinished = unfinished_pages(blocks, roll.starts, room)
-  pages = List.filled_by(sheets.size, at => Page {
-    rows: sheets[at],
-    ending: if at == sheets.size - 1 {
+  var pages = List<Page>()
+  for at, sheet in roll.sheets {
+    ending: Ending = if at == roll.sheets.size - 1 {
       :finished
-    } else if unfinished.has(at) {
+    } else if roll.sheets[at + 1].opens_mid_block {
       :mid_block
     } else {
       :between_blocks
-    },
-  })
+    }
 
-  proof flat_map_same(pages, page => page.rows, sheets, sheet => sheet)
-  prove every at in 0..blocks.size {
-    if 0 < blocks[at].size <= room { is_on_one_page(pages, blocks[at]) }
-  } by {
-    spec page = roll.starts[at] / room
-    prove holds_at(pages[page].rows, roll.starts[at] - page * room, blocks[at])
+    pages.push(Page { rows: copy roll.rows[sheet.top..min(sheet.foot, roll.rows.size)], ending })
   }
 
   pages
@@ -74,49 +66,11 @@ spec fn runs_over(blocks: [List<Text>], starts: [Size], foot: Int) -> Bool {
   any at in 0..min(starts.size, blocks.size) { starts[at] < foot < starts[at] + blocks[at].size }
 }
 
-fn cut(rows: [Text], room: Room) -> List<List<Text>> {
-  claim joined(result) == rows
-  claim (result.size - 1) * room < rows.size <= result.size * room
-  claim every at, sheet in result { sheet == rows[at * room..min((at + 1) * room, rows.size)] }
+// All the rows, as on one long roll of paper that's cut into sheets.
+data Roll { rows: List<Text>, starts: List<Size>, sheets: List<Sheet> }
 
-  var sheets = List<List<Text>>()
-  while sheets.size * room < rows.size {
-    top = sheets.size * room
-    sheets.push(copy rows[top..min(top + room, rows.size)])
-  }
-
-  sheets
-}
-
-// Returns the positions of the pages that end in the middle of a block.
-fn unfinished_pages(blocks: [List<Text>], starts: [Size], room: Room) -> Set<Int> {
-  require starts.size == blocks.size
-  claim every page: Size {
-    result.has(page) == runs_over(blocks, starts, (page + 1) * room)
-  }
-
-  var found = Set<Int>()
-  for at, start in starts {
-    // The claim holds of the blocks so far.
-    invariant every page: Size {
-      found.has(page) == runs_over(blocks, starts[..at], (page + 1) * room)
-    }
-
-    spec earlier = found
-    for next in start / room..(start + blocks[at].size - 1) / room {
-      invariant every page: Size {
-        found.has(page) == (earlier.has(page) or start / room <= page < next)
-      }
-
-      found.add(next)
-    }
-  }
-
-  found
-}
-
-// All the rows, as on one long roll of paper that's cut after every `room` of them.
-data Roll { rows: List<Text>, starts: List<Size> }
+// The part of the roll that goes on one page. The last one's foot may be past the end.
+data Sheet { top: Size, foot: Size, opens_mid_block: Bool }
 
 fn place(blocks: [List<Text>], room: Room) -> Roll {
   claim result.starts.size == blocks.size
@@ -130,23 +84,30 @@ fn place(blocks: [List<Text>], room: Room) -> Roll {
   // One that fits on a page begins and ends on the same page.
   claim every at in 0..blocks.size {
     if 0 < blocks[at].size <= room {
-      result.starts[at] / room == (result.starts[at] + blocks[at].size - 1) / room
+      any sheet in result.sheets {
+        sheet.top <= result.starts[at] and result.starts[at] + blocks[at].size <= sheet.foot
+      }
     }
   }
 
   // They're in order, and apart unless a page ends between them.
   claim every at in 1..blocks.size {
-    follows(result.starts[at], result.starts[at - 1] + blocks[at - 1].size, room)
+    follows(result.starts[at], result.starts[at - 1] + blocks[at - 1].size, result.sheets)
   }
 
-  var roll = Roll { rows: [], starts: [] }
+  var roll = Roll { rows: [], starts: [], sheets: [] }, foot: Size = 0
   for at, block in blocks {
     invariant filled(roll.rows) == filled(joined(blocks[..at]))
 
-    start = next_start(roll.rows.size, block.size, room)
+    start = next_start(roll.rows.size, foot, block.size, room)
     roll.rows.grow_to(start, "")
     roll.rows.extend(block)
     roll.starts.push(start)
+    while foot < roll.rows.size {
+      top = foot
+      foot += room
+      roll.sheets.push(Sheet { top, foot, opens_mid_block: top > start })
+    }
   }
 
   roll
@@ -156,19 +117,16 @@ pub spec fn holds_at(rows: [Text], start: Int, block: [Text]) -> Bool {
   0 <= start and start + block.size <= rows.size and rows[start..start + block.size] == block
 }
 
-spec fn follows(start: Int, previous_end: Int, room: Int) -> Bool {
-  start > previous_end or (start == previous_end and room > 0 and start % room == 0)
+spec fn follows(start: Int, previous_end: Int, sheets: [Sheet]) -> Bool {
+  start > previous_end
+    or (start == previous_end and (start == 0 or any sheet in sheets { sheet.foot == start }))
 }
 
 // A block that has to be split anyway doesn't leave just one row behind.
 const fewest_opening_rows = 2
 
-fn next_start(end: Size, height: Size, room: Room) -> Size {
-  claim follows(result, end, room)
-  claim if 0 < height <= room { result / room == (result + height - 1) / room }
-
-  used = end % room
-  if used == 0 { return end }
+// `foot` is where the page that has the rows up to `end` is full.
+fn next_start(end: Size, foot: Size, height: Size, room: Room) -> Size {
   needed = if height <= room { height } else { fewest_opening_rows }
-  if used + 1 + needed <= room { end + 1 } else { end - used + room }
+  if end + 1 + needed <= foot { end + 1 } else { foot }
 }
