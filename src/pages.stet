@@ -6,12 +6,14 @@ pub type Room = Int where 1 <= it <= 1000
 // What a page's last row is in the middle of.
 pub type Ending = mid_block | between_blocks | finished
 
-pub data Page { rows: List<Text>, ending: Ending }
+// `head` is printed above `rows`. It has the running head and its blank row, if the page has those.
+pub data Page { head: List<Text>, rows: List<Text>, ending: Ending }
 
-pub fn paginate(blocks: [List<Text>], room: Room) -> List<Page> {
+// Each page after the first opens with `head`, where there's room for it.
+pub fn paginate(blocks: [List<Text>], room: Room, head: [Text] = []) -> List<Page> {
   // Every row is there once and in order, and only blank ones are added.
   claim filled(rows_of(result)) == filled(joined(blocks))
-  claim every page in result { 0 < page.rows.size <= room }
+  claim every page in result { 0 < page.rows.size <= room - page.head.size }
 
   // A block that fits on a page is whole on one.
   claim every block in blocks {
@@ -24,17 +26,17 @@ pub fn paginate(blocks: [List<Text>], room: Room) -> List<Page> {
   }
 
   // The pages are the roll, cut where each is full.
-  claim rows_of(result) == place(blocks, room).rows
-  claim every at in 0..result.size - 1 { result[at].rows.size == room }
+  claim rows_of(result) == place(blocks, room, head).rows
+  claim every at in 0..result.size - 1 { result[at].head.size + result[at].rows.size == room }
 
   // A page's ending says whether it's the last, and whether a block runs over its foot.
   claim every at, page in result { (page.ending is :finished) == (at == result.size - 1) }
   claim every at in 0..result.size - 1 {
     (result[at].ending is :mid_block)
-      == runs_over(blocks, place(blocks, room).starts, rows_of(result[..at + 1]).size)
+      == runs_over(blocks, place(blocks, room, head).starts, rows_of(result[..at + 1]).size)
   }
 
-  roll = place(blocks, room)
+  roll = place(blocks, room, head)
   var pages = List<Page>()
   for at, sheet in roll.sheets {
     ending: Ending = if at == roll.sheets.size - 1 {
@@ -45,7 +47,8 @@ pub fn paginate(blocks: [List<Text>], room: Room) -> List<Page> {
       :between_blocks
     }
 
-    pages.push(Page { rows: copy roll.rows[sheet.top..min(sheet.foot, roll.rows.size)], ending })
+    rows = roll.rows[sheet.top..min(sheet.foot, roll.rows.size)]
+    pages.push(Page { head: sheet.head, rows, ending })
   }
 
   pages
@@ -70,9 +73,9 @@ spec fn runs_over(blocks: [List<Text>], starts: [Size], foot: Int) -> Bool {
 data Roll { rows: List<Text>, starts: List<Size>, sheets: List<Sheet> }
 
 // The part of the roll that goes on one page. The last one's foot may be past the end.
-data Sheet { top: Size, foot: Size, opens_mid_block: Bool }
+data Sheet { head: List<Text>, top: Size, foot: Size, opens_mid_block: Bool }
 
-fn place(blocks: [List<Text>], room: Room) -> Roll {
+fn place(blocks: [List<Text>], room: Room, head: [Text]) -> Roll {
   claim result.starts.size == blocks.size
 
   claim filled(result.rows) == filled(joined(blocks))
@@ -105,8 +108,9 @@ fn place(blocks: [List<Text>], room: Room) -> Roll {
     roll.starts.push(start)
     while foot < roll.rows.size {
       top = foot
-      foot += room
-      roll.sheets.push(Sheet { top, foot, opens_mid_block: top > start })
+      opening: List<Text> = if top == 0 { [] } else { head_above(block.size, head, room) }
+      foot += room - opening.size
+      roll.sheets.push(Sheet { head: opening, top, foot, opens_mid_block: top > start })
     }
   }
 
@@ -129,4 +133,12 @@ const fewest_opening_rows = 2
 fn next_start(end: Size, foot: Size, height: Size, room: Room) -> Size {
   needed = if height <= room { height } else { fewest_opening_rows }
   if end + 1 + needed <= foot { end + 1 } else { foot }
+}
+
+// What opens a page that begins with a block of this height, or with the rest of one. The blank
+// row and then the head give way, so as not to split a block that fits, or leave no row for one.
+fn head_above(height: Size, head: [Text], room: Room) -> List<Text> {
+  spare = room - if height <= room { height } else { 1 }
+  if head.is_empty() or head.size > spare { return [] }
+  if head.size == spare { head } else { head + [""] }
 }
