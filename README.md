@@ -24,6 +24,7 @@ the folder for these five files. [example/printed](example/printed) has the ones
 | `--teacher ADDRESS` | Skips the messages from this address. It can be repeated. |
 | `--title TEXT` | The title on the cover |
 | `--width COLUMNS`, `--height ROWS` | The page's size, which is 64 by 48 unless it's given |
+| `--heads` | Opens each later page of a poem with a running head, as below |
 | `--answers FILE` | The answers to the slips, as below |
 
 It exits with 1 if the files were written but a damaged message was left out, with 2 if an option is
@@ -32,6 +33,18 @@ wrong, the mail can't be read or the answers are refused, and with 3 if the file
 Python's mailbox, email and html.parser modules decode the messages (src/mail.py), in a sandbox that
 can't write files or reach the network. Every decision is made in Stet, starting in
 src/anthology.stet. NOTES.md has the rules.
+
+## Running heads
+With `--heads`, a page that carries on a poem opens with the title and the name from its heading, and then
+a blank row.
+
+      Weather, by Ana Ruiz (continued)
+
+Pages keep their size, so a poem may take more of them. A head that's too wide is folded, with ↳.
+
+A stanza that fits on a page is still never split. If it doesn't fit below the head and the blank row, that
+page has no blank row, and if that isn't enough, it has **no head**. The same goes for a head that's so long
+that it would leave no row for the poem. Neither causes a slip. A greater `--height` makes room.
 
 ## Answering a slip
 That command gives Zoë this slip.

@@ -9,7 +9,7 @@ import ./words { wording }
 
 // The shortest page has room for a heading, a short stanza and the footer.
 pub type Height = Int where 10 <= it <= 1000
-pub data Paper { width: Width, height: Height }
+pub data Paper { width: Width, height: Height, has_heads: Bool = false }
 
 // A blank row, and one for the page number.
 const footer_rows = 2
@@ -86,11 +86,11 @@ pub fn poem_pages(poem: Submission, paper: Paper) -> List<Page> {
       and (every at, stanza in lines.stanzas(poem.lines) {
         blocks[at + 1] == stanza_rows(stanza, paper.width)
       })
-      and result == pages.paginate(blocks, paper.height - 2)
+      and result == pages.paginate(blocks, paper.height - 2, running_head(poem, paper))
   }
 
   claim all_fit(rows_of(result), paper.width)
-  claim every page in result { page.rows.size <= paper.height - 2 }
+  claim every page in result { page.head.size + page.rows.size <= paper.height - 2 }
 
   stanzas = lines.stanzas(poem.lines)
   var blocks: List<List<Text>> = [heading(poem, paper.width)]
@@ -104,7 +104,7 @@ pub fn poem_pages(poem: Submission, paper: Paper) -> List<Page> {
     blocks.push(stanza_rows(stanza, paper.width))
   }
 
-  found = pages.paginate(blocks, paper.height - footer_rows)
+  found = pages.paginate(blocks, paper.height - footer_rows, running_head(poem, paper))
   proof blank_rows_change_nothing(rows_of(found), joined(blocks), paper.width)
   found
 }
@@ -121,6 +121,11 @@ fn heading(poem: Submission, width: Width) -> List<Text> {
   claim result.size > 0 and all_fit(result, width)
 
   underlined(poem.shown_title(), width) + folding.rows("by {poem.poet}", 0, width)
+}
+
+fn running_head(poem: Submission, paper: Paper) -> List<Text> {
+  if not paper.has_heads { return [] }
+  folding.rows("{poem.shown_title()}, by {poem.poet} (continued)", 0, paper.width)
 }
 
 pub fn stanza_rows(stanza: [Line], width: Width) -> List<Text> {
@@ -203,11 +208,12 @@ proof fn block_is_unbroken(text: [u8], section: [Page], first: Int, paper: Paper
   }
 }
 
-// A page's rows, then blank ones, and then the footer, which ends with the page's number.
+// A page's head and rows, then blank ones, and then the footer, which ends with the page's number.
 pub spec fn sheet(page: Page, number: Int, paper: Paper) -> [u8] {
   note = margin + footer_note(page.ending)
-  written(page.rows)
-    + "\n".repeat(paper.height - 1 - page.rows.size)
+  written(page.head)
+    + written(page.rows)
+    + "\n".repeat(paper.height - 1 - page.head.size - page.rows.size)
     + note
     + (signed_decimal(number) + "\n").pad_start(paper.width + 1 - note.size, ' ')
 }
@@ -216,8 +222,9 @@ fn page_text(page: Page, number: Size, paper: Paper) -> Text {
   claim result == sheet(page, number, paper)
 
   note = margin + footer_note(page.ending)
-  folding.as_text(page.rows)
-    + "\n".repeat(paper.height - 1 - page.rows.size)
+  folding.as_text(page.head)
+    + folding.as_text(page.rows)
+    + "\n".repeat(paper.height - 1 - page.head.size - page.rows.size)
     + note
     + "{number}\n".pad_start(paper.width + 1 - note.size)
 }

@@ -1,5 +1,5 @@
 // anthology MAIL OUT [--teacher ADDRESS]... [--title TEXT] [--width COLUMNS] [--height ROWS]
-//   [--answers FILE]
+//   [--heads] [--answers FILE]
 import cli
 import grants
 import io
@@ -18,6 +18,7 @@ data Options {
   title: Text = "Class Poetry Anthology",  // the title on the cover
   width: Width = 64,  // columns on a page
   height: Height = 48,  // rows on a page
+  heads: Bool,  // open each later page of a poem with its title and poet
   answers: cli.File?,  // the answers to the proof slips
 }
 
@@ -28,6 +29,7 @@ Options is cli.Cli {
   title as "--title TEXT",
   width as "--width COLUMNS",
   height as "--height ROWS",
+  heads as "--heads",
   answers as "--answers FILE"
 }
 
@@ -91,7 +93,7 @@ fn run(options: Options) {
     fail Failure { exit_code: 2, message: "the answers were refused, so nothing was written" }
   }
 
-  paper = Paper { width: options.width, height: options.height }
+  paper = Paper { width: options.width, height: options.height, has_heads: options.heads }
   made = anthology.compile(messages, options.teacher, options.title, paper, decided)
   save(made.documents, options) catch io.Error(e) { fail Failure { exit_code: 3, message: "{e}" } }
 

@@ -59,3 +59,9 @@ test ! -e refused
 expect 0 'Printed 3 poems on 4 pages, with 0 proof slips.' "$example/class.mbox" answered \
   --teacher lee@school.example --width 48 --height 16 --answers "$example/answers.txt"
 grep -qx '  snow' answered/booklet.txt
+
+# Ana's poem runs on to a second page. --heads takes no value, wherever it comes.
+expect 0 'Printed 3 poems' --heads "$example/class.mbox" headed --teacher lee@school.example --height 10
+grep -qF 'by Ana Ruiz (continued)' headed/booklet.txt
+expect 2 '--heads' empty.mbox headed --heads=yes
+expect 0 '--heads' --help
