@@ -1,7 +1,9 @@
 // What running heads do to the files.
+import unicode
 import ./anthology { Anthology }
 import ./booklet { Paper }
 import ./checking
+import ./folding
 import ./mail { Message, Plain }
 
 const headed = Paper { width: 64, height: 10, has_heads: true }
@@ -108,4 +110,84 @@ test "a stanza that nearly fills a page stays whole, and causes no slip" {
 test "a head that's too wide is folded" {
   expect printed([weather([4, 2])], Paper { ..headed, width: 30 }).pages()[1][..4]
     == ["  Weather, by Ana Ruiz", "↳     (continued)", "", "  {verse(4)}"]
+}
+
+type StanzaSize = Int where 2 <= it <= 13
+type StanzaSizes = List<StanzaSize> where 1 <= it.size <= 5
+type TitleLength = Int where 0 <= it <= 40
+data Poem { title_length: TitleLength, stanza_sizes: StanzaSizes }
+type Poems = List<Poem> where 1 <= it.size <= 3
+type ShortHeight = Int where 10 <= it <= 14
+type NarrowWidth = Int where 36 <= it <= 50
+
+fn Poem.title(self, number: Int) -> Text { "Song {number}{" 雨 la".repeat(@title_length)}" }
+
+fn Poem.message(self, number: Int) -> Message {
+  sent("Poet{number} Ruiz", "", @stanza_sizes.map(size => Size(size)))
+}
+
+fn without_blanks(rows: [Text]) -> List<Text> { rows.filter(row => not row.is_empty()) }
+
+test "each head names its page's poem, and only gives way when it has to, and no line changes" (
+  poems: Poems,
+  width: NarrowWidth,
+  height: ShortHeight,
+) {
+  messages = List.filled_by(poems.size, at => poems[at].message(at))
+  answers = List
+    .filled_by(poems.size, at => "message {at + 1} poet{at}@x\ntitle {poems[at].title(at)}\n")
+    .join("")
+  made = printed(messages, Paper { width, height, has_heads: true }, answers)
+  pages = made.pages()
+  room = height - 2
+
+  var rows_below_heads = List<Text>(), next = 0
+  for number, poem in poems {
+    expect made.documents[4].text.contains("poet{number}@x\n# No subject: on page {next + 2}\n")
+    head = folding.rows("{poem.title(number)}, by Poet{number} Ruiz (continued)", 0, width)
+    first = next
+    var bodies = List<List<Text>>()
+    while next == first or pages[next - 1][height - 1].contains("(") {
+      page = pages[next]
+      expect page.size == height and page[room].is_empty()
+      expect page.all(row => unicode.display_width(row) <= width)
+
+      has_head = page.first_items(head.size) == head
+      body = page[(if has_head { head.size } else { 0 })..room]
+      if next == first {
+        expect not has_head
+      } else {
+        needed = rows_needed(poem, without_blanks(body)[0], room)
+        expect has_head == (head.size + needed <= room)
+        expect body[0].is_empty() == (head.size + 1 + needed <= room)
+      }
+
+      bodies.push(without_blanks(body))
+      next += 1
+    }
+
+    var count = 0
+    for size in poem.stanza_sizes {
+      stanza = List.filled_by(size, at => "  {verse(count + at)}")
+      expect size > room or bodies.any(body => stanza.all(row => body.has(row)))
+      count += size
+    }
+
+    rows_below_heads.extend(bodies.flatten())
+  }
+
+  expect next == pages.size
+  plain = printed(messages, Paper { width, height }, answers)
+  expect rows_below_heads == plain.pages().flat_map(page => without_blanks(page[..room]))
+}
+
+// How many rows have to stay together, on a page that begins with this one.
+fn rows_needed(poem: Poem, row: Str, room: Int) -> Int {
+  var count = 0
+  for size in poem.stanza_sizes {
+    if row == "  {verse(count)}" and size <= room { return size }
+    count += size
+  }
+
+  1
 }

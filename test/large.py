@@ -1,5 +1,5 @@
 #!/usr/bin/env python3
-"""Runs the built program on a whole school's mail, and reads each poem back, with and without answers."""
+"""Runs the built program on a whole school's mail, and reads each poem back, with and without answers and heads."""
 import mailbox
 import os
 import random
@@ -46,8 +46,11 @@ def printed_poems(*options):
     for page in pages[1:]:
         rows = page.splitlines()
         assert len(rows) == HEIGHT and all(len(row) <= WIDTH for row in rows), page
-        if rows[0].startswith("  Study "):
-            title, rows = rows[0].strip(), rows[3:]
+        if rows[1].startswith("  ─"):
+            title, byline, rows = rows[0].strip(), rows[2].strip(), rows[3:]
+        elif "--heads" in options:
+            assert rows[:2] == [f"  {title}, {byline} (continued)", ""], page
+            rows = rows[2:]
         for stanza in "\n".join(rows[:-1]).strip("\n").split("\n\n"):
             first, *continuations = stanza.split("\n↳")
             unfolded = " ".join([first, *(part.lstrip(" ") for part in continuations)])
@@ -56,6 +59,7 @@ def printed_poems(*options):
 
 
 assert printed_poems() == latest
+assert printed_poems("--heads") == latest
 
 # Every poem is retitled, gains a gap, and loses its last stanza to a footer or to `last`.
 answered = {}
