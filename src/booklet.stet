@@ -29,7 +29,14 @@ pub fn lay_out(title: Str, poems: [Submission], paper: Paper) -> Booklet {
       or any poem in poems { poem_pages(poem, paper).has(page) }
   }
 
-  claim every page in result.pages { all_fit(page.rows, paper.width) }
+  claim every page in result.pages {
+    all_fit(page.head, paper.width) and all_fit(page.rows, paper.width)
+  }
+
+  // The poems are in the order that they were given in.
+  claim every at in 1..poems.size {
+    result.first_pages[at] == result.first_pages[at - 1] + poem_pages(poems[at - 1], paper).size
+  }
 
   bind(cover(title, poems.size, paper), poems.map(poem => poem_pages(poem, paper)))
 }
@@ -38,6 +45,10 @@ fn bind(take front: List<Page>, sections: [List<Page>]) -> Booklet {
   claim result.first_pages.size == sections.size
   claim every at in 0..sections.size {
     holds_from_page(result.pages, result.first_pages[at], sections[at])
+  }
+
+  claim every at in 1..sections.size {
+    result.first_pages[at] == result.first_pages[at - 1] + sections[at - 1].size
   }
 
   claim result.pages == old front + sections.flat_map(section => section)
@@ -58,12 +69,17 @@ spec fn holds_from_page(all: [Page], number: Int, section: [Page]) -> Bool {
 
 fn cover(title: Str, poem_count: Size, paper: Paper) -> List<Page> {
   claim all_fit(rows_of(result), paper.width)
+  claim every page in result { page.head.size == 0 }
 
   top: List<Text> = List.filled(paper.height / 5, "") + underlined(title, paper.width)
   count = folding.rows(poem_count.with_noun("poem", "poems"), 0, paper.width)
   legend = folding.rows("A row that starts with {continuation_mark.trim()}", 0, paper.width)
     + folding.rows("continues the line above it.", 0, paper.width)
-  pages.paginate([top + count, legend], paper.height - footer_rows)
+  blocks = [top + count, legend]
+  prove all_fit(joined(blocks), paper.width)
+  found = pages.paginate(blocks, paper.height - footer_rows)
+  proof blank_rows_change_nothing(rows_of(found), joined(blocks), paper.width)
+  found
 }
 
 pub fn poem_pages(poem: Submission, paper: Paper) -> List<Page> {
@@ -71,6 +87,19 @@ pub fn poem_pages(poem: Submission, paper: Paper) -> List<Page> {
   claim read_back(rows_of(result))
     == read_back(heading(poem, paper.width)) + wording(words_of(poem.lines))
   claim result.size > 0 and result[0].rows[0] == heading(poem, paper.width)[0]
+
+  // A running head names this poem, and is only on its later pages, if heads were asked for.
+  claim every at, page in result {
+    page.head.size == 0 or (paper.has_heads and at > 0 and names(page.head, poem))
+  }
+
+  claim every page in result { all_fit(page.head, paper.width) }
+
+  // Heads or none, the rows below them are the same, apart from blank ones.
+  claim filled(rows_of(result)) == filled(
+    heading(poem, paper.width)
+      + lines.stanzas(poem.lines).flat_map(stanza => stanza_rows(stanza, paper.width))
+  )
 
   // A stanza that fits above the footer is whole on one page.
   claim every stanza in lines.stanzas(poem.lines) {
@@ -100,6 +129,7 @@ pub fn poem_pages(poem: Submission, paper: Paper) -> List<Page> {
     invariant every done in 0..at { blocks[done + 1] == stanza_rows(stanzas[done], paper.width) }
     invariant read_back(joined(blocks))
       == read_back(top) + wording(words_of(stanzas[..at].flat_map(each => each)))
+    invariant joined(blocks) == top + stanzas[..at].flat_map(each => stanza_rows(each, paper.width))
 
     blocks.push(stanza_rows(stanza, paper.width))
   }
@@ -123,7 +153,14 @@ fn heading(poem: Submission, width: Width) -> List<Text> {
   underlined(poem.shown_title(), width) + folding.rows("by {poem.poet}", 0, width)
 }
 
+spec fn names(head: [Text], poem: Submission) -> Bool {
+  read_back(head) == ink(poem.shown_title()) + ",by" + ink(poem.poet) + "(continued)"
+}
+
 fn running_head(poem: Submission, paper: Paper) -> List<Text> {
+  claim if paper.has_heads { names(result, poem) } else { result.size == 0 }
+  claim all_fit(result, paper.width)
+
   if not paper.has_heads { return [] }
   folding.rows("{poem.shown_title()}, by {poem.poet} (continued)", 0, paper.width)
 }

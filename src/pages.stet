@@ -25,6 +25,10 @@ pub fn paginate(blocks: [List<Text>], room: Room, head: [Text] = []) -> List<Pag
     result.size > 0 and result[0].rows[0] == blocks[0][0]
   }
 
+  // Only the first page lacks the head and its blank row, unless a page has no room for them.
+  claim if result.size > 0 { result[0].head.size == 0 }
+  claim every at in 1..result.size { has_due_head(result[at], blocks, room, head) }
+
   // The pages are the roll, cut where each is full.
   claim rows_of(result) == place(blocks, room, head).rows
   claim every at in 0..result.size - 1 { result[at].head.size + result[at].rows.size == room }
@@ -37,18 +41,23 @@ pub fn paginate(blocks: [List<Text>], room: Room, head: [Text] = []) -> List<Pag
   }
 
   roll = place(blocks, room, head)
-  var pages = List<Page>()
-  for at, sheet in roll.sheets {
-    ending: Ending = if at == roll.sheets.size - 1 {
-      :finished
-    } else if roll.sheets[at + 1].opens_mid_block {
-      :mid_block
-    } else {
-      :between_blocks
-    }
+  pages = roll.cut()
+  prove every at in 0..blocks.size {
+    if 0 < blocks[at].size <= room { is_on_one_page(pages, blocks[at]) }
+  } by {
+    spec start = roll.starts[at]
+    spec found = range_list(0, pages.size)
+      .first_where(page => takes_in(roll.sheets[page], start, blocks[at].size))
+    prove found is some(page)
+      and holds_at(pages[page].rows, start - roll.sheets[page].top, blocks[at])
+  }
 
-    rows = roll.rows[sheet.top..min(sheet.foot, roll.rows.size)]
-    pages.push(Page { head: sheet.head, rows, ending })
+  prove every at in 1..pages.size { has_due_head(pages[at], blocks, room, head) } by {
+    spec found = range_list(0, blocks.size).first_where(
+      block => opens(roll.sheets[at], roll.starts[block], blocks[block].size, room, head)
+    )
+    prove found is some(block)
+      and (blocks[block].size > room or holds_at(pages[at].rows, 0, blocks[block]))
   }
 
   pages
@@ -64,6 +73,23 @@ pub spec fn is_on_one_page(pages: [Page], block: [Text]) -> Bool {
   }
 }
 
+spec fn has_due_head(page: Page, blocks: [List<Text>], room: Int, head: [Text]) -> Bool {
+  if head.size == 0 or is_crowded(page, blocks, room, head.size) {
+    page.head.size == 0
+  } else if is_crowded(page, blocks, room, head.size + 1) {
+    page.head == head
+  } else {
+    page.head == head + [""]
+  }
+}
+
+// Says whether this many rows at the top would fill the page, or split a block that fits on it.
+spec fn is_crowded(page: Page, blocks: [List<Text>], room: Int, taken: Int) -> Bool {
+  taken >= room or any block in blocks {
+    room - taken < block.size <= room and holds_at(page.rows, 0, block)
+  }
+}
+
 // Says whether one of the blocks has rows on both sides of a cut in the roll.
 spec fn runs_over(blocks: [List<Text>], starts: [Size], foot: Int) -> Bool {
   any at in 0..min(starts.size, blocks.size) { starts[at] < foot < starts[at] + blocks[at].size }
@@ -74,6 +100,35 @@ data Roll { rows: List<Text>, starts: List<Size>, sheets: List<Sheet> }
 
 // The part of the roll that goes on one page. The last one's foot may be past the end.
 data Sheet { head: List<Text>, top: Size, foot: Size, opens_mid_block: Bool }
+
+fn Roll.cut(self) -> List<Page> {
+  proved require are_adjoining(@sheets, @rows.size) and last_foot(@sheets) >= @rows.size
+  claim rows_of(result) == @rows and result.size == @sheets.size
+  claim every at, sheet in @sheets {
+    result[at].head == sheet.head
+      and result[at].rows == @rows[sheet.top..min(sheet.foot, @rows.size)]
+      and result[at].ending == @ending(at)
+  }
+
+  claim every at, sheet in @sheets { rows_of(result[..at]).size == sheet.top }
+
+  var pages = List<Page>()
+  for at, sheet in @sheets {
+    invariant pages.size == at
+      and rows_of(pages) == @rows[..min(last_foot(@sheets[..at]), @rows.size)]
+    invariant every done in 0..at { rows_of(pages[..done]).size == @sheets[done].top }
+
+    rows = @rows[sheet.top..min(sheet.foot, @rows.size)]
+    pages.push(Page { head: sheet.head, rows, ending: @ending(at) })
+  }
+
+  pages
+}
+
+fn Roll.ending(self, at: Size) -> Ending {
+  next = @sheets.get(at + 1) else return :finished
+  if next.opens_mid_block { :mid_block } else { :between_blocks }
+}
 
 fn place(blocks: [List<Text>], room: Room, head: [Text]) -> Roll {
   claim result.starts.size == blocks.size
@@ -87,9 +142,7 @@ fn place(blocks: [List<Text>], room: Room, head: [Text]) -> Roll {
   // One that fits on a page begins and ends on the same page.
   claim every at in 0..blocks.size {
     if 0 < blocks[at].size <= room {
-      any sheet in result.sheets {
-        sheet.top <= result.starts[at] and result.starts[at] + blocks[at].size <= sheet.foot
-      }
+      any sheet in result.sheets { takes_in(sheet, result.starts[at], blocks[at].size) }
     }
   }
 
@@ -98,23 +151,128 @@ fn place(blocks: [List<Text>], room: Room, head: [Text]) -> Roll {
     follows(result.starts[at], result.starts[at - 1] + blocks[at - 1].size, result.sheets)
   }
 
-  var roll = Roll { rows: [], starts: [], sheets: [] }, foot: Size = 0
-  for at, block in blocks {
-    invariant filled(roll.rows) == filled(joined(blocks[..at]))
+  // The sheets take up the whole roll, and each has a page's room.
+  claim are_adjoining(result.sheets, result.rows.size) and have_room(result.sheets, room)
+  claim last_foot(result.sheets) >= result.rows.size
+  claim every sheet in result.sheets {
+    sheet.opens_mid_block == runs_over(blocks, result.starts, sheet.top)
+  }
 
-    start = next_start(roll.rows.size, foot, block.size, room)
-    roll.rows.grow_to(start, "")
-    roll.rows.extend(block)
-    roll.starts.push(start)
-    while foot < roll.rows.size {
-      top = foot
-      opening: List<Text> = if top == 0 { [] } else { head_above(block.size, head, room) }
-      foot += room - opening.size
-      roll.sheets.push(Sheet { head: opening, top, foot, opens_mid_block: top > start })
+  claim every at in 1..result.sheets.size {
+    any block in 0..blocks.size {
+      opens(result.sheets[at], result.starts[block], blocks[block].size, room, head)
     }
   }
 
+  var roll = Roll { rows: [], starts: [], sheets: [] }
+  for at, block in blocks {
+    invariant filled(roll.rows) == filled(joined(blocks[..at]))
+    invariant roll.starts.size == at
+    invariant are_adjoining(roll.sheets, roll.rows.size) and have_room(roll.sheets, room)
+    invariant last_foot(roll.sheets) >= roll.rows.size
+    invariant if at == 0 {
+      roll.sheets.size == 0
+    } else {
+      roll.starts[0] == 0 and roll.rows.size == roll.starts[at - 1] + blocks[at - 1].size
+    }
+
+    invariant every done in 0..at { holds_at(roll.rows, roll.starts[done], blocks[done]) }
+    invariant every done in 0..at {
+      if 0 < blocks[done].size <= room {
+        any sheet in roll.sheets { takes_in(sheet, roll.starts[done], blocks[done].size) }
+      }
+    }
+
+    invariant every done in 1..at {
+      follows(roll.starts[done], roll.starts[done - 1] + blocks[done - 1].size, roll.sheets)
+    }
+
+    invariant every sheet in roll.sheets {
+      sheet.opens_mid_block == runs_over(blocks, roll.starts, sheet.top)
+    }
+
+    invariant every page in 1..roll.sheets.size {
+      any done in 0..at {
+        opens(roll.sheets[page], roll.starts[done], blocks[done].size, room, head)
+      }
+    }
+
+    start = next_start(roll.rows.size, last_foot(roll.sheets), block.size, room)
+    roll.rows.grow_to(start, "")
+    roll.rows.extend(block)
+    roll.starts.push(start)
+    add_sheets(edit roll.sheets, start, block.size, room, head)
+  }
+
   roll
+}
+
+// Adds sheets until they reach the end of the block that's at `start`.
+fn add_sheets(edit sheets: List<Sheet>, start: Size, height: Size, room: Room, head: [Text]) {
+  proved require are_adjoining(sheets, start) and have_room(sheets, room)
+  proved require start == last_foot(sheets)
+    or start + (if height <= room { height } else { 0 }) <= last_foot(sheets)
+  spec had = (old sheets).size
+  claim sheets.size >= had and sheets[..had] == old sheets
+  claim are_adjoining(sheets, start + height) and have_room(sheets, room)
+  claim last_foot(sheets) >= start + height
+  claim if 0 < height <= room { takes_in(sheets[sheets.size - 1], start, height) }
+  claim every at in had..sheets.size {
+    sheets[at].top >= start
+      and sheets[at].opens_mid_block == (sheets[at].top > start)
+      and (at == 0 or opens(sheets[at], start, height, room, head))
+  }
+
+  while last_foot(sheets) < start + height {
+    invariant sheets.size >= had and sheets[..had] == old sheets
+    invariant are_adjoining(sheets, start + height) and have_room(sheets, room)
+    invariant last_foot(sheets) >= start
+    invariant if 0 < height <= room {
+      last_foot(sheets) == start
+        or (sheets.size > 0 and takes_in(sheets[sheets.size - 1], start, height))
+    }
+
+    invariant every at in had..sheets.size {
+      sheets[at].top >= start
+        and sheets[at].opens_mid_block == (sheets[at].top > start)
+        and (at == 0 or opens(sheets[at], start, height, room, head))
+    }
+
+    top = last_foot(sheets)
+    opening: List<Text> = if sheets.is_empty() { [] } else { head_above(height, head, room) }
+    foot = top + room - opening.size
+    sheets.push(Sheet { head: opening, top, foot, opens_mid_block: top > start })
+  }
+}
+
+fn last_foot(sheets: [Sheet]) -> Size { sheets.last()?.foot else 0 }
+
+// Says whether each sheet begins at the foot of the one before, and has a row above `end`.
+spec fn are_adjoining(sheets: [Sheet], end: Int) -> Bool {
+  (if sheets.size > 0 { sheets[0].top == 0 and sheets[0].head.size == 0 })
+    and (every at in 1..sheets.size { sheets[at].top == sheets[at - 1].foot })
+    and every sheet in sheets { sheet.top < min(sheet.foot, end) }
+}
+
+spec fn have_room(sheets: [Sheet], room: Int) -> Bool {
+  every sheet in sheets { sheet.head.size + sheet.foot - sheet.top == room }
+}
+
+spec fn takes_in(sheet: Sheet, start: Int, height: Int) -> Bool {
+  sheet.top <= start and start + height <= sheet.foot
+}
+
+// Says whether the sheet has the head that goes above the block at `start`.
+spec fn opens(sheet: Sheet, start: Int, height: Size, room: Room, head: [Text]) -> Bool {
+  spare = if height <= room { room - height } else { room - 1 }
+  (height > room or (height > 0 and start == sheet.top))
+    and if head.size == 0 or head.size > spare {
+      sheet.head.size == 0
+    } else if head.size == spare {
+      sheet.head == head
+    } else {
+      sheet.head == head + [""]
+    }
 }
 
 pub spec fn holds_at(rows: [Text], start: Int, block: [Text]) -> Bool {
