@@ -177,6 +177,7 @@ pub fn stanza_rows(stanza: [Line], width: Width) -> List<Text> {
 
   var rows = List<Text>()
   for at, line in stanza {
+    // The claims hold of the lines so far.
     invariant read_back(rows) == wording(words_of(stanza[..at]))
     invariant all_fit(rows, width)
     invariant rows.count(row => not row.starts_with(continuation_mark)) == at

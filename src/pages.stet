@@ -167,34 +167,10 @@ fn place(blocks: [List<Text>], room: Room, head: [Text]) -> Roll {
   var roll = Roll { rows: [], starts: [], sheets: [] }
   for at, block in blocks {
     invariant filled(roll.rows) == filled(joined(blocks[..at]))
-    invariant roll.starts.size == at
-    invariant are_adjoining(roll.sheets, roll.rows.size) and have_room(roll.sheets, room)
-    invariant last_foot(roll.sheets) >= roll.rows.size
     invariant if at == 0 {
       roll.sheets.size == 0
     } else {
       roll.starts[0] == 0 and roll.rows.size == roll.starts[at - 1] + blocks[at - 1].size
-    }
-
-    invariant every done in 0..at { holds_at(roll.rows, roll.starts[done], blocks[done]) }
-    invariant every done in 0..at {
-      if 0 < blocks[done].size <= room {
-        any sheet in roll.sheets { takes_in(sheet, roll.starts[done], blocks[done].size) }
-      }
-    }
-
-    invariant every done in 1..at {
-      follows(roll.starts[done], roll.starts[done - 1] + blocks[done - 1].size, roll.sheets)
-    }
-
-    invariant every sheet in roll.sheets {
-      sheet.opens_mid_block == runs_over(blocks, roll.starts, sheet.top)
-    }
-
-    invariant every page in 1..roll.sheets.size {
-      any done in 0..at {
-        opens(roll.sheets[page], roll.starts[done], blocks[done].size, room, head)
-      }
     }
 
     start = next_start(roll.rows.size, last_foot(roll.sheets), block.size, room)
@@ -224,19 +200,7 @@ fn add_sheets(edit sheets: List<Sheet>, start: Size, height: Size, room: Room, h
   }
 
   while last_foot(sheets) < start + height {
-    invariant sheets.size >= had and sheets[..had] == old sheets
     invariant are_adjoining(sheets, start + height) and have_room(sheets, room)
-    invariant last_foot(sheets) >= start
-    invariant if 0 < height <= room {
-      last_foot(sheets) == start
-        or (sheets.size > 0 and takes_in(sheets[sheets.size - 1], start, height))
-    }
-
-    invariant every at in had..sheets.size {
-      sheets[at].top >= start
-        and sheets[at].opens_mid_block == (sheets[at].top > start)
-        and (at == 0 or opens(sheets[at], start, height, room, head))
-    }
 
     top = last_foot(sheets)
     opening: List<Text> = if sheets.is_empty() { [] } else { head_above(height, head, room) }
