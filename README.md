@@ -148,7 +148,8 @@ The numbers are those of the rules in NOTES.md.
 - Reading a plain version keeps every character but control codes and zero-width spaces. Reading a
   formatted version is only tested.
 - Recovering a poem from those words changes only spacing. Its pages in booklet.txt have its heading,
-  and then exactly its characters, in order. That its words stay apart is only tested.
+  and then exactly its characters, in order, apart from any running heads. That its words stay apart is
+  only tested.
 
 **Spacing (2)**
 - When there's only a plain version, each break that's suspected of being a wrap is recorded as
@@ -219,6 +220,15 @@ The numbers are those of the rules in NOTES.md.
 - Nothing is written unless the check of the answers has passed. Reading the answers, finding the place of
   a `join`, `break` or `gap`, finding the bad lines and passing on every good one are only tested.
 
+**Running heads (13 and 14)**
+- A running head has exactly the characters of "TITLE, by POET (continued)", for the poem that's on its
+  page. The cover and a poem's first page have none, and nor does any page if heads weren't asked for.
+- If they were, each later page has the head and its blank row, unless that would split a stanza that fits
+  on a page, or leave no row for the poem. It has the head alone if just that fits.
+- With or without heads, the same poems are printed in the same order, and each has the same rows below its
+  heads, apart from blank ones. A head and the rows below it fit above the footer.
+- Reading `--heads`, the spacing within a head and the summary's count of pages are only tested.
+
 ## What's only tested
 Besides the limits above, dividing a mailbox into messages, decoding them and saving the files are only
 tested. So is every guess: what's a wrap, a gap, a greeting, a sign-off, a title, a remark or a
@@ -239,6 +249,8 @@ generated poem's breaks and doubts as they were.
 
 Generated messages whose two versions disagree have to leave each of their words in the booklet or in
 set-aside.txt. Generated poems on small pages are put together again from the marks and the footers.
+Others, with titles that may fill a page, are printed with and without heads and compared. test/large.py
+reads its poems back with `--heads` too.
 
 Generated answers about a poem's ends and spacing have to be printed exactly, or be refused at just the
 bad lines. A generated message with a footer has to be judged as it is without one, and a dropped message
