@@ -142,7 +142,7 @@
   on a page if its rows, once folded, fit above that, with or without `--heads`. So a heading may be
   left alone on its page.
 - With `--heads`, each page of a poem but its first opens with "TITLE, by POET (continued)" and a blank
-  row. A head is printed whole or not at all, and neither causes a slip.
+  row. A head is printed whole or not at all, and never causes a slip.
 - The blank row, and then the head, are left off a page where they'd split a stanza that fits on a page,
   or leave no row for the poem.
 - A line that has to be folded keeps at most half the page as its indent. If that makes its indent
