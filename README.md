@@ -144,21 +144,24 @@ The proofs start from the messages as Python decoded them, and end at the text o
 messages.txt. They cover the runs that finish, with any answers. "Characters" here leaves out spacing.
 The numbers are those of the rules in NOTES.md.
 
+A "poem" here is the lines that the program *took* to be the poem. That it took the right ones, with the
+breaks, indents and gaps that the poet typed, is only tested. So these rules still hold if a line of verse
+is set aside as a greeting or as quoted mail, or if a school's disclaimer is taken as part of a poem.
+
 **Wording (1)**
 - Reading a plain version keeps every character but control codes and zero-width spaces. Reading a
   formatted version is only tested.
-- Recovering a poem from those words changes only spacing. Its pages in booklet.txt have its heading,
-  and then exactly its characters, in order, apart from any running heads. That its words stay apart is
+- The words that are taken as the poem are unchanged and in order. Its pages in booklet.txt have its
+  heading, and then exactly its characters, apart from any running heads. That its words stay apart is
   only tested.
 
 **Spacing (2)**
-- When there's only a plain version, each break that's suspected of being a wrap is recorded as
-  doubtful, and unwrapping changes no other break. Which breaks are suspected, and when a wide row clears
-  them, are only tested.
-- A printed poem that has a doubtful break or any other query has a slip in slips.txt, unless its own
-  answers settle that. Whether the guesses are right, that each is still recorded by then, which queries
-  an answer settles, and the questions on a slip are only tested.
-- A recovered line that fits the page is printed as one row, with its indent. Any other keeps its
+- When there's only a plain version, each break that's suspected of being a wrap is marked as a guess,
+  and joining wraps changes no other break. Which breaks are suspected is only tested.
+- A printed poem that's marked with a guess has a slip in slips.txt, unless its own answers settle that.
+  It isn't proved that every guess is marked, or stays marked until the slips are written. Which guesses
+  an answer settles, and the questions on a slip, are only tested.
+- A line that fits the page is printed as one row, with its indent. Any other keeps its
   indent too, or its poem has a slip. That the slip names the line is only tested.
 
 **Nothing vanishes (3)**
@@ -170,26 +173,29 @@ The numbers are those of the rules in NOTES.md.
 - A heading is kept as a title and a poet's name, without its "Title:" or "by", or is listed if an answer
   displaces it. That a replaced draft's title and name are listed with it is only tested.
 - A message's subject is the title of its printed poem, or is in set-aside.txt.
-- The rule for a signed stanza leaves at least three lines above it, and takes at most eight. That it
-  picks the right stanza is only tested. If the sign-off has a wide row, those lines may be counted
-  before wraps are joined.
+- The rule for a signed stanza leaves at least three lines above it, and takes at most eight. If the
+  sign-off has a wide row, those lines may be counted before wraps are joined. Greetings and other
+  sign-offs have no such limit.
 
 **Revisions (4, 8, 9 and 10)**
 - Every poem is printed, replaced or taken as a remark. The booklet has a cover, the poems that were
-  kept, and nothing else. A damaged message is never printed, and replaces nothing.
-- A poem isn't printed if a later one from the same address revises it, by its wording or by a title
-  that both have, under names that agree, unless an answer keeps it. A revision by a title that was handed
-  down, and which addresses count as the same, are only tested.
-- Only a later poem from the same address replaces one. A reply in which no title was found only does
-  so if it keeps at least half of that poem's pairs of neighboring words. The same goes for a poem
-  whose poet's name doesn't agree. A very short reply only replaces a poem of one or two lines.
+  kept, and nothing else. That none is printed twice is only tested.
+- A message that's found to be damaged is never printed, and replaces nothing.
+- A poem isn't printed if a later one from the same address revises it, unless an answer keeps it. That's
+  proved for two kinds of revision. One keeps at least half of the poem's pairs of neighboring words, and
+  those are at least a quarter of its own. The other has the same title, a poet's name that agrees and at
+  least half as many words. Matching a title that came from an earlier draft is only tested.
+- Only a later poem from the same address replaces one. If it's a reply with no title, or its poet's name
+  doesn't agree, it has to keep at least half of those pairs. A very short reply only replaces a poem of
+  one or two lines.
 - A printed poem with fewer lines than a draft that it replaced, directly or through other drafts, has a
   slip in slips.txt, unless it's answered `ok`. What the slip says, and which draft it names, are only
   tested.
 - Only a reply with no title is taken as a remark, and only if it's very short or comes after a poem
   from the same address.
-- Reading the address and the date, finding the title and the name, telling whether two names agree or
-  a reply is very short, listing the pairs and telling which poem a remark follows are only tested.
+- What these rules go by is only tested: the address, the date, the title, the name and the pairs of
+  words. So is telling whether two addresses count as one, two names agree or a reply is very short, and
+  which poem a remark follows.
 
 **Stanzas (5)**
 - A poem is divided at each of its gaps, and nowhere else. A stanza whose folded rows fit above the
@@ -211,14 +217,17 @@ The numbers are those of the rules in NOTES.md.
 - A poem's slip is made with that same number. Its wording is only tested.
 
 **Answers (11 and 12)**
-- Whatever the answers, a poem's lines are one unbroken run of the words that its student wrote, unchanged
-  and in order, and the words on either side are its heading or are listed as set aside. So is a footer.
-  Where a footer begins, and that a displaced sender's name is listed, are only tested.
+- Whatever the answers, a poem's lines are one run of its message's words, unchanged and in order. The run
+  skips only what was taken as quoted mail or a signature, which can be in the middle of a poem.
+- The words on either side are its heading or are listed as set aside, and a footer is listed too. Where a
+  footer begins, and that a displaced sender's name is listed, are only tested.
 - The words of an accepted `first` or `last` are in exactly one place. Once an answer has been given its
   place, the poem begins or ends there, or has that break, gap or join with no doubt left about it.
 - An answered title or name is the poem's, a dropped message has no poem, and a kept poem is printed.
 - Nothing is written unless the check of the answers has passed. Reading the answers, finding the place of
   a `join`, `break` or `gap`, finding the bad lines and passing on every good one are only tested.
+- It isn't proved that an answer reaches the message that it was written for. A message's number is its
+  place in the mail, so a new file in a folder of .eml files can change it.
 
 **Running heads (13 and 14)**
 - A running head has exactly the characters of "TITLE, by POET (continued)", for the poem that's on its
