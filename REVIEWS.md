@@ -95,3 +95,107 @@ slip unless it says so.
 - Under the subject "My poem", a lone first line of short words, "I do not know what to say", becomes the
   title.
 - The message that a Spanish Outlook quotes ("De:", "Enviado:") is printed as part of the poem.
+
+## 2027-01-07, of 794eebe
+The code is the same as in the review above, so its bugs still stand, and aren't repeated here. I tried what
+it didn't: answers that change how other messages are judged, replies below a quotation, Apple's forwards,
+tags in subjects, inline attachments, poems in other scripts, senders' names, Maildirs, CRLF, options in any
+order, and six runs at once into one folder. All the mail was written by hand, including the imitations of
+Gmail and Apple Mail. Nothing panicked or was slow: 3,000 poems from one address took 11 s, and a 1 MB word,
+20,000 unclosed elements and two versions that differ in 3,000 lines each took under a second.
+
+The sender, the subject and POEM are as above. A reply has an In-Reply-To header.
+
+### Bugs, worst first
+1. **Dropping a poem prints the message that asked for it to be dropped.**
+   - Input: POEM, and then a reply, "Re: Rain", of "Please leave it out of the book. / It is about my parents
+     splitting up. / I do not want the class to know." With no answers, that's rightly a remark. The teacher
+     does as she asks, with `message 1 ana@s.example` and `drop`.
+   - Right: nothing of Ana's is printed, or at least there's a slip. It follows from judging a dropped message
+     as an empty one, but no owner would want it, and the last slip said that this reply "wasn't printed".
+   - Seen: the request is printed as "Untitled", by Ana Ruiz, with 0 slips and exit code 0. Dropping both
+     messages avoids it. Chat that follows a damaged poem is printed with no slip too.
+2. **A revision below a Gmail quotation is lost, and the old draft is printed with no slip.**
+   - Input: POEM, and then a reply, "Re: Rain", in two versions. REVISED is POEM and "until the morning". The
+     plain one is "Hi Ms. Lee,", a gap, "On Monday, Ms. Lee wrote: / > Can you add a line?", a gap and REVISED.
+     The formatted one has a `div` for each line of REVISED:
+
+         <div>Hi Ms. Lee,</div><div class="gmail_quote"><div>On Monday, Ms. Lee wrote:</div>
+         <blockquote class="gmail_quote">Can you add a line?</blockquote>REVISED</div>
+
+   - Right: the revision is printed (rule 4). It's outside the blockquote, and the plain version shows that
+     it isn't quoted. It is printed if there's no greeting, or no formatted version.
+   - Seen: the draft, with 0 slips. The summary counts a message with no poem, and the revision is in
+     set-aside.txt. `first the rain` and `keep` are both refused for it.
+3. **A whole first stanza is cut as a greeting, with no slip.**
+   - Input: these four stanzas: "Hi Ms. Lee,", "The sky goes dark. / The birds go quiet. / We run inside.",
+     "Rain!" and "It drums on the roof. / It fills the street. / We stay dry."
+   - Right: all seven lines of verse, as are printed without the greeting, or at least a slip. Unlike those in
+     the earlier bug 2, the three lines have no word about a poem, the teacher or the poet.
+   - Seen: a poem called "Rain!" with only the last three lines, and 0 slips. The rest is in set-aside.txt.
+     It also happens with "Ana Ruiz" in place of the greeting.
+4. **Mail that's forwarded in Apple's form is printed in the poem, with no slip.**
+   - Input: the subject "Fwd: Call for poems" and no In-Reply-To, with POEM, a gap, "Begin forwarded message:",
+     a gap, and "> From: Ms. Lee <lee@s.example> / > Subject: Call for poems / > Date: January 4, 2027 at
+     9:00:00 AM EST / > To: Class <class@s.example> / > / > Send me a poem by Friday."
+   - Right: only POEM. NOTES.md says "A forwarded message counts as quoted mail."
+   - Seen: all of it is printed, addresses included, with 0 slips. With a formatted version that has the mail in
+     `<blockquote type="cite">`, "Begin forwarded message:" is still the poem's last line.
+5. **A server's tag other than "[EXTERNAL]" becomes a title, and one poem then replaces another.**
+   - Input: POEM under "[EXT] My poem", and "a yellow dog / sleeps by our gate / dreaming of bones / until we get
+     home" under "[EXT] Another poem".
+   - Right: two untitled poems, as there are with "[EXTERNAL]". They share no word.
+   - Seen: only the second is printed, with the title "[EXT]" and a slip that says they had the same title.
+     "[EXT] Rain" and "[poetry-8b] Rain" are printed as titles, tag and all.
+6. **A tag of two words turns a remark into a poem, with no slip.**
+   - Input: POEM under "[External Email] Rain", and a reply, "[External Email] Re: Rain", of "I am glad that you
+     liked it. / My mom liked it too. / See you on Monday."
+   - Right: a remark, as it is with "[EXTERNAL]". NOTES.md matches a thread despite "a tag like" that one.
+   - Seen: the chat is printed as a second poem, with 0 slips.
+7. **An attached text file is printed as part of the poem, with no slip.**
+   - Input: multipart/mixed, with POEM and then a text/plain part that has `Content-Disposition: inline;
+     filename="notes.txt"` and the lines "rhymes to try / roof proof aloof".
+   - Right: POEM, and the slip about an attachment. NOTES.md says "Attachments are listed, and never opened."
+   - Seen: the notes are the poem's second stanza, with 0 slips.
+8. **A Chinese poem's revision isn't recognized when two characters change.**
+   - Input: "雨落在屋顶上 / 我整夜都在听 / 风吹过窗前 / 天亮了" under "My poem". Then the same, with the second line
+     "我整晚都在听" and the last "天快亮了", under "My poem (revised)".
+   - Right: only the revision (rule 4), since it keeps nearly every word.
+   - Seen: both are printed, with 0 slips. If the draft has the subject "雨" and the revision is a reply to it, the
+     revision is taken as a remark, and the draft is printed with a slip.
+9. **An indent on a span is lost, with no slip.**
+   - Input: only a formatted version of POEM, with a `div` for each line. The second is
+     `<div><span style="margin-left:40px">upon the roof</span></div>`.
+   - Right: an indent of four columns (rule 2). A browser shows it, and it isn't in a style sheet.
+   - Seen: no indent, and 0 slips. It's the same for `padding-left` on an inline block.
+
+### For the owner to decide
+These may be deliberate, but could hurt. I saw each, and there was no slip.
+
+**Poems or words that are left out**
+- A revision that's attached as Rain.docx, below "Here is my revised poem.", leaves the old draft printed. Only
+  the summary's count of messages with no poem hints at it.
+- Two untitled four-line poems that both open "Roses are red / Violets are blue" can count as drafts of one,
+  even under the subjects "Poem 1" and "Poem 2". The first is then replaced.
+- Subfolders of a Maildir or of a folder of .eml files are skipped without a word, and so are .msg files. A
+  student's poem that the teacher forwards is in none of the five files.
+- The subject "Homework, Oh Homework" gives the title "Oh Homework", and "First Period" gives "Untitled". A poem
+  with the sections "Period 1" and "Period 2" loses the first of those headings.
+
+**What's printed that shouldn't be**
+- A Maildir message that's flagged as trashed (`:2,ST`) is read, and replaces its draft. One that an mbox marks
+  as deleted (`X-Mozilla-Status: 0009`) is printed too.
+- An out-of-office reply of three lines is printed as a poem, despite `Auto-Submitted: auto-replied`.
+- "I fixed the last line." above a revision, "Is this one better?" below one, and "Sent from Gmail Mobile" are
+  printed as verse.
+- An .eml file in a folder is printed with its headers, as a poem by Anonymous, if it begins with a blank line.
+  A whole mbox that's named .eml is printed as one poem.
+- A haiku with five words changed is printed twice, under the subjects "Haiku" and "Haiku (revised)".
+
+**What's printed wrongly**
+- A title that was guessed for a draft passes to an untitled revision, but its slip doesn't.
+- If a double-spaced plain poem has one single break, no gap is closed, and its real stanzas can't be told apart.
+- UTF-8 that's labeled iso-8859-1 or windows-1252 is printed as "I canâ€™t sleep".
+- The sender "Ruiz, Ana M." isn't turned round, and "Ruiz, Ana (Student)" becomes "Ana (Student) Ruiz". From a
+  parent's account, a child's name alone above her poem becomes its title, and the parent is the poet.
+- At `--width 30`, a line with an indent of 14 has "extraordinarily" cut in two, though it's narrower than the page.
