@@ -66,6 +66,32 @@ test "a dropped draft isn't compared with its revision" {
   expect made.sets_aside("Tin Roof\n\n{whole_rain}")
 }
 
+const withdrawal = "Please leave it out of the book.\nIt is about my parents splitting up.\nI do not want the class to know."
+
+test "a remark on a dropped poem is set aside with it, and causes no slip" {
+  messages = [
+    ana(4, "Rain", rain),
+    ana(5, "Re: Rain", withdrawal),
+    sent("Ben Okafor", 4, "Snow", snow),
+  ]
+  made = answered(messages, "message 1 ana@x\ndrop")
+  expect made.poems() == [("Snow", snow)] and made.has_no_slip()
+  expect made.sets_aside(rain) and made.sets_aside(withdrawal)
+  expect made.summary.ends_with("No poem was taken from 2 messages: see set-aside.txt.")
+}
+
+test "a dropped poem's revision is printed, and so is a remark on one that's kept" {
+  messages = [
+    ana(4, "Rain", rain),
+    ana(5, "Re: Rain", withdrawal),
+    sent("Ben Okafor", 4, "Snow", snow),
+    sent("Ben Okafor", 5, "Re: Snow", "{snow}\nand stops"),
+  ]
+  made = answered(messages, "message 1 ana@x\ndrop\nmessage 2 ana@x\nkeep\nmessage 3 ben@x\ndrop")
+  expect made.poems() == [("Untitled", withdrawal), ("Untitled", "{snow}\nand stops")]
+  expect made.has_no_slip()
+}
+
 test "a kept poem replaces its draft, and is printed beside its revision, which gets a slip" {
   messages = [ana(3, "Rain", rain), ana(4, "Rain", "{rain} in"), ana(5, "Re: Rain", "{rain} go")]
   made = answered(messages, "message 2 ana@x\nkeep")
