@@ -500,3 +500,35 @@ test "in any correspondence, what's kept is printed, and what's dropped might ne
     }
   }
 }
+
+// Says of each message whether a poem was taken from it, even one that was then replaced.
+fn Anthology.gave_poems(self) -> List<Bool> {
+  @documents[4].text.split_text("\n\n").map(entry => not entry.trim().ends_with(": no poem"))
+}
+
+table Subject | text: Str {
+  titled      | "Rain"
+  vague       | "my poem"
+  other       | "Snow"
+}
+
+data Letter { email: Email, subject: Subject, day: Count, is_damaged: Bool }
+type Letters = List<Letter> where it.size <= 6
+
+test "dropping a message never changes which of the others are poems" (letters: Letters) {
+  messages = letters.map(letter => {
+    subject = "{if letter.email.is_reply { "Re: " } else { "" }}{letter.subject.text}"
+    damage: Text? = if letter.is_damaged { "cut off" } else { none }
+    Message { ..ana(letter.day, subject, letter.email.body.text), damage }
+  })
+
+  fates = letters.map(letter => if letter.is_damaged { Fate.accepted } else { letter.email.fate })
+  text = List.filled_by(fates.size, at => "message {at + 1} ana@x\n{fates[at].answer}\n").join("")
+  before = answered(messages, text).gave_poems()
+  for at, fate in fates {
+    if fate is :kept { continue }
+    var expected = copy before
+    expected[at] = false
+    expect answered(messages, "{text}message {at + 1} ana@x\ndrop").gave_poems() == expected
+  }
+}
