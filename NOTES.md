@@ -1,6 +1,9 @@
 # Notes
 
 ## Open questions
+- **Should a remark on a dropped poem put a slip on that poem's revision?** A dropped poem is nobody's
+  draft and causes no slip, so it doesn't, unless the remark follows the revision too. So a request to
+  leave the revision out may only be in set-aside.txt.
 - **What gives way when a stanza fits on a page, but not below a running head?** Rule 5 outranks the
   head, so the stanza stays whole. That page loses the head's blank row, and then the head itself if
   that isn't enough. So a stanza that fills a page has nothing above it to say whose it is.
@@ -27,6 +30,7 @@
 12. Every answer is applied, or the run is refused and writes nothing.
 13. A running head names the poem that's on its page, and no other.
 14. With or without running heads, the booklet has the same poems and the same lines, in the same order.
+15. Dropping a message never turns a remark into a poem.
 
 ## Other rules
 **Spacing**
@@ -130,6 +134,7 @@
 - After `same`, either address will do in a `message` line. The files still give the one that was used.
 - A message may have several `message` lines, and an answer may be repeated. A `footer` or a `same`
   doesn't end a message's answers.
+- A dropped poem hands down no title, so its revision in a reply may be "Untitled".
 - A message that's dropped, damaged or without lines takes only `drop` and `ok`. Any other answer for it
   is refused.
 - Both of two answers that contradict each other are reported. Those below a bad `message` line are only

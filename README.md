@@ -80,7 +80,7 @@ they have to match just one place.
 | `join WORDS \| WORDS` | One space goes between these words of the poem. |
 | `break WORDS \| WORDS`, `gap WORDS \| WORDS` | A line break or a stanza gap goes there. A new line has no indent, and an existing one keeps its own. |
 | `title TEXT`, `poet TEXT` | These are printed and indexed, and count as the message's own when drafts are compared. |
-| `drop` | The message is set aside. It replaces nothing, and causes no slip. |
+| `drop` | The message is set aside. It replaces nothing, and causes no slip. A remark on it is still a remark, and a revision of it is still printed. |
 | `keep` | Its poem is printed, and is never a remark or replaced. It can still replace earlier drafts. |
 | `ok` | Settles every question on its slip, except a remark or an indent that the page made smaller. To settle a remark, drop it. |
 
@@ -178,13 +178,14 @@ is set aside as a greeting or as quoted mail, or if a school's disclaimer is tak
   sign-offs have no such limit.
 
 **Revisions (4, 8, 9 and 10)**
-- Every poem is printed, replaced or taken as a remark. The booklet has a cover, the poems that were
+- Every poem is printed, replaced, dropped or taken as a remark. The booklet has a cover, the poems that were
   kept, and nothing else. That none is printed twice is only tested.
 - A message that's found to be damaged is never printed, and replaces nothing.
-- A poem isn't printed if a later one from the same address revises it, unless an answer keeps it. That's
-  proved for two kinds of revision. One keeps at least half of the poem's pairs of neighboring words, and
-  those are at least a quarter of its own. The other has the same title, a poet's name that agrees and at
-  least half as many words. Matching a title that came from an earlier draft is only tested.
+- A poem isn't printed if a later one from the same address revises it, unless an answer keeps it or drops
+  the later one. That's proved for two kinds of revision. One keeps at least half of the poem's pairs of
+  neighboring words, and those are at least a quarter of its own. The other has the same title, a poet's
+  name that agrees and at least half as many words. Matching a title that came from an earlier draft is
+  only tested.
 - Only a later poem from the same address replaces one. If it's a reply with no title, or its poet's name
   doesn't agree, it has to keep at least half of those pairs. A very short reply only replaces a poem of
   one or two lines.
@@ -192,7 +193,7 @@ is set aside as a greeting or as quoted mail, or if a school's disclaimer is tak
   slip in slips.txt, unless it's answered `ok`. What the slip says, and which draft it names, are only
   tested.
 - Only a reply with no title is taken as a remark, and only if it's very short or comes after a poem
-  from the same address.
+  from the same address, which may be a dropped one.
 - What these rules go by is only tested: the address, the date, the title, the name and the pairs of
   words. So is telling whether two addresses count as one, two names agree or a reply is very short, and
   which poem a remark follows.
@@ -223,7 +224,8 @@ is set aside as a greeting or as quoted mail, or if a school's disclaimer is tak
   footer begins, and that a displaced sender's name is listed, are only tested.
 - The words of an accepted `first` or `last` are in exactly one place. Once an answer has been given its
   place, the poem begins or ends there, or has that break, gap or join with no doubt left about it.
-- An answered title or name is the poem's, a dropped message has no poem, and a kept poem is printed.
+- An answered title or name is the poem's, and a kept poem is printed. A dropped message is never printed,
+  and replaces nothing. That dropping it leaves every remark a remark (15) is only tested.
 - Nothing is written unless the check of the answers has passed. Reading the answers, finding the place of
   a `join`, `break` or `gap`, finding the bad lines and passing on every good one are only tested.
 - It isn't proved that an answer reaches the message that it was written for. A message's number is its
@@ -262,6 +264,7 @@ Others, with titles that may fill a page, are printed with and without heads and
 reads its poems back with `--heads` too.
 
 Generated answers about a poem's ends and spacing have to be printed exactly, or be refused at just the
-bad lines. A generated message with a footer has to be judged as it is without one, and a dropped message
-as an empty one is. messages.txt has to be accepted as answers, and change nothing, whatever the addresses
-and subjects. test/large.py also answers 500 poems in one run.
+bad lines. A generated message with a footer has to be judged as it is without one. Dropping a message
+mustn't change which of the others are poems, and otherwise it has to count as an empty one does.
+messages.txt has to be accepted as answers, and change nothing, whatever the addresses and subjects.
+test/large.py also answers 500 poems in one run.

@@ -56,6 +56,9 @@ pub fn compile(
   claim booklet_file
     == booklet.lay_out(words.one_line(title), in_booklet_order(chosen), paper).text(paper)
 
+  // No message that's answered `drop` is among them.
+  claim every poem in chosen { not decided.about(poem.number).is_dropped }
+
   // A poem's pages are numbered from the page that the index and its slip give.
   claim every poem in chosen {
     any page: Size {
@@ -96,7 +99,7 @@ pub fn compile(
 
   var sent = read_all(messages, teachers, decided)
   selection = revisions.select(sent)
-  set_remarks_aside(edit sent, selection.remarks)
+  set_poems_aside(edit sent, selection.left_out)
   poems = in_booklet_order(selection.poems)
   book = booklet.lay_out(words.one_line(title), poems, paper)
 
@@ -184,19 +187,19 @@ fn read_all(messages: [Message], teachers: [Text], decided: Rulings) -> List<Sub
   sent
 }
 
-fn set_remarks_aside(edit sent: List<Submission>, remarks: Set<Size>) {
+fn set_poems_aside(edit sent: List<Submission>, left_out: Set<Size>) {
   claim sent.size == (old sent).size
-  claim every at, was in old sent { is_set_aside(was, sent[at], remarks) }
+  claim every at, was in old sent { is_set_aside(was, sent[at], left_out) }
 
   for at in 0..sent.size {
     invariant every later in at..sent.size { identical(sent[later], (old sent)[later]) }
 
-    if remarks.has(sent[at].number) { sent[at].set_poem_aside() }
+    if left_out.has(sent[at].number) { sent[at].set_poem_aside() }
   }
 }
 
-spec fn is_set_aside(was: Submission, now: Submission, remarks: Set<Size>) -> Bool {
-  if not remarks.has(was.number) { return identical(now, was) }
+spec fn is_set_aside(was: Submission, now: Submission, left_out: Set<Size>) -> Bool {
+  if not left_out.has(was.number) { return identical(now, was) }
   now.lines.size == 0
     and now.subject == was.subject
     and submissions.lists(now.asides, was.heading_words + words_of(was.lines))

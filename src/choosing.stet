@@ -3,13 +3,14 @@ part of revisions
 
 type Remark { number: Size, reply: Draft, drafts_before: Size }
 
-// The poems that aren't remarks, in order of time, with a draft for each. `places` has their
+// The poems that aren't left out, in order of time, with a draft for each. `places` has their
 // positions among all the messages.
 type Sifted {
   poems: List<Submission>,
   drafts: List<Draft>,
   places: ProofOnly<List<Size>>,
-  remarks: List<Remark>,
+  left_out: Set<Size>,
+  remarks: List<Remark>,  // Those that aren't dropped.
 }
 
 // The claims are those of `select`, with positions in place of times.
@@ -17,13 +18,15 @@ fn choose(ordered: [Submission]) -> Selection {
   proved require have_own_numbers(ordered)
   claim every at in 0..ordered.size { has_place(result, ordered[at]) }
   claim every poem in result.poems {
-    not result.remarks.has(poem.number)
+    not result.left_out.has(poem.number)
       and any at in 0..ordered.size { is_copy_of(poem, ordered[at]) }
   }
 
   claim every later in 0..ordered.size {
     every earlier in 0..later {
-      if is_printed(result, ordered[earlier].number) and not ordered[earlier].is_kept {
+      if is_printed(result, ordered[earlier].number)
+          and not ordered[earlier].is_kept
+          and not ordered[later].is_dropped {
         not is_revision(Draft.of(ordered[later]), Draft.of(ordered[earlier]))
       }
     }
@@ -35,21 +38,28 @@ fn choose(ordered: [Submission]) -> Selection {
         ordered[earlier].number == old_draft.submission.number
           and ordered[later].number == old_draft.by_message
           and has_same_sender(ordered[earlier], ordered[later])
-          and not result.remarks.has(ordered[later].number)
+          and not result.left_out.has(ordered[later].number)
           and may_replace(Draft.of(ordered[later]), Draft.of(ordered[earlier]))
       }
     }
   }
 
   claim notes_lost_lines(result)
-  claim every each in ordered { not each.is_kept or is_printed(result, each.number) }
+  claim every each in ordered {
+    if each.is_dropped {
+      result.left_out.has(each.number)
+    } else {
+      not each.is_kept or is_printed(result, each.number)
+    }
+  }
+
   claim every each in ordered { Draft.of(each) returns _ }
-  claim every number in result.remarks {
+  claim every number in result.left_out {
     any each in ordered { each.number == number }
   }
 
   claim every at, each in ordered {
-    if result.remarks.has(each.number) {
+    if result.left_out.has(each.number) and not each.is_dropped {
       each.is_reply
         and each.title is none
         and not each.is_kept
@@ -65,9 +75,9 @@ fn choose(ordered: [Submission]) -> Selection {
   add_slips(edit poems, sifted.drafts, successors, sifted.remarks)
   note_longer_drafts(edit poems, successors)
   prove every at, place in places { is_copy_of(poems[at], ordered[place]) }
-  remarks = Set.of(sifted.remarks.map(remark => remark.number))
-  prove every at in 0..ordered.size { remarks.has(ordered[at].number) == not places.has(at) }
-  selection = divide(poems, successors, remarks)
+  left_out = take sifted.left_out
+  prove every at in 0..ordered.size { left_out.has(ordered[at].number) == not places.has(at) }
+  selection = divide(poems, successors, left_out)
   prove every place in places { has_place(selection, ordered[place]) }
   prove every at, place in places {
     if is_printed(selection, ordered[place].number) { successors[at] is none }
@@ -87,7 +97,10 @@ fn choose(ordered: [Submission]) -> Selection {
 
   prove every later in 0..ordered.size {
     every at, place in places {
-      if place < later and successors[at] is none and not ordered[place].is_kept {
+      if place < later
+          and successors[at] is none
+          and not ordered[place].is_kept
+          and not ordered[later].is_dropped {
         not is_revision(Draft.of(ordered[later]), Draft.of(ordered[place]))
       }
     }
@@ -99,7 +112,7 @@ fn choose(ordered: [Submission]) -> Selection {
     if successors[at] is some(next) {
       place < places[next]
         and has_same_sender(ordered[place], ordered[places[next]])
-        and not remarks.has(ordered[places[next]].number)
+        and not left_out.has(ordered[places[next]].number)
         and may_replace(Draft.of(ordered[places[next]]), Draft.of(ordered[place]))
     }
   }
@@ -118,13 +131,21 @@ fn sift(ordered: [Submission]) -> Sifted {
   // A remark revises none of the poems before it.
   claim every later in 0..ordered.size {
     every at, place in result.places {
-      if place < later and not result.places.has(later) {
+      if place < later and not result.places.has(later) and not ordered[later].is_dropped {
         not is_revision(Draft.of(ordered[later]), result.drafts[at])
       }
     }
   }
 
-  var sifted = Sifted { poems: [], drafts: [], places: proof_only([]), remarks: [] }
+  var sifted = Sifted {
+    poems: [],
+    drafts: [],
+    places: proof_only([]),
+    left_out: Set(),
+    remarks: [],
+  }
+
+  var dropped = List<Draft>()
   for done, each in ordered {
     invariant is_sifted(sifted, ordered, done)
     invariant every at in 0..done { Draft.of(ordered[at]) returns _ }
@@ -134,15 +155,20 @@ fn sift(ordered: [Submission]) -> Sifted {
 
     invariant every later in 0..done {
       every at, place in sifted.places {
-        if place < later and not sifted.places.has(later) {
+        if place < later and not sifted.places.has(later) and not ordered[later].is_dropped {
           not is_revision(Draft.of(ordered[later]), sifted.drafts[at])
         }
       }
     }
 
     draft = Draft.of(each)
-    if is_remark(draft, sifted.drafts) {
+    is_poem = not is_remark(draft, sifted.drafts, dropped)
+    if each.is_dropped {
+      sifted.left_out.add(each.number)
+      if is_poem { dropped.push(Draft { ..draft, printed_title: draft.title }) }
+    } else if not is_poem {
       prove every earlier in sifted.drafts { not is_revision(draft, earlier) }
+      sifted.left_out.add(each.number)
       sifted.remarks.push(Remark {
         number: each.number,
         reply: draft,
@@ -159,17 +185,18 @@ fn sift(ordered: [Submission]) -> Sifted {
   sifted
 }
 
-// Each of the first `done` messages is either among the poems or among the remarks.
+// Each of the first `done` messages is either among the poems or left out.
 spec fn is_sifted(sifted: Sifted, ordered: [Submission], done: Int) -> Bool {
   places = sifted.places
   done <= ordered.size
     and sifted.poems.size == places.size
     and sifted.drafts.size == places.size
-    and (every remark in sifted.remarks {
-      any each in ordered { each.number == remark.number }
+    and (every number in sifted.left_out {
+      any each in ordered { each.number == number }
     })
     and (every at, place in places {
       0 <= place < done
+        and not ordered[place].is_dropped
         and is_copy_of(sifted.poems[at], ordered[place])
         and sifted.drafts[at].address == ordered[place].address
     })
@@ -177,11 +204,11 @@ spec fn is_sifted(sifted: Sifted, ordered: [Submission], done: Int) -> Bool {
       every before in 0..at { places[before] < places[at] }
     })
     and (every at in 0..ordered.size {
-      (any remark in sifted.remarks { remark.number == ordered[at].number })
-        == (at < done and not places.has(at))
+      sifted.left_out.has(ordered[at].number) == (at < done and not places.has(at))
     })
     and every at in 0..done {
       places.has(at)
+        or ordered[at].is_dropped
         or (ordered[at].is_reply
           and ordered[at].title is none
           and not ordered[at].is_kept
@@ -232,9 +259,9 @@ fn add_slips(
   }
 }
 
-fn divide(poems: [Submission], successors: [Size?], remarks: Set<Size>) -> Selection {
+fn divide(poems: [Submission], successors: [Size?], left_out: Set<Size>) -> Selection {
   require successors.size == poems.size
-  claim identical(result.remarks, remarks)
+  claim identical(result.left_out, left_out)
   claim every at, poem in poems {
     if successors[at] is none {
       any kept in result.poems { identical(kept, poem) }
@@ -250,7 +277,7 @@ fn divide(poems: [Submission], successors: [Size?], remarks: Set<Size>) -> Selec
     lost_lines_are_noted(poems, successors, result)
   }
 
-  var selection = Selection { poems: [], replaced: [], remarks }
+  var selection = Selection { poems: [], replaced: [], left_out }
   for at, poem in poems {
     if successors[at] is some(next) {
       selection.replaced.push(Replaced { submission: poem, by_message: poems[next].number })

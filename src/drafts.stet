@@ -73,12 +73,16 @@ fn revises_by_words(later: Draft, earlier: Draft) -> Bool {
     and resembles(later, earlier)
 }
 
-// `earlier` has all the poems that came before, even those that have been replaced since.
-fn is_remark(reply: Draft, earlier: [Draft]) -> Bool {
+// `earlier` has the poems that came before, even those that have been replaced since. The `dropped`
+// ones count just as those do, since dropping a poem doesn't change what a reply to it is.
+fn is_remark(reply: Draft, earlier: [Draft], dropped: [Draft]) -> Bool {
   reply.is_untitled_reply
     and not reply.is_kept
-    and (reply.is_short_reply or earlier.any(poem => follows(reply, poem)))
+    and (reply.is_short_reply
+      or earlier.any(poem => follows(reply, poem))
+      or dropped.any(poem => follows(reply, poem)))
     and not earlier.any(poem => revises_by_words(reply, poem))
+    and not dropped.any(poem => revises_by_words(reply, poem))
 }
 
 // A poem that came as a reply may have the teacher's subject, as the poet's next poem will.

@@ -7,24 +7,30 @@ import ./submissions { Submission }
 
 pub data Replaced { submission: Submission, by_message: Size }
 
-// `remarks` has the numbers of the messages that turned out not to be poems.
-pub data Selection { poems: List<Submission>, replaced: List<Replaced>, remarks: Set<Size> }
+// `left_out` has the numbers of the messages that were dropped, or turned out to be remarks.
+pub data Selection { poems: List<Submission>, replaced: List<Replaced>, left_out: Set<Size> }
 
 pub fn select(sent: [Submission]) -> Selection {
   proved require have_own_numbers(sent)
 
-  // Each poem is printed, replaced or taken as a remark, and nothing else is printed.
+  // Each poem is printed, replaced or left out, and nothing else is printed.
   claim every each in sent { each.lines.is_empty() or has_place(result, each) }
   claim every poem in result.poems {
     poem.lines.size > 0
-      and not result.remarks.has(poem.number)
+      and not result.left_out.has(poem.number)
       and any each in sent { is_copy_of(poem, each) }
+  }
+
+  // A dropped message is left out, so it's never printed and replaces nothing.
+  claim every each in sent {
+    if each.is_dropped and each.lines.size > 0 { result.left_out.has(each.number) }
   }
 
   // A poem isn't printed if a later message revises it, unless an answer keeps it.
   claim every earlier in sent {
     every later in sent {
       if later.lines.size > 0
+          and not later.is_dropped
           and comes_after(later, earlier)
           and not earlier.is_kept
           and is_printed(result, earlier.number) {
@@ -40,7 +46,7 @@ pub fn select(sent: [Submission]) -> Selection {
         earlier.number == old_draft.submission.number
           and later.number == old_draft.by_message
           and is_followed_by(earlier, later)
-          and not result.remarks.has(later.number)
+          and not result.left_out.has(later.number)
           and may_replace(Draft.of(later), Draft.of(earlier))
       }
     }
@@ -49,7 +55,7 @@ pub fn select(sent: [Submission]) -> Selection {
   // Only a reply with no title is a remark, and only if it's very short or comes after a poem from
   // the same address.
   claim every each in sent {
-    if result.remarks.has(each.number) {
+    if result.left_out.has(each.number) and not each.is_dropped {
       each.is_reply
         and each.title is none
         and (each.is_short_reply() or any earlier in sent { is_followed_by(earlier, each) })
@@ -60,7 +66,9 @@ pub fn select(sent: [Submission]) -> Selection {
 
   // A poem that an answer keeps is always printed.
   claim every each in sent {
-    if each.is_kept and each.lines.size > 0 { is_printed(result, each.number) }
+    if each.is_kept and not each.is_dropped and each.lines.size > 0 {
+      is_printed(result, each.number)
+    }
   }
 
   ordered = in_order_of_time(sent)
@@ -70,7 +78,7 @@ pub fn select(sent: [Submission]) -> Selection {
 }
 
 pub spec fn has_place(selection: Selection, sent: Submission) -> Bool {
-  selection.remarks.has(sent.number)
+  selection.left_out.has(sent.number)
     or is_replaced(selection, sent.number)
     or any poem in selection.poems { is_copy_of(poem, sent) }
 }

@@ -71,7 +71,7 @@ test "a replacement that's a guess is queried" {
 
 // Says whether an untitled reply with new words is a remark on the poem.
 fn is_remark_on(poem: Message, reply: Message) -> Bool {
-  select([submissions.from_message(1, poem), submissions.from_message(2, reply)]).remarks.has(2)
+  select([submissions.from_message(1, poem), submissions.from_message(2, reply)]).left_out.has(2)
 }
 
 test "a reply follows a poem by its title or by its thread" {

@@ -70,7 +70,7 @@ const withdrawal = "Please leave it out of the book.\nIt is about my parents spl
 
 test "a remark on a dropped poem is set aside with it, and causes no slip" {
   messages = [
-    ana(4, "Rain", rain),
+    ana(4, each("Rain", "Poem: Rain"), rain),
     ana(5, "Re: Rain", withdrawal),
     sent("Ben Okafor", 4, "Snow", snow),
   ]
@@ -473,7 +473,7 @@ table Body | text: Str {
 data Email { body: Body, is_reply: Bool, fate: Fate }
 type Emails = List<Email> where it.size <= 7
 
-test "in any correspondence, what's kept is printed, and what's dropped might never have come" (
+test "in any correspondence, what's kept is printed, and what's dropped only tells remarks from poems" (
   emails: Emails,
 ) {
   var messages = List<Message>(), emptied = List<Message>(), text = "", other_text = ""
@@ -488,7 +488,11 @@ test "in any correspondence, what's kept is printed, and what's dropped might ne
   }
 
   made = answered(messages, text)
-  expect made.documents[..3] == answered(emptied, other_text).documents[..3]
+  without = answered(emptied, other_text)
+  if made.gave_poems() == without.gave_poems() {
+    expect made.documents[..3] == without.documents[..3]
+  }
+
   expect made.documents[0] == answered(messages, text.replace("ok\n", "")).documents[0]
   for at, email in emails {
     is_printed = made.documents[0].text.contains("#{at}\n")
@@ -508,27 +512,36 @@ fn Anthology.gave_poems(self) -> List<Bool> {
 
 table Subject | text: Str {
   titled      | "Rain"
+  labeled     | "Poem: Rain"
   vague       | "my poem"
   other       | "Snow"
 }
 
-data Letter { email: Email, subject: Subject, day: Count, is_damaged: Bool }
-type Letters = List<Letter> where it.size <= 6
+data Letter { email: Email, subject: Subject, day: Count }
+type Letters = List<Letter> where 2 <= it.size <= 6
 
-test "dropping a message never changes which of the others are poems" (letters: Letters) {
-  messages = letters.map(letter => {
+test "dropping a message never changes which of the others are poems" (
+  letters: Letters,
+  damaged: Pick,
+) {
+  var messages = List<Message>(), text = ""
+  for at, letter in letters {
     subject = "{if letter.email.is_reply { "Re: " } else { "" }}{letter.subject.text}"
-    damage: Text? = if letter.is_damaged { "cut off" } else { none }
-    Message { ..ana(letter.day, subject, letter.email.body.text), damage }
-  })
+    messages.push(ana(letter.day, subject, letter.email.body.text))
+    if at + 1 == damaged {
+      messages[at].damage = "cut off"
+    } else {
+      text.add("message {at + 1} ana@x\n{letter.email.fate.answer}\n")
+    }
+  }
 
-  fates = letters.map(letter => if letter.is_damaged { Fate.accepted } else { letter.email.fate })
-  text = List.filled_by(fates.size, at => "message {at + 1} ana@x\n{fates[at].answer}\n").join("")
-  before = answered(messages, text).gave_poems()
-  for at, fate in fates {
-    if fate is :kept { continue }
-    var expected = copy before
-    expected[at] = false
-    expect answered(messages, "{text}message {at + 1} ana@x\ndrop").gave_poems() == expected
+  for given in ["", text] {
+    before = answered(messages, given).gave_poems()
+    for at, letter in letters {
+      if given != "" and letter.email.fate is :kept { continue }
+      var expected = copy before
+      expected[at] = false
+      expect answered(messages, "{given}message {at + 1} ana@x\ndrop").gave_poems() == expected
+    }
   }
 }

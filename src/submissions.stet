@@ -33,6 +33,7 @@ pub data Submission {
   remarks: Set<Size> = Set(),  // The numbers of the messages that were remarks on this poem.
   longer_draft: Size? = none,  // The number of the latest draft behind it that had more lines.
   asides: List<Aside>,
+  is_dropped: Bool = false,   // An answer says that it isn't printed, and replaces nothing.
   is_kept: Bool = false,      // An answer says that it's printed, whatever else was sent.
   is_ok: Bool = false,        // An answer accepts its spacing and its length.
   settled: List<Query> = [],  // The queries that its answers decide, whether or not they arise.
@@ -145,9 +146,8 @@ pub fn from_message(number: Size, message: Message, decided: Rulings = Rulings {
     heading.is_all_of(result.heading_words) and result.has_heading(heading, decided.about(number))
   }
 
-  // A message that was cut off or dropped is never printed.
+  // A message that was cut off is never printed.
   claim if message.damage is not none { result.lines.size == 0 }
-  claim if decided.about(number).is_dropped { result.lines.size == 0 }
 
   // Each answered place has its spacing, and is no longer in doubt.
   claim every at, word in words_of(result.lines) {
@@ -156,8 +156,9 @@ pub fn from_message(number: Size, message: Message, decided: Rulings = Rulings {
     }
   }
 
-  // Only a message's own answers keep it or settle its questions.
-  claim result.is_kept == decided.about(number).is_kept
+  // Only a message's own answers drop it, keep it or settle its questions.
+  claim result.is_dropped == decided.about(number).is_dropped
+    and result.is_kept == decided.about(number).is_kept
     and result.is_ok == decided.about(number).is_ok
   claim decided.by_number.has(number) or result.settled.size == 0
 
@@ -216,13 +217,14 @@ pub fn from_message(number: Size, message: Message, decided: Rulings = Rulings {
     lines: found.poem,
     queries,
     asides,
+    is_dropped: ruling.is_dropped,
     is_kept: ruling.is_kept,
     is_ok: ruling.is_ok,
     settled: Query.all.filter(query => ruling.settles(query)),
   }
 
   // A message that was cut off mustn't be printed, or replace a whole poem.
-  if message.damage is not none or ruling.is_dropped { submission.set_poem_aside() }
+  if message.damage is not none { submission.set_poem_aside() }
 
   proof letter_has_parts(submission, sent.letter(), ruling, recovered)
   prove lists_the_rest(submission.asides, sent)
