@@ -31,6 +31,8 @@
 13. A running head names the poem that's on its page, and no other.
 14. With or without running heads, the booklet has the same poems and the same lines, in the same order.
 15. Dropping a message never turns a remark into a poem.
+16. Adding a message that's later than all the others to a folder of .eml files changes no other
+    message's number.
 
 ## Other rules
 **Spacing**
@@ -109,6 +111,8 @@
 - Messages with no sender never replace each other.
 
 **Answers**
+- A folder's .eml files are numbered by the time that's reckoned for revisions, and then by name. The
+  teacher's messages have numbers too.
 - `first` settles the questions about where the poem begins, a heading that may have been wrapped and a
   first line that repeats the title. `last` settles where it ends. `title` settles a guessed title, and a
   first line that no longer repeats it. `poet` settles a guessed byline and a draft under another name.

@@ -64,6 +64,11 @@ put the answer below it, as [example/answers.txt](example/answers.txt) does.
 Run the command again with `--answers example/answers.txt`. Now "snow" has its own line, and the slip is
 gone. Give the same file on every later run.
 
+Messages are numbered in the order of their mbox file or Maildir, and those in a folder of .eml files by
+their time. So saving a newer message there changes no number. **Saving an older one can still move the
+numbers,** and so can saving one with no date or removing a file. Then check your answers against
+messages.txt, since one that reaches another message from the same address may not be refused.
+
 The file is UTF-8, with one answer to a line. Blank lines and those starting with `#` are ignored. WORDS
 are whole words, exactly as they were sent, whatever the spacing between them. Apart from a footer's,
 they have to match just one place.
@@ -228,8 +233,9 @@ is set aside as a greeting or as quoted mail, or if a school's disclaimer is tak
   and replaces nothing. That dropping it leaves every remark a remark (15) is only tested.
 - Nothing is written unless the check of the answers has passed. Reading the answers, finding the place of
   a `join`, `break` or `gap`, finding the bad lines and passing on every good one are only tested.
-- It isn't proved that an answer reaches the message that it was written for. A message's number is its
-  place in the mail, so a new file in a folder of .eml files can change it.
+- A folder's .eml files are put in order of time, with none lost, and other mail keeps its order. Telling
+  the two apart, the order of ties, and that a later file changes no number (16) are only tested. It isn't
+  proved that an answer reaches the message that it was written for.
 
 **Running heads (13 and 14)**
 - A running head has exactly the characters of "TITLE, by POET (continued)", for the poem that's on its
@@ -250,7 +256,8 @@ The tests send generated poems through models of six mail programs, and expect e
 was typed. For the two programs that destroy the evidence, they accept a slip. The models and the
 example were written by hand, and aren't real mail. test/large.py runs the built program on 1,000
 messages, and reads every poem back from the booklet. test/decoding.py does the same for mbox files
-with different separators, character sets and transfer encodings.
+with different separators, character sets and transfer encodings. test/folders.py checks the numbers of
+messages with generated names and dates, before and after a later one is saved.
 
 Generated correspondence is compared with a model of the rules for replies and revisions, which says
 what's printed, what's set aside and which slips name each remark. Generated sign-offs go through the

@@ -9,7 +9,7 @@ from datetime import timezone
 from html.parser import HTMLParser
 from pathlib import Path
 
-from stet import Message, Plain, Tag, Token
+from stet import Mailbox, Message, Plain, Tag, Token
 
 DATED_SEPARATOR = re.compile(rb"From \S+ +(Mon|Tue|Wed|Thu|Fri|Sat|Sun),? .*\d:\d\d.* \d{4}|From \S+@.*\d{4}")
 BARE_SEPARATOR = re.compile(rb"From +(-|MAILER-DAEMON|\S+@\S+)?\s*$")
@@ -34,11 +34,16 @@ WINDOWS_MARKS = {code: bytes([code]).decode("cp1252", "replace") for code in ran
 
 
 def messages(path):
-    return [decode_message(raw) for raw in raw_messages(Path(path))]
+    path = Path(path)
+    return Mailbox([decode_message(raw) for raw in raw_messages(path)], is_loose=path.is_dir() and not is_maildir(path))
+
+
+def is_maildir(path):
+    return (path / "cur").is_dir() and (path / "new").is_dir()
 
 
 def raw_messages(path):
-    if (path / "cur").is_dir() and (path / "new").is_dir():
+    if is_maildir(path):
         folder = mailbox.Maildir(path, create=False)
         return [folder.get_bytes(key) for key in sorted(folder.keys()) if not key.startswith(".")]
     if path.is_dir():

@@ -29,8 +29,12 @@ pub data Message {
   damage: Text? = none,  // Why some or all of the message couldn't be read.
 }
 
+pub data Mailbox {
+  messages: List<Message>,
+  is_loose: Bool,  // They're a folder's .eml files, in order of their names.
+}
+
 pub port Mail {
   // Reads an mbox file, a Maildir, an .eml file or a folder of them.
-  messages(path: grants.Readable) readonly within forever
-    -> ok(List<Message>) | failed(glue.LibraryError)
+  messages(path: grants.Readable) readonly within forever -> ok(Mailbox) | failed(glue.LibraryError)
 }

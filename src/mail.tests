@@ -4,8 +4,8 @@ import ./formatted
 import ./words
 
 fn opened(path: grants.Readable) -> List<Message> {
-  :ok(messages) = Mail.messages(path) else panic("the test's mail wasn't read")
-  messages
+  :ok(mailbox) = Mail.messages(path) else panic("the test's mail wasn't read")
+  mailbox.messages
 }
 
 fn sample(number: Size) -> Message { opened(grants.readable("testdata/encodings.mbox"))[number] }

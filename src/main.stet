@@ -9,6 +9,7 @@ import ./booklet { Height, Paper }
 import ./checking
 import ./folding { Width }
 import ./mail { Mail, Message }
+import ./mailboxes
 
 // Turns emailed poems into a paged anthology.
 data Options {
@@ -42,7 +43,7 @@ fn read_mail(file: cli.File) -> List<Message> {
   }
 
   match Mail.messages(grants.readable(file.path())) {
-    :ok(messages) => messages
+    :ok(mailbox) => mailboxes.in_order(mailbox)
     :failed(e) => fail Failure { exit_code: 2, message: "{file}: {e.message}" }
     :timed_out | :canceled | :malformed => fail Failure {
       exit_code: 2,

@@ -334,7 +334,7 @@ fn is_short_note(found: Recovery) -> Bool {
 }
 
 // A clock that runs fast mustn't make a draft outlast its revisions.
-fn time_sent(message: Message) -> Moment? {
+pub fn time_sent(message: Message) -> Moment? {
   claim if message.received is some(received) { result is some(time) and time <= received }
 
   match (message.sent, message.received) {
