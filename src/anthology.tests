@@ -804,3 +804,40 @@ test "messages.txt says what became of each student's message, in the mailbox's 
     "# No subject: on page 3",
   ]
 }
+
+fn divs(text: Str) -> Text {
+  text.lines().map(row => "<div>{if row == "" { "<br>" } else { row }}</div>").join("")
+}
+
+test "a revision below Gmail's quotation is printed" {
+  revised = "{snow}\nand then it stops"
+  above = "Hi Ms. Lee,\n\n"
+  attribution = "On Monday, Ms. Lee wrote:"
+  quotation = "<blockquote class='gmail_quote'>Can you add a line?</blockquote>"
+  reply = Message {
+    ..from_ana(5, "Re: Snow", "{above}{attribution}\n> Can you add a line?\n\n{revised}"),
+    formatted: html(
+      "{divs(above)}<div class='gmail_quote'>{divs(attribution)}{quotation}{divs("\n{revised}")}</div>"
+    ),
+  }
+
+  made = compile([from_ana(4, "Snow", snow), reply], [], "Poems", paper)
+  expect made.poems() == [("Snow", revised)] and made.sets_aside(attribution)
+  expect made.summary == "Printed 1 poem on 2 pages, with 0 proof slips."
+}
+
+test "a forwarded message is quoted mail, even below a quotation of its own" {
+  headers = "---------- Forwarded message ---------\nFrom: Dana Lee\nDate: Mon, Jan 4, 2027\nSubject: Re: Snow\n\n"
+  quotation = "<blockquote class='gmail_quote'>When is it due?</blockquote>"
+  answer = "Send it by Friday.\nAny length will do."
+  forward = Message {
+    ..from_ana(4, "Fwd: Snow", "{snow}\n\n{headers}> When is it due?\n\n{answer}"),
+    formatted: html(
+      "{divs(snow)}<br><div class='gmail_quote'>{divs(headers)}{quotation}{divs(answer)}</div>"
+    ),
+  }
+
+  made = compile([forward], [], "Poems", paper)
+  expect made.poems() == [("Snow", snow)] and made.sets_aside(answer)
+  expect made.summary == "Printed 1 poem on 2 pages, with 0 proof slips."
+}
