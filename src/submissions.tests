@@ -114,3 +114,44 @@ test "From: starts quoted mail only in a reply or a forward, or if it has an add
   expect poem(Message { ..sent, subject: "{prefix.text}Rain", is_reply })
     == if is_quoted { above.trim() } else { text.trim() }
 }
+
+// The element that a mail program puts around other mail, and the first line in that.
+table Wrapper      | subject: Str     | class: Str                          | top: Str                                  | is_open: Bool {
+  gmail            | "Re: Rain"       | "gmail_quote gmail_quote_container" | "On Monday, Lee wrote:"                   | true
+  no_attribution   | "Rain"           | "gmail_quote"                       | ""                                        | true
+  reply_to_forward | "Re: Fwd: Poems" | "gmail_quote"                       | "El lunes, Lee escribió:"                 | true
+  proton           | "Re: Rain"       | "protonmail_quote"                  | "On Monday, Lee wrote:"                   | true
+  yahoo            | "Re: Rain"       | "yahoo_quoted"                      | "On Monday, Lee wrote:"                   | false
+  forward          | "Fwd: Re: Rain"  | "gmail_quote"                       | ""                                        | false
+  retitled_forward | "Rain"           | "gmail_quote"                       | "---------- Forwarded message ---------"  | false
+  spanish_forward  | "Rain"           | "gmail_quote"                       | "---------- Mensaje reenviado ----------" | false
+}
+
+// What may come below the first quotation in there. A student only types the word "mine".
+table Below | source: Str {
+  line      | "<div>mine</div>"
+  bare_line | "mine<br>"
+  indented  | "<blockquote style='margin:0 0 0 40px'>mine</blockquote>"
+  quotation | "<blockquote class='gmail_quote'>theirs</blockquote>"
+  signature | "<div class='gmail_signature'>chess</div>"
+}
+
+table Quoted | source: Str {
+  line       | "<div>theirs</div>"
+  indented   | "<blockquote>theirs</blockquote>theirs"
+  reply      | "<div class='gmail_quote'><blockquote class='gmail_quote'>theirs</blockquote>theirs</div>"
+}
+
+test "what's typed below a reply's quotation is the student's, and no quoted word ever is" (
+  quoted: List<Quoted>,
+  below: List<Below>,
+  is_nested: Bool,
+) {
+  wrapper = each(Wrapper.all)
+  theirs = quoted.map(piece => piece.source).join("")
+  inside = "<blockquote class='gmail_quote'>{theirs}</blockquote>{below.map(piece => piece.source).join("")}"
+  source = "<div>mine</div><div class='{wrapper.class}'><div>{wrapper.top}</div>{if is_nested { "<div>{inside}</div>" } else { inside }}</div>"
+  sent = versions_of(Message { subject: wrapper.subject, formatted: html(source) }, [])
+  typed = if wrapper.is_open { source.count("mine") } else { 1 }
+  expect sent.letter().map(word => word.text) == List.filled(typed, "mine")
+}
