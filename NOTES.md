@@ -73,8 +73,11 @@
   has all its words. The marks > * / _ - don't count, since a plain version gains them. Words that only
   the plain signature has cause no slip.
 - A "From:" line above "Date:" or "Sent:" starts quoted mail, which runs to the end, only in a reply or
-  a forward, or if it has an "@". A forward is a message whose subject has the prefix "Fwd:" or "Fw:".
-- A forwarded message counts as quoted mail. Attachments are listed, and never opened.
+  a forward, or if it has an "@". A forward is a message whose subject's first prefix is "Fwd:" or "Fw:".
+- A forwarded message counts as quoted mail, all of it. Attachments are listed, and never opened.
+- In a formatted reply from Gmail or Proton Mail, the lines below the blockquote are the student's, even
+  inside the element that wraps it. Those above it there are quoted mail. All of that element is quoted
+  mail in a forward, or if it has a banner of dashes above the blockquote.
 - A reply is *very short* if it's a short line or two short sentences, with no heading. It's only a poem
   if it keeps the words of an earlier one from its address that has one or two lines, and then gets the
   slip that says it may be a note. If a longer poem has replaced that one since, both are printed.

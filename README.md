@@ -266,9 +266,10 @@ or by a draft that arrived before it, has to cause a slip. Wide rows below a poe
 generated poem's breaks and doubts as they were.
 
 Generated messages whose two versions disagree have to leave each of their words in the booklet or in
-set-aside.txt. Generated poems on small pages are put together again from the marks and the footers.
-Others, with titles that may fill a page, are printed with and without heads and compared. test/large.py
-reads its poems back with `--heads` too.
+set-aside.txt. In generated replies and forwards, just the student's own words have to be taken as hers.
+Generated poems on small pages are put together again from the marks and the footers. Others, with titles
+that may fill a page, are printed with and without heads and compared. test/large.py reads its poems back
+with `--heads` too.
 
 Generated answers about a poem's ends and spacing have to be printed exactly, or be refused at just the
 bad lines. A generated message with a footer has to be judged as it is without one. Dropping a message

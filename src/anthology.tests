@@ -816,6 +816,7 @@ test "a revision below Gmail's quotation is printed" {
   quotation = "<blockquote class='gmail_quote'>Can you add a line?</blockquote>"
   reply = Message {
     ..from_ana(5, "Re: Snow", "{above}{attribution}\n> Can you add a line?\n\n{revised}"),
+    recipient_names: ["Dana Lee"],
     formatted: html(
       "{divs(above)}<div class='gmail_quote'>{divs(attribution)}{quotation}{divs("\n{revised}")}</div>"
     ),

@@ -8,6 +8,7 @@ type Element { name: Text, style: Style, next_number: Int }
 
 type Screen {
   writer: Writer,
+  is_forward: Bool,
   open_elements: List<Element> = [],
   is_line_begun: Bool = false,
   is_gap_due: Bool = false,    // A paragraph's margin comes before the next line.
@@ -16,8 +17,8 @@ type Screen {
   item_label: Text = "",  // The number or bullet that the next line begins with.
 }
 
-pub fn read(tokens: [Token]) -> List<Word> {
-  var screen = Screen { writer: Writer.new() }
+pub fn read(tokens: [Token], is_forward: Bool = false) -> List<Word> {
+  var screen = Screen { writer: Writer.new(), is_forward }
   for token in tokens {
     match token {
       :open(tag) => screen.open(tag)
@@ -102,12 +103,26 @@ fn Screen.close_innermost(edit self) {
     @first_line_indent = 0
     @item_label = ""
   }
+
+  if element.name == "blockquote" and not @is_forward { @end_wrapped_quotation() }
+}
+
+// A student may type below a reply's blockquote, and still be inside its wrapper.
+fn Screen.end_wrapped_quotation(edit self) {
+  for edit element in reverse @open_elements {
+    if not element.style.is_in_wrapper { break }
+    element.style = element.style.unquoted()
+  }
 }
 
 fn Screen.add(edit self, text: Str) {
   look = @style()
   if look.is_hidden { return }
   @writer.appending = look.appended
+
+  // The subject may have been changed, but a forward's banner has dashes in any language.
+  if look.is_in_wrapper and text.trim_start().starts_with("---") { @is_forward = true }
+
   for char in text.chars {
     if char == '\r' and look.keeps_breaks() { continue }
     if char == '\n' and look.keeps_breaks() {

@@ -5,8 +5,8 @@ import ./phrases { is_name, key, keys }
 pub data Subject {
   title: Text,  // This is empty if the subject only says that there's a poem.
   is_reply: Bool,
-  is_forward: Bool,
-  thread: Text,  // The whole subject after any "Re:", "Fwd:" or tag, in lower case.
+  is_forward: Bool,  // A reply to a forward isn't one.
+  thread: Text,      // The whole subject after any "Re:", "Fwd:" or tag, in lower case.
 }
 
 // `is_answer` says whether the message's other headers show that it's a reply.
@@ -15,7 +15,7 @@ pub fn parse(subject: Str, poet: Str, is_answer: Bool = false) -> Subject {
   while rest.find_where(word => not is_tag(word)) is some(at) {
     (prefix, some(joined)) = rest[at].cut(':') else break
     if prefix.lower_ascii() is not "re" | "fwd" | "fw" { break }
-    if prefix.lower_ascii() != "re" { is_forward = true }
+    if prefix.lower_ascii() != "re" and not is_reply { is_forward = true }
 
     // In a new message, "Re:birth" is a title.
     if not joined.is_empty() and not is_answer { break }

@@ -11,7 +11,7 @@ pub data Versions { rich: Parts, bare: Parts, rich_footer: List<Word>, bare_foot
 
 pub fn read(message: Message, is_reply: Bool, is_forward: Bool, named: [Phrase]) -> Versions {
   // Each footer is the end of its version, and the rest is divided as if it had never been added.
-  spec rich_words = formatted.read(message.formatted)
+  spec rich_words = formatted.read(message.formatted, is_forward)
   spec bare_words = plain.read(message.plain else Plain { text: "" })
   claim result.rich_footer.size <= rich_words.size and result.bare_footer.size <= bare_words.size
   spec rich_size = rich_words.size - result.rich_footer.size
@@ -22,7 +22,7 @@ pub fn read(message: Message, is_reply: Bool, is_forward: Bool, named: [Phrase])
   claim result.bare == quotes.split(bare_words[..bare_size], is_reply, is_forward)
   claim named.size > 0 or not result.has_footer()
 
-  rich = formatted.read(message.formatted)
+  rich = formatted.read(message.formatted, is_forward)
   bare = plain.read(message.plain else Plain { text: "" })
   cut = footers.find(named, rich, bare, is_reply, is_forward)
   Versions {
