@@ -842,3 +842,23 @@ test "a forwarded message is quoted mail, even below a quotation of its own" {
   expect made.poems() == [("Snow", snow)] and made.sets_aside(answer)
   expect made.summary == "Printed 1 poem on 2 pages, with 0 proof slips."
 }
+
+test "verse that's cut as a greeting or a sign-off causes a slip about that end" {
+  (above, below, question) = each(
+    ("A cold draft creeps below the door.", "", "Check the first lines."),
+    ("", "Now it is too dark for reading.", "Check the last lines."),
+    (
+      "Hi Ms. Lee,\n\nThe sky goes dark.\nThe birds go quiet.\nWe run inside.\n\nSnow!",
+      "",
+      "Check the first lines.",
+    ),
+  )
+  made = compile([from_ana(4, "Snow", "{above}\n\n{snow}\n\n{below}")], [], "Poems", paper)
+  expect made.poems().map(poem => poem.1) == [snow] and made.slips().contains(question)
+}
+
+test "the poet's name is printed if it touches her poem, and causes a slip" {
+  poem = "{snow}\n{each("- Ana", "by Ana Ruiz")}"
+  made = compile([from_ana(4, "Snow", poem)], [], "Poems", paper)
+  expect made.poems() == [("Snow", poem)] and made.slips().contains("Check the last lines.")
+}

@@ -289,6 +289,13 @@ test "first and last each settle the questions about their own end" {
   expect poem_answered(guessed, "first the rain").slips().contains("taken as the title")
 }
 
+test "a plain letter causes no slip, and last settles a note below a poem" {
+  letter = "Hi Ms. Lee,\n\nHere is my poem.\n\n{rain}\n\nThanks,\nAna\n\nSent from my iPhone"
+  messages = [ana(4, "Rain", letter), sent("Ben Okafor", 4, "Snow", "{snow}\n\nHope you like it!")]
+  made = answered(messages, "message 2 ben@x\nlast barks at it")
+  expect made.poems() == [("Rain", rain), ("Snow", snow)] and made.has_no_slip()
+}
+
 test "words that reach past the other end move it, and the slip asks about that" {
   text = "Hi Ms. Lee,\n\nRain\n\n{rain}\n\nThanks,\nAna"
   (given, poem, question) = each(
