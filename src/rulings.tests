@@ -4,6 +4,7 @@ import ./booklet { Paper }
 import ./checking
 import ./mail { Message, Plain }
 import ./mail_programs { Program, Typed }
+import ./submissions
 import ./words
 
 const rain = "the rain comes knocking\nlike it lives here\n    and i let it"
@@ -549,6 +550,66 @@ test "dropping a message never changes which of the others are poems" (
       var expected = copy before
       expected[at] = false
       expect answered(messages, "{given}message {at + 1} ana@x\ndrop").gave_poems() == expected
+    }
+  }
+}
+
+// Lines that may be around a poem. Only a routine one may be cut without asking.
+table Around      | text: Str                               | is_routine: Bool | is_name: Bool = false {
+  salutation      | "Hi Ms. Lee,"                           | true
+  closing         | "Thanks,"                               | true
+  signed_closing  | "Love, Ana"                             | true
+  name            | "Ana Ruiz"                              | true             | true
+  dashed_name     | "—ana r."                               | true             | true
+  byline          | "by Ruiz"                               | true             | true
+  class           | "Period 3"                              | true
+  footer          | "Sent from my iPhone"                   | true
+  about_poem      | "Here is my poem."                      | true
+  long_greeting   | "Hello Ms. Lee, the sky is falling."    | false
+  like_a_note     | "A cold draft creeps below the door."   | false
+  like_a_courtesy | "Let me know if the swallows come back" | false
+  sentence        | "The birds go quiet."                   | false
+  other_name      | "The Moon"                              | false
+  postscript      | "P.S. the plums are gone"               | false
+  rule            | "--"                                    | false
+  title           | "Snow!"                                 | false
+}
+
+// Each has a flag for whether a gap divides it from the next line toward the poem.
+type Arounds = List<(Around, Bool)> where it.size <= 4
+
+fn has_unusual_line(text: Str) -> Bool {
+  text.lines()
+    .any(row => row != "" and not Around.all.any(each => each.is_routine and each.text == row))
+}
+
+test "an end that loses an unusual line or keeps the poet's name has a slip until it's answered" (
+  above: Arounds,
+  below: Arounds,
+  program: Program,
+) {
+  top = above.map(((line, is_apart)) => line.text + if is_apart { "\n\n" } else { "\n" }).join("")
+  end = below
+    .map(((line, is_apart)) => if is_apart { "\n\n{line.text}" } else { "\n{line.text}" })
+    .join("")
+  body = mail_programs.send(program, "{top}{snow}{end}".lines().map(text => Typed { text }))
+  messages = [Message { ..ana(4, "Snow", ""), plain: body.plain, formatted: body.formatted }]
+
+  found = submissions.from_message(1, messages[0])
+  greeting = found.asides.first_where(each => each.label == "Greeting")?.text else ""
+  sign_off = found.asides.first_where(each => each.label == "Sign-off")?.text else ""
+  last_line = found.lines[found.lines.size - 1].text()
+  ends_with_name =
+    sign_off == "" and Around.all.any(each => each.is_name and each.text == last_line)
+
+  for given in ["", "first snow on", "last barks at it", "ok"] {
+    asked = answered(messages, "message 1 ana@x\n{given}").slips()
+    if has_unusual_line(greeting) {
+      expect asked.contains("Check the first lines.") == (given is "" | "last barks at it")
+    }
+
+    if has_unusual_line(sign_off) or ends_with_name {
+      expect asked.contains("Check the last lines.") == (given is "" | "first snow on")
     }
   }
 }
