@@ -33,6 +33,9 @@
 15. Dropping a message never turns a remark into a poem.
 16. Adding a message that's later than all the others to a folder of .eml files changes no other
     message's number.
+17. A greeting or sign-off that's cut from my printed poem causes a slip until it's answered, unless each
+    of its lines is a salutation, a closing such as "Thanks,", the sender's name, the class or a phone's
+    footer, or has the word "poem".
 
 ## Other rules
 **Spacing**
@@ -57,9 +60,13 @@
 **What's a poem**
 - A message holds at most one poem.
 - Apart from a signed stanza and what's below it (README.md), a line is a greeting or a sign-off only
-  if it speaks to the teacher, names the poet or the class, talks about sending a poem or is a phone's
-  footer. So "Dear Moon," stays in its poem. But a lone "love" at the end of a greeted letter is a
-  sign-off, with no slip.
+  if it seems to speak to the teacher, name the poet or the class, talk about sending a poem or be a
+  phone's footer. So "Dear Moon," stays in its poem. Up to three sentences between a greeting and a line
+  that repeats the subject's title are part of the greeting.
+- For rule 17, a salutation says no more than whom it greets. So "Hi Ms. Lee, I wrote this on the bus"
+  causes a slip, and so do a nickname, a postscript and a "--" above the name.
+- The sender's name as a poem's last line is queried as the answers leave the lines. A phone's footer
+  counts as a sign-off below it, and a marked signature or a `footer` doesn't.
 - If the whole greeting is one line that opens with a salutation and names no recipient, and there's no
   sign-off, it's set aside with a slip that asks to check the first lines. It names a recipient if it has
   a word of a name in the To header, other than an honorific. A bare address gives no name. A phone's

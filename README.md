@@ -121,6 +121,11 @@ sign-off, the poem gets a slip that asks to check its last lines.
 So an unsigned disclaimer can still be printed. A poet whose own name is a line near the end keeps it
 by signing below the poem, with the name on a line of its own.
 
+**A poem's ends.** A line that's cut as a greeting or a sign-off causes a slip that asks to check that
+end, unless it's a salutation, a closing such as "Thanks,", the sender's name, the class or a phone's
+footer, or has the word "poem". A last line that's only the sender's name, such as "- Ana" or "by Ana
+Ruiz", with no sign-off below it, is printed and causes that slip too. `first`, `last` and `ok` settle these.
+
 ## Limits
 These can go wrong **with no slip**. Once you've noticed one, an answer can mend most of them.
 - A row wider than 80 columns is taken to show that the mail program doesn't wrap, unless it's in the
@@ -128,6 +133,9 @@ These can go wrong **with no slip**. Once you've noticed one, an answer can mend
   and so can a wide banner above the poem.
 - In a reply or a forward, "From: the sea" above "Date: every night" still starts quoted mail. Revise
   such a poem in a new message.
+- Verse that looks like a salutation, a closing, the sender's name, the class or a phone's footer, or that
+  has the word "poem", can still be cut from either end. "a rose" is cut from below a poem by Rose Adams.
+- A name right below a poem is printed if a sign-off follows it, even a phone's footer.
 - "Dear Mr. President," is set aside as a greeting if the message has a sign-off, even a phone's footer.
   So is "Mr. President," in any message. A title above the line keeps it.
 - A lone "love" at the end of a greeted letter is set aside, and the subject "Corrected Vision" gives
@@ -263,7 +271,8 @@ Generated correspondence is compared with a model of the rules for replies and r
 what's printed, what's set aside and which slips name each remark. Generated sign-offs go through the
 same six mail programs. A poem that's replaced by other words, another title or another poet's name,
 or by a draft that arrived before it, has to cause a slip. Wide rows below a poet's name have to leave a
-generated poem's breaks and doubts as they were.
+generated poem's breaks and doubts as they were. Generated lines around a poem have to cause a slip until
+it's answered, if one that's cut isn't among the exceptions (17), or the poet's name is printed last.
 
 Generated messages whose two versions disagree have to leave each of their words in the booklet or in
 set-aside.txt. In generated replies and forwards, just the student's own words have to be taken as hers.

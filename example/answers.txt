@@ -1,3 +1,7 @@
+# Ana's "Please use this version!" isn't part of her poem.
+message 3 ana@school.example
+first The rain
+
 # Ben says that his title and his last lines are right.
 message 4 ben@school.example
 ok

@@ -19,7 +19,7 @@ pub fn split(all: [Line], envelope: Envelope) -> Letter {
   Letter { opening: all[..start], poem: all[start..end], closing: all[end..] }
 }
 
-pub fn Letter.queries(self) -> List<Query> {
+pub fn Letter.queries(self, envelope: Envelope) -> List<Query> {
   var queries = List<Query>()
   if @opening.last() is some(above) and @poem.first() is some(first) {
     touches = not first.follows_gap() and not above.text().ends_with(":")
@@ -29,16 +29,32 @@ pub fn Letter.queries(self) -> List<Query> {
     if touches or is_lone_sentence or may_hold_verse { queries.push(:start_unclear) }
   }
 
-  if is_lone_note(@opening, @closing) { queries.push_unique(:start_unclear) }
+  if is_lone_note(@opening, @closing) or not is_routine(@opening, envelope) {
+    queries.push_unique(:start_unclear)
+  }
 
   touches_closing = @closing.first() is some(below) and not below.follows_gap()
   may_keep_sign_off = @poem.last_items(2)
     .any(line => line.follows_gap() and after(line.text(), sign_offs) is some([]))
-  if touches_closing or may_keep_sign_off or is_lone_note(@closing, @opening) {
+  if touches_closing
+      or may_keep_sign_off
+      or is_lone_note(@closing, @opening)
+      or not is_routine(@closing, envelope) {
     queries.push(:end_unclear)
   }
 
   queries
+}
+
+// Says whether these lines may be cut without asking. Any other could be verse.
+fn is_routine(edge: [Line], envelope: Envelope) -> Bool {
+  edge.all(line => {
+    text = line.text()
+    is_only_salutation(text, envelope)
+      or ending(line, envelope) is :footer | :signature | :sign_off
+      or is_class(text)
+      or mentions(text, ["poem"])
+  })
 }
 
 // With no other sign of a letter, a note that isn't a sentence may be a line about poetry.
@@ -103,6 +119,17 @@ fn is_greeting(text: Str, envelope: Envelope) -> Bool {
   // "Ms. Lee," needs no "Dear", but "Miss you," isn't a greeting.
   some([surname]) = after(text, honorifics) else return false
   is_name([surname], envelope.recipients) or (text.ends_with(",") and keys(text)[0] != "miss")
+}
+
+// A greeting may go on to say anything. The two words after an honorific are taken as a name.
+fn is_only_salutation(text: Str, envelope: Envelope) -> Bool {
+  rest = after(text, salutations) else []
+  is_greeting(text, envelope) and every at, word in rest {
+    word == "and"
+      or audiences.has(word)
+      or is_name([word], envelope.recipients)
+      or rest[..at + 1].last_items(3).any(each => honorifics.has(each))
+  }
 }
 
 // Says whether the opening is only a salutation that names no recipient, as "Dear Mr. President,"
@@ -221,6 +248,11 @@ fn can_begin_closing(kind: Ending, next: Ending?, is_apart: Bool, was_greeted: B
     :sign_off => next is :signature or (is_apart and was_greeted)
     :other_name | :afterthought | :verse => false
   }
+}
+
+// Such as "- Ana" or "by Ana Ruiz".
+pub fn is_only_name(line: Line, poet: Str) -> Bool {
+  is_name(after(line.text(), ["by"]) else keys(line.text()), poet)
 }
 
 const fewest_lines_above_sign_off = 3

@@ -8,7 +8,7 @@ const verses = "on the tin roof\nall night"
 fn found(text: Str) -> (Text, List<Query>) {
   all = lines.split(plain.read(Plain { text }))
   letter = split(all, envelope)
-  (words.as_text(lines.join(letter.poem)), letter.queries())
+  (words.as_text(lines.join(letter.poem)), letter.queries(envelope))
 }
 
 test "greetings and notes are set aside" {
@@ -17,7 +17,7 @@ test "greetings and notes are set aside" {
     "hi",
     "Hello Dana!",
     "Mrs. Okafor,",
-    "Hi Ms Lee, I wrote this on the bus",
+    "Good morning, Ms. Van Dyke and class!",
     "Good morning,\nHere’s my poem. Sorry it's late!",
     "Ana Ruiz\nMs. Lee\nPeriod 3",
   )
@@ -30,15 +30,21 @@ test "sign-offs are set aside" {
     "Thank you!\n\nAna R.\nPeriod 3",
     "— Ana Ruiz",
     "from ana",
-    "--\nAna",
-    "Hope you like it!\nAna\n\nP.S. I'm away on Friday.",
+    "Hope you like my poem!\nThank you, Ms. Lee",
     "Sent from my iPhone",
   )
   expect found("{verses}\n\n{closing}") == (verses, [])
 }
 
 test "a letter to the teacher may be signed with a nickname, or with no name" {
-  expect found("Hi Ms. Lee,\n\n{verses}\n\n{each("Best,\nAnnie", "Thanks!")}") == (verses, [])
+  expect found("Hi Ms. Lee,\n\n{verses}\n\nBest,\nAnnie") == (verses, [:end_unclear])
+  expect found("Hi Ms. Lee,\n\n{verses}\n\nThanks!") == (verses, [])
+}
+
+test "a greeting or a sign-off that says anything more is set aside, and queried" {
+  closing = each("--\nAna", "Hope you like it!\nAna\n\nP.S. I'm away on Friday.")
+  expect found("Hi Ms Lee, I wrote this on the bus\n\n{verses}") == (verses, [:start_unclear])
+  expect found("{verses}\n\n{closing}") == (verses, [:end_unclear])
 }
 
 test "a poem that's written as a letter is left whole" {
@@ -62,9 +68,9 @@ test "a note that may be a line of the poem is queried" {
   expect found("{verses}\n\nplease, let this poem end") == (verses, [:end_unclear])
 }
 
-test "sentences between a greeting and the title are a note" {
+test "sentences between a greeting and the title are set aside, and queried" {
   expect found("Hi Ms. Lee,\n\nI worked hard on it.\n\nRain\n\n{verses}")
-    == ("Rain\n\n{verses}", [])
+    == ("Rain\n\n{verses}", [:start_unclear])
 }
 
 test "an edge that isn't clear is queried" {

@@ -98,7 +98,7 @@ fn divide(
   heading = found.within(letter.poem, start - heading_start)
   body = edges.cut(reading.words, start, end)
 
-  var queries = reading.queries + letter.queries()
+  var queries = reading.queries + letter.queries(envelope)
   is_lone_salutation =
     line_count == rest.size and greetings.is_lone_salutation(letter.opening, envelope.recipients)
   if is_lone_salutation or start < guess.start { queries.push_unique(:start_unclear) }

@@ -73,7 +73,8 @@ test "a sign-off is found by where the name is, whatever it says and whatever se
   set_aside = found.asides.first_where(each => each.label == "Sign-off")?.text else ""
   expect found.lines.map(line => line.text()) == poem + closing[..closing.size - taken]
   expect filled_rows(set_aside) == closing.last_items(taken)
-  expect found.queries.has(:end_unclear) == (taken > recognized)
+  prints_name_last = taken == 0 and signed.below.is_empty()
+  expect found.queries.has(:end_unclear) == (taken > recognized or prints_name_last)
 }
 
 const verses = "on the tin roof\nall night\nand all day"
@@ -89,8 +90,9 @@ fn recovered(text: Str) -> (Text, List<Query>) {
   (words.as_text(lines.join(found.lines)), found.queries)
 }
 
-test "what's recognized above the signed stanza is still set aside, with no slip" {
-  expect recovered("{verses}\n\nHope you like it!\n\nThanks,\nAna") == (verses, [])
+test "what's recognized above the signed stanza is still set aside" {
+  expect recovered("{verses}\n\nHope you like it!\n\nThanks,\nAna") == (verses, [:end_unclear])
+  expect recovered("{verses}\n\nHope you like my poem!\n\nThanks,\nAna") == (verses, [])
 }
 
 test "a footer is one of the six lines below the name, and a marked signature isn't" {

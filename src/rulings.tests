@@ -297,6 +297,13 @@ test "a plain letter causes no slip, and last settles a note below a poem" {
   expect made.poems() == [("Rain", rain), ("Snow", snow)] and made.has_no_slip()
 }
 
+test "the poet's name is queried if it's the last line as the answers leave them" {
+  expect poem_answered("{rain}\nAna", "join it | Ana").has_no_slip()
+  expect poem_answered("{rain} Ana", "break it | Ana").slips().contains("Check the last lines.")
+  expect poem_answered("{rain}\nAna\n\n{each("Thanks,\nAna", "Sent from my iPhone")}", "")
+    .has_no_slip()
+}
+
 test "words that reach past the other end move it, and the slip asks about that" {
   text = "Hi Ms. Lee,\n\nRain\n\n{rain}\n\nThanks,\nAna"
   (given, poem, question) = each(

@@ -16,7 +16,7 @@ expect() {
   fi
 }
 
-expect 0 'Printed 3 poems on 4 pages, with 2 proof slips.' \
+expect 0 'Printed 3 poems on 4 pages, with 3 proof slips.' \
   "$example/class.mbox" out --teacher lee@school.example --width 48 --height 16
 diff -r "$example/printed" out
 
@@ -38,7 +38,7 @@ expect 2 'the mail would be overwritten' out/booklet.txt out
 cmp "$testdata/folder/1.eml" out/booklet.txt
 
 # messages.txt changes nothing as answers, and is never overwritten while it's in use as them.
-expect 0 'with 2 proof slips.' "$example/class.mbox" again \
+expect 0 'with 3 proof slips.' "$example/class.mbox" again \
   --teacher lee@school.example --width 48 --height 16 --answers "$example/printed/messages.txt"
 diff -r "$example/printed" again
 ln -s again/messages.txt linked.txt

@@ -1,3 +1,15 @@
+  Proof slip for Ana Ruiz
+  ───────────────────────
+  Tin Roof, on page 2, from message 3
+
+  It isn't clear where the greeting ends and the
+  poem begins. Check the first lines.
+
+  If anything is wrong, send the whole poem
+  again.
+
+- - - - - - - - - - - - - - - - - - - - - - - -
+
   Proof slip for Ben Okafor
   ─────────────────────────
   Dear Moon, on page 3, from message 4
