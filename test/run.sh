@@ -55,6 +55,13 @@ expect 2 'line 1: this needs a `message` line' "$example/class.mbox" refused --a
 grep -qF 'line 3: message 2 has the address ana@school.example' printed
 test ! -e refused
 
+# A second file of answers mustn't cancel the first.
+printf 'message 5 zoe@school.example\ndrop\n' > monday.txt
+printf 'message 4 ben@school.example\nok\n' > friday.txt
+expect 2 '--answers' "$example/class.mbox" refused --answers monday.txt --answers friday.txt
+expect 2 '--answers' --answers=monday.txt "$example/class.mbox" refused --answers=monday.txt
+test ! -e refused
+
 # This is the slip that README.md answers.
 expect 0 'Printed 3 poems on 4 pages, with 0 proof slips.' "$example/class.mbox" answered \
   --teacher lee@school.example --width 48 --height 16 --answers "$example/answers.txt"
