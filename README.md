@@ -25,7 +25,7 @@ the folder for these five files. [example/printed](example/printed) has the ones
 | `--title TEXT` | The title on the cover |
 | `--width COLUMNS`, `--height ROWS` | The page's size, which is 64 by 48 unless it's given |
 | `--heads` | Opens each later page of a poem with a running head, as below |
-| `--answers FILE` | The answers to the slips, as below |
+| `--answers FILE` | The answers to the slips, as below. A second one is refused, so keep them all in one file. |
 
 It exits with 1 if the files were written but a damaged message was left out, with 2 if an option is
 wrong, the mail can't be read or the answers are refused, and with 3 if the files can't be written.

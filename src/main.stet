@@ -105,8 +105,19 @@ fn run(options: Options) {
   }
 }
 
+// cli.read takes an option's last value, which would cancel the first file's answers.
+fn repeats_answers() -> Bool {
+  args = Env.args()
+  end = args.find_where(arg => arg == "--") else args.size
+  args[..end].count(arg => arg.cut('=').0 == "--answers") > 1
+}
+
 fn main() -> u8 {
   options = cli.read<Options>("anthology") catch e { return cli.report(e) }
+  if repeats_answers() {
+    return cli.report(cli.invalid("anthology", "--answers was given twice"))
+  }
+
   run(options) catch failure {
     return io.report(failure.exit_code, "anthology: {system.unquoted_line(failure.message)}")
   }

@@ -61,6 +61,7 @@ printf 'message 4 ben@school.example\nok\n' > friday.txt
 expect 2 '--answers' "$example/class.mbox" refused --answers monday.txt --answers friday.txt
 expect 2 '--answers' --answers=monday.txt "$example/class.mbox" refused --answers=monday.txt
 test ! -e refused
+expect 0 'Printed 3 poems' --title=--answers --title Poems --answers monday.txt -- "$example/class.mbox" --answers
 
 # This is the slip that README.md answers.
 expect 0 'Printed 3 poems on 4 pages, with 0 proof slips.' "$example/class.mbox" answered \
