@@ -4,12 +4,6 @@
 - **Should a remark on a dropped poem put a slip on that poem's revision?** A dropped poem is nobody's
   draft and causes no slip, so it doesn't, unless the remark follows the revision too. So a request to
   leave the revision out may only be in set-aside.txt.
-- **What gives way when a stanza fits on a page, but not below a running head?** Rule 5 outranks the
-  head, so the stanza stays whole. That page loses the head's blank row, and then the head itself if
-  that isn't enough. So a stanza that fills a page has nothing above it to say whose it is.
-- **What about a running head that's wider than the page?** It can't keep to one row and rule 6 without
-  being cut, and a cut one could name another poem. So it's folded like a title, and takes more than
-  the ticket's two rows.
 
 ## Rules that must always hold
 1. My poem's spelling, capitals and punctuation are printed as I sent them.
@@ -161,7 +155,7 @@
   on a page if its rows, once folded, fit above that, with or without `--heads`. So a heading may be
   left alone on its page.
 - With `--heads`, each page of a poem but its first opens with "TITLE, by POET (continued)" and a blank
-  row. A head is printed whole or not at all, and never causes a slip.
+  row. A head is printed whole or not at all, and never causes a slip. A wide one is folded like a title.
 - The blank row, and then the head, are left off a page where they'd split a stanza that fits on a page,
   or leave no row for the poem.
 - A line that has to be folded keeps at most half the page as its indent. If that makes its indent
