@@ -129,6 +129,13 @@ pub fn compile(
   }
 
   prove every at, poem in poems {
+    index.lists(index_text, poem, book.first_pages[at])
+      and if slips.needed_a_guess(poem, paper.width) {
+        slips_text.contains(written(slips.heading(poem, book.first_pages[at], paper.width)))
+      }
+  }
+
+  prove every at, poem in poems {
     every stanza in lines.stanzas(poem.lines) {
       if stanza_rows(stanza, paper.width).size <= paper.height - 2 {
         booklet_text.contains(written(stanza_rows(stanza, paper.width)))
@@ -159,6 +166,7 @@ pub fn is_from(addresses: [Text], message: Message) -> Bool {
 
 fn read_all(messages: [Message], teachers: [Text], decided: Rulings) -> List<Submission> {
   claim revisions.have_own_numbers(result)
+  claim every each in result { each.is_dropped == decided.about(each.number).is_dropped }
 
   // Only a teacher's message is skipped.
   claim every at, message in messages {

@@ -149,6 +149,10 @@ fn sift(ordered: [Submission]) -> Sifted {
   for done, each in ordered {
     invariant is_sifted(sifted, ordered, done)
     invariant every at in 0..done { Draft.of(ordered[at]) returns _ }
+    invariant every poem in dropped {
+      any at in 0..done { ordered[at].address == poem.address }
+    }
+
     invariant every at, place in sifted.places {
       is_compared_as(sifted.drafts[at], Draft.of(ordered[place]))
     }
@@ -168,6 +172,8 @@ fn sift(ordered: [Submission]) -> Sifted {
       if is_poem { dropped.push(Draft { ..draft, printed_title: draft.title }) }
     } else if not is_poem {
       prove every earlier in sifted.drafts { not is_revision(draft, earlier) }
+      prove each.is_short_reply()
+        or any before in 0..done { has_same_sender(ordered[before], each) }
       sifted.left_out.add(each.number)
       sifted.remarks.push(Remark {
         number: each.number,

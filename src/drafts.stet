@@ -76,6 +76,10 @@ fn revises_by_words(later: Draft, earlier: Draft) -> Bool {
 // `earlier` has the poems that came before, even those that have been replaced since. The `dropped`
 // ones count just as those do, since dropping a poem doesn't change what a reply to it is.
 fn is_remark(reply: Draft, earlier: [Draft], dropped: [Draft]) -> Bool {
+  claim if result and reply.title.size == 0 {
+    every poem in earlier { not is_revision(reply, poem) }
+  }
+
   reply.is_untitled_reply
     and not reply.is_kept
     and (reply.is_short_reply

@@ -188,6 +188,10 @@ pub fn from_message(number: Size, message: Message, decided: Rulings = Rulings {
   }
 
   list_if_displaced(edit asides, "Name", own_name, ruling.poet)
+  prove lists(asides, found.opening)
+    and lists(asides, found.preamble)
+    and lists(asides, found.closing)
+  prove lists_the_rest(asides, sent)
 
   var queries = copy found.queries
   if ruling.title is some(title) and phrases.key(title) != phrases.key(subject.title) {
