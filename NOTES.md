@@ -142,7 +142,8 @@
 - After `same`, either address will do in a `message` line. The files still give the one that was used.
 - A message may have several `message` lines, and an answer may be repeated. A `footer` or a `same`
   doesn't end a message's answers.
-- A dropped poem hands down no title, so its revision in a reply may be "Untitled".
+- A dropped poem hands down no title, so its revision in a reply may be "Untitled". Replies are compared
+  with it as it was sent, since it can't also have a `title`, a `first` or a `last`.
 - A message that's dropped, damaged or without lines takes only `drop` and `ok`. Any other answer for it
   is refused.
 - Both of two answers that contradict each other are reported. Those below a bad `message` line are only

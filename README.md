@@ -105,8 +105,8 @@ gives that poem's title, or is "Re:" and the subject of a message that held the 
 a reply. Such a reply is a *remark*, unless it has a title of its own above its lines, or keeps enough
 of the words of one of that sender's earlier poems to be a revision. A remark is listed in
 set-aside.txt, and replaces nothing. The poem that it follows, or that poem's latest revision, gets a
-slip with the remark's message number. A very short reply, such as "Did you get it?", is left out with
-no slip, unless it revises a poem of one or two lines.
+slip with the remark's message number, unless that poem was dropped. A very short reply, such as "Did you
+get it?", is left out with no slip, unless it revises a poem of one or two lines.
 
 So a new poem or a complete rewrite in such a reply needs its title at the top. A reply to the
 teacher's call for poems is still a poem, and chat in that thread or any other can still be printed.
