@@ -1,10 +1,5 @@
 # Notes
 
-## Open questions
-- **Should a remark on a dropped poem put a slip on that poem's revision?** A dropped poem is nobody's
-  draft and causes no slip, so it doesn't, unless the remark follows the revision too. So a request to
-  leave the revision out may only be in set-aside.txt.
-
 ## Rules that must always hold
 1. My poem's spelling, capitals and punctuation are printed as I sent them.
 2. My line breaks, indents and stanzas are kept, and the mail program's are taken out. Where that
@@ -105,7 +100,8 @@
 - If two poems from one address are printed with the same title or subject, the later gets a slip.
 - A reply's subject is matched to a thread whatever its capitals, and however many times either says
   "Re:", "Fwd:" or a tag like "[EXTERNAL]". Titles such as "Untitled" and "Haiku" match nothing.
-- If a remark follows several poems, each of them gets the slip.
+- If a remark follows several poems, each of them gets the slip. A remark on a dropped poem puts no slip
+  on that poem's revision, unless it follows the revision too.
 - A guess that was made in replacing a draft is on the slip of that poem's latest revision.
 - Rule 10 covers a draft that was replaced through other drafts, and the slip gives the message number
   of the latest longer one. Lines are counted as they were recovered, without the heading or gaps.

@@ -93,6 +93,9 @@ Each other answer settles only the questions about what it decides, which NOTES.
 answer cuts or displaces is in set-aside.txt. Answers don't pass to a revision, though one with no title
 still takes its draft's.
 
+**Withdrawing a poem takes a `drop` for each of its drafts.** If you drop only the latest, the draft before
+it is printed in its place.
+
 If a line is malformed, doesn't match the mail or contradicts another, nothing is written, and each bad
 line is reported with its number and the reason. Answers that the run would overwrite are refused too,
 so fill in a copy of messages.txt.
