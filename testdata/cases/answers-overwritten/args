@@ -1,0 +1,1 @@
+class.mbox out --answers out/messages.txt

@@ -1,0 +1,2 @@
+message 1 ana@school.example
+drop

@@ -1,0 +1,1 @@
+mail out --answers answers.txt

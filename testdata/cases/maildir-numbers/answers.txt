@@ -1,0 +1,2 @@
+message 2 ana@school.example
+drop

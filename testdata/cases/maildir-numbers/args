@@ -1,0 +1,1 @@
+mail out --teacher LEE@school.example --answers answers.txt --height 10

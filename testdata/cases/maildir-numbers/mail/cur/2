@@ -1,0 +1,11 @@
+From: Ana Ruiz <ana@school.example>
+To: Dana Lee <lee@school.example>
+Subject: Rain
+Date: 5 Jan 2027 09:00:00 +0000
+
+the rain comes down
+upon the roof
+and all night long
+I hear it fall
+until the morning
+

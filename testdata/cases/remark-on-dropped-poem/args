@@ -1,0 +1,1 @@
+class.mbox out --answers answers.txt --height 10

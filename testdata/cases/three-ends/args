@@ -1,0 +1,1 @@
+class.mbox out --height 10

@@ -1,0 +1,1 @@
+class.mbox out --width 100 --height 10
