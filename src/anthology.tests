@@ -1,17 +1,7 @@
 import ./mail { Plain, Token }
 import ./mail_programs { Program, Typed }
-import ./samples { html }
-
-const paper = Paper { width: 64, height: 48 }
-
-fn Anthology.file(self, name: Str) -> Text {
-  @documents.first_where(document => document.name == name)?.text else panic("no such file")
-}
-
-fn from_ana(day: Int, subject: Str, text: Str) -> Message {
-  sent = Moment.epoch() + 24h * day
-  Message { name: "Ana Ruiz", address: "ana@school.example", subject, sent, plain: Plain { text } }
-}
+import ./printing { printed, usual_paper }
+import ./samples { chat, disclaimer, from_ana, from_ben, full_row, html, rain, snow, song }
 
 test "greetings, old drafts and messages with no poem are listed as set aside" {
   messages = [
@@ -19,11 +9,11 @@ test "greetings, old drafts and messages with no poem are listed as set aside" {
     from_ana(2, "Rain", "on the\ntin roof\n\n  all night"),
     from_ana(3, "Re: Rain", "Did you get it?"),
   ]
-  made = compile(messages, [], "Poems", paper)
+  made = printed(messages)
   expect made.summary
     == "Printed 1 poem on 2 pages, with 0 proof slips. No poem was taken from 1 message: see set-aside.txt."
-  expect made.file("set-aside.txt").lines() == [
-    "Message 1, from Ana Ruiz <ana@school.example>: Rain",
+  expect made.set_aside.lines() == [
+    "Message 1, from Ana Ruiz <ana@x>: Rain",
     "  Greeting:",
     "    | Hi Ms. Lee,",
     "  “Rain”, which message 2 replaced:",
@@ -32,14 +22,14 @@ test "greetings, old drafts and messages with no poem are listed as set aside" {
     "    |",
     "    |   all day",
     "",
-    "Message 3, from Ana Ruiz <ana@school.example>: Re: Rain",
+    "Message 3, from Ana Ruiz <ana@x>: Re: Rain",
     "  No poem was taken from this message.",
     "  Text:",
     "    | Did you get it?",
   ]
 }
 
-expect compile([], [], "Poems", paper).file("set-aside.txt") == "Nothing was set aside.\n"
+expect printed([]).set_aside == "Nothing was set aside.\n"
 
 test "the teacher's own messages are skipped" {
   request = Message {
@@ -47,47 +37,25 @@ test "the teacher's own messages are skipped" {
     address: "Lee@school.example",
   }
 
-  expect compile([request], ["lee@School.example"], "Poems", paper).summary
+  expect printed([request], teachers: ["lee@School.example"]).summary
     == "Printed 0 poems on 1 page, with 0 proof slips."
 }
-
-// Each poem's title and lines, if it has a page to itself.
-fn Anthology.poems(self) -> List<(Text, Text)> {
-  @file("booklet.txt").split('\x0c').list()[1..].map(page => {
-    rows = page.lines().map(row => row.trim_prefix("  "))
-    (copy rows[0], rows[4..rows.size - 1].join("\n").trim_end())
-  })
-}
-
-// The slips' wording, however it's wrapped.
-fn Anthology.slips(self) -> Text { words.one_line(@file("slips.txt")) }
-
-fn Anthology.sets_aside(self, text: Str) -> Bool {
-  @file("set-aside.txt").contains(text.lines().map(row => "    | {row}".trim_end() + "\n").join(""))
-}
-
-const rain = "the rain comes knocking\nlike it lives here\n    and i let it"
-const snow = "snow on the bus stop\nnobody speaks at all\none dog barks at it"
-const song = "my sister hums a song\nwhile drying every plate\nand the kitchen listens"
-
-const chat =
-  "Thanks for the comments on it.\nI think I want to keep it the way it is.\nSee you on Monday."
 
 const one_remark = "Printed 1 poem on 2 pages, with 1 proof slip. No poem was taken from 1 message: see set-aside.txt."
 
 test "a chatty reply is set aside, and the poem that it follows gets a slip" {
   messages = [from_ana(1, "Poem: Rain", rain), from_ana(2, "Re: Poem: Rain", chat)]
-  made = compile(messages, [], "Poems", paper)
+  made = printed(messages)
   expect made.poems() == [("Rain", rain)]
   expect made.summary == one_remark and made.sets_aside(chat)
-  expect made.slips().contains("Message 2 was taken as a remark")
-  expect made.slips().contains("A new poem or a complete rewrite needs its title at the top")
+  expect made.slip_text().contains("Message 2 was taken as a remark")
+  expect made.slip_text().contains("A new poem or a complete rewrite needs its title at the top")
 }
 
 test "a reply follows a poem whose subject gave no title" {
   answer = "yes thats right\nthe break after knocking is mine\ni checked it again"
   messages = [from_ana(1, "my poem", "Tin Roof\n\n{rain}"), from_ana(2, "Re: my poem", answer)]
-  made = compile(messages, [], "Poems", paper)
+  made = printed(messages)
   expect made.poems() == [("Tin Roof", rain)]
   expect made.summary == one_remark and made.sets_aside(answer)
 }
@@ -98,32 +66,28 @@ test "the slip about a remark goes to the poem's latest revision" {
     from_ana(2, "Re: Poem: Rain", chat),
     from_ana(3, "Re: Poem: Rain", "{rain} in"),
   ]
-  made = compile(messages, [], "Poems", paper)
+  made = printed(messages)
   expect made.poems() == [("Rain", "{rain} in")]
   expect made.summary == one_remark and made.sets_aside(chat)
-  expect made.slips().contains("from message 3 Message 2 was taken as a remark")
+  expect made.slip_text().contains("from message 3 Message 2 was taken as a remark")
 }
 
 test "a rewrite with its title, and a reply to the call for poems, are poems" {
   messages = [
     from_ana(1, "Poem: Rain", rain),
     from_ana(2, "Re: Poem: Rain", "Rain\n\n{snow}"),
-    Message {
-      ..from_ana(2, "Re: Winter anthology", song),
-      name: "Ben Okafor",
-      address: "ben@school.example",
-    },
+    from_ben(2, "Re: Winter anthology", song),
   ]
-  made = compile(messages, [], "Poems", paper)
+  made = printed(messages)
   expect made.poems() == [("Rain", snow), ("Untitled", song)]
   expect made.summary == "Printed 2 poems on 3 pages, with 1 proof slip."
 }
 
 test "a remark's whole text is listed in order" {
   reply = "Hi Ms. Lee,\n\nby Ana\n{chat}\n\nThanks,\nAna\n\n> Lovely!"
-  made = compile([from_ana(1, "Rain", rain), from_ana(2, "Re: Rain", reply)], [], "Poems", paper)
-  expect made.file("set-aside.txt").lines() == [
-    "Message 2, from Ana Ruiz <ana@school.example>: Re: Rain",
+  made = printed([from_ana(1, "Rain", rain), from_ana(2, "Re: Rain", reply)])
+  expect made.set_aside.lines() == [
+    "Message 2, from Ana Ruiz <ana@x>: Re: Rain",
     "  No poem was taken from this message.",
     "  Greeting:",
     "    | Hi Ms. Lee,",
@@ -147,7 +111,7 @@ test "words that only the plain version has are listed as set aside" {
     formatted: html(rain.replace("\n", "<br>")),
   }
 
-  made = compile([message], [], "Poems", paper)
+  made = printed([message])
   expect made.poems() == [("Rain", rain)] and made.sets_aside(extra)
 }
 
@@ -158,22 +122,22 @@ test "a signature that differs between the versions is listed both ways" {
     formatted: html("{poem.replace("\n", "<br>")}<div class='gmail_signature'>Chess club</div>"),
   }
 
-  made = compile([message], [], "Poems", paper)
+  made = printed([message])
   expect made.sets_aside("for my grandpa") and made.sets_aside("Chess club")
 }
 
 test "a byline that isn't printed as it was sent is listed as set aside" {
-  made = compile([from_ana(1, "Rain", "Rain\nby ana :)\n\n{rain}")], [], "Poems", paper)
-  expect made.file("booklet.txt").contains("by Ana Ruiz\n") and made.sets_aside("ana :)")
+  made = printed([from_ana(1, "Rain", "Rain\nby ana :)\n\n{rain}")])
+  expect made.booklet.contains("by Ana Ruiz\n") and made.sets_aside("ana :)")
 
-  part = compile([from_ana(1, "Rain", "Rain\nby Ana\n\n{rain}")], [], "Poems", paper)
-  expect part.file("set-aside.txt") == "Nothing was set aside.\n"
+  part = printed([from_ana(1, "Rain", "Rain\nby Ana\n\n{rain}")])
+  expect part.set_aside == "Nothing was set aside.\n"
 }
 
 test "only students' damaged messages are counted" {
   cut_off = Message { ..from_ana(1, "Rain", rain), damage: "cut off" }
   messages = [cut_off, Message { ..cut_off, address: "lee@x" }, from_ana(2, "Snow", snow)]
-  expect compile(messages, ["lee@x"], "Poems", paper).damaged_count == 1
+  expect printed(messages, teachers: ["lee@x"]).damaged_count == 1
 }
 
 const short_paper = Paper { width: 64, height: 10 }
@@ -189,21 +153,19 @@ test "an ordinary sign-off is set aside, and the poem gets a slip" {
     ),
     ("", "Thanks,\nAna\n\nP.S. I'm away on Friday\nand maybe on Monday."),
   )
-  made =
-    compile([from_ana(1, "Poem: Rain", "{greeting}{rain}\n\n{closing}")], [], "Poems", short_paper)
+  made = printed([from_ana(1, "Poem: Rain", "{greeting}{rain}\n\n{closing}")], short_paper)
   expect made.poems() == [("Rain", rain)]
   expect made.summary == "Printed 1 poem on 2 pages, with 1 proof slip."
     and made.sets_aside(closing)
-  expect made.slips().contains("Check the last lines.")
+  expect made.slip_text().contains("Check the last lines.")
 }
 
 test "a poet whose name is a line near the end keeps it by signing below the poem" {
   poem = "{rain}\n\nit calls me\nAna\nand i answer"
   messages = [from_ana(1, "Poem: Rain", "{poem}\n\nThanks,\nAna")]
-  made = compile(messages, [], "Poems", paper)
+  made = printed(messages)
   expect made.poems() == [("Rain", poem)] and made.sets_aside("Thanks,\nAna")
-  expect compile(messages, [], "Poems", short_paper).summary
-    == "Printed 1 poem on 3 pages, with 0 proof slips."
+  expect printed(messages, short_paper).summary == "Printed 1 poem on 3 pages, with 0 proof slips."
 }
 
 table Topic | subject: Str | title: Str {
@@ -297,13 +259,13 @@ fn Email.follows(self, poem: Version) -> Bool {
 test "in any correspondence, the latest poems are printed and the rest is set aside" (
   emails: Emails,
 ) {
-  made = compile(List.filled_by(emails.size, at => emails[at].message(at + 1)), [], "Poems", paper)
+  made = printed(List.filled_by(emails.size, at => emails[at].message(at + 1)))
   versions = model(emails)
-  slips = made.slips().split_text("Proof slip").list()
+  slips = made.slip_text().split_text("Proof slip").list()
   for at, email in emails {
     number = at + 1
     version = versions.first_where(each => each.number == number)
-    is_printed = made.file("booklet.txt").contains("#{number}\n")
+    is_printed = made.booklet.contains("#{number}\n")
     expect is_printed == (version?.latest == number)
     if version is none {
       expect made.sets_aside(email.text(number))
@@ -359,19 +321,19 @@ test "a poem comes through any mail program as it was typed, or else has a slip"
   verses: List<Verse>,
 ) {
   poem = typed_poem(verses.first_items(100))
-  made = compile([in_a_letter(program, poem)], [], "Poems", Paper { width: 200, height: 1000 })
-  printed = made.file("booklet.txt").split('\x0c').list()[1].lines()[4..999].join("\n").trim_end()
+  made = printed([in_a_letter(program, poem)], Paper { width: 200, height: 1000 })
+  shown = made.booklet.split('\x0c').list()[1].lines()[4..999].join("\n").trim_end()
   expected = poem
     .map(row => if row.text.is_empty() { "" } else { "  {" ".repeat(row.indent)}{row.text}" })
     .join("\n")
-  has_slip = made.file("slips.txt").contains("Proof slip")
+  has_slip = made.slips.contains("Proof slip")
 
   // Lines that were joined by a guess can be wide enough to be folded.
-  expect printed.replace("\n↳", "").words().list() == expected.words().list()
+  expect shown.replace("\n↳", "").words().list() == expected.words().list()
   if program.is_exact {
-    expect printed == expected and not has_slip
+    expect shown == expected and not has_slip
   } else {
-    expect printed == expected or has_slip
+    expect shown == expected or has_slip
   }
 }
 
@@ -387,23 +349,23 @@ test "on small pages, no word is altered, and the index has each poem's page" (
     }
   })
 
-  made = compile(messages, [], "Poems", Paper { width: 30, height: 10 })
-  pages = made.file("booklet.txt").split('\x0c').list()
-  entries = made.file("index.txt").lines()
+  made = printed(messages, Paper { width: 30, height: 10 })
+  pages = made.booklet.split('\x0c').list()
+  entries = made.index.lines()
   for at, rows in typed {
     entry =
       entries.first_where(row => row.starts_with("  Weather {at} ")) else panic("not in the index")
     number = entry.words().last()?.to_int() else panic("no page number")
     expect pages[number - 1].starts_with("  Weather {at}\n")
 
-    var printed = ""
+    var shown = ""
     for page in pages[number - 1..] {
-      printed.add(page.lines()[..9].join(" ") + " ")
+      shown.add(page.lines()[..9].join(" ") + " ")
       if not page.lines()[9].contains("(") { break }
     }
 
     heading = "Weather {at} ───────── by Ana {typed.size - at}"
-    expect printed.words().filter(word => word != "↳").join(" ")
+    expect shown.words().filter(word => word != "↳").join(" ")
       == "{heading} {rows.map(row => row.text).filter(text => not text.is_empty()).join(" ")}"
   }
 }
@@ -452,8 +414,8 @@ test "whatever each version holds, its words are in the booklet or are set aside
   letters: Letters,
 ) {
   messages = List.filled_by(letters.size, at => letters[at].message(at))
-  made = compile(messages, [], "Poems", Paper { width: 30, height: 10 })
-  files = made.file("booklet.txt") + made.file("set-aside.txt")
+  made = printed(messages, Paper { width: 30, height: 10 })
+  files = made.booklet + made.set_aside
   for number, letter in letters {
     for at, row in letter.rows {
       if row.shape.text.has('#') { expect files.contains("m{number}r{at}x") }
@@ -490,8 +452,8 @@ test "the pages read back as the poem, and split only a stanza that can't fit" (
       "s{at} falls\n".repeat(stanzas[at].size - 1) + "s{at} falls{wide}\n"
     })
     .join("\n")
-  made = compile([from_ana(1, "Rain", typed)], [], "Poems", Paper { width: 30, height })
-  booklet_text = made.file("booklet.txt")
+  made = printed([from_ana(1, "Rain", typed)], Paper { width: 30, height })
+  booklet_text = made.booklet
   sheets = booklet_text.split('\x0c').list()[1..]
   expected = "Rain\n────\nby Ana Ruiz\n\n{typed}".lines().map(row => "  {row}".trim_end() + "\n")
   expect reassembled(sheets) == expected.join("")
@@ -508,26 +470,26 @@ test "the pages read back as the poem, and split only a stanza that can't fit" (
 test "a poem that leaves the booklet for other words or another title causes a slip" (
   emails: Emails,
 ) {
-  made = compile(List.filled_by(emails.size, at => emails[at].message(at + 1)), [], "Poems", paper)
+  made = printed(List.filled_by(emails.size, at => emails[at].message(at + 1)))
   versions = model(emails)
   for draft in versions.filter(each => each.latest != each.number) {
-    printed = versions.first_where(each => each.number == draft.latest) else panic("no revision")
-    is_retitled = draft.title != "" and draft.title != printed.title
-    if draft.email.body != printed.email.body or is_retitled {
-      expect made.slips().contains("from message {printed.number} ")
+    shown = versions.first_where(each => each.number == draft.latest) else panic("no revision")
+    is_retitled = draft.title != "" and draft.title != shown.title
+    if draft.email.body != shown.email.body or is_retitled {
+      expect made.slip_text().contains("from message {shown.number} ")
     }
   }
 }
 
 test "a line that's taken as the name of someone other than the sender causes a slip" {
-  made = compile([from_ana(1, "Summer", "I sat\nby Lake Erie\n\n{rain}")], [], "Poems", paper)
-  expect made.slips().contains("isn't the sender's")
+  made = printed([from_ana(1, "Summer", "I sat\nby Lake Erie\n\n{rain}")])
+  expect made.slip_text().contains("isn't the sender's")
 }
 
 test "a revision that's printed under another name than its draft causes a slip" {
   messages = [from_ana(1, "Rain", "Rain\nby Ana Ruiz\n\n{rain}"), from_ana(2, "Re: Rain", rain)]
   from_parent = messages.map(message => Message { ..message, name: "Maria Diaz" })
-  expect compile(from_parent, [], "Poems", paper).slips().contains("under another name")
+  expect printed(from_parent).slip_text().contains("under another name")
 }
 
 table Name | text: Str {
@@ -548,11 +510,11 @@ test "a poem has a slip exactly when its sender and its drafts don't agree on it
     Message { ..from_ana(at, "Rain", "Rain\n{byline}\n{rain}"), name: credits[at].sender.text }
   })
 
-  made = compile(messages, [], "Poems", paper)
+  made = printed(messages)
   last = credits[credits.size - 1]
   is_agreed = credits.all(each => (each.byline else each.sender) == last.sender)
-  expect made.file("booklet.txt").contains("by {(last.byline else last.sender).text}\n")
-  expect made.slips().contains("Proof slip") == not is_agreed
+  expect made.booklet.contains("by {(last.byline else last.sender).text}\n")
+  expect made.slip_text().contains("Proof slip") == not is_agreed
 }
 
 const wide_text = "On the Way Home from the Last Day of School before the Long Winter Holidays"
@@ -582,15 +544,15 @@ test "whatever is around a plain poem, its lines come back as typed, or else it 
   text = (mail_programs.send(:hard_wrapped, rows).plain?.text else "") + below.text
   found = submissions.from_message(1, from_ana(1, "Weather", text))
   typed = poem.map(row => row.text).filter(row => row != "")
-  expect found.lines.map(line => line.text()) == typed or slips.is_needed(found, paper.width)
+  expect found.lines.map(line => line.text()) == typed or slips.is_needed(found, usual_paper.width)
 }
 
 test "a subject that isn't printed whole is listed as set aside" {
   (subject, text) =
     each(("for my grandpa", "Title: Rain\n{rain}"), ("Poem: Corrected Vision", rain))
-  made = compile([from_ana(1, subject, text)], [], "Poems", paper)
-  expect made.file("set-aside.txt").lines() == [
-    "Message 1, from Ana Ruiz <ana@school.example>: {subject}",
+  made = printed([from_ana(1, subject, text)])
+  expect made.set_aside.lines() == [
+    "Message 1, from Ana Ruiz <ana@x>: {subject}",
     "  The subject isn't printed as it was sent.",
   ]
 }
@@ -598,7 +560,7 @@ test "a subject that isn't printed whole is listed as set aside" {
 test "a chatty reply is set aside when a mail server has tagged its subject, or Re: has no space" {
   (subject, reply) = each(("[EXTERNAL] Rain", "[EXTERNAL] Re: Rain"), ("Rain", "Re:Rain"))
   messages = [from_ana(1, subject, rain), Message { ..from_ana(2, reply, chat), is_reply: true }]
-  expect compile(messages, [], "Poems", paper).summary == one_remark
+  expect printed(messages).summary == one_remark
 }
 
 fn winter_from_home(day: Int, poet: Str, text: Str) -> Message {
@@ -612,7 +574,7 @@ test "a brother's poem of the same title doesn't displace his sister's, and nor 
     winter_from_home(6, "Leo Ruiz", song.replace("plate", "dish")),
   ]
   (count, latest) = each((2, "plate"), (3, "dish"))
-  made = compile(messages[..count], [], "Poems", paper)
+  made = printed(messages[..count])
   expect made.poems() == [("Winter", snow), ("Winter", song.replace("plate", latest))]
   expect made.summary == "Printed 2 poems on 3 pages, with 2 proof slips."
 }
@@ -620,10 +582,10 @@ test "a brother's poem of the same title doesn't displace his sister's, and nor 
 test "part of a poem that replaces the whole gets a slip that names the draft" {
   whole = from_ana(4, "Rain", "{rain}\n\nall night it counts\nthe nails in the roof")
   (subject, part) = each(("Re: Rain", "{rain} in"), ("Rain", "{rain}\n\nall night it cou"))
-  made = compile([whole, from_ana(5, subject, part)], [], "Poems", paper)
+  made = printed([whole, from_ana(5, subject, part)])
   expect made.poems() == [("Rain", part)]
   expect made.summary == "Printed 1 poem on 2 pages, with 1 proof slip."
-  expect made.slips().contains("This has fewer lines than the draft in message 1,")
+  expect made.slip_text().contains("This has fewer lines than the draft in message 1,")
 }
 
 type LineCount = Int where 2 <= it <= 6
@@ -646,26 +608,23 @@ fn Layout.message(self) -> Message {
 test "a slip names the latest draft that had more lines, however the drafts were laid out" (
   layouts: Layouts,
 ) {
-  made = compile(layouts.map(layout => layout.message()), [], "Poems", paper)
+  made = printed(layouts.map(layout => layout.message()))
   in_order = List.filled_by(layouts.size, at => at).sorted_by(at => layouts[at].day)
-  printed = layouts[in_order[in_order.size - 1]]
-  longer = in_order.last_where(at => layouts[at].line_count > printed.line_count)
+  shown = layouts[in_order[in_order.size - 1]]
+  longer = in_order.last_where(at => layouts[at].line_count > shown.line_count)
   for at in 0..layouts.size {
-    expect made.slips().contains("fewer lines than the draft in message {at + 1},")
+    expect made.slip_text().contains("fewer lines than the draft in message {at + 1},")
       == (longer == at)
   }
 }
 
-const disclaimer = "This email is from a Springfield School District student account. If you received it in error, delete it."
-const full_row = "the rain comes knocking at the kitchen window like it has always lived"
-
 test "a wide disclaimer below the poet's name doesn't hide a wrap" {
   rest = "here with us\nand i let it in\nand it stays\nall night long"
   message = from_ana(4, "Rain", "{full_row}\n{rest}\n\nAna\n\n{disclaimer}")
-  made = compile([message], [], "Poems", Paper { width: 100, height: 10 })
+  made = printed([message], Paper { width: 100, height: 10 })
   expect made.poems() == [("Rain", "{full_row} {rest}")] and made.sets_aside(disclaimer)
   expect made.summary == "Printed 1 poem on 2 pages, with 1 proof slip."
-  expect made.slips().contains("so it was joined. it has always lived ‖ here with us")
+  expect made.slip_text().contains("so it was joined. the mill and down ‖ here with us")
 }
 
 // Wide rows that come below the poet's name, after the mail program has wrapped the message.
@@ -708,15 +667,16 @@ test "a couplet that's corrected in a reply is printed, and other very short rep
     from_ana(5, "Re: Fog", corrected),
     from_ana(6, "Re: Fog", "Did you get it?"),
   ]
-  made = compile(messages, [], "Poems", paper)
+  made = printed(messages)
   expect made.poems() == [("Fog", corrected)] and made.sets_aside("Did you get it?")
   expect made.summary == one_remark
-  expect made.slips().contains("short enough to be a note") and not made.slips().contains("remark")
+  expect made.slip_text().contains("short enough to be a note")
+    and not made.slip_text().contains("remark")
 }
 
 test "a poem may open with From: and Date:" {
   poem = "From: the sea\nDate: every night\n\n{song}"
-  made = compile([from_ana(4, "Postcard", poem)], [], "Poems", paper)
+  made = printed([from_ana(4, "Postcard", poem)])
   expect made.poems() == [("Postcard", poem)]
   expect made.summary == "Printed 1 poem on 2 pages, with 0 proof slips."
 }
@@ -725,22 +685,13 @@ test "a lone greeting that doesn't name the teacher is set aside with a slip" {
   greeting = each("Dear Mr. President,", "Hello again")
   messages = [
     from_ana(4, "Letter", "{greeting}\n\n{snow}"),
-    Message {
-      ..from_ana(4, "Dishes", "Dear Ms. Lee,\n\n{song}"),
-      name: "Ben Okafor",
-      address: "ben@school.example",
-    },
+    from_ben(4, "Dishes", "Dear Ms. Lee,\n\n{song}"),
   ]
-  made = compile(
-    messages.map(message => Message { ..message, recipient_names: ["Dana Lee"] }),
-    [],
-    "Poems",
-    paper,
-  )
+  made = printed(messages)
   expect made.poems() == [("Letter", snow), ("Dishes", song)] and made.sets_aside(greeting)
   expect made.summary == "Printed 2 poems on 3 pages, with 1 proof slip."
-  expect made.slips().starts_with("Proof slip for Ana")
-    and made.slips().contains("Check the first lines.")
+  expect made.slip_text().starts_with("Proof slip for Ana")
+    and made.slip_text().contains("Check the first lines.")
 }
 
 fn stairs(last_indent: Size) -> Text {
@@ -748,10 +699,10 @@ fn stairs(last_indent: Size) -> Text {
 }
 
 test "a line that the page moves to the left is named on a slip" {
-  made = compile([from_ana(4, "Stairs", stairs(50))], [], "Poems", paper)
+  made = printed([from_ana(4, "Stairs", stairs(50))])
   expect made.poems() == [("Stairs", stairs(31))]
   expect made.summary == "Printed 1 poem on 2 pages, with 1 proof slip."
-  expect made.slips().contains(
+  expect made.slip_text().contains(
     "Line 4: This doesn't fit the page, so its indent was made smaller. ‖ to the cellar door"
   )
 }
@@ -766,16 +717,13 @@ test "a slip names exactly the lines that are printed with less than their inden
   width: NarrowWidth,
 ) {
   typed = steps.map(step => "\n{" ".repeat(step.indent)}{"é".repeat(step.length)}").join("")
-  made = compile([from_ana(1, "Stairs", "down\nwe go\n{typed}")], [], "Poems", Paper {
-    width,
-    height: 100,
-  })
+  made = printed([from_ana(1, "Stairs", "down\nwe go\n{typed}")], Paper { width, height: 100 })
 
   first_rows = made.poems()[0].1.lines().filter(row => row != "" and not row.starts_with("↳"))
   var moved_count = 0
   for at, step in steps {
     is_moved = not first_rows[at + 2].starts_with(" ".repeat(step.indent))
-    expect made.slips().contains("Line {at + 3}:") == is_moved
+    expect made.slip_text().contains("Line {at + 3}:") == is_moved
     moved_count += Int(is_moved)
   }
 
@@ -787,17 +735,17 @@ test "messages.txt says what became of each student's message, in the mailbox's 
     Message { ..from_ana(1, "Poems", "Send one.\nAny will do."), address: "lee@x" },
     from_ana(2, "Rain", rain),
     from_ana(4, "Re: Rain", chat),
-    Message { ..from_ana(3, "Rain\nagain", "{rain} in"), address: "Ana@School.example" },
+    Message { ..from_ana(3, "Rain\nagain", "{rain} in"), address: "Ana@X" },
     Message { plain: Plain { text: snow } },
   ]
-  expect compile(messages, ["lee@x"], "Poems", paper).file("messages.txt").lines() == [
-    "message 2 ana@school.example",
+  expect printed(messages, teachers: ["lee@x"]).messages.lines() == [
+    "message 2 ana@x",
     "# “Rain”: replaced by message 4",
     "",
-    "message 3 ana@school.example",
+    "message 3 ana@x",
     "# “Re: Rain”: no poem",
     "",
-    "message 4 ana@school.example",
+    "message 4 ana@x",
     "# “Rain again”: on page 2",
     "",
     "message 5 -",
@@ -816,13 +764,12 @@ test "a revision below Gmail's quotation is printed" {
   quotation = "<blockquote class='gmail_quote'>Can you add a line?</blockquote>"
   reply = Message {
     ..from_ana(5, "Re: Snow", "{above}{attribution}\n> Can you add a line?\n\n{revised}"),
-    recipient_names: ["Dana Lee"],
     formatted: html(
       "{divs(above)}<div class='gmail_quote'>{divs(attribution)}{quotation}{divs("\n{revised}")}</div>"
     ),
   }
 
-  made = compile([from_ana(4, "Snow", snow), reply], [], "Poems", paper)
+  made = printed([from_ana(4, "Snow", snow), reply])
   expect made.poems() == [("Snow", revised)] and made.sets_aside(attribution)
   expect made.summary == "Printed 1 poem on 2 pages, with 0 proof slips."
 }
@@ -838,7 +785,7 @@ test "a forwarded message is quoted mail, even below a quotation of its own" {
     ),
   }
 
-  made = compile([forward], [], "Poems", paper)
+  made = printed([forward])
   expect made.poems() == [("Snow", snow)] and made.sets_aside(answer)
   expect made.summary == "Printed 1 poem on 2 pages, with 0 proof slips."
 }
@@ -853,12 +800,12 @@ test "verse that's cut as a greeting or a sign-off causes a slip about that end"
       "Check the first lines.",
     ),
   )
-  made = compile([from_ana(4, "Snow", "{above}\n\n{snow}\n\n{below}")], [], "Poems", paper)
-  expect made.poems().map(poem => poem.1) == [snow] and made.slips().contains(question)
+  made = printed([from_ana(4, "Snow", "{above}\n\n{snow}\n\n{below}")])
+  expect made.poems().map(poem => poem.1) == [snow] and made.slip_text().contains(question)
 }
 
 test "the poet's name is printed if it touches her poem, and causes a slip" {
   poem = "{snow}\n{each("- Ana", "by Ana Ruiz")}"
-  made = compile([from_ana(4, "Snow", poem)], [], "Poems", paper)
-  expect made.poems() == [("Snow", poem)] and made.slips().contains("Check the last lines.")
+  made = printed([from_ana(4, "Snow", poem)])
+  expect made.poems() == [("Snow", poem)] and made.slip_text().contains("Check the last lines.")
 }

@@ -1,5 +1,5 @@
-import ./booklet
 import ./mail { Plain }
+import ./printing { printed }
 
 const snow = "snow on the bus stop\nnobody speaks at all\none dog barks at it\none dog sleeps"
 
@@ -53,10 +53,8 @@ test "every bad line is reported, in order" {
 
 test "messages.txt is always accepted, and changes nothing" (headers: List<(Text, Text)>) {
   messages = class() + headers.map(((address, subject)) => Message { ..from(address), subject })
-  paper = booklet.Paper { width: 64, height: 48 }
-  made = anthology.compile(messages, ["lee@x"], "Poems", paper)
-  decided = check(made.documents[4].text, messages, ["lee@x"])
-  expect anthology.compile(messages, ["lee@x"], "Poems", paper, decided) == made
+  made = printed(messages, teachers: ["lee@x"])
+  expect printed(messages, answers: made.messages, teachers: ["lee@x"]) == made
 }
 
 test "keep is refused for a message that's damaged or has no lines" {
@@ -181,8 +179,7 @@ test "any answers are refused, or else every word of the message is still in a f
     for line in bad { rows[line - 1] = "" }
   }
 
-  decided = check(rows.join("\n"), messages, [])
-  made = anthology.compile(messages, [], "Poems", booklet.Paper { width: 64, height: 48 }, decided)
-  found = (made.documents[0].text + made.documents[3].text).words().list()
+  made = printed(messages, answers: rows.join("\n"))
+  found = (made.booklet + made.set_aside).words().list()
   expect text.words().all(word => found.has(word))
 }

@@ -1,9 +1,7 @@
 import ./formatted as formatted_reader
 import ./mail { Plain }
 import ./plain as plain_reader
-import ./samples { html }
-
-const full_row = "the river goes on and on under the bridge and past the mill and down"
+import ./samples { full_row, html }
 
 data Outcome { text: Text, doubts: List<Doubt> = [], queries: List<Query> = [] }
 

@@ -2,13 +2,8 @@ import ./lines
 import ./mail { Message, Plain }
 import ./mail_programs { Program, Typed }
 import ./rulings { Rulings }
-import ./samples { html }
+import ./samples { disclaimer, full_row, html }
 import ./submissions { Submission }
-
-const full_row = "the river goes on and on under the bridge and past the mill and down"
-
-const notice =
-  "This email is from a Springfield School District student account. If it isn't yours, delete it."
 
 fn footed(message: Message) -> Submission {
   named: List<Phrase> = [["Room", "12"], ["This", "email"]]
@@ -81,7 +76,7 @@ test "any message is judged as if its footer had never been added" (
     is_reply,
   }
 
-  added = "{if has_gap { "\n" } else { "" }}{notice}\nAna\n"
+  added = "{if has_gap { "\n" } else { "" }}{disclaimer}\nAna\n"
   var longer = copy message
   if edit longer.plain is some(plain) { plain.text.add(added) }
   if program is :gmail | :outlook | :apple_mail {
@@ -89,7 +84,7 @@ test "any message is judged as if its footer had never been added" (
   }
 
   found = footed(longer)
-  expect found.asides.any(aside => aside.label == "Footer" and aside.text == "{notice}\nAna")
+  expect found.asides.any(aside => aside.label == "Footer" and aside.text == "{disclaimer}\nAna")
   expect Submission { ..found, asides: found.asides.filter(aside => aside.label != "Footer") }
     == submissions.from_message(1, Message { ..message, name: "Ana Ruiz" })
 }

@@ -1,4 +1,4 @@
-const full_row = "the river goes on and on under the bridge and past the mill and down"
+import ./samples { full_row }
 
 fn fixed(text: Str) -> List<Word> { read(Plain { text }) }
 

@@ -1,6 +1,6 @@
 import ./mail { Message }
 import ./mail_programs { Program, Typed }
-import ./samples { html }
+import ./samples { full_row, html }
 import ./submissions
 import ./words
 
@@ -113,7 +113,6 @@ test "a guess about a wrap at the end of the title or the greeting is queried" {
   expect not recovered("{top}\n{verses}\n\nThanks,\nAna").1.is_empty()
 }
 
-const full_row = "the river goes on and on under the bridge and past the mill and down"
 const wide_row = "{full_row} {full_row}"
 
 // Returns the poem's text and the doubts about its breaks.

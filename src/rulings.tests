@@ -1,67 +1,27 @@
 // What each answer does to the files.
-import ./anthology { Anthology }
-import ./booklet { Paper }
 import ./checking
 import ./mail { Message, Plain }
 import ./mail_programs { Program, Typed }
+import ./printing { Printout, answered, poem_answered }
+import ./samples {
+  below_wrap, chat, disclaimer, from, from_ana, from_ben, full_row, rain, snow, whole_rain, wrapped,
+}
 import ./submissions
 import ./words
 
-const rain = "the rain comes knocking\nlike it lives here\n    and i let it"
-const whole_rain = "{rain}\n\nall night it counts\nthe nails in the roof"
-const snow = "snow on the bus stop\nnobody speaks at all\none dog barks at it"
-
-const chat =
-  "Thanks for the comments on it.\nI think I want to keep it the way it is.\nSee you on Monday."
-
-fn sent(name: Str, day: Int, subject: Str, text: Str) -> Message {
-  Message {
-    name,
-    address: "{name.cut(' ').0.lower_ascii()}@x",
-    recipient_names: ["Dana Lee"],
-    subject,
-    sent: Moment.epoch() + 24h * day,
-    plain: Plain { text },
-  }
-}
-
-fn ana(day: Int, subject: Str, text: Str) -> Message { sent("Ana Ruiz", day, subject, text) }
-
-fn answered(messages: [Message], text: Str, height: booklet.Height = 48) -> Anthology {
-  decided = checking.check(text, messages, [])
-  anthology.compile(messages, [], "Poems", Paper { width: 90, height }, decided)
-}
-
-// Each poem's title and lines, if it has a page to itself.
-fn Anthology.poems(self) -> List<(Text, Text)> {
-  @documents[0].text.split('\x0c').list()[1..].map(page => {
-    rows = page.lines().map(row => row.trim_prefix("  "))
-    (copy rows[0], rows[4..rows.size - 1].join("\n").trim_end())
-  })
-}
-
-// The slips' wording, however it's wrapped.
-fn Anthology.slips(self) -> Text { words.one_line(@documents[2].text) }
-
-fn Anthology.has_no_slip(self) -> Bool { @slips() == "Nothing is in doubt." }
-
-fn Anthology.sets_aside(self, text: Str) -> Bool {
-  @documents[3].text.contains(text.lines().map(row => "    | {row}".trim_end() + "\n").join(""))
-}
-
 test "a dropped revision or remark is set aside, replaces nothing and causes no slip" {
   reply = each("{rain} in", chat)
-  messages = [ana(4, "Rain", whole_rain), ana(5, "Re: Rain", reply)]
+  messages = [from_ana(4, "Rain", whole_rain), from_ana(5, "Re: Rain", reply)]
   expect not answered(messages, "").has_no_slip()
 
   made = answered(messages, "message 2 ana@x\ndrop")
   expect made.poems() == [("Rain", whole_rain)] and made.sets_aside(reply) and made.has_no_slip()
   expect made.summary.ends_with("No poem was taken from 1 message: see set-aside.txt.")
-  expect made.documents[4].text.ends_with("# “Re: Rain”: no poem\n")
+  expect made.messages.ends_with("# “Re: Rain”: no poem\n")
 }
 
 test "a dropped draft isn't compared with its revision" {
-  messages = [ana(4, "Rain", "Tin Roof\n\n{whole_rain}"), ana(5, "Rain", rain)]
+  messages = [from_ana(4, "Rain", "Tin Roof\n\n{whole_rain}"), from_ana(5, "Rain", rain)]
   made = answered(messages, "message 1 ana@x\ndrop")
   expect made.poems() == [("Rain", rain)] and made.has_no_slip()
   expect made.sets_aside("Tin Roof\n\n{whole_rain}")
@@ -71,9 +31,9 @@ const withdrawal = "Please leave it out of the book.\nIt is about my parents spl
 
 test "a remark on a dropped poem is set aside with it, and causes no slip" {
   messages = [
-    ana(4, each("Rain", "Poem: Rain"), rain),
-    ana(5, "Re: Rain", withdrawal),
-    sent("Ben Okafor", 4, "Snow", snow),
+    from_ana(4, each("Rain", "Poem: Rain"), rain),
+    from_ana(5, "Re: Rain", withdrawal),
+    from_ben(4, "Snow", snow),
   ]
   made = answered(messages, "message 1 ana@x\ndrop")
   expect made.poems() == [("Snow", snow)] and made.has_no_slip()
@@ -83,10 +43,10 @@ test "a remark on a dropped poem is set aside with it, and causes no slip" {
 
 test "a dropped poem's revision is printed, and so is a remark on one that's kept" {
   messages = [
-    ana(4, "Rain", rain),
-    ana(5, "Re: Rain", withdrawal),
-    sent("Ben Okafor", 4, "Snow", snow),
-    sent("Ben Okafor", 5, "Re: Snow", "{snow}\nand stops"),
+    from_ana(4, "Rain", rain),
+    from_ana(5, "Re: Rain", withdrawal),
+    from_ben(4, "Snow", snow),
+    from_ben(5, "Re: Snow", "{snow}\nand stops"),
   ]
   made = answered(messages, "message 1 ana@x\ndrop\nmessage 2 ana@x\nkeep\nmessage 3 ben@x\ndrop")
   expect made.poems() == [("Untitled", withdrawal), ("Untitled", "{snow}\nand stops")]
@@ -94,29 +54,30 @@ test "a dropped poem's revision is printed, and so is a remark on one that's kep
 }
 
 test "a kept poem replaces its draft, and is printed beside its revision, which gets a slip" {
-  messages = [ana(3, "Rain", rain), ana(4, "Rain", "{rain} in"), ana(5, "Re: Rain", "{rain} go")]
+  messages = [
+    from_ana(3, "Rain", rain),
+    from_ana(4, "Rain", "{rain} in"),
+    from_ana(5, "Re: Rain", "{rain} go"),
+  ]
   made = answered(messages, "message 2 ana@x\nkeep")
   expect made.poems() == [("Rain", "{rain} in"), ("Rain", "{rain} go")] and made.sets_aside(rain)
   expect made.summary.ends_with("1 proof slip.")
-  expect made.slips().contains("from message 3 The poet sent another poem")
+  expect made.slip_text().contains("from message 3 The poet sent another poem")
 }
 
 test "a kept reply isn't a remark, and doesn't displace a poem that it wouldn't have" {
   reply = each(snow, "the rain comes knocking like it lives here")
-  made = answered([ana(4, "Rain", rain), ana(5, "Re: Rain", reply)], "message 2 ana@x\nkeep")
+  made =
+    answered([from_ana(4, "Rain", rain), from_ana(5, "Re: Rain", reply)], "message 2 ana@x\nkeep")
   expect made.poems() == [("Rain", rain), ("Untitled", reply)] and made.has_no_slip()
 }
 
-const full_row = "the rain comes knocking at the kitchen window like it has always lived"
-const below_wrap = "here with us\nand i let it in\nand it stays\nuntil morning"
-const wrapped = "{full_row}\n{below_wrap}"
-
 test "a kept draft, an accepted slip and a dropped revision leave nothing in doubt" {
   messages = [
-    ana(4, "Room 12 book", snow),
-    ana(5, "Room 12 book", rain),
-    sent("Ben Okafor", 4, "Rain", whole_rain),
-    sent("Ben Okafor", 5, "Re: Rain", "{rain} in"),
+    from_ana(4, "Room 12 book", snow),
+    from_ana(5, "Room 12 book", rain),
+    from_ben(4, "Rain", whole_rain),
+    from_ben(5, "Re: Rain", "{rain} in"),
   ]
   text = "message 1 ana@x\nkeep\nmessage 2 ana@x\nok\nmessage 4 ben@x\ndrop"
   expect answered(messages, text, height: 10).summary
@@ -125,92 +86,97 @@ test "a kept draft, an accepted slip and a dropped revision leave nothing in dou
 
 test "ok settles a slip, but not its revision's, and not a remark" {
   messages = [
-    ana(4, "Rain", wrapped),
-    ana(5, "Rain", wrapped.replace("stays", "sleeps")),
-    sent("Ben Okafor", 4, "Snow", snow),
-    sent("Ben Okafor", 5, "Re: Snow", chat),
-    sent("Zoe Park", 4, "Window", wrapped),
+    from_ana(4, "Rain", wrapped),
+    from_ana(5, "Rain", wrapped.replace("stays", "sleeps")),
+    from_ben(4, "Snow", snow),
+    from_ben(5, "Re: Snow", chat),
+    from("Zoe Park", 4, "Window", wrapped),
   ]
   made = answered(messages, "message 1 ana@x\nok\nmessage 3 ben@x\nok\nmessage 5 zoe@x\nok", 10)
   expect made.summary
     == "Printed 3 poems on 4 pages, with 2 proof slips. No poem was taken from 1 message: see set-aside.txt."
-  expect made.slips().contains("from message 2 Line 1:")
-  expect made.slips().contains("from message 3 Message 4 was taken as a remark")
+  expect made.slip_text().contains("from message 2 Line 1:")
+  expect made.slip_text().contains("from message 3 Message 4 was taken as a remark")
 }
 
 test "ok settles fewer lines and a guessed replacement, but not an indent that was made smaller" {
   stairs = "{wrapped}\n{" ".repeat(80)}to the cellar door"
-  messages = [ana(4, "Rain", "{snow}\n{snow}"), ana(5, "Rain", wrapped)]
-  expect answered(messages, "").slips().contains("fewer lines")
+  messages = [from_ana(4, "Rain", "{snow}\n{snow}"), from_ana(5, "Rain", wrapped)]
+  expect answered(messages, "").slip_text().contains("fewer lines")
   expect answered(messages, "message 2 ana@x\nok").has_no_slip()
 
-  made = answered([ana(4, "Rain", snow), ana(4, "Rain", stairs)], "message 2 ana@x\nok")
-  expect made.slips().contains("from message 2 Line 6: This doesn't fit the page")
+  made = answered([from_ana(4, "Rain", snow), from_ana(4, "Rain", stairs)], "message 2 ana@x\nok")
+  expect made.slip_text().contains("from message 2 Line 6: This doesn't fit the page")
 }
 
 test "ok doesn't make a poem of a very short reply" {
   messages = [
-    ana(4, "Rain", rain),
-    ana(5, "Re: Rain", "the rain comes knocking like it lives here"),
+    from_ana(4, "Rain", rain),
+    from_ana(5, "Re: Rain", "the rain comes knocking like it lives here"),
   ]
   expect answered(messages, "message 2 ana@x\nok") == answered(messages, "")
 }
 
 test "a title and a poet are printed and indexed, and what they displace is set aside" {
-  message = ana(4, "for grandpa", "Tin Roof\nby Lake Erie\n\n{rain}")
+  message = from_ana(4, "for grandpa", "Tin Roof\nby Lake Erie\n\n{rain}")
   made = answered([message], "message 1 ana@x\ntitle Storm | #2\npoet A. M. Ruiz")
   expect made.poems() == [("Storm | #2", rain)] and made.has_no_slip()
-  expect made.documents[0].text.contains("by A. M. Ruiz\n")
-  expect made.documents[1].text.contains("Storm | #2 (A. M. Ruiz)")
-  expect made.documents[3].text.lines() == [
+  expect made.booklet.contains("by A. M. Ruiz\n")
+  expect made.index.contains("Storm | #2 (A. M. Ruiz)")
+  expect made.set_aside.lines() == [
     "Message 1, from A. M. Ruiz <ana@x>: for grandpa",
     "  Byline:",
     "    | Lake Erie",
     "  Title:",
     "    | Tin Roof",
   ]
-  expect answered([ana(4, "Rain", rain)], "message 1 ana@x\npoet Annie").sets_aside("Ana Ruiz")
+  expect answered([from_ana(4, "Rain", rain)], "message 1 ana@x\npoet Annie").sets_aside("Ana Ruiz")
 }
 
 test "an answered title makes a rewrite of a remark, and answered names tell siblings apart" {
   messages = [
-    sent("Pat Cole", 4, "Winter", snow),
-    sent("Pat Cole", 5, "Winter", rain),
-    sent("Ben Okafor", 4, "Snow", snow),
-    sent("Ben Okafor", 5, "Re: Snow", whole_rain),
+    from("Pat Cole", 4, "Winter", snow),
+    from("Pat Cole", 5, "Winter", rain),
+    from_ben(4, "Snow", snow),
+    from_ben(5, "Re: Snow", whole_rain),
   ]
   text =
     "message 1 pat@x\npoet Mia Cole\nmessage 2 pat@x\npoet Leo Cole\nmessage 4 ben@x\ntitle Snow"
   made = answered(messages, text)
   expect made.poems() == [("Snow", whole_rain), ("Winter", rain), ("Winter", snow)]
   expect made.summary.ends_with("2 proof slips.")
-  expect made.slips().contains("mostly different words") and made.slips().contains("both were")
+  expect made.slip_text().contains("mostly different words")
+    and made.slip_text().contains("both were")
 }
 
 test "a title is handed down to a revision, and a name isn't" {
-  messages = [ana(4, "Rain", rain), ana(5, "Re: Rain", whole_rain)]
+  messages = [from_ana(4, "Rain", rain), from_ana(5, "Re: Rain", whole_rain)]
   text = "message 1 ana@x\ntitle Storm\npoet Mia Cole"
   made = answered(messages, text)
-  expect made.poems() == [("Storm", whole_rain)] and made.documents[0].text.contains("by Ana Ruiz")
-  expect made.slips().contains("Check the poet's name.")
+  expect made.poems() == [("Storm", whole_rain)] and made.booklet.contains("by Ana Ruiz")
+  expect made.slip_text().contains("Check the poet's name.")
   expect answered(messages, "{text}\nmessage 2 ana@x\npoet Ana Ruiz").has_no_slip()
 }
 
 test "a title settles only the questions about the title" {
-  guessed = answered([ana(4, "Rain", "Tin Roof\n\n{wrapped}")], "message 1 ana@x\ntitle Tin Roof")
-  expect guessed.slips().contains("from message 1 Line 1:")
+  guessed =
+    answered([from_ana(4, "Rain", "Tin Roof\n\n{wrapped}")], "message 1 ana@x\ntitle Tin Roof")
+  expect guessed.slip_text().contains("from message 1 Line 1:")
 
-  repeated = [ana(4, "Rain", "rain\n{rain}")]
-  expect answered(repeated, "message 1 ana@x\ntitle RAIN").slips().contains("same as the title")
+  repeated = [from_ana(4, "Rain", "rain\n{rain}")]
+  expect answered(repeated, "message 1 ana@x\ntitle RAIN").slip_text().contains("same as the title")
   expect answered(repeated, "message 1 ana@x\ntitle Storm").has_no_slip()
 }
 
 test "a poem sent again from another address is a revision, and each keeps its own address" {
-  messages = [ana(4, "Rain", rain), Message { ..ana(5, "Rain", whole_rain), address: "ana@home" }]
+  messages = [
+    from_ana(4, "Rain", rain),
+    Message { ..from_ana(5, "Rain", whole_rain), address: "ana@home" },
+  ]
   made = answered(messages, "same ana@home ana@x")
   expect made.poems() == [("Rain", whole_rain)] and made.has_no_slip()
-  expect made.documents[3].text.contains("<ana@x>")
-  expect made.documents[4].text.lines().filter(row => row.starts_with("message"))
+  expect made.set_aside.contains("<ana@x>")
+  expect made.messages.lines().filter(row => row.starts_with("message"))
     == ["message 1 ana@x", "message 2 ana@home"]
 }
 
@@ -218,7 +184,7 @@ type Account = Int where 0 <= it <= 5
 type Links = List<(Account, Account)> where it.size <= 6
 
 test "a poem is replaced exactly when a chain of pairs leads to a later sender" (links: Links) {
-  messages = List.filled_by(6, at => Message { ..ana(at, "Rain", rain), address: "é{at}@x" })
+  messages = List.filled_by(6, at => Message { ..from_ana(at, "Rain", rain), address: "é{at}@x" })
   made = answered(messages, links.map(((one, other)) => "same É{one}@X é{other}@x\n").join(""))
 
   var latest = List.filled_by(6, at => at)
@@ -230,22 +196,17 @@ test "a poem is replaced exactly when a chain of pairs leads to a later sender" 
   }
 
   for at in 0..6 {
-    expect made.documents[4].text.contains("é{at}@x\n# “Rain”: on page") == (latest[at] == at)
+    expect made.messages.contains("é{at}@x\n# “Rain”: on page") == (latest[at] == at)
   }
-}
-
-// Ana's only message, with these answers about it.
-fn poem_answered(text: Str, given: Str) -> Anthology {
-  answered([ana(4, "Rain", text)], "message 1 ana@x\n{given}")
 }
 
 test "first and last take in a greeting, and cut chat" {
   letter = "Dear Mr. President,\n\n{snow}"
   chatty = "Hi Ms. Lee,\n\nI was sick on Tuesday so I did this at home."
   messages = [
-    ana(4, "Letter", letter),
-    sent("Ben Okafor", 4, "Rain", "{chatty}\n\n{rain}\n\nThanks for your help!\n\nBen"),
-    sent("Zoe Park", 4, "Snow", "{snow}\n\nI could not think of an ending."),
+    from_ana(4, "Letter", letter),
+    from_ben(4, "Rain", "{chatty}\n\n{rain}\n\nThanks for your help!\n\nBen"),
+    from("Zoe Park", 4, "Snow", "{snow}\n\nI could not think of an ending."),
   ]
   made = answered(
     messages,
@@ -279,27 +240,27 @@ test "each line of a heading stays if it's above the first words" {
 test "first and last each settle the questions about their own end" {
   text = "Hello again\nrain\n{rain}\n\nWarmly,\nAna"
   expect poem_answered(text, "first rain the")
-    .slips()
+    .slip_text()
     .contains("message 1 It isn't clear where the poem ends")
-  expect poem_answered(text, "last let it").slips().contains("Check the first lines.")
-  expect poem_answered(text, "last let it").slips().contains("same as the title")
+  expect poem_answered(text, "last let it").slip_text().contains("Check the first lines.")
+  expect poem_answered(text, "last let it").slip_text().contains("same as the title")
   expect poem_answered(text, "first the rain\nlast let it").has_no_slip()
 
   guessed = "Tin Roof\n\n{rain}"
   expect poem_answered(guessed, "first Tin").has_no_slip()
-  expect poem_answered(guessed, "first the rain").slips().contains("taken as the title")
+  expect poem_answered(guessed, "first the rain").slip_text().contains("taken as the title")
 }
 
 test "a plain letter causes no slip, and last settles a note below a poem" {
   letter = "Hi Ms. Lee,\n\nHere is my poem.\n\n{rain}\n\nThanks,\nAna\n\nSent from my iPhone"
-  messages = [ana(4, "Rain", letter), sent("Ben Okafor", 4, "Snow", "{snow}\n\nHope you like it!")]
+  messages = [from_ana(4, "Rain", letter), from_ben(4, "Snow", "{snow}\n\nHope you like it!")]
   made = answered(messages, "message 2 ben@x\nlast barks at it")
   expect made.poems() == [("Rain", rain), ("Snow", snow)] and made.has_no_slip()
 }
 
 test "the poet's name is queried if it's the last line as the answers leave them" {
   expect poem_answered("{rain}\nAna", "join it | Ana").has_no_slip()
-  expect poem_answered("{rain} Ana", "break it | Ana").slips().contains("Check the last lines.")
+  expect poem_answered("{rain} Ana", "break it | Ana").slip_text().contains("Check the last lines.")
   expect poem_answered("{rain}\nAna\n\n{each("Thanks,\nAna", "Sent from my iPhone")}", "")
     .has_no_slip()
 }
@@ -312,26 +273,25 @@ test "words that reach past the other end move it, and the slip asks about that"
     ("last Lee,", "Hi Ms. Lee,", "Check the first lines."),
   )
   made = poem_answered(text, given)
-  expect made.poems()[0].1.words().list() == poem.words().list() and made.slips().contains(question)
+  expect made.poems()[0].1.words().list() == poem.words().list()
+    and made.slip_text().contains(question)
 }
-
-const disclaimer = "This email is from a Springfield School District student account. If you received it in error, please delete it."
 
 test "a wide row that last cuts doesn't hide a wrap" {
   made = poem_answered("{wrapped}\n\n{disclaimer}", "last until morning")
   expect made.poems() == [("Rain", "{full_row} {below_wrap}")] and made.sets_aside(disclaimer)
-  expect made.slips().contains("so it was joined")
+  expect made.slip_text().contains("so it was joined")
 }
 
 test "a break, a join and a gap are printed, and settle the doubts at their places" {
   messages = [
-    ana(4, "Rain", wrapped),
-    sent("Ben Okafor", 4, "Snow", "{snow}\nand then the bus\ncomes"),
-    sent("Zoe Park", 4, "Rain", rain),
+    from_ana(4, "Rain", wrapped),
+    from_ben(4, "Snow", "{snow}\nand then the bus\ncomes"),
+    from("Zoe Park", 4, "Rain", rain),
   ]
   made = answered(
     messages,
-    "message 1 ana@x\nbreak always lived | here\nmessage 2 Ben@X\njoin the bus | comes\nmessage 3 zoe@x\ngap here | and i",
+    "message 1 ana@x\nbreak and down | here\nmessage 2 Ben@X\njoin the bus | comes\nmessage 3 zoe@x\ngap here | and i",
   )
   expect made.has_no_slip()
     and made.poems() == [
@@ -342,8 +302,8 @@ test "a break, a join and a gap are printed, and settle the doubts at their plac
 }
 
 test "an answer about one place leaves the doubt at another" {
-  made = poem_answered("{wrapped}\n{full_row}\nAnd back", "join lived | here")
-  expect made.slips().contains("message 1 Line 6:") and not made.slips().contains("Line 1:")
+  made = poem_answered("{wrapped}\n{full_row}\nAnd back", "join down | here")
+  expect made.slip_text().contains("message 1 Line 6:") and not made.slip_text().contains("Line 1:")
 }
 
 test "a gap after every line stays in question until each one that was closed is answered" {
@@ -359,25 +319,25 @@ test "a poem may have a bar as a word" {
 }
 
 test "lines are counted as the answers leave them" {
-  messages = [ana(4, "Rain", rain), ana(5, "Rain", rain.replace("here\n   ", "here"))]
-  expect answered(messages, "").slips().contains("fewer lines")
+  messages = [from_ana(4, "Rain", rain), from_ana(5, "Rain", rain.replace("here\n   ", "here"))]
+  expect answered(messages, "").slip_text().contains("fewer lines")
   expect answered(messages, "message 2 ana@x\nbreak here | and").has_no_slip()
 }
 
 test "a footer is set aside, and doesn't make revisions of other poems or hide a wrap" {
   messages = [
-    ana(4, "Rain", whole_rain),
-    ana(5, "Re: Rain", chat),
-    ana(6, "Snow", snow),
-    sent("Ben Okafor", 4, "Window", wrapped),
+    from_ana(4, "Rain", whole_rain),
+    from_ana(5, "Re: Rain", chat),
+    from_ana(6, "Snow", snow),
+    from_ben(4, "Window", wrapped),
   ]
   footed = messages.map(message => {
     Message { ..message, plain: Plain { text: "{message.plain?.text else ""}\n\n{disclaimer}" } }
   })
 
   made = answered(footed, "footer This email is from a Springfield")
-  expect made.documents[..3] == answered(messages, "").documents[..3]
-  expect made.documents[3].text.count("  Footer:\n    | {disclaimer}\n") == 4
+  expect made.handouts() == answered(messages, "").handouts()
+  expect made.set_aside.count("  Footer:\n    | {disclaimer}\n") == 4
   expect made.summary
     == "Printed 3 poems on 4 pages, with 2 proof slips. No poem was taken from 1 message: see set-aside.txt."
 }
@@ -427,7 +387,7 @@ test "any answers about a poem's lines are applied exactly and lose no word, or 
 ) {
   rows = typed_letter(verses)
   body = mail_programs.send(program, rows)
-  messages = [Message { ..ana(4, "Rain", ""), plain: body.plain, formatted: body.formatted }]
+  messages = [Message { ..from_ana(4, "Rain", ""), plain: body.plain, formatted: body.formatted }]
   all: List<Text> = rows.flat_map(row => row.text.words().map(word => copy word))
   first = min(picks.0 % all.size, picks.1 % all.size)
   last = max(picks.0 % all.size, picks.1 % all.size)
@@ -464,7 +424,7 @@ test "any answers about a poem's lines are applied exactly and lose no word, or 
 
   // The title is the fourth and fifth words, and the byline is the next three.
   heading = if first >= 8 { all[3..8] } else if first >= 5 { all[3..5] } else { all[..0] }
-  listed = made.documents[3].text.lines().filter_map(row => row.strip_prefix("    |")).join(" ")
+  listed = made.set_aside.lines().filter_map(row => row.strip_prefix("    |")).join(" ")
   expect words.one_line(listed)
     == (all[..first] + all[last + 1..]).filter(word => not heading.has(word)).join(" ")
   expect made.poems()[0].0 == if first >= 5 { "Tin Roof" } else { "Rain" }
@@ -494,8 +454,8 @@ test "in any correspondence, what's kept is printed, and what's dropped only tel
   var messages = List<Message>(), emptied = List<Message>(), text = "", other_text = ""
   for at, email in emails {
     subject = if email.is_reply { "Re: Rain" } else { "Rain" }
-    messages.push(ana(at, subject, "{email.body.text} #{at}"))
-    emptied.push(if email.fate is :dropped { ana(at, subject, "") } else { messages[at] })
+    messages.push(from_ana(at, subject, "{email.body.text} #{at}"))
+    emptied.push(if email.fate is :dropped { from_ana(at, subject, "") } else { messages[at] })
     text.add("message {at + 1} ana@x\n{email.fate.answer}\n")
     if email.fate is not :dropped {
       other_text.add("message {at + 1} ana@x\n{email.fate.answer}\n")
@@ -504,25 +464,24 @@ test "in any correspondence, what's kept is printed, and what's dropped only tel
 
   made = answered(messages, text)
   without = answered(emptied, other_text)
-  if made.gave_poems() == without.gave_poems() {
-    expect made.documents[..3] == without.documents[..3]
-  }
+  if made.gave_poems() == without.gave_poems() { expect made.handouts() == without.handouts() }
 
-  expect made.documents[0] == answered(messages, text.replace("ok\n", "")).documents[0]
+  expect made.booklet == answered(messages, text.replace("ok\n", "")).booklet
   for at, email in emails {
-    is_printed = made.documents[0].text.contains("#{at}\n")
+    is_printed = made.booklet.contains("#{at}\n")
     expect is_printed != made.sets_aside("{email.body.text} #{at}")
-    expect is_printed == made.documents[4].text.split_text("\n\n").list()[at].contains("on page")
+    expect is_printed == made.messages.split_text("\n\n").list()[at].contains("on page")
     if email.fate is :kept { expect is_printed }
-    if email.fate is :accepted and made.slips().cut_text("from message {at + 1} ").1 is some(slip) {
+    if email.fate is :accepted
+        and made.slip_text().cut_text("from message {at + 1} ").1 is some(slip) {
       expect slip.starts_with("Message ")
     }
   }
 }
 
 // Says of each message whether a poem was taken from it, even one that was then replaced.
-fn Anthology.gave_poems(self) -> List<Bool> {
-  @documents[4].text.split_text("\n\n").map(entry => not entry.trim().ends_with(": no poem"))
+fn Printout.gave_poems(self) -> List<Bool> {
+  @messages.split_text("\n\n").map(entry => not entry.trim().ends_with(": no poem"))
 }
 
 table Subject | text: Str {
@@ -542,7 +501,7 @@ test "dropping a message never changes which of the others are poems" (
   var messages = List<Message>(), text = ""
   for at, letter in letters {
     subject = "{if letter.email.is_reply { "Re: " } else { "" }}{letter.subject.text}"
-    messages.push(ana(letter.day, subject, letter.email.body.text))
+    messages.push(from_ana(letter.day, subject, letter.email.body.text))
     if at + 1 == damaged {
       messages[at].damage = "cut off"
     } else {
@@ -600,7 +559,7 @@ test "an end that loses an unusual line or keeps the poet's name has a slip unti
     .map(((line, is_apart)) => if is_apart { "\n\n{line.text}" } else { "\n{line.text}" })
     .join("")
   body = mail_programs.send(program, "{top}{snow}{end}".lines().map(text => Typed { text }))
-  messages = [Message { ..ana(4, "Snow", ""), plain: body.plain, formatted: body.formatted }]
+  messages = [Message { ..from_ana(4, "Snow", ""), plain: body.plain, formatted: body.formatted }]
 
   found = submissions.from_message(1, messages[0])
   greeting = found.asides.first_where(each => each.label == "Greeting")?.text else ""
@@ -610,7 +569,7 @@ test "an end that loses an unusual line or keeps the poet's name has a slip unti
     sign_off == "" and Around.all.any(each => each.is_name and each.text == last_line)
 
   for given in ["", "first snow on", "last barks at it", "ok"] {
-    asked = answered(messages, "message 1 ana@x\n{given}").slips()
+    asked = answered(messages, "message 1 ana@x\n{given}").slip_text()
     if has_unusual_line(greeting) {
       expect asked.contains("Check the first lines.") == (given is "" | "last barks at it")
     }

@@ -1,10 +1,10 @@
 // What running heads do to the files.
 import unicode
-import ./anthology { Anthology }
 import ./booklet { Paper }
-import ./checking
 import ./folding
-import ./mail { Message, Plain }
+import ./mail { Message }
+import ./printing { Printout, printed }
+import ./samples { from, from_ana, from_ben }
 
 const headed = Paper { width: 64, height: 10, has_heads: true }
 const weather_head = "  Weather, by Ana Ruiz (continued)"
@@ -20,32 +20,28 @@ fn verse(at: Size) -> Text {
   "the {subjects[at % 10]} {verbs[at / 10 % 5]} {if at < 50 { "the door" } else { "our fence" }}"
 }
 
-fn sent(name: Str, subject: Str, stanza_sizes: [Size]) -> Message {
+fn stanzas(sizes: [Size]) -> Text {
   var text = "", count = 0
-  for size in stanza_sizes {
+  for size in sizes {
     for at in count..count + size { text.add("{verse(at)}\n") }
     text.add("\n")
     count += size
   }
 
-  Message { name, address: "{name.cut(' ').0.lower_ascii()}@x", subject, plain: Plain { text } }
+  text
 }
 
-fn weather(stanza_sizes: [Size]) -> Message { sent("Ana Ruiz", "Weather", stanza_sizes) }
-
-fn printed(messages: [Message], paper: Paper, answers: Str = "") -> Anthology {
-  anthology.compile(messages, [], "Poems", paper, checking.check(answers, messages, []))
-}
+fn weather(stanza_sizes: [Size]) -> Message { from_ana(4, "Weather", stanzas(stanza_sizes)) }
 
 // The rows of each page after the cover.
-fn Anthology.pages(self) -> List<List<Text>> {
-  @documents[0].text.split('\x0c').list()[1..].map(page => page.lines().map(row => copy row))
+fn Printout.pages(self) -> List<List<Text>> {
+  @booklet.split('\x0c').list()[1..].map(page => page.lines().map(row => copy row))
 }
 
-fn Anthology.top_rows(self) -> List<Text> { @pages().map(page => copy page[0]) }
+fn Printout.top_rows(self) -> List<Text> { @pages().map(page => copy page[0]) }
 
 test "the cover and poems of one page have no head" {
-  messages = [weather([4]), sent("Ben Okafor", "Street", [3])]
+  messages = [weather([4]), from_ben(4, "Street", stanzas([3]))]
   made = printed(messages, headed)
   expect made.summary == "Printed 2 poems on 3 pages, with 0 proof slips."
   expect made == printed(messages, Paper { ..headed, has_heads: false })
@@ -84,8 +80,8 @@ test "a stanza that's longer than a page runs on below each head" {
 test "a head has the title and the name that answers give" {
   messages = [
     weather([4, 4, 4, 4, 4]),
-    sent("Ben Okafor", "Street", [3, 3]),
-    sent("Zoe Park", "Seasons", [5, 5, 6, 5]),
+    from_ben(4, "Street", stanzas([3, 3])),
+    from("Zoe Park", 4, "Seasons", stanzas([5, 5, 6, 5])),
   ]
   answers = "message 3 zoe@x\ntitle The Year\npoet Anonymous"
   made = printed(messages, Paper { ..headed, height: 16 }, answers)
@@ -96,7 +92,7 @@ test "a head has the title and the name that answers give" {
     == ["  Weather", weather_head, weather_head, "  The Year", year_head, year_head, "  Street"]
 }
 
-expect printed([sent("Ana Ruiz", "", [4, 2])], headed).top_rows()
+expect printed([from_ana(4, "", stanzas([4, 2]))], headed).top_rows()
   == ["  Untitled", "  Untitled, by Ana Ruiz (continued)"]
 
 test "a stanza that nearly fills a page stays whole, and causes no slip" {
@@ -123,7 +119,7 @@ type NarrowWidth = Int where 36 <= it <= 50
 fn Poem.title(self, number: Int) -> Text { "Song {number}{" 雨 la".repeat(@title_length)}" }
 
 fn Poem.message(self, number: Int) -> Message {
-  sent("Poet{number} Ruiz", "", @stanza_sizes.map(size => Size(size)))
+  from("Poet{number} Ruiz", 4, "", stanzas(@stanza_sizes.map(size => Size(size))))
 }
 
 fn without_blanks(rows: [Text]) -> List<Text> { rows.filter(row => not row.is_empty()) }
@@ -143,7 +139,7 @@ test "each head names its page's poem, and only gives way when it has to, and no
 
   var rows_below_heads = List<Text>(), next = 0
   for number, poem in poems {
-    expect made.documents[4].text.contains("poet{number}@x\n# No subject: on page {next + 2}\n")
+    expect made.messages.contains("poet{number}@x\n# No subject: on page {next + 2}\n")
     head = folding.rows("{poem.title(number)}, by Poet{number} Ruiz (continued)", 0, width)
     first = next
     var bodies = List<List<Text>>()

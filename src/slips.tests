@@ -1,6 +1,5 @@
 import ./mail { Message, Plain }
-
-const full_row = "the river goes on and on under the bridge and past the mill and down"
+import ./samples { full_row }
 
 fn poem(text: Str, attachments: [Text] = []) -> Submission {
   submissions.from_message(7, Message {

@@ -1,8 +1,7 @@
 import ./doubts { Doubt }
 import ./mail { Plain }
 import ./plain
-
-const full_row = "the river goes on and on under the bridge and past the mill and down"
+import ./samples { full_row }
 
 fn unwrapped(text: Str) -> (Text, List<Doubt>) {
   found = unwrap(plain.read(Plain { text }))
