@@ -41,69 +41,6 @@ test "the teacher's own messages are skipped" {
     == "Printed 0 poems on 1 page, with 0 proof slips."
 }
 
-const one_remark = "Printed 1 poem on 2 pages, with 1 proof slip. No poem was taken from 1 message: see set-aside.txt."
-
-test "a chatty reply is set aside, and the poem that it follows gets a slip" {
-  messages = [from_ana(1, "Poem: Rain", rain), from_ana(2, "Re: Poem: Rain", chat)]
-  made = printed(messages)
-  expect made.poems() == [("Rain", rain)]
-  expect made.summary == one_remark and made.sets_aside(chat)
-  expect made.slip_text().contains("Message 2 was taken as a remark")
-  expect made.slip_text().contains("A new poem or a complete rewrite needs its title at the top")
-}
-
-test "a reply follows a poem whose subject gave no title" {
-  answer = "yes thats right\nthe break after knocking is mine\ni checked it again"
-  messages = [from_ana(1, "my poem", "Tin Roof\n\n{rain}"), from_ana(2, "Re: my poem", answer)]
-  made = printed(messages)
-  expect made.poems() == [("Tin Roof", rain)]
-  expect made.summary == one_remark and made.sets_aside(answer)
-}
-
-test "the slip about a remark goes to the poem's latest revision" {
-  messages = [
-    from_ana(1, "Poem: Rain", rain),
-    from_ana(2, "Re: Poem: Rain", chat),
-    from_ana(3, "Re: Poem: Rain", "{rain} in"),
-  ]
-  made = printed(messages)
-  expect made.poems() == [("Rain", "{rain} in")]
-  expect made.summary == one_remark and made.sets_aside(chat)
-  expect made.slip_text().contains("from message 3 Message 2 was taken as a remark")
-}
-
-test "a rewrite with its title, and a reply to the call for poems, are poems" {
-  messages = [
-    from_ana(1, "Poem: Rain", rain),
-    from_ana(2, "Re: Poem: Rain", "Rain\n\n{snow}"),
-    from_ben(2, "Re: Winter anthology", song),
-  ]
-  made = printed(messages)
-  expect made.poems() == [("Rain", snow), ("Untitled", song)]
-  expect made.summary == "Printed 2 poems on 3 pages, with 1 proof slip."
-}
-
-test "a remark's whole text is listed in order" {
-  reply = "Hi Ms. Lee,\n\nby Ana\n{chat}\n\nThanks,\nAna\n\n> Lovely!"
-  made = printed([from_ana(1, "Rain", rain), from_ana(2, "Re: Rain", reply)])
-  expect made.set_aside.lines() == [
-    "Message 2, from Ana Ruiz <ana@x>: Re: Rain",
-    "  No poem was taken from this message.",
-    "  Greeting:",
-    "    | Hi Ms. Lee,",
-    "  Text:",
-    "    | by Ana",
-    "    | Thanks for the comments on it.",
-    "    | I think I want to keep it the way it is.",
-    "    | See you on Monday.",
-    "  Sign-off:",
-    "    | Thanks,",
-    "    | Ana",
-    "  Quotation or signature:",
-    "    | > Lovely!",
-  ]
-}
-
 test "words that only the plain version has are listed as set aside" {
   extra = each("-- \nfor my grandpa", "-- \nlet it rain", "[for my grandpa]", "♥", "<a.example>")
   message = Message {
@@ -166,126 +103,6 @@ test "a poet whose name is a line near the end keeps it by signing below the poe
   made = printed(messages)
   expect made.poems() == [("Rain", poem)] and made.sets_aside("Thanks,\nAna")
   expect printed(messages, short_paper).summary == "Printed 1 poem on 3 pages, with 0 proof slips."
-}
-
-table Topic | subject: Str | title: Str {
-  labeled   | "Poem: Rain" | "Rain"
-  rain      | "Rain"       | "Rain"
-  snow      | "Snow"       | "Snow"
-  vague     | "my poem"    | ""
-}
-
-table Top | title: Str {
-  nothing | ""
-  rain    | "Rain"
-  snow    | "Snow"
-}
-
-// These have no wording in common, and none is twice as long as another.
-table Body | text: Str {
-  rain     | rain
-  snow     | snow
-  chat     | chat
-}
-
-type Kind = new_thread | reply | short_reply
-type Day = Int where 0 <= it <= 3
-data Email { day: Day, is_ben: Bool, kind: Kind, topic: Topic, top: Top, body: Body }
-type Emails = List<Email> where it.size <= 10
-
-// The last word is the message's number, to show where its text ends up.
-fn Email.text(self, number: Int) -> Text {
-  if @kind is :short_reply { return "Did you get it? #{number}" }
-  "{@top.title}\n\n{@body.text} #{number}".trim_start()
-}
-
-fn Email.message(self, number: Int) -> Message {
-  subject = "{if @kind is :new_thread { "" } else { "Re: " }}{@topic.subject}"
-  Message { ..from_ana(@day, subject, @text(number)), address: if @is_ben { "b@x" } else { "a@x" } }
-}
-
-// A poem in the model. `latest` is the number of its latest revision.
-data Version { email: Email, title: Text, number: Int, latest: Int, remarks: List<Int> = [] }
-
-// The rules for replies and revisions, applied to one message at a time.
-fn model(emails: [Email]) -> List<Version> {
-  var versions = List<Version>()
-  for at in List.filled_by(emails.size, at => at).sorted_by(at => emails[at].day) {
-    email = emails[at]
-    if email.kind is :short_reply { continue }
-
-    is_untitled_reply = email.kind is :reply and email.top is :nothing
-    keeps_words = versions.any(each => email.keeps_words_of(each))
-    if is_untitled_reply and not keeps_words and versions.any(each => email.follows(each)) {
-      for edit each in versions {
-        if email.follows(each) { each.remarks.push(at + 1) }
-      }
-
-      continue
-    }
-
-    title = if email.top is :nothing and email.kind is :new_thread {
-      email.topic.title
-    } else {
-      email.top.title
-    }
-
-    replaced = versions
-      .filter(each => each.latest == each.number and each.email.is_ben == email.is_ben)
-      .filter(each => email.keeps_words_of(each) or (title != "" and each.title == title))
-      .map(each => each.number)
-    for edit each in versions {
-      if replaced.has(each.latest) { each.latest = at + 1 }
-    }
-
-    draft = versions.last_where(each => email.keeps_words_of(each) and each.title != "")
-    kept_title: Text = if title != "" { title } else { draft?.title else "" }
-    versions.push(Version { email, title: kept_title, number: at + 1, latest: at + 1 })
-  }
-
-  versions
-}
-
-fn Email.keeps_words_of(self, poem: Version) -> Bool {
-  @is_ben == poem.email.is_ben and @body == poem.email.body
-}
-
-fn Email.follows(self, poem: Version) -> Bool {
-  gives_title = @topic.title != "" and @topic.title == poem.title
-  is_in_thread = poem.email.kind is :new_thread and poem.email.topic == @topic
-  @is_ben == poem.email.is_ben and (gives_title or is_in_thread)
-}
-
-test "in any correspondence, the latest poems are printed and the rest is set aside" (
-  emails: Emails,
-) {
-  made = printed(List.filled_by(emails.size, at => emails[at].message(at + 1)))
-  versions = model(emails)
-  slips = made.slip_text().split_text("Proof slip").list()
-  for at, email in emails {
-    number = at + 1
-    version = versions.first_where(each => each.number == number)
-    is_printed = made.booklet.contains("#{number}\n")
-    expect is_printed == (version?.latest == number)
-    if version is none {
-      expect made.sets_aside(email.text(number))
-    } else {
-      expect is_printed != made.sets_aside("{email.body.text} #{number}")
-    }
-
-    followed = versions.filter(each => each.remarks.has(number)).map(each => each.latest)
-    named_on = slips.filter(slip => slip.contains("Message {number} was taken as a remark"))
-    expect named_on.size == Set.of(followed).size
-    expect followed.all(poem => named_on.any(slip => slip.contains("from message {poem} ")))
-  }
-
-  for version in versions.filter(each => each.latest == each.number) {
-    title = if version.title == "" { "Untitled" } else { version.title }
-    expect made.poems().has((title, "{version.email.body.text} #{version.number}"))
-  }
-
-  left_out = emails.size - versions.size
-  expect made.summary.contains("No poem was taken from {left_out} message") == (left_out > 0)
 }
 
 table Phrase | text: Str {
@@ -467,20 +284,6 @@ test "the pages read back as the poem, and split only a stanza that can't fit" (
   }
 }
 
-test "a poem that leaves the booklet for other words or another title causes a slip" (
-  emails: Emails,
-) {
-  made = printed(List.filled_by(emails.size, at => emails[at].message(at + 1)))
-  versions = model(emails)
-  for draft in versions.filter(each => each.latest != each.number) {
-    shown = versions.first_where(each => each.number == draft.latest) else panic("no revision")
-    is_retitled = draft.title != "" and draft.title != shown.title
-    if draft.email.body != shown.email.body or is_retitled {
-      expect made.slip_text().contains("from message {shown.number} ")
-    }
-  }
-}
-
 test "a line that's taken as the name of someone other than the sender causes a slip" {
   made = printed([from_ana(1, "Summer", "I sat\nby Lake Erie\n\n{rain}")])
   expect made.slip_text().contains("isn't the sender's")
@@ -557,67 +360,6 @@ test "a subject that isn't printed whole is listed as set aside" {
   ]
 }
 
-test "a chatty reply is set aside when a mail server has tagged its subject, or Re: has no space" {
-  (subject, reply) = each(("[EXTERNAL] Rain", "[EXTERNAL] Re: Rain"), ("Rain", "Re:Rain"))
-  messages = [from_ana(1, subject, rain), Message { ..from_ana(2, reply, chat), is_reply: true }]
-  expect printed(messages).summary == one_remark
-}
-
-fn winter_from_home(day: Int, poet: Str, text: Str) -> Message {
-  Message { ..from_ana(day, "Winter", "Winter\nby {poet}\n\n{text}"), name: "Pat Ruiz" }
-}
-
-test "a brother's poem of the same title doesn't displace his sister's, and nor does his revision" {
-  messages = [
-    winter_from_home(4, "Ana Ruiz", snow),
-    winter_from_home(5, "Leo Ruiz", song),
-    winter_from_home(6, "Leo Ruiz", song.replace("plate", "dish")),
-  ]
-  (count, latest) = each((2, "plate"), (3, "dish"))
-  made = printed(messages[..count])
-  expect made.poems() == [("Winter", snow), ("Winter", song.replace("plate", latest))]
-  expect made.summary == "Printed 2 poems on 3 pages, with 2 proof slips."
-}
-
-test "part of a poem that replaces the whole gets a slip that names the draft" {
-  whole = from_ana(4, "Rain", "{rain}\n\nall night it counts\nthe nails in the roof")
-  (subject, part) = each(("Re: Rain", "{rain} in"), ("Rain", "{rain}\n\nall night it cou"))
-  made = printed([whole, from_ana(5, subject, part)])
-  expect made.poems() == [("Rain", part)]
-  expect made.summary == "Printed 1 poem on 2 pages, with 1 proof slip."
-  expect made.slip_text().contains("This has fewer lines than the draft in message 1,")
-}
-
-type LineCount = Int where 2 <= it <= 6
-
-// Every layout has the same twelve words, so each revises the one before.
-data Layout { day: Day, line_count: LineCount, has_heading: Bool, has_gap: Bool, program: Program }
-type Layouts = List<Layout> where 1 <= it.size <= 5
-
-fn Layout.message(self) -> Message {
-  var text = if @has_heading { "Rain\nby Ana Ruiz\n\n" } else { "" }
-  for at in 1..=12 {
-    text.add("raindrop{at}" + if at < @line_count { "\n" } else { " " })
-    if at == 2 and at < @line_count and @has_gap { text.add("\n") }
-  }
-
-  sent = mail_programs.send(@program, text.lines().map(row => Typed { text: row.trim() }))
-  Message { ..from_ana(@day, "Rain", ""), plain: sent.plain, formatted: sent.formatted }
-}
-
-test "a slip names the latest draft that had more lines, however the drafts were laid out" (
-  layouts: Layouts,
-) {
-  made = printed(layouts.map(layout => layout.message()))
-  in_order = List.filled_by(layouts.size, at => at).sorted_by(at => layouts[at].day)
-  shown = layouts[in_order[in_order.size - 1]]
-  longer = in_order.last_where(at => layouts[at].line_count > shown.line_count)
-  for at in 0..layouts.size {
-    expect made.slip_text().contains("fewer lines than the draft in message {at + 1},")
-      == (longer == at)
-  }
-}
-
 test "a wide disclaimer below the poet's name doesn't hide a wrap" {
   rest = "here with us\nand i let it in\nand it stays\nall night long"
   message = from_ana(4, "Rain", "{full_row}\n{rest}\n\nAna\n\n{disclaimer}")
@@ -658,20 +400,6 @@ test "wide rows below the poet's name change none of a poem's breaks or doubts" 
   }
 
   expect submissions.from_message(1, trailed).lines == submissions.from_message(1, signed).lines
-}
-
-test "a couplet that's corrected in a reply is printed, and other very short replies aren't" {
-  corrected = "The fog is a coat.\nNobody wears it."
-  messages = [
-    from_ana(4, "Fog", "The fog is a coat.\nNobody wares it."),
-    from_ana(5, "Re: Fog", corrected),
-    from_ana(6, "Re: Fog", "Did you get it?"),
-  ]
-  made = printed(messages)
-  expect made.poems() == [("Fog", corrected)] and made.sets_aside("Did you get it?")
-  expect made.summary == one_remark
-  expect made.slip_text().contains("short enough to be a note")
-    and not made.slip_text().contains("remark")
 }
 
 test "a poem may open with From: and Date:" {

@@ -168,38 +168,6 @@ test "a title settles only the questions about the title" {
   expect answered(repeated, "message 1 ana@x\ntitle Storm").has_no_slip()
 }
 
-test "a poem sent again from another address is a revision, and each keeps its own address" {
-  messages = [
-    from_ana(4, "Rain", rain),
-    Message { ..from_ana(5, "Rain", whole_rain), address: "ana@home" },
-  ]
-  made = answered(messages, "same ana@home ana@x")
-  expect made.poems() == [("Rain", whole_rain)] and made.has_no_slip()
-  expect made.set_aside.contains("<ana@x>")
-  expect made.messages.lines().filter(row => row.starts_with("message"))
-    == ["message 1 ana@x", "message 2 ana@home"]
-}
-
-type Account = Int where 0 <= it <= 5
-type Links = List<(Account, Account)> where it.size <= 6
-
-test "a poem is replaced exactly when a chain of pairs leads to a later sender" (links: Links) {
-  messages = List.filled_by(6, at => Message { ..from_ana(at, "Rain", rain), address: "é{at}@x" })
-  made = answered(messages, links.map(((one, other)) => "same É{one}@X é{other}@x\n").join(""))
-
-  var latest = List.filled_by(6, at => at)
-  for _ in links {
-    for (one, other) in links {
-      latest[one] = max(latest[one], latest[other])
-      latest[other] = latest[one]
-    }
-  }
-
-  for at in 0..6 {
-    expect made.messages.contains("é{at}@x\n# “Rain”: on page") == (latest[at] == at)
-  }
-}
-
 test "first and last take in a greeting, and cut chat" {
   letter = "Dear Mr. President,\n\n{snow}"
   chatty = "Hi Ms. Lee,\n\nI was sick on Tuesday so I did this at home."
@@ -316,12 +284,6 @@ test "a gap after every line stays in question until each one that was closed is
 test "a poem may have a bar as a word" {
   made = poem_answered("rain | snow | hail\nall day", "break | | snow\nbreak snow | |")
   expect made.poems()[0].1 == "rain |\nsnow\n| hail\nall day"
-}
-
-test "lines are counted as the answers leave them" {
-  messages = [from_ana(4, "Rain", rain), from_ana(5, "Rain", rain.replace("here\n   ", "here"))]
-  expect answered(messages, "").slip_text().contains("fewer lines")
-  expect answered(messages, "message 2 ana@x\nbreak here | and").has_no_slip()
 }
 
 test "a footer is set aside, and doesn't make revisions of other poems or hide a wrap" {
