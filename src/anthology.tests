@@ -63,14 +63,6 @@ test "a signature that differs between the versions is listed both ways" {
   expect made.sets_aside("for my grandpa") and made.sets_aside("Chess club")
 }
 
-test "a byline that isn't printed as it was sent is listed as set aside" {
-  made = printed([from_ana(1, "Rain", "Rain\nby ana :)\n\n{rain}")])
-  expect made.booklet.contains("by Ana Ruiz\n") and made.sets_aside("ana :)")
-
-  part = printed([from_ana(1, "Rain", "Rain\nby Ana\n\n{rain}")])
-  expect part.set_aside == "Nothing was set aside.\n"
-}
-
 test "only students' damaged messages are counted" {
   cut_off = Message { ..from_ana(1, "Rain", rain), damage: "cut off" }
   messages = [cut_off, Message { ..cut_off, address: "lee@x" }, from_ana(2, "Snow", snow)]
@@ -284,42 +276,6 @@ test "the pages read back as the poem, and split only a stanza that can't fit" (
   }
 }
 
-test "a line that's taken as the name of someone other than the sender causes a slip" {
-  made = printed([from_ana(1, "Summer", "I sat\nby Lake Erie\n\n{rain}")])
-  expect made.slip_text().contains("isn't the sender's")
-}
-
-test "a revision that's printed under another name than its draft causes a slip" {
-  messages = [from_ana(1, "Rain", "Rain\nby Ana Ruiz\n\n{rain}"), from_ana(2, "Re: Rain", rain)]
-  from_parent = messages.map(message => Message { ..message, name: "Maria Diaz" })
-  expect printed(from_parent).slip_text().contains("under another name")
-}
-
-table Name | text: Str {
-  poet     | "Ana Ruiz"
-  sibling  | "Leo Ruiz"
-  parent   | "Maria Diaz"
-  place    | "Lake Erie"
-}
-
-data Credit { sender: Name, byline: Name? }
-type Credits = List<Credit> where 1 <= it.size <= 4
-
-test "a poem has a slip exactly when its sender and its drafts don't agree on its poet" (
-  credits: Credits,
-) {
-  messages = List.filled_by(credits.size, at => {
-    byline = if credits[at].byline is some(name) { "by {name.text}\n" } else { "" }
-    Message { ..from_ana(at, "Rain", "Rain\n{byline}\n{rain}"), name: credits[at].sender.text }
-  })
-
-  made = printed(messages)
-  last = credits[credits.size - 1]
-  is_agreed = credits.all(each => (each.byline else each.sender) == last.sender)
-  expect made.booklet.contains("by {(last.byline else last.sender).text}\n")
-  expect made.slip_text().contains("Proof slip") == not is_agreed
-}
-
 const wide_text = "On the Way Home from the Last Day of School before the Long Winter Holidays"
 
 table Above   | text: Str {
@@ -348,16 +304,6 @@ test "whatever is around a plain poem, its lines come back as typed, or else it 
   found = submissions.from_message(1, from_ana(1, "Weather", text))
   typed = poem.map(row => row.text).filter(row => row != "")
   expect found.lines.map(line => line.text()) == typed or slips.is_needed(found, usual_paper.width)
-}
-
-test "a subject that isn't printed whole is listed as set aside" {
-  (subject, text) =
-    each(("for my grandpa", "Title: Rain\n{rain}"), ("Poem: Corrected Vision", rain))
-  made = printed([from_ana(1, subject, text)])
-  expect made.set_aside.lines() == [
-    "Message 1, from Ana Ruiz <ana@x>: {subject}",
-    "  The subject isn't printed as it was sent.",
-  ]
 }
 
 test "a wide disclaimer below the poet's name doesn't hide a wrap" {

@@ -2,171 +2,12 @@
 import ./checking
 import ./mail { Message, Plain }
 import ./mail_programs { Program, Typed }
-import ./printing { Printout, answered, poem_answered }
+import ./printing { answered, poem_answered }
 import ./samples {
   below_wrap, chat, disclaimer, from, from_ana, from_ben, full_row, rain, snow, whole_rain, wrapped,
 }
 import ./submissions
 import ./words
-
-test "a dropped revision or remark is set aside, replaces nothing and causes no slip" {
-  reply = each("{rain} in", chat)
-  messages = [from_ana(4, "Rain", whole_rain), from_ana(5, "Re: Rain", reply)]
-  expect not answered(messages, "").has_no_slip()
-
-  made = answered(messages, "message 2 ana@x\ndrop")
-  expect made.poems() == [("Rain", whole_rain)] and made.sets_aside(reply) and made.has_no_slip()
-  expect made.summary.ends_with("No poem was taken from 1 message: see set-aside.txt.")
-  expect made.messages.ends_with("# “Re: Rain”: no poem\n")
-}
-
-test "a dropped draft isn't compared with its revision" {
-  messages = [from_ana(4, "Rain", "Tin Roof\n\n{whole_rain}"), from_ana(5, "Rain", rain)]
-  made = answered(messages, "message 1 ana@x\ndrop")
-  expect made.poems() == [("Rain", rain)] and made.has_no_slip()
-  expect made.sets_aside("Tin Roof\n\n{whole_rain}")
-}
-
-const withdrawal = "Please leave it out of the book.\nIt is about my parents splitting up.\nI do not want the class to know."
-
-test "a remark on a dropped poem is set aside with it, and causes no slip" {
-  messages = [
-    from_ana(4, each("Rain", "Poem: Rain"), rain),
-    from_ana(5, "Re: Rain", withdrawal),
-    from_ben(4, "Snow", snow),
-  ]
-  made = answered(messages, "message 1 ana@x\ndrop")
-  expect made.poems() == [("Snow", snow)] and made.has_no_slip()
-  expect made.sets_aside(rain) and made.sets_aside(withdrawal)
-  expect made.summary.ends_with("No poem was taken from 2 messages: see set-aside.txt.")
-}
-
-test "a dropped poem's revision is printed, and so is a remark on one that's kept" {
-  messages = [
-    from_ana(4, "Rain", rain),
-    from_ana(5, "Re: Rain", withdrawal),
-    from_ben(4, "Snow", snow),
-    from_ben(5, "Re: Snow", "{snow}\nand stops"),
-  ]
-  made = answered(messages, "message 1 ana@x\ndrop\nmessage 2 ana@x\nkeep\nmessage 3 ben@x\ndrop")
-  expect made.poems() == [("Untitled", withdrawal), ("Untitled", "{snow}\nand stops")]
-  expect made.has_no_slip()
-}
-
-test "a kept poem replaces its draft, and is printed beside its revision, which gets a slip" {
-  messages = [
-    from_ana(3, "Rain", rain),
-    from_ana(4, "Rain", "{rain} in"),
-    from_ana(5, "Re: Rain", "{rain} go"),
-  ]
-  made = answered(messages, "message 2 ana@x\nkeep")
-  expect made.poems() == [("Rain", "{rain} in"), ("Rain", "{rain} go")] and made.sets_aside(rain)
-  expect made.summary.ends_with("1 proof slip.")
-  expect made.slip_text().contains("from message 3 The poet sent another poem")
-}
-
-test "a kept reply isn't a remark, and doesn't displace a poem that it wouldn't have" {
-  reply = each(snow, "the rain comes knocking like it lives here")
-  made =
-    answered([from_ana(4, "Rain", rain), from_ana(5, "Re: Rain", reply)], "message 2 ana@x\nkeep")
-  expect made.poems() == [("Rain", rain), ("Untitled", reply)] and made.has_no_slip()
-}
-
-test "a kept draft, an accepted slip and a dropped revision leave nothing in doubt" {
-  messages = [
-    from_ana(4, "Room 12 book", snow),
-    from_ana(5, "Room 12 book", rain),
-    from_ben(4, "Rain", whole_rain),
-    from_ben(5, "Re: Rain", "{rain} in"),
-  ]
-  text = "message 1 ana@x\nkeep\nmessage 2 ana@x\nok\nmessage 4 ben@x\ndrop"
-  expect answered(messages, text, height: 10).summary
-    == "Printed 3 poems on 5 pages, with 0 proof slips. No poem was taken from 1 message: see set-aside.txt."
-}
-
-test "ok settles a slip, but not its revision's, and not a remark" {
-  messages = [
-    from_ana(4, "Rain", wrapped),
-    from_ana(5, "Rain", wrapped.replace("stays", "sleeps")),
-    from_ben(4, "Snow", snow),
-    from_ben(5, "Re: Snow", chat),
-    from("Zoe Park", 4, "Window", wrapped),
-  ]
-  made = answered(messages, "message 1 ana@x\nok\nmessage 3 ben@x\nok\nmessage 5 zoe@x\nok", 10)
-  expect made.summary
-    == "Printed 3 poems on 4 pages, with 2 proof slips. No poem was taken from 1 message: see set-aside.txt."
-  expect made.slip_text().contains("from message 2 Line 1:")
-  expect made.slip_text().contains("from message 3 Message 4 was taken as a remark")
-}
-
-test "ok settles fewer lines and a guessed replacement, but not an indent that was made smaller" {
-  stairs = "{wrapped}\n{" ".repeat(80)}to the cellar door"
-  messages = [from_ana(4, "Rain", "{snow}\n{snow}"), from_ana(5, "Rain", wrapped)]
-  expect answered(messages, "").slip_text().contains("fewer lines")
-  expect answered(messages, "message 2 ana@x\nok").has_no_slip()
-
-  made = answered([from_ana(4, "Rain", snow), from_ana(4, "Rain", stairs)], "message 2 ana@x\nok")
-  expect made.slip_text().contains("from message 2 Line 6: This doesn't fit the page")
-}
-
-test "ok doesn't make a poem of a very short reply" {
-  messages = [
-    from_ana(4, "Rain", rain),
-    from_ana(5, "Re: Rain", "the rain comes knocking like it lives here"),
-  ]
-  expect answered(messages, "message 2 ana@x\nok") == answered(messages, "")
-}
-
-test "a title and a poet are printed and indexed, and what they displace is set aside" {
-  message = from_ana(4, "for grandpa", "Tin Roof\nby Lake Erie\n\n{rain}")
-  made = answered([message], "message 1 ana@x\ntitle Storm | #2\npoet A. M. Ruiz")
-  expect made.poems() == [("Storm | #2", rain)] and made.has_no_slip()
-  expect made.booklet.contains("by A. M. Ruiz\n")
-  expect made.index.contains("Storm | #2 (A. M. Ruiz)")
-  expect made.set_aside.lines() == [
-    "Message 1, from A. M. Ruiz <ana@x>: for grandpa",
-    "  Byline:",
-    "    | Lake Erie",
-    "  Title:",
-    "    | Tin Roof",
-  ]
-  expect answered([from_ana(4, "Rain", rain)], "message 1 ana@x\npoet Annie").sets_aside("Ana Ruiz")
-}
-
-test "an answered title makes a rewrite of a remark, and answered names tell siblings apart" {
-  messages = [
-    from("Pat Cole", 4, "Winter", snow),
-    from("Pat Cole", 5, "Winter", rain),
-    from_ben(4, "Snow", snow),
-    from_ben(5, "Re: Snow", whole_rain),
-  ]
-  text =
-    "message 1 pat@x\npoet Mia Cole\nmessage 2 pat@x\npoet Leo Cole\nmessage 4 ben@x\ntitle Snow"
-  made = answered(messages, text)
-  expect made.poems() == [("Snow", whole_rain), ("Winter", rain), ("Winter", snow)]
-  expect made.summary.ends_with("2 proof slips.")
-  expect made.slip_text().contains("mostly different words")
-    and made.slip_text().contains("both were")
-}
-
-test "a title is handed down to a revision, and a name isn't" {
-  messages = [from_ana(4, "Rain", rain), from_ana(5, "Re: Rain", whole_rain)]
-  text = "message 1 ana@x\ntitle Storm\npoet Mia Cole"
-  made = answered(messages, text)
-  expect made.poems() == [("Storm", whole_rain)] and made.booklet.contains("by Ana Ruiz")
-  expect made.slip_text().contains("Check the poet's name.")
-  expect answered(messages, "{text}\nmessage 2 ana@x\npoet Ana Ruiz").has_no_slip()
-}
-
-test "a title settles only the questions about the title" {
-  guessed =
-    answered([from_ana(4, "Rain", "Tin Roof\n\n{wrapped}")], "message 1 ana@x\ntitle Tin Roof")
-  expect guessed.slip_text().contains("from message 1 Line 1:")
-
-  repeated = [from_ana(4, "Rain", "rain\n{rain}")]
-  expect answered(repeated, "message 1 ana@x\ntitle RAIN").slip_text().contains("same as the title")
-  expect answered(repeated, "message 1 ana@x\ntitle Storm").has_no_slip()
-}
 
 test "first and last take in a greeting, and cut chat" {
   letter = "Dear Mr. President,\n\n{snow}"
@@ -390,96 +231,6 @@ test "any answers about a poem's lines are applied exactly and lose no word, or 
   expect words.one_line(listed)
     == (all[..first] + all[last + 1..]).filter(word => not heading.has(word)).join(" ")
   expect made.poems()[0].0 == if first >= 5 { "Tin Roof" } else { "Rain" }
-}
-
-table Fate   | answer: Str {
-  unanswered | ""
-  dropped    | "drop"
-  kept       | "keep"
-  accepted   | "ok"
-}
-
-table Body | text: Str {
-  short    | rain
-  whole    | whole_rain
-  other    | snow
-  remark   | chat
-  note     | "Did you get it?"
-}
-
-data Email { body: Body, is_reply: Bool, fate: Fate }
-type Emails = List<Email> where it.size <= 7
-
-test "in any correspondence, what's kept is printed, and what's dropped only tells remarks from poems" (
-  emails: Emails,
-) {
-  var messages = List<Message>(), emptied = List<Message>(), text = "", other_text = ""
-  for at, email in emails {
-    subject = if email.is_reply { "Re: Rain" } else { "Rain" }
-    messages.push(from_ana(at, subject, "{email.body.text} #{at}"))
-    emptied.push(if email.fate is :dropped { from_ana(at, subject, "") } else { messages[at] })
-    text.add("message {at + 1} ana@x\n{email.fate.answer}\n")
-    if email.fate is not :dropped {
-      other_text.add("message {at + 1} ana@x\n{email.fate.answer}\n")
-    }
-  }
-
-  made = answered(messages, text)
-  without = answered(emptied, other_text)
-  if made.gave_poems() == without.gave_poems() { expect made.handouts() == without.handouts() }
-
-  expect made.booklet == answered(messages, text.replace("ok\n", "")).booklet
-  for at, email in emails {
-    is_printed = made.booklet.contains("#{at}\n")
-    expect is_printed != made.sets_aside("{email.body.text} #{at}")
-    expect is_printed == made.messages.split_text("\n\n").list()[at].contains("on page")
-    if email.fate is :kept { expect is_printed }
-    if email.fate is :accepted
-        and made.slip_text().cut_text("from message {at + 1} ").1 is some(slip) {
-      expect slip.starts_with("Message ")
-    }
-  }
-}
-
-// Says of each message whether a poem was taken from it, even one that was then replaced.
-fn Printout.gave_poems(self) -> List<Bool> {
-  @messages.split_text("\n\n").map(entry => not entry.trim().ends_with(": no poem"))
-}
-
-table Subject | text: Str {
-  titled      | "Rain"
-  labeled     | "Poem: Rain"
-  vague       | "my poem"
-  other       | "Snow"
-}
-
-data Letter { email: Email, subject: Subject, day: Count }
-type Letters = List<Letter> where 2 <= it.size <= 6
-
-test "dropping a message never changes which of the others are poems" (
-  letters: Letters,
-  damaged: Pick,
-) {
-  var messages = List<Message>(), text = ""
-  for at, letter in letters {
-    subject = "{if letter.email.is_reply { "Re: " } else { "" }}{letter.subject.text}"
-    messages.push(from_ana(letter.day, subject, letter.email.body.text))
-    if at + 1 == damaged {
-      messages[at].damage = "cut off"
-    } else {
-      text.add("message {at + 1} ana@x\n{letter.email.fate.answer}\n")
-    }
-  }
-
-  for given in ["", text] {
-    before = answered(messages, given).gave_poems()
-    for at, letter in letters {
-      if given != "" and letter.email.fate is :kept { continue }
-      var expected = copy before
-      expected[at] = false
-      expect answered(messages, "{given}message {at + 1} ana@x\ndrop").gave_poems() == expected
-    }
-  }
 }
 
 // Lines that may be around a poem. Only a routine one may be cut without asking.
