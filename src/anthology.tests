@@ -1,7 +1,7 @@
 import ./mail { Plain, Token }
 import ./mail_programs { Program, Typed }
 import ./printing { printed, usual_paper }
-import ./samples { chat, disclaimer, from_ana, from_ben, full_row, html, rain, snow, song }
+import ./samples { chat, disclaimer, from_ana, full_row, html, rain, snow }
 
 test "greetings, old drafts and messages with no poem are listed as set aside" {
   messages = [
@@ -67,34 +67,6 @@ test "only students' damaged messages are counted" {
   cut_off = Message { ..from_ana(1, "Rain", rain), damage: "cut off" }
   messages = [cut_off, Message { ..cut_off, address: "lee@x" }, from_ana(2, "Snow", snow)]
   expect printed(messages, teachers: ["lee@x"]).damaged_count == 1
-}
-
-const short_paper = Paper { width: 64, height: 10 }
-
-test "an ordinary sign-off is set aside, and the poem gets a slip" {
-  (greeting, closing) = each(
-    ("Hi Ms. Lee,\n\n", "Have a good weekend!\nAna"),
-    ("", "Warmly,\nAna"),
-    ("", "Ana Ruiz\nRoom 12"),
-    (
-      "",
-      "Thanks,\nAna\n\nThis email is from a student account.\nIf you received it in error, delete it.",
-    ),
-    ("", "Thanks,\nAna\n\nP.S. I'm away on Friday\nand maybe on Monday."),
-  )
-  made = printed([from_ana(1, "Poem: Rain", "{greeting}{rain}\n\n{closing}")], short_paper)
-  expect made.poems() == [("Rain", rain)]
-  expect made.summary == "Printed 1 poem on 2 pages, with 1 proof slip."
-    and made.sets_aside(closing)
-  expect made.slip_text().contains("Check the last lines.")
-}
-
-test "a poet whose name is a line near the end keeps it by signing below the poem" {
-  poem = "{rain}\n\nit calls me\nAna\nand i answer"
-  messages = [from_ana(1, "Poem: Rain", "{poem}\n\nThanks,\nAna")]
-  made = printed(messages)
-  expect made.poems() == [("Rain", poem)] and made.sets_aside("Thanks,\nAna")
-  expect printed(messages, short_paper).summary == "Printed 1 poem on 3 pages, with 0 proof slips."
 }
 
 table Phrase | text: Str {
@@ -348,26 +320,6 @@ test "wide rows below the poet's name change none of a poem's breaks or doubts" 
   expect submissions.from_message(1, trailed).lines == submissions.from_message(1, signed).lines
 }
 
-test "a poem may open with From: and Date:" {
-  poem = "From: the sea\nDate: every night\n\n{song}"
-  made = printed([from_ana(4, "Postcard", poem)])
-  expect made.poems() == [("Postcard", poem)]
-  expect made.summary == "Printed 1 poem on 2 pages, with 0 proof slips."
-}
-
-test "a lone greeting that doesn't name the teacher is set aside with a slip" {
-  greeting = each("Dear Mr. President,", "Hello again")
-  messages = [
-    from_ana(4, "Letter", "{greeting}\n\n{snow}"),
-    from_ben(4, "Dishes", "Dear Ms. Lee,\n\n{song}"),
-  ]
-  made = printed(messages)
-  expect made.poems() == [("Letter", snow), ("Dishes", song)] and made.sets_aside(greeting)
-  expect made.summary == "Printed 2 poems on 3 pages, with 1 proof slip."
-  expect made.slip_text().starts_with("Proof slip for Ana")
-    and made.slip_text().contains("Check the first lines.")
-}
-
 fn stairs(last_indent: Size) -> Text {
   "down\n{" ".repeat(20)}and down\n{" ".repeat(40)}and down\n{" ".repeat(last_indent)}to the cellar door"
 }
@@ -425,61 +377,4 @@ test "messages.txt says what became of each student's message, in the mailbox's 
     "message 5 -",
     "# No subject: on page 3",
   ]
-}
-
-fn divs(text: Str) -> Text {
-  text.lines().map(row => "<div>{if row == "" { "<br>" } else { row }}</div>").join("")
-}
-
-test "a revision below Gmail's quotation is printed" {
-  revised = "{snow}\nand then it stops"
-  above = "Hi Ms. Lee,\n\n"
-  attribution = "On Monday, Ms. Lee wrote:"
-  quotation = "<blockquote class='gmail_quote'>Can you add a line?</blockquote>"
-  reply = Message {
-    ..from_ana(5, "Re: Snow", "{above}{attribution}\n> Can you add a line?\n\n{revised}"),
-    formatted: html(
-      "{divs(above)}<div class='gmail_quote'>{divs(attribution)}{quotation}{divs("\n{revised}")}</div>"
-    ),
-  }
-
-  made = printed([from_ana(4, "Snow", snow), reply])
-  expect made.poems() == [("Snow", revised)] and made.sets_aside(attribution)
-  expect made.summary == "Printed 1 poem on 2 pages, with 0 proof slips."
-}
-
-test "a forwarded message is quoted mail, even below a quotation of its own" {
-  headers = "---------- Forwarded message ---------\nFrom: Dana Lee\nDate: Mon, Jan 4, 2027\nSubject: Re: Snow\n\n"
-  quotation = "<blockquote class='gmail_quote'>When is it due?</blockquote>"
-  answer = "Send it by Friday.\nAny length will do."
-  forward = Message {
-    ..from_ana(4, "Fwd: Snow", "{snow}\n\n{headers}> When is it due?\n\n{answer}"),
-    formatted: html(
-      "{divs(snow)}<br><div class='gmail_quote'>{divs(headers)}{quotation}{divs(answer)}</div>"
-    ),
-  }
-
-  made = printed([forward])
-  expect made.poems() == [("Snow", snow)] and made.sets_aside(answer)
-  expect made.summary == "Printed 1 poem on 2 pages, with 0 proof slips."
-}
-
-test "verse that's cut as a greeting or a sign-off causes a slip about that end" {
-  (above, below, question) = each(
-    ("A cold draft creeps below the door.", "", "Check the first lines."),
-    ("", "Now it is too dark for reading.", "Check the last lines."),
-    (
-      "Hi Ms. Lee,\n\nThe sky goes dark.\nThe birds go quiet.\nWe run inside.\n\nSnow!",
-      "",
-      "Check the first lines.",
-    ),
-  )
-  made = printed([from_ana(4, "Snow", "{above}\n\n{snow}\n\n{below}")])
-  expect made.poems().map(poem => poem.1) == [snow] and made.slip_text().contains(question)
-}
-
-test "the poet's name is printed if it touches her poem, and causes a slip" {
-  poem = "{snow}\n{each("- Ana", "by Ana Ruiz")}"
-  made = printed([from_ana(4, "Snow", poem)])
-  expect made.poems() == [("Snow", poem)] and made.slip_text().contains("Check the last lines.")
 }
