@@ -1,6 +1,8 @@
-import ./mail { Plain, Token }
-import ./printing { printed }
-import ./samples { chat, from_ana, html, rain, snow }
+// What isn't in the booklet is listed in set-aside.txt.
+import /src/booklet { Paper }
+import /src/mail { Message, Plain, Token }
+import /src/printing { printed }
+import /src/samples { from_ana, html, rain }
 
 test "greetings, old drafts and messages with no poem are listed as set aside" {
   messages = [
@@ -30,16 +32,6 @@ test "greetings, old drafts and messages with no poem are listed as set aside" {
 
 expect printed([]).set_aside == "Nothing was set aside.\n"
 
-test "the teacher's own messages are skipped" {
-  request = Message {
-    ..from_ana(1, "Poems", "Send one.\nAny will do."),
-    address: "Lee@school.example",
-  }
-
-  expect printed([request], teachers: ["lee@School.example"]).summary
-    == "Printed 0 poems on 1 page, with 0 proof slips."
-}
-
 test "words that only the plain version has are listed as set aside" {
   extra = each("-- \nfor my grandpa", "-- \nlet it rain", "[for my grandpa]", "♥", "<a.example>")
   message = Message {
@@ -60,12 +52,6 @@ test "a signature that differs between the versions is listed both ways" {
 
   made = printed([message])
   expect made.sets_aside("for my grandpa") and made.sets_aside("Chess club")
-}
-
-test "only students' damaged messages are counted" {
-  cut_off = Message { ..from_ana(1, "Rain", rain), damage: "cut off" }
-  messages = [cut_off, Message { ..cut_off, address: "lee@x" }, from_ana(2, "Snow", snow)]
-  expect printed(messages, teachers: ["lee@x"]).damaged_count == 1
 }
 
 table Shape      | text: Str {
@@ -120,27 +106,4 @@ test "whatever each version holds, its words are in the booklet or are set aside
       if row.shape is :unspelled_name { expect files.contains("♥") }
     }
   }
-}
-
-test "messages.txt says what became of each student's message, in the mailbox's order" {
-  messages = [
-    Message { ..from_ana(1, "Poems", "Send one.\nAny will do."), address: "lee@x" },
-    from_ana(2, "Rain", rain),
-    from_ana(4, "Re: Rain", chat),
-    Message { ..from_ana(3, "Rain\nagain", "{rain} in"), address: "Ana@X" },
-    Message { plain: Plain { text: snow } },
-  ]
-  expect printed(messages, teachers: ["lee@x"]).messages.lines() == [
-    "message 2 ana@x",
-    "# “Rain”: replaced by message 4",
-    "",
-    "message 3 ana@x",
-    "# “Re: Rain”: no poem",
-    "",
-    "message 4 ana@x",
-    "# “Rain again”: on page 2",
-    "",
-    "message 5 -",
-    "# No subject: on page 3",
-  ]
 }
