@@ -203,3 +203,18 @@ test "an end that loses an unusual line or keeps the poet's name has a slip unti
     }
   }
 }
+
+test "a slip asks about the ends in a fixed order, among its other questions" {
+  (text, first, second) = each(
+    ("Hi Ms. Lee,\n{snow}\nThanks,\nAna", "Check the first lines.", "Check the last lines."),
+    (
+      "Hello again\n\n{snow}\n\nSincerely,\nthe cold sea",
+      "Check the last lines.",
+      "Check the first lines.",
+    ),
+    ("Tin Roof\n\n{snow}\n\nWarmly,\nAna", "Check the last lines.", "taken as the title."),
+    ("Tin Roof\n\n{snow}\n- Ana", "taken as the title.", "Check the last lines."),
+  )
+  asked = printed([from_ana(4, "Snow", text)]).slip_text()
+  expect asked.cut_text(first).1 is some(rest) and rest.contains(second)
+}

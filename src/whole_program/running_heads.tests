@@ -1,10 +1,10 @@
 // What running heads do to the files.
 import unicode
-import ../booklet { Paper }
-import ../folding
-import ../mail { Message }
-import ../printing { Printout, printed }
-import ../samples { from, from_ana, from_ben }
+import /src/booklet { Paper }
+import /src/folding
+import /src/mail { Message }
+import /src/printing { Printout, printed }
+import /src/samples { from, from_ana, from_ben }
 
 const headed = Paper { width: 64, height: 10, has_heads: true }
 const weather_head = "  Weather, by Ana Ruiz (continued)"
