@@ -1,7 +1,6 @@
 // Finds the greeting above a poem and the sign-off below it. Poems say "Dear" and "Love" too, so a
 // line is only set aside if it speaks to the teacher, names the poet or talks about sending a poem,
-// or is in the stanza that's signed or below it.
-import ./doubts { Query }
+// or is in the stanza that's signed or below it. ends decides which of these guesses need a slip.
 import ./lines { Line }
 import ./phrases { after, ends_sentence, is_name, keys, mentions }
 import ./spacing
@@ -19,53 +18,7 @@ pub fn split(all: [Line], envelope: Envelope) -> Letter {
   Letter { opening: all[..start], poem: all[start..end], closing: all[end..] }
 }
 
-pub fn Letter.queries(self, envelope: Envelope) -> List<Query> {
-  var queries = List<Query>()
-  if @opening.last() is some(above) and @poem.first() is some(first) {
-    touches = not first.follows_gap() and not above.text().ends_with(":")
-    is_lone_sentence =
-      ends_sentence(first.text()) and first.words.size > 3 and ends_stanza(@poem, 0)
-    may_hold_verse = above.was_joined() and not ends_sentence(above.text())
-    if touches or is_lone_sentence or may_hold_verse { queries.push(:start_unclear) }
-  }
-
-  if is_lone_note(@opening, @closing) or not is_routine(@opening, envelope) {
-    queries.push_unique(:start_unclear)
-  }
-
-  touches_closing = @closing.first() is some(below) and not below.follows_gap()
-  may_keep_sign_off = @poem.last_items(2)
-    .any(line => line.follows_gap() and after(line.text(), sign_offs) is some([]))
-  if touches_closing
-      or may_keep_sign_off
-      or is_lone_note(@closing, @opening)
-      or not is_routine(@closing, envelope) {
-    queries.push(:end_unclear)
-  }
-
-  queries
-}
-
-// Says whether these lines may be cut without asking. Any other could be verse.
-fn is_routine(edge: [Line], envelope: Envelope) -> Bool {
-  edge.all(line => {
-    text = line.text()
-    is_only_salutation(text, envelope)
-      or ending(line, envelope) is :footer | :signature | :sign_off
-      or is_class(text)
-      or mentions(text, ["poem"])
-  })
-}
-
-// With no other sign of a letter, a note that isn't a sentence may be a line about poetry.
-fn is_lone_note(edge: [Line], other_edge: [Line]) -> Bool {
-  other_edge.is_empty()
-    and edge is [line]
-    and is_note(line.text())
-    and not ends_sentence(line.text())
-}
-
-fn ends_stanza(all: [Line], at: Size) -> Bool { all.get(at + 1)?.follows_gap() else true }
+pub fn ends_stanza(all: [Line], at: Size) -> Bool { all.get(at + 1)?.follows_gap() else true }
 
 // The most lines that are taken as a note just because the title comes after them.
 const longest_preamble = 3
@@ -94,7 +47,7 @@ fn is_opening(all: [Line], at: Size, envelope: Envelope) -> Bool {
   if is_title(all[at], envelope) { return false }
   is_full_name = keys(text).size > 1 and is_name(keys(text), envelope.poet)
   is_full_name
-    or is_greeting(text, envelope)
+    or greets_teacher(text, envelope)
     or is_class(text)
     or (is_note(text) and (at > 0 or ends_sentence(text) or ends_stanza(all, at)))
 }
@@ -109,7 +62,8 @@ const honorifics: List<Text> = [
 
 const audiences: List<Text> = ["", "there", "all", "everyone", "class", "again"]
 
-fn is_greeting(text: Str, envelope: Envelope) -> Bool {
+// Says whether the line begins by greeting the teacher or the class, whatever it goes on to say.
+fn greets_teacher(text: Str, envelope: Envelope) -> Bool {
   if after(text, salutations) is some(rest) {
     return audiences.has(rest.join(" "))
       or honorifics.has(rest[0])
@@ -121,10 +75,11 @@ fn is_greeting(text: Str, envelope: Envelope) -> Bool {
   is_name([surname], envelope.recipients) or (text.ends_with(",") and keys(text)[0] != "miss")
 }
 
-// A greeting may go on to say anything. The two words after an honorific are taken as a name.
-fn is_only_salutation(text: Str, envelope: Envelope) -> Bool {
+// Such as "Hi Ms. Lee,", but not "Hi Ms. Lee, I wrote this on the bus". The two words after an
+// honorific are taken as a name.
+pub fn says_only_whom_it_greets(text: Str, envelope: Envelope) -> Bool {
   rest = after(text, salutations) else []
-  is_greeting(text, envelope) and every at, word in rest {
+  greets_teacher(text, envelope) and every at, word in rest {
     word == "and"
       or audiences.has(word)
       or is_name([word], envelope.recipients)
@@ -132,16 +87,14 @@ fn is_only_salutation(text: Str, envelope: Envelope) -> Bool {
   }
 }
 
-// Says whether the opening is only a salutation that names no recipient, as "Dear Mr. President,"
-// is. The "Mr." in a recipient's name could be anyone's.
-pub fn is_lone_salutation(opening: [Line], recipients: Str) -> Bool {
-  opening is [line]
-    and after(line.text(), salutations) is some(rest)
-    and not rest.any(word => not honorifics.has(word) and is_name([word], recipients))
+// Such as "Dear Mr. President,". The "Mr." in a recipient's name could be anyone's.
+pub fn greets_no_recipient(text: Str, envelope: Envelope) -> Bool {
+  after(text, salutations) is some(rest)
+    and not rest.any(word => not honorifics.has(word) and is_name([word], envelope.recipients))
 }
 
 // Such as "Period 3".
-fn is_class(text: Str) -> Bool {
+pub fn is_class(text: Str) -> Bool {
   after(text, ["period", "grade", "class", "block", "english"]) is some([number])
     and number[0].is_digit()
 }
@@ -168,7 +121,7 @@ const deliveries: List<Text> = [
   "please", "revised", "changed", "fixed", "updated", "did you get", "due",
 ]
 
-fn is_note(text: Str) -> Bool {
+pub fn is_note(text: Str) -> Bool {
   mentions(text, courtesies) or (mentions(text, works) and mentions(text, deliveries))
 }
 
@@ -178,7 +131,10 @@ const sign_offs: List<Text> = [
   "kind regards", "best wishes", "from", "by", "love", "cheers", "your student",
 ]
 
-const footers: List<Text> = [
+// Such as "Sincerely,", with no name after it.
+pub fn is_bare_sign_off(text: Str) -> Bool { after(text, sign_offs) is some([]) }
+
+const phone_lines: List<Text> = [
   "sent from my iphone",
   "sent from my ipad",
   "sent from my phone",
@@ -192,9 +148,9 @@ const footers: List<Text> = [
 ]
 
 // What a line near the end of a message may be.
-type Ending =
-  | footer        // Sent from my iPhone
-  | signature     // Ana, or Thanks, Ana
+pub type Ending =
+  | phone_line    // Sent from my iPhone
+  | signed_name   // Ana, or Thanks, Ana
   | sign_off      // Thanks,
   | note          // Hope you like it!
   | other_name    // Annie, which may be the poet's nickname
@@ -202,11 +158,11 @@ type Ending =
   | rule          // --
   | verse
 
-fn ending(line: Line, envelope: Envelope) -> Ending {
+pub fn ending(line: Line, envelope: Envelope) -> Ending {
   text = line.text()
   signed = after(text, sign_offs)
-  if after(text, footers) is not none { return :footer }
-  if is_name(signed else keys(text), envelope.poet) { return :signature }
+  if after(text, phone_lines) is not none { return :phone_line }
+  if is_name(signed else keys(text), envelope.poet) { return :signed_name }
   if signed is some(rest) and (rest.is_empty() or (rest.size <= 2 and honorifics.has(rest[0]))) {
     return :sign_off
   }
@@ -242,10 +198,10 @@ fn closing_start(all: [Line], envelope: Envelope, was_greeted: Bool) -> Size {
 
 fn can_begin_closing(kind: Ending, next: Ending?, is_apart: Bool, was_greeted: Bool) -> Bool {
   match kind {
-    :footer => true
-    :signature | :note => is_apart
-    :rule => next is :signature
-    :sign_off => next is :signature or (is_apart and was_greeted)
+    :phone_line => true
+    :signed_name | :note => is_apart
+    :rule => next is :signed_name
+    :sign_off => next is :signed_name or (is_apart and was_greeted)
     :other_name | :afterthought | :verse => false
   }
 }

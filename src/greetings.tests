@@ -1,3 +1,5 @@
+import ./doubts { Query }
+import ./ends
 import ./mail { Plain }
 import ./plain
 import ./words
@@ -5,10 +7,14 @@ import ./words
 const envelope = Envelope { poet: "Ana Ruiz", recipients: "Dana Lee", title: "Rain" }
 const verses = "on the tin roof\nall night"
 
+// Returns the poem, and the queries that the phrases at its ends raise.
 fn found(text: Str) -> (Text, List<Query>) {
   all = lines.split(plain.read(Plain { text }))
   letter = split(all, envelope)
-  (words.as_text(lines.join(letter.poem)), letter.queries(envelope))
+  var queries = List<Query>()
+  if ends.is_greeting_unclear(letter, envelope) { queries.push(:start_unclear) }
+  if ends.is_sign_off_unclear(letter, envelope) { queries.push(:end_unclear) }
+  (words.as_text(lines.join(letter.poem)), queries)
 }
 
 test "greetings and notes are set aside" {

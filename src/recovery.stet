@@ -2,6 +2,7 @@
 import ./compare { Reading }
 import ./doubts { Query }
 import ./edges { Edges }
+import ./ends { Cut }
 import ./greetings { Envelope }
 import ./headings { Heading }
 import ./lines { Line, words_of }
@@ -21,13 +22,26 @@ pub data Recovery {
 }
 
 pub fn recover(formatted: [Word], plain: [Word], envelope: Envelope, ruling: Ruling) -> Recovery {
-  // Every word of one version is in one of the five parts, unchanged and in its order.
-  claim same_wording(result.all_words(), if formatted.is_empty() { plain } else { formatted })
-  claim result.heading.is_all_of(result.heading_words)
-  claim result.has_edges(ruling)
+  claim result.is_made_from(if formatted.is_empty() { plain } else { formatted }, ruling)
 
-  // A heading is only printed above a poem, so there's never one alone.
-  claim result.poem.size > 0 or result.heading_words.size == 0
+  // Each answered place has its spacing, and is no longer in doubt.
+  claim every at, word in words_of(result.poem) {
+    if ruling.spacings.get(at) is some(given) {
+      word.breaks == given.breaks and word.doubts.size == 0
+    }
+  }
+
+  var found = find_parts(formatted, plain, envelope, ruling)
+  if not ruling.spacings.is_empty() { found.respace(ruling.spacings) }
+  if ends.last_line_query(found.poem, found.closing, envelope) is some(query) {
+    found.queries.push_unique(query)
+  }
+
+  found
+}
+
+fn find_parts(formatted: [Word], plain: [Word], envelope: Envelope, ruling: Ruling) -> Recovery {
+  claim result.is_made_from(if formatted.is_empty() { plain } else { formatted }, ruling)
 
   if not reaches_wide_row(plain) {
     return divide(compare.reconcile(formatted, plain), envelope, ruling)
@@ -45,6 +59,15 @@ pub fn recover(formatted: [Word], plain: [Word], envelope: Envelope, ruling: Rul
     closing_size,
   )
   if joined.is_only_wide_in_closing() { joined } else { as_sent }
+}
+
+// Every word of the letter is in one of the five parts, unchanged and in its order. A heading is
+// only printed above a poem, so there's never one alone.
+spec fn Recovery.is_made_from(self, letter: [Word], ruling: Ruling) -> Bool {
+  same_wording(@all_words(), letter)
+    and @heading.is_all_of(@heading_words)
+    and @has_edges(ruling)
+    and (@poem.size > 0 or @heading_words.size == 0)
 }
 
 pub spec fn Recovery.all_words(self) -> [Word] {
@@ -72,10 +95,7 @@ fn divide(
   ruling: Ruling,
   closing_size: Size = 0,
 ) -> Recovery {
-  claim result.has_edges(ruling)
-  claim same_wording(result.all_words(), reading.words)
-  claim result.heading.is_all_of(result.heading_words)
-  claim result.poem.size > 0 or result.heading_words.size == 0
+  claim result.is_made_from(reading.words, ruling)
 
   all = lines.split(reading.words)
   letter = greetings.split(all, envelope)
@@ -98,11 +118,14 @@ fn divide(
   heading = found.within(letter.poem, start - heading_start)
   body = edges.cut(reading.words, start, end)
 
-  var queries = reading.queries + letter.queries(envelope)
-  is_lone_salutation =
-    line_count == rest.size and greetings.is_lone_salutation(letter.opening, envelope.recipients)
-  if is_lone_salutation or start < guess.start { queries.push_unique(:start_unclear) }
-  if line_count < recognized_end or end > guess.end { queries.push_unique(:end_unclear) }
+  cut = Cut {
+    letter,
+    is_ended_by_position: line_count < recognized_end,
+    is_start_moved_up: start < guess.start,
+    is_end_moved_down: end > guess.end,
+  }
+
+  var queries = reading.queries + ends.queries(cut, envelope)
   if heading.query is some(query) { queries.push(query) }
   if is_wrap_in_doubt(letter.poem, heading.size) { queries.push(:title_wrapped) }
   if spacing.padded_break(body) is not none { queries.push(:double_spaced) }
@@ -120,7 +143,7 @@ fn divide(
   }
 }
 
-pub fn Recovery.respace(edit self, spacings: Map<Size, Spacing>) {
+fn Recovery.respace(edit self, spacings: Map<Size, Spacing>) {
   claim spacing.is_respaced(words_of(@poem), words_of(old @poem), spacings)
   claim (@poem.size == 0) == ((old @poem).size == 0)
 

@@ -165,7 +165,7 @@ table Closing | text: Str                       | is_sign_off: Bool {
   quotation   | "Ms. Lee wrote:\n> Thanks, Ana" | false
   familiar    | "Thanks, Ana"                   | true
   by_position | "Ana\nroom 12"                  | true
-  footer      | "Sent from my iPhone"           | true
+  phone_line  | "Sent from my iPhone"           | true
 }
 
 test "a greeting is queried just when nothing else shows that the message is a letter" (

@@ -177,8 +177,7 @@ pub fn from_message(number: Size, message: Message, decided: Rulings = Rulings {
     title: subject.title,
   }
 
-  var found = recovery.recover(sent.rich.own, sent.bare.own, envelope, ruling)
-  if not ruling.spacings.is_empty() { found.respace(ruling.spacings) }
+  found = recovery.recover(sent.rich.own, sent.bare.own, envelope, ruling)
   spec recovered = found
   own_name = fuller_name(name, found.heading.byline)
   poet = ruling.poet else own_name
@@ -198,7 +197,6 @@ pub fn from_message(number: Size, message: Message, decided: Rulings = Rulings {
     queries.retain(query => query is not :title_repeated)
   }
 
-  if ends_with_name(found, name) { queries.push_unique(:end_unclear) }
   if is_short_note(found) { queries.push(:may_be_note) }
   if not phrases.names_agree(own_name, name) { queries.push(:byline_guessed) }
   if message.is_charset_guessed { queries.push(:charset_guessed) }
@@ -326,13 +324,6 @@ fn aside(label: Str, found: [Word]) -> Aside {
   claim ink(result.text) == wording(found)
 
   Aside { label, text: words.as_text(found) }
-}
-
-// With no sign-off below it, the sender's name may be one.
-fn ends_with_name(found: Recovery, name: Str) -> Bool {
-  found.closing.is_empty()
-    and found.poem.last() is some(line)
-    and greetings.is_only_name(line, name)
 }
 
 const longest_note_words = 30

@@ -153,7 +153,7 @@ table Around      | text: Str                               | is_routine: Bool |
   dashed_name     | "—ana r."                               | true             | true
   byline          | "by Ruiz"                               | true             | true
   class           | "Period 3"                              | true
-  footer          | "Sent from my iPhone"                   | true
+  phone_line      | "Sent from my iPhone"                   | true
   about_poem      | "Here is my poem."                      | true
   long_greeting   | "Hello Ms. Lee, the sky is falling."    | false
   like_a_note     | "A cold draft creeps below the door."   | false
