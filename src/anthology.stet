@@ -1,5 +1,6 @@
 // Makes the anthology's files from the messages. It uses no ports.
 import ./booklet { Paper, has_pages, poem_pages, stanza_rows }
+import ./envelopes { is_from }
 import ./folding
 import ./index
 import ./lines { words_of }
@@ -158,10 +159,6 @@ pub fn compile(
       message => message.damage is not none and not is_from(teachers, message)
     ),
   }
-}
-
-pub fn is_from(addresses: [Text], message: Message) -> Bool {
-  addresses.any(address => address.lower_ascii() == message.address.lower_ascii())
 }
 
 fn read_all(messages: [Message], teachers: [Text], decided: Rulings) -> List<Submission> {

@@ -1,11 +1,11 @@
 // Checks the answers against the mail and each other, so that every one of them can be applied.
 import unicode
-import ./anthology { is_from }
 import ./answers { Entry, Fault, Section }
 import ./deciding
+import ./envelopes { address_of, is_from }
 import ./mail { Message }
 import ./rulings { Rulings }
-import ./submissions
+import ./versions
 
 // It has every bad line, in order.
 pub data Refusal { faults: List<Fault> }
@@ -17,7 +17,8 @@ pub fn check(text: Str, messages: [Message], teachers: [Text]) -> Rulings {
   for footer in sheet.footers {
     is_found = messages.any(message => {
       not is_from(teachers, message)
-        and submissions.versions_of(message, [copy footer.phrase]).has_footer()
+        and versions.read(message, envelopes.read(message).origin, [copy footer.phrase])
+          .has_footer()
     })
 
     if is_found {
@@ -31,7 +32,7 @@ pub fn check(text: Str, messages: [Message], teachers: [Text]) -> Rulings {
   }
 
   senders = Set.of(messages.filter_map(message => {
-    if is_from(teachers, message) { none } else { unicode.lower(submissions.address_of(message)) }
+    if is_from(teachers, message) { none } else { unicode.lower(address_of(message)) }
   }))
 
   for pair in sheet.pairs {
@@ -91,7 +92,7 @@ fn message_number(
 
   // A quoted address may have spaces in it.
   given = section.header[1..].join(" ")
-  sender = submissions.shown_address(submissions.address_of(message))
+  sender = envelopes.shown_address(address_of(message))
   if decided.counted_address(unicode.lower(given))
       != decided.counted_address(unicode.lower(sender)) {
     fail Fault { line, reason: "message {number} has the address {sender}" }

@@ -1,9 +1,11 @@
 // Turns the answers about one message into a ruling, and finds those that can't be applied.
 import ./answers { Entry, Fault, Sides }
+import ./envelopes
 import ./lines
 import ./mail { Message }
 import ./rulings { Ruling, Rulings, Spacing, Span }
 import ./submissions
+import ./versions
 import ./words { Phrase, Word }
 
 // An answer whose words have been found.
@@ -26,7 +28,7 @@ pub fn rule(
   entries: [Entry],
   edit faults: List<Fault>,
 ) -> Ruling {
-  letter = submissions.versions_of(message, footers).letter()
+  letter = versions.read(message, envelopes.read(message).origin, footers).letter()
   edges = decide_all(entries.filter(entry => entry.answer.is_edge()), letter, edit faults)
 
   // The other answers are about the poem that those leave.

@@ -1,7 +1,8 @@
 // Decides whether a poem's first or last lines are in doubt. Every reason for asking about them is
 // here, including rule 17 in NOTES.md. greetings guesses where they are, and edges moves them.
 import ./doubts { Query }
-import ./greetings { Envelope, Letter }
+import ./envelopes { Envelope }
+import ./greetings { Letter }
 import ./lines { Line }
 import ./phrases { ends_sentence, mentions }
 import ./words { Word }

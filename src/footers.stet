@@ -1,5 +1,6 @@
 // Finds where a footer that an answer names begins, in each version of a message.
 import ./compare
+import ./envelopes { Origin }
 import ./quotes
 import ./words { Phrase, Word }
 
@@ -8,13 +9,7 @@ pub data Cut { formatted: Size, plain: Size }
 
 type Version { words: [Word], is_quoted: List<Bool> }
 
-pub fn find(
-  footers: [Phrase],
-  formatted: [Word],
-  plain: [Word],
-  is_reply: Bool,
-  is_forward: Bool,
-) -> Cut {
+pub fn find(footers: [Phrase], formatted: [Word], plain: [Word], origin: Origin) -> Cut {
   claim result.formatted <= formatted.size and result.plain <= plain.size
   claim if footers.size == 0 {
     result.formatted == formatted.size and result.plain == plain.size
@@ -23,12 +18,9 @@ pub fn find(
   var cut = Cut { formatted: formatted.size, plain: plain.size }
   if footers.is_empty() { return cut }
 
-  rich = Version {
-    words: formatted,
-    is_quoted: quotes.quoted_mail(formatted, is_reply, is_forward),
-  }
+  rich = Version { words: formatted, is_quoted: quotes.quoted_mail(formatted, origin) }
 
-  bare = Version { words: plain, is_quoted: quotes.quoted_mail(plain, is_reply, is_forward) }
+  bare = Version { words: plain, is_quoted: quotes.quoted_mail(plain, origin) }
   for footer in footers {
     found = find_one(footer, rich, bare)
     cut.formatted = min(cut.formatted, found.formatted)

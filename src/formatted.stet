@@ -1,5 +1,6 @@
 // Reads the formatted version of a message, with the lines and indents that its poet saw on screen.
 import unicode
+import ./envelopes { Origin }
 import ./mail { Tag, Token }
 import ./style { Style, attribute, is_block_name }
 import ./words { Word, Writer }
@@ -17,8 +18,8 @@ type Screen {
   item_label: Text = "",  // The number or bullet that the next line begins with.
 }
 
-pub fn read(tokens: [Token], is_forward: Bool = false) -> List<Word> {
-  var screen = Screen { writer: Writer.new(), is_forward }
+pub fn read(tokens: [Token], origin: Origin = Origin {}) -> List<Word> {
+  var screen = Screen { writer: Writer.new(), is_forward: origin.is_forward }
   for token in tokens {
     match token {
       :open(tag) => screen.open(tag)

@@ -1,12 +1,10 @@
 // Finds the greeting above a poem and the sign-off below it. Poems say "Dear" and "Love" too, so a
 // line is only set aside if it speaks to the teacher, names the poet or talks about sending a poem,
 // or is in the stanza that's signed or below it. ends decides which of these guesses need a slip.
+import ./envelopes { Envelope }
 import ./lines { Line }
 import ./phrases { after, ends_sentence, is_name, keys, mentions }
 import ./spacing
-
-// What the message's headers say. The title is empty if the subject doesn't give one.
-pub data Envelope { poet: Text, recipients: Text, title: Text }
 
 pub data Letter { opening: [Line], poem: [Line], closing: [Line] }
 

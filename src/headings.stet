@@ -1,6 +1,6 @@
 // Finds the title and the byline at the top of a poem.
 import ./doubts { Query }
-import ./greetings { Envelope }
+import ./envelopes { Envelope }
 import ./lines { Line, words_of }
 import ./phrases { is_capitalized, is_name, keys }
 import ./text_facts { ink }

@@ -1,4 +1,5 @@
 // Says what became of each student's message, in a form that can be filled in as answers.
+import ./envelopes
 import ./revisions { Replaced }
 import ./submissions { Submission }
 
@@ -22,5 +23,5 @@ pub fn text(
 
 fn entry(sent: Submission, outcome: Str) -> Text {
   subject = if sent.subject.is_empty() { "No subject" } else { "“{sent.subject}”" }
-  "message {sent.number} {submissions.shown_address(sent.sender)}\n# {subject}: {outcome}\n"
+  "message {sent.number} {envelopes.shown_address(sent.sender)}\n# {subject}: {outcome}\n"
 }

@@ -1,18 +1,19 @@
 // Separates what a student wrote from the quoted mail and the signature that their program
 // appended.
+import ./envelopes { Origin }
 import ./lines { Line }
 import ./words { Word }
 import ./wraps
 
 pub data Parts { own: List<Word>, appended: List<Word> }
 
-pub fn split(sent: [Word], is_reply: Bool, is_forward: Bool) -> Parts {
+pub fn split(sent: [Word], origin: Origin) -> Parts {
   claim is_permutation(result.own + result.appended, sent)
 
   // The student's own words stay in their order.
-  claim result.own == own_words(sent, marked_words(sent, is_reply, is_forward), sent.size)
+  claim result.own == own_words(sent, marked_words(sent, origin), sent.size)
 
-  marked = marked_words(sent, is_reply, is_forward)
+  marked = marked_words(sent, origin)
   var parts = Parts { own: [], appended: [] }
   for at, word in sent {
     invariant parts.own == own_words(sent, marked, at)
@@ -35,23 +36,23 @@ spec fn own_words(sent: [Word], is_quoted: [Bool], count: Int) -> [Word] {
 }
 
 // Says of each word whether it's in quoted mail, which a signature isn't.
-pub fn quoted_mail(sent: [Word], is_reply: Bool, is_forward: Bool) -> List<Bool> {
+pub fn quoted_mail(sent: [Word], origin: Origin) -> List<Bool> {
   unsigned = sent.map(word => if word.appended is :signature {
     Word { ..word, appended: none }
   } else {
     word
   })
 
-  marked = marked_words(unsigned, is_reply, is_forward)
+  marked = marked_words(unsigned, origin)
   List.filled_by(sent.size, at => marked[at] or sent[at].appended is :quotation)
 }
 
 // Says of each word whether the text itself shows that it's quoted.
-fn marked_words(sent: [Word], is_reply: Bool, is_forward: Bool) -> List<Bool> {
+fn marked_words(sent: [Word], origin: Origin) -> List<Bool> {
   all = lines.split(sent)
-  var is_quoted = List.filled(all.size, false), has_quotation = is_reply
+  var is_quoted = List.filled(all.size, false), has_quotation = origin.is_reply
   for at, line in all {
-    if starts_copied_message(all[at..], is_expected: is_reply or is_forward) {
+    if starts_copied_message(all[at..], is_expected: origin.is_reply or origin.is_forward) {
       is_quoted[at..].fill(true)
       break
     }

@@ -9,11 +9,11 @@ fn own(
   is_forward: Bool = false,
   is_flowed: Bool = false,
 ) -> Text {
-  words.as_text(split(plain.read(Plain { text, is_flowed }), is_reply, is_forward).own)
+  words.as_text(split(plain.read(Plain { text, is_flowed }), Origin { is_reply, is_forward }).own)
 }
 
 fn own_formatted(source: Str) -> Text {
-  words.as_text(split(formatted.read(html(source)), is_reply: false, is_forward: false).own)
+  words.as_text(split(formatted.read(html(source)), Origin {}).own)
 }
 
 test "a quotation and its attribution go, whether they're above or below" {

@@ -3,7 +3,8 @@ import ./compare { Reading }
 import ./doubts { Query }
 import ./edges { Edges }
 import ./ends { Cut }
-import ./greetings { Envelope }
+import ./envelopes { Envelope }
+import ./greetings
 import ./headings { Heading }
 import ./lines { Line, words_of }
 import ./rulings { Ruling, Spacing }

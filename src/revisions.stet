@@ -2,6 +2,7 @@
 part choosing, drafts, lost_lines
 
 import ./doubts { Query }
+import ./envelopes { time_order }
 import ./phrases
 import ./submissions { Submission }
 
@@ -174,10 +175,8 @@ fn in_order_of_time(sent: [Submission]) -> List<Submission> {
     every before in 0..at { comes_after(result[at], result[before]) }
   }
 
-  sent.filter(each => not each.lines.is_empty()).sorted_by(each => order(each))
-}
-
-// A message with no date counts as the oldest, and a tie goes to the later one in the mailbox.
-fn order(poem: Submission) -> (Bool, Moment, Size) {
-  (poem.time is not none, poem.time else Moment.epoch(), poem.number)
+  // A tie goes to the later one in the mailbox.
+  sent
+    .filter(each => not each.lines.is_empty())
+    .sorted_by(each => (time_order(each.time), each.number))
 }

@@ -1,17 +1,16 @@
 // Turns a message into a poem and the things that were set aside from it.
 import ./compare { covers, has_words_of }
 import ./doubts { Query }
-import ./greetings { Envelope }
+import ./envelopes
 import ./headings { Heading }
 import ./lines { Line, words_of }
 import ./mail { Message }
 import ./phrases
 import ./recovery { Recovery }
 import ./rulings { Ruling, Rulings }
-import ./subjects
 import ./text_facts { ink }
 import ./versions { Versions }
-import ./words { Phrase, Word, one_line, same_wording, wording }
+import ./words { Word, one_line, same_wording, wording }
 
 pub data Aside { label: Text, text: Text }
 
@@ -138,7 +137,7 @@ pub fn from_message(number: Size, message: Message, decided: Rulings = Rulings {
   claim result.number == number and result.subject == one_line(message.subject)
 
   // Nothing in either version vanishes.
-  spec both = versions_of(message, decided.footers)
+  spec both = versions.read(message, envelopes.read(message).origin, decided.footers)
   claim result.has_letter(both.letter(), decided.about(number))
   claim lists_the_rest(result.asides, both)
 
@@ -167,19 +166,11 @@ pub fn from_message(number: Size, message: Message, decided: Rulings = Rulings {
   claim if decided.about(number).poet is some(poet) { result.poet == poet }
 
   ruling = decided.about(number)
-  name = poet_name(message)
-  subject = subjects.parse(one_line(message.subject), name, message.is_reply)
-  is_reply = message.is_reply or subject.is_reply
-  sent = versions_of(message, decided.footers)
-  envelope = Envelope {
-    poet: name,
-    recipients: message.recipient_names.join(" "),
-    title: subject.title,
-  }
-
+  envelope = envelopes.read(message)
+  sent = versions.read(message, envelope.origin, decided.footers)
   found = recovery.recover(sent.rich.own, sent.bare.own, envelope, ruling)
   spec recovered = found
-  own_name = fuller_name(name, found.heading.byline)
+  own_name = fuller_name(envelope.poet, found.heading.byline)
   poet = ruling.poet else own_name
   var asides = asides_of(message, found, poet, sent)
   if found.heading.title is some(own_title) {
@@ -193,27 +184,28 @@ pub fn from_message(number: Size, message: Message, decided: Rulings = Rulings {
   prove lists_the_rest(asides, sent)
 
   var queries = copy found.queries
-  if ruling.title is some(title) and phrases.key(title) != phrases.key(subject.title) {
+  if ruling.title is some(title) and phrases.key(title) != phrases.key(envelope.title) {
     queries.retain(query => query is not :title_repeated)
   }
 
   if is_short_note(found) { queries.push(:may_be_note) }
-  if not phrases.names_agree(own_name, name) { queries.push(:byline_guessed) }
+  if not phrases.names_agree(own_name, envelope.poet) { queries.push(:byline_guessed) }
   if message.is_charset_guessed { queries.push(:charset_guessed) }
   if not message.attachments.is_empty() { queries.push(:has_attachment) }
 
   // A reply's subject may be the teacher's.
-  fallback_title: Text? = if is_reply or subject.title.is_empty() { none } else { subject.title }
+  is_reply = envelope.origin.is_reply
+  fallback_title: Text? = if is_reply or envelope.title.is_empty() { none } else { envelope.title }
   var submission = Submission {
     number,
-    sender: address_of(message),
-    address: decided.counted_address(address_of(message)),
+    sender: envelopes.address_of(message),
+    address: decided.counted_address(envelopes.address_of(message)),
     poet,
-    subject: one_line(message.subject),
-    subject_title: subject.title,
+    subject: envelope.subject,
+    subject_title: envelope.title,
     is_reply,
-    thread: if is_reply and not subject.is_reply { none } else { subject.thread },
-    time: time_sent(message),
+    thread: envelope.thread,
+    time: envelopes.time_sent(message),
     received: message.received,
     title: ruling.title else found.heading.title else fallback_title,
     heading_words: found.heading_words,
@@ -251,11 +243,6 @@ proof fn letter_has_parts(sent: Submission, letter: [Word], ruling: Ruling, foun
   words.same_words_same_ink(words_of(found.poem), letter[start..end])
   words.same_words_same_ink(found.closing, letter[end..])
   prove sent.is_divided_at(letter, ruling, top, below, start, end)
-}
-
-pub fn versions_of(message: Message, footers: [Phrase]) -> Versions {
-  subject = subjects.parse(one_line(message.subject), poet_name(message), message.is_reply)
-  versions.read(message, message.is_reply or subject.is_reply, subject.is_forward, footers)
 }
 
 fn asides_of(message: Message, found: Recovery, poet: Str, sent: Versions) -> List<Aside> {
@@ -334,37 +321,6 @@ fn is_short_note(found: Recovery) -> Bool {
     and found.poem.sum(line => line.words.size) <= longest_note_words
     and (found.poem.size == 1
       or (found.poem.size == 2 and found.poem.all(line => phrases.ends_sentence(line.text()))))
-}
-
-// A clock that runs fast mustn't make a draft outlast its revisions.
-pub fn time_sent(message: Message) -> Moment? {
-  claim if message.received is some(received) { result is some(time) and time <= received }
-
-  match (message.sent, message.received) {
-    (some(sent), some(received)) => min(sent, received)
-    else => message.sent else message.received
-  }
-}
-
-pub fn address_of(message: Message) -> Text { one_line(message.address).lower_ascii() }
-
-// The address as a `message` line gives it.
-pub fn shown_address(address: Str) -> Text {
-  if address.is_empty() { "-" } else { address }
-}
-
-fn poet_name(message: Message) -> Text {
-  name = one_line(message.name)
-  if name.cut(',') is (surname, some(given))
-      and not given.is_blank()
-      and not given.has(',')
-      and not given.has('.') {
-    return "{given.trim()} {surname}"
-  }
-
-  if not name.is_empty() and not name.has('@') { return name }
-  user = one_line(message.address.cut('@').0.replace(".", " "))
-  if user.is_empty() { "Anonymous" } else { user }
 }
 
 // A byline is used unless it's only part of the sender's name.

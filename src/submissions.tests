@@ -1,4 +1,3 @@
-import time
 import ./mail { Plain }
 import ./mail_programs { Program, Typed }
 import ./samples { html }
@@ -73,17 +72,8 @@ test "a plain version that only gained marks isn't listed again" {
 }
 
 test "the poet's name comes from the sender or the byline" {
-  expect poet_name(Message { name: "Ruiz, Ana" }) == "Ana Ruiz"
-  expect poet_name(Message { name: "Sam\x0cBell, Jr." }) == "Sam Bell, Jr."
-  expect poet_name(Message { address: "ana.ruiz@school.example" }) == "ana ruiz"
-  expect poet_name(Message {}) == "Anonymous"
   expect from_message(1, message("Rain\nby Ana\n\non tin")).poet == "Ana Ruiz"
   expect from_message(1, message("Rain\nby Jo Ruiz\n\non tin")).poet == "Jo Ruiz"
-}
-
-test "a date in the future gives way to the time of arrival" {
-  received = time.parse("2027-01-04T09:00:00Z")
-  expect time_sent(Message { sent: time.parse("2099-01-01T00:00:00Z"), received }) == received
 }
 
 test "a character set that was guessed is queried" {
@@ -151,7 +141,8 @@ test "what's typed below a reply's quotation is the student's, and no quoted wor
   theirs = quoted.map(piece => piece.source).join("")
   inside = "<blockquote class='gmail_quote'>{theirs}</blockquote>{below.map(piece => piece.source).join("")}"
   source = "<div>mine</div><div class='{wrapper.class}'><div>{wrapper.top}</div>{if is_nested { "<div>{inside}</div>" } else { inside }}</div>"
-  sent = versions_of(Message { subject: wrapper.subject, formatted: html(source) }, [])
+  reply = Message { subject: wrapper.subject, formatted: html(source) }
+  sent = versions.read(reply, envelopes.read(reply).origin, [])
   typed = if wrapper.is_open { source.count("mine") } else { 1 }
   expect sent.letter().map(word => word.text) == List.filled(typed, "mine")
 }
