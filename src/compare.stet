@@ -8,12 +8,15 @@ import ./wraps
 
 pub data Reading { words: List<Word>, queries: List<Query> = [] }
 
+// The plain version only supplies the words if the formatted one has none of the student's.
+pub fn is_plain_used(formatted: [Word]) -> Bool { formatted.is_empty() }
+
 // If a wide row was added on the way, it and the rows below it show none of the mail program's
 // habits.
 pub fn reconcile(formatted: [Word], plain: [Word], was_wide_row_added: Bool = false) -> Reading {
   claim same_wording(result.words, if formatted.is_empty() { plain } else { formatted })
 
-  if formatted.is_empty() { return Reading { words: wraps.unwrap(plain) } }
+  if is_plain_used(formatted) { return Reading { words: wraps.unwrap(plain) } }
   if plain.is_empty() { return Reading { words: copy formatted } }
 
   alignment = align(formatted, plain)

@@ -7,7 +7,12 @@ import ./words { Phrase, Word }
 // How many words of each version are above its footer.
 pub data Cut { formatted: Size, plain: Size }
 
-type Version { words: [Word], is_quoted: List<Bool> }
+// A version's words, before it's divided.
+type Searchable { words: [Word], is_quoted: List<Bool> }
+
+fn Searchable.of(all: [Word], origin: Origin) -> Searchable {
+  Searchable { words: all, is_quoted: quotes.quoted_mail(all, origin) }
+}
 
 pub fn find(footers: [Phrase], formatted: [Word], plain: [Word], origin: Origin) -> Cut {
   claim result.formatted <= formatted.size and result.plain <= plain.size
@@ -18,11 +23,10 @@ pub fn find(footers: [Phrase], formatted: [Word], plain: [Word], origin: Origin)
   var cut = Cut { formatted: formatted.size, plain: plain.size }
   if footers.is_empty() { return cut }
 
-  rich = Version { words: formatted, is_quoted: quotes.quoted_mail(formatted, origin) }
-
-  bare = Version { words: plain, is_quoted: quotes.quoted_mail(plain, origin) }
+  in_formatted = Searchable.of(formatted, origin)
+  in_plain = Searchable.of(plain, origin)
   for footer in footers {
-    found = find_one(footer, rich, bare)
+    found = find_one(footer, in_formatted, in_plain)
     cut.formatted = min(cut.formatted, found.formatted)
     cut.plain = min(cut.plain, found.plain)
   }
@@ -30,31 +34,33 @@ pub fn find(footers: [Phrase], formatted: [Word], plain: [Word], origin: Origin)
   cut
 }
 
-fn find_one(footer: [Text], rich: Version, bare: Version) -> Cut {
-  in_rich = rich.mentions(footer)
-  in_bare = bare.mentions(footer)
-  if in_rich.size != in_bare.size {
+fn find_one(footer: [Text], formatted: Searchable, plain: Searchable) -> Cut {
+  formatted_places = formatted.mentions(footer)
+  plain_places = plain.mentions(footer)
+  if formatted_places.size != plain_places.size {
     return Cut {
-      formatted: in_rich.first_where(at => rich.begins_line(footer, at)) else rich.words.size,
-      plain: in_bare.first_where(at => bare.begins_line(footer, at)) else bare.words.size,
+      formatted: formatted_places.first_where(at => formatted.begins_line(footer, at))
+        else formatted.words.size,
+      plain: plain_places.first_where(at => plain.begins_line(footer, at)) else plain.words.size,
     }
   }
 
   // The versions mention it in the same places, though the plain one may have gained marks and
   // wraps, and the formatted one may have lost breaks.
-  for nth, formatted in in_rich {
-    plain = in_bare[nth]
-    is_wrap = bare.words[plain].suspect is :wrap and rich.words[formatted].breaks == 0
-    if rich.begins_line(footer, formatted) or (bare.begins_line(footer, plain) and not is_wrap) {
-      return Cut { formatted, plain }
+  for nth in 0..formatted_places.size {
+    cut = Cut { formatted: formatted_places[nth], plain: plain_places[nth] }
+    is_wrap = plain.words[cut.plain].suspect is :wrap and formatted.words[cut.formatted].breaks == 0
+    if formatted.begins_line(footer, cut.formatted)
+        or (plain.begins_line(footer, cut.plain) and not is_wrap) {
+      return cut
     }
   }
 
-  Cut { formatted: rich.words.size, plain: bare.words.size }
+  Cut { formatted: formatted.words.size, plain: plain.words.size }
 }
 
 // Returns each position outside quoted mail at which the footer's letters and digits begin.
-fn Version.mentions(self, footer: [Text]) -> List<Size> {
+fn Searchable.mentions(self, footer: [Text]) -> List<Size> {
   keys = footer.map(text => compare.key(Word { text }))
   var found = List<Size>()
   for start in 0..@words.size - keys.size + 1 {
@@ -68,6 +74,6 @@ fn Version.mentions(self, footer: [Text]) -> List<Size> {
   found
 }
 
-fn Version.begins_line(self, footer: [Text], at: Size) -> Bool {
+fn Searchable.begins_line(self, footer: [Text], at: Size) -> Bool {
   @words[at].breaks > 0 and words.starts_with(@words[at..], footer)
 }

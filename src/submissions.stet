@@ -120,9 +120,11 @@ spec fn keeps_byline(asides: [Aside], poet: Str, byline: Str) -> Bool {
 
 // Each part that the poem doesn't come from is listed, unless the other version has all its words.
 spec fn lists_the_rest(asides: [Aside], sent: Versions) -> Bool {
-  (sent.rich.own.size == 0 or covers(sent.rich.own, sent.bare.own) or lists(asides, sent.bare.own))
-    and lists_both(asides, sent.rich.appended, sent.bare.appended)
-    and lists_both(asides, sent.rich_footer, sent.bare_footer)
+  (sent.formatted.own.size == 0
+      or covers(sent.formatted.own, sent.plain.own)
+      or lists(asides, sent.plain.own))
+    and lists_both(asides, sent.formatted.appended, sent.plain.appended)
+    and lists_both(asides, sent.formatted.footer, sent.plain.footer)
 }
 
 spec fn lists_both(asides: [Aside], part: [Word], twin: [Word]) -> Bool {
@@ -168,7 +170,7 @@ pub fn from_message(number: Size, message: Message, decided: Rulings = Rulings {
   ruling = decided.about(number)
   envelope = envelopes.read(message)
   sent = versions.read(message, envelope.origin, decided.footers)
-  found = recovery.recover(sent.rich.own, sent.bare.own, envelope, ruling)
+  found = recovery.recover(sent.formatted.own, sent.plain.own, envelope, ruling)
   spec recovered = found
   own_name = fuller_name(envelope.poet, found.heading.byline)
   poet = ruling.poet else own_name
@@ -279,29 +281,27 @@ fn list_if_displaced(edit asides: List<Aside>, label: Str, own: Str, answer: Tex
 fn left_over(sent: Versions, versions_differ: Bool) -> List<Aside> {
   claim lists_the_rest(result, sent)
 
-  rich = sent.rich
-  bare = sent.bare
-  is_plain_used = rich.own.is_empty()
-  var asides = twin_asides("Quotation or signature", rich.appended, bare.appended, is_plain_used)
-    + twin_asides("Footer", sent.rich_footer, sent.bare_footer, is_plain_used)
-  if not is_plain_used and (versions_differ or not has_words_of(rich.own, bare.own)) {
-    asides.push(aside("Plain version", bare.own))
+  used = sent.used()
+  unused = sent.unused()
+  var asides = twin_asides("Quotation or signature", used.appended, unused.appended)
+    + twin_asides("Footer", used.footer, unused.footer)
+
+  // If the unused version has words of the student's, it's the plain one.
+  if versions_differ or not has_words_of(used.own, unused.own) {
+    asides.push(aside("Plain version", unused.own))
   }
 
   asides
 }
 
-// The second version of a part is only left out if the first has all of its words.
-fn twin_asides(label: Str, rich: [Word], bare: [Word], is_plain_used: Bool) -> List<Aside> {
-  claim lists_both(result, rich, bare)
+// The unused version of a part is only left out if the used one has all of its words.
+fn twin_asides(label: Str, used: [Word], unused: [Word]) -> List<Aside> {
+  claim lists_both(result, used, unused)
 
-  is_plain_first = rich.is_empty() or (is_plain_used and not bare.is_empty())
-  first = if is_plain_first { bare } else { rich }
-  second = if is_plain_first { rich } else { bare }
-
-  var asides: List<Aside> = [aside(label, first)]
-  if not has_words_of(first, second) {
-    asides.push(aside("The other version's {label.lower_ascii()}", second))
+  if used.is_empty() { return [aside(label, unused)] }
+  var asides: List<Aside> = [aside(label, used)]
+  if not has_words_of(used, unused) {
+    asides.push(aside("The other version's {label.lower_ascii()}", unused))
   }
 
   asides
