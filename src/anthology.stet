@@ -1,4 +1,5 @@
 // Makes the anthology's files from the messages. It uses no ports.
+import ./asides
 import ./booklet { Paper, has_pages, poem_pages, stanza_rows }
 import ./envelopes { is_from }
 import ./folding
@@ -207,7 +208,7 @@ spec fn is_set_aside(was: Submission, now: Submission, left_out: Set<Size>) -> B
   if not left_out.has(was.number) { return identical(now, was) }
   now.lines.size == 0
     and now.subject == was.subject
-    and submissions.lists(now.asides, was.heading_words + words_of(was.lines))
+    and asides.lists(now.asides, was.heading_words + words_of(was.lines))
     and every aside in was.asides { now.asides.has(aside) }
 }
 

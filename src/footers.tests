@@ -84,7 +84,9 @@ test "any message is judged as if its footer had never been added" (
   }
 
   found = footed(longer)
-  expect found.asides.any(aside => aside.label == "Footer" and aside.text == "{disclaimer}\nAna")
-  expect Submission { ..found, asides: found.asides.filter(aside => aside.label != "Footer") }
+  expect found.asides.any(
+    aside => aside.kind.label == "Footer" and aside.text == "{disclaimer}\nAna"
+  )
+  expect Submission { ..found, asides: found.asides.filter(aside => aside.kind.label != "Footer") }
     == submissions.from_message(1, Message { ..message, name: "Ana Ruiz" })
 }

@@ -70,7 +70,7 @@ test "a sign-off is found by where the name is, whatever it says and whatever se
   taken = if is_in_place { closing.size } else { recognized }
 
   found = submissions.from_message(1, signed.message(program))
-  set_aside = found.asides.first_where(each => each.label == "Sign-off")?.text else ""
+  set_aside = found.asides.first_where(each => each.kind.label == "Sign-off")?.text else ""
   expect found.lines.map(line => line.text()) == poem + closing[..closing.size - taken]
   expect filled_rows(set_aside) == closing.last_items(taken)
   prints_name_last = taken == 0 and signed.below.is_empty()

@@ -2,7 +2,7 @@
 import ./folding
 import ./lines { words_of }
 import ./revisions { Replaced }
-import ./submissions { Aside, Submission }
+import ./submissions { Submission }
 import ./text_facts { ink, written }
 import ./words { wording }
 
@@ -70,6 +70,9 @@ pub fn is_titled_by_subject(sent: Submission) -> Bool {
   not sent.lines.is_empty() and sent.title == sent.subject
 }
 
+// Some of a message's text, under a label.
+type Section { label: Text, text: Text }
+
 fn entry(sent: Submission, successor: Size?) -> Text? {
   claim every aside in sent.asides { result is some(listed) and quotes(listed, ink(aside.text)) }
   claim if successor is not none {
@@ -81,16 +84,16 @@ fn entry(sent: Submission, successor: Size?) -> Text? {
     none => successor is none and (sent.subject.size == 0 or is_titled_by_subject(sent))
   }
 
-  var asides = sent.asides
+  var sections = sent.asides.map(aside => Section { label: aside.kind.label, text: aside.text })
   if successor is some(number) {
     poem = words.as_text(lines.join(sent.lines))
-    asides.push(Aside {
+    sections.push(Section {
       label: "“{sent.shown_title()}”, which message {number} replaced",
       text: poem,
     })
   }
 
-  is_body_printed = asides.is_empty() and not sent.lines.is_empty()
+  is_body_printed = sections.is_empty() and not sent.lines.is_empty()
   if is_body_printed and (sent.subject.is_empty() or is_titled_by_subject(sent)) { return none }
 
   var listed = "Message {sent.number}, from {sent.poet} <{sent.sender}>:"
@@ -98,12 +101,12 @@ fn entry(sent: Submission, successor: Size?) -> Text? {
   listed.add("\n")
   if is_body_printed { listed.add("  The subject isn't printed as it was sent.\n") }
   if sent.lines.is_empty() { listed.add("  No poem was taken from this message.\n") }
-  for aside in asides {
+  for section in sections {
     invariant listed.contains(sent.subject)
 
-    listed.add("  {aside.label}:\n")
+    listed.add("  {section.label}:\n")
     spec labeled = listed
-    rows = quoted(aside.text)
+    rows = quoted(section.text)
     listed.add(folding.as_text(rows))
     proof text_facts.sum_has_parts(labeled, written(rows))
   }

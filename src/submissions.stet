@@ -1,18 +1,15 @@
 // Turns a message into a poem and the things that were set aside from it.
-import ./compare { covers, has_words_of }
+import ./asides { Aside, keeps_byline, lists, lists_the_rest }
 import ./doubts { Query }
-import ./envelopes
+import ./envelopes { Envelope, address_of, time_sent }
 import ./headings { Heading }
 import ./lines { Line, words_of }
 import ./mail { Message }
 import ./phrases
 import ./recovery { Recovery }
 import ./rulings { Ruling, Rulings }
-import ./text_facts { ink }
-import ./versions { Versions }
-import ./words { Word, one_line, same_wording, wording }
-
-pub data Aside { label: Text, text: Text }
+import ./versions
+import ./words { Word, one_line, same_wording }
 
 pub data Submission {
   number: Size,   // The message's place in the mailbox, from 1.
@@ -49,23 +46,14 @@ pub fn Submission.open_queries(self) -> List<Query> {
   @queries.filter(query => not @settled.has(query))
 }
 
-const damage_label = "Damaged"
-const greeting_label = "Greeting"
-
-// Sets the heading and the lines aside too, in their place below the greeting.
+// Sets the heading and the lines aside too.
 pub fn Submission.set_poem_aside(edit self) {
   claim @lines.size == 0 and @number == old @number and @is_reply == old @is_reply
   claim lists(@asides, old @heading_words + words_of(old @lines))
   claim every each in old @asides { @asides.has(each) }
 
   found = replace(edit @heading_words, []) + lines.join(replace(edit @lines, []))
-  at = @asides.count(each => each.label == damage_label or each.label == greeting_label)
-  if not found.is_empty() { @asides.insert(at, aside("Text", found)) }
-}
-
-// Says whether one of the asides has exactly these words' characters.
-pub spec fn lists(asides: [Aside], part: [Word]) -> Bool {
-  wording(part).size == 0 or any each in asides { ink(each.text) == wording(part) }
+  asides.insert_poem(edit @asides, found)
 }
 
 // The words are a greeting, a heading, what an answer cuts below that, a poem and a sign-off, and
@@ -114,27 +102,6 @@ spec fn Submission.has_heading(self, heading: Heading, ruling: Ruling) -> Bool {
     and keeps_byline(@asides, @poet, heading.byline else "")
 }
 
-spec fn keeps_byline(asides: [Aside], poet: Str, byline: Str) -> Bool {
-  poet.contains(byline) or any each in asides { each.text == byline }
-}
-
-// Each part that the poem doesn't come from is listed, unless the other version has all its words.
-spec fn lists_the_rest(asides: [Aside], sent: Versions) -> Bool {
-  (sent.formatted.own.size == 0
-      or covers(sent.formatted.own, sent.plain.own)
-      or lists(asides, sent.plain.own))
-    and lists_both(asides, sent.formatted.appended, sent.plain.appended)
-    and lists_both(asides, sent.formatted.footer, sent.plain.footer)
-}
-
-spec fn lists_both(asides: [Aside], part: [Word], twin: [Word]) -> Bool {
-  lists_either(asides, part, twin) and lists_either(asides, twin, part)
-}
-
-spec fn lists_either(asides: [Aside], part: [Word], twin: [Word]) -> Bool {
-  lists(asides, part) or (covers(twin, part) and lists(asides, twin))
-}
-
 pub fn from_message(number: Size, message: Message, decided: Rulings = Rulings {}) -> Submission {
   claim result.number == number and result.subject == one_line(message.subject)
 
@@ -173,52 +140,30 @@ pub fn from_message(number: Size, message: Message, decided: Rulings = Rulings {
   found = recovery.recover(sent.formatted.own, sent.plain.own, envelope, ruling)
   spec recovered = found
   own_name = fuller_name(envelope.poet, found.heading.byline)
-  poet = ruling.poet else own_name
-  var asides = asides_of(message, found, poet, sent)
-  if found.heading.title is some(own_title) {
-    list_if_displaced(edit asides, "Title", own_title, ruling.title)
-  }
-
-  list_if_displaced(edit asides, "Name", own_name, ruling.poet)
-  prove lists(asides, found.opening)
-    and lists(asides, found.preamble)
-    and lists(asides, found.closing)
-  prove lists_the_rest(asides, sent)
-
-  var queries = copy found.queries
-  if ruling.title is some(title) and phrases.key(title) != phrases.key(envelope.title) {
-    queries.retain(query => query is not :title_repeated)
-  }
-
-  if is_short_note(found) { queries.push(:may_be_note) }
-  if not phrases.names_agree(own_name, envelope.poet) { queries.push(:byline_guessed) }
-  if message.is_charset_guessed { queries.push(:charset_guessed) }
-  if not message.attachments.is_empty() { queries.push(:has_attachment) }
-
-  // A reply's subject may be the teacher's.
-  is_reply = envelope.origin.is_reply
-  fallback_title: Text? = if is_reply or envelope.title.is_empty() { none } else { envelope.title }
+  queries =
+    queries_about(message, found, is_senders_name: phrases.names_agree(own_name, envelope.poet))
+  listed = asides.gather(message, sent, found, poet: ruling.poet else own_name)
   var submission = Submission {
     number,
-    sender: envelopes.address_of(message),
-    address: decided.counted_address(envelopes.address_of(message)),
-    poet,
+    sender: address_of(message),
+    address: decided.counted_address(address_of(message)),
+    poet: own_name,
     subject: envelope.subject,
     subject_title: envelope.title,
-    is_reply,
+    is_reply: envelope.origin.is_reply,
     thread: envelope.thread,
-    time: envelopes.time_sent(message),
+    time: time_sent(message),
     received: message.received,
-    title: ruling.title else found.heading.title else fallback_title,
+    title: found.heading.title else title_from_subject(envelope),
     heading_words: found.heading_words,
     lines: found.poem,
     queries,
-    asides,
-    is_dropped: ruling.is_dropped,
-    is_kept: ruling.is_kept,
-    is_ok: ruling.is_ok,
-    settled: Query.all.filter(query => ruling.settles(query)),
+    asides: listed,
   }
+
+  submission.apply(ruling, found.heading.title)
+  prove submission.has_heading(recovered.heading, ruling)
+  prove lists_the_rest(submission.asides, sent)
 
   // A message that was cut off mustn't be printed, or replace a whole poem.
   if message.damage is not none { submission.set_poem_aside() }
@@ -247,70 +192,46 @@ proof fn letter_has_parts(sent: Submission, letter: [Word], ruling: Ruling, foun
   prove sent.is_divided_at(letter, ruling, top, below, start, end)
 }
 
-fn asides_of(message: Message, found: Recovery, poet: Str, sent: Versions) -> List<Aside> {
-  claim lists(result, found.opening)
-    and lists(result, found.preamble)
-    and lists(result, found.closing)
-  claim lists_the_rest(result, sent)
-  claim keeps_byline(result, poet, found.heading.byline else "")
+// Applies the answers that aren't about the poem's words or spacing, as recovery has the others. A
+// title from the subject needn't be listed when it's displaced, since the subject is.
+fn Submission.apply(edit self, ruling: Ruling, heading_title: Text?) {
+  claim @title == (ruling.title else old @title) and @poet == (ruling.poet else old @poet)
+  claim @is_dropped == ruling.is_dropped and @is_kept == ruling.is_kept and @is_ok == ruling.is_ok
+  claim every query in @settled { ruling.settles(query) }
+  claim every each in old @asides { @asides.has(each) }
+  claim heading_title is none
+    or ruling.title is none
+    or ruling.title == heading_title
+    or any each in @asides { heading_title == each.text }
 
-  byline = found.heading.byline else ""
-  var asides: List<Aside> = [
-    Aside { label: damage_label, text: one_line(message.damage else "") },
-    aside(greeting_label, found.opening),
-    aside(greeting_label, found.preamble),
-    Aside { label: "Byline", text: if poet.contains(byline) { "" } else { byline } },
-    aside("Sign-off", found.closing),
-  ]
-  asides.extend(left_over(sent, found.queries.has(:versions_differ)))
-  asides.push(Aside { label: "Attachments", text: one_line(message.attachments.join(", ")) })
-  prove lists(asides, found.opening)
-    and lists(asides, found.preamble)
-    and lists(asides, found.closing)
-  prove lists_the_rest(asides, sent)
-  asides.filter(each => not each.text.is_empty())
-}
+  if ruling.title is some(title) {
+    if heading_title is some(own) { asides.add_displaced(edit @asides, :title, own, title) }
+    if phrases.key(title) != phrases.key(@subject_title) {
+      @queries.retain(query => query is not :title_repeated)
+    }
 
-fn list_if_displaced(edit asides: List<Aside>, label: Str, own: Str, answer: Text?) {
-  if answer is some(given) and given != own and not asides.any(each => each.text == own) {
-    asides.push(Aside { label, text: own })
-  }
-}
-
-// What the poem wasn't recovered from.
-fn left_over(sent: Versions, versions_differ: Bool) -> List<Aside> {
-  claim lists_the_rest(result, sent)
-
-  used = sent.used()
-  unused = sent.unused()
-  var asides = twin_asides("Quotation or signature", used.appended, unused.appended)
-    + twin_asides("Footer", used.footer, unused.footer)
-
-  // If the unused version has words of the student's, it's the plain one.
-  if versions_differ or not has_words_of(used.own, unused.own) {
-    asides.push(aside("Plain version", unused.own))
+    @title = title
   }
 
-  asides
-}
-
-// The unused version of a part is only left out if the used one has all of its words.
-fn twin_asides(label: Str, used: [Word], unused: [Word]) -> List<Aside> {
-  claim lists_both(result, used, unused)
-
-  if used.is_empty() { return [aside(label, unused)] }
-  var asides: List<Aside> = [aside(label, used)]
-  if not has_words_of(used, unused) {
-    asides.push(aside("The other version's {label.lower_ascii()}", unused))
+  if ruling.poet is some(poet) {
+    asides.add_displaced(edit @asides, :poet, @poet, poet)
+    @poet = poet
   }
 
-  asides
+  @is_dropped = ruling.is_dropped
+  @is_kept = ruling.is_kept
+  @is_ok = ruling.is_ok
+  @settled = Query.all.filter(query => ruling.settles(query))
 }
 
-fn aside(label: Str, found: [Word]) -> Aside {
-  claim ink(result.text) == wording(found)
-
-  Aside { label, text: words.as_text(found) }
+// The guesses that recovered the poem, and then those about the message as a whole.
+fn queries_about(message: Message, found: Recovery, is_senders_name: Bool) -> List<Query> {
+  var queries = copy found.queries
+  if is_short_note(found) { queries.push(:may_be_note) }
+  if not is_senders_name { queries.push(:byline_guessed) }
+  if message.is_charset_guessed { queries.push(:charset_guessed) }
+  if not message.attachments.is_empty() { queries.push(:has_attachment) }
+  queries
 }
 
 const longest_note_words = 30
@@ -321,6 +242,11 @@ fn is_short_note(found: Recovery) -> Bool {
     and found.poem.sum(line => line.words.size) <= longest_note_words
     and (found.poem.size == 1
       or (found.poem.size == 2 and found.poem.all(line => phrases.ends_sentence(line.text()))))
+}
+
+// A reply's subject may be the teacher's.
+fn title_from_subject(envelope: Envelope) -> Text? {
+  if envelope.origin.is_reply or envelope.title.is_empty() { none } else { envelope.title }
 }
 
 // A byline is used unless it's only part of the sender's name.

@@ -8,16 +8,20 @@ fn message(text: Str, subject: Str = "Rain") -> Message {
 
 fn poem(of: Message) -> Text { words.as_text(lines.join(from_message(1, of).lines)) }
 
+fn labeled_asides(found: Submission) -> List<(Text, Text)> {
+  found.asides.map(each => (copy each.kind.label, copy each.text))
+}
+
 test "the poem is found, and everything else is set aside" {
   text = "Hi Ms. Lee,\n\nRain\n\n  on tin\n    all night\n\n\n\n  then sun\n\nThanks,\nAna\n-- \nChess club"
   found = from_message(1, message(text, "my poem"))
   expect (found.title, found.poet, found.address, found.queries)
     == ("Rain", "Ana Ruiz", "ana@school.example", [])
   expect poem(message(text)) == "on tin\n  all night\n\nthen sun"
-  expect found.asides == [
-    Aside { label: "Greeting", text: "Hi Ms. Lee," },
-    Aside { label: "Sign-off", text: "Thanks,\nAna" },
-    Aside { label: "Quotation or signature", text: "--\nChess club" },
+  expect labeled_asides(found) == [
+    ("Greeting", "Hi Ms. Lee,"),
+    ("Sign-off", "Thanks,\nAna"),
+    ("Quotation or signature", "--\nChess club"),
   ]
 }
 
@@ -58,7 +62,7 @@ test "a plain version with other words is set aside" {
     formatted: html("on tin<br>all night"),
   })
 
-  expect found.asides == [Aside { label: "Plain version", text: "on tin\nall day" }]
+  expect labeled_asides(found) == [("Plain version", "on tin\nall day")]
 }
 
 test "a plain version that only gained marks isn't listed again" {
@@ -67,8 +71,7 @@ test "a plain version that only gained marks isn't listed again" {
     formatted: html("on tin<br>all night<div class='gmail_quote'>Send a poem.<br>Chess club</div>"),
   })
 
-  expect found.asides
-    == [Aside { label: "Quotation or signature", text: "Send a poem.\nChess club" }]
+  expect labeled_asides(found) == [("Quotation or signature", "Send a poem.\nChess club")]
 }
 
 test "the poet's name comes from the sender or the byline" {

@@ -186,8 +186,8 @@ test "an end that loses an unusual line or keeps the poet's name has a slip unti
   messages = [Message { ..from_ana(4, "Snow", ""), plain: body.plain, formatted: body.formatted }]
 
   found = submissions.from_message(1, messages[0])
-  greeting = found.asides.first_where(each => each.label == "Greeting")?.text else ""
-  sign_off = found.asides.first_where(each => each.label == "Sign-off")?.text else ""
+  greeting = found.asides.first_where(each => each.kind.label == "Greeting")?.text else ""
+  sign_off = found.asides.first_where(each => each.kind.label == "Sign-off")?.text else ""
   last_line = found.lines[found.lines.size - 1].text()
   ends_with_name =
     sign_off == "" and Around.all.any(each => each.is_name and each.text == last_line)
