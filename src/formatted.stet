@@ -2,14 +2,16 @@
 import unicode
 import ./envelopes { Origin }
 import ./mail { Tag, Token }
+import ./regions { Region }
 import ./style { Style, attribute, is_block_name }
 import ./words { Word, Writer }
 
-type Element { name: Text, style: Style, next_number: Int }
+type Element { name: Text, style: Style, region: Region, next_number: Int }
 
 type Screen {
   writer: Writer,
-  is_forward: Bool,
+  origin: Origin,
+  has_shown_forward_banner: Bool = false,
   open_elements: List<Element> = [],
   is_line_begun: Bool = false,
   is_gap_due: Bool = false,    // A paragraph's margin comes before the next line.
@@ -19,7 +21,7 @@ type Screen {
 }
 
 pub fn read(tokens: [Token], origin: Origin = Origin {}) -> List<Word> {
-  var screen = Screen { writer: Writer.new(), is_forward: origin.is_forward }
+  var screen = Screen { writer: Writer.new(), origin }
   for token in tokens {
     match token {
       :open(tag) => screen.open(tag)
@@ -32,6 +34,7 @@ pub fn read(tokens: [Token], origin: Origin = Origin {}) -> List<Word> {
 }
 
 fn Screen.style(self) -> Style { @open_elements.last()?.style else Style.of_page() }
+fn Screen.region(self) -> Region { @open_elements.last()?.region else :own }
 
 fn Screen.open(edit self, tag: Tag) {
   look = @style().of_child(tag)
@@ -52,6 +55,7 @@ fn Screen.open(edit self, tag: Tag) {
     @open_elements.push(Element {
       name: tag.name,
       style: look,
+      region: @region().of_child(tag),
       next_number: number(tag, "start") else 1,
     })
   }
@@ -105,24 +109,25 @@ fn Screen.close_innermost(edit self) {
     @item_label = ""
   }
 
-  if element.name == "blockquote" and not @is_forward { @end_wrapped_quotation() }
+  if element.name == "blockquote" { @leave_wrapper() }
 }
 
-// A student may type below a reply's blockquote, and still be inside its wrapper.
-fn Screen.end_wrapped_quotation(edit self) {
+// What's below a reply's blockquote is the student's, but all of a forward's wrapper is quoted
+// mail.
+fn Screen.leave_wrapper(edit self) {
+  if @origin.is_forward or @has_shown_forward_banner { return }
   for edit element in reverse @open_elements {
-    if not element.style.is_in_wrapper { break }
-    element.style = element.style.unquoted()
+    if element.region is not :wrapper { break }
+    element.region = :own
   }
 }
 
 fn Screen.add(edit self, text: Str) {
   look = @style()
   if look.is_hidden { return }
-  @writer.appending = look.appended
-
-  // The subject may have been changed, but a forward's banner has dashes in any language.
-  if look.is_in_wrapper and text.trim_start().starts_with("---") { @is_forward = true }
+  region = @region()
+  @writer.appending = region.appended
+  if region.is_forward_banner(text) { @has_shown_forward_banner = true }
 
   for char in text.chars {
     if char == '\r' and look.keeps_breaks() { continue }

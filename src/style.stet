@@ -1,7 +1,6 @@
 // What an HTML element does to the spacing of the text inside it.
 import ./mail { Tag }
 import ./numbering { Numbering }
-import ./words { Appended }
 
 table WhiteSpace | keeps_breaks: Bool | keeps_spaces: Bool {
   collapsed      | false              | false
@@ -18,8 +17,6 @@ pub type Style {
   // These are inherited by the elements inside.
   pub readonly indent: Int = 0,
   pub readonly is_hidden: Bool = false,
-  pub readonly appended: Appended? = none,
-  pub readonly is_in_wrapper: Bool = false,  // It's quoted only by being in a quotation's wrapper.
   pub readonly numbering: Numbering = :digits,
   white_space: WhiteSpace = :collapsed,
 }
@@ -27,7 +24,6 @@ pub type Style {
 pub fn Style.of_page() -> Style { Style {} }
 pub fn Style.keeps_breaks(self) -> Bool { @white_space.keeps_breaks }
 pub fn Style.keeps_spaces(self) -> Bool { @white_space.keeps_spaces }
-pub fn Style.unquoted(self) -> Style { Style { ..self, appended: none, is_in_wrapper: false } }
 
 const paragraph_names: List<Text> = ["p", "h1", "h2", "h3", "h4", "h5", "h6", "pre"]
 const indented_names: List<Text> = ["blockquote", "ul", "ol", "dd"]
@@ -77,42 +73,11 @@ pub fn Style.of_child(self, tag: Tag) -> Style {
     first_line_indent: columns(pixels(css.get("text-indent") else "") else 0.0),
     indent: if is_block { (@indent + columns(left)).clamp(0, deepest_indent) } else { @indent },
     is_hidden: @is_hidden or hidden_names.has(tag.name) or css.get("display") == "none",
-    appended: if @appended is :quotation { :quotation } else { marked_as(tag) else @appended },
-    is_in_wrapper: tag.name != "blockquote"
-      and if @is_in_wrapper {
-        marked_as(tag) is not :quotation
-      } else {
-        @appended is none and is_wrapper(tag)
-      },
     numbering: numbering.named(css.get("list-style-type") else attribute(tag, "type"))
       else if tag.name == "ol" { :digits } else { @numbering },
     white_space: white_space(css.get("white-space") else "")
       else if tag.name == "pre" { :preserved } else { @white_space },
   }
-}
-
-const quotation_classes: List<Text> = [
-  "gmail_quote", "moz-cite-prefix", "yahoo_quoted", "protonmail_quote",
-]
-
-const signature_classes: List<Text> = ["gmail_signature", "gmail_signature_prefix", "moz-signature"]
-
-// A plain blockquote is only an indent.
-fn marked_as(tag: Tag) -> Appended? {
-  classes = attribute(tag, "class").words().list()
-  if attribute(tag, "type") == "cite" or classes.any(class => quotation_classes.has(class)) {
-    :quotation
-  } else if attribute(tag, "id") == "Signature"
-      or classes.any(class => signature_classes.has(class)) {
-    :signature
-  } else {
-    none
-  }
-}
-
-// Gmail and Proton Mail wrap a blockquote, and the line that introduces it, in one of these.
-fn is_wrapper(tag: Tag) -> Bool {
-  attribute(tag, "class").words().any(class => class is "gmail_quote" | "protonmail_quote")
 }
 
 table displays_block(value: Str) -> Bool? {
