@@ -72,7 +72,9 @@ fn choose(ordered: [Submission]) -> Selection {
   spec places = sifted.places
   successors = find_successors(sifted.drafts)
   var poems = take sifted.poems
-  add_slips(edit poems, sifted.drafts, successors, sifted.remarks)
+  latest = latest_revisions(successors)
+  note_remarks(edit poems, sifted.drafts, latest, sifted.remarks)
+  add_queries(edit poems, sifted.drafts, successors, latest)
   note_longer_drafts(edit poems, successors)
   prove every at, place in places { is_copy_of(poems[at], ordered[place]) }
   left_out = take sifted.left_out
@@ -237,22 +239,21 @@ spec fn is_compared_as(draft: Draft, own: Draft) -> Bool {
     and identical(draft.word_pairs, own.word_pairs)
 }
 
-fn add_slips(
-  edit poems: List<Submission>,
-  drafts: [Draft],
-  successors: [Size?],
-  remarks: [Remark],
-) {
-  claim poems.size == (old poems).size
-  claim every at in 0..poems.size { is_copy_of(poems[at], (old poems)[at]) }
+// A remark is noted on the latest revision of each poem that it follows.
+fn note_remarks(edit poems: List<Submission>, drafts: [Draft], latest: [Size], remarks: [Remark]) {
+  claim are_copies_of(poems, old poems)
 
-  latest = latest_revisions(successors)
   for remark in remarks {
     if remark.reply.is_short_reply { continue }
     for at, draft in drafts[..remark.drafts_before] {
       if follows(remark.reply, draft) { poems[latest[at]].remarks.add(remark.number) }
     }
   }
+}
+
+// Queries the guesses that were made in replacing a draft, or in printing two poems that are alike.
+fn add_queries(edit poems: List<Submission>, drafts: [Draft], successors: [Size?], latest: [Size]) {
+  claim are_copies_of(poems, old poems)
 
   for at, successor in successors {
     if successor is some(next) {
@@ -260,9 +261,13 @@ fn add_slips(
         poems[latest[at]].queries.push_unique(query)
       }
     } else if has_namesake(drafts, successors, at) {
-      poems[at].queries.push(:both_kept)
+      poems[at].queries.push(:both_printed)
     }
   }
+}
+
+spec fn are_copies_of(poems: [Submission], before: [Submission]) -> Bool {
+  poems.size == before.size and every at in 0..poems.size { is_copy_of(poems[at], before[at]) }
 }
 
 fn divide(poems: [Submission], successors: [Size?], left_out: Set<Size>) -> Selection {
@@ -270,7 +275,7 @@ fn divide(poems: [Submission], successors: [Size?], left_out: Set<Size>) -> Sele
   claim identical(result.left_out, left_out)
   claim every at, poem in poems {
     if successors[at] is none {
-      any kept in result.poems { identical(kept, poem) }
+      any printed in result.poems { identical(printed, poem) }
     } else {
       is_replaced(result, poem.number)
     }
@@ -297,8 +302,8 @@ fn divide(poems: [Submission], successors: [Size?], left_out: Set<Size>) -> Sele
 
 spec fn comes_from(selection: Selection, poems: [Submission], successors: [Size?]) -> Bool {
   successors.size == poems.size
-    and (every kept in selection.poems {
-      any at, poem in poems { identical(kept, poem) and successors[at] is none }
+    and (every printed in selection.poems {
+      any at, poem in poems { identical(printed, poem) and successors[at] is none }
     })
     and every old_draft in selection.replaced {
       any at, poem in poems {

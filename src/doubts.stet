@@ -29,5 +29,5 @@ pub table Query     | question: Str {
   retitled          | "This or its draft replaced a poem with mostly the same words but a different title, which was set aside."
   renamed           | "This replaced a poem that came from the same address under another name. Check the poet's name."
   order_unknown     | "The dates don't show which revision is the latest. The other one was set aside."
-  both_kept         | "The poet sent another poem under this title or subject. They differ, so both were printed."
+  both_printed      | "The poet sent another poem under this title or subject. They differ, so both were printed."
 }

@@ -99,14 +99,15 @@ fn follows(reply: Draft, poem: Draft) -> Bool {
 fn find_successors(drafts: [Draft]) -> List<Size?> {
   claim result.size == drafts.size
 
-  // A draft is kept only if an answer says so, or no later one revises it.
+  // A draft goes unreplaced only if an answer keeps it, or no later one revises it.
   claim every at in 0..drafts.size {
     if result[at] is none and not drafts[at].is_kept {
       every later in at + 1..drafts.size { not revises(drafts[later], drafts[at]) }
     }
   }
 
-  // Only a later message from the same address displaces a poem, so a poet's last is always kept.
+  // Only a later message from the same address displaces a poem, so a poet's last is never
+  // replaced.
   claim every at in 0..drafts.size {
     if result[at] is some(next) {
       at < next < drafts.size
@@ -137,7 +138,7 @@ spec fn pairs_kept(later: Set<Text>, earlier: Set<Text>) -> Int {
   earlier.count(pair => later.has(pair))
 }
 
-// Returns the position of each draft's latest revision, which is its own if it's kept.
+// Returns the position of each draft's latest revision, which is its own if nothing replaced it.
 fn latest_revisions(successors: [Size?]) -> List<Size> {
   claim result.size == successors.size
   claim if run_forward(successors) {
@@ -215,7 +216,8 @@ fn may_be_newer(draft: Draft, latest: Draft) -> Bool {
     or (draft.received is some(arrival) and latest.received is some(other) and arrival > other)
 }
 
-// Says whether an earlier poem that's also kept has this one's address, and its title or subject.
+// Says whether an earlier poem that's also printed has this one's address, and its title or
+// subject.
 fn has_namesake(drafts: [Draft], successors: [Size?], at: Size) -> Bool {
   later = drafts[at]
   for before, earlier in drafts[..at] {

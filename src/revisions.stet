@@ -1,4 +1,4 @@
-// Keeps each poem's latest revision, and tells a revision from a remark.
+// Chooses each poem's latest revision, and tells a revision from a remark.
 part choosing, drafts, lost_lines
 
 import ./doubts { Query }
@@ -72,10 +72,7 @@ pub fn select(sent: [Submission]) -> Selection {
     }
   }
 
-  ordered = in_order_of_time(sent)
-  selection = choose(ordered)
-
-  selection
+  choose(in_order_of_time(sent))
 }
 
 pub spec fn has_place(selection: Selection, sent: Submission) -> Bool {

@@ -14,59 +14,60 @@ fn sent(day: Int?, subject: Str, text: Str, address: Str = "ana@school.example")
 }
 
 // Returns each printed poem's message number, title and queries.
-fn kept(messages: [Message]) -> List<(Int, Text, List<Query>)> {
+fn printed(messages: [Message]) -> List<(Int, Text, List<Query>)> {
   all = List.filled_by(messages.size, at => submissions.from_message(at + 1, messages[at]))
   select(all).poems.map(poem => (poem.number, poem.shown_title(), poem.queries))
 }
 
-test "the latest by date is kept, whatever the mailbox's order" {
-  expect kept([sent(3, "RAIN v2", new_rain), sent(1, "Rain", rain)]) == [(1, "RAIN", [])]
+test "the latest by date is printed, whatever the mailbox's order" {
+  expect printed([sent(3, "RAIN v2", new_rain), sent(1, "Rain", rain)]) == [(1, "RAIN", [])]
 }
 
 test "replies keep the poem's title" {
-  expect kept([sent(1, "Rain", rain), sent(2, "Re: Rain", new_rain), sent(3, "Re: Rain", rain)])
+  expect printed([sent(1, "Rain", rain), sent(2, "Re: Rain", new_rain), sent(3, "Re: Rain", rain)])
     == [(3, "Rain", [])]
 }
 
 test "a rewrite with its title replaces a revision that had kept that title" {
   rewrite = sent(3, each("Re: Rain", "my poem"), "Rain\n\n{snow}")
-  expect kept([sent(1, "Rain", rain), sent(2, "Re: Rain", new_rain), rewrite])
+  expect printed([sent(1, "Rain", rain), sent(2, "Re: Rain", new_rain), rewrite])
     == [(3, "Rain", [:rewritten])]
 }
 
 test "a reply that goes back to a replaced draft keeps its title, and doesn't displace the rewrite" {
-  expect kept([sent(1, "Rain", rain), sent(2, "Rain", snow), sent(3, "Re: Rain", new_rain)])
-    == [(2, "Rain", [:rewritten]), (3, "Rain", [:both_kept])]
+  expect printed([sent(1, "Rain", rain), sent(2, "Rain", snow), sent(3, "Re: Rain", new_rain)])
+    == [(2, "Rain", [:rewritten]), (3, "Rain", [:both_printed])]
 }
 
 test "a revision may add stanzas, but a poem that borrows a phrase isn't one" {
-  expect kept([sent(1, "", rain), sent(2, "", "{rain}\n\n{snow}\nand the crow")])
+  expect printed([sent(1, "", rain), sent(2, "", "{rain}\n\n{snow}\nand the crow")])
     == [(2, "Untitled", [])]
-  expect kept([sent(1, "", "rain\non"), sent(2, "", rain)]).size == 2
+  expect printed([sent(1, "", "rain\non"), sent(2, "", rain)]).size == 2
 }
 
-test "different poems and different poets are all kept" {
-  expect kept([sent(1, "Rain", rain), sent(2, "Snow", snow)]).size == 2
-  expect kept([sent(1, "haiku", "Haiku\n\n{rain}"), sent(2, "haiku", "Haiku\n\n{snow}")]).size == 2
-  expect kept([sent(1, "Rain", rain), sent(2, "Rain", rain, "ben@school.example")]).size == 2
-  expect kept([sent(1, "Rain", rain, ""), sent(2, "Rain", rain, "")]).size == 2
+test "different poems and different poets are all printed" {
+  expect printed([sent(1, "Rain", rain), sent(2, "Snow", snow)]).size == 2
+  expect printed([sent(1, "haiku", "Haiku\n\n{rain}"), sent(2, "haiku", "Haiku\n\n{snow}")]).size
+    == 2
+  expect printed([sent(1, "Rain", rain), sent(2, "Rain", rain, "ben@school.example")]).size == 2
+  expect printed([sent(1, "Rain", rain, ""), sent(2, "Rain", rain, "")]).size == 2
 }
 
 test "a remark, a fragment or a damaged message doesn't replace a poem" {
   first = sent(1, "Rain", rain)
-  expect kept([first, sent(2, "Re: Rain", "Did you get it?")]) == [(1, "Rain", [])]
-  expect kept([first, Message { ..sent(2, "Rain", new_rain), damage: "cut off" }])
+  expect printed([first, sent(2, "Re: Rain", "Did you get it?")]) == [(1, "Rain", [])]
+  expect printed([first, Message { ..sent(2, "Rain", new_rain), damage: "cut off" }])
     == [(1, "Rain", [])]
-  expect kept([first, sent(2, "Rain", "oops\nsorry")])
-    == [(1, "Rain", []), (2, "Rain", [:both_kept])]
+  expect printed([first, sent(2, "Rain", "oops\nsorry")])
+    == [(1, "Rain", []), (2, "Rain", [:both_printed])]
 }
 
 test "a replacement that's a guess is queried" {
   first = sent(1, "Rain", rain)
-  expect kept([first, sent(2, "Rain", snow)]) == [(2, "Rain", [:rewritten])]
-  expect kept([first, sent(2, "Tin", new_rain)]) == [(2, "Tin", [:retitled])]
-  expect kept([first, sent(1, "Rain", new_rain)]) == [(2, "Rain", [:order_unknown])]
-  expect kept([first, sent(none, "Rain", new_rain)]) == [(1, "Rain", [:order_unknown])]
+  expect printed([first, sent(2, "Rain", snow)]) == [(2, "Rain", [:rewritten])]
+  expect printed([first, sent(2, "Tin", new_rain)]) == [(2, "Tin", [:retitled])]
+  expect printed([first, sent(1, "Rain", new_rain)]) == [(2, "Rain", [:order_unknown])]
+  expect printed([first, sent(none, "Rain", new_rain)]) == [(1, "Rain", [:order_unknown])]
 }
 
 // Says whether an untitled reply with new words is a remark on the poem.
@@ -111,14 +112,14 @@ test "any heading is a title of its own" {
 }
 
 test "a revision in another poem's thread replaces only the poem whose words it keeps" {
-  expect kept([sent(1, "Rain", rain), sent(2, "Snow", snow), sent(3, "Re: Snow", new_rain)])
-    == [(2, "Snow", []), (3, "Rain", [:both_kept])]
+  expect printed([sent(1, "Rain", rain), sent(2, "Snow", snow), sent(3, "Re: Snow", new_rain)])
+    == [(2, "Snow", []), (3, "Rain", [:both_printed])]
 }
 
 type Day = Int where -2 <= it <= 2
 data Sent { day: Day, is_ben: Bool, is_snow: Bool }
 
-test "each poet's latest of each poem is kept, and the rest are listed" (all: List<Sent>) {
+test "each poet's latest of each poem is printed, and the rest are listed" (all: List<Sent>) {
   found = List.filled_by(all.size, at => {
     each = all[at]
     (subject, text) = if each.is_snow { ("Snow", snow) } else { ("Rain", rain) }
@@ -142,12 +143,13 @@ test "each poet's latest of each poem is kept, and the rest are listed" (all: Li
 
 test "a replacement that's a guess is still queried once its poem is revised" {
   first = sent(1, "Rain", rain)
-  expect kept([first, sent(2, "Rain", snow), sent(3, "Rain", "{snow} cub")])
+  expect printed([first, sent(2, "Rain", snow), sent(3, "Rain", "{snow} cub")])
     == [(3, "Rain", [:rewritten])]
-  expect kept([first, sent(2, "Tin", new_rain), sent(3, "Tin", new_rain)])
+  expect printed([first, sent(2, "Tin", new_rain), sent(3, "Tin", new_rain)])
     == [(3, "Tin", [:retitled])]
-  expect kept([first, sent(2, "Re: Rain", rain), sent(3, "Tin", rain)]) == [(3, "Tin", [:retitled])]
-  expect kept([sent(none, "Rain", rain), sent(2, "Rain", rain), sent(3, "Rain", rain)])
+  expect printed([first, sent(2, "Re: Rain", rain), sent(3, "Tin", rain)])
+    == [(3, "Tin", [:retitled])]
+  expect printed([sent(none, "Rain", rain), sent(2, "Rain", rain), sent(3, "Rain", rain)])
     == [(3, "Rain", [:order_unknown])]
 }
 
@@ -156,7 +158,7 @@ fn arrived(day: Int, take message: Message) -> Message {
 }
 
 test "a revision that a slow clock dates before its draft causes a slip" {
-  expect kept([arrived(4, sent(4, "Rain", rain)), arrived(5, sent(1, "Rain", new_rain))])
+  expect printed([arrived(4, sent(4, "Rain", rain)), arrived(5, sent(1, "Rain", new_rain))])
     == [(1, "Rain", [:order_unknown])]
 }
 
@@ -166,8 +168,8 @@ type Deliveries = List<Delivery> where 1 <= it.size <= 5
 test "whatever the senders' clocks say, the last draft to arrive is printed, or there's a slip" (
   all: Deliveries,
 ) {
-  printed = kept(all.map(each => arrived(each.arrival, sent(each.day, "Rain", rain))))
-  [(number, _, queries)] = printed else panic("one revision should be printed")
+  chosen = printed(all.map(each => arrived(each.arrival, sent(each.day, "Rain", rain))))
+  [(number, _, queries)] = chosen else panic("one revision should be printed")
   is_last = all.all(each => each.arrival <= all[number - 1].arrival)
   expect is_last or queries == [:order_unknown]
 }
@@ -213,12 +215,12 @@ test "poems with one title and address are only replaced by their own poets or t
     }
   })
 
-  printed = kept(messages).map(poem => poem.0)
+  chosen = printed(messages).map(poem => poem.0)
   for at, poem in all {
     is_revised = all[at + 1..].any(
       later => later.signer.is_leo == poem.signer.is_leo or later.is_snow == poem.is_snow
     )
-    expect printed.has(at + 1) == not is_revised
+    expect chosen.has(at + 1) == not is_revised
   }
 }
 
@@ -254,14 +256,14 @@ test "a very short reply revises its sender's very short poem, and nothing else"
 
   latest =
     poems.filter(poem => not poems.any(later => later.0 > poem.0 and later.1.corrects(poem.1)))
-  printed = kept(List.filled_by(all.size, at => all[at].message(at)))
-  expect printed.map(poem => (poem.0, poem.2 == [:may_be_note]))
+  chosen = printed(List.filled_by(all.size, at => all[at].message(at)))
+  expect chosen.map(poem => (poem.0, poem.2 == [:may_be_note]))
     == latest.map(poem => (poem.0, poem.1.line_count < 3))
 }
 
 test "a corrected couplet keeps its own title, and not that of a longer poem with its words" {
   couplet = "The fog is a coat.\nNobody wears it."
   longer = sent(2, "Mist", "{couplet}\nIt hangs there.")
-  expect kept([sent(1, "Fog", couplet), longer, sent(3, "Re: Fog", couplet)])
+  expect printed([sent(1, "Fog", couplet), longer, sent(3, "Re: Fog", couplet)])
     == [(2, "Mist", [:retitled]), (3, "Fog", [:may_be_note])]
 }

@@ -36,7 +36,7 @@ pub fn Ruling.settles(self, query: Query) -> Bool {
     :end_unclear => @last is not none
     :title_guessed => @title is not none
     :byline_guessed | :renamed => @poet is not none
-    :may_be_note | :both_kept => @is_kept
+    :may_be_note | :both_printed => @is_kept
     else => false
   }
 }
