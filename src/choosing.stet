@@ -3,14 +3,14 @@ part of revisions
 
 type Remark { number: Size, reply: Draft, drafts_before: Size }
 
-// The poems that aren't left out, in order of time, with a draft for each. `places` has their
-// positions among all the messages.
+// The poems, dropped or not, in order of time and with a draft for each. `places` has their
+// positions among all the messages, of which the rest are remarks.
 type Sifted {
   poems: List<Submission>,
   drafts: List<Draft>,
   places: ProofOnly<List<Size>>,
-  left_out: Set<Size>,
-  remarks: List<Remark>,  // Those that aren't dropped.
+  remarks: List<Remark>,
+  remark_numbers: Set<Size>,
 }
 
 // The claims are those of `select`, with positions in place of times.
@@ -77,12 +77,16 @@ fn choose(ordered: [Submission]) -> Selection {
   add_queries(edit poems, sifted.drafts, successors, latest)
   note_longer_drafts(edit poems, successors)
   prove every at, place in places { is_copy_of(poems[at], ordered[place]) }
-  left_out = take sifted.left_out
-  prove every at in 0..ordered.size { left_out.has(ordered[at].number) == not places.has(at) }
-  selection = divide(poems, successors, left_out)
+  selection = divide(poems, successors, take sifted.remark_numbers)
+  prove every at in 0..ordered.size {
+    selection.left_out.has(ordered[at].number) == (ordered[at].is_dropped or not places.has(at))
+  }
+
   prove every place in places { has_place(selection, ordered[place]) }
   prove every at, place in places {
-    if is_printed(selection, ordered[place].number) { successors[at] is none }
+    if is_printed(selection, ordered[place].number) {
+      successors[at] is none and not ordered[place].is_dropped
+    }
   }
 
   prove every at in 0..ordered.size {
@@ -91,7 +95,10 @@ fn choose(ordered: [Submission]) -> Selection {
 
   prove every later in 0..places.size {
     every earlier in 0..later {
-      if successors[earlier] is none and not ordered[places[earlier]].is_kept {
+      if successors[earlier] is none
+          and not ordered[places[earlier]].is_kept
+          and not ordered[places[earlier]].is_dropped
+          and not ordered[places[later]].is_dropped {
         not is_revision(Draft.of(ordered[places[later]]), Draft.of(ordered[places[earlier]]))
       }
     }
@@ -102,6 +109,7 @@ fn choose(ordered: [Submission]) -> Selection {
       if place < later
           and successors[at] is none
           and not ordered[place].is_kept
+          and not ordered[place].is_dropped
           and not ordered[later].is_dropped {
         not is_revision(Draft.of(ordered[later]), Draft.of(ordered[place]))
       }
@@ -114,7 +122,7 @@ fn choose(ordered: [Submission]) -> Selection {
     if successors[at] is some(next) {
       place < places[next]
         and has_same_sender(ordered[place], ordered[places[next]])
-        and not left_out.has(ordered[places[next]].number)
+        and not selection.left_out.has(ordered[places[next]].number)
         and may_replace(Draft.of(ordered[places[next]]), Draft.of(ordered[place]))
     }
   }
@@ -122,6 +130,7 @@ fn choose(ordered: [Submission]) -> Selection {
   selection
 }
 
+// Tells the poems from the remarks, and gives each revision its title.
 fn sift(ordered: [Submission]) -> Sifted {
   proved require have_own_numbers(ordered)
   claim is_sifted(result, ordered, ordered.size)
@@ -133,7 +142,7 @@ fn sift(ordered: [Submission]) -> Sifted {
   // A remark revises none of the poems before it.
   claim every later in 0..ordered.size {
     every at, place in result.places {
-      if place < later and not result.places.has(later) and not ordered[later].is_dropped {
+      if place < later and not result.places.has(later) {
         not is_revision(Draft.of(ordered[later]), result.drafts[at])
       }
     }
@@ -143,40 +152,31 @@ fn sift(ordered: [Submission]) -> Sifted {
     poems: [],
     drafts: [],
     places: proof_only([]),
-    left_out: Set(),
     remarks: [],
+    remark_numbers: Set(),
   }
 
-  var dropped = List<Draft>()
   for done, each in ordered {
     invariant is_sifted(sifted, ordered, done)
     invariant every at in 0..done { Draft.of(ordered[at]) returns _ }
-    invariant every poem in dropped {
-      any at in 0..done { ordered[at].address == poem.address }
-    }
-
     invariant every at, place in sifted.places {
       is_compared_as(sifted.drafts[at], Draft.of(ordered[place]))
     }
 
     invariant every later in 0..done {
       every at, place in sifted.places {
-        if place < later and not sifted.places.has(later) and not ordered[later].is_dropped {
+        if place < later and not sifted.places.has(later) {
           not is_revision(Draft.of(ordered[later]), sifted.drafts[at])
         }
       }
     }
 
     draft = Draft.of(each)
-    is_poem = not is_remark(draft, sifted.drafts, dropped)
-    if each.is_dropped {
-      sifted.left_out.add(each.number)
-      if is_poem { dropped.push(Draft { ..draft, printed_title: draft.title }) }
-    } else if not is_poem {
+    if is_remark(draft, sifted.drafts) {
       prove every earlier in sifted.drafts { not is_revision(draft, earlier) }
       prove each.is_short_reply()
         or any before in 0..done { has_same_sender(ordered[before], each) }
-      sifted.left_out.add(each.number)
+      sifted.remark_numbers.add(each.number)
       sifted.remarks.push(Remark {
         number: each.number,
         reply: draft,
@@ -193,18 +193,17 @@ fn sift(ordered: [Submission]) -> Sifted {
   sifted
 }
 
-// Each of the first `done` messages is either among the poems or left out.
+// Each of the first `done` messages is either a poem or a remark.
 spec fn is_sifted(sifted: Sifted, ordered: [Submission], done: Int) -> Bool {
   places = sifted.places
   done <= ordered.size
     and sifted.poems.size == places.size
     and sifted.drafts.size == places.size
-    and (every number in sifted.left_out {
+    and (every number in sifted.remark_numbers {
       any each in ordered { each.number == number }
     })
     and (every at, place in places {
       0 <= place < done
-        and not ordered[place].is_dropped
         and is_copy_of(sifted.poems[at], ordered[place])
         and sifted.drafts[at].address == ordered[place].address
     })
@@ -212,11 +211,10 @@ spec fn is_sifted(sifted: Sifted, ordered: [Submission], done: Int) -> Bool {
       every before in 0..at { places[before] < places[at] }
     })
     and (every at in 0..ordered.size {
-      sifted.left_out.has(ordered[at].number) == (at < done and not places.has(at))
+      sifted.remark_numbers.has(ordered[at].number) == (at < done and not places.has(at))
     })
     and every at in 0..done {
       places.has(at)
-        or ordered[at].is_dropped
         or (ordered[at].is_reply
           and ordered[at].title is none
           and not ordered[at].is_kept
@@ -234,6 +232,7 @@ spec fn is_compared_as(draft: Draft, own: Draft) -> Bool {
     and draft.is_untitled_reply == own.is_untitled_reply
     and draft.is_short_reply == own.is_short_reply
     and draft.is_kept == own.is_kept
+    and draft.is_dropped == own.is_dropped
     and draft.line_count == own.line_count
     and draft.word_count == own.word_count
     and identical(draft.word_pairs, own.word_pairs)
@@ -244,7 +243,7 @@ fn note_remarks(edit poems: List<Submission>, drafts: [Draft], latest: [Size], r
   claim are_copies_of(poems, old poems)
 
   for remark in remarks {
-    if remark.reply.is_short_reply { continue }
+    if remark.reply.is_short_reply or remark.reply.is_dropped { continue }
     for at, draft in drafts[..remark.drafts_before] {
       if follows(remark.reply, draft) { poems[latest[at]].remarks.add(remark.number) }
     }
@@ -270,17 +269,25 @@ spec fn are_copies_of(poems: [Submission], before: [Submission]) -> Bool {
   poems.size == before.size and every at in 0..poems.size { is_copy_of(poems[at], before[at]) }
 }
 
-fn divide(poems: [Submission], successors: [Size?], left_out: Set<Size>) -> Selection {
+// Each poem is left out with the remarks if it's dropped, and is otherwise replaced or printed.
+fn divide(poems: [Submission], successors: [Size?], take remark_numbers: Set<Size>) -> Selection {
   require successors.size == poems.size
-  claim identical(result.left_out, left_out)
-  claim every at, poem in poems {
-    if successors[at] is none {
-      any printed in result.poems { identical(printed, poem) }
-    } else {
-      is_replaced(result, poem.number)
-    }
+  claim every number: Size {
+    result.left_out.has(number)
+      == ((old remark_numbers).has(number)
+        or any poem in poems { poem.is_dropped and poem.number == number })
   }
 
+  claim every at, poem in poems {
+    poem.is_dropped
+      or if successors[at] is none {
+        any printed in result.poems { identical(printed, poem) }
+      } else {
+        is_replaced(result, poem.number)
+      }
+  }
+
+  claim every poem in result.poems { not poem.is_dropped }
   claim comes_from(result, poems, successors)
   claim if have_own_numbers(poems) and notes_longer_drafts(poems, successors) {
     notes_lost_lines(result)
@@ -288,9 +295,11 @@ fn divide(poems: [Submission], successors: [Size?], left_out: Set<Size>) -> Sele
     lost_lines_are_noted(poems, successors, result)
   }
 
-  var selection = Selection { poems: [], replaced: [], left_out }
+  var selection = Selection { poems: [], replaced: [], left_out: remark_numbers }
   for at, poem in poems {
-    if successors[at] is some(next) {
+    if poem.is_dropped {
+      selection.left_out.add(poem.number)
+    } else if successors[at] is some(next) {
       selection.replaced.push(Replaced { submission: poem, by_message: poems[next].number })
     } else {
       selection.poems.push(poem)

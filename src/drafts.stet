@@ -15,6 +15,7 @@ type Draft {
   is_untitled_reply: Bool,
   is_short_reply: Bool,
   is_kept: Bool,
+  is_dropped: Bool,
   line_count: Size,
   word_count: Size,
   word_pairs: Set<Text>,
@@ -22,7 +23,7 @@ type Draft {
 
 fn Draft.of(poem: Submission) -> Draft {
   claim result.address == poem.address and result.poet == poem.poet
-  claim result.is_kept == poem.is_kept
+  claim result.is_kept == poem.is_kept and result.is_dropped == poem.is_dropped
   claim result.is_untitled_reply == (poem.is_reply and poem.title is none)
   claim result.is_short_reply == poem.is_short_reply() and result.line_count == poem.lines.size
   claim result.title.is_empty() or poem.title is not none
@@ -42,6 +43,7 @@ fn Draft.of(poem: Submission) -> Draft {
     is_untitled_reply: poem.is_reply and poem.title is none,
     is_short_reply: poem.is_short_reply(),
     is_kept: poem.is_kept,
+    is_dropped: poem.is_dropped,
     line_count: poem.lines.size,
     word_count: keys.size,
     word_pairs,
@@ -54,11 +56,21 @@ fn title_key(title: Str?) -> Text {
   if key is "untitled" | "poem" | "haiku" | "sonnet" | "limerick" { "" } else { key }
 }
 
+// A dropped poem is nobody's draft or revision, and causes no slip. It still counts in `is_remark`,
+// since dropping a poem doesn't change what a reply to it is.
+fn neither_is_dropped(first: Draft, second: Draft) -> Bool {
+  not first.is_dropped and not second.is_dropped
+}
+
 // A revision with no title keeps that of the latest poem whose words it keeps. `drafts` has a draft
 // for each of the earlier `poems`.
 fn inherited_title(revision: Draft, drafts: [Draft], poems: [Submission]) -> Text? {
   for at, poem in reverse poems {
-    if poem.title is not none and revises_by_words(revision, drafts[at]) { return poem.title }
+    if poem.title is not none
+        and neither_is_dropped(revision, drafts[at])
+        and revises_by_words(revision, drafts[at]) {
+      return poem.title
+    }
   }
 
   none
@@ -73,20 +85,17 @@ fn revises_by_words(later: Draft, earlier: Draft) -> Bool {
     and resembles(later, earlier)
 }
 
-// `earlier` has the poems that came before, even those that have been replaced since. The `dropped`
-// ones count just as those do, since dropping a poem doesn't change what a reply to it is.
-fn is_remark(reply: Draft, earlier: [Draft], dropped: [Draft]) -> Bool {
+// `earlier` has the poems that came before, even those that are dropped or have been replaced
+// since.
+fn is_remark(reply: Draft, earlier: [Draft]) -> Bool {
   claim if result and reply.title.size == 0 {
     every poem in earlier { not is_revision(reply, poem) }
   }
 
   reply.is_untitled_reply
     and not reply.is_kept
-    and (reply.is_short_reply
-      or earlier.any(poem => follows(reply, poem))
-      or dropped.any(poem => follows(reply, poem)))
+    and (reply.is_short_reply or earlier.any(poem => follows(reply, poem)))
     and not earlier.any(poem => revises_by_words(reply, poem))
-    and not dropped.any(poem => revises_by_words(reply, poem))
 }
 
 // A poem that came as a reply may have the teacher's subject, as the poet's next poem will.
@@ -114,6 +123,7 @@ fn find_successors(drafts: [Draft]) -> List<Size?> {
         and drafts[next].address == drafts[at].address
         and not drafts[at].address.is_empty()
         and not drafts[at].is_kept
+        and neither_is_dropped(drafts[next], drafts[at])
     }
   }
 
@@ -160,7 +170,8 @@ fn latest_revisions(successors: [Size?]) -> List<Size> {
 }
 
 fn revises(later: Draft, earlier: Draft) -> Bool {
-  revises_by_words(later, earlier) or revises_by_title(later, earlier)
+  neither_is_dropped(later, earlier)
+    and (revises_by_words(later, earlier) or revises_by_title(later, earlier))
 }
 
 // A fragment under the same title is likelier to be a correction or a remark than the whole poem.
@@ -222,6 +233,7 @@ fn has_namesake(drafts: [Draft], successors: [Size?], at: Size) -> Bool {
   later = drafts[at]
   for before, earlier in drafts[..at] {
     if successors[before] is not none or not shares_address(later, earlier) { continue }
+    if not neither_is_dropped(later, earlier) { continue }
     shares_subject =
       not later.subject_title.is_empty() and later.subject_title == earlier.subject_title
     if shares_subject or keeps_title(later, earlier) { return true }

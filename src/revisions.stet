@@ -106,6 +106,7 @@ pub spec fn is_copy_of(poem: Submission, sent: Submission) -> Bool {
     and poem.lines == sent.lines
     and poem.settled == sent.settled
     and poem.is_ok == sent.is_ok
+    and poem.is_dropped == sent.is_dropped
     and (sent.title is none or poem.title == sent.title)
     and every query in sent.queries { poem.queries.has(query) }
 }
