@@ -7,8 +7,8 @@ import ./lines { Line }
 import ./phrases { ends_sentence, mentions }
 import ./words { Word }
 
-// How a poem was cut from its letter.
-pub data Cut {
+// How a letter was divided into a greeting, a poem and a sign-off.
+pub data Division {
   letter: Letter,              // This is how its phrases alone divide it.
   is_ended_by_position: Bool,  // Lines above those phrases went too, such as a signed stanza's.
 
@@ -18,19 +18,19 @@ pub data Cut {
 }
 
 // The queries are in the order in which a slip asks them.
-pub fn queries(cut: Cut, envelope: Envelope) -> List<Query> {
+pub fn queries(division: Division, envelope: Envelope) -> List<Query> {
   var found = List<Query>()
-  if cut.is_start_moved_up or is_greeting_unclear(cut.letter, envelope) {
+  if division.is_start_moved_up or is_greeting_unclear(division.letter, envelope) {
     found.push(:start_unclear)
   }
 
-  if cut.is_end_moved_down
-      or cut.is_ended_by_position
-      or is_sign_off_unclear(cut.letter, envelope) {
+  if division.is_end_moved_down
+      or division.is_ended_by_position
+      or is_sign_off_unclear(division.letter, envelope) {
     found.push(:end_unclear)
   }
 
-  if may_be_letter_poem(cut, envelope) { found.push_unique(:start_unclear) }
+  if may_be_letter_poem(division, envelope) { found.push_unique(:start_unclear) }
   found
 }
 
@@ -92,9 +92,9 @@ fn is_lone_note(edge: [Line], other_edge: [Line]) -> Bool {
 }
 
 // With no other sign of a letter, "Dear Mr. President," may be the poem's own first line.
-fn may_be_letter_poem(cut: Cut, envelope: Envelope) -> Bool {
-  cut.letter.closing.is_empty()
-    and not cut.is_ended_by_position
-    and cut.letter.opening is [line]
+fn may_be_letter_poem(division: Division, envelope: Envelope) -> Bool {
+  division.letter.closing.is_empty()
+    and not division.is_ended_by_position
+    and division.letter.opening is [line]
     and greetings.greets_no_recipient(line.text(), envelope)
 }

@@ -2,7 +2,7 @@
 import ./compare { Reading }
 import ./doubts { Query }
 import ./edges { Edges }
-import ./ends { Cut }
+import ./ends { Division }
 import ./envelopes { Envelope }
 import ./greetings
 import ./headings { Heading }
@@ -119,14 +119,14 @@ fn divide(
   heading = found.within(letter.poem, start - heading_start)
   body = edges.cut(reading.words, start, end)
 
-  cut = Cut {
+  division = Division {
     letter,
     is_ended_by_position: line_count < recognized_end,
     is_start_moved_up: start < guess.start,
     is_end_moved_down: end > guess.end,
   }
 
-  var queries = reading.queries + ends.queries(cut, envelope)
+  var queries = reading.queries + ends.queries(division, envelope)
   if heading.query is some(query) { queries.push(query) }
   if is_wrap_in_doubt(letter.poem, heading.size) { queries.push(:title_wrapped) }
   if spacing.padded_break(body) is not none { queries.push(:double_spaced) }
