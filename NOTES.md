@@ -43,7 +43,7 @@
   share is removed. Centering, bold, italics and striking out aren't kept. A rule becomes a gap.
 - An indent that's only in a style sheet is lost with no slip, unless the plain version has it.
 - Control codes and zero-width spaces are dropped. A list's items get a bullet, or the number or letter
-  that a browser would show. Control codes in an older character set are read as Windows's punctuation,
+  that a browser would show. In a body, control codes in an older character set are read as Windows's punctuation,
   with a slip.
 
 **What's a poem**
@@ -70,7 +70,10 @@
   the plain signature has cause no slip.
 - A "From:" line above "Date:" or "Sent:" starts quoted mail, which runs to the end, only in a reply or
   a forward, or if it has an "@". A forward is a message whose subject's first prefix is "Fwd:" or "Fw:".
-- A forwarded message counts as quoted mail, all of it. Attachments are listed, and never opened.
+- A forwarded message is quoted mail if such headers, a "Forwarded message" or "Original Message" banner of
+  dashes, or the formatted version's markup show it. Apple's "Begin forwarded message:" isn't recognized.
+- Attachments are listed and never opened, but a text or HTML part that's marked inline is read as part of
+  the message, even if it has a file name.
 - In a formatted reply from Gmail or Proton Mail, the lines below the blockquote are the student's, even
   inside the element that wraps it. Those above it there are quoted mail. All of that element is quoted
   mail in a forward, or if it has a banner of dashes above the blockquote.
@@ -83,7 +86,7 @@
   "Untitled". A reply's subject isn't used, and a revision with no title keeps that of the latest
   poem whose words it keeps. The subject "Corrected Vision" gives the title "Vision", with no slip.
 - A reply's title of its own is any heading that would be printed as its title, even a guessed one. So
-  chat that opens with a lone "Thank You!" is printed, with a slip. A lowercase title under a subject
+  chat that opens with a lone "Thank You!" is printed, with a slip only if the subject gives a title. A lowercase title under a subject
   that gives another needs "Title:" before it.
 - The poet's name is the byline, or the sender's name if there's no byline or it's only part of that.
   A byline such as "ana :)", which that name doesn't have as it was typed, is listed as set aside.
@@ -99,7 +102,7 @@
   not just in its subject.
 - If two poems from one address are printed with the same title or subject, the later gets a slip.
 - A reply's subject is matched to a thread whatever its capitals, and however many times either says
-  "Re:", "Fwd:" or a tag like "[EXTERNAL]". Titles such as "Untitled" and "Haiku" match nothing.
+  "Re:", "Fwd:" or a tag of one word, such as "[EXTERNAL]". Titles such as "Untitled" and "Haiku" match nothing.
 - If a remark follows several poems, each of them gets the slip. A remark on a dropped poem puts no slip
   on that poem's revision, unless it follows the revision too.
 - A guess that was made in replacing a draft is on the slip of that poem's latest revision.
@@ -156,6 +159,6 @@
 - The blank row, and then the head, are left off a page where they'd split a stanza that fits on a page,
   or leave no row for the poem.
 - A line that has to be folded keeps at most half the page as its indent. If that makes its indent
-  smaller, the poem gets a slip that names the line. A word that's wider than the page is cut with no
-  hyphen.
+  smaller, the poem gets a slip that names the line. A word that doesn't fit beside the indent is cut with
+  no hyphen.
 - Each of the five files is replaced whole, but one at a time. After a failed run, run it again.

@@ -130,30 +130,81 @@ footer, or has the word "poem". A last line that's only the sender's name, such 
 Ruiz", with no sign-off below it, is printed and causes that slip too. `first`, `last` and `ok` settle these.
 
 ## Limits
-These can go wrong **with no slip**. Once you've noticed one, an answer can mend most of them.
-- A row wider than 80 columns is taken to show that the mail program doesn't wrap, unless it's in the
-  sign-off, a marked signature, quoted mail or a `footer`. So an unsigned disclaimer can still hide wraps,
-  and so can a wide banner above the poem.
-- In a reply or a forward, "From: the sea" above "Date: every night" still starts quoted mail. Revise
-  such a poem in a new message.
-- Verse that looks like a salutation, a closing, the sender's name, the class or a phone's footer, or that
-  has the word "poem", can still be cut from either end. "a rose" is cut from below a poem by Rose Adams.
-- A name right below a poem is printed if a sign-off follows it, even a phone's footer.
-- "Dear Mr. President," is set aside as a greeting if the message has a sign-off, even a phone's footer.
-  So is "Mr. President," in any message. A title above the line keeps it.
-- A lone "love" at the end of a greeted letter is set aside, and the subject "Corrected Vision" gives
-  the title "Vision".
-- A very short reply that corrects a line of a longer poem is left out.
-- A plain message that was cut off is printed as it stands. That only causes a slip if it has fewer
-  lines than a draft that it replaced.
-- An indent that's only in a style sheet is lost, and words that only the plain signature has are set
-  aside.
-- Senders aren't authenticated. A slow clock can have an old draft printed, which only causes a slip if
-  the messages show when they arrived.
+These happen **with no slip** unless it says otherwise, so read the booklet and set-aside.txt before you
+print. Once you've noticed one, an answer can often mend it.
 
-Poets who share an address are told apart by the names that would be printed. If they send the same
-title, each needs a title and a byline with a full name, such as "by Leo Ruiz", that isn't just part of
-the account's name. Otherwise the later poem can replace the earlier, with a slip.
+**A poem is missing, or an old draft is printed.**
+- Subfolders and .msg files are skipped, and so is a poem that you forward from a `--teacher` address. Apple
+  Mail's exported folder gives an empty booklet, so name the file called mbox inside it.
+- A revision that's sent as an attachment leaves the old draft printed. So does a very short reply that
+  corrects a line. A couplet of two sentences is left out if it's a reply to your call for poems.
+- Two poems by one student count as drafts if they share enough words, such as "Roses are red / Violets are
+  blue" or a school's disclaimer. Even a short reply above that disclaimer can replace a poem, with a slip.
+  A `footer` answer mends the disclaimer.
+- If children share an address and a title, the later poem can replace the earlier, with a slip. To avoid
+  that, each needs a title and a byline with a full name that isn't just part of the account's name.
+- Senders aren't authenticated, so a forged message can replace a poem. A slow clock can have an old draft
+  printed, which only causes a slip if the messages show when they arrived.
+
+**Lines are missing.**
+- Verse is cut from either end if it looks like a salutation, a closing, the sender's name, the class or a
+  phone's footer, or like a note with the word "poem". That can take "a rose" from a poem by Rose Adams,
+  a first section called "Period 1", or a last line "love" in a message with a greeting.
+- "Dear Mr. President," is cut if the message has a sign-off, even a phone's footer, and "Mr. President," is
+  cut from any message. A title above the line keeps it.
+- No answer can bring back what's taken as quoted mail or a signature, so ask for the poem in a new message.
+  That takes a poem that its poet forwards, and lines below a divider typed as "-- ". In a reply it takes
+  lines that begin with ">", and in a reply or a forward, "From: the sea" above "Date: every night".
+- A plain message that was cut off is printed as it stands. That only causes a slip if it has fewer lines
+  than a draft that it replaced.
+
+**Something is printed that isn't a poem.**
+- Chat is printed if it follows a damaged poem, or is in a thread that holds no poem of its sender's, or if
+  the subject has a tag of two words, such as "[External Email]". So is an out-of-office reply.
+- Chat that opens with a lone "Thank You!" is printed under that title. It gets a slip under "Re: Rain", but
+  none under "Re: My poem".
+- Unfamiliar notes become verse, such as "I fixed the last line.", "Is this one better?", "Sent from Gmail
+  Mobile", a "CAUTION" banner or an unsigned disclaimer. So does a name right below a poem, if a sign-off or a
+  phone's footer follows it.
+- Mail that Apple Mail forwards, mail that a Spanish Outlook quotes, and a text file that's attached inline
+  can be printed as part of the poem.
+- Messages that are marked as trashed or deleted are still read, and can replace their drafts.
+- An .eml file that begins with a blank line is printed with its headers. In a folder, an mbox file that's
+  named .eml is printed as one poem.
+
+**A draft is printed beside its revision.**
+- This happens to a haiku with several words changed, unless the two have a title in common.
+- It also happens in a script without spaces, such as Chinese, where each line counts as one word. If that
+  revision is a reply, it's taken as a remark instead, and the draft gets a slip.
+
+**A title or a name is wrong.**
+- Any tag in a subject but "[EXTERNAL]" can become part of the title. "[EXT] My poem" gives the title "[EXT]",
+  so the student's next poem can replace it, with a slip.
+- Words that look like labels are taken off a subject. "Corrected Vision" gives "Vision", "Homework, Oh
+  Homework" gives "Oh Homework", and "First Period" gives "Untitled".
+- Under a subject such as "My poem", a lone first line of short words becomes the title. So does a child's name
+  above her poem if it's sent from a parent's account, and then the parent is printed as the poet.
+- A title that was guessed for a draft passes to an untitled revision, but its slip doesn't.
+- The sender "Ruiz, Ana M." isn't turned round, and "Ruiz, Ana (Student)" becomes "Ana (Student) Ruiz".
+
+**The breaks or indents are wrong.**
+- A row wider than 80 columns, such as a banner or an unsigned disclaimer, can make the mail program's wraps
+  pass for the poet's breaks. A wrap is also kept if the mail program indented its second row.
+- If a double-spaced plain poem has even one single break, no gap is closed and its stanzas are lost.
+- Unless the plain version shows them, indents are lost if they're in a style sheet or on an inline element
+  such as a span. Pasted text that relies on `white-space-collapse` loses its indents and breaks too.
+- A table's columns are lost, and words that were struck out are printed beside their replacements.
+
+**Characters are garbled.**
+- A subject or a sender's name that's labeled iso-8859-1 loses its curly quotes and dashes, so "O’Brien"
+  becomes "OBrien". UTF-8 that's labeled iso-8859-1 or windows-1252 is printed as "I canâ€™t sleep".
+- One Windows character, such as ①, garbles a whole Japanese poem in iso-2022-jp.
+
+**The pages or the index look odd.**
+- On a short page, a heading can be left alone above a stanza that starts on the next. A running head can
+  touch its stanza, or be left off, so that a loose sheet doesn't say whose it is.
+- On a narrow page, a long word in a deeply indented line can be cut in two.
+- The index of titles puts "Rain" after "Rain at Night" and "Rain Dance", depending on the poets' names.
 
 ## What's proved
 The proofs start from the messages as Python decoded them, and end at the text of the files other than
