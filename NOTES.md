@@ -47,8 +47,13 @@
   with a slip.
 
 **What's a poem**
+- Take the last line that holds only the sender's name, whole or in part. If it's the first or second line of
+  its stanza, with at least three lines of the poem above that stanza and at most six lines below the name, then
+  that *signed stanza* and all below it are the sign-off. Blank lines, the heading, quoted mail and a marked
+  signature aren't counted. If that takes a line that wouldn't otherwise be recognized, the poem gets a slip.
+- A last line that's only the sender's name, with no sign-off below it, is printed with a slip.
 - A message holds at most one poem.
-- Apart from a signed stanza and what's below it (README.md), a line is a greeting or a sign-off only
+- Apart from a signed stanza and what's below it, a line is a greeting or a sign-off only
   if it seems to speak to the teacher, name the poet or the class, talk about sending a poem or be a
   phone's footer. So "Dear Moon," stays in its poem. Up to three sentences between a greeting and a line
   that repeats the subject's title are part of the greeting.
@@ -94,6 +99,14 @@
   poet's name differs in that way from its draft's. A sender's "Ruiz, Ana" is turned round, and so is
   "Ana Ruiz, 8B".
 - A message is listed in set-aside.txt if its subject isn't exactly its poem's title.
+
+**Replies**
+- A reply *follows* a poem if it comes later from the same address, and its subject either gives that poem's
+  title, or is "Re:" and the subject of a message that held the poem and wasn't itself a reply. Such a reply is
+  a remark, unless it has a title of its own above its lines, or keeps enough of the words of one of that
+  sender's earlier poems to be a revision. A reply to the teacher's call for poems is still a poem.
+- A remark replaces nothing. The poem that it follows, or that poem's latest revision, gets a slip with the
+  remark's number, unless that poem was dropped. A very short reply is left out with no slip.
 
 **Revisions**
 - A later poem from the same address replaces one if it keeps half of its pairs of neighboring words,
