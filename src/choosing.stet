@@ -158,7 +158,6 @@ fn sift(ordered: [Submission]) -> Sifted {
 
   for done, each in ordered {
     invariant is_sifted(sifted, ordered, done)
-    invariant every at in 0..done { Draft.of(ordered[at]) returns _ }
     invariant every at, place in sifted.places {
       is_compared_as(sifted.drafts[at], Draft.of(ordered[place]))
     }
